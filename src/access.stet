@@ -1,31 +1,68 @@
 // Who is calling, and which tables they may change. A statement takes each table from one of these
-// functions.
+// functions. Everyone who is signed in may read the books.
 
+import error
+import json { Json }
 import keys
-import sql
+import sql { Row }
 import server/auth
-import server/http { Staff }
+import server/http { SignedIn }
 import server/row_ids
 import server/tables
+import server/verbs { NoDatabase }
 
 // ## Callers
 
-// The library knows a role by its number.
+// The library knows a role by its number. No role includes another.
 pub type Role = accountant | bookkeeper | owner
+pub Role is Json
+pub Role is Row
 
-const admin_id: Str = "1"
+// The first migration adds this account, which is an owner's.
+pub const admin_id = 1
 
-// The first owner's token is a setting.
+data TokenOwner is Row { id: Int, role: Role }
+
+// The admin's token is a setting. Every other is stored, as its hash.
 pub fn sign_in(request: http.SignInRequest, admin_token: keys.Key) -> auth.SignIn<Text> {
   proof = auth.verify_key("ADMIN_TOKEN", request.bearer(), admin_token) catch e {
     return auth.key_unavailable(e)
   }
 
-  auth.by_proof_lookup(proof, _ => :found(copy admin_id, Int(Role.owner)))
+  if proof is not none {
+    return auth.by_proof_lookup(proof, _ => :found("{admin_id}", Int(Role.owner)))
+  }
+
+  auth.by_hash(request.bearer(), hash => {
+    found = Accounts.whole().find_by_token<TokenOwner>("token_hash", hash) else return :unknown
+    :found("{found.id}", Int(found.role))
+  })
+}
+
+// Returns the caller's account, or fails with 403 if they have another role.
+fn account_in_role(by: SignedIn<Text>, role: Role) -> Int {
+  if by.role != Int(role) { fail error.forbidden("only the role {role} may do that") }
+  by.id.to_int() else panic("sign_in gives an account's number")
+}
+
+pub check Owner { pub account_id: Int }
+
+pub Owner is verbs.Caller<Text> {
+  checks = ["owner"]
+  fn admit(take by: SignedIn<Text>, _given: (), edit _tx: NoDatabase) -> Owner {
+    Owner { account_id: account_in_role(by, :owner) }
+  }
 }
 
 // ## Tables
 // One server keeps one business's books, so no row has an owner of its own.
+
+pub type Accounts {}
+Accounts is tables.Shared { name = "account" }
+
+pub fn accounts() -> sql.Rows<Accounts> { Accounts.rows().read_only() }
+
+pub fn accounts_to_change(_: Owner) -> sql.Writable<Accounts, sql.Everyone> { Accounts.rows() }
 
 pub type Jobs {}
 Jobs is tables.Shared { name = "job" }
@@ -35,4 +72,4 @@ pub Jobs is row_ids.Table {
   fn column() -> row_ids.Column { Jobs.whole().ids_in("id") }
 }
 
-pub fn jobs_to_change(_: Staff<Text>) -> sql.Writable<Jobs, sql.Everyone> { Jobs.rows() }
+pub fn jobs_to_change(_: Owner) -> sql.Writable<Jobs, sql.Everyone> { Jobs.rows() }
