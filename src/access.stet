@@ -45,12 +45,15 @@ fn account_in_role(by: SignedIn<Text>, role: Role) -> Int {
   by.id.to_int() else panic("sign_in gives an account's number")
 }
 
-pub check Owner { pub account_id: Int }
+// Someone who may enter documents.
+pub check Author { pub account_id: Int, pub role: Role }
+
+pub check Owner { pub author: Author }
 
 pub Owner is verbs.Caller<Text> {
   checks = ["owner"]
   fn admit(take by: SignedIn<Text>, _given: (), edit _tx: NoDatabase) -> Owner {
-    Owner { account_id: account_in_role(by, :owner) }
+    Owner { author: Author { account_id: account_in_role(by, :owner), role: :owner } }
   }
 }
 
@@ -72,4 +75,30 @@ pub Jobs is row_ids.Table {
   fn column() -> row_ids.Column { Jobs.whole().ids_in("id") }
 }
 
-pub fn jobs_to_change(_: Owner) -> sql.Writable<Jobs, sql.Everyone> { Jobs.rows() }
+pub fn jobs() -> sql.Rows<Jobs> { Jobs.rows().read_only() }
+
+pub fn jobs_to_change(_: Author) -> sql.Writable<Jobs, sql.Everyone> { Jobs.rows() }
+
+pub type Documents {}
+Documents is tables.Shared { name = "document" }
+
+pub Documents is row_ids.Table {
+  Key = Int
+  fn column() -> row_ids.Column { Documents.whole().ids_in("id") }
+}
+
+pub fn documents() -> sql.Rows<Documents> { Documents.rows().read_only() }
+
+pub fn documents_to_add(_: Author) -> sql.Writable<Documents, sql.Everyone> { Documents.rows() }
+
+pub type Lines {}
+Lines is tables.Shared { name = "line" }
+
+pub Lines is row_ids.Table {
+  Key = Int
+  fn column() -> row_ids.Column { Lines.whole().ids_in("id") }
+}
+
+pub fn lines() -> sql.Rows<Lines> { Lines.rows().read_only() }
+
+pub fn lines_to_add(_: Author) -> sql.Writable<Lines, sql.Everyone> { Lines.rows() }

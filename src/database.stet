@@ -1,5 +1,6 @@
 // The tables, and the rules that the database itself keeps.
 import server/db
+import server/db_rules
 import server/idempotency_sql
 
 pub type Migrations {}
@@ -30,5 +31,34 @@ pub Migrations is db.Schema {
         insert into account (name, role) values ('admin', 'owner')
         """,
     ),
+    db.step(
+      "create_document",
+      """
+        create table document (
+          id bigserial primary key,
+          job_id bigint not null references job,
+          kind text not null,
+          date date not null,
+          amount numeric(18, 2) not null check (amount >= 0),
+          note text not null,
+          refers_to bigint references document,
+          entered_by bigint not null references account,
+          entered_at timestamptz not null default now());
+        create index document_by_job on document (job_id, id);
+
+        create table line (
+          id bigserial primary key,
+          document_id bigint not null references document,
+          description text not null,
+          rate numeric(7, 4) not null check (rate between 0 and 100),
+          net numeric(18, 2) not null,
+          tax numeric(18, 2) not null check (tax between 0 and net));
+        create index line_by_document on line (document_id, id)
+        """,
+    ),
+    db_rules.on_update("document_is_final", "document", "false"),
+    db_rules.on_delete("document_is_kept", "document", "false"),
+    db_rules.on_update("line_is_final", "line", "false"),
+    db_rules.on_delete("line_is_kept", "line", "false"),
   ]
 }

@@ -7,17 +7,16 @@ import server/row
 import server/row_ids { Id }
 import server/verbs { Verbs }
 import ./access { Jobs, Owner }
+import ./document { Label }
 
 pub fn add_routes(edit router: http.Router<Text>) { router.change("POST /jobs", add_job) }
-
-type Label = Text where 1 <= it.char_count() <= 200
 
 data NewJob is Json { customer: Label, title: Label }
 data JobRow is Json, Row { id: Id<Jobs>, customer: Text, title: Text }
 
 fn add_job(owner: Owner, edit tx: Tx, new: NewJob) -> Created<JobRow> {
   Created(row.required(tx.execute_one<JobRow>("""
-    insert into {access.jobs_to_change(owner)} (customer, title)
+    insert into {access.jobs_to_change(owner.author)} (customer, title)
     values ({new.customer}, {new.title}) returning *
     """)))
 }

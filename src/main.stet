@@ -10,12 +10,16 @@ import server/db { Db, Tx }
 import server/http
 import ./access
 import ./accounts
+import ./billing
+import ./books
 import ./database
 import ./jobs
 
 fn add_routes(edit router: http.Router<Text>) {
   accounts.add_routes(edit router)
   jobs.add_routes(edit router)
+  billing.add_routes(edit router)
+  books.add_routes(edit router)
   router.health("/healthz", () => true)
 }
 
@@ -29,7 +33,7 @@ fn main() {
     fail config.invalid("ADMIN_TOKEN", "it's under 16 bytes, so it could be guessed")
   }
 
-  http_config = http.Config { max_body: 65_536 }
+  http_config = http.Config { max_body: 512 << 10 }
 
   // Check the settings first, since a migration can't be undone.
   http_config.validate(host)

@@ -2,7 +2,7 @@
 import json
 import keys { FakeKeys }
 import server/db { Schema }
-import server/scenarios { TestClient, anonymous, as_user }
+import server/scenarios { Reply, TestClient, anonymous, as_user }
 import server/test_db
 
 with scenarios
@@ -48,5 +48,72 @@ test "only an owner hands out tokens, and a token ends when it's replaced or rev
     expect admin().delete("/accounts/3/token").status() == 204
     expect bo.get("/accounts").status() == 401 and cy.get("/accounts").status() == 401
     expect admin().delete("/accounts/1/token").text_at("code") == "admin_account"
+  })
+}
+
+// ## Quotes and invoices
+// The clock starts on 2027-03-01.
+
+fn add_job() -> Int { admin().post("/jobs", kitchen).int_at("id") }
+
+// Each line is a price and a rate.
+fn priced(lines: [(Str, Str)]) -> json.RawJson {
+  items = lines.map(((net, rate)) => "\{\"description\":\"Work\",\"net\":{net},\"rate\":{rate}}")
+  json.decode<json.RawJson>("[{items.join(",")}]")
+}
+
+fn quote(job: Int, lines: [(Str, Str)], date: Str = "2027-01-05") -> Reply {
+  admin().post(
+    "/jobs/{job}/quotes",
+    json.object().text("date", date).put("lines", priced(lines)).finish(),
+  )
+}
+
+fn invoice(job: Int, lines: [(Str, Str)], replaces: Int? = none) -> Reply {
+  body =
+    json.object().text("date", "2027-01-10").put("lines", priced(lines)).put("replaces", replaces)
+  admin().post("/jobs/{job}/invoices", body.finish())
+}
+
+test "each line is taxed at its own rate, to the nearest cent" {
+  with_server(() => {
+    id = invoice(add_job(), [("100", "8.875"), ("0.10", "5"), ("0", "20")]).int_at("id")
+    shown = admin().get("/documents/{id}")
+    expect [0, 1, 2].map(at => shown.json_at("lines.{at}.tax")) == ["8.88", "0.01", "0.00"]
+    expect shown.json_at("amount") == "108.99" and shown.text_at("kind") == "invoice"
+  })
+}
+
+test "a quote can be revised until the job is invoiced, and an invoice only by naming it" {
+  with_server(() => {
+    (job, lines) = (add_job(), [("100", "20")])
+    first = quote(job, lines).int_at("id")
+    expect quote(job, lines).int_at("refers_to") == first
+    expect invoice(job, lines, replaces: first).text_at("code") == "not_current"
+
+    billed = invoice(job, lines).int_at("id")
+    expect quote(job, lines).text_at("code") == "invoiced"
+    expect invoice(job, lines).text_at("code") == "invoiced"
+    expect invoice(job, lines, replaces: billed).status() == 201
+    expect invoice(job, lines, replaces: billed).text_at("code") == "not_current"
+    expect admin().get("/jobs/{job}/documents").int_at("items.size") == 4
+  })
+}
+
+test "a bad price, rate, date or job is refused" {
+  with_server(() => {
+    job = add_job()
+    for line in [("-1", "0"), ("1.001", "0"), ("10000000000", "0"), ("1", "-1"), ("1", "100.01")] {
+      expect quote(job, [line]).status() == 400
+    }
+
+    for date in ["2027-03-03", "2027-02-30", "0000-01-01"] {
+      expect quote(job, [("1", "0")], date).status() == 400
+    }
+
+    expect quote(job, []).status() == 400
+    expect quote(job, [("1", "0")], "2027-03-02").status() == 201
+    expect quote(job + 1, [("1", "0")]).status() == 404
+    expect admin().get("/jobs/{job + 1}/documents").status() == 404
   })
 }

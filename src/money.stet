@@ -2,8 +2,9 @@
 
 pub type Money = Decimal(2)
 
-// What a request may give for one line or one payment.
-pub type Amount = Money where 0 < it <= 9_999_999_999.99
+// What a request may give as the price of a line, which can be free, and as any other amount.
+pub type Price = Money where 0 <= it <= 9_999_999_999.99
+pub type Amount = Price where it > 0
 
 // A tax rate, such as 8.875.
 pub type Percent = Decimal(4)
@@ -12,7 +13,7 @@ pub type Rate = Percent where 0 <= it <= 100
 const whole_rate = 1_000_000  // 100%, in a Percent's units
 
 // Returns the tax on a price, to the nearest cent. Half a cent goes up.
-pub fn tax_on(net: Amount, rate: Rate) -> Money {
+pub fn tax_on(net: Price, rate: Rate) -> Money {
   claim 0 <= result <= net
   claim -1_000_000 < 2 * (result.units * 1_000_000 - net.units * rate.units) <= 1_000_000
 

@@ -1,0 +1,91 @@
+// Loads a job, and stores its documents. Every route that enters one goes through `enter`.
+import error
+import format
+import sql { Row }
+import time { Date }
+import server/db { Page, Tx }
+import server/http { Created, SignedIn }
+import server/owned
+import server/row
+import server/verbs { Verbs }
+import ./access { Author }
+import ./document { Document, Draft, DraftLine, Line, WithLines }
+import ./job { Job }
+
+pub fn add_routes(edit router: http.Router<Text>) {
+  router.query("GET /documents/:id", show_document)
+  router.query("GET /jobs/:id/documents", list_documents)
+}
+
+fn show_document(_: SignedIn<Text>, edit tx: Tx, id: Int) -> WithLines {
+  with_lines(edit tx, error.found(tx.find<Document>(access.documents(), id)))
+}
+
+fn list_documents(
+  _: SignedIn<Text>,
+  edit tx: Tx,
+  id: Int,
+  paging: owned.Wanted<100>,
+) -> Page<Document> {
+  must_exist(edit tx, id)
+  tx.page<Document>(access.documents().where("job_id = {id}"), "id", paging.page())
+}
+
+fn with_lines(edit tx: Tx, take document: Document) -> WithLines {
+  lines =
+    tx.all<Line>("select * from {access.lines()} where document_id = {document.id} order by id")
+  WithLines { document: format.Flat(document), lines }
+}
+
+pub fn must_exist(edit tx: Tx, job_id: Int) {
+  _ = error.found(tx.one<Int>("select id from {access.jobs()} where id = {job_id}"))
+}
+
+pub fn load(edit tx: Tx, id: Int) -> Job {
+  must_exist(edit tx, id)
+  documents = tx.all<Document>("select * from {access.documents()} where job_id = {id} order by id")
+  Job { id, documents }
+}
+
+// The most documents of one kind that a job may have, since each change works through all of them.
+const max_of_a_kind = 300
+
+// Adds the document that `make` drafts from the job as it stands.
+pub fn enter(
+  edit tx: Tx,
+  author: Author,
+  job_id: Int,
+  make: pure fn(Job) -> Draft fails error.Error,
+) -> Created<WithLines> {
+  before = load(edit tx, job_id)
+  draft = make(before)
+  refuse_future(draft.date)
+  if before.documents.count(each => each.kind == draft.kind) >= max_of_a_kind {
+    fail error.conflict("a job can have {max_of_a_kind} documents of a kind", code: "job_full")
+  }
+
+  added = insert(edit tx, author, job_id, draft)
+  Created(with_lines(edit tx, added))
+}
+
+// It may already be tomorrow where the business is.
+fn refuse_future(date: Date) {
+  if date > time.date(Clock.now() + 24h) {
+    fail error.with_field(error.bad_request("is in the future"), "date")
+  }
+}
+
+data NewLine is Row { document_id: Int, line: DraftLine }
+
+fn insert(edit tx: Tx, author: Author, job_id: Int, draft: Draft) -> Document {
+  added = row.required(tx.execute_one<Document>("""
+    insert into {access.documents_to_add(author)}
+      (job_id, kind, date, amount, note, refers_to, entered_by)
+    values ({job_id}, {draft.kind}, {draft.date}, {draft.amount}, {draft.note}, {draft.refers_to},
+      {author.account_id})
+    returning *
+    """))
+  lines = draft.lines.map(line => NewLine { document_id: added.id.value, line })
+  _ = tx.insert_all(access.lines_to_add(author), lines)
+  added
+}

@@ -1,0 +1,67 @@
+// Everything that's entered on a job is a document. One is never edited or deleted.
+import format
+import json { Json }
+import sql { Row }
+import time { Date }
+import server/row_ids { Id }
+import ./access { Documents, Lines }
+import ./money { Money, Price, Rate }
+
+pub type Label = Text where 1 <= it.char_count() <= 200
+pub type Note = Text where it.char_count() <= 1000
+
+pub type Kind = quote | invoice
+pub Kind is Json
+pub Kind is Row
+
+pub data Document is Json, Row {
+  id: Id<Documents>,
+  job_id: Int,
+  kind: Kind,
+  date: Date,
+  amount: Money,  // This includes any tax.
+  note: Text,
+  refers_to: Int?,
+  entered_by: Int,
+  entered_at: Moment,
+}
+
+pub data Line is Json, Row {
+  id: Id<Lines>,
+  document_id: Int,
+  description: Text,
+  rate: Rate,
+  net: Money,
+  tax: Money,
+}
+
+pub data WithLines is Json { document: format.Flat<Document>, lines: List<Line> }
+
+// A document that has no id yet.
+pub data Draft {
+  kind: Kind,
+  date: Date,
+  amount: Money,
+  note: Text,
+  refers_to: Int? = none,
+  lines: List<DraftLine> = [],
+}
+
+pub data DraftLine is Row { description: Text, rate: Rate, net: Money, tax: Money }
+
+// A line of a quote or an invoice, as the owner enters it.
+pub data Item is Json { description: Label, net: Price, rate: Rate }
+
+pub fn Item.taxed(self) -> DraftLine {
+  DraftLine { description: @description, rate: @rate, net: @net, tax: money.tax_on(@net, @rate) }
+}
+
+pub fn Draft.of_lines(
+  kind: Kind,
+  date: Date,
+  note: Str,
+  refers_to: Int?,
+  take lines: List<DraftLine>,
+) -> Draft {
+  Draft { kind, date, note, refers_to, amount: lines.sum(line => line.net + line.tax), lines }
+}
