@@ -29,12 +29,7 @@ pub fn spread(charges: [Charge], payments: [Payment]) -> List<Share> {
   // No line is overpaid, and its tax is in step with how much of it is paid, to the nearest cent.
   claim if has_distinct_ids(charges) {
     every charge in charges {
-      paid_on(result, charge.line_id) <= charge.gross.units
-        and tax_on(result, charge.line_id) == money.exact_tax_on_part(
-          charge.tax.units,
-          paid_on(result, charge.line_id),
-          charge.gross.units,
-        )
+      is_in_step(charge, paid_on(result, charge.line_id), tax_on(result, charge.line_id))
     }
   }
 
@@ -136,26 +131,31 @@ pub spec fn gross_in(shares: [Share]) -> Int { shares.sum(share => share.gross.u
 
 pub spec fn tax_in(shares: [Share]) -> Int { shares.sum(share => share.tax.units) }
 
-spec fn paid_on(shares: [Share], line_id: Int) -> Int {
+pub spec fn paid_on(shares: [Share], line_id: Int) -> Int {
   shares.sum(share => if share.line_id == line_id { share.gross.units } else { 0 })
 }
 
-spec fn tax_on(shares: [Share], line_id: Int) -> Int {
+pub spec fn tax_on(shares: [Share], line_id: Int) -> Int {
   shares.sum(share => if share.line_id == line_id { share.tax.units } else { 0 })
 }
 
-spec fn paid_from(shares: [Share], receipt_id: Int) -> Int {
+pub spec fn paid_from(shares: [Share], receipt_id: Int) -> Int {
   shares.sum(share => if share.receipt_id == receipt_id { share.gross.units } else { 0 })
 }
 
-spec fn kept_from(payments: [Payment], receipt_id: Int) -> Int {
+pub spec fn kept_from(payments: [Payment], receipt_id: Int) -> Int {
   payments.sum(payment => if payment.receipt_id == receipt_id { payment.amount.units } else { 0 })
 }
 
-spec fn has_distinct_ids(charges: [Charge]) -> Bool {
+pub spec fn has_distinct_ids(charges: [Charge]) -> Bool {
   every i in 0..charges.size {
     every j in 0..charges.size { i == j or charges[i].line_id != charges[j].line_id }
   }
+}
+
+pub spec fn is_in_step(charge: Charge, paid: Int, tax: Int) -> Bool {
+  paid <= charge.gross.units
+    and tax == money.exact_tax_on_part(charge.tax.units, paid, charge.gross.units)
 }
 
 spec fn is_explained_by(shares: [Share], before: Line, after: Line) -> Bool {

@@ -1,0 +1,113 @@
+// Works out the entries that bring a job's ledger up to date. An entry is never changed, so each
+// new one is the difference between what should have been reported and what has been.
+import ./money { Money }
+import ./spread { Charge, Payment, Share, gross_in, paid_from, paid_on, tax_in, tax_on }
+
+pub data Totals {
+  total: Money,
+  tax: Money,
+  received: Money,  // less what's been returned
+  paid: Money,
+  tax_collected: Money,
+  held: Money,  // what's been received beyond the total
+}
+
+pub data Settlement { entries: List<Share>, totals: Totals }
+
+// `posted` is what the ledger has for the job so far. The claims hold whatever that is, and so
+// after any history of quotes, credits and mistakes.
+pub fn settle(charges: [Charge], payments: [Payment], posted: [Share]) -> Settlement {
+  spec price = charges.sum(charge => charge.gross.units)
+  spec tax = charges.sum(charge => charge.tax.units)
+  spec received = payments.sum(payment => payment.amount.units)
+  spec reported = tax_in(posted) + tax_in(result.entries)
+
+  // Once the job is fully paid, its entries add up to its tax exactly. They're never more than
+  // that.
+  claim if received >= price { reported == tax }
+  claim 0 <= reported <= tax
+
+  // Tax only comes out of money that was received, and none of that money is lost.
+  claim reported <= received
+  claim gross_in(posted) + gross_in(result.entries) == result.totals.paid.units
+  claim result.totals.paid.units == min(received, price)
+  claim result.totals.paid.units + result.totals.held.units == received
+  claim result.totals.tax_collected.units == reported
+  claim result.totals.total.units == price and result.totals.tax.units == tax
+
+  // What `spread` says of each line and each receipt is true of the ledger as a whole.
+  claim if spread.has_distinct_ids(charges) {
+    every charge in charges {
+      spread.is_in_step(
+        charge,
+        paid_on(posted + result.entries, charge.line_id),
+        tax_on(posted + result.entries, charge.line_id),
+      )
+    }
+  }
+
+  claim every id: Int {
+    paid_from(posted + result.entries, id) <= spread.kept_from(payments, id)
+  }
+
+  wanted = spread.spread(charges, payments)
+  kept = payments.sum(payment => payment.amount)
+  paid = wanted.sum(share => share.gross)
+  totals = Totals {
+    total: charges.sum(charge => charge.gross),
+    tax: charges.sum(charge => charge.tax),
+    received: kept,
+    paid,
+    tax_collected: wanted.sum(share => share.tax),
+    held: kept - paid,
+  }
+
+  Settlement { entries: difference(posted, wanted), totals }
+}
+
+// Returns an entry for each receipt and line on which the two differ.
+fn difference(posted: [Share], wanted: [Share]) -> List<Share> {
+  claim adds_up(posted, result, wanted)
+
+  var changes = Changes()
+  for at, share in posted {
+    invariant is_keyed(changes) and adds_up(posted[..at], changes.values(), [])
+
+    add(edit changes, Share { ..share, gross: -share.gross, tax: -share.tax })
+  }
+
+  for at, share in wanted {
+    invariant is_keyed(changes) and adds_up(posted, changes.values(), wanted[..at])
+
+    add(edit changes, share)
+  }
+
+  changes.values().filter(change => change.gross != 0 or change.tax != 0)
+}
+
+type Changes = Map<(Int, Int), Share>
+
+fn add(edit changes: Changes, share: Share) {
+  proved require is_keyed(changes)
+  claim is_keyed(changes) and adds_up((old changes).values(), [share], changes.values())
+
+  key = (share.receipt_id, share.line_id)
+  edit change = changes.get_or_insert(key, Share { ..share, gross: 0, tax: 0 })
+  change.gross += share.gross
+  change.tax += share.tax
+}
+
+spec fn is_keyed(changes: Changes) -> Bool {
+  every key, change in changes { key == (change.receipt_id, change.line_id) }
+}
+
+// Together, `first` and `second` come to `both`: in all, on each line, and from each receipt.
+spec fn adds_up(first: [Share], second: [Share], both: [Share]) -> Bool {
+  gross_in(first) + gross_in(second) == gross_in(both)
+    and tax_in(first) + tax_in(second) == tax_in(both)
+    and every id: Int {
+      paid_on(first, id) + paid_on(second, id) == paid_on(both, id)
+        and tax_on(first, id) + tax_on(second, id) == tax_on(both, id)
+        and paid_from(first, id) + paid_from(second, id) == paid_from(both, id)
+    }
+}

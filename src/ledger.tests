@@ -1,0 +1,26 @@
+const deposit = Payment { receipt_id: 7, amount: 60 }
+const quoted = Charge { line_id: 1, gross: 120, tax: 20 }
+const on_quote = Share { receipt_id: 7, line_id: 1, gross: 60, tax: 10 }
+
+test "a ledger that's up to date gets no entry" {
+  expect settle([quoted], [deposit], []).entries == [on_quote]
+  expect settle([quoted], [deposit], [on_quote]).entries.is_empty()
+}
+
+test "a deposit is taken off the quote's line and put on the invoice's" {
+  billed = Charge { line_id: 2, gross: 105, tax: 5 }
+  expect settle([billed], [deposit], [on_quote]).entries == [
+    Share { receipt_id: 7, line_id: 1, gross: -60, tax: -10 },
+    Share { receipt_id: 7, line_id: 2, gross: 60, tax: 2.86 },
+  ]
+}
+
+test "a change to the tax alone gets an entry" {
+  expect settle([Charge { ..quoted, tax: 10 }], [deposit], [on_quote]).entries
+    == [Share { ..on_quote, gross: 0, tax: -5 }]
+}
+
+test "what's beyond the total is held" {
+  totals = settle([Charge { line_id: 1, gross: 24, tax: 4 }], [deposit], [on_quote]).totals
+  expect (totals.paid, totals.held, totals.tax_collected) == (24, 36, 4)
+}
