@@ -57,6 +57,17 @@ pub Owner is verbs.Caller<Text> {
   }
 }
 
+pub check Bookkeeper { pub author: Author }
+
+pub Bookkeeper is verbs.Caller<Text> {
+  checks = ["bookkeeper"]
+  fn admit(take by: SignedIn<Text>, _given: (), edit _tx: NoDatabase) -> Bookkeeper {
+    Bookkeeper {
+      author: Author { account_id: account_in_role(by, :bookkeeper), role: :bookkeeper },
+    }
+  }
+}
+
 // ## Tables
 // One server keeps one business's books, so no row has an owner of its own.
 
@@ -102,3 +113,10 @@ pub Lines is row_ids.Table {
 pub fn lines() -> sql.Rows<Lines> { Lines.rows().read_only() }
 
 pub fn lines_to_add(_: Author) -> sql.Writable<Lines, sql.Everyone> { Lines.rows() }
+
+pub type Entries {}
+Entries is tables.Shared { name = "entry" }
+
+pub fn entries() -> sql.Rows<Entries> { Entries.rows().read_only() }
+
+pub fn entries_to_add(_: Author) -> sql.Writable<Entries, sql.Everyone> { Entries.rows() }

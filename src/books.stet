@@ -10,6 +10,7 @@ import server/row
 import server/verbs { Verbs }
 import ./access { Author }
 import ./document { Document, Draft, DraftLine, Line, WithLines }
+import ./entries
 import ./job { Job }
 
 pub fn add_routes(edit router: http.Router<Text>) {
@@ -44,13 +45,18 @@ pub fn must_exist(edit tx: Tx, job_id: Int) {
 pub fn load(edit tx: Tx, id: Int) -> Job {
   must_exist(edit tx, id)
   documents = tx.all<Document>("select * from {access.documents()} where job_id = {id} order by id")
-  Job { id, documents }
+  var job = Job { id, documents }
+  job.lines = tx.all<Line>(
+    "select * from {access.lines()} where document_id = any({job.priced_documents()}) order by id"
+  )
+  job
 }
 
 // The most documents of one kind that a job may have, since each change works through all of them.
 const max_of_a_kind = 300
 
-// Adds the document that `make` drafts from the job as it stands.
+// Adds the document that `make` drafts from the job as it stands, and the entries that follow
+// from it.
 pub fn enter(
   edit tx: Tx,
   author: Author,
@@ -65,6 +71,9 @@ pub fn enter(
   }
 
   added = insert(edit tx, author, job_id, draft)
+  after = load(edit tx, job_id)
+  settlement = after.settle(entries.posted(edit tx, job_id))
+  entries.post(edit tx, author, after, added.id.value, settlement.entries)
   Created(with_lines(edit tx, added))
 }
 

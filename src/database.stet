@@ -60,5 +60,22 @@ pub Migrations is db.Schema {
     db_rules.on_delete("document_is_kept", "document", "false"),
     db_rules.on_update("line_is_final", "line", "false"),
     db_rules.on_delete("line_is_kept", "line", "false"),
+    db.step(
+      "create_entry",
+      """
+        create table entry (
+          id bigserial primary key,
+          job_id bigint not null references job,
+          receipt_id bigint not null references document,
+          line_id bigint not null references line,
+          cause_id bigint not null references document,
+          booked_on date not null,
+          gross numeric(18, 2) not null,
+          tax numeric(18, 2) not null);
+        create index entry_by_job on entry (job_id, id)
+        """,
+    ),
+    db_rules.on_update("entry_is_final", "entry", "false"),
+    db_rules.on_delete("entry_is_kept", "entry", "false"),
   ]
 }

@@ -1,15 +1,55 @@
 // What a job's documents come to, and which may be added to them. Nothing here uses the database.
 import error
 import time { Date }
-import ./document { Document, Draft, Item, Kind }
+import ./document { Document, Draft, Item, Kind, Line }
+import ./ledger { Settlement }
+import ./spread { Charge, Payment, Share }
 
-// The documents are in the order that they were entered.
-pub data Job { id: Int, documents: List<Document> }
+// The documents are in the order that they were entered. `lines` has those of `priced_documents`.
+pub data Job { id: Int, documents: List<Document>, lines: List<Line> = [] }
+
+// ## What it comes to
 
 // A later quote or invoice takes the place of an earlier one.
 fn Job.latest(self, kind: Kind) -> read Document? {
   @documents.last_where(each => each.kind == kind)
 }
+
+// The document whose lines money is spread over. Until there's an invoice, the quote is assumed.
+fn Job.basis(self) -> read Document? { @latest(:invoice) else @latest(:quote) }
+
+// The documents whose lines say what the job costs now.
+pub fn Job.priced_documents(self) -> List<Int> {
+  basis = @basis() else return []
+  [basis.id.value]
+}
+
+pub fn Job.charges(self) -> List<Charge> {
+  @lines.map(line => Charge { line_id: line.id.value, gross: line.net + line.tax, tax: line.tax })
+}
+
+// These are in the order that the money came in, whichever order it was recorded in.
+pub fn Job.payments(self) -> List<Payment> {
+  @documents
+    .filter(each => each.kind == :receipt)
+    .sorted_by(receipt => receipt.date)
+    .map(receipt => Payment { receipt_id: receipt.id.value, amount: receipt.amount })
+}
+
+// Fails if the job has money and no lines, since that money's tax would go unreported.
+pub fn Job.settle(self, posted: [Share]) -> Settlement {
+  payments = @payments()
+  if @basis() is none and payments.any(payment => payment.amount > 0) {
+    fail error.conflict(
+      "a job with money on it needs a quote or an invoice",
+      code: "nothing_to_pay",
+    )
+  }
+
+  ledger.settle(@charges(), payments, posted)
+}
+
+// ## What may be added
 
 fn Job.refuse_if_invoiced(self) {
   if @latest(:invoice) is not none {

@@ -13,13 +13,17 @@ import ./accounts
 import ./billing
 import ./books
 import ./database
+import ./entries
 import ./jobs
+import ./receipts
 
 fn add_routes(edit router: http.Router<Text>) {
   accounts.add_routes(edit router)
   jobs.add_routes(edit router)
   billing.add_routes(edit router)
+  receipts.add_routes(edit router)
   books.add_routes(edit router)
+  entries.add_routes(edit router)
   router.health("/healthz", () => true)
 }
 

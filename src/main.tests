@@ -117,3 +117,64 @@ test "a bad price, rate, date or job is refused" {
     expect admin().get("/jobs/{job + 1}/documents").status() == 404
   })
 }
+
+// ## Receipts
+
+fn money_on(date: Str, amount: Str) -> Text { "\{\"date\":\"{date}\",\"amount\":{amount}}" }
+
+fn receive(by: TestClient, job: Int, amount: Str, date: Str = "2027-01-15") -> Reply {
+  by.post("/jobs/{job}/receipts", money_on(date, amount))
+}
+
+// Returns these fields of each item in a list, with spaces between them.
+fn columns(reply: Reply, fields: [Str], list: Str = "items") -> List<Text> {
+  List.filled_by(reply.int_at("{list}.size"), at => {
+    fields.map(field => reply.json_at("{list}.{at}.{field}").replace("\"", "")).join(" ")
+  })
+}
+
+fn entries_of(job: Int, fields: [Str]) -> List<Text> {
+  columns(admin().get("/jobs/{job}/entries"), fields)
+}
+
+test "a part payment is spread over the lines, and each entry names its receipt and line" {
+  with_server(() => {
+    (bo, job) = (add_person("bo", "bookkeeper"), add_job())
+    expect receive(bo, job, "50").text_at("code") == "nothing_to_pay"
+    _ = invoice(job, [("100", "20"), ("80", "0")])
+    expect receive(admin(), job, "50").status() == 403 and receive(bo, job, "0").status() == 400
+
+    id = receive(bo, job, "50").int_at("id")
+    expect entries_of(job, ["receipt_id", "line_id", "booked_on", "net", "tax"])
+      == ["{id} 1 2027-01-15 25.00 5.00", "{id} 2 2027-01-15 20.00 0.00"]
+  })
+}
+
+test "a payment on a quote is carried onto the invoice, at the invoice's rates" {
+  with_server(() => {
+    (bo, job) = (add_person("bo", "bookkeeper"), add_job())
+    _ = quote(job, [("100", "20")])
+    _ = receive(bo, job, "60")
+    _ = invoice(job, [("100", "20"), ("120", "0")])
+    expect entries_of(job, ["cause_kind", "line_id", "gross", "tax"]) == [
+      "receipt 1 60.00 10.00",
+      "invoice 1 -60.00 -10.00",
+      "invoice 2 30.00 5.00",
+      "invoice 3 30.00 0.00",
+    ]
+  })
+}
+
+test "the money that came first pays first, even if it's recorded last" {
+  with_server(() => {
+    (bo, job) = (add_person("bo", "bookkeeper"), add_job())
+    _ = invoice(job, [("100", "20")])
+    _ = receive(bo, job, "120", "2027-02-15")
+    _ = receive(bo, job, "120", "2027-01-15")
+    expect entries_of(job, ["booked_on", "tax"]) == [
+      "2027-02-15 20.00",
+      "2027-02-15 -20.00",
+      "2027-01-15 20.00",
+    ]
+  })
+}

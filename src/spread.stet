@@ -1,4 +1,5 @@
 // Spreads payments over lines, and works out the tax that each one collects.
+import sql { Row }
 import ./money { Money }
 
 // What one line costs. `gross` includes `tax`.
@@ -8,7 +9,7 @@ pub data Charge { line_id: Int, gross: Money, tax: Money } where 0 <= tax <= gro
 pub data Payment { receipt_id: Int, amount: Money } where amount >= 0
 
 // The part of one receipt that went to one line. `gross` includes `tax`.
-pub data Share { receipt_id: Int, line_id: Int, gross: Money, tax: Money }
+pub data Share is Row { receipt_id: Int, line_id: Int, gross: Money, tax: Money }
 
 // Spreads each payment, in order, over what's still open on the lines. Money that's left over when
 // they're all paid is in no share.

@@ -1,0 +1,76 @@
+// The ledger's rows. Each is an amount of tax to report, on one line and from one receipt.
+import json { Json }
+import sql { Row }
+import time { Date }
+import server/db { Page, Tx }
+import server/http { SignedIn }
+import server/owned
+import server/verbs { Verbs }
+import ./access { Author }
+import ./books
+import ./document { Kind }
+import ./job { Job }
+import ./money { Money, Rate }
+import ./spread { Share }
+
+pub fn add_routes(edit router: http.Router<Text>) {
+  router.query("GET /jobs/:id/entries", list_for_job)
+}
+
+// Returns what the job's entries add up to, for each receipt and line.
+pub fn posted(edit tx: Tx, job_id: Int) -> List<Share> {
+  tx.all<Share>("""
+    select receipt_id, line_id, sum(gross) as gross, sum(tax) as tax
+    from {access.entries()} where job_id = {job_id}
+    group by receipt_id, line_id having sum(gross) <> 0 or sum(tax) <> 0
+    order by receipt_id, line_id
+    """)
+}
+
+data NewEntry is Row { job_id: Int, cause_id: Int, booked_on: Date, share: Share }
+
+// `cause_id` is the document that made these entries necessary.
+pub fn post(edit tx: Tx, author: Author, job: Job, cause_id: Int, shares: [Share]) {
+  dates = Map.of(job.documents, document => (document.id.value, document.date))
+  new = shares.map(share => {
+    received_on = dates.get(share.receipt_id) else panic("a share's receipt is one of its job's")
+    NewEntry { job_id: job.id, cause_id, booked_on: received_on, share }
+  })
+
+  _ = tx.insert_all(access.entries_to_add(author), new)
+}
+
+data Entry is Json, Row {
+  id: Int,
+  job_id: Int,
+  booked_on: Date,
+  net: Money,
+  tax: Money,
+  gross: Money,
+  receipt_id: Int,
+  received_on: Date,
+  line_id: Int,
+  line_document_id: Int,
+  description: Text,
+  rate: Rate,
+  cause_id: Int,
+  cause_kind: Kind,
+}
+
+fn traced() -> sql.Rows<Entry> {
+  """
+    select entry.id, entry.job_id, entry.booked_on, entry.gross - entry.tax as net, entry.tax,
+      entry.gross, entry.receipt_id, receipt.date as received_on, entry.line_id,
+      line.document_id as line_document_id, line.description, line.rate, entry.cause_id,
+      cause.kind as cause_kind
+    from {access.entries()}
+    join {access.documents()} receipt on receipt.id = entry.receipt_id
+    join {access.documents()} cause on cause.id = entry.cause_id
+    join {access.lines()} on line.id = entry.line_id
+    """
+}
+
+fn list_for_job(_: SignedIn<Text>, edit tx: Tx, id: Int, paging: owned.Wanted<500>) -> Page<Entry> {
+  books.must_exist(edit tx, id)
+  tx.page<Entry>(traced().where("job_id = {id}"), "id", paging.page())
+}

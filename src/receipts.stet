@@ -1,0 +1,25 @@
+// The routes by which a bookkeeper records money.
+import json { Json }
+import time { Date }
+import server/db { Tx }
+import server/http { Created }
+import server/verbs { Verbs }
+import ./access { Bookkeeper }
+import ./books
+import ./document { Draft, Note, WithLines }
+import ./money { Amount }
+
+pub fn add_routes(edit router: http.Router<Text>) {
+  router.change("POST /jobs/:id/receipts", add_receipt)
+}
+
+data NewReceipt is Json { date: Date, amount: Amount, note: Note = "" }
+
+fn add_receipt(by: Bookkeeper, edit tx: Tx, id: Int, new: NewReceipt) -> Created<WithLines> {
+  books.enter(edit tx, by.author, id, _ => Draft {
+    kind: :receipt,
+    date: new.date,
+    amount: new.amount,
+    note: new.note,
+  })
+}
