@@ -7,9 +7,11 @@ import server/verbs { Verbs }
 import ./access { Owner }
 import ./books
 import ./document { Item, Note, WithLines }
+import ./money { Amount }
 
 pub fn add_routes(edit router: http.Router<Text>) {
   router.change("POST /jobs/:id/quotes", add_quote)
+  router.change("POST /jobs/:id/deposits", add_deposit)
   router.change("POST /jobs/:id/invoices", add_invoice)
 }
 
@@ -20,6 +22,13 @@ data NewQuote is Json { date: Date, lines: Items, note: Note = "" }
 
 fn add_quote(owner: Owner, edit tx: Tx, id: Int, new: NewQuote) -> Created<WithLines> {
   books.enter(edit tx, owner.author, id, job => job.draft_quote(new.date, new.note, new.lines))
+}
+
+data NewAmount is Json { date: Date, amount: Amount, note: Note = "" }
+
+// This asks for the money. A bookkeeper records it as a receipt when it comes.
+fn add_deposit(owner: Owner, edit tx: Tx, id: Int, new: NewAmount) -> Created<WithLines> {
+  books.enter(edit tx, owner.author, id, job => job.draft_deposit(new.date, new.note, new.amount))
 }
 
 data NewInvoice is Json { date: Date, lines: Items, note: Note = "", replaces: Int? = none }

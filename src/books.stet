@@ -9,6 +9,7 @@ import server/owned
 import server/row
 import server/verbs { Verbs }
 import ./access { Author }
+import ./balance { Balance }
 import ./document { Document, Draft, DraftLine, Line, WithLines }
 import ./entries
 import ./job { Job }
@@ -55,6 +56,8 @@ pub fn load(edit tx: Tx, id: Int) -> Job {
 // The most documents of one kind that a job may have, since each change works through all of them.
 const max_of_a_kind = 300
 
+data StoredBalance is Row { id: Int, balance: Balance }
+
 // Adds the document that `make` drafts from the job as it stands, and the entries that follow
 // from it.
 pub fn enter(
@@ -63,6 +66,8 @@ pub fn enter(
   job_id: Int,
   make: pure fn(Job) -> Draft fails error.Error,
 ) -> Created<WithLines> {
+  // Changes to one job take turns.
+  stored = error.found(tx.find_for_update<StoredBalance>(access.jobs_to_change(author), job_id))
   before = load(edit tx, job_id)
   draft = make(before)
   refuse_future(draft.date)
@@ -74,6 +79,11 @@ pub fn enter(
   after = load(edit tx, job_id)
   settlement = after.settle(entries.posted(edit tx, job_id))
   entries.post(edit tx, author, after, added.id.value, settlement.entries)
+  tx.save(access.jobs_to_change(author), stored, StoredBalance {
+    id: job_id,
+    balance: after.balance(settlement.totals),
+  })
+
   Created(with_lines(edit tx, added))
 }
 

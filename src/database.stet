@@ -77,5 +77,32 @@ pub Migrations is db.Schema {
     ),
     db_rules.on_update("entry_is_final", "entry", "false"),
     db_rules.on_delete("entry_is_kept", "entry", "false"),
+    db.step(
+      "add_job_balance",
+      """
+        alter table job
+          add status text not null default 'new',
+          add total numeric(18, 2) not null default 0,
+          add tax numeric(18, 2) not null default 0,
+          add received numeric(18, 2) not null default 0,
+          add paid numeric(18, 2) not null default 0,
+          add tax_collected numeric(18, 2) not null default 0,
+          add held numeric(18, 2) not null default 0,
+          add deposit numeric(18, 2) not null default 0,
+          add due numeric(18, 2) not null default 0,
+          add constraint paid_in_full_is_taxed_in_full check (paid < total or tax_collected = tax),
+          add constraint tax_comes_from_money check (tax_collected between 0 and least(tax, paid)),
+          add constraint no_money_is_lost check (paid = least(received, total) and held = received - paid);
+        create index job_by_status on job (status, id)
+        """,
+    ),
+    db_rules.always(
+      "entries_add_up",
+      "job",
+      """
+        paid = (select coalesce(sum(gross), 0) from entry where job_id = job.id)
+          and tax_collected = (select coalesce(sum(tax), 0) from entry where job_id = job.id)
+        """,
+    ),
   ]
 }

@@ -1,12 +1,22 @@
 // What a job's documents come to, and which may be added to them. Nothing here uses the database.
 import error
 import time { Date }
+import ./balance { Balance }
 import ./document { Document, Draft, Item, Kind, Line }
-import ./ledger { Settlement }
+import ./ledger { Settlement, Totals }
+import ./money { Amount, Money }
 import ./spread { Charge, Payment, Share }
 
 // The documents are in the order that they were entered. `lines` has those of `priced_documents`.
 pub data Job { id: Int, documents: List<Document>, lines: List<Line> = [] }
+
+pub fn Job.document(self, id: Int) -> read Document {
+  @documents.first_where(each => each.id.value == id) else panic("the id is from this job")
+}
+
+pub fn Job.line(self, id: Int) -> read Line {
+  @lines.first_where(each => each.id.value == id) else panic("the id is from this job's charges")
+}
 
 // ## What it comes to
 
@@ -49,6 +59,16 @@ pub fn Job.settle(self, posted: [Share]) -> Settlement {
   ledger.settle(@charges(), payments, posted)
 }
 
+fn Job.sum_of(self, kind: Kind) -> Money {
+  @documents.filter(each => each.kind == kind).sum(each => each.amount)
+}
+
+pub fn Job.balance(self, totals: Totals) -> Balance {
+  basis = @basis() else return balance.before_quote(totals)
+  if basis.kind == :quote { return balance.of_quote(totals, @sum_of(:deposit)) }
+  balance.of_invoice(totals, @sum_of(:deposit))
+}
+
 // ## What may be added
 
 fn Job.refuse_if_invoiced(self) {
@@ -61,6 +81,16 @@ pub fn Job.draft_quote(self, date: Date, note: Str, items: [Item]) -> Draft {
   @refuse_if_invoiced()
   replaces = @latest(:quote).map(quote => quote.id.value)
   Draft.of_lines(:quote, date, note, replaces, items.map(item => item.taxed()))
+}
+
+pub fn Job.draft_deposit(self, date: Date, note: Str, amount: Amount) -> Draft {
+  @refuse_if_invoiced()
+  quote = @latest(:quote) else fail error.conflict("this job has no quote", code: "no_quote")
+  if @sum_of(:deposit) + amount > quote.amount {
+    fail error.conflict("the deposits would be more than the quote", code: "too_much")
+  }
+
+  Draft { kind: :deposit, date, note, amount, refers_to: quote.id.value }
 }
 
 // A second invoice has to name the first, so that nobody replaces one by accident.

@@ -1,22 +1,96 @@
 // The routes for jobs. A job is one piece of work for one customer.
+import error
+import format
 import json { Json }
 import sql { Row }
-import server/db { Tx }
-import server/http { Created }
+import time { Date }
+import server/db { Page, Tx }
+import server/http { Created, SignedIn }
+import server/owned
 import server/row
 import server/row_ids { Id }
 import server/verbs { Verbs }
 import ./access { Jobs, Owner }
+import ./balance { Balance, Status }
+import ./books
 import ./document { Label }
+import ./entries
+import ./money { Money, Rate }
 
-pub fn add_routes(edit router: http.Router<Text>) { router.change("POST /jobs", add_job) }
+pub fn add_routes(edit router: http.Router<Text>) {
+  router.change("POST /jobs", add_job)
+  router.read("GET /jobs", list_jobs)
+  router.query("GET /jobs/:id", show_job)
+}
 
 data NewJob is Json { customer: Label, title: Label }
-data JobRow is Json, Row { id: Id<Jobs>, customer: Text, title: Text }
 
-fn add_job(owner: Owner, edit tx: Tx, new: NewJob) -> Created<JobRow> {
-  Created(row.required(tx.execute_one<JobRow>("""
+data Summary is Json, Row {
+  id: Id<Jobs>,
+  customer: Text,
+  title: Text,
+  balance: format.Flat<Balance>,
+}
+
+fn add_job(owner: Owner, edit tx: Tx, new: NewJob) -> Created<Summary> {
+  Created(row.required(tx.execute_one<Summary>("""
     insert into {access.jobs_to_change(owner.author)} (customer, title)
     values ({new.customer}, {new.title}) returning *
     """)))
+}
+
+data Filter is http.Query { status: Status? = none }
+
+fn list_jobs(_: SignedIn<Text>, filter: Filter, paging: owned.Wanted<100>) -> Page<Summary> {
+  var rows = access.jobs()
+  if filter.status is some(status) { rows = rows.where("status = {status}") }
+  db.page<Summary>(rows, "id", paging.page())
+}
+
+data LineBalance is Json {
+  id: Int,
+  description: Text,
+  rate: Rate,
+  total: Money,
+  tax: Money,
+  paid: Money,
+  tax_collected: Money,
+}
+
+data ReceiptBalance is Json { id: Int, date: Date, received: Money, held: Money }
+
+data Details is Json {
+  summary: format.Flat<Summary>,
+  lines: List<LineBalance>,
+  receipts: List<ReceiptBalance>,
+}
+
+fn show_job(_: SignedIn<Text>, edit tx: Tx, id: Int) -> Details {
+  summary = error.found(tx.find<Summary>(access.jobs(), id))
+  (job, posted) = (books.load(edit tx, id), entries.posted(edit tx, id))
+
+  lines = job.charges().map(charge => {
+    line = job.line(charge.line_id)
+    shares = posted.filter(share => share.line_id == charge.line_id)
+    LineBalance {
+      id: charge.line_id,
+      description: line.description,
+      rate: line.rate,
+      total: charge.gross,
+      tax: charge.tax,
+      paid: shares.sum(share => share.gross),
+      tax_collected: shares.sum(share => share.tax),
+    }
+  })
+
+  var spent = Map<Int, Money>()
+  for share in posted { spent.get_or_insert(share.receipt_id, 0) += share.gross }
+  receipts = job.payments().map(payment => ReceiptBalance {
+    id: payment.receipt_id,
+    date: job.document(payment.receipt_id).date,
+    received: payment.amount,
+    held: payment.amount - (spent.get(payment.receipt_id) else 0),
+  })
+
+  Details { summary: format.Flat(summary), lines, receipts }
 }

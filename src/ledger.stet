@@ -1,9 +1,11 @@
 // Works out the entries that bring a job's ledger up to date. An entry is never changed, so each
 // new one is the difference between what should have been reported and what has been.
+import json { Json }
+import sql { Row }
 import ./money { Money }
 import ./spread { Charge, Payment, Share, gross_in, paid_from, paid_on, tax_in, tax_on }
 
-pub data Totals {
+pub data Totals is Json, Row {
   total: Money,
   tax: Money,
   received: Money,  // less what's been returned

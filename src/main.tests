@@ -178,3 +178,62 @@ test "the money that came first pays first, even if it's recorded last" {
     ]
   })
 }
+
+// ## Deposits and balances
+
+fn ask_deposit(job: Int, amount: Str) -> Reply {
+  admin().post("/jobs/{job}/deposits", money_on("2027-01-06", amount))
+}
+
+fn balance_of(job: Int, fields: [Str]) -> Text {
+  shown = admin().get("/jobs/{job}")
+  fields.map(field => shown.json_at(field).replace("\"", "")).join(" ")
+}
+
+test "a deposit is due until it's received, and only then creates tax" {
+  with_server(() => {
+    (bo, job) = (add_person("bo", "bookkeeper"), add_job())
+    fields = ["status", "due", "tax_collected"]
+    expect balance_of(job, fields) == "new 0.00 0.00"
+    expect ask_deposit(job, "60").text_at("code") == "no_quote"
+
+    _ = quote(job, [("100", "20")])
+    expect ask_deposit(job, "60").status() == 201
+    expect ask_deposit(job, "60.01").text_at("code") == "too_much"
+    expect balance_of(job, fields) == "quoted 60.00 0.00"
+
+    _ = receive(bo, job, "60")
+    expect balance_of(job, fields) == "quoted 0.00 10.00"
+
+    _ = invoice(job, [("200", "5")])
+    expect balance_of(job, fields) == "invoiced 150.00 2.86"
+    expect ask_deposit(job, "1").text_at("code") == "invoiced"
+
+    _ = receive(bo, job, "150")
+    expect balance_of(job, fields) == "paid 0.00 10.00"
+  })
+}
+
+test "a deposit that's more than the final invoice is partly held, and that part isn't taxed" {
+  with_server(() => {
+    (bo, job) = (add_person("bo", "bookkeeper"), add_job())
+    _ = quote(job, [("100", "20")])
+    _ = receive(bo, job, "60")
+    _ = invoice(job, [("10", "20"), ("8", "0")])
+
+    shown = admin().get("/jobs/{job}")
+    expect columns(shown, ["total", "paid", "tax_collected"], "lines")
+      == ["12.00 12.00 2.00", "8.00 8.00 0.00"]
+    expect columns(shown, ["received", "held"], "receipts") == ["60.00 40.00"]
+    expect balance_of(job, ["status", "held", "tax_collected"]) == "paid 40.00 2.00"
+  })
+}
+
+test "jobs are listed by status" {
+  with_server(() => {
+    (first, second) = (add_job(), add_job())
+    _ = quote(second, [("100", "20")])
+    expect columns(admin().get("/jobs"), ["id", "total"]) == ["{first} 0.00", "{second} 120.00"]
+    expect columns(admin().get("/jobs?status=quoted"), ["id"]) == ["{second}"]
+  })
+}
