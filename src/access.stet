@@ -68,6 +68,15 @@ pub Bookkeeper is verbs.Caller<Text> {
   }
 }
 
+pub check Accountant { pub account_id: Int }
+
+pub Accountant is verbs.Caller<Text> {
+  checks = ["accountant"]
+  fn admit(take by: SignedIn<Text>, _given: (), edit _tx: NoDatabase) -> Accountant {
+    Accountant { account_id: account_in_role(by, :accountant) }
+  }
+}
+
 // ## Tables
 // One server keeps one business's books, so no row has an owner of its own.
 
@@ -120,3 +129,10 @@ Entries is tables.Shared { name = "entry" }
 pub fn entries() -> sql.Rows<Entries> { Entries.rows().read_only() }
 
 pub fn entries_to_add(_: Author) -> sql.Writable<Entries, sql.Everyone> { Entries.rows() }
+
+pub type Periods {}
+Periods is tables.Shared { name = "period" }
+
+pub fn periods() -> sql.Rows<Periods> { Periods.rows().read_only() }
+
+pub fn periods_to_change(_: Accountant) -> sql.Writable<Periods, sql.Everyone> { Periods.rows() }

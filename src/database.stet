@@ -104,5 +104,25 @@ pub Migrations is db.Schema {
           and tax_collected = (select coalesce(sum(tax), 0) from entry where job_id = job.id)
         """,
     ),
+    db.step(
+      "create_period",
+      """
+        create table period (
+          id bigserial primary key,
+          starts_on date check (starts_on <= ends_on),
+          ends_on date not null unique,
+          closed_at timestamptz,
+          closed_by bigint references account,
+          exclude using gist (daterange(starts_on, ends_on, '[]') with &&));
+        create index entry_by_day on entry (booked_on, id)
+        """,
+    ),
+    db_rules.on_update("closed_period_is_final", "period", "old.closed_at is null"),
+    db_rules.on_delete("closed_period_is_kept", "period", "old.closed_at is null"),
+    db_rules.on_insert(
+      "entry_is_in_open_period",
+      "entry",
+      "not exists (select 1 from period where closed_at is not null and ends_on >= new.booked_on)",
+    ),
   ]
 }

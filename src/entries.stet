@@ -11,6 +11,7 @@ import ./books
 import ./document { Kind }
 import ./job { Job }
 import ./money { Money, Rate }
+import ./periods
 import ./spread { Share }
 
 pub fn add_routes(edit router: http.Router<Text>) {
@@ -31,10 +32,16 @@ data NewEntry is Row { job_id: Int, cause_id: Int, booked_on: Date, share: Share
 
 // `cause_id` is the document that made these entries necessary.
 pub fn post(edit tx: Tx, author: Author, job: Job, cause_id: Int, shares: [Share]) {
+  closed = periods.closed_through(edit tx)
   dates = Map.of(job.documents, document => (document.id.value, document.date))
   new = shares.map(share => {
     received_on = dates.get(share.receipt_id) else panic("a share's receipt is one of its job's")
-    NewEntry { job_id: job.id, cause_id, booked_on: received_on, share }
+    NewEntry {
+      job_id: job.id,
+      cause_id,
+      booked_on: periods.booking_day(received_on, closed),
+      share,
+    }
   })
 
   _ = tx.insert_all(access.entries_to_add(author), new)

@@ -15,6 +15,7 @@ import ./books
 import ./database
 import ./entries
 import ./jobs
+import ./periods
 import ./receipts
 
 fn add_routes(edit router: http.Router<Text>) {
@@ -24,6 +25,7 @@ fn add_routes(edit router: http.Router<Text>) {
   receipts.add_routes(edit router)
   books.add_routes(edit router)
   entries.add_routes(edit router)
+  periods.add_routes(edit router)
   router.health("/healthz", () => true)
 }
 

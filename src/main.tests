@@ -237,3 +237,84 @@ test "jobs are listed by status" {
     expect columns(admin().get("/jobs?status=quoted"), ["id"]) == ["{second}"]
   })
 }
+
+// ## Periods
+
+fn add_period(by: TestClient, ends_on: Str) -> Reply {
+  by.post("/periods", json.object().text("ends_on", ends_on).finish())
+}
+
+fn close(by: TestClient, period: Int) -> Reply { by.post("/periods/{period}/close", "") }
+
+// The periods end with January, February and March, and have those months' numbers as their ids.
+// Returns a bookkeeper and an accountant.
+fn open_books() -> (TestClient, TestClient) {
+  (bo, cy) = (add_person("bo", "bookkeeper"), add_person("cy", "accountant"))
+  for ends_on in ["2027-01-31", "2027-02-28", "2027-03-31"] { _ = add_period(cy, ends_on) }
+  (bo, cy)
+}
+
+fn tax_by_period() -> List<Text> {
+  [1, 2, 3].map(period => admin().get("/periods/{period}").json_at("tax"))
+}
+
+test "each period reports the tax on the money that came in on its days" {
+  with_server(() => {
+    ((bo, _), job) = (open_books(), add_job())
+    _ = invoice(job, [("100", "20")])
+    for date in ["2027-01-31", "2027-02-01", "2027-03-01"] { _ = receive(bo, job, "40", date) }
+    expect tax_by_period() == ["6.67", "6.66", "6.67"]
+  })
+}
+
+test "a closed period stays as it was, and its correction is in the next open one" {
+  with_server(() => {
+    ((bo, cy), job) = (open_books(), add_job())
+    _ = quote(job, [("100", "20")])
+    _ = receive(bo, job, "60")
+    january = close(cy, 1).body
+
+    _ = invoice(job, [("100", "20"), ("120", "0")])
+    _ = receive(bo, job, "180", "2027-02-15")
+    expect cy.get("/periods/1").body == january
+    expect tax_by_period() == ["10.00", "10.00", "0.00"]
+
+    fields = ["rate", "net", "tax", "corrected_net", "corrected_tax"]
+    expect columns(cy.get("/periods/2"), fields, "rates")
+      == ["0.0000 120.00 0.00 30.00 0.00", "20.0000 50.00 10.00 -25.00 -5.00"]
+  })
+}
+
+test "a receipt that's recorded late skips every closed period, and waits for an open one" {
+  with_server(() => {
+    ((bo, cy), job) = (open_books(), add_job())
+    _ = invoice(job, [("100", "20")])
+    expect close(cy, 1).status() == 200 and close(cy, 2).status() == 200
+    expect cy.delete("/periods/3").status() == 204
+
+    _ = receive(bo, job, "120", "1999-12-31")
+    added = add_period(cy, "2027-06-30")
+    expect added.text_at("starts_on") == "2027-03-01"
+    expect cy.get("/periods/{added.int_at("id")}").json_at("corrected_tax") == "20.00"
+    expect cy.get("/periods/1").json_at("tax") == "0.00"
+  })
+}
+
+test "periods are closed once, in order, after they end, and by an accountant" {
+  with_server(() => {
+    (bo, cy) = open_books()
+    expect add_period(cy, "2027-03-31").text_at("code") == "overlaps"
+    expect close(cy, 2).text_at("code") == "earlier_open"
+    expect close(bo, 1).status() == 403 and close(admin(), 1).status() == 403
+    expect close(cy, 1).int_at("closed_by") == 3
+    expect close(cy, 1).text_at("code") == "closed"
+    expect cy.delete("/periods/1").text_at("code") == "closed"
+    expect cy.delete("/periods/2").text_at("code") == "not_last"
+
+    expect close(cy, 2).status() == 200 and cy.delete("/periods/3").status() == 204
+    expect close(cy, add_period(cy, "2027-03-01").int_at("id")).text_at("code") == "not_ended"
+    expect add_period(cy, "9999-12-31").status() == 201
+    expect add_period(cy, "9999-12-31").text_at("code") == "overlaps"
+    expect bo.get("/periods").int_at("items.size") == 4
+  })
+}
