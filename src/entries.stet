@@ -16,6 +16,7 @@ import ./spread { Share }
 
 pub fn add_routes(edit router: http.Router<Text>) {
   router.query("GET /jobs/:id/entries", list_for_job)
+  router.query("GET /periods/:id/entries", list_for_period)
 }
 
 // Returns what the job's entries add up to, for each receipt and line.
@@ -47,10 +48,12 @@ pub fn post(edit tx: Tx, author: Author, job: Job, cause_id: Int, shares: [Share
   _ = tx.insert_all(access.entries_to_add(author), new)
 }
 
-data Entry is Json, Row {
+data Entry is Row {
   id: Int,
   job_id: Int,
   booked_on: Date,
+  period_id: Int?,           // none until the accountant adds a period that has that day
+  corrects_period_id: Int?,  // the receipt's own period, if that was already closed
   net: Money,
   tax: Money,
   gross: Money,
@@ -64,12 +67,19 @@ data Entry is Json, Row {
   cause_kind: Kind,
 }
 
+Entry is Json { writes_null = true }
+
 fn traced() -> sql.Rows<Entry> {
   """
     select entry.id, entry.job_id, entry.booked_on, entry.gross - entry.tax as net, entry.tax,
       entry.gross, entry.receipt_id, receipt.date as received_on, entry.line_id,
       line.document_id as line_document_id, line.description, line.rate, entry.cause_id,
-      cause.kind as cause_kind
+      cause.kind as cause_kind,
+      (select id from {access.periods()} where period.ends_on >= entry.booked_on
+        order by period.ends_on limit 1) as period_id,
+      (select id from {access.periods()}
+        where entry.booked_on > receipt.date and period.ends_on >= receipt.date
+        order by period.ends_on limit 1) as corrects_period_id
     from {access.entries()}
     join {access.documents()} receipt on receipt.id = entry.receipt_id
     join {access.documents()} cause on cause.id = entry.cause_id
@@ -80,4 +90,25 @@ fn traced() -> sql.Rows<Entry> {
 fn list_for_job(_: SignedIn<Text>, edit tx: Tx, id: Int, paging: owned.Wanted<500>) -> Page<Entry> {
   books.must_exist(edit tx, id)
   tx.page<Entry>(traced().where("job_id = {id}"), "id", paging.page())
+}
+
+data Filter is http.Query { rate: Rate? = none, is_correction: Bool? = none }
+
+// With these filters, each amount in a period's report has a list of entries that adds up to it.
+fn list_for_period(
+  _: SignedIn<Text>,
+  edit tx: Tx,
+  id: Int,
+  filter: Filter,
+  paging: owned.Wanted<500>,
+) -> Page<Entry> {
+  period = periods.find(edit tx, id)
+  var rows = traced().where("booked_on <= {period.ends_on}")
+  if period.starts_on is some(start) { rows = rows.where("booked_on >= {start}") }
+  if filter.rate is some(rate) { rows = rows.where("rate = {rate}") }
+  if filter.is_correction is some(wanted) {
+    rows = rows.where("(booked_on > received_on) = {wanted}")
+  }
+
+  tx.page<Entry>(rows, "booked_on, id", paging.page())
 }

@@ -318,3 +318,28 @@ test "periods are closed once, in order, after they end, and by an accountant" {
     expect bo.get("/periods").int_at("items.size") == 4
   })
 }
+
+test "each reported amount is traced to its receipt, its line and its cause" {
+  with_server(() => {
+    ((bo, cy), job) = (open_books(), add_job())
+    _ = quote(job, [("100", "20")])
+    deposit = receive(bo, job, "60").int_at("id")
+    _ = close(cy, 1)
+    billed = invoice(job, [("100", "20"), ("120", "0")]).int_at("id")
+    rest = receive(bo, job, "180", "2027-02-15").int_at("id")
+
+    fields = ["period_id", "corrects_period_id", "receipt_id", "line_id", "cause_id", "tax"]
+    expect columns(cy.get("/periods/1/entries"), fields) == ["1 null {deposit} 1 {deposit} 10.00"]
+    expect columns(cy.get("/periods/2/entries?rate=20"), fields) == [
+      "2 1 {deposit} 1 {billed} -10.00",
+      "2 1 {deposit} 2 {billed} 5.00",
+      "2 null {rest} 2 {rest} 15.00",
+    ]
+
+    expect cy.get("/periods/2/entries?is_correction=false").int_at("items.size") == 2
+    first = cy.get("/periods/2/entries?is_correction=true&limit=2")
+    last = cy.get("/periods/2/entries?is_correction=true&after={first.text_at("next")}")
+    expect columns(first, ["line_id"]) + columns(last, ["line_id"]) == ["1", "2", "3"]
+    expect cy.get("/periods/4/entries").status() == 404
+  })
+}

@@ -21,7 +21,7 @@ pub fn add_routes(edit router: http.Router<Text>) {
   router.change("DELETE /periods/:id", delete_period)
 }
 
-data Period is Json, Row {
+pub data Period is Row {
   id: Int,
   starts_on: Date?,  // The first period has none, so that no receipt is too early to be reported.
   ends_on: Date,
@@ -29,7 +29,9 @@ data Period is Json, Row {
   closed_by: Int?,
 }
 
-fn find(edit tx: Tx, id: Int) -> Period { error.found(tx.find<Period>(access.periods(), id)) }
+Period is Json { writes_null = true }
+
+pub fn find(edit tx: Tx, id: Int) -> Period { error.found(tx.find<Period>(access.periods(), id)) }
 
 fn last_end(edit tx: Tx) -> Date? {
   tx.one<Date>("select ends_on from {access.periods()} order by ends_on desc limit 1")
