@@ -6,13 +6,14 @@ import server/http { Created }
 import server/verbs { Verbs }
 import ./access { Owner }
 import ./books
-import ./document { Item, Note, WithLines }
+import ./document { CreditItem, Item, Note, WithLines }
 import ./money { Amount }
 
 pub fn add_routes(edit router: http.Router<Text>) {
   router.change("POST /jobs/:id/quotes", add_quote)
   router.change("POST /jobs/:id/deposits", add_deposit)
   router.change("POST /jobs/:id/invoices", add_invoice)
+  router.change("POST /jobs/:id/credits", add_credit)
 }
 
 const max_lines = 100
@@ -40,4 +41,12 @@ fn add_invoice(owner: Owner, edit tx: Tx, id: Int, new: NewInvoice) -> Created<W
     id,
     job => job.draft_invoice(new.date, new.note, new.lines, new.replaces),
   )
+}
+
+type CreditItems = List<CreditItem> where 1 <= it.size <= max_lines
+
+data NewCredit is Json { date: Date, lines: CreditItems, note: Note = "" }
+
+fn add_credit(owner: Owner, edit tx: Tx, id: Int, new: NewCredit) -> Created<WithLines> {
+  books.enter(edit tx, owner.author, id, job => job.draft_credit(new.date, new.note, new.lines))
 }

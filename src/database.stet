@@ -124,5 +124,6 @@ pub Migrations is db.Schema {
       "entry",
       "not exists (select 1 from period where closed_at is not null and ends_on >= new.booked_on)",
     ),
+    db.step("add_credited_line", "alter table line add credits_line_id bigint references line"),
   ]
 }

@@ -5,12 +5,12 @@ import sql { Row }
 import time { Date }
 import server/row_ids { Id }
 import ./access { Documents, Lines }
-import ./money { Money, Price, Rate }
+import ./money { Amount, Money, Price, Rate }
 
 pub type Label = Text where 1 <= it.char_count() <= 200
 pub type Note = Text where it.char_count() <= 1000
 
-pub type Kind = quote | deposit | invoice | receipt
+pub type Kind = quote | deposit | invoice | credit | receipt
 pub Kind is Json
 pub Kind is Row
 
@@ -33,6 +33,7 @@ pub data Line is Json, Row {
   rate: Rate,
   net: Money,
   tax: Money,
+  credits_line_id: Int?,  // On a credit, this is the invoice's line that it lowers.
 }
 
 pub data WithLines is Json { document: format.Flat<Document>, lines: List<Line> }
@@ -47,7 +48,13 @@ pub data Draft {
   lines: List<DraftLine> = [],
 }
 
-pub data DraftLine is Row { description: Text, rate: Rate, net: Money, tax: Money }
+pub data DraftLine is Row {
+  description: Text,
+  rate: Rate,
+  net: Money,
+  tax: Money,
+  credits_line_id: Int? = none,
+}
 
 // A line of a quote or an invoice, as the owner enters it.
 pub data Item is Json { description: Label, net: Price, rate: Rate }
@@ -55,6 +62,9 @@ pub data Item is Json { description: Label, net: Price, rate: Rate }
 pub fn Item.taxed(self) -> DraftLine {
   DraftLine { description: @description, rate: @rate, net: @net, tax: money.tax_on(@net, @rate) }
 }
+
+// A line of a credit, as the owner enters it.
+pub data CreditItem is Json { line_id: Int, net: Amount }
 
 pub fn Draft.of_lines(
   kind: Kind,

@@ -2,7 +2,7 @@
 import error
 import time { Date }
 import ./balance { Balance }
-import ./document { Document, Draft, Item, Kind, Line }
+import ./document { CreditItem, Document, Draft, DraftLine, Item, Kind, Line }
 import ./ledger { Settlement, Totals }
 import ./money { Amount, Money }
 import ./spread { Charge, Payment, Share }
@@ -31,11 +31,24 @@ fn Job.basis(self) -> read Document? { @latest(:invoice) else @latest(:quote) }
 // The documents whose lines say what the job costs now.
 pub fn Job.priced_documents(self) -> List<Int> {
   basis = @basis() else return []
-  [basis.id.value]
+  credits = @documents.filter(each => each.kind == :credit)
+  [basis.id.value] + credits.map(credit => credit.id.value)
 }
 
+// Returns what each line of the basis costs, less its credits.
 pub fn Job.charges(self) -> List<Charge> {
-  @lines.map(line => Charge { line_id: line.id.value, gross: line.net + line.tax, tax: line.tax })
+  var charges = Map<Int, Charge>()
+  for line in @lines {
+    gross = line.net + line.tax
+    if line.credits_line_id is some(line_id) {
+      edit charge = charges.get(line_id) else panic("a credit follows the invoice that it's for")
+      charge = Charge { line_id, gross: charge.gross - gross, tax: charge.tax - line.tax }
+    } else {
+      charges[line.id.value] = Charge { line_id: line.id.value, gross, tax: line.tax }
+    }
+  }
+
+  charges.values()
 }
 
 // These are in the order that the money came in, whichever order it was recorded in.
@@ -77,6 +90,17 @@ fn Job.refuse_if_invoiced(self) {
   }
 }
 
+fn Job.invoice(self) -> read Document {
+  @latest(:invoice) else fail error.conflict("this job has no invoice", code: "no_invoice")
+}
+
+// Whatever lowers a document would mean nothing without it.
+fn Job.refuse_if_lowered(self, id: Int) {
+  if @documents.first_where(each => each.kind == :credit and each.refers_to == id) is some(found) {
+    fail error.conflict("{found.kind} {found.id.value} depends on it", code: "in_use")
+  }
+}
+
 pub fn Job.draft_quote(self, date: Date, note: Str, items: [Item]) -> Draft {
   @refuse_if_invoiced()
   replaces = @latest(:quote).map(quote => quote.id.value)
@@ -95,11 +119,51 @@ pub fn Job.draft_deposit(self, date: Date, note: Str, amount: Amount) -> Draft {
 
 // A second invoice has to name the first, so that nobody replaces one by accident.
 pub fn Job.draft_invoice(self, date: Date, note: Str, items: [Item], replaces: Int?) -> Draft {
-  if replaces is none {
+  if replaces is some(id) {
+    if not (@latest(:invoice) is some(current) and current.id.value == id) {
+      fail error.conflict("`replaces` isn't this job's current invoice", code: "not_current")
+    }
+
+    @refuse_if_lowered(id)
+  } else {
     @refuse_if_invoiced()
-  } else if replaces != @latest(:invoice).map(invoice => invoice.id.value) {
-    fail error.conflict("`replaces` isn't this job's current invoice", code: "not_current")
   }
 
   Draft.of_lines(:invoice, date, note, replaces, items.map(item => item.taxed()))
+}
+
+pub fn Job.draft_credit(self, date: Date, note: Str, items: [CreditItem]) -> Draft {
+  (invoice_id, charges) = (@invoice().id.value, @charges())
+  if Set.of(items.map(item => item.line_id)).size < items.size {
+    fail error.with_field(error.bad_request("has a line twice"), "lines")
+  }
+
+  lines = items.map(item => {
+    charge = charges.first_where(each => each.line_id == item.line_id)
+      else fail error.conflict("line {item.line_id} isn't on this job's invoice", code: "no_line")
+    tax = tax_to_credit(charge, item.net)
+      else fail error.conflict("that's more than is left of line {item.line_id}", code: "too_much")
+    line = @line(item.line_id)
+    DraftLine {
+      description: line.description,
+      rate: line.rate,
+      net: item.net,
+      tax,
+      credits_line_id: item.line_id,
+    }
+  })
+
+  Draft.of_lines(:credit, date, note, invoice_id, lines)
+}
+
+// A credit takes its part of the tax that's left. Taxing it at the line's rate would round it by
+// itself, and credits in pieces could then leave a cent of tax on a line that costs nothing.
+fn tax_to_credit(charge: Charge, net: Amount) -> Money? {
+  claim (result is none) == (net > charge.gross - charge.tax)
+  claim if result is some(tax) { 0 <= tax <= charge.tax }
+  claim if net == charge.gross - charge.tax { result == charge.tax }
+
+  left = charge.gross - charge.tax
+  if net > left { return none }
+  money.tax_on_part(charge.tax, net, left)
 }

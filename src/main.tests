@@ -343,3 +343,56 @@ test "each reported amount is traced to its receipt, its line and its cause" {
     expect cy.get("/periods/4/entries").status() == 404
   })
 }
+
+// ## Credits
+
+// Each line is the id of one of the invoice's, and a price to take off it.
+fn credit(job: Int, lines: [(Int, Str)]) -> Reply {
+  items = lines.map(((line_id, net)) => "\{\"line_id\":{line_id},\"net\":{net}}").join(",")
+  admin().post("/jobs/{job}/credits", "\{\"date\":\"2027-02-20\",\"lines\":[{items}]}")
+}
+
+test "a credit on a paid invoice takes its tax back in the next open period" {
+  with_server(() => {
+    ((bo, cy), job) = (open_books(), add_job())
+    _ = invoice(job, [("100", "20"), ("80", "0")])
+    _ = receive(bo, job, "200")
+    _ = close(cy, 1)
+
+    id = credit(job, [(1, "25")]).int_at("id")
+    expect tax_by_period() == ["20.00", "-5.00", "0.00"]
+    expect columns(cy.get("/periods/2/entries"), ["cause_id", "line_id", "gross"])
+      == ["{id} 1 -30.00"]
+    expect balance_of(job, ["status", "tax", "held"]) == "paid 15.00 30.00"
+  })
+}
+
+test "a credit for all that's unpaid leaves the invoice paid, with exactly its tax" {
+  with_server(() => {
+    ((bo, _), job) = (open_books(), add_job())
+    _ = invoice(job, [("100", "20"), ("80", "0")])
+    _ = receive(bo, job, "120")
+    expect tax_by_period() == ["12.00", "0.00", "0.00"]
+
+    _ = credit(job, [(2, "80")])
+    expect tax_by_period() == ["20.00", "0.00", "0.00"]
+    expect balance_of(job, ["status", "held"]) == "paid 0.00"
+  })
+}
+
+test "credits in pieces take off a line's tax exactly, and no more than the line" {
+  with_server(() => {
+    (job, other) = (add_job(), add_job())
+    billed = invoice(job, [("0.30", "5")]).int_at("id")
+    expect credit(other, [(1, "0.10")]).text_at("code") == "no_invoice"
+    _ = invoice(other, [("1", "0")])
+    expect credit(other, [(1, "0.10")]).text_at("code") == "no_line"
+    expect credit(job, [(1, "0.20"), (1, "0.20")]).status() == 400
+
+    taxes = [1, 2, 3].map(_ => credit(job, [(1, "0.10")]).json_at("lines.0.tax"))
+    expect taxes == ["0.01", "0.01", "0.00"]
+    expect balance_of(job, ["total", "tax"]) == "0.00 0.00"
+    expect credit(job, [(1, "0.01")]).text_at("code") == "too_much"
+    expect invoice(job, [("1", "0")], replaces: billed).text_at("code") == "in_use"
+  })
+}
