@@ -14,6 +14,7 @@ pub fn add_routes(edit router: http.Router<Text>) {
   router.change("POST /jobs/:id/deposits", add_deposit)
   router.change("POST /jobs/:id/invoices", add_invoice)
   router.change("POST /jobs/:id/credits", add_credit)
+  router.change("POST /jobs/:id/write-offs", add_write_off)
 }
 
 const max_lines = 100
@@ -49,4 +50,8 @@ data NewCredit is Json { date: Date, lines: CreditItems, note: Note = "" }
 
 fn add_credit(owner: Owner, edit tx: Tx, id: Int, new: NewCredit) -> Created<WithLines> {
   books.enter(edit tx, owner.author, id, job => job.draft_credit(new.date, new.note, new.lines))
+}
+
+fn add_write_off(owner: Owner, edit tx: Tx, id: Int, new: NewAmount) -> Created<WithLines> {
+  books.enter(edit tx, owner.author, id, job => job.draft_write_off(new.date, new.note, new.amount))
 }

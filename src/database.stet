@@ -125,5 +125,6 @@ pub Migrations is db.Schema {
       "not exists (select 1 from period where closed_at is not null and ends_on >= new.booked_on)",
     ),
     db.step("add_credited_line", "alter table line add credits_line_id bigint references line"),
+    db.step("add_written_off", "alter table job add written_off numeric(18, 2) not null default 0"),
   ]
 }

@@ -79,7 +79,7 @@ fn Job.sum_of(self, kind: Kind) -> Money {
 pub fn Job.balance(self, totals: Totals) -> Balance {
   basis = @basis() else return balance.before_quote(totals)
   if basis.kind == :quote { return balance.of_quote(totals, @sum_of(:deposit)) }
-  balance.of_invoice(totals, @sum_of(:deposit))
+  balance.of_invoice(totals, @sum_of(:deposit), @sum_of(:write_off))
 }
 
 // ## What may be added
@@ -96,7 +96,8 @@ fn Job.invoice(self) -> read Document {
 
 // Whatever lowers a document would mean nothing without it.
 fn Job.refuse_if_lowered(self, id: Int) {
-  if @documents.first_where(each => each.kind == :credit and each.refers_to == id) is some(found) {
+  if @documents.first_where(each => each.kind is :credit | :write_off and each.refers_to == id)
+      is some(found) {
     fail error.conflict("{found.kind} {found.id.value} depends on it", code: "in_use")
   }
 }
@@ -166,4 +167,13 @@ fn tax_to_credit(charge: Charge, net: Amount) -> Money? {
   left = charge.gross - charge.tax
   if net > left { return none }
   money.tax_on_part(charge.tax, net, left)
+}
+
+pub fn Job.draft_write_off(self, date: Date, note: Str, amount: Amount) -> Draft {
+  invoice_id = @invoice().id.value
+  if amount > @balance(@settle([]).totals).due {
+    fail error.conflict("that's more than is due", code: "too_much")
+  }
+
+  Draft { kind: :write_off, date, note, amount, refers_to: invoice_id }
 }

@@ -396,3 +396,32 @@ test "credits in pieces take off a line's tax exactly, and no more than the line
     expect invoice(job, [("1", "0")], replaces: billed).text_at("code") == "in_use"
   })
 }
+
+// ## Write-offs
+
+fn write_off(job: Int, amount: Str) -> Reply {
+  admin().post("/jobs/{job}/write-offs", money_on("2027-02-20", amount))
+}
+
+test "what's written off creates no tax, unless it's paid after all" {
+  with_server(() => {
+    ((bo, _), job) = (open_books(), add_job())
+    fields = ["status", "due", "written_off", "tax_collected"]
+    expect write_off(job, "1").text_at("code") == "no_invoice"
+    _ = invoice(job, [("100", "20")])
+    _ = receive(bo, job, "30")
+
+    expect write_off(job, "90.01").text_at("code") == "too_much"
+    _ = write_off(job, "40")
+    expect balance_of(job, fields) == "invoiced 50.00 40.00 5.00"
+    _ = write_off(job, "50")
+    expect balance_of(job, fields) == "written_off 0.00 90.00 5.00"
+    expect entries_of(job, ["tax"]) == ["5.00"]
+
+    _ = receive(bo, job, "60", "2027-02-25")
+    expect balance_of(job, fields) == "written_off 0.00 30.00 15.00"
+    _ = receive(bo, job, "30", "2027-03-01")
+    expect balance_of(job, fields) == "paid 0.00 0.00 20.00"
+    expect tax_by_period() == ["5.00", "10.00", "5.00"]
+  })
+}
