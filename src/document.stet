@@ -10,7 +10,7 @@ import ./money { Amount, Money, Price, Rate }
 pub type Label = Text where 1 <= it.char_count() <= 200
 pub type Note = Text where it.char_count() <= 1000
 
-pub type Kind = quote | deposit | invoice | credit | write_off | receipt
+pub type Kind = quote | deposit | invoice | credit | write_off | receipt | refund
 pub Kind is Json
 pub Kind is Row
 

@@ -56,7 +56,12 @@ pub fn Job.payments(self) -> List<Payment> {
   @documents
     .filter(each => each.kind == :receipt)
     .sorted_by(receipt => receipt.date)
-    .map(receipt => Payment { receipt_id: receipt.id.value, amount: receipt.amount })
+    .map(receipt => Payment { receipt_id: receipt.id.value, amount: @kept_from(receipt) })
+}
+
+fn Job.kept_from(self, receipt: Document) -> Money {
+  refunds = @documents.filter(each => each.kind == :refund and each.refers_to == receipt.id.value)
+  receipt.amount - refunds.sum(refund => refund.amount)
 }
 
 // Fails if the job has money and no lines, since that money's tax would go unreported.
@@ -176,4 +181,18 @@ pub fn Job.draft_write_off(self, date: Date, note: Str, amount: Amount) -> Draft
   }
 
   Draft { kind: :write_off, date, note, amount, refers_to: invoice_id }
+}
+
+pub fn Job.draft_refund(self, date: Date, note: Str, amount: Amount, receipt_id: Int) -> Draft {
+  receipt = @documents.first_where(each => each.kind == :receipt and each.id.value == receipt_id)
+    else fail error.conflict("this job has no such receipt", code: "no_receipt")
+  if date < receipt.date {
+    fail error.conflict("a refund can't come before its receipt", code: "before_receipt")
+  }
+
+  if amount > @kept_from(receipt) {
+    fail error.conflict("that's more than is left of the receipt", code: "too_much")
+  }
+
+  Draft { kind: :refund, date, note, amount, refers_to: receipt_id }
 }

@@ -425,3 +425,39 @@ test "what's written off creates no tax, unless it's paid after all" {
     expect tax_by_period() == ["5.00", "10.00", "5.00"]
   })
 }
+
+// ## Refunds
+
+fn refund(by: TestClient, job: Int, receipt: Int, amount: Str, date: Str = "2027-02-20") -> Reply {
+  body = "\{\"receipt_id\":{receipt},\"date\":\"{date}\",\"amount\":{amount}}"
+  by.post("/jobs/{job}/refunds", body)
+}
+
+test "refunding what's held changes no tax, and refunding more takes tax back" {
+  with_server(() => {
+    ((bo, cy), job) = (open_books(), add_job())
+    _ = quote(job, [("100", "20")])
+    receipt = receive(bo, job, "150").int_at("id")
+    _ = close(cy, 1)
+
+    _ = refund(bo, job, receipt, "30")
+    expect tax_by_period() == ["20.00", "0.00", "0.00"]
+    expect balance_of(job, ["received", "held"]) == "120.00 0.00"
+
+    id = refund(bo, job, receipt, "120").int_at("id")
+    expect columns(cy.get("/periods/2/entries"), ["cause_id", "tax"]) == ["{id} -20.00"]
+  })
+}
+
+test "a refund comes out of one of the job's own receipts, after it" {
+  with_server(() => {
+    (bo, job, other) = (add_person("bo", "bookkeeper"), add_job(), add_job())
+    billed = invoice(job, [("100", "20")]).int_at("id")
+    receipt = receive(bo, job, "50").int_at("id")
+    expect refund(bo, job, billed, "1").text_at("code") == "no_receipt"
+    expect refund(bo, other, receipt, "1").text_at("code") == "no_receipt"
+    expect refund(bo, job, receipt, "1", "2027-01-14").text_at("code") == "before_receipt"
+    expect refund(bo, job, receipt, "30", "2027-01-15").status() == 201
+    expect refund(bo, job, receipt, "20.01").text_at("code") == "too_much"
+  })
+}

@@ -11,6 +11,7 @@ import ./money { Amount }
 
 pub fn add_routes(edit router: http.Router<Text>) {
   router.change("POST /jobs/:id/receipts", add_receipt)
+  router.change("POST /jobs/:id/refunds", add_refund)
 }
 
 data NewReceipt is Json { date: Date, amount: Amount, note: Note = "" }
@@ -22,4 +23,15 @@ fn add_receipt(by: Bookkeeper, edit tx: Tx, id: Int, new: NewReceipt) -> Created
     amount: new.amount,
     note: new.note,
   })
+}
+
+data NewRefund is Json { receipt_id: Int, date: Date, amount: Amount, note: Note = "" }
+
+fn add_refund(by: Bookkeeper, edit tx: Tx, id: Int, new: NewRefund) -> Created<WithLines> {
+  books.enter(
+    edit tx,
+    by.author,
+    id,
+    job => job.draft_refund(new.date, new.note, new.amount, new.receipt_id),
+  )
 }
