@@ -48,6 +48,15 @@ fn account_in_role(by: SignedIn<Text>, role: Role) -> Int {
 // Someone who may enter documents.
 pub check Author { pub account_id: Int, pub role: Role }
 
+pub Author is verbs.Caller<Text> {
+  checks = ["owner or bookkeeper"]
+  fn admit(take by: SignedIn<Text>, _given: (), edit _tx: NoDatabase) -> Author {
+    role = [Role.owner, Role.bookkeeper].first_where(role => Int(role) == by.role)
+      else fail error.forbidden("only an owner or a bookkeeper may do that")
+    Author { account_id: account_in_role(by, role), role }
+  }
+}
+
 pub check Owner { pub author: Author }
 
 pub Owner is verbs.Caller<Text> {

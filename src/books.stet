@@ -3,40 +3,27 @@ import error
 import format
 import sql { Row }
 import time { Date }
-import server/db { Page, Tx }
-import server/http { Created, SignedIn }
-import server/owned
+import server/db { Tx }
+import server/http { Created }
 import server/row
-import server/verbs { Verbs }
 import ./access { Author }
 import ./balance { Balance }
 import ./document { Document, Draft, DraftLine, Line, WithLines }
 import ./entries
 import ./job { Job }
 
-pub fn add_routes(edit router: http.Router<Text>) {
-  router.query("GET /documents/:id", show_document)
-  router.query("GET /jobs/:id/documents", list_documents)
+pub fn documents() -> sql.Rows<Document> {
+  """
+    select document.*, voiding.id as voided_by from {access.documents()}
+    left join {access.documents()} voiding on voiding.kind = 'void' and voiding.refers_to = document.id
+    """
 }
 
-fn show_document(_: SignedIn<Text>, edit tx: Tx, id: Int) -> WithLines {
-  with_lines(edit tx, error.found(tx.find<Document>(access.documents(), id)))
-}
-
-fn list_documents(
-  _: SignedIn<Text>,
-  edit tx: Tx,
-  id: Int,
-  paging: owned.Wanted<100>,
-) -> Page<Document> {
-  must_exist(edit tx, id)
-  tx.page<Document>(access.documents().where("job_id = {id}"), "id", paging.page())
-}
-
-fn with_lines(edit tx: Tx, take document: Document) -> WithLines {
-  lines =
-    tx.all<Line>("select * from {access.lines()} where document_id = {document.id} order by id")
-  WithLines { document: format.Flat(document), lines }
+pub fn with_lines(edit tx: Tx, id: Int) -> WithLines {
+  WithLines {
+    document: format.Flat(error.found(tx.find<Document>(documents(), id))),
+    lines: tx.all<Line>("select * from {access.lines()} where document_id = {id} order by id"),
+  }
 }
 
 pub fn must_exist(edit tx: Tx, job_id: Int) {
@@ -45,8 +32,13 @@ pub fn must_exist(edit tx: Tx, job_id: Int) {
 
 pub fn load(edit tx: Tx, id: Int) -> Job {
   must_exist(edit tx, id)
-  documents = tx.all<Document>("select * from {access.documents()} where job_id = {id} order by id")
-  var job = Job { id, documents }
+  var job = Job {
+    id,
+    documents: tx.all<Document>(
+      "select * from {documents()} listed where job_id = {id} order by id"
+    ),
+  }
+
   job.lines = tx.all<Line>(
     "select * from {access.lines()} where document_id = any({job.priced_documents()}) order by id"
   )
@@ -54,6 +46,7 @@ pub fn load(edit tx: Tx, id: Int) -> Job {
 }
 
 // The most documents of one kind that a job may have, since each change works through all of them.
+// Voids aren't limited, so that a full job's mistakes can still be undone.
 const max_of_a_kind = 300
 
 data StoredBalance is Row { id: Int, balance: Balance }
@@ -71,20 +64,21 @@ pub fn enter(
   before = load(edit tx, job_id)
   draft = make(before)
   refuse_future(draft.date)
-  if before.documents.count(each => each.kind == draft.kind) >= max_of_a_kind {
+  if draft.kind != :void
+      and before.documents.count(each => each.kind == draft.kind) >= max_of_a_kind {
     fail error.conflict("a job can have {max_of_a_kind} documents of a kind", code: "job_full")
   }
 
-  added = insert(edit tx, author, job_id, draft)
+  added_id = insert(edit tx, author, job_id, draft)
   after = load(edit tx, job_id)
   settlement = after.settle(entries.posted(edit tx, job_id))
-  entries.post(edit tx, author, after, added.id.value, settlement.entries)
+  entries.post(edit tx, author, after, added_id, settlement.entries)
   tx.save(access.jobs_to_change(author), stored, StoredBalance {
     id: job_id,
     balance: after.balance(settlement.totals),
   })
 
-  Created(with_lines(edit tx, added))
+  Created(with_lines(edit tx, added_id))
 }
 
 // It may already be tomorrow where the business is.
@@ -96,15 +90,15 @@ fn refuse_future(date: Date) {
 
 data NewLine is Row { document_id: Int, line: DraftLine }
 
-fn insert(edit tx: Tx, author: Author, job_id: Int, draft: Draft) -> Document {
-  added = row.required(tx.execute_one<Document>("""
+fn insert(edit tx: Tx, author: Author, job_id: Int, draft: Draft) -> Int {
+  id = row.required(tx.execute_one<Int>("""
     insert into {access.documents_to_add(author)}
       (job_id, kind, date, amount, note, refers_to, entered_by)
     values ({job_id}, {draft.kind}, {draft.date}, {draft.amount}, {draft.note}, {draft.refers_to},
       {author.account_id})
-    returning *
+    returning id
     """))
-  lines = draft.lines.map(line => NewLine { document_id: added.id.value, line })
+  lines = draft.lines.map(line => NewLine { document_id: id, line })
   _ = tx.insert_all(access.lines_to_add(author), lines)
-  added
+  id
 }

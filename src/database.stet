@@ -126,5 +126,9 @@ pub Migrations is db.Schema {
     ),
     db.step("add_credited_line", "alter table line add credits_line_id bigint references line"),
     db.step("add_written_off", "alter table job add written_off numeric(18, 2) not null default 0"),
+    db.step(
+      "void_once",
+      "create unique index document_voided_once on document (refers_to) where kind = 'void'",
+    ),
   ]
 }

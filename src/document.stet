@@ -1,16 +1,28 @@
-// Everything that's entered on a job is a document. One is never edited or deleted.
+// Everything that's entered on a job is a document. One is never edited or deleted, but
+// a later one can void it.
 import format
 import json { Json }
 import sql { Row }
 import time { Date }
 import server/row_ids { Id }
-import ./access { Documents, Lines }
+import ./access { Documents, Lines, Role }
 import ./money { Amount, Money, Price, Rate }
 
 pub type Label = Text where 1 <= it.char_count() <= 200
 pub type Note = Text where it.char_count() <= 1000
 
-pub type Kind = quote | deposit | invoice | credit | write_off | receipt | refund
+// A kind that lowers the document that it refers to would mean nothing without that one.
+pub table Kind | voider: Role? | lowers: Bool {
+  quote        | :owner        | false
+  deposit      | :owner        | false
+  invoice      | :owner        | false
+  credit       | :owner        | true
+  write_off    | :owner        | true
+  receipt      | :bookkeeper   | false
+  refund       | :bookkeeper   | true
+  void         | none          | false
+}
+
 pub Kind is Json
 pub Kind is Row
 
@@ -24,7 +36,11 @@ pub data Document is Json, Row {
   refers_to: Int?,
   entered_by: Int,
   entered_at: Moment,
+  voided_by: Int?,
 }
+
+// Whether it's of this kind, and still counts.
+pub fn Document.stands_as(self, kind: Kind) -> Bool { @kind == kind and @voided_by is none }
 
 pub data Line is Json, Row {
   id: Id<Lines>,

@@ -22,7 +22,7 @@ pub fn Job.line(self, id: Int) -> read Line {
 
 // A later quote or invoice takes the place of an earlier one.
 fn Job.latest(self, kind: Kind) -> read Document? {
-  @documents.last_where(each => each.kind == kind)
+  @documents.last_where(each => each.stands_as(kind))
 }
 
 // The document whose lines money is spread over. Until there's an invoice, the quote is assumed.
@@ -31,7 +31,7 @@ fn Job.basis(self) -> read Document? { @latest(:invoice) else @latest(:quote) }
 // The documents whose lines say what the job costs now.
 pub fn Job.priced_documents(self) -> List<Int> {
   basis = @basis() else return []
-  credits = @documents.filter(each => each.kind == :credit)
+  credits = @documents.filter(each => each.stands_as(:credit))
   [basis.id.value] + credits.map(credit => credit.id.value)
 }
 
@@ -54,13 +54,14 @@ pub fn Job.charges(self) -> List<Charge> {
 // These are in the order that the money came in, whichever order it was recorded in.
 pub fn Job.payments(self) -> List<Payment> {
   @documents
-    .filter(each => each.kind == :receipt)
+    .filter(each => each.stands_as(:receipt))
     .sorted_by(receipt => receipt.date)
     .map(receipt => Payment { receipt_id: receipt.id.value, amount: @kept_from(receipt) })
 }
 
 fn Job.kept_from(self, receipt: Document) -> Money {
-  refunds = @documents.filter(each => each.kind == :refund and each.refers_to == receipt.id.value)
+  refunds =
+    @documents.filter(each => each.stands_as(:refund) and each.refers_to == receipt.id.value)
   receipt.amount - refunds.sum(refund => refund.amount)
 }
 
@@ -78,7 +79,7 @@ pub fn Job.settle(self, posted: [Share]) -> Settlement {
 }
 
 fn Job.sum_of(self, kind: Kind) -> Money {
-  @documents.filter(each => each.kind == kind).sum(each => each.amount)
+  @documents.filter(each => each.stands_as(kind)).sum(each => each.amount)
 }
 
 pub fn Job.balance(self, totals: Totals) -> Balance {
@@ -99,11 +100,11 @@ fn Job.invoice(self) -> read Document {
   @latest(:invoice) else fail error.conflict("this job has no invoice", code: "no_invoice")
 }
 
-// Whatever lowers a document would mean nothing without it.
 fn Job.refuse_if_lowered(self, id: Int) {
-  if @documents.first_where(each => each.kind is :credit | :write_off and each.refers_to == id)
-      is some(found) {
-    fail error.conflict("{found.kind} {found.id.value} depends on it", code: "in_use")
+  for each in @documents {
+    if each.kind.lowers and each.refers_to == id and each.voided_by is none {
+      fail error.conflict("void {each.kind} {each.id.value} first", code: "in_use")
+    }
   }
 }
 
@@ -184,7 +185,7 @@ pub fn Job.draft_write_off(self, date: Date, note: Str, amount: Amount) -> Draft
 }
 
 pub fn Job.draft_refund(self, date: Date, note: Str, amount: Amount, receipt_id: Int) -> Draft {
-  receipt = @documents.first_where(each => each.kind == :receipt and each.id.value == receipt_id)
+  receipt = @documents.first_where(each => each.stands_as(:receipt) and each.id.value == receipt_id)
     else fail error.conflict("this job has no such receipt", code: "no_receipt")
   if date < receipt.date {
     fail error.conflict("a refund can't come before its receipt", code: "before_receipt")
@@ -195,4 +196,11 @@ pub fn Job.draft_refund(self, date: Date, note: Str, amount: Amount, receipt_id:
   }
 
   Draft { kind: :refund, date, note, amount, refers_to: receipt_id }
+}
+
+pub fn Job.draft_void(self, date: Date, reason: Str, id: Int) -> Draft {
+  voided = @document(id)
+  if voided.voided_by is not none { fail error.conflict("it's already voided", code: "voided") }
+  @refuse_if_lowered(id)
+  Draft { kind: :void, date, note: reason, amount: voided.amount, refers_to: id }
 }

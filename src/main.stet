@@ -11,8 +11,8 @@ import server/http
 import ./access
 import ./accounts
 import ./billing
-import ./books
 import ./database
+import ./documents
 import ./entries
 import ./jobs
 import ./periods
@@ -23,7 +23,7 @@ fn add_routes(edit router: http.Router<Text>) {
   jobs.add_routes(edit router)
   billing.add_routes(edit router)
   receipts.add_routes(edit router)
-  books.add_routes(edit router)
+  documents.add_routes(edit router)
   entries.add_routes(edit router)
   periods.add_routes(edit router)
   router.health("/healthz", () => true)

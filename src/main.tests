@@ -461,3 +461,75 @@ test "a refund comes out of one of the job's own receipts, after it" {
     expect refund(bo, job, receipt, "20.01").text_at("code") == "too_much"
   })
 }
+
+// ## Voids
+
+fn void(by: TestClient, id: Int) -> Reply {
+  by.post("/documents/{id}/void", `{"reason":"Bounced"}`)
+}
+
+test "a payment that bounces takes its tax back, and money that was held pays in its place" {
+  with_server(() => {
+    ((bo, cy), job) = (open_books(), add_job())
+    _ = invoice(job, [("100", "20")])
+    bounced = receive(bo, job, "120").int_at("id")
+    _ = receive(bo, job, "60", "2027-03-01")
+    _ = close(cy, 1)
+
+    id = void(bo, bounced).int_at("id")
+    expect tax_by_period() == ["20.00", "-20.00", "10.00"]
+    expect columns(cy.get("/periods/2/entries"), ["cause_id", "receipt_id"]) == ["{id} {bounced}"]
+    expect cy.get("/documents/{bounced}").int_at("voided_by") == id
+    expect balance_of(job, ["status", "due", "held"]) == "invoiced 60.00 0.00"
+    expect refund(bo, job, bounced, "1").text_at("code") == "no_receipt"
+  })
+}
+
+test "voiding each document in turn takes a job back to where it was" {
+  with_server(() => {
+    (bo, job) = (add_person("bo", "bookkeeper"), add_job())
+    var history = List<(Text, TestClient, Int)>()
+    for step in 0..8 {
+      before = admin().get("/jobs/{job}").body
+      added = match step {
+        0 => quote(job, [("100", "20")])
+        1 => ask_deposit(job, "60")
+        2 => receive(bo, job, "50")
+        3 => invoice(job, [("100", "5")])
+        4 => invoice(job, [("100", "20"), ("80", "0")], replaces: 4)
+        5 => credit(job, [(3, "25")])
+        6 => refund(bo, job, 3, "10")
+        else => write_off(job, "20")
+      }
+
+      history.push((before, if step is 2 | 6 { bo } else { admin() }, added.int_at("id")))
+    }
+
+    for (before, by, id) in reverse history {
+      expect void(by, id).status() == 201
+      expect admin().get("/jobs/{job}").body == before
+    }
+  })
+}
+
+test "a document is voided once, by its own role, when nothing depends on it" {
+  with_server(() => {
+    ((bo, cy), job) = (open_books(), add_job())
+    billed = invoice(job, [("100", "20")]).int_at("id")
+    receipt = receive(bo, job, "50").int_at("id")
+    expect void(bo, billed).status() == 403 and void(admin(), receipt).status() == 403
+    expect void(cy, receipt).status() == 403 and void(bo, 99).status() == 404
+    expect void(admin(), billed).text_at("code") == "nothing_to_pay"
+
+    refunded = refund(bo, job, receipt, "50").int_at("id")
+    written_off = write_off(job, "1").int_at("id")
+    expect void(bo, receipt).text_at("code") == "in_use"
+    expect void(admin(), billed).text_at("code") == "in_use"
+
+    voiding = void(admin(), written_off).int_at("id")
+    expect void(admin(), written_off).text_at("code") == "voided"
+    expect void(admin(), voiding).text_at("code") == "is_void"
+    expect void(admin(), billed).status() == 201
+    expect void(bo, refunded).text_at("code") == "nothing_to_pay"
+  })
+}

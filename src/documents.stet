@@ -1,0 +1,43 @@
+// The routes that show a document of any kind, or void one.
+import error
+import json { Json }
+import time
+import server/db { Page, Tx }
+import server/http { Created, SignedIn }
+import server/owned
+import server/verbs { Verbs }
+import ./access { Author }
+import ./books
+import ./document { Document, Label, WithLines }
+
+pub fn add_routes(edit router: http.Router<Text>) {
+  router.query("GET /documents/:id", show_document)
+  router.query("GET /jobs/:id/documents", list_documents)
+  router.change("POST /documents/:id/void", void_document)
+}
+
+fn show_document(_: SignedIn<Text>, edit tx: Tx, id: Int) -> WithLines {
+  books.with_lines(edit tx, id)
+}
+
+fn list_documents(
+  _: SignedIn<Text>,
+  edit tx: Tx,
+  id: Int,
+  paging: owned.Wanted<100>,
+) -> Page<Document> {
+  books.must_exist(edit tx, id)
+  tx.page<Document>(books.documents().where("job_id = {id}"), "id", paging.page())
+}
+
+data NewVoid is Json { reason: Label }
+
+// This undoes a mistake, or a payment that bounced.
+fn void_document(author: Author, edit tx: Tx, id: Int, new: NewVoid) -> Created<WithLines> {
+  voided = error.found(tx.find<Document>(books.documents(), id))
+  role = voided.kind.voider else fail error.conflict("a void can't be voided", code: "is_void")
+  if author.role != role { fail error.forbidden("only the role {role} may void that") }
+
+  today = time.date(Clock.now())
+  books.enter(edit tx, author, voided.job_id, job => job.draft_void(today, new.reason, id))
+}
