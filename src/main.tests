@@ -1,9 +1,11 @@
 // These tests run the real server beside an empty database, on a simulated network and clock.
 import json
 import keys { FakeKeys }
+import random
 import server/db { Schema }
 import server/scenarios { Reply, TestClient, anonymous, as_user }
 import server/test_db
+import ./model { Books, Paper }
 
 with scenarios
 
@@ -531,5 +533,140 @@ test "a document is voided once, by its own role, when nothing depends on it" {
     expect void(admin(), voiding).text_at("code") == "is_void"
     expect void(admin(), billed).status() == 201
     expect void(bo, refunded).text_at("code") == "nothing_to_pay"
+  })
+}
+
+// ## Long histories, against the model
+
+fn in_dollars(cents: Int) -> Text { "{cents / 100}.{(cents % 100).zero_pad(2)}" }
+
+fn cents_at(reply: Reply, path: Str) -> Int {
+  reply.json_at(path).replace(".", "").to_int() else panic("an amount has two places")
+}
+
+// Returns the new document's id, if the model says that it's allowed.
+fn accepted(reply: Reply, is_allowed: Bool) -> Int? {
+  expect reply.status() == if is_allowed { 201 } else { 409 }
+  if is_allowed { reply.int_at("id") } else { none }
+}
+
+// Tiny amounts make for ties and odd cents.
+fn any_cents(edit rng: random.Rng) -> Int {
+  1 + rng.below(if rng.below(3) == 0 { 9 } else { 9000 })
+}
+
+fn try_pricing(edit books: Books, edit rng: random.Rng, job: Int, kind: model.Kind) -> ()? {
+  var lines = List<model.Line>()
+  for _ in 0..1 + rng.below(4) {
+    (net, rate) = (any_cents(edit rng) - 1, [0, 5, 7, 20, 100][rng.below(5)])
+    lines.push(model.Line { id: 0, rate, net, tax: model.nearest(net * rate, 100) })
+  }
+
+  texts = lines.map(line => (in_dollars(line.net), "{line.rate}"))
+  sent = texts.map(pair => (pair.0[..], pair.1[..]))
+  replaces = books.all(:invoice).last().map(paper => paper.id)
+  reply = if kind == :quote { quote(job, sent) } else { invoice(job, sent, replaces) }
+  is_allowed = if replaces is some(current) {
+    kind == :invoice and not books.is_lowered(current)
+  } else {
+    true
+  }
+
+  id = try accepted(reply, is_allowed)
+  for at in 0..lines.size { lines[at].id = reply.int_at("lines.{at}.id") }
+  books.add(Paper { id, kind, lines })
+}
+
+fn try_credit(edit books: Books, edit rng: random.Rng, job: Int) -> ()? {
+  about = try books.all(:invoice).last().map(paper => paper.id)
+  lines = books.lines()
+  line = lines[rng.below(lines.size)]
+  net = if rng.below(3) == 0 { max(line.net, 1) } else { any_cents(edit rng) }
+  id = try accepted(credit(job, [(line.id, in_dollars(net))]), net <= line.net)
+  credited = model.Line { ..line, net, tax: model.nearest(line.tax * net, line.net) }
+  books.add(Paper { id, kind: :credit, about, lines: [credited] })
+}
+
+fn try_write_off(edit books: Books, edit rng: random.Rng, job: Int) -> ()? {
+  about = try books.all(:invoice).last().map(paper => paper.id)
+  cents = any_cents(edit rng)
+  id = try accepted(write_off(job, in_dollars(cents)), cents <= books.due())
+  books.add(Paper { id, kind: :write_off, cents, about })
+}
+
+fn try_receipt(edit books: Books, bo: TestClient, job: Int, cents: Int, month: Int) -> ()? {
+  id = try accepted(
+    receive(bo, job, in_dollars(cents), "2027-0{month}-01"),
+    not books.lines().is_empty(),
+  )
+  books.add(Paper { id, kind: :receipt, cents, month })
+}
+
+fn try_refund(edit books: Books, edit rng: random.Rng, bo: TestClient, job: Int) -> ()? {
+  receipts = books.all(:receipt)
+  (receipt, cents) = (try rng.choice(receipts), any_cents(edit rng))
+  reply = refund(bo, job, receipt.id, in_dollars(cents), "2027-03-01")
+  id = try accepted(reply, cents <= books.kept(receipt))
+  books.add(Paper { id, kind: :refund, cents, about: receipt.id })
+}
+
+fn try_void(edit books: Books, edit rng: random.Rng, bo: TestClient) -> ()? {
+  paper = copy try rng.choice(books.papers)
+  after = Books { papers: books.papers.filter(each => each.id != paper.id) }
+  is_allowed =
+    not books.is_lowered(paper.id) and (after.received() == 0 or not after.lines().is_empty())
+  _ = try accepted(
+    void(if paper.kind is :receipt | :refund { bo } else { admin() }, paper.id),
+    is_allowed,
+  )
+  books.change_to(after.papers)
+}
+
+fn expect_as_modeled(books: Books, job: Int) {
+  shown = admin().get("/jobs/{job}")
+  expect cents_at(shown, "due") == books.due()
+  expect cents_at(shown, "held") == max(books.received() - books.total(), 0)
+
+  var reported = Map<(Int, Int), (Int, Int)>(), modeled = copy books.reported
+  for period in 1..=3 {
+    report = admin().get("/periods/{period}")
+    for at in 0..report.int_at("rates.size") {
+      sums = (cents_at(report, "rates.{at}.net"), cents_at(report, "rates.{at}.tax"))
+      if sums != (0, 0) {
+        reported[(period, cents_at(report, "rates.{at}.rate") / 10_000)] = sums
+      }
+    }
+  }
+
+  modeled.retain((_, sums) => sums != (0, 0))
+  expect reported == modeled
+}
+
+test "a random history is reported as the model says, and adds up to the tax once it's paid" {
+  set_time_limit(5m)
+  var rng = random.new(each(0..12)), books = Books {}
+  with_server(() => {
+    ((bo, cy), job) = (open_books(), add_job())
+    for step in 0..45 {
+      if step is 15 | 30 {
+        expect close(cy, books.first_open).status() == 200
+        books.first_open += 1
+      }
+
+      _ = match rng.below(11) {
+        0 | 1 => try_pricing(edit books, edit rng, job, if step < 12 { :quote } else { :invoice })
+        2 | 3 => try_credit(edit books, edit rng, job)
+        4 => try_write_off(edit books, edit rng, job)
+        5 => try_refund(edit books, edit rng, bo, job)
+        6 | 7 => try_void(edit books, edit rng, bo)
+        else => try_receipt(edit books, bo, job, 1 + any_cents(edit rng) / 2, 1 + rng.below(3))
+      }
+
+      expect_as_modeled(books, job)
+    }
+
+    _ = try_receipt(edit books, bo, job, max(books.total() - books.received(), 1), 3)
+    reported = [1, 2, 3].sum(period => cents_at(cy.get("/periods/{period}"), "tax"))
+    expect reported == books.lines().sum(line => line.tax)
   })
 }
