@@ -2,6 +2,9 @@
 import json
 import keys { FakeKeys }
 import random
+import sql
+import tasks
+import server/access_test { Customer }
 import server/db { Schema }
 import server/scenarios { Reply, TestClient, anonymous, as_user }
 import server/test_db
@@ -61,7 +64,7 @@ fn add_job() -> Int { admin().post("/jobs", kitchen).int_at("id") }
 // Each line is a price and a rate.
 fn priced(lines: [(Str, Str)]) -> json.RawJson {
   items = lines.map(((net, rate)) => "\{\"description\":\"Work\",\"net\":{net},\"rate\":{rate}}")
-  json.decode<json.RawJson>("[{items.join(",")}]")
+  json.try_decode<json.RawJson>("[{items.join(",")}]") else panic("prices and rates are numbers")
 }
 
 fn quote(job: Int, lines: [(Str, Str)], date: Str = "2027-01-05") -> Reply {
@@ -669,4 +672,140 @@ test "a random history is reported as the model says, and adds up to the tax onc
     reported = [1, 2, 3].sum(period => cents_at(cy.get("/periods/{period}"), "tax"))
     expect reported == books.lines().sum(line => line.tax)
   })
+}
+
+// ## Races and failures
+
+test "payments and a credit that come at once collect the invoice's tax exactly" {
+  with_server(() => {
+    ((bo, _), job) = (open_books(), add_job())
+    _ = invoice(job, [("100", "20"), ("80", "7")])
+    statuses = simulate(only: [], () => tasks.map_index(4, i => {
+      if i == 0 { credit(job, [(2, "10")]).status() } else { receive(bo, job, "70").status() }
+    }))
+
+    expect statuses == [201, 201, 201, 201]
+    expect tax_by_period() == ["24.90", "0.00", "0.00"]
+    expect balance_of(job, ["status", "held"]) == "paid 15.10"
+  })
+}
+
+test "of two refunds that come at once, only one gets the money" {
+  with_server(() => {
+    (bo, job) = (add_person("bo", "bookkeeper"), add_job())
+    _ = invoice(job, [("100", "20")])
+    receipt = receive(bo, job, "120").int_at("id")
+    statuses = tasks.map_index(2, _ => refund(bo, job, receipt, "90").status())
+    expect statuses.sorted() == [201, 409]
+    expect balance_of(job, ["received", "tax_collected"]) == "30.00 5.00"
+  })
+}
+
+test "a receipt that races a close is in that close's report, or else in the next period" {
+  with_server(() => {
+    ((bo, cy), job) = (open_books(), add_job())
+    _ = invoice(job, [("100", "20")])
+    replies = simulate(only: [], () => tasks.map_index(2, i => {
+      if i == 0 { receive(bo, job, "120") } else { close(cy, 1) }
+    }))
+
+    expect cy.get("/periods/1").body == replies[1].body
+    expect tax_by_period()[..2].sorted() == ["0.00", "20.00"]
+  })
+}
+
+test "whatever fails, a receipt that's sent again under its key is recorded once" {
+  set_time_limit(5m)
+  with_server(() => {
+    (bo, job) = (add_person("bo", "bookkeeper").with_header("idempotency-key", "k"), add_job())
+    _ = invoice(job, [("100", "20")])
+    _ = simulate(() => receive(bo, job, "60"))
+    expect receive(bo, job, "60").status() == 201
+    expect entries_of(job, ["gross", "tax"]) == ["60.00 10.00"]
+    expect balance_of(job, ["received"]) == "60.00"
+  })
+}
+
+// ## What the database refuses, whoever asks
+
+fn is_refused(statement: sql.Statement) -> Bool {
+  with db.Pool = db.new_pool(), db.Db = test_db.of_scene() {
+    db.transaction(tx => tx.execute(statement)) catch _ { return true }
+  }
+
+  false
+}
+
+test "the database keeps the record, and a closed period, as they are" {
+  with_server(() => {
+    ((bo, cy), job) = (open_books(), add_job())
+    _ = invoice(job, [("100", "20"), ("0", "0")])
+    _ = receive(bo, job, "120")
+    _ = close(cy, 1)
+
+    expect not is_refused("update job set title = 'Bathroom'")
+    expect is_refused("update document set amount = 1")
+    expect is_refused("update line set rate = 5")
+    expect is_refused("delete from line where id = 2")
+    expect is_refused("update entry set booked_on = '2027-02-01'")
+    expect is_refused("delete from entry")
+    expect is_refused("update period set closed_at = null")
+    expect is_refused("delete from period")
+    expect is_refused("update period set starts_on = '2027-01-31' where id = 2")
+    expect is_refused("update job set tax = 21")
+
+    expect not is_refused(entry_on("2027-02-01", 0))
+    expect is_refused(entry_on("2027-01-31", 0))
+    expect is_refused(entry_on("2027-02-01", 1))
+  })
+}
+
+fn entry_on(day: Str, tax: Int) -> sql.Statement {
+  """
+    insert into entry (job_id, receipt_id, line_id, cause_id, booked_on, gross, tax)
+    values (1, 2, 1, 2, {day}::text::date, 0, {tax})
+    """
+}
+
+// ## Roles
+
+fn set_up_business(name: Str) -> Customer {
+  owner = add_person("{name}-owner", "owner")
+  (bo, cy) = (add_person("{name}-bo", "bookkeeper"), add_person("{name}-cy", "accountant"))
+  job = add_job()
+  _ = quote(job, [("100", "20")])
+  _ = ask_deposit(job, "60")
+  receipt = receive(bo, job, "60").int_at("id")
+  _ = credit(job, [(invoice(job, [("100", "20")]).int_at("lines.0.id"), "10")])
+  _ = refund(bo, job, receipt, "1")
+  _ = void(admin(), write_off(job, "1").int_at("id"))
+  ends_on = "2027-01-{15 + job}"
+  _ = cy.delete("/periods/{add_period(cy, ends_on).int_at("id")}")
+  _ = close(cy, add_period(cy, ends_on).int_at("id"))
+
+  money: Sql = "select id from document where kind in ('receipt', 'refund')"
+  bills: Sql = "select id from document where kind not in ('receipt', 'refund', 'void')"
+  Customer {
+    people: [owner, bo, cy],
+    never_changes: [
+      ([owner, cy], money),
+      ([bo, cy], bills),
+      ([bo, cy], "select id, name, role, token_hash::text from account"),
+      ([owner, bo], "select * from period"),
+      ([cy], "select * from entry"),
+    ],
+    refused: [
+      (owner, "POST /jobs/:id/receipts"),
+      (owner, "POST /jobs/:id/refunds"),
+      (owner, "POST DELETE /periods/*"),
+      (bo, "POST DELETE /* except /jobs/:id/receipts /jobs/:id/refunds /documents/:id/void"),
+      (cy, "POST DELETE /* except /periods/*"),
+    ],
+  }
+}
+
+// This finds each route by itself, including any that's added later.
+test "each role changes only what's its own" {
+  set_time_limit(5m)
+  access_test.run(with_server, set_up_business, [:shared("/*")], read_rows: test_db.rows)
 }
