@@ -18,7 +18,7 @@ pub type Role = accountant | bookkeeper | owner
 pub Role is Json
 pub Role is Row
 
-// The first migration adds this account, which is an owner's.
+// A migration adds this account, which is an owner's.
 pub const admin_id = 1
 
 data TokenOwner is Row { id: Int, role: Role }

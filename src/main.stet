@@ -39,7 +39,8 @@ fn main() {
     fail config.invalid("ADMIN_TOKEN", "it's under 16 bytes, so it could be guessed")
   }
 
-  http_config = http.Config { max_body: 512 << 10 }
+  // These leave room for the longest invoice, and for spreading all of the largest job's payments.
+  http_config = http.Config { max_body: 512 << 10, cpu: 2s }
 
   // Check the settings first, since a migration can't be undone.
   http_config.validate(host)
