@@ -27,3 +27,32 @@ SPEC.md is silent on these. Each says what the program does until the owner deci
 5. Every amount that's reported leads back to one receipt and one line, and that record is never
    edited or deleted.
 6. Only the owner bills, only a bookkeeper records money, and only an accountant closes a period.
+
+## Other rules
+- One server keeps one business's books, in one currency. No role includes another, so an owner who
+  keeps the books too makes a second account.
+- A document takes effect when it's entered. Only a receipt's date decides a period, and receipts of
+  one day pay in the order they were entered.
+- Days are in UTC. A document may be dated as late as tomorrow, since it may be that already where
+  the business is. A period can be closed from the day after it ends, once the earlier ones are.
+- The first period has no start. An entry that's after the last period waits for the next to be added.
+- A payment's odd cents go to the lines that lost the most by rounding down, and then to the first.
+  So a late, refunded or voided receipt can move a few cents among the receipts that follow it.
+- A new quote replaces the last, until the job is invoiced. Voiding a quote or an invoice brings back
+  whichever it replaced.
+- A deposit is refused if it would take the job's deposits over its quote. It doesn't limit what may
+  be received, and it's still due after the quote is revised.
+- A job with money on it has to have a quote or an invoice. A receipt or a void that would leave it
+  with neither is refused.
+- A credit's tax is its share of the tax that's left on the line, which can be a cent away from its
+  rate of the credit. Tax that was collected is taken back by the credit, without waiting for a refund.
+- A write-off can't be more than is due. Money that comes after it is taxed, and lowers what's shown
+  as written off.
+- A refund is of one receipt, and isn't dated before it. For a payment that was made twice, refund the
+  receipt that's `held`, or the tax moves to that one's period.
+- Held money stays on its job. To move it, refund it, and record it on the other.
+- An invoice can't be replaced or voided until its credits and write-offs are voided, nor a receipt
+  until its refunds are. A void can't be voided, so enter the document again.
+- A document has up to 100 lines, and a price or an amount is under 10,000,000,000. No price is
+  negative, so enter a discount as a lower price or a credit.
+- A job has up to 300 documents of each kind, counting voided ones. Voids aren't limited.
