@@ -3,7 +3,9 @@
 import json { Json }
 import sql { Row }
 import ./money { Money }
-import ./spread { Charge, Payment, Share, gross_in, paid_from, paid_on, tax_in, tax_on }
+import ./spread {
+  Charge, Payment, Share, gross_in, paid_by, paid_from, paid_on, tax_by, tax_from, tax_in, tax_on,
+}
 
 pub data Totals is Json, Row {
   total: Money,
@@ -52,7 +54,25 @@ pub fn settle(charges: [Charge], payments: [Payment], posted: [Share]) -> Settle
     paid_from(posted + result.entries, id) <= spread.kept_from(payments, id)
   }
 
+  // A receipt decides a period, so tax mustn't stray from one to another. Each has just what
+  // `spread` gives it on each line, and its tax comes out of its own money.
+  claim is_same_by_receipt(posted + result.entries, spread.spread(charges, payments))
+  claim every id: Int {
+    0 <= tax_from(posted + result.entries, id) <= paid_from(posted + result.entries, id)
+  }
+
+  // No receipt is left with anything on a line that's been replaced or voided.
+  claim every receipt_id: Int {
+    every line_id: Int {
+      if not spread.is_charged(charges, line_id) {
+        paid_by(posted + result.entries, receipt_id, line_id) == 0
+          and tax_by(posted + result.entries, receipt_id, line_id) == 0
+      }
+    }
+  }
+
   wanted = spread.spread(charges, payments)
+  proof spread.sums_follow_shares(charges, wanted)
   kept = payments.sum(payment => payment.amount)
   paid = wanted.sum(share => share.gross)
   totals = Totals {
@@ -70,6 +90,7 @@ pub fn settle(charges: [Charge], payments: [Payment], posted: [Share]) -> Settle
 // Returns an entry for each receipt and line on which the two differ.
 fn difference(posted: [Share], wanted: [Share]) -> List<Share> {
   claim adds_up(posted, result, wanted)
+  claim every entry in result { entry.gross != 0 or entry.tax != 0 }
 
   var changes = Changes()
   for at, share in posted {
@@ -103,7 +124,17 @@ spec fn is_keyed(changes: Changes) -> Bool {
   every key, change in changes { key == (change.receipt_id, change.line_id) }
 }
 
-// Together, `first` and `second` come to `both`: in all, on each line, and from each receipt.
+pub spec fn is_same_by_receipt(first: [Share], second: [Share]) -> Bool {
+  every receipt_id: Int {
+    every line_id: Int {
+      paid_by(first, receipt_id, line_id) == paid_by(second, receipt_id, line_id)
+        and tax_by(first, receipt_id, line_id) == tax_by(second, receipt_id, line_id)
+    }
+  }
+}
+
+// Together, `first` and `second` come to `both`: in all, on each line, from each receipt, and from
+// each receipt on each line.
 spec fn adds_up(first: [Share], second: [Share], both: [Share]) -> Bool {
   gross_in(first) + gross_in(second) == gross_in(both)
     and tax_in(first) + tax_in(second) == tax_in(both)
@@ -111,5 +142,7 @@ spec fn adds_up(first: [Share], second: [Share], both: [Share]) -> Bool {
       paid_on(first, id) + paid_on(second, id) == paid_on(both, id)
         and tax_on(first, id) + tax_on(second, id) == tax_on(both, id)
         and paid_from(first, id) + paid_from(second, id) == paid_from(both, id)
+        and tax_from(first, id) + tax_from(second, id) == tax_from(both, id)
     }
+    and is_same_by_receipt(first + second, both)
 }

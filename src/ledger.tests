@@ -24,3 +24,12 @@ test "what's beyond the total is held" {
   totals = settle([Charge { line_id: 1, gross: 24, tax: 4 }], [deposit], [on_quote]).totals
   expect (totals.paid, totals.held, totals.tax_collected) == (24, 36, 4)
 }
+
+test "tax that's on the wrong receipt is moved, though the job's total is right" {
+  rest = Payment { receipt_id: 8, amount: 60 }
+  posted = [Share { ..on_quote, tax: 11 }, Share { ..on_quote, receipt_id: 8, tax: 9 }]
+  expect settle([quoted], [deposit, rest], posted).entries == [
+    Share { receipt_id: 7, line_id: 1, gross: 0, tax: -1 },
+    Share { receipt_id: 8, line_id: 1, gross: 0, tax: 1 },
+  ]
+}

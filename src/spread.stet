@@ -37,6 +37,9 @@ pub fn spread(charges: [Charge], payments: [Payment]) -> List<Share> {
   // No receipt pays for more than was kept from it.
   claim every id: Int { paid_from(result, id) <= kept_from(payments, id) }
 
+  // Money only goes to the lines that are charged.
+  claim every share in result { is_charged(charges, share.line_id) }
+
   var lines = charges.map(charge => Line { charge, paid: 0 }), shares = List<Share>()
   for at, payment in payments {
     invariant lines.map(line => line.charge) == charges
@@ -53,6 +56,7 @@ pub fn spread(charges: [Charge], payments: [Payment]) -> List<Share> {
     }
 
     invariant every id: Int { paid_from(shares, id) <= kept_from(payments[..at], id) }
+    invariant every share in shares { is_charged(charges, share.line_id) }
 
     shares.append(pay(edit lines, payment))
   }
@@ -72,6 +76,10 @@ fn pay(edit lines: List<Line>, payment: Payment) -> List<Share> {
   claim open_on(lines) == open_on(old lines) - gross_in(result)
   claim collected_on(lines) == collected_on(old lines) + tax_in(result)
   claim every share in result { 0 <= share.tax <= share.gross }
+  claim every share in result {
+    is_charged((old lines).map(line => line.charge), share.line_id)
+  }
+
   claim every id: Int {
     paid_from(result, id) == if id == payment.receipt_id { gross_in(result) } else { 0 }
   }
@@ -144,6 +152,26 @@ pub spec fn paid_from(shares: [Share], receipt_id: Int) -> Int {
   shares.sum(share => if share.receipt_id == receipt_id { share.gross.units } else { 0 })
 }
 
+pub spec fn tax_from(shares: [Share], receipt_id: Int) -> Int {
+  shares.sum(share => if share.receipt_id == receipt_id { share.tax.units } else { 0 })
+}
+
+pub spec fn paid_by(shares: [Share], receipt_id: Int, line_id: Int) -> Int {
+  shares.sum(share => if is_of(share, receipt_id, line_id) { share.gross.units } else { 0 })
+}
+
+pub spec fn tax_by(shares: [Share], receipt_id: Int, line_id: Int) -> Int {
+  shares.sum(share => if is_of(share, receipt_id, line_id) { share.tax.units } else { 0 })
+}
+
+spec fn is_of(share: Share, receipt_id: Int, line_id: Int) -> Bool {
+  share.receipt_id == receipt_id and share.line_id == line_id
+}
+
+pub spec fn is_charged(charges: [Charge], line_id: Int) -> Bool {
+  any charge in charges { charge.line_id == line_id }
+}
+
 pub spec fn kept_from(payments: [Payment], receipt_id: Int) -> Int {
   payments.sum(payment => if payment.receipt_id == receipt_id { payment.amount.units } else { 0 })
 }
@@ -182,5 +210,18 @@ proof fn tax_is_reached(lines: [Line]) {
   claim collected_on(lines) <= lines.sum(line => line.charge.tax.units)
   claim if open_on(lines) == 0 {
     collected_on(lines) == lines.sum(line => line.charge.tax.units)
+  }
+}
+
+// What's true of each share is true of their sums.
+pub proof fn sums_follow_shares(charges: [Charge], shares: [Share]) {
+  require every share in shares { 0 <= share.tax <= share.gross }
+  require every share in shares { is_charged(charges, share.line_id) }
+  claim every id: Int { 0 <= tax_from(shares, id) <= paid_from(shares, id) }
+  claim every receipt_id: Int {
+    every line_id: Int {
+      is_charged(charges, line_id)
+        or (paid_by(shares, receipt_id, line_id) == 0 and tax_by(shares, receipt_id, line_id) == 0)
+    }
   }
 }
