@@ -56,9 +56,19 @@ pub fn settle(charges: [Charge], payments: [Payment], posted: [Share]) -> Settle
 
   // A receipt decides a period, so tax mustn't stray from one to another. Each has just what
   // `spread` gives it on each line, and its tax comes out of its own money.
-  claim is_same_by_receipt(posted + result.entries, spread.spread(charges, payments))
+  claim every id: Int {
+    spread.is_alike_for(posted + result.entries, spread.spread(charges, payments), id)
+  }
+
   claim every id: Int {
     0 <= tax_from(posted + result.entries, id) <= paid_from(posted + result.entries, id)
+  }
+
+  // Earlier money pays first, and each payment is divided in proportion to what's then open.
+  claim if spread.has_distinct_ids(charges) and spread.has_distinct_receipts(payments) {
+    every at in 0..payments.size {
+      spread.pays_in_turn(posted + result.entries, charges, payments, at)
+    }
   }
 
   // No receipt is left with anything on a line that's been replaced or voided.
@@ -84,7 +94,9 @@ pub fn settle(charges: [Charge], payments: [Payment], posted: [Share]) -> Settle
     held: kept - paid,
   }
 
-  Settlement { entries: difference(posted, wanted), totals }
+  entries = difference(posted, wanted)
+  proof spread.turns_follow_sums(charges, payments, wanted, posted + entries)
+  Settlement { entries, totals }
 }
 
 // Returns an entry for each receipt and line on which the two differ.
@@ -124,15 +136,6 @@ spec fn is_keyed(changes: Changes) -> Bool {
   every key, change in changes { key == (change.receipt_id, change.line_id) }
 }
 
-pub spec fn is_same_by_receipt(first: [Share], second: [Share]) -> Bool {
-  every receipt_id: Int {
-    every line_id: Int {
-      paid_by(first, receipt_id, line_id) == paid_by(second, receipt_id, line_id)
-        and tax_by(first, receipt_id, line_id) == tax_by(second, receipt_id, line_id)
-    }
-  }
-}
-
 // Together, `first` and `second` come to `both`: in all, on each line, from each receipt, and from
 // each receipt on each line.
 spec fn adds_up(first: [Share], second: [Share], both: [Share]) -> Bool {
@@ -144,5 +147,10 @@ spec fn adds_up(first: [Share], second: [Share], both: [Share]) -> Bool {
         and paid_from(first, id) + paid_from(second, id) == paid_from(both, id)
         and tax_from(first, id) + tax_from(second, id) == tax_from(both, id)
     }
-    and is_same_by_receipt(first + second, both)
+    and every id: Int {
+      every line: Int {
+        paid_by(first, id, line) + paid_by(second, id, line) == paid_by(both, id, line)
+          and tax_by(first, id, line) + tax_by(second, id, line) == tax_by(both, id, line)
+      }
+    }
 }

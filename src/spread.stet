@@ -1,4 +1,6 @@
 // Spreads payments over lines, and works out the tax that each one collects.
+part proofs/spread
+
 import sql { Row }
 import ./money { Money }
 
@@ -37,6 +39,11 @@ pub fn spread(charges: [Charge], payments: [Payment]) -> List<Share> {
   // No receipt pays for more than was kept from it.
   claim every id: Int { paid_from(result, id) <= kept_from(payments, id) }
 
+  // Earlier money pays first, and each payment is divided in proportion to what's then open.
+  claim if has_distinct_ids(charges) and has_distinct_receipts(payments) {
+    every at in 0..payments.size { pays_in_turn(result, charges, payments, at) }
+  }
+
   // Money only goes to the lines that are charged.
   claim every share in result { is_charged(charges, share.line_id) }
 
@@ -57,8 +64,32 @@ pub fn spread(charges: [Charge], payments: [Payment]) -> List<Share> {
 
     invariant every id: Int { paid_from(shares, id) <= kept_from(payments[..at], id) }
     invariant every share in shares { is_charged(charges, share.line_id) }
+    invariant if has_distinct_ids(charges) and has_distinct_receipts(payments) {
+      have_paid(shares, charges, payments, at)
+    }
 
-    shares.append(pay(edit lines, payment))
+    spec before = lines
+    added = pay(edit lines, payment)
+    prove open_on(before) == left_after(charges, payments[..at])
+    prove if has_distinct_ids(charges) and has_distinct_receipts(payments) {
+      have_paid(shares + added, charges, payments, at + 1)
+    } by {
+      prove every i in 0..charges.size {
+        charges[i] == before[i].charge
+          and is_fair_part(
+            charges[i],
+            paid_on(shares, charges[i].line_id),
+            paid_on(added, charges[i].line_id),
+            tax_on(added, charges[i].line_id),
+            gross_in(added),
+            left_after(charges, payments[..at]),
+          )
+      }
+
+      turn_is_taken(charges, payments, at, shares, added)
+    }
+
+    shares.append(added)
   }
 
   proof tax_is_reached(lines)
@@ -88,17 +119,33 @@ fn pay(edit lines: List<Line>, payment: Payment) -> List<Share> {
     every i in 0..lines.size { is_explained_by(result, (old lines)[i], lines[i]) }
   }
 
+  claim every share in result { share.receipt_id == payment.receipt_id }
+  claim every i, line in old lines {
+    is_in_proportion(
+      lines[i].paid.units - line.paid.units,
+      gross_in(result),
+      line.charge.gross.units - line.paid.units,
+      open_on(old lines),
+    )
+  }
+
   open = lines.map(line => line.open().units)
   amount = min(payment.amount, Money.units(open.sum()))
   if amount == 0 { return [] }
 
   parts = amount.split_by_weights(open) else never
   prove every i in 0..parts.size { 0 <= parts[i].units <= open[i] }
+  prove every i in 0..parts.size {
+    is_in_proportion(parts[i].units, amount.units, open[i], open_on(lines))
+  }
+
   var shares = List<Share>()
   for at, gross in parts {
     invariant lines.size == parts.size
     invariant every i in 0..lines.size { lines[i].charge == (old lines)[i].charge }
     invariant every i in at..lines.size { lines[i] == (old lines)[i] }
+    invariant every i in 0..at { lines[i].paid == (old lines)[i].paid + parts[i] }
+    invariant every share in shares { share.receipt_id == payment.receipt_id }
     invariant gross_in(shares) == parts[..at].sum(part => part.units)
     invariant open_on(lines) == open_on(old lines) - gross_in(shares)
     invariant collected_on(lines) == collected_on(old lines) + tax_in(shares)
@@ -176,10 +223,70 @@ pub spec fn kept_from(payments: [Payment], receipt_id: Int) -> Int {
   payments.sum(payment => if payment.receipt_id == receipt_id { payment.amount.units } else { 0 })
 }
 
+pub spec fn is_alike_for(first: [Share], second: [Share], receipt_id: Int) -> Bool {
+  paid_from(first, receipt_id) == paid_from(second, receipt_id) and every line_id: Int {
+    paid_by(first, receipt_id, line_id) == paid_by(second, receipt_id, line_id)
+      and tax_by(first, receipt_id, line_id) == tax_by(second, receipt_id, line_id)
+  }
+}
+
 pub spec fn has_distinct_ids(charges: [Charge]) -> Bool {
   every i in 0..charges.size {
     every j in 0..charges.size { i == j or charges[i].line_id != charges[j].line_id }
   }
+}
+
+pub spec fn has_distinct_receipts(payments: [Payment]) -> Bool {
+  every i in 0..payments.size {
+    every j in 0..payments.size { i == j or payments[i].receipt_id != payments[j].receipt_id }
+  }
+}
+
+// The payment at `at` pays as much as it can of what those before it have left, and each line gets
+// its fair part of that.
+pub spec fn pays_in_turn(shares: [Share], charges: [Charge], payments: [Payment], at: Int) -> Bool {
+  if not (0 <= at < payments.size) { return false }
+  id = payments[at].receipt_id
+  left = left_after(charges, payments[..at])
+  paid_from(shares, id) == min(payments[at].amount.units, left) and every charge in charges {
+    is_fair_part(
+      charge,
+      before: paid_by_all(shares, payments[..at], charge.line_id),
+      part: paid_by(shares, id, charge.line_id),
+      tax: tax_by(shares, id, charge.line_id),
+      spent: paid_from(shares, id),
+      left: left,
+    )
+  }
+}
+
+spec fn left_after(charges: [Charge], payments: [Payment]) -> Int {
+  max(charges.sum(charge => charge.gross.units) - payments.sum(payment => payment.amount.units), 0)
+}
+
+spec fn paid_by_all(shares: [Share], payments: [Payment], line_id: Int) -> Int {
+  payments.sum(payment => paid_by(shares, payment.receipt_id, line_id))
+}
+
+// A payment has `spent` so much of what was `left` on all lines, and `part` of that went to a line
+// that had been paid so much `before`. Its `tax` is what that adds to the line's rounded total.
+spec fn is_fair_part(
+  charge: Charge,
+  before: Int,
+  part: Int,
+  tax: Int,
+  spent: Int,
+  left: Int,
+) -> Bool {
+  is_in_proportion(part, spent, charge.gross.units - before, left)
+    and tax
+      == money.exact_tax_on_part(charge.tax.units, before + part, charge.gross.units)
+        - money.exact_tax_on_part(charge.tax.units, before, charge.gross.units)
+}
+
+// `part` is less than a cent away from `amount * weight / whole`.
+spec fn is_in_proportion(part: Int, amount: Int, weight: Int, whole: Int) -> Bool {
+  if whole == 0 { part == 0 } else { -whole < part * whole - amount * weight < whole }
 }
 
 pub spec fn is_in_step(charge: Charge, paid: Int, tax: Int) -> Bool {
@@ -204,24 +311,4 @@ spec fn collected_on(lines: [Line]) -> Int { lines.sum(line => collected(line)) 
 
 spec fn open_on(lines: [Line]) -> Int {
   lines.sum(line => line.charge.gross.units - line.paid.units)
-}
-
-proof fn tax_is_reached(lines: [Line]) {
-  claim collected_on(lines) <= lines.sum(line => line.charge.tax.units)
-  claim if open_on(lines) == 0 {
-    collected_on(lines) == lines.sum(line => line.charge.tax.units)
-  }
-}
-
-// What's true of each share is true of their sums.
-pub proof fn sums_follow_shares(charges: [Charge], shares: [Share]) {
-  require every share in shares { 0 <= share.tax <= share.gross }
-  require every share in shares { is_charged(charges, share.line_id) }
-  claim every id: Int { 0 <= tax_from(shares, id) <= paid_from(shares, id) }
-  claim every receipt_id: Int {
-    every line_id: Int {
-      is_charged(charges, line_id)
-        or (paid_by(shares, receipt_id, line_id) == 0 and tax_by(shares, receipt_id, line_id) == 0)
-    }
-  }
 }
