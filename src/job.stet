@@ -1,4 +1,6 @@
 // What a job's documents come to, and which may be added to them. Nothing here uses the database.
+part proofs/job
+
 import error
 import time { Date }
 import ./balance { Balance }
@@ -7,8 +9,10 @@ import ./ledger { Settlement, Totals }
 import ./money { Amount, Money }
 import ./spread { Charge, Payment, Share }
 
-// The documents are in the order that they were entered. `lines` has those of `priced_documents`.
+// Both lists are in the order that they were entered. `lines` has those of `priced_documents`.
 pub data Job { id: Int, documents: List<Document>, lines: List<Line> = [] }
+  where every i in 1..documents.size { documents[i - 1].id.value < documents[i].id.value }
+    and every i in 1..lines.size { lines[i - 1].id.value < lines[i].id.value }
 
 pub fn Job.document(self, id: Int) -> read Document {
   @documents.first_where(each => each.id.value == id) else panic("the id is from this job")
@@ -26,10 +30,28 @@ fn Job.latest(self, kind: Kind) -> read Document? {
 }
 
 // The document whose lines money is spread over. Until there's an invoice, the quote is assumed.
-fn Job.basis(self) -> read Document? { @latest(:invoice) else @latest(:quote) }
+fn Job.basis(self) -> read Document? {
+  claim (result is not none) == has_basis(@documents)
+  claim if result is some(basis) {
+    @documents.has(basis) and every each in @documents {
+      is_basis(@documents, each) == (each.id.value == basis.id.value)
+    }
+  }
+
+  proof ids_name_one(@documents)
+  @latest(:invoice) else @latest(:quote)
+}
 
 // The documents whose lines say what the job costs now.
 pub fn Job.priced_documents(self) -> List<Int> {
+  claim every id: Int {
+    result.has(id) == any each in @documents {
+      each.id.value == id
+        and (is_basis(@documents, each) or (counts(each, :credit) and has_basis(@documents)))
+    }
+  }
+
+  proof ids_name_one(@documents)
   basis = @basis() else return []
   credits = @documents.filter(each => each.stands_as(:credit))
   [basis.id.value] + credits.map(credit => credit.id.value)
@@ -37,8 +59,33 @@ pub fn Job.priced_documents(self) -> List<Int> {
 
 // Returns what each line of the basis costs, less its credits.
 pub fn Job.charges(self) -> List<Charge> {
+  claim spread.has_distinct_ids(result)
+  claim every id: Int { spread.is_charged(result, id) == is_billed(@lines, id) }
+  claim every charge in result {
+    charge.gross.units == gross_of(@lines, charge.line_id)
+      and charge.tax.units == tax_of(@lines, charge.line_id)
+  }
+
+  claim result.sum(charge => charge.gross.units) == billed_gross(@lines)
+  claim result.sum(charge => charge.tax.units) == billed_tax(@lines)
+
   var charges = Map<Int, Charge>()
-  for line in @lines {
+  for at, line in @lines {
+    invariant every id: Int { charges.has(id) == is_billed(@lines[..at], id) }
+    invariant every id: Int {
+      charges.has(id) or (gross_of(@lines[..at], id) == 0 and tax_of(@lines[..at], id) == 0)
+    }
+
+    invariant every id, charge in charges {
+      charge.line_id == id
+        and charge.gross.units == gross_of(@lines[..at], id)
+        and charge.tax.units == tax_of(@lines[..at], id)
+    }
+
+    invariant charges.values().sum(charge => charge.gross.units) == billed_gross(@lines[..at])
+    invariant charges.values().sum(charge => charge.tax.units) == billed_tax(@lines[..at])
+
+    prove every i in 0..at { @lines[i].id.value < line.id.value }
     gross = line.net + line.tax
     if line.credits_line_id is some(line_id) {
       edit charge = charges.get(line_id) else panic("a credit follows the invoice that it's for")
@@ -53,13 +100,58 @@ pub fn Job.charges(self) -> List<Charge> {
 
 // These are in the order that the money came in, whichever order it was recorded in.
 pub fn Job.payments(self) -> List<Payment> {
-  @documents
-    .filter(each => each.stands_as(:receipt))
-    .sorted_by(receipt => receipt.date)
-    .map(receipt => Payment { receipt_id: receipt.id.value, amount: @kept_from(receipt) })
+  claim spread.has_distinct_receipts(result)
+  claim every id: Int { spread.kept_from(result, id) == kept(@documents, id) }
+  claim result.sum(payment => payment.amount.units) == received(@documents)
+  claim every payment in result { is_receipt(@documents, payment.receipt_id) }
+  claim every j in 0..result.size {
+    every i in 0..j {
+      comes_before(@documents, result[i].receipt_id, result[j].receipt_id)
+    }
+  }
+
+  receipts = @receipts()
+  payments =
+    receipts.map(receipt => Payment { receipt_id: receipt.id.value, amount: @kept_from(receipt) })
+  prove every i in 0..receipts.size {
+    payments[i].receipt_id == receipts[i].id.value
+      and payments[i].amount.units == left_of(@documents, receipts[i])
+  }
+
+  prove every j in 0..receipts.size {
+    every i in 0..j {
+      comes_before(@documents, receipts[i].id.value, receipts[j].id.value)
+    }
+  } by {
+    order_is_by_id(@documents, receipts[i], receipts[j])
+  }
+
+  payments
+}
+
+fn Job.receipts(self) -> List<Document> {
+  claim is_permutation(result, @documents.filter(each => counts(each, :receipt)))
+  claim every each in result { @documents.has(each) and counts(each, :receipt) }
+  claim every j in 0..result.size {
+    every i in 0..j {
+      result[i].id.value != result[j].id.value and is_earlier(result[i], result[j])
+    }
+  }
+
+  claim every id: Int {
+    kept(@documents, id)
+      == result.sum(each => if each.id.value == id { left_of(@documents, each) } else { 0 })
+  }
+
+  claim received(@documents) == result.sum(each => left_of(@documents, each))
+
+  proof ids_name_one(@documents)
+  @documents.filter(each => each.stands_as(:receipt)).sorted_by(receipt => receipt.date)
 }
 
 fn Job.kept_from(self, receipt: Document) -> Money {
+  claim result.units == left_of(@documents, receipt)
+
   refunds =
     @documents.filter(each => each.stands_as(:refund) and each.refers_to == receipt.id.value)
   receipt.amount - refunds.sum(refund => refund.amount)
@@ -203,4 +295,93 @@ pub fn Job.draft_void(self, date: Date, reason: Str, id: Int) -> Draft {
   if voided.voided_by is not none { fail error.conflict("it's already voided", code: "voided") }
   @refuse_if_lowered(id)
   Draft { kind: :void, date, note: reason, amount: voided.amount, refers_to: id }
+}
+
+// ## Terms for the claims, in cents
+
+spec fn counts(document: Document, kind: Kind) -> Bool {
+  document.kind == kind and document.voided_by is none
+}
+
+spec fn has_basis(documents: [Document]) -> Bool {
+  any each in documents { counts(each, :invoice) or counts(each, :quote) }
+}
+
+// It's the last invoice that counts, or if none does, the last quote.
+spec fn is_basis(documents: [Document], document: Document) -> Bool {
+  if counts(document, :invoice) {
+    every each in documents {
+      not counts(each, :invoice) or each.id.value <= document.id.value
+    }
+  } else {
+    counts(document, :quote) and every each in documents {
+      not counts(each, :invoice)
+        and (not counts(each, :quote) or each.id.value <= document.id.value)
+    }
+  }
+}
+
+spec fn is_billed(lines: [Line], id: Int) -> Bool {
+  any line in lines { line.id.value == id and line.credits_line_id is none }
+}
+
+// A credit's line counts against the one that it names.
+spec fn signed(line: Line, cents: Int) -> Int {
+  if line.credits_line_id is none { cents } else { -cents }
+}
+
+spec fn is_about(line: Line, id: Int) -> Bool { (line.credits_line_id else line.id.value) == id }
+
+spec fn billed_gross(lines: [Line]) -> Int {
+  lines.sum(line => signed(line, line.net.units + line.tax.units))
+}
+
+spec fn billed_tax(lines: [Line]) -> Int { lines.sum(line => signed(line, line.tax.units)) }
+
+spec fn gross_of(lines: [Line], id: Int) -> Int {
+  lines.sum(line => if is_about(line, id) {
+    signed(line, line.net.units + line.tax.units)
+  } else {
+    0
+  })
+}
+
+spec fn tax_of(lines: [Line], id: Int) -> Int {
+  lines.sum(line => if is_about(line, id) { signed(line, line.tax.units) } else { 0 })
+}
+
+spec fn left_of(documents: [Document], receipt: Document) -> Int {
+  receipt.amount.units - documents.sum(each => {
+    if counts(each, :refund) and each.refers_to == receipt.id.value { each.amount.units } else { 0 }
+  })
+}
+
+// Nothing is kept from a voided receipt, or from a document of any other kind.
+spec fn kept(documents: [Document], id: Int) -> Int {
+  documents.sum(each => if counts(each, :receipt) and each.id.value == id {
+    left_of(documents, each)
+  } else {
+    0
+  })
+}
+
+spec fn received(documents: [Document]) -> Int {
+  documents.sum(each => if counts(each, :receipt) { left_of(documents, each) } else { 0 })
+}
+
+spec fn is_receipt(documents: [Document], id: Int) -> Bool {
+  any each in documents { each.id.value == id and counts(each, :receipt) }
+}
+
+// Money that came on the same day is in the order that it was entered.
+spec fn is_earlier(first: Document, second: Document) -> Bool {
+  first.date < second.date or (first.date == second.date and first.id.value < second.id.value)
+}
+
+spec fn comes_before(documents: [Document], first_id: Int, second_id: Int) -> Bool {
+  every first in documents {
+    every second in documents {
+      if first.id.value == first_id and second.id.value == second_id { is_earlier(first, second) }
+    }
+  }
 }
