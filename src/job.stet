@@ -7,7 +7,7 @@ import ./balance { Balance }
 import ./document { CreditItem, Document, Draft, DraftLine, Item, Kind, Line }
 import ./ledger { Settlement, Totals }
 import ./money { Amount, Money }
-import ./spread { Charge, Payment, Share }
+import ./spread { Charge, Payment, Share, gross_in, paid_from, paid_on, tax_from, tax_in, tax_on }
 
 // Both lists are in the order that they were entered. `lines` has those of `priced_documents`.
 pub data Job { id: Int, documents: List<Document>, lines: List<Line> = [] }
@@ -64,6 +64,10 @@ pub fn Job.charges(self) -> List<Charge> {
   claim every charge in result {
     charge.gross.units == gross_of(@lines, charge.line_id)
       and charge.tax.units == tax_of(@lines, charge.line_id)
+  }
+
+  claim every id: Int {
+    is_billed(@lines, id) or (gross_of(@lines, id) == 0 and tax_of(@lines, id) == 0)
   }
 
   claim result.sum(charge => charge.gross.units) == billed_gross(@lines)
@@ -159,7 +163,58 @@ fn Job.kept_from(self, receipt: Document) -> Money {
 
 // Fails if the job has money and no lines, since that money's tax would go unreported.
 pub fn Job.settle(self, posted: [Share]) -> Settlement {
+  claim fails
+    == (not has_basis(@documents)
+      and any each in @documents { kept(@documents, each.id.value) > 0 })
+
+  // Once the job is fully paid, its entries add up to the tax that's billed, less credits.
+  claim if succeeds and received(@documents) >= billed_gross(@lines) {
+    tax_in(posted + result.entries) == billed_tax(@lines)
+  }
+
+  // Tax only comes out of what's kept from a receipt. Nothing is left in the name of one that's
+  // voided or fully refunded, or of a deposit, a write-off or any other kind of document.
+  claim if succeeds {
+    every id: Int {
+      0
+        <= tax_from(posted + result.entries, id)
+        <= paid_from(posted + result.entries, id)
+        <= kept(@documents, id)
+    }
+  }
+
+  // Every cent that's kept is on a line or held, and none is held while a line is open.
+  claim if succeeds {
+    gross_in(posted + result.entries) == min(received(@documents), billed_gross(@lines))
+      and gross_in(posted + result.entries) + result.totals.held.units == received(@documents)
+  }
+
+  // No line is overpaid, and what's unpaid on one isn't taxed.
+  claim if succeeds {
+    every id: Int {
+      paid_on(posted + result.entries, id) <= gross_of(@lines, id)
+        and tax_on(posted + result.entries, id) == money.exact_tax_on_part(
+          tax_of(@lines, id),
+          paid_on(posted + result.entries, id),
+          gross_of(@lines, id),
+        )
+    }
+  }
+
+  // No receipt pays anything, and so draws tax into its period, while earlier money is held.
+  claim if succeeds {
+    every first in @documents {
+      every second in @documents {
+        waits_for(posted + result.entries, @documents, first, second)
+      }
+    }
+  }
+
+  // All that `ledger.settle` says of each receipt on each line is true of the job.
+  claim if succeeds { result == ledger.settle(@charges(), @payments(), posted) }
+
   payments = @payments()
+  proof spread.each_is_kept(payments)
   if @basis() is none and payments.any(payment => payment.amount > 0) {
     fail error.conflict(
       "a job with money on it needs a quote or an invoice",
@@ -167,7 +222,16 @@ pub fn Job.settle(self, posted: [Share]) -> Settlement {
     )
   }
 
-  ledger.settle(@charges(), payments, posted)
+  settlement = ledger.settle(@charges(), payments, posted)
+  prove every first in @documents {
+    every second in @documents {
+      waits_for(posted + settlement.entries, @documents, first, second)
+    }
+  } by {
+    later_money_waits(posted + settlement.entries, @documents, payments, first, second)
+  }
+
+  settlement
 }
 
 fn Job.sum_of(self, kind: Kind) -> Money {
@@ -384,4 +448,15 @@ spec fn comes_before(documents: [Document], first_id: Int, second_id: Int) -> Bo
       if first.id.value == first_id and second.id.value == second_id { is_earlier(first, second) }
     }
   }
+}
+
+spec fn waits_for(
+  shares: [Share],
+  documents: [Document],
+  first: Document,
+  second: Document,
+) -> Bool {
+  not is_earlier(first, second)
+    or paid_from(shares, second.id.value) == 0
+    or paid_from(shares, first.id.value) == kept(documents, first.id.value)
 }

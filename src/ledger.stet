@@ -68,10 +68,15 @@ pub fn settle(charges: [Charge], payments: [Payment], posted: [Share]) -> Settle
   claim if spread.has_distinct_ids(charges) and spread.has_distinct_receipts(payments) {
     every at in 0..payments.size {
       spread.pays_in_turn(posted + result.entries, charges, payments, at)
-    }
+    } and spread.is_paid_in_order(posted + result.entries, payments)
   }
 
-  // No receipt is left with anything on a line that's been replaced or voided.
+  // Nothing is left on a line that's been replaced or voided, in all or from any one receipt.
+  claim every id: Int {
+    spread.is_charged(charges, id)
+      or (paid_on(posted + result.entries, id) == 0 and tax_on(posted + result.entries, id) == 0)
+  }
+
   claim every receipt_id: Int {
     every line_id: Int {
       if not spread.is_charged(charges, line_id) {
@@ -96,6 +101,12 @@ pub fn settle(charges: [Charge], payments: [Payment], posted: [Share]) -> Settle
 
   entries = difference(posted, wanted)
   proof spread.turns_follow_sums(charges, payments, wanted, posted + entries)
+  prove if spread.has_distinct_ids(charges) and spread.has_distinct_receipts(payments) {
+    spread.is_paid_in_order(posted + entries, payments)
+  } by {
+    spread.turns_keep_order(posted + entries, charges, payments)
+  }
+
   Settlement { entries, totals }
 }
 

@@ -260,6 +260,16 @@ pub spec fn pays_in_turn(shares: [Share], charges: [Charge], payments: [Payment]
   }
 }
 
+// A payment pays nothing unless each one before it is used up.
+pub spec fn is_paid_in_order(shares: [Share], payments: [Payment]) -> Bool {
+  every j in 0..payments.size {
+    every i in 0..j {
+      paid_from(shares, payments[j].receipt_id) == 0
+        or paid_from(shares, payments[i].receipt_id) == payments[i].amount.units
+    }
+  }
+}
+
 spec fn left_after(charges: [Charge], payments: [Payment]) -> Int {
   max(charges.sum(charge => charge.gross.units) - payments.sum(payment => payment.amount.units), 0)
 }

@@ -13,6 +13,10 @@ pub proof fn sums_follow_shares(charges: [Charge], shares: [Share]) {
   require every share in shares { 0 <= share.tax <= share.gross }
   require every share in shares { is_charged(charges, share.line_id) }
   claim every id: Int { 0 <= tax_from(shares, id) <= paid_from(shares, id) }
+  claim every id: Int {
+    is_charged(charges, id) or (paid_on(shares, id) == 0 and tax_on(shares, id) == 0)
+  }
+
   claim every receipt_id: Int {
     every line_id: Int {
       is_charged(charges, line_id)
@@ -118,5 +122,21 @@ pub proof fn turns_follow_sums(
     pays_in_turn(first, charges, payments, at) == pays_in_turn(second, charges, payments, at)
   } by {
     earlier_turn_stands(charges, payments, at, first, second)
+  }
+}
+
+pub proof fn turns_keep_order(shares: [Share], charges: [Charge], payments: [Payment]) {
+  require every at in 0..payments.size { pays_in_turn(shares, charges, payments, at) }
+  claim is_paid_in_order(shares, payments)
+}
+
+pub proof fn each_is_kept(payments: [Payment]) {
+  require has_distinct_receipts(payments)
+  claim every payment in payments {
+    kept_from(payments, payment.receipt_id) == payment.amount.units
+  }
+
+  claim every id: Int {
+    kept_from(payments, id) == 0 or any payment in payments { payment.receipt_id == id }
   }
 }
