@@ -107,6 +107,11 @@ pub fn Job.payments(self) -> List<Payment> {
   claim spread.has_distinct_receipts(result)
   claim every id: Int { spread.kept_from(result, id) == kept(@documents, id) }
   claim result.sum(payment => payment.amount.units) == received(@documents)
+  claim result.size == @receipts().size and every i, receipt in @receipts() {
+    result[i].receipt_id == receipt.id.value
+      and result[i].amount.units == left_of(@documents, receipt)
+  }
+
   claim every payment in result { is_receipt(@documents, payment.receipt_id) }
   claim every j in 0..result.size {
     every i in 0..j {
@@ -134,7 +139,6 @@ pub fn Job.payments(self) -> List<Payment> {
 }
 
 fn Job.receipts(self) -> List<Document> {
-  claim is_permutation(result, @documents.filter(each => counts(each, :receipt)))
   claim every each in result { @documents.has(each) and counts(each, :receipt) }
   claim every j in 0..result.size {
     every i in 0..j {
@@ -150,7 +154,15 @@ fn Job.receipts(self) -> List<Document> {
   claim received(@documents) == result.sum(each => left_of(@documents, each))
 
   proof ids_name_one(@documents)
-  @documents.filter(each => each.stands_as(:receipt)).sorted_by(receipt => receipt.date)
+  by_date(@standing(:receipt))
+}
+
+fn Job.standing(self, kind: Kind) -> List<Document> {
+  @documents.filter(each => each.stands_as(kind))
+}
+
+fn by_date(take documents: List<Document>) -> List<Document> {
+  documents.sorted_by(each => each.date)
 }
 
 fn Job.kept_from(self, receipt: Document) -> Money {
@@ -232,6 +244,32 @@ pub fn Job.settle(self, posted: [Share]) -> Settlement {
   }
 
   settlement
+}
+
+// Entering a write-off, or asking for a deposit, adds no entry to a ledger that was up to date.
+pub proof fn unpaid_amounts_add_no_entry(
+  before: Job,
+  added: Document,
+  after: Job,
+  posted: [Share],
+) {
+  require added.kind is :write_off | :deposit
+  require after.documents == before.documents + [added] and after.lines == before.lines
+
+  // It's right to suppose that the same lines are loaded.
+  claim every id: Int {
+    after.priced_documents().has(id) == before.priced_documents().has(id)
+  }
+
+  claim if before.settle(posted) returns first and after.settle(posted) returns second {
+    first == second
+  }
+
+  prove if after.receipts() returns first and before.receipts() returns second { first == second }
+
+  prove if after.payments() returns first and before.payments() returns second {
+    first.size == second.size and every i in 0..first.size { first[i] == second[i] }
+  }
 }
 
 fn Job.sum_of(self, kind: Kind) -> Money {

@@ -64,6 +64,13 @@ pub fn settle(charges: [Charge], payments: [Payment], posted: [Share]) -> Settle
     0 <= tax_from(posted + result.entries, id) <= paid_from(posted + result.entries, id)
   }
 
+  // A ledger that's up to date gets no entry.
+  claim if every id: Int {
+    spread.is_alike_for(posted, spread.spread(charges, payments), id)
+  } {
+    result.entries.is_empty()
+  }
+
   // Earlier money pays first, and each payment is divided in proportion to what's then open.
   claim if spread.has_distinct_ids(charges) and spread.has_distinct_receipts(payments) {
     every at in 0..payments.size {
@@ -114,6 +121,10 @@ pub fn settle(charges: [Charge], payments: [Payment], posted: [Share]) -> Settle
 fn difference(posted: [Share], wanted: [Share]) -> List<Share> {
   claim adds_up(posted, result, wanted)
   claim every entry in result { entry.gross != 0 or entry.tax != 0 }
+  claim every entry in result {
+    paid_by(result, entry.receipt_id, entry.line_id) == entry.gross.units
+      and tax_by(result, entry.receipt_id, entry.line_id) == entry.tax.units
+  }
 
   var changes = Changes()
   for at, share in posted {
@@ -128,7 +139,10 @@ fn difference(posted: [Share], wanted: [Share]) -> List<Share> {
     add(edit changes, share)
   }
 
-  changes.values().filter(change => change.gross != 0 or change.tax != 0)
+  entries = changes.values().filter(change => change.gross != 0 or change.tax != 0)
+  prove changes.values().all_distinct(change => (change.receipt_id, change.line_id))
+  proof each_is_its_own_sum(entries)
+  entries
 }
 
 type Changes = Map<(Int, Int), Share>
@@ -164,4 +178,12 @@ spec fn adds_up(first: [Share], second: [Share], both: [Share]) -> Bool {
           and tax_by(first, id, line) + tax_by(second, id, line) == tax_by(both, id, line)
       }
     }
+}
+
+proof fn each_is_its_own_sum(shares: [Share]) {
+  require shares.all_distinct(share => (share.receipt_id, share.line_id))
+  claim every share in shares {
+    paid_by(shares, share.receipt_id, share.line_id) == share.gross.units
+      and tax_by(shares, share.receipt_id, share.line_id) == share.tax.units
+  }
 }
