@@ -130,5 +130,19 @@ pub Migrations is db.Schema {
       "void_once",
       "create unique index document_voided_once on document (refers_to) where kind = 'void'",
     ),
+    // As a rule on each new entry, this would make the largest changes three times as slow.
+    db_rules.always(
+      "entries_are_traced",
+      "job",
+      """
+        not exists (select 1 from entry where entry.job_id = job.id and (
+          entry.receipt_id not in (select document.id from document
+            where document.job_id = job.id and document.kind = 'receipt')
+          or entry.line_id not in (select line.id from document
+            join line on line.document_id = document.id
+            where document.job_id = job.id and document.kind in ('quote', 'invoice'))
+          or entry.cause_id not in (select document.id from document where document.job_id = job.id)))
+        """,
+    ),
   ]
 }

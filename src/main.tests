@@ -728,13 +728,16 @@ test "whatever fails, a receipt that's sent again under its key is recorded once
 
 // ## What the database refuses, whoever asks
 
-fn is_refused(statement: sql.Statement) -> Bool {
+// Returns why the database refuses the statement, which names the rule that it breaks.
+fn refusal_of(statement: sql.Statement) -> Text {
   with db.Pool = db.new_pool(), db.Db = test_db.of_scene() {
-    db.transaction(tx => tx.execute(statement)) catch _ { return true }
+    db.transaction(tx => tx.execute(statement)) catch e { return "{e.detail()}" }
   }
 
-  false
+  ""
 }
+
+fn is_refused(statement: sql.Statement) -> Bool { not refusal_of(statement).is_empty() }
 
 test "the database keeps the record, and a closed period, as they are" {
   with_server(() => {
@@ -765,6 +768,39 @@ fn entry_on(day: Str, tax: Int) -> sql.Statement {
     insert into entry (job_id, receipt_id, line_id, cause_id, booked_on, gross, tax)
     values (1, 2, 1, 2, {day}::text::date, 0, {tax})
     """
+}
+
+fn entry_of(receipt: Int, line: Int, cause: Int) -> sql.Statement {
+  """
+    insert into entry (job_id, receipt_id, line_id, cause_id, booked_on, gross, tax)
+    values (1, {receipt}, {line}, {cause}, '2027-01-15', 0, 0)
+    """
+}
+
+// The first job has documents 1 to 3, and lines 1 and 2. The second has the next ones.
+fn add_two_jobs(bo: TestClient) {
+  for job in [add_job(), add_job()] {
+    line = invoice(job, [("100", "20")]).int_at("lines.0.id")
+    _ = receive(bo, job, "60")
+    _ = credit(job, [(line, "10")])
+  }
+}
+
+test "the database only takes an entry of its own job's receipt, line and cause" {
+  with_server(() => {
+    add_two_jobs(add_person("bo", "bookkeeper"))
+    expect not is_refused(entry_of(receipt: 2, line: 1, cause: 3))
+
+    for wrong in [
+      entry_of(receipt: 1, line: 1, cause: 3),  // an invoice as the receipt
+      entry_of(receipt: 5, line: 1, cause: 3),
+      entry_of(receipt: 2, line: 2, cause: 3),  // a credit's line
+      entry_of(receipt: 2, line: 3, cause: 3),
+      entry_of(receipt: 2, line: 1, cause: 6),
+    ] {
+      expect refusal_of(wrong).contains("entries_are_traced")
+    }
+  })
 }
 
 // ## Roles
