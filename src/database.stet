@@ -144,5 +144,22 @@ pub Migrations is db.Schema {
           or entry.cause_id not in (select document.id from document where document.job_id = job.id)))
         """,
     ),
+    // Every day up to the last period's end is in a period, so no entry is left out of the reports.
+    db_rules.always(
+      "periods_have_no_gap",
+      "period",
+      """
+        starts_on is not distinct from
+          (select max(earlier.ends_on) + 1 from period earlier where earlier.ends_on < period.ends_on)
+        """,
+    ),
+    db_rules.always(
+      "periods_close_in_order",
+      "period",
+      """
+        closed_at is null or not exists (select 1 from period earlier
+          where earlier.ends_on < period.ends_on and earlier.closed_at is null)
+        """,
+    ),
   ]
 }

@@ -714,6 +714,25 @@ test "a receipt that races a close is in that close's report, or else in the nex
   })
 }
 
+test "periods that are added, deleted and closed at once still have no gap" {
+  with_server(() => {
+    (_, cy) = open_books()
+    statuses = simulate(only: [], () => tasks.map_index(3, i => match i {
+      0 => add_period(cy, "2027-04-30").status()
+      1 => cy.delete("/periods/3").status()
+      else => close(cy, 1).status()
+    }))
+
+    expect statuses[0] == 201 and statuses[1] is 204 | 409 and statuses[2] == 200
+    expect columns(cy.get("/periods"), ["starts_on", "ends_on"])[2..]
+      == if statuses[1] == 204 {
+        ["2027-03-01 2027-04-30"]
+      } else {
+        ["2027-03-01 2027-03-31", "2027-04-01 2027-04-30"]
+      }
+  })
+}
+
 test "whatever fails, a receipt that's sent again under its key is recorded once" {
   set_time_limit(5m)
   with_server(() => {
@@ -801,6 +820,31 @@ test "the database only takes an entry of its own job's receipt, line and cause"
       expect refusal_of(wrong).contains("entries_are_traced")
     }
   })
+}
+
+test "the database keeps periods without a gap, and closes them in order" {
+  with_server(() => {
+    _ = open_books()
+    leaving_a_gap: List<sql.Statement> = [
+      "insert into period (starts_on, ends_on) values ('2027-04-02', '2027-04-30')",
+      "update period set starts_on = '2027-01-01' where id = 1",
+      "update period set ends_on = '2027-02-27' where id = 2",
+      "delete from period where id = 1",
+      "delete from period where id = 2",
+    ]
+
+    for statement in leaving_a_gap { expect refusal_of(statement).contains("periods_have_no_gap") }
+    expect not is_refused(
+      "insert into period (starts_on, ends_on) values ('2027-04-01', '2027-04-30')"
+    )
+
+    expect refusal_of(closing(2, by: 3)).contains("periods_close_in_order")
+    expect not is_refused(closing(1, by: 3)) and not is_refused(closing(2, by: 3))
+  })
+}
+
+fn closing(period: Int, by: Int) -> sql.Statement {
+  "update period set closed_at = now(), closed_by = {by} where id = {period}"
 }
 
 // ## Roles
