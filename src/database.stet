@@ -130,18 +130,34 @@ pub Migrations is db.Schema {
       "void_once",
       "create unique index document_voided_once on document (refers_to) where kind = 'void'",
     ),
-    // As a rule on each new entry, this would make the largest changes three times as slow.
-    db_rules.always(
+    // Documents and lines never change, so it's enough to check entries as they're added. This
+    // takes a statement's all at once, since db_rules would make the largest changes much slower.
+    db.step(
       "entries_are_traced",
-      "job",
       """
-        not exists (select 1 from entry where entry.job_id = job.id and (
-          entry.receipt_id not in (select document.id from document
-            where document.job_id = job.id and document.kind = 'receipt')
-          or entry.line_id not in (select line.id from document
-            join line on line.document_id = document.id
-            where document.job_id = job.id and document.kind in ('quote', 'invoice'))
-          or entry.cause_id not in (select document.id from document where document.job_id = job.id)))
+        create function check_added_entries() returns trigger language plpgsql as $$
+        begin
+          if exists (
+            select 1 from (select distinct job_id, receipt_id, cause_id, booked_on from added) entry
+            where entry.cause_id is distinct from (select max(id) from document where job_id = entry.job_id)
+              or not exists (select 1 from document receipt
+                where receipt.id = entry.receipt_id and receipt.job_id = entry.job_id
+                  and receipt.kind = 'receipt'
+                  and entry.booked_on = greatest(receipt.date,
+                    (select max(ends_on) + 1 from period where closed_at is not null)))
+          ) or exists (
+            select 1 from (select distinct job_id, line_id from added) entry
+            where not exists (select 1 from line join document on document.id = line.document_id
+              where line.id = entry.line_id and document.job_id = entry.job_id
+                and document.kind in ('quote', 'invoice'))
+          ) then
+            raise check_violation using constraint = 'entries_are_traced',
+              message = 'an entry has the wrong receipt, line, cause or day';
+          end if;
+          return null;
+        end $$;
+        create trigger entries_are_traced after insert on entry referencing new table as added
+          for each statement execute function check_added_entries()
         """,
     ),
     // Every day up to the last period's end is in a period, so no entry is left out of the reports.

@@ -789,10 +789,10 @@ fn entry_on(day: Str, tax: Int) -> sql.Statement {
     """
 }
 
-fn entry_of(receipt: Int, line: Int, cause: Int) -> sql.Statement {
+fn entry_of(receipt: Int, line: Int, cause: Int, day: Str = "2027-01-15") -> sql.Statement {
   """
     insert into entry (job_id, receipt_id, line_id, cause_id, booked_on, gross, tax)
-    values (1, {receipt}, {line}, {cause}, '2027-01-15', 0, 0)
+    values (1, {receipt}, {line}, {cause}, {day}::text::date, 0, 0)
     """
 }
 
@@ -805,9 +805,10 @@ fn add_two_jobs(bo: TestClient) {
   }
 }
 
-test "the database only takes an entry of its own job's receipt, line and cause" {
+test "the database only takes an entry of its own job's receipt, line and cause, on the right day" {
   with_server(() => {
-    add_two_jobs(add_person("bo", "bookkeeper"))
+    (bo, cy) = open_books()
+    add_two_jobs(bo)
     expect not is_refused(entry_of(receipt: 2, line: 1, cause: 3))
 
     for wrong in [
@@ -816,8 +817,17 @@ test "the database only takes an entry of its own job's receipt, line and cause"
       entry_of(receipt: 2, line: 2, cause: 3),  // a credit's line
       entry_of(receipt: 2, line: 3, cause: 3),
       entry_of(receipt: 2, line: 1, cause: 6),
+      entry_of(receipt: 2, line: 1, cause: 2),  // a cause that isn't the latest document
+      entry_of(receipt: 2, line: 1, cause: 3, day: "2027-01-14"),
+      entry_of(receipt: 2, line: 1, cause: 3, day: "2027-02-01"),
     ] {
       expect refusal_of(wrong).contains("entries_are_traced")
+    }
+
+    _ = close(cy, 1)
+    expect not is_refused(entry_of(receipt: 2, line: 1, cause: 3, day: "2027-02-01"))
+    for day in ["2027-01-15", "2027-02-02", "2027-03-01"] {
+      expect refusal_of(entry_of(receipt: 2, line: 1, cause: 3, day)).contains("entries_are_traced")
     }
   })
 }
