@@ -747,17 +747,22 @@ test "whatever fails, a receipt that's sent again under its key is recorded once
 
 // ## What the database refuses, whoever asks
 
-// Returns why the database refuses the statement, which names the rule that it breaks.
-fn refusal_of(statement: sql.Statement) -> Text {
+// Returns why the database refuses to commit the statements, which names the rule that they break.
+fn refusal_of_all(statements: [sql.Statement]) -> Text {
   with db.Pool = db.new_pool(), db.Db = test_db.of_scene() {
-    db.transaction(tx => tx.execute(statement)) catch e { return "{e.detail()}" }
+    db.transaction(tx => for each in statements { tx.execute(each) }) catch e {
+      return "{e.detail()}"
+    }
   }
 
   ""
 }
 
+fn refusal_of(statement: sql.Statement) -> Text { refusal_of_all([statement]) }
+
 fn is_refused(statement: sql.Statement) -> Bool { not refusal_of(statement).is_empty() }
 
+// Several rules overlap, so each is named, or the loss of one wouldn't be noticed.
 test "the database keeps the record, and a closed period, as they are" {
   with_server(() => {
     ((bo, cy), job) = (open_books(), add_job())
@@ -766,19 +771,31 @@ test "the database keeps the record, and a closed period, as they are" {
     _ = close(cy, 1)
 
     expect not is_refused("update job set title = 'Bathroom'")
-    expect is_refused("update document set amount = 1")
-    expect is_refused("update line set rate = 5")
-    expect is_refused("delete from line where id = 2")
-    expect is_refused("update entry set booked_on = '2027-02-01'")
+    expect refusal_of("update document set amount = 1").contains("document_is_final")
+    expect refusal_of("update line set rate = 5").contains("line_is_final")
+    expect refusal_of("delete from line where id = 2").contains("line_is_kept")
+    expect refusal_of("update entry set booked_on = '2027-02-01'").contains("entry_is_final")
     expect is_refused("delete from entry")
-    expect is_refused("update period set closed_at = null")
-    expect is_refused("delete from period")
-    expect is_refused("update period set starts_on = '2027-01-31' where id = 2")
-    expect is_refused("update job set tax = 21")
+    expect refusal_of("update period set closed_at = null").contains("closed_period_is_final")
+    expect refusal_of("delete from period").contains("closed_period_is_kept")
+    expect refusal_of("update period set starts_on = '2027-01-31' where id = 2")
+      .contains("period_daterange_excl")
+    expect refusal_of("update job set tax = 21").contains("paid_in_full_is_taxed_in_full")
+    expect refusal_of("update job set held = 1").contains("no_money_is_lost")
+    expect refusal_of("update job set total = 121, tax = 19").contains("tax_comes_from_money")
 
     expect not is_refused(entry_on("2027-02-01", 0))
+    expect refusal_of("delete from entry where gross = 0").contains("entry_is_kept")
     expect is_refused(entry_on("2027-01-31", 0))
-    expect is_refused(entry_on("2027-02-01", 1))
+    expect refusal_of(entry_on("2027-02-01", 1)).contains("entries_add_up")
+    expect refusal_of_all([entry_on("2027-02-01", 0), closing(2, by: 3)])
+      .contains("entry_is_in_open_period")
+
+    other = add_job()
+    _ = quote(other, [("100", "20")])
+    _ = ask_deposit(other, "1")
+    expect refusal_of("delete from document where kind = 'deposit'").contains("document_is_kept")
+    expect is_refused("truncate entry")
   })
 }
 
