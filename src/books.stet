@@ -32,6 +32,8 @@ pub fn must_exist(edit tx: Tx, job_id: Int) {
 
 pub fn load(edit tx: Tx, id: Int) -> Job {
   must_exist(edit tx, id)
+
+  // allow(slow-guard): It's one pass over rows that were just read, and the proofs rest on it.
   var job = Job {
     id,
     documents: tx.all<Document>(
@@ -39,6 +41,7 @@ pub fn load(edit tx: Tx, id: Int) -> Job {
     ),
   }
 
+  // allow(slow-guard): So is this.
   job.lines = tx.all<Line>(
     "select * from {access.lines()} where document_id = any({job.priced_documents()}) order by id"
   )

@@ -33,9 +33,28 @@ data NewEntry is Row { job_id: Int, cause_id: Int, booked_on: Date, share: Share
 
 // `cause_id` is the document that made these entries necessary.
 pub fn post(edit tx: Tx, author: Author, job: Job, cause_id: Int, shares: [Share]) {
-  closed = periods.closed_through(edit tx)
+  new = book(job, cause_id, shares, periods.closed_through(edit tx))
+  _ = tx.insert_all(access.entries_to_add(author), new)
+}
+
+fn book(job: Job, cause_id: Int, shares: [Share], closed: Date?) -> List<NewEntry> {
+  claim result.map(entry => entry.share) == shares
+  claim every entry in result { entry.job_id == job.id and entry.cause_id == cause_id }
+
+  // Each entry goes by the date of its own receipt, and none lands in a closed period.
+  claim every entry in result {
+    any receipt in job.documents {
+      receipt.id.value == entry.share.receipt_id
+        and entry.booked_on == periods.booking_day(receipt.date, closed)
+    }
+  }
+
+  claim if closed is some(last) {
+    every entry in result { entry.booked_on > last }
+  }
+
   dates = Map.of(job.documents, document => (document.id.value, document.date))
-  new = shares.map(share => {
+  shares.map(share => {
     received_on = dates.get(share.receipt_id) else panic("a share's receipt is one of its job's")
     NewEntry {
       job_id: job.id,
@@ -44,8 +63,6 @@ pub fn post(edit tx: Tx, author: Author, job: Job, cause_id: Int, shares: [Share
       share,
     }
   })
-
-  _ = tx.insert_all(access.entries_to_add(author), new)
 }
 
 data Entry is Row {

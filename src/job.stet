@@ -363,6 +363,13 @@ fn tax_to_credit(charge: Charge, net: Amount) -> Money? {
   claim (result is none) == (net > charge.gross - charge.tax)
   claim if result is some(tax) { 0 <= tax <= charge.tax }
   claim if net == charge.gross - charge.tax { result == charge.tax }
+  claim if result is some(tax) {
+    tax.units
+      == money.exact_tax_on_part(charge.tax.units, net.units, charge.gross.units - charge.tax.units)
+  }
+
+  // What's left of the line is never taxed at over 100%, so it can be credited in its turn.
+  claim if result is some(tax) { charge.tax - tax <= charge.gross - charge.tax - net }
 
   left = charge.gross - charge.tax
   if net > left { return none }
