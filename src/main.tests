@@ -1,14 +1,17 @@
 // These tests run the real server beside an empty database, on a simulated network and clock.
-import json
+import format { Flat }
+import json { Json }
 import keys { FakeKeys }
 import random
 import sql
 import tasks
+import time { Date }
 import server/access_test { Customer }
 import server/db { Schema }
 import server/scenarios { Reply, TestClient, anonymous, as_user }
 import server/test_db
 import ./model { Books, Paper }
+import ./money { Money, Percent }
 
 with scenarios
 
@@ -543,9 +546,13 @@ test "a document is voided once, by its own role, when nothing depends on it" {
 
 fn in_dollars(cents: Int) -> Text { "{cents / 100}.{(cents % 100).zero_pad(2)}" }
 
-fn cents_at(reply: Reply, path: Str) -> Int {
-  reply.json_at(path).replace(".", "").to_int() else panic("an amount has two places")
-}
+fn in_percent(rate: Int) -> Text { "{rate / 10_000}.{(rate % 10_000).zero_pad(4)}" }
+
+fn as_date(day: Int) -> Text { "{Date.from_day_number(day)}" }
+
+const today: Int = Date { year: 2027, month: 3, day: 1 }.day_number()
+const first_day = today - 70
+const rates = [0, 1, 50_000, 72_500, 88_750, 200_000, 999_999, 1_000_000]
 
 // Returns the new document's id, if the model says that it's allowed.
 fn accepted(reply: Reply, is_allowed: Bool) -> Int? {
@@ -553,124 +560,222 @@ fn accepted(reply: Reply, is_allowed: Bool) -> Int? {
   if is_allowed { reply.int_at("id") } else { none }
 }
 
+// Each `try_` method sends one request, and does the same to the model if that allows it. `at` is
+// a job's position in the model.
+type History { books: Books, rng: random.Rng, bo: TestClient, cy: TestClient }
+
 // Tiny amounts make for ties and odd cents.
-fn any_cents(edit rng: random.Rng) -> Int {
-  1 + rng.below(if rng.below(3) == 0 { 9 } else { 9000 })
+fn History.any_cents(edit self) -> Int {
+  most = if @rng.below(3) == 0 { 9 } else { 9000 }
+  1 + @rng.below(most)
 }
 
-fn try_pricing(edit books: Books, edit rng: random.Rng, job: Int, kind: model.Kind) -> ()? {
-  var lines = List<model.Line>()
-  for _ in 0..1 + rng.below(4) {
-    (net, rate) = (any_cents(edit rng) - 1, [0, 5, 7, 20, 100][rng.below(5)])
-    lines.push(model.Line { id: 0, rate, net, tax: model.nearest(net * rate, 100) })
+// Half are a period's last day or the day after, so that receipts often share a day too.
+fn History.any_day(edit self) -> Int {
+  if @rng.below(2) == 0 and @rng.choice(@books.periods).map(each => each.ends_on) is some(end) {
+    return min(end + @rng.below(2), today + 1)
   }
 
-  texts = lines.map(line => (in_dollars(line.net), "{line.rate}"))
+  first_day + @rng.below(today + 2 - first_day)
+}
+
+fn History.try_pricing(edit self, at: Int, kind: model.Kind) -> ()? {
+  job = copy @books.jobs[at]
+  var lines = List<model.Line>()
+  for _ in 0..1 + @rng.below(4) {
+    (net, rate) = (@any_cents() - 1, rates[@rng.below(rates.size)])
+    lines.push(model.Line { id: 0, rate, net, tax: model.nearest(net * rate, 1_000_000) })
+  }
+
+  texts = lines.map(line => (in_dollars(line.net), in_percent(line.rate)))
   sent = texts.map(pair => (pair.0[..], pair.1[..]))
-  replaces = books.all(:invoice).last().map(paper => paper.id)
-  reply = if kind == :quote { quote(job, sent) } else { invoice(job, sent, replaces) }
+  replaces = job.all(:invoice).last().map(paper => paper.id)
+  reply = if kind == :quote { quote(job.id, sent) } else { invoice(job.id, sent, replaces) }
   is_allowed = if replaces is some(current) {
-    kind == :invoice and not books.is_lowered(current)
+    kind == :invoice and not job.is_lowered(current)
   } else {
     true
   }
 
   id = try accepted(reply, is_allowed)
-  for at in 0..lines.size { lines[at].id = reply.int_at("lines.{at}.id") }
-  books.add(Paper { id, kind, lines })
+  for i in 0..lines.size { lines[i].id = reply.int_at("lines.{i}.id") }
+  @books.add(at, Paper { id, kind, lines })
 }
 
-fn try_credit(edit books: Books, edit rng: random.Rng, job: Int) -> ()? {
-  about = try books.all(:invoice).last().map(paper => paper.id)
-  lines = books.lines()
-  line = lines[rng.below(lines.size)]
-  net = if rng.below(3) == 0 { max(line.net, 1) } else { any_cents(edit rng) }
-  id = try accepted(credit(job, [(line.id, in_dollars(net))]), net <= line.net)
-  credited = model.Line { ..line, net, tax: model.nearest(line.tax * net, line.net) }
-  books.add(Paper { id, kind: :credit, about, lines: [credited] })
+fn History.try_deposit(edit self, at: Int) -> ()? {
+  (job, cents) = (copy @books.jobs[at], @any_cents())
+  is_allowed = not job.is_invoiced() and job.sum(:deposit) + cents <= job.total()
+  id = try accepted(ask_deposit(job.id, in_dollars(cents)), is_allowed)
+  @books.add(at, Paper { id, kind: :deposit, cents })
 }
 
-fn try_write_off(edit books: Books, edit rng: random.Rng, job: Int) -> ()? {
-  about = try books.all(:invoice).last().map(paper => paper.id)
-  cents = any_cents(edit rng)
-  id = try accepted(write_off(job, in_dollars(cents)), cents <= books.due())
-  books.add(Paper { id, kind: :write_off, cents, about })
-}
-
-fn try_receipt(edit books: Books, bo: TestClient, job: Int, cents: Int, month: Int) -> ()? {
-  id = try accepted(
-    receive(bo, job, in_dollars(cents), "2027-0{month}-01"),
-    not books.lines().is_empty(),
-  )
-  books.add(Paper { id, kind: :receipt, cents, month })
-}
-
-fn try_refund(edit books: Books, edit rng: random.Rng, bo: TestClient, job: Int) -> ()? {
-  receipts = books.all(:receipt)
-  (receipt, cents) = (try rng.choice(receipts), any_cents(edit rng))
-  reply = refund(bo, job, receipt.id, in_dollars(cents), "2027-03-01")
-  id = try accepted(reply, cents <= books.kept(receipt))
-  books.add(Paper { id, kind: :refund, cents, about: receipt.id })
-}
-
-fn try_void(edit books: Books, edit rng: random.Rng, bo: TestClient) -> ()? {
-  paper = copy try rng.choice(books.papers)
-  after = Books { papers: books.papers.filter(each => each.id != paper.id) }
-  is_allowed =
-    not books.is_lowered(paper.id) and (after.received() == 0 or not after.lines().is_empty())
-  _ = try accepted(
-    void(if paper.kind is :receipt | :refund { bo } else { admin() }, paper.id),
-    is_allowed,
-  )
-  books.change_to(after.papers)
-}
-
-fn expect_as_modeled(books: Books, job: Int) {
-  shown = admin().get("/jobs/{job}")
-  expect cents_at(shown, "due") == books.due()
-  expect cents_at(shown, "held") == max(books.received() - books.total(), 0)
-
-  var reported = Map<(Int, Int), (Int, Int)>(), modeled = copy books.reported
-  for period in 1..=3 {
-    report = admin().get("/periods/{period}")
-    for at in 0..report.int_at("rates.size") {
-      sums = (cents_at(report, "rates.{at}.net"), cents_at(report, "rates.{at}.tax"))
-      if sums != (0, 0) {
-        reported[(period, cents_at(report, "rates.{at}.rate") / 10_000)] = sums
-      }
-    }
+fn History.try_credit(edit self, at: Int) -> ()? {
+  job = copy @books.jobs[at]
+  about = try job.all(:invoice).last().map(paper => paper.id)
+  var left = job.lines(), lines = List<model.Line>(), is_allowed = true
+  @rng.shuffle(edit left)
+  for line in left.first_items(1 + @rng.below(2)) {
+    net = if @rng.below(3) == 0 { max(line.net, 1) } else { @any_cents() }
+    is_allowed = is_allowed and net <= line.net
+    lines.push(model.Line { ..line, net, tax: model.nearest(line.tax * net, line.net) })
   }
 
-  modeled.retain((_, sums) => sums != (0, 0))
-  expect reported == modeled
+  texts = lines.map(line => (line.id, in_dollars(line.net)))
+  id = try accepted(credit(job.id, texts.map(pair => (pair.0, pair.1[..]))), is_allowed)
+  @books.add(at, Paper { id, kind: :credit, about, lines })
+}
+
+fn History.try_write_off(edit self, at: Int) -> ()? {
+  (job, cents) = (copy @books.jobs[at], @any_cents())
+  about = try job.all(:invoice).last().map(paper => paper.id)
+  id = try accepted(write_off(job.id, in_dollars(cents)), cents <= job.due())
+  @books.add(at, Paper { id, kind: :write_off, cents, about })
+}
+
+fn History.try_receipt(edit self, at: Int, cents: Int) -> ()? {
+  (job, day) = (copy @books.jobs[at], @any_day())
+  reply = receive(@bo, job.id, in_dollars(cents), as_date(day))
+  id = try accepted(reply, not job.lines().is_empty())
+  @books.add(at, Paper { id, kind: :receipt, cents, day })
+}
+
+fn History.try_refund(edit self, at: Int) -> ()? {
+  job = copy @books.jobs[at]
+  receipt = copy try @rng.choice(job.all(:receipt))
+  cents = if @rng.below(4) == 0 { max(job.kept(receipt), 1) } else { @any_cents() }
+  day = if @rng.below(2) == 0 { today + 1 } else { @any_day() }
+  reply = refund(@bo, job.id, receipt.id, in_dollars(cents), as_date(day))
+  id = try accepted(reply, cents <= job.kept(receipt) and day >= receipt.day)
+  @books.add(at, Paper { id, kind: :refund, cents, about: receipt.id })
+}
+
+fn History.try_void(edit self, at: Int) -> ()? {
+  job = copy @books.jobs[at]
+  paper = copy try @rng.choice(job.papers)
+  after = model.Job { id: job.id, papers: job.papers.filter(each => each.id != paper.id) }
+  is_allowed =
+    not job.is_lowered(paper.id) and (after.received() == 0 or not after.lines().is_empty())
+  by = if paper.kind is :receipt | :refund { copy @bo } else { admin() }
+  id = try accepted(void(by, paper.id), is_allowed)
+  @books.change(at, id, after.papers)
+}
+
+fn History.try_document(edit self, at: Int, pricing: model.Kind) -> ()? {
+  match @rng.below(12) {
+    0 | 1 => @try_pricing(at, pricing)
+    2 | 3 => if pricing == :quote { @try_deposit(at) } else { @try_credit(at) }
+    4 => @try_write_off(at)
+    5 => @try_refund(at)
+    6 | 7 => @try_void(at)
+    8 => if @rng.below(2) == 0 { @try_deposit(at) } else { @try_refund(at) }
+    else => @try_receipt(at, 1 + @any_cents() / 2)
+  }
+}
+
+fn History.add_period(edit self, days: Int) {
+  ends_on = (@books.periods.last().map(last => last.ends_on) else first_day) + days
+  id = add_period(@cy, as_date(ends_on)).int_at("id")
+  @books.periods.push(model.Period { id, ends_on })
+}
+
+fn History.try_deleting_period(edit self) -> ()? {
+  last = copy try @books.periods.last()
+  expect @cy.delete("/periods/{last.id}").status() == if last.is_closed { 409 } else { 204 }
+  if not last.is_closed { _ = @books.periods.pop() }
+}
+
+fn History.try_closing(edit self) -> ()? {
+  edit period = try @books.periods.first_where(each => not each.is_closed)
+  period.is_closed = period.ends_on < today
+  expect close(@cy, period.id).status() == if period.is_closed { 200 } else { 409 }
+}
+
+data Amounts is Json { net: Money, tax: Money, corrected_net: Money, corrected_tax: Money }
+data RateAmounts is Json { rate: Percent, amounts: Flat<Amounts> }
+data Report is Json { amounts: Flat<Amounts>, rates: List<RateAmounts> }
+
+fn get<T: Json + Owned>(path: Str) -> T {
+  json.try_decode<T>(admin().get(path).body) else panic("the reply has these fields")
+}
+
+fn amounts_of(entries: [model.Entry]) -> Flat<Amounts> {
+  corrections = entries.filter(entry => entry.is_correction)
+  Flat(Amounts {
+    net: Money.units(entries.sum(entry => entry.part.net)),
+    tax: Money.units(entries.sum(entry => entry.part.tax)),
+    corrected_net: Money.units(corrections.sum(entry => entry.part.net)),
+    corrected_tax: Money.units(corrections.sum(entry => entry.part.tax)),
+  })
+}
+
+fn expect_reports_as_modeled(books: Books) {
+  for period in books.periods {
+    entries = books.entries_in(period)
+    by_rate = rates.filter_map(rate => {
+      own = entries.filter(entry => entry.part.rate == rate)
+      if own.is_empty() { return none }
+      RateAmounts { rate: Percent.units(rate), amounts: amounts_of(own) }
+    })
+
+    expect get<Report>("/periods/{period.id}")
+      == Report { amounts: amounts_of(entries), rates: by_rate }
+  }
+}
+
+fn expect_balance_as_modeled(job: model.Job) {
+  paid = min(job.received(), job.total())
+  modeled = [
+    job.total(),
+    job.lines().sum(line => line.tax),
+    paid,
+    job.parts().sum(part => part.tax),
+    job.received() - paid,
+    job.due(),
+    min(job.sum(:write_off), job.total() - paid),
+  ]
+
+  fields = ["total", "tax", "paid", "tax_collected", "held", "due", "written_off"]
+  expect balance_of(job.id, fields) == modeled.map(in_dollars).join(" ")
 }
 
 test "a random history is reported as the model says, and adds up to the tax once it's paid" {
   set_time_limit(5m)
-  var rng = random.new(each(0..12)), books = Books {}
+  seed = each(0..12)
   with_server(() => {
-    ((bo, cy), job) = (open_books(), add_job())
-    for step in 0..45 {
-      if step is 15 | 30 {
-        expect close(cy, books.first_open).status() == 200
-        books.first_open += 1
-      }
-
-      _ = match rng.below(11) {
-        0 | 1 => try_pricing(edit books, edit rng, job, if step < 12 { :quote } else { :invoice })
-        2 | 3 => try_credit(edit books, edit rng, job)
-        4 => try_write_off(edit books, edit rng, job)
-        5 => try_refund(edit books, edit rng, bo, job)
-        6 | 7 => try_void(edit books, edit rng, bo)
-        else => try_receipt(edit books, bo, job, 1 + any_cents(edit rng) / 2, 1 + rng.below(3))
-      }
-
-      expect_as_modeled(books, job)
+    var history = History {
+      books: Books { jobs: [model.Job { id: add_job() }, model.Job { id: add_job() }] },
+      rng: random.new(seed),
+      bo: add_person("bo", "bookkeeper"),
+      cy: add_person("cy", "accountant"),
     }
 
-    _ = try_receipt(edit books, bo, job, max(books.total() - books.received(), 1), 3)
-    reported = [1, 2, 3].sum(period => cents_at(cy.get("/periods/{period}"), "tax"))
-    expect reported == books.lines().sum(line => line.tax)
+    for step in 0..110 {
+      at = history.rng.below(2)
+      _ = match history.rng.below(20) {
+        0 | 1 => some(history.add_period(1 + history.rng.below(25)))
+        2 => history.try_closing()
+        3 => if history.rng.below(2) == 0 {
+          history.try_deleting_period()
+        } else {
+          history.try_closing()
+        }
+        else => history.try_document(at, if step < 25 + 20 * at { :quote } else { :invoice })
+      }
+
+      expect_balance_as_modeled(history.books.jobs[at])
+      expect_reports_as_modeled(history.books)
+    }
+
+    history.add_period(today + 1 - first_day)
+    for at, job in copy history.books.jobs {
+      _ = history.try_receipt(at, max(job.total() - job.received(), 1))
+    }
+
+    books = history.books
+    expect_reports_as_modeled(books)
+    reported =
+      books.periods.sum(period => get<Report>("/periods/{period.id}").amounts.value.tax.units)
+    expect reported == books.jobs.flat_map(job => job.lines()).sum(line => line.tax)
   })
 }
 

@@ -1,37 +1,32 @@
-// A slow, plain model of one job's books, in cents. It's written from SPEC.md and NOTES.md, and
-// calls nothing of the server's. A period is a month's number.
+// A slow, plain model of the books, in cents. It's written from SPEC.md and NOTES.md, and calls
+// nothing of the server's. Every id is the server's, and a day is a day's number.
 
-pub type Kind = quote | invoice | credit | write_off | receipt | refund
+pub type Kind = quote | deposit | invoice | credit | write_off | receipt | refund
 
-// A line's `id` is the server's. On a credit, it's that of the line that's credited.
+// On a credit, `id` is that of the line that's credited. `rate` is in millionths.
 pub data Line { id: Int, rate: Int, net: Int, tax: Int }
 
 pub data Paper {
   id: Int,
   kind: Kind,
   cents: Int = 0,
-  month: Int = 0,
+  day: Int = 0,
   about: Int = 0,
   lines: List<Line> = [],
 }
 
-// A voided paper is simply thrown away. `reported` has the net and the tax for each period and
-// rate.
-pub data Books {
-  papers: List<Paper> = [],
-  first_open: Int = 1,
-  reported: Map<(Int, Int), (Int, Int)> = Map(),
-}
+// A voided paper is simply thrown away.
+pub data Job { id: Int, papers: List<Paper> = [] }
 
 pub fn nearest(top: Int, bottom: Int) -> Int {
   if bottom == 0 { 0 } else { (2 * top + bottom) / (2 * bottom) }
 }
 
-pub fn Books.all(self, kind: Kind) -> List<Paper> { @papers.filter(paper => paper.kind == kind) }
+pub fn Job.all(self, kind: Kind) -> List<Paper> { @papers.filter(paper => paper.kind == kind) }
 
-pub fn Books.sum(self, kind: Kind) -> Int { @all(kind).sum(paper => paper.cents) }
+pub fn Job.sum(self, kind: Kind) -> Int { @all(kind).sum(paper => paper.cents) }
 
-pub fn Books.lines(self) -> List<Line> {
+pub fn Job.lines(self) -> List<Line> {
   priced = @all(:quote) + @all(:invoice)
   basis = priced.last() else return []
   credits = @all(:credit).flat_map(paper => paper.lines)
@@ -45,15 +40,18 @@ pub fn Books.lines(self) -> List<Line> {
   })
 }
 
-pub fn Books.total(self) -> Int { @lines().sum(line => line.net + line.tax) }
+pub fn Job.total(self) -> Int { @lines().sum(line => line.net + line.tax) }
 
-pub fn Books.received(self) -> Int { @sum(:receipt) - @sum(:refund) }
+pub fn Job.received(self) -> Int { @sum(:receipt) - @sum(:refund) }
 
-pub fn Books.due(self) -> Int {
-  if @all(:invoice).is_empty() { 0 } else { max(@total() - @received() - @sum(:write_off), 0) }
+pub fn Job.is_invoiced(self) -> Bool { not @all(:invoice).is_empty() }
+
+pub fn Job.due(self) -> Int {
+  asked = if @is_invoiced() { @total() - @sum(:write_off) } else { min(@sum(:deposit), @total()) }
+  max(asked - @received(), 0)
 }
 
-pub fn Books.kept(self, receipt: Paper) -> Int {
+pub fn Job.kept(self, receipt: Paper) -> Int {
   receipt.cents - @all(:refund).filter(paper => paper.about == receipt.id).sum(paper => paper.cents)
 }
 
@@ -68,28 +66,73 @@ fn divide(cents: Int, open: [Int]) -> List<Int> {
   parts
 }
 
-// Adds the tax on every receipt to the reports, or with a sign of -1, takes it out of them.
-fn Books.report(edit self, sign: Int) {
+pub fn Job.is_lowered(self, id: Int) -> Bool { @papers.any(paper => paper.about == id) }
+
+// What one receipt pays of one line.
+pub data Part { receipt: Int, received_on: Int, line: Int, rate: Int, net: Int, tax: Int }
+
+pub fn Job.parts(self) -> List<Part> {
   lines = @lines()
-  var paid = List.filled(lines.size, 0)
-  for receipt in @all(:receipt).sorted_by(paper => paper.month) {
+  var paid = List.filled(lines.size, 0), parts = List<Part>()
+  for receipt in @all(:receipt).sorted_by(paper => (paper.day, paper.id)) {
     open = List.filled_by(lines.size, at => lines[at].net + lines[at].tax - paid[at])
-    for at, part in divide(@kept(receipt), open) {
+    for at, cents in divide(@kept(receipt), open) {
       (line, gross) = (lines[at], lines[at].net + lines[at].tax)
-      tax = nearest(line.tax * (paid[at] + part), gross) - nearest(line.tax * paid[at], gross)
-      paid[at] += part
-      edit sums = @reported.get_or_insert((max(receipt.month, @first_open), line.rate), (0, 0))
-      sums = (sums.0 + sign * (part - tax), sums.1 + sign * tax)
+      tax = nearest(line.tax * (paid[at] + cents), gross) - nearest(line.tax * paid[at], gross)
+      paid[at] += cents
+      parts.push(Part {
+        receipt: receipt.id,
+        received_on: receipt.day,
+        line: line.id,
+        rate: line.rate,
+        net: cents - tax,
+        tax,
+      })
     }
+  }
+
+  parts
+}
+
+// ## The business
+
+pub data Period { id: Int, ends_on: Int, is_closed: Bool = false }
+
+pub data Entry { job: Int, cause: Int, booked_on: Int, is_correction: Bool, part: Part }
+
+pub data Books { jobs: List<Job>, periods: List<Period> = [], entries: List<Entry> = [] }
+
+pub fn Books.period_of(self, day: Int) -> Period? {
+  copy @periods.first_where(period => day <= period.ends_on)
+}
+
+// Gives the job at `at` these papers, and reports whatever that changes of each part.
+pub fn Books.change(edit self, at: Int, cause: Int, take papers: List<Paper>) {
+  before = @jobs[at].parts()
+  @jobs[at].papers = papers
+  var changes = Map<(Int, Int), Part>()
+  for (sign, parts) in [(-1, before), (1, @jobs[at].parts())] {
+    for part in parts {
+      edit change =
+        changes.get_or_insert((part.receipt, part.line), Part { ..part, net: 0, tax: 0 })
+      change.net += sign * part.net
+      change.tax += sign * part.tax
+    }
+  }
+
+  for _, part in changes {
+    if part.net == 0 and part.tax == 0 { continue }
+    var day = part.received_on
+    while @period_of(day) is some(period) and period.is_closed { day += 1 }
+    is_correction = @period_of(part.received_on) is some(own) and own.is_closed
+    @entries.push(Entry { job: @jobs[at].id, cause, booked_on: day, is_correction, part })
   }
 }
 
-pub fn Books.change_to(edit self, take papers: List<Paper>) {
-  @report(-1)
-  @papers = papers
-  @report(1)
+pub fn Books.add(edit self, at: Int, take paper: Paper) {
+  @change(at, paper.id, @jobs[at].papers + [paper])
 }
 
-pub fn Books.add(edit self, take paper: Paper) { @change_to(@papers + [paper]) }
-
-pub fn Books.is_lowered(self, id: Int) -> Bool { @papers.any(paper => paper.about == id) }
+pub fn Books.entries_in(self, period: Period) -> List<Entry> {
+  @entries.filter(entry => @period_of(entry.booked_on) == period)
+}
