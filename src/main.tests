@@ -722,6 +722,93 @@ fn expect_reports_as_modeled(books: Books) {
   }
 }
 
+data Listed is Json {
+  cause_id: Int,
+  receipt_id: Int,
+  line_id: Int,
+  job_id: Int,
+  received_on: Date,
+  booked_on: Date,
+  period_id: Int?,
+  corrects_period_id: Int?,
+  rate: Percent,
+  net: Money,
+  tax: Money,
+  gross: Money,
+}
+
+fn in_order(entries: [Listed]) -> List<Listed> {
+  entries.sorted_by(entry => (entry.cause_id, entry.receipt_id, entry.line_id))
+}
+
+data Listing is Json { items: List<Listed>, next: Text? }
+
+// Returns the entries on every page. `path` ends with `?` or `&`.
+fn listed_at(path: Str) -> List<Listed> {
+  var page = get<Listing>("{path}limit=25"), items = copy page.items
+  while page.next is some(next) {
+    page = get<Listing>("{path}limit=25&after={next}")
+    items.extend(page.items)
+  }
+
+  in_order(items)
+}
+
+fn as_listed(books: Books, entries: [model.Entry]) -> List<Listed> {
+  listed = entries.map(entry => {
+    part = entry.part
+    own_period = books.period_of(part.received_on).map(period => period.id)
+    Listed {
+      cause_id: entry.cause,
+      receipt_id: part.receipt,
+      line_id: part.line,
+      job_id: entry.job,
+      received_on: Date.from_day_number(part.received_on),
+      booked_on: Date.from_day_number(entry.booked_on),
+      period_id: books.period_of(entry.booked_on).map(period => period.id),
+      corrects_period_id: if entry.is_correction { own_period } else { none },
+      rate: Percent.units(part.rate),
+      net: Money.units(part.net),
+      tax: Money.units(part.tax),
+      gross: Money.units(part.net + part.tax),
+    }
+  })
+
+  in_order(listed)
+}
+
+fn expect_entries_as_modeled(books: Books) {
+  for job in books.jobs {
+    own = books.entries.filter(entry => entry.job == job.id)
+    expect listed_at("/jobs/{job.id}/entries?") == as_listed(books, own)
+  }
+
+  for period in books.periods {
+    expect listed_at("/periods/{period.id}/entries?") == as_listed(books, books.entries_in(period))
+  }
+}
+
+// This needs no model. It's what an accountant would do to check an amount.
+fn expect_entries_to_add_up(period: Int) {
+  (report, path) = (get<Report>("/periods/{period}"), "/periods/{period}/entries?")
+  expect amounts_listed_at(path) == report.amounts.value
+  for each in report.rates {
+    expect amounts_listed_at("{path}rate={each.rate}&") == each.amounts.value
+  }
+}
+
+fn amounts_listed_at(path: Str) -> Amounts {
+  (all, corrections) = (listed_at(path), listed_at("{path}is_correction=true&"))
+  expect corrections == all.filter(entry => entry.corrects_period_id is not none)
+  expect in_order(corrections + listed_at("{path}is_correction=false&")) == all
+  Amounts {
+    net: all.sum(entry => entry.net),
+    tax: all.sum(entry => entry.tax),
+    corrected_net: corrections.sum(entry => entry.net),
+    corrected_tax: corrections.sum(entry => entry.tax),
+  }
+}
+
 fn expect_balance_as_modeled(job: model.Job) {
   paid = min(job.received(), job.total())
   modeled = [
@@ -764,6 +851,7 @@ test "a random history is reported as the model says, and adds up to the tax onc
 
       expect_balance_as_modeled(history.books.jobs[at])
       expect_reports_as_modeled(history.books)
+      if step % 20 == 10 { expect_entries_as_modeled(history.books) }
     }
 
     history.add_period(today + 1 - first_day)
@@ -773,6 +861,8 @@ test "a random history is reported as the model says, and adds up to the tax onc
 
     books = history.books
     expect_reports_as_modeled(books)
+    expect_entries_as_modeled(books)
+    for period in books.periods { expect_entries_to_add_up(period.id) }
     reported =
       books.periods.sum(period => get<Report>("/periods/{period.id}").amounts.value.tax.units)
     expect reported == books.jobs.flat_map(job => job.lines()).sum(line => line.tax)
