@@ -10,6 +10,7 @@ import server/access_test { Customer }
 import server/db { Schema }
 import server/scenarios { Reply, TestClient, anonymous, as_user }
 import server/test_db
+import server/two_worlds
 import ./model { Books, Paper }
 import ./money { Money, Percent }
 
@@ -1110,4 +1111,18 @@ fn set_up_business(name: Str) -> Customer {
 test "each role changes only what's its own" {
   set_time_limit(5m)
   access_test.run(with_server, set_up_business, [:shared("/*")], read_rows: test_db.rows)
+}
+
+// The books are open to all who sign in, so a token is the only secret.
+test "no reply depends on another account's token" {
+  set_time_limit(5m)
+  two_worlds.run(with_server, worlds => {
+    (bo, cy) = open_books()
+    dee = add_person("dee", "bookkeeper")
+    _ = worlds.secretly(
+      owner: dee,
+      outsiders: [admin(), bo, cy, anonymous()],
+      () => admin().post("/accounts/4/token", ""),
+    )
+  })
 }
