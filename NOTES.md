@@ -24,9 +24,12 @@ SPEC.md is silent on these. Each says what the program does until the owner deci
 3. Every cent that I've received is on a line, held for the customer or refunded, and no line is
    paid more than it costs.
 4. A closed period never changes. A correction to it appears in the next open one, with its cause.
-5. Every amount that's reported leads back to one receipt and one line, and that record is never
-   edited or deleted.
+5. Every amount that's reported leads back to one receipt and one line of its own job, and that
+   record is never edited or deleted.
 6. Only the owner bills, only a bookkeeper records money, and only an accountant closes a period.
+7. The money that came first pays first, and each receipt's tax stays with that receipt, since its
+   date decides the period. A line that's been replaced or voided is left with nothing on it.
+8. Periods have no gap and close in order, so every entry up to the last one's end is in one report.
 
 ## Other rules
 - One server keeps one business's books, in one currency. No role includes another, so an owner who

@@ -94,29 +94,45 @@ A list has `items`, and a `next` to pass as `after`. A refusal has an `error`, a
 too. Send an `Idempotency-Key` header with a write, and a retry within a day isn't entered twice.
 
 ## What's proved, and what isn't
-**Proved,** for any lines, any payments and any earlier entries, of a calculation that finishes:
-- Once the payments cover the lines, the job's entries add up to its tax exactly. Until then, they
-  add up to no more than that, and no more than the money received.
-- Every cent that's kept is on a line or held, and none is held while a line is open. No receipt
-  pays for more than was kept from it.
-- If the lines' ids differ, none is overpaid, and the tax on each is in proportion to how much of it
-  is paid, to the nearest cent.
-- The step that applies write-offs leaves what's paid and its tax as they were.
-- An entry's day is its receipt's, unless that's closed. Then it's the first day that isn't.
+**Proved,** for any documents and lines that are loaded for a job, and any earlier entries, of a
+calculation that finishes:
+- Once the money that's kept covers the lines, less credits, the job's entries add up to their tax
+  exactly. Until then, they add up to no more than that.
+- A receipt's tax comes only out of what's kept from it. A voided or fully refunded one is left with
+  none, and no other kind of document has any.
+- Entering a write-off, or asking for a deposit, adds no entry to a ledger that's up to date.
+- Every cent that's kept is on a line or held, and none is held while a line is open. No line is
+  overpaid, and the tax on each is in proportion to how much of it is paid, to the nearest cent.
+- Earlier money pays first, by its date and then by the order in which it was entered.
+- What one receipt pays of one line is less than a cent from its proportion of what was then open.
+  Its tax there is just what it adds to that line's rounded tax.
+- The lines to charge are those of the last invoice that isn't voided, or else of the last such
+  quote. Any other line is left with nothing on it, from any receipt.
+- An entry's day is its own receipt's, unless that's closed. Then it's the first day that isn't.
 - A line's tax is its rate of its price, to the nearest cent. A credit takes no more than is left of
-  a line, and one for all of that takes all of its tax.
+  a line, with its part of the tax that's left, and one for all of that takes all of the tax.
 
-**Checked by the database at each commit:** Documents, lines, entries and closed periods are never
-changed or deleted. No entry is added to a closed period, and periods don't overlap. A job's entries
-add up to its balance, and a paid job's tax is all collected.
+The proofs stop at SQL. They don't show that the right rows are loaded, or that what's worked out is
+stored and reported.
 
-**Only tested:** Finding a job's lines, payments and last closed day from what's stored, which the
-proofs start from. Dividing a payment in proportion, storing the entries and their causes, and adding
-them up in reports. Refusals, roles, races, crashes and retries. Random histories are compared with a
-plain model, and the scripts in test/ run two copies at once, and a job with the most lines and
-receipts.
+**Checked at run time:** A job's documents and lines are loaded in order of their ids, with none
+twice. The database refuses any change that would break one of these:
+- Documents, lines, entries and closed periods are never changed or deleted.
+- A new entry names a receipt and a quote's or invoice's line of its own job, and that job's latest
+  document as its cause. It's on the day given above, and never in a closed period.
+- Periods have no gap or overlap, the first has no start, and they're closed in order.
+- A job's entries add up to its balance, and a paid job's tax is all collected.
+
+**Only tested:** Loading a job's documents, lines and earlier entries, and storing each new entry on
+the receipt and line that it was worked out for. Which line gets a payment's odd cent. Reports, lists
+and `corrects_period_id`. A job's status and what's due on it. Refusals, roles, races, crashes and
+retries, and that no reply depends on another account's token.
+
+Random histories of two jobs, with every kind of document and periods of varied lengths, are compared
+with a plain model, entry by entry and report by report. The scripts in test/ run two copies at once,
+and a job with the most lines and receipts.
 
 ## The code
 In src/, money, spread, ledger, balance and job hold the rules, and use no database. books and entries
 store what they decide, database has the tables, and access says who may change them. The rest are
-mostly routes.
+mostly routes, and src/proofs/ has the longer lemmas.
