@@ -406,6 +406,19 @@ test "credits in pieces take off a line's tax exactly, and no more than the line
   })
 }
 
+test "goods that come back one at a time leave the rest of the line taxed at its rate" {
+  with_server(() => {
+    ((bo, _), job) = (open_books(), add_job())
+    _ = invoice(job, [("99.00", "8.875")])
+    for _ in 0..50 { _ = credit(job, [(1, "0.99")]) }
+
+    // 8.875% of the 49.50 that's left is 4.393.
+    _ = receive(bo, job, "53.89")
+    expect tax_by_period() == ["4.39", "0.00", "0.00"]
+    expect balance_of(job, ["status", "held"]) == "paid 0.00"
+  })
+}
+
 // ## Write-offs
 
 fn write_off(job: Int, amount: Str) -> Reply {
