@@ -334,6 +334,13 @@ pub fn Job.draft_invoice(self, date: Date, note: Str, items: [Item], replaces: I
 }
 
 pub fn Job.draft_credit(self, date: Date, note: Str, items: [CreditItem]) -> Draft {
+  // However many credits a line has, neither they nor what's left of it stray from its rate.
+  claim if succeeds {
+    every credit in result.lines {
+      any line in @lines { keeps_to_rate(@lines, line, credit) }
+    }
+  }
+
   (invoice_id, charges) = (@invoice().id.value, @charges())
   if Set.of(items.map(item => item.line_id)).size < items.size {
     fail error.with_field(error.bad_request("has a line twice"), "lines")
@@ -457,6 +464,17 @@ spec fn gross_of(lines: [Line], id: Int) -> Int {
 
 spec fn tax_of(lines: [Line], id: Int) -> Int {
   lines.sum(line => if is_about(line, id) { signed(line, line.tax.units) } else { 0 })
+}
+
+// The credit is for this line. If what's left of the line is taxed at its rate, then it still is
+// afterward, and the credit's own tax is less than a cent from that rate.
+spec fn keeps_to_rate(lines: [Line], line: Line, credit: DraftLine) -> Bool {
+  if credit.credits_line_id != line.id.value { return false }
+  tax = tax_of(lines, line.id.value)
+  net = gross_of(lines, line.id.value) - tax
+  if not money.is_at_rate(tax, net, line.rate) { return true }
+  money.is_at_rate(tax - credit.tax.units, net - credit.net.units, line.rate)
+    and (credit.tax.units * 1_000_000 - credit.net.units * line.rate.units).abs() < 1_000_000
 }
 
 spec fn left_of(documents: [Document], receipt: Document) -> Int {

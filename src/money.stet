@@ -12,10 +12,15 @@ pub type Rate = Percent where 0 <= it <= 100
 
 const whole_rate = 1_000_000  // 100%, in a Percent's units
 
+// Whether `tax` is this rate of `net`, to the nearest cent. Both are in cents.
+pub spec fn is_at_rate(tax: Int, net: Int, rate: Percent) -> Bool {
+  -1_000_000 < 2 * (tax * 1_000_000 - net * rate.units) <= 1_000_000
+}
+
 // Returns the tax on a price, to the nearest cent. Half a cent goes up.
 pub fn tax_on(net: Price, rate: Rate) -> Money {
   claim 0 <= result <= net
-  claim -1_000_000 < 2 * (result.units * 1_000_000 - net.units * rate.units) <= 1_000_000
+  claim is_at_rate(result.units, net.units, rate)
 
   net.mul_div(rate.units, whole_rate, :half_up) else never
 }
