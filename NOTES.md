@@ -47,8 +47,10 @@ SPEC.md is silent on these. Each says what the program does until the owner deci
   be received, and it's still due after the quote is revised.
 - A job with money on it has to have a quote or an invoice. A receipt or a void that would leave it
   with neither is refused.
-- A credit's tax is its share of the tax that's left on the line, which can be a cent away from its
-  rate of the credit. Tax that was collected is taken back by the credit, without waiting for a refund.
+- A credit's tax is whatever leaves the rest of the line taxed at its rate, so it can be a cent away
+  from its rate of the credit. Voiding a credit gives back just that tax, so if it wasn't the line's
+  last, that can leave the line a cent off. Later credits make that up, as far as their size allows.
+- Tax that was collected is taken back by a credit, without waiting for a refund.
 - A write-off can't be more than is due. Money that comes after it is taxed, and lowers what's shown
   as written off.
 - A refund is of one receipt, and isn't dated before it. For a payment that was made twice, refund the

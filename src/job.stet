@@ -6,7 +6,7 @@ import time { Date }
 import ./balance { Balance }
 import ./document { CreditItem, Document, Draft, DraftLine, Item, Kind, Line }
 import ./ledger { Settlement, Totals }
-import ./money { Amount, Money }
+import ./money { Amount, Money, Rate }
 import ./spread { Charge, Payment, Share, gross_in, paid_from, paid_on, tax_from, tax_in, tax_on }
 
 // Both lists are in the order that they were entered. `lines` has those of `priced_documents`.
@@ -349,9 +349,9 @@ pub fn Job.draft_credit(self, date: Date, note: Str, items: [CreditItem]) -> Dra
   lines = items.map(item => {
     charge = charges.first_where(each => each.line_id == item.line_id)
       else fail error.conflict("line {item.line_id} isn't on this job's invoice", code: "no_line")
-    tax = tax_to_credit(charge, item.net)
-      else fail error.conflict("that's more than is left of line {item.line_id}", code: "too_much")
     line = @line(item.line_id)
+    tax = tax_to_credit(charge, line.rate, item.net)
+      else fail error.conflict("that's more than is left of line {item.line_id}", code: "too_much")
     DraftLine {
       description: line.description,
       rate: line.rate,
@@ -364,15 +364,20 @@ pub fn Job.draft_credit(self, date: Date, note: Str, items: [CreditItem]) -> Dra
   Draft.of_lines(:credit, date, note, invoice_id, lines)
 }
 
-// A credit takes its part of the tax that's left. Taxing it at the line's rate would round it by
-// itself, and credits in pieces could then leave a cent of tax on a line that costs nothing.
-fn tax_to_credit(charge: Charge, net: Amount) -> Money? {
+// A credit takes whatever leaves the rest of the line taxed at its rate. Rounding what's left, and
+// not each credit, keeps the errors from adding up.
+fn tax_to_credit(charge: Charge, rate: Rate, net: Amount) -> Money? {
+  require charge.tax <= charge.gross - charge.tax
   claim (result is none) == (net > charge.gross - charge.tax)
-  claim if result is some(tax) { 0 <= tax <= charge.tax }
+  claim if result is some(tax) { 0 <= tax <= min(charge.tax, net) }
   claim if net == charge.gross - charge.tax { result == charge.tax }
+
+  // A line that's away from its rate comes back to it, if a credit of this size can do that.
+  spec rest = charge.gross.units - charge.tax.units - net.units
   claim if result is some(tax) {
-    tax.units
-      == money.exact_tax_on_part(charge.tax.units, net.units, charge.gross.units - charge.tax.units)
+    every cents in 0..=net.units {
+      if money.is_at_rate(charge.tax.units - cents, rest, rate) { tax.units == cents }
+    }
   }
 
   // What's left of the line is never taxed at over 100%, so it can be credited in its turn.
@@ -380,7 +385,9 @@ fn tax_to_credit(charge: Charge, net: Amount) -> Money? {
 
   left = charge.gross - charge.tax
   if net > left { return none }
-  money.tax_on_part(charge.tax, net, left)
+
+  // Voiding an earlier credit can leave a line off by more than a tiny credit could make up.
+  max(min(charge.tax - money.tax_on(left - net, rate), net), 0)
 }
 
 pub fn Job.draft_write_off(self, date: Date, note: Str, amount: Amount) -> Draft {

@@ -399,7 +399,7 @@ test "credits in pieces take off a line's tax exactly, and no more than the line
     expect credit(job, [(1, "0.20"), (1, "0.20")]).status() == 400
 
     taxes = [1, 2, 3].map(_ => credit(job, [(1, "0.10")]).json_at("lines.0.tax"))
-    expect taxes == ["0.01", "0.01", "0.00"]
+    expect taxes == ["0.01", "0.00", "0.01"]
     expect balance_of(job, ["total", "tax"]) == "0.00 0.00"
     expect credit(job, [(1, "0.01")]).text_at("code") == "too_much"
     expect invoice(job, [("1", "0")], replaces: billed).text_at("code") == "in_use"
@@ -504,6 +504,23 @@ test "a payment that bounces takes its tax back, and money that was held pays in
     expect cy.get("/documents/{bounced}").int_at("voided_by") == id
     expect balance_of(job, ["status", "due", "held"]) == "invoiced 60.00 0.00"
     expect refund(bo, job, bounced, "1").text_at("code") == "no_receipt"
+  })
+}
+
+test "a voided credit gives back just its own tax, and later ones bring the line to its rate" {
+  with_server(() => {
+    job = add_job()
+    _ = invoice(job, [("100", "4")])
+    credits = List.filled_by(10, _ => credit(job, [(1, "0.10")]))
+    for each in credits {
+      if each.json_at("lines.0.tax") == "0.00" { _ = void(admin(), each.int_at("id")) }
+    }
+
+    // 4% of the 99.60 that's left is 3.984. A credit's tax is never below zero.
+    expect balance_of(job, ["total", "tax"]) == "103.56 3.96"
+    expect credit(job, [(1, "0.01")]).json_at("lines.0.tax") == "0.00"
+    expect credit(job, [(1, "9.59")]).json_at("lines.0.tax") == "0.36"
+    expect balance_of(job, ["total", "tax"]) == "93.60 3.60"
   })
 }
 
@@ -631,7 +648,7 @@ fn History.try_credit(edit self, at: Int) -> ()? {
   for line in left.first_items(1 + @rng.below(2)) {
     net = if @rng.below(3) == 0 { max(line.net, 1) } else { @any_cents() }
     is_allowed = is_allowed and net <= line.net
-    lines.push(model.Line { ..line, net, tax: model.nearest(line.tax * net, line.net) })
+    lines.push(model.Line { ..line, net, tax: line.tax_to_credit(net) })
   }
 
   texts = lines.map(line => (line.id, in_dollars(line.net)))

@@ -22,6 +22,11 @@ pub fn nearest(top: Int, bottom: Int) -> Int {
   if bottom == 0 { 0 } else { (2 * top + bottom) / (2 * bottom) }
 }
 
+// The rest of the line is to be taxed at its rate, as far as a credit of this size can see to that.
+pub fn Line.tax_to_credit(self, net: Int) -> Int {
+  (@tax - nearest((@net - net) * @rate, 1_000_000)).clamp(0, net)
+}
+
 pub fn Job.all(self, kind: Kind) -> List<Paper> { @papers.filter(paper => paper.kind == kind) }
 
 pub fn Job.sum(self, kind: Kind) -> Int { @all(kind).sum(paper => paper.cents) }
