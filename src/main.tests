@@ -916,6 +916,41 @@ test "payments and a credit that come at once collect the invoice's tax exactly"
   })
 }
 
+// With no kind, this voids the receipt.
+fn enter_any(bo: TestClient, job: Int, kind: model.Kind?, receipt: Int) -> Reply {
+  known = kind else return void(bo, receipt)
+  match known {
+    :quote => quote(job, [("200", "5")])
+    :deposit => ask_deposit(job, "60")
+    :invoice => invoice(job, [("200", "5")])
+    :credit => credit(job, [(admin().get("/jobs/{job}").int_at("lines.0.id"), "10")])
+    :write_off => write_off(job, "10")
+    :receipt => receive(bo, job, "10")
+    :refund => refund(bo, job, receipt, "10")
+  }
+}
+
+// A change that's rolled back and run again has used up an id. A long one would never finish.
+test "changes to different jobs that come at once are each worked out only once" {
+  with_server(() => {
+    (bo, _) = open_books()
+    kinds = model.Kind.all.map(kind => some(kind)) + [none]
+    jobs = kinds.map(kind => {
+      job = add_job()
+      _ = quote(job, [("100", "20")])
+      if kind is some(:credit | :write_off) { _ = invoice(job, [("100", "20")]) }
+      (job, receive(bo, job, "60").int_at("id"))
+    })
+
+    ids = tasks.map_index(
+      kinds.size,
+      i => enter_any(bo, jobs[i].0, kinds[i], jobs[i].1).int_at("id"),
+    )
+    last_before = jobs[jobs.size - 1].1
+    expect ids.sorted() == List.filled_by(ids.size, i => last_before + 1 + i)
+  })
+}
+
 test "of two refunds that come at once, only one gets the money" {
   with_server(() => {
     (bo, job) = (add_person("bo", "bookkeeper"), add_job())
