@@ -58,6 +58,8 @@ SPEC.md is silent on these. Each says what the program does until the owner deci
 - Held money stays on its job. To move it, refund it, and record it on the other.
 - An invoice can't be replaced or voided until its credits and write-offs are voided, nor a receipt
   until its refunds are. A void can't be voided, so enter the document again.
+- Changes to one job take turns, and those to different jobs don't. Documents that are entered while
+  a period is being closed wait for that, so the reply to a close is the final report.
 - A document has up to 100 lines, and a price or an amount is under 10,000,000,000. No price is
   negative, so enter a discount as a lower price or a credit.
 - A job has up to 300 documents of each kind, counting voided ones. Voids aren't limited.

@@ -130,7 +130,7 @@ retries, and that no reply depends on another account's token.
 
 Random histories of two jobs, with every kind of document and periods of varied lengths, are compared
 with a plain model, entry by entry and report by report. The scripts in test/ run two copies at once,
-and a job with the most lines and receipts.
+and a job with the most lines and receipts, both alone and while other jobs are being paid.
 
 ## The code
 In src/, money, spread, ledger, balance and job hold the rules, and use no database. books and entries

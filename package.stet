@@ -8,3 +8,7 @@ limits src/main.stet
   // One file says which rows a statement can reach. Plain SQL can reach any (stet doc POSTGRES).
   only src/access may use server/tables
   nobody may use db.unchecked
+
+  // A job's rows are only added through `books.enter`, which locks the job first.
+  only src/books may use src/access.documents_to_add, src/access.lines_to_add, src/entries.post
+  only src/entries may use src/access.entries_to_add

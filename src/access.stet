@@ -6,6 +6,7 @@ import json { Json }
 import keys
 import sql { Row }
 import server/auth
+import server/db { Tx }
 import server/http { SignedIn }
 import server/row_ids
 import server/tables
@@ -77,13 +78,27 @@ pub Bookkeeper is verbs.Caller<Text> {
   }
 }
 
+// An accountant's request has the periods to itself, from before its handler reads anything.
 pub check Accountant { pub account_id: Int }
 
 pub Accountant is verbs.Caller<Text> {
   checks = ["accountant"]
-  fn admit(take by: SignedIn<Text>, _given: (), edit _tx: NoDatabase) -> Accountant {
-    Accountant { account_id: account_in_role(by, :accountant) }
+  fn admit(take by: SignedIn<Text>, _given: (), edit tx: Tx) -> Accountant {
+    account_id = account_in_role(by, :accountant)
+    _ = tx.one<Bool>("select true from pg_advisory_xact_lock({periods_lock})")
+    Accountant { account_id }
   }
+}
+
+// ## The lock on the periods
+// It isn't on their rows, since it also has to cover a period that hasn't been added yet.
+
+const periods_lock: Sql = "hashtext(current_schema() || '.period')"
+
+// Waits for any accountant's request, and keeps the next waiting until this transaction ends. Any
+// number may do this at once.
+pub fn hold_periods(edit tx: Tx) {
+  _ = tx.one<Bool>("select true from pg_advisory_xact_lock_shared({periods_lock})")
 }
 
 // ## Tables

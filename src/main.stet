@@ -45,9 +45,10 @@ fn main() {
   // Check the settings first, since a migration can't be undone.
   http_config.validate(host)
 
-  // Transactions behave as if they ran one at a time, across all copies of the server. So what a
-  // handler has checked is still true when it commits.
-  var opened = db.open_from_settings(db.all_serializable())
+  // Locks keep what a handler has checked true until it commits, across all copies of the server:
+  // a job's in `books.enter`, and the periods' in src/access. Serializable transactions would
+  // conflict even on different jobs, since all of them add to the ends of the same indexes.
+  var opened = db.open_from_settings(db.all_read_committed())
   opened.migrate<database.Migrations>()
 
   // Up to four cores serve requests. They share what's created above, and the database's

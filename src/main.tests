@@ -994,6 +994,18 @@ test "periods that are added, deleted and closed at once still have no gap" {
   })
 }
 
+test "of two accountants who add or close the same period at once, the second is told so" {
+  with_server(() => {
+    accountants = [add_person("cy", "accountant"), add_person("dee", "accountant")]
+    added = tasks.map_index(2, i => add_period(accountants[i], "2027-01-31"))
+    expect added.map(reply => reply.status()).sorted() == [201, 409]
+    expect added.any(reply => reply.contains("overlaps"))
+
+    id = admin().get("/periods").int_at("items.0.id")
+    expect tasks.map_index(2, i => close(accountants[i], id).status()).sorted() == [200, 409]
+  })
+}
+
 test "whatever fails, a receipt that's sent again under its key is recorded once" {
   set_time_limit(5m)
   with_server(() => {

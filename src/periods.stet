@@ -37,8 +37,9 @@ fn last_end(edit tx: Tx) -> Date? {
   tx.one<Date>("select ends_on from {access.periods()} order by ends_on desc limit 1")
 }
 
-// Returns the last day of the last period that's closed.
+// Returns the last day of the last period that's closed, which stays so until the commit.
 pub fn closed_through(edit tx: Tx) -> Date? {
+  access.hold_periods(edit tx)
   tx.one<Date>("""
     select ends_on from {access.periods()} where closed_at is not null order by ends_on desc limit 1
     """)
@@ -114,8 +115,7 @@ fn close_period(by: Accountant, edit tx: Tx, id: Int) -> Report {
     where id = {id}
     """)
 
-  // Reading the entries here makes this conflict with any transaction that's still adding one to
-  // this period, so the reply is the period's final report.
+  // Nobody is adding an entry while an accountant has the periods, so this is the final report.
   report(edit tx, id)
 }
 
