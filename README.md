@@ -109,8 +109,11 @@ calculation that finishes:
 - The lines to charge are those of the last invoice that isn't voided, or else of the last such
   quote. Any other line is left with nothing on it, from any receipt.
 - An entry's day is its own receipt's, unless that's closed. Then it's the first day that isn't.
-- A line's tax is its rate of its price, to the nearest cent. A credit takes no more than is left of
-  a line, with its part of the tax that's left, and one for all of that takes all of the tax.
+- A quote's or an invoice's line has the price and the rate that were asked for, and its tax is that
+  rate of that price, to the nearest cent.
+- A credit takes no more than is left of a line, and one for all of that takes all of the tax.
+- If a line is taxed at its rate, to the nearest cent, then so is what a credit leaves of it. That
+  doesn't cover voiding a credit, which gives back just the tax that it took.
 
 The proofs stop at SQL. They don't show that the right rows are loaded, or that what's worked out is
 stored and reported.
@@ -125,8 +128,9 @@ twice. The database refuses any change that would break one of these:
 
 **Only tested:** Loading a job's documents, lines and earlier entries, and storing each new entry on
 the receipt and line that it was worked out for. Which line gets a payment's odd cent. Reports, lists
-and `corrects_period_id`. A job's status and what's due on it. Refusals, roles, races, crashes and
-retries, and that no reply depends on another account's token.
+and `corrects_period_id`. A job's status and what's due on it. Refusals, roles, crashes and
+retries. The locks that make changes to a job, or to the periods, take turns. That no reply depends
+on another account's token.
 
 Random histories of two jobs, with every kind of document and periods of varied lengths, are compared
 with a plain model, entry by entry and report by report. The scripts in test/ run two copies at once,

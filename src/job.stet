@@ -303,6 +303,8 @@ fn Job.refuse_if_lowered(self, id: Int) {
 }
 
 pub fn Job.draft_quote(self, date: Date, note: Str, items: [Item]) -> Draft {
+  claim if succeeds { are_priced_as(result.lines, items) }
+
   @refuse_if_invoiced()
   replaces = @latest(:quote).map(quote => quote.id.value)
   Draft.of_lines(:quote, date, note, replaces, items.map(item => item.taxed()))
@@ -320,6 +322,8 @@ pub fn Job.draft_deposit(self, date: Date, note: Str, amount: Amount) -> Draft {
 
 // A second invoice has to name the first, so that nobody replaces one by accident.
 pub fn Job.draft_invoice(self, date: Date, note: Str, items: [Item], replaces: Int?) -> Draft {
+  claim if succeeds { are_priced_as(result.lines, items) }
+
   if replaces is some(id) {
     if not (@latest(:invoice) is some(current) and current.id.value == id) {
       fail error.conflict("`replaces` isn't this job's current invoice", code: "not_current")
@@ -334,6 +338,11 @@ pub fn Job.draft_invoice(self, date: Date, note: Str, items: [Item], replaces: I
 }
 
 pub fn Job.draft_credit(self, date: Date, note: Str, items: [CreditItem]) -> Draft {
+  claim if succeeds {
+    result.lines.size == items.size
+      and every i, item in items { takes_off(@lines, item, result.lines[i]) }
+  }
+
   // However many credits a line has, neither they nor what's left of it stray from its rate.
   claim if succeeds {
     every credit in result.lines {
@@ -352,13 +361,17 @@ pub fn Job.draft_credit(self, date: Date, note: Str, items: [CreditItem]) -> Dra
     line = @line(item.line_id)
     tax = tax_to_credit(charge, line.rate, item.net)
       else fail error.conflict("that's more than is left of line {item.line_id}", code: "too_much")
-    DraftLine {
+    credit = DraftLine {
       description: line.description,
       rate: line.rate,
       net: item.net,
       tax,
       credits_line_id: item.line_id,
     }
+
+    prove takes_off(@lines, item, credit)
+    prove keeps_to_rate(@lines, line, credit)
+    credit
   })
 
   Draft.of_lines(:credit, date, note, invoice_id, lines)
@@ -372,8 +385,13 @@ fn tax_to_credit(charge: Charge, rate: Rate, net: Amount) -> Money? {
   claim if result is some(tax) { 0 <= tax <= min(charge.tax, net) }
   claim if net == charge.gross - charge.tax { result == charge.tax }
 
-  // A line that's away from its rate comes back to it, if a credit of this size can do that.
   spec rest = charge.gross.units - charge.tax.units - net.units
+  claim if result is some(tax) and money.is_at_rate(charge.tax.units, rest + net.units, rate) {
+    money.is_at_rate(charge.tax.units - tax.units, rest, rate)
+      and (tax.units * 1_000_000 - net.units * rate.units).abs() < 1_000_000
+  }
+
+  // A line that's away from its rate comes back to it, if a credit of this size can do that.
   claim if result is some(tax) {
     every cents in 0..=net.units {
       if money.is_at_rate(charge.tax.units - cents, rest, rate) { tax.units == cents }
@@ -471,6 +489,28 @@ spec fn gross_of(lines: [Line], id: Int) -> Int {
 
 spec fn tax_of(lines: [Line], id: Int) -> Int {
   lines.sum(line => if is_about(line, id) { signed(line, line.tax.units) } else { 0 })
+}
+
+// Each line has the price and the rate that were asked for, and that rate of tax.
+spec fn are_priced_as(lines: [DraftLine], items: [Item]) -> Bool {
+  lines.size == items.size and every i, item in items {
+    lines[i].net == item.net
+      and lines[i].rate == item.rate
+      and lines[i].credits_line_id is none
+      and money.is_at_rate(lines[i].tax.units, item.net.units, item.rate)
+  }
+}
+
+// The credit is the one that was asked for, and takes no more than is left of its line. If it takes
+// all of that, it takes all of the tax.
+spec fn takes_off(lines: [Line], item: CreditItem, credit: DraftLine) -> Bool {
+  tax = tax_of(lines, item.line_id)
+  net = gross_of(lines, item.line_id) - tax
+  credit.credits_line_id == item.line_id
+    and credit.net == item.net
+    and credit.net.units <= net
+    and 0 <= credit.tax.units <= tax
+    and (credit.net.units < net or credit.tax.units == tax)
 }
 
 // The credit is for this line. If what's left of the line is taxed at its rate, then it still is
