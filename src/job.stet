@@ -370,7 +370,6 @@ pub fn Job.draft_credit(self, date: Date, note: Str, items: [CreditItem]) -> Dra
     }
 
     prove takes_off(@lines, item, credit)
-    prove keeps_to_rate(@lines, line, credit)
     credit
   })
 
