@@ -16,6 +16,20 @@ SPEC.md is silent on these. Each says what the program does until the owner deci
 - **Is tax rounded on each line or on the whole invoice?** On each line, to the nearest cent, with
   half a cent going up.
 - **Can a job be billed in stages?** No. A job has one invoice at a time, so make each stage a job.
+- **Should a credit take tax back before the money is refunded?** It does. Credit all of a paid
+  invoice of 120.00, and its 20.00 of tax is taken back while the 120.00 is still held. The other
+  way is to wait for the refund.
+- **Does a write-off end once its money has come after all?** No, it stands until it's voided. If
+  90.00 is written off and then paid, and an earlier 30.00 bounces, that shows as written off and not
+  as due. The tax is the same either way.
+- **May any of a line's credits be voided, or only its last?** Any. Each earlier one can leave the
+  line's tax up to a cent from its rate, until later credits make that up.
+- **May an owner act as someone else?** An owner can take a new token for any other account, and the
+  books then name that person for what's done with it. Only the end of their own token shows that.
+- **How old may a receipt be?** Any age, so one that's mistyped as the year 0026 is reported in the
+  first period. It can be voided. The other way is a first day for the books.
+- **Is 300 receipts enough for a job?** After that many, even if some are voided, no more money can
+  be recorded on it. What's still due has to be credited, and billed on a new job.
 
 ## Rules that must always hold
 1. Once an invoice is fully paid, the tax that I've reported for it, over all periods, is its tax to
@@ -44,13 +58,12 @@ SPEC.md is silent on these. Each says what the program does until the owner deci
 - A new quote replaces the last, until the job is invoiced. Voiding a quote or an invoice brings back
   whichever it replaced.
 - A deposit is refused if it would take the job's deposits over its quote. It doesn't limit what may
-  be received, and it's still due after the quote is revised.
+  be received, and it's still due after the quote is revised, or voided and entered again.
 - A job with money on it has to have a quote or an invoice. A receipt or a void that would leave it
   with neither is refused.
 - A credit's tax is whatever leaves the rest of the line taxed at its rate, so it can be a cent away
-  from its rate of the credit. Voiding a credit gives back just that tax, so if it wasn't the line's
-  last, that can leave the line a cent off. Later credits make that up, as far as their size allows.
-- Tax that was collected is taken back by a credit, without waiting for a refund.
+  from its rate of the credit. If the line was off, it makes that up too, as far as its size allows.
+  Voiding a credit gives back just the tax that it took.
 - A write-off can't be more than is due. Money that comes after it is taxed, and lowers what's shown
   as written off.
 - A refund is of one receipt, and isn't dated before it. For a payment that was made twice, refund the
