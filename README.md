@@ -129,8 +129,8 @@ twice. The database refuses any change that would break one of these:
 **Only tested:** Loading a job's documents, lines and earlier entries, and storing each new entry on
 the receipt and line that it was worked out for. Which line gets a payment's odd cent. Reports, lists
 and `corrects_period_id`. A job's status and what's due on it. Refusals, roles, crashes and
-retries. The locks that make changes to a job, or to the periods, take turns. That no reply depends
-on another account's token.
+retries. That requests which come at once take turns on a job, and on the periods. That no reply
+depends on another account's token.
 
 Random histories of two jobs, with every kind of document and periods of varied lengths, are compared
 with a plain model, entry by entry and report by report. The scripts in test/ run two copies at once,
