@@ -1,12 +1,11 @@
 // The routes by which the owner says what a customer has to pay.
 import json { Json }
-import time { Date }
 import server/db { Tx }
 import server/http { Created }
 import server/verbs { Verbs }
 import ./access { Owner }
 import ./books
-import ./document { CreditItem, Item, Note, WithLines }
+import ./document { CreditItem, Item, NewDate, Note, WithLines }
 import ./money { Amount }
 
 pub fn add_routes(edit router: http.Router<Text>) {
@@ -20,20 +19,20 @@ pub fn add_routes(edit router: http.Router<Text>) {
 const max_lines = 100
 type Items = List<Item> where 1 <= it.size <= max_lines
 
-data NewQuote is Json { date: Date, lines: Items, note: Note = "" }
+data NewQuote is Json { date: NewDate, lines: Items, note: Note = "" }
 
 fn add_quote(owner: Owner, edit tx: Tx, id: Int, new: NewQuote) -> Created<WithLines> {
   books.enter(edit tx, owner.author, id, job => job.draft_quote(new.date, new.note, new.lines))
 }
 
-data NewAmount is Json { date: Date, amount: Amount, note: Note = "" }
+data NewAmount is Json { date: NewDate, amount: Amount, note: Note = "" }
 
 // This asks for the money. A bookkeeper records it as a receipt when it comes.
 fn add_deposit(owner: Owner, edit tx: Tx, id: Int, new: NewAmount) -> Created<WithLines> {
   books.enter(edit tx, owner.author, id, job => job.draft_deposit(new.date, new.note, new.amount))
 }
 
-data NewInvoice is Json { date: Date, lines: Items, note: Note = "", replaces: Int? = none }
+data NewInvoice is Json { date: NewDate, lines: Items, note: Note = "", replaces: Int? = none }
 
 fn add_invoice(owner: Owner, edit tx: Tx, id: Int, new: NewInvoice) -> Created<WithLines> {
   books.enter(
@@ -46,7 +45,7 @@ fn add_invoice(owner: Owner, edit tx: Tx, id: Int, new: NewInvoice) -> Created<W
 
 type CreditItems = List<CreditItem> where 1 <= it.size <= max_lines
 
-data NewCredit is Json { date: Date, lines: CreditItems, note: Note = "" }
+data NewCredit is Json { date: NewDate, lines: CreditItems, note: Note = "" }
 
 fn add_credit(owner: Owner, edit tx: Tx, id: Int, new: NewCredit) -> Created<WithLines> {
   books.enter(edit tx, owner.author, id, job => job.draft_credit(new.date, new.note, new.lines))

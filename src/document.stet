@@ -11,6 +11,9 @@ import ./money { Amount, Money, Price, Rate }
 pub type Label = Text where 1 <= it.char_count() <= 200
 pub type Note = Text where it.char_count() <= 1000
 
+// An earlier year is a typing mistake. A document that's already stored may have one.
+pub type NewDate = Date where it.year >= 2000, "is before 2000-01-01"
+
 // A kind that lowers the document that it refers to would mean nothing without that one.
 pub table Kind | voider: Role? | lowers: Bool {
   quote        | :owner        | false
@@ -57,7 +60,7 @@ pub data WithLines is Json { document: format.Flat<Document>, lines: List<Line> 
 // A document that has no id yet.
 pub data Draft {
   kind: Kind,
-  date: Date,
+  date: NewDate,
   amount: Money,
   note: Text,
   refers_to: Int? = none,
@@ -84,7 +87,7 @@ pub data CreditItem is Json { line_id: Int, net: Amount }
 
 pub fn Draft.of_lines(
   kind: Kind,
-  date: Date,
+  date: NewDate,
   note: Str,
   refers_to: Int?,
   take lines: List<DraftLine>,

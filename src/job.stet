@@ -2,9 +2,8 @@
 part proofs/job
 
 import error
-import time { Date }
 import ./balance { Balance }
-import ./document { CreditItem, Document, Draft, DraftLine, Item, Kind, Line }
+import ./document { CreditItem, Document, Draft, DraftLine, Item, Kind, Line, NewDate }
 import ./ledger { Settlement, Totals }
 import ./money { Amount, Money, Rate }
 import ./spread { Charge, Payment, Share, gross_in, paid_from, paid_on, tax_from, tax_in, tax_on }
@@ -302,7 +301,7 @@ fn Job.refuse_if_lowered(self, id: Int) {
   }
 }
 
-pub fn Job.draft_quote(self, date: Date, note: Str, items: [Item]) -> Draft {
+pub fn Job.draft_quote(self, date: NewDate, note: Str, items: [Item]) -> Draft {
   claim if succeeds { are_priced_as(result.lines, items) }
 
   @refuse_if_invoiced()
@@ -310,7 +309,7 @@ pub fn Job.draft_quote(self, date: Date, note: Str, items: [Item]) -> Draft {
   Draft.of_lines(:quote, date, note, replaces, items.map(item => item.taxed()))
 }
 
-pub fn Job.draft_deposit(self, date: Date, note: Str, amount: Amount) -> Draft {
+pub fn Job.draft_deposit(self, date: NewDate, note: Str, amount: Amount) -> Draft {
   @refuse_if_invoiced()
   quote = @latest(:quote) else fail error.conflict("this job has no quote", code: "no_quote")
   if @sum_of(:deposit) + amount > quote.amount {
@@ -321,7 +320,7 @@ pub fn Job.draft_deposit(self, date: Date, note: Str, amount: Amount) -> Draft {
 }
 
 // A second invoice has to name the first, so that nobody replaces one by accident.
-pub fn Job.draft_invoice(self, date: Date, note: Str, items: [Item], replaces: Int?) -> Draft {
+pub fn Job.draft_invoice(self, date: NewDate, note: Str, items: [Item], replaces: Int?) -> Draft {
   claim if succeeds { are_priced_as(result.lines, items) }
 
   if replaces is some(id) {
@@ -337,7 +336,7 @@ pub fn Job.draft_invoice(self, date: Date, note: Str, items: [Item], replaces: I
   Draft.of_lines(:invoice, date, note, replaces, items.map(item => item.taxed()))
 }
 
-pub fn Job.draft_credit(self, date: Date, note: Str, items: [CreditItem]) -> Draft {
+pub fn Job.draft_credit(self, date: NewDate, note: Str, items: [CreditItem]) -> Draft {
   claim if succeeds {
     result.lines.size == items.size
       and every i, item in items { takes_off(@lines, item, result.lines[i]) }
@@ -407,7 +406,7 @@ fn tax_to_credit(charge: Charge, rate: Rate, net: Amount) -> Money? {
   max(min(charge.tax - money.tax_on(left - net, rate), net), 0)
 }
 
-pub fn Job.draft_write_off(self, date: Date, note: Str, amount: Amount) -> Draft {
+pub fn Job.draft_write_off(self, date: NewDate, note: Str, amount: Amount) -> Draft {
   invoice_id = @invoice().id.value
   if amount > @balance(@settle([]).totals).due {
     fail error.conflict("that's more than is due", code: "too_much")
@@ -416,7 +415,7 @@ pub fn Job.draft_write_off(self, date: Date, note: Str, amount: Amount) -> Draft
   Draft { kind: :write_off, date, note, amount, refers_to: invoice_id }
 }
 
-pub fn Job.draft_refund(self, date: Date, note: Str, amount: Amount, receipt_id: Int) -> Draft {
+pub fn Job.draft_refund(self, date: NewDate, note: Str, amount: Amount, receipt_id: Int) -> Draft {
   receipt = @documents.first_where(each => each.stands_as(:receipt) and each.id.value == receipt_id)
     else fail error.conflict("this job has no such receipt", code: "no_receipt")
   if date < receipt.date {
@@ -430,7 +429,7 @@ pub fn Job.draft_refund(self, date: Date, note: Str, amount: Amount, receipt_id:
   Draft { kind: :refund, date, note, amount, refers_to: receipt_id }
 }
 
-pub fn Job.draft_void(self, date: Date, reason: Str, id: Int) -> Draft {
+pub fn Job.draft_void(self, date: NewDate, reason: Str, id: Int) -> Draft {
   voided = @document(id)
   if voided.voided_by is not none { fail error.conflict("it's already voided", code: "voided") }
   @refuse_if_lowered(id)

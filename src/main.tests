@@ -301,7 +301,7 @@ test "a receipt that's recorded late skips every closed period, and waits for an
     expect close(cy, 1).status() == 200 and close(cy, 2).status() == 200
     expect cy.delete("/periods/3").status() == 204
 
-    _ = receive(bo, job, "120", "1999-12-31")
+    _ = receive(bo, job, "120", "2000-01-01")
     added = add_period(cy, "2027-06-30")
     expect added.text_at("starts_on") == "2027-03-01"
     expect cy.get("/periods/{added.int_at("id")}").json_at("corrected_tax") == "20.00"
@@ -570,6 +570,35 @@ test "a document is voided once, by its own role, when nothing depends on it" {
     expect void(admin(), voiding).text_at("code") == "is_void"
     expect void(admin(), billed).status() == 201
     expect void(bo, refunded).text_at("code") == "nothing_to_pay"
+  })
+}
+
+// ## Mistyped years
+
+test "a document of any kind that's dated before 2000 is refused, and isn't stored" {
+  with_server(() => {
+    (bo, job) = (add_person("bo", "bookkeeper"), add_job())
+    _ = invoice(job, [("100", "20")])
+    expect receive(bo, job, "60", "2000-01-01").status() == 201
+
+    // The date is refused first, even if the job would refuse the document too.
+    lines = `"lines":[{"description":"Work","net":1,"rate":0}]`
+    for (by, route, rest) in [
+      (admin(), "quotes", lines),
+      (admin(), "deposits", `"amount":1`),
+      (admin(), "invoices", lines),
+      (admin(), "credits", `"lines":[{"line_id":1,"net":1}]`),
+      (admin(), "write-offs", `"amount":1`),
+      (copy bo, "receipts", `"amount":1`),
+      (copy bo, "refunds", `"receipt_id":2,"amount":1`),
+    ] {
+      for date in ["0026-08-05", "1999-12-31"] {
+        reply = by.post("/jobs/{job}/{route}", "\{\"date\":\"{date}\",{rest}}")
+        expect reply.status() == 400 and reply.text_at("field") == "date"
+      }
+    }
+
+    expect admin().get("/jobs/{job}/documents").int_at("items.size") == 2
   })
 }
 

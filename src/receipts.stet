@@ -1,12 +1,11 @@
 // The routes by which a bookkeeper records money.
 import json { Json }
-import time { Date }
 import server/db { Tx }
 import server/http { Created }
 import server/verbs { Verbs }
 import ./access { Bookkeeper }
 import ./books
-import ./document { Draft, Note, WithLines }
+import ./document { Draft, NewDate, Note, WithLines }
 import ./money { Amount }
 
 pub fn add_routes(edit router: http.Router<Text>) {
@@ -14,7 +13,7 @@ pub fn add_routes(edit router: http.Router<Text>) {
   router.change("POST /jobs/:id/refunds", add_refund)
 }
 
-data NewReceipt is Json { date: Date, amount: Amount, note: Note = "" }
+data NewReceipt is Json { date: NewDate, amount: Amount, note: Note = "" }
 
 fn add_receipt(by: Bookkeeper, edit tx: Tx, id: Int, new: NewReceipt) -> Created<WithLines> {
   books.enter(edit tx, by.author, id, _ => Draft {
@@ -25,7 +24,7 @@ fn add_receipt(by: Bookkeeper, edit tx: Tx, id: Int, new: NewReceipt) -> Created
   })
 }
 
-data NewRefund is Json { receipt_id: Int, date: Date, amount: Amount, note: Note = "" }
+data NewRefund is Json { receipt_id: Int, date: NewDate, amount: Amount, note: Note = "" }
 
 fn add_refund(by: Bookkeeper, edit tx: Tx, id: Int, new: NewRefund) -> Created<WithLines> {
   books.enter(
