@@ -9,7 +9,6 @@ import server/verbs { Verbs }
 import ./access { Author }
 import ./books
 import ./document { Kind }
-import ./job { Job }
 import ./money { Money, Rate }
 import ./periods
 import ./spread { Share }
@@ -19,58 +18,57 @@ pub fn add_routes(edit router: http.Router<Text>) {
   router.query("GET /periods/:id/entries", list_for_period)
 }
 
-// Returns what the job's entries add up to, for each receipt and line.
+// An entry that was stored before there were effective days has none, and goes by its receipt's.
+pub const effective_on: Sql = "coalesce(entry.effective_on, receipt.date)"
+
+// Returns what the job's entries add up to, for each receipt, line and effective day.
 pub fn posted(edit tx: Tx, job_id: Int) -> List<Share> {
   tx.all<Share>("""
-    select receipt_id, line_id, sum(gross) as gross, sum(tax) as tax
-    from {access.entries()} where job_id = {job_id}
-    group by receipt_id, line_id having sum(gross) <> 0 or sum(tax) <> 0
-    order by receipt_id, line_id
+    select receipt_id, line_id, {effective_on} as effective_on, sum(gross) as gross, sum(tax) as tax
+    from {access.entries()}
+    join {access.documents()} receipt on receipt.id = entry.receipt_id and receipt.job_id = {job_id}
+    where entry.job_id = {job_id}
+    group by 1, 2, 3 having (sum(gross), sum(tax)) <> (0, 0)
+    order by 1, 2, 3
     """)
 }
 
 data NewEntry is Row { job_id: Int, cause_id: Int, booked_on: Date, share: Share }
 
 // `cause_id` is the document that made these entries necessary.
-pub fn post(edit tx: Tx, author: Author, job: Job, cause_id: Int, shares: [Share]) {
-  new = book(job, cause_id, shares, periods.closed_through(edit tx))
+pub fn post(edit tx: Tx, author: Author, job_id: Int, cause_id: Int, shares: [Share]) {
+  new = book(job_id, cause_id, shares, periods.closed_through(edit tx))
   _ = tx.insert_all(access.entries_to_add(author), new)
 }
 
-fn book(job: Job, cause_id: Int, shares: [Share], closed: Date?) -> List<NewEntry> {
+fn book(job_id: Int, cause_id: Int, shares: [Share], closed: Date?) -> List<NewEntry> {
   claim result.map(entry => entry.share) == shares
-  claim every entry in result { entry.job_id == job.id and entry.cause_id == cause_id }
+  claim every entry in result { entry.job_id == job_id and entry.cause_id == cause_id }
 
-  // Each entry goes by the date of its own receipt, and none lands in a closed period.
+  // Each entry goes by its own effective day, and none lands in a closed period.
   claim every entry in result {
-    any receipt in job.documents {
-      receipt.id.value == entry.share.receipt_id
-        and entry.booked_on == periods.booking_day(receipt.date, closed)
-    }
+    entry.booked_on == periods.booking_day(entry.share.effective_on, closed)
   }
 
   claim if closed is some(last) {
     every entry in result { entry.booked_on > last }
   }
 
-  dates = Map.of(job.documents, document => (document.id.value, document.date))
-  shares.map(share => {
-    received_on = dates.get(share.receipt_id) else panic("a share's receipt is one of its job's")
-    NewEntry {
-      job_id: job.id,
-      cause_id,
-      booked_on: periods.booking_day(received_on, closed),
-      share,
-    }
+  shares.map(share => NewEntry {
+    job_id,
+    cause_id,
+    booked_on: periods.booking_day(share.effective_on, closed),
+    share,
   })
 }
 
 data Entry is Row {
   id: Int,
   job_id: Int,
+  effective_on: Date,
   booked_on: Date,
   period_id: Int?,           // none until the accountant adds a period that has that day
-  corrects_period_id: Int?,  // the receipt's own period, if that was already closed
+  corrects_period_id: Int?,  // its effective day's period, if that was already closed
   net: Money,
   tax: Money,
   gross: Money,
@@ -88,14 +86,14 @@ Entry is Json { writes_null = true }
 
 fn traced() -> sql.Rows<Entry> {
   """
-    select entry.id, entry.job_id, entry.booked_on, entry.gross - entry.tax as net, entry.tax,
-      entry.gross, entry.receipt_id, receipt.date as received_on, entry.line_id,
-      line.document_id as line_document_id, line.description, line.rate, entry.cause_id,
-      cause.kind as cause_kind,
+    select entry.id, entry.job_id, {effective_on} as effective_on, entry.booked_on,
+      entry.gross - entry.tax as net, entry.tax, entry.gross, entry.receipt_id,
+      receipt.date as received_on, entry.line_id, line.document_id as line_document_id,
+      line.description, line.rate, entry.cause_id, cause.kind as cause_kind,
       (select id from {access.periods()} where period.ends_on >= entry.booked_on
         order by period.ends_on limit 1) as period_id,
       (select id from {access.periods()}
-        where entry.booked_on > receipt.date and period.ends_on >= receipt.date
+        where entry.booked_on > {effective_on} and period.ends_on >= {effective_on}
         order by period.ends_on limit 1) as corrects_period_id
     from {access.entries()}
     join {access.documents()} receipt on receipt.id = entry.receipt_id
@@ -124,7 +122,7 @@ fn list_for_period(
   if period.starts_on is some(start) { rows = rows.where("booked_on >= {start}") }
   if filter.rate is some(rate) { rows = rows.where("rate = {rate}") }
   if filter.is_correction is some(wanted) {
-    rows = rows.where("(booked_on > received_on) = {wanted}")
+    rows = rows.where("(booked_on > effective_on) = {wanted}")
   }
 
   tx.page<Entry>(rows, "booked_on, id", paging.page())

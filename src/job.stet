@@ -119,8 +119,12 @@ pub fn Job.payments(self) -> List<Payment> {
   }
 
   receipts = @receipts()
-  payments =
-    receipts.map(receipt => Payment { receipt_id: receipt.id.value, amount: @kept_from(receipt) })
+  payments = receipts.map(receipt => Payment {
+    receipt_id: receipt.id.value,
+    received_on: receipt.date,
+    amount: @kept_from(receipt),
+  })
+
   prove every i in 0..receipts.size {
     payments[i].receipt_id == receipts[i].id.value
       and payments[i].amount.units == left_of(@documents, receipts[i])

@@ -2,6 +2,7 @@
 // new one is the difference between what should have been reported and what has been.
 import json { Json }
 import sql { Row }
+import time { Date }
 import ./money { Money }
 import ./spread {
   Charge, Payment, Share, gross_in, paid_by, paid_from, paid_on, tax_by, tax_from, tax_in, tax_on,
@@ -117,7 +118,7 @@ pub fn settle(charges: [Charge], payments: [Payment], posted: [Share]) -> Settle
   Settlement { entries, totals }
 }
 
-// Returns an entry for each receipt and line on which the two differ.
+// Returns an entry for each receipt, line and day on which the two differ.
 fn difference(posted: [Share], wanted: [Share]) -> List<Share> {
   claim adds_up(posted, result, wanted)
   claim every entry in result { entry.gross != 0 or entry.tax != 0 }
@@ -145,20 +146,22 @@ fn difference(posted: [Share], wanted: [Share]) -> List<Share> {
   entries
 }
 
-type Changes = Map<(Int, Int), Share>
+type Changes = Map<(Int, Int, Date), Share>
 
 fn add(edit changes: Changes, share: Share) {
   proved require is_keyed(changes)
   claim is_keyed(changes) and adds_up((old changes).values(), [share], changes.values())
 
-  key = (share.receipt_id, share.line_id)
+  key = (share.receipt_id, share.line_id, share.effective_on)
   edit change = changes.get_or_insert(key, Share { ..share, gross: 0, tax: 0 })
   change.gross += share.gross
   change.tax += share.tax
 }
 
 spec fn is_keyed(changes: Changes) -> Bool {
-  every key, change in changes { key == (change.receipt_id, change.line_id) }
+  every key, change in changes {
+    key == (change.receipt_id, change.line_id, change.effective_on)
+  }
 }
 
 // Together, `first` and `second` come to `both`: in all, on each line, from each receipt, and from

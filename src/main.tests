@@ -337,6 +337,9 @@ test "each reported amount is traced to its receipt, its line and its cause" {
     billed = invoice(job, [("100", "20"), ("120", "0")]).int_at("id")
     rest = receive(bo, job, "180", "2027-02-15").int_at("id")
 
+    expect columns(cy.get("/periods/2/entries?rate=0"), ["effective_on", "booked_on"])
+      == ["2027-01-15 2027-02-01", "2027-02-15 2027-02-15"]
+
     fields = ["period_id", "corrects_period_id", "receipt_id", "line_id", "cause_id", "tax"]
     expect columns(cy.get("/periods/1/entries"), fields) == ["1 null {deposit} 1 {deposit} 10.00"]
     expect columns(cy.get("/periods/2/entries?rate=20"), fields) == [
@@ -599,6 +602,49 @@ test "a document of any kind that's dated before 2000 is refused, and isn't stor
     }
 
     expect admin().get("/jobs/{job}/documents").int_at("items.size") == 2
+  })
+}
+
+// ## Books from before entries had an effective day
+
+// The quarters of 2026 have the ids 1 to 4. Job 1 has an invoice of 1,000.00 at 20%.
+const old_invoice: Sql = """
+  insert into period (starts_on, ends_on) values (null, '2026-03-31'), ('2026-04-01', '2026-06-30'),
+    ('2026-07-01', '2026-09-30'), ('2026-10-01', '2026-12-31');
+  insert into job (customer, title, status, total, tax, due)
+  values ('Ann', 'Kitchen', 'invoiced', 1200, 200, 1200);
+  insert into document (job_id, kind, date, amount, note, entered_by)
+  values (1, 'invoice', '2026-03-01', 1200, '', 1);
+  insert into line (document_id, description, rate, net, tax) values (1, 'Work', 20, 1000, 200)
+  """
+
+fn with_old_books(rows: [Sql], scene: fn()) {
+  test_db.run(main, database.Migrations.steps[..24], inserts: rows, scene)
+}
+
+const old_mistyped_receipt: Sql = """
+  insert into document (job_id, kind, date, amount, note, entered_by)
+  values (1, 'receipt', '0026-08-05', 600, '', 1);
+  update period set closed_at = now(), closed_by = 1 where id = 1;
+  with added as (insert into entry (job_id, receipt_id, line_id, cause_id, booked_on, gross, tax)
+    values (1, 2, 1, 2, '2026-04-01', 600, 100))
+  update job set received = 600, paid = 600, tax_collected = 100, due = 600
+  """
+
+test "a stored receipt with a mistyped year still counts from its date, and can be voided" {
+  with_old_books([old_invoice, old_mistyped_receipt], () => {
+    bo = add_person("bo", "bookkeeper")
+    expect admin().get("/periods/2").json_at("corrected_tax") == "100.00"
+    _ = receive(bo, 1, "1200", "2026-07-10")
+    expect tax_by_period() == ["0.00", "100.00", "100.00"]
+
+    expect void(bo, 2).status() == 201
+    expect entries_of(1, ["effective_on", "corrects_period_id", "tax"]) == [
+      "0026-08-05 1 100.00",
+      "2026-07-10 null 100.00",
+      "0026-08-05 1 -100.00",
+      "2026-07-10 null 100.00",
+    ]
   })
 }
 
@@ -1103,15 +1149,21 @@ test "the database keeps the record, and a closed period, as they are" {
 
 fn entry_on(day: Str, tax: Int) -> sql.Statement {
   """
-    insert into entry (job_id, receipt_id, line_id, cause_id, booked_on, gross, tax)
-    values (1, 2, 1, 2, {day}::text::date, 0, {tax})
+    insert into entry (job_id, receipt_id, line_id, cause_id, effective_on, booked_on, gross, tax)
+    values (1, 2, 1, 2, '2027-01-15', {day}::text::date, 0, {tax})
     """
 }
 
-fn entry_of(receipt: Int, line: Int, cause: Int, day: Str = "2027-01-15") -> sql.Statement {
+fn entry_of(
+  receipt: Int,
+  line: Int,
+  cause: Int,
+  day: Str = "2027-01-15",
+  effective_on: Str? = "2027-01-15",
+) -> sql.Statement {
   """
-    insert into entry (job_id, receipt_id, line_id, cause_id, booked_on, gross, tax)
-    values (1, {receipt}, {line}, {cause}, {day}::text::date, 0, 0)
+    insert into entry (job_id, receipt_id, line_id, cause_id, effective_on, booked_on, gross, tax)
+    values (1, {receipt}, {line}, {cause}, {effective_on}::text::date, {day}::text::date, 0, 0)
     """
 }
 
@@ -1147,6 +1199,37 @@ test "the database only takes an entry of its own job's receipt, line and cause,
     expect not is_refused(entry_of(receipt: 2, line: 1, cause: 3, day: "2027-02-01"))
     for day in ["2027-01-15", "2027-02-02", "2027-03-01"] {
       expect refusal_of(entry_of(receipt: 2, line: 1, cause: 3, day)).contains("entries_are_traced")
+    }
+  })
+}
+
+test "the database only takes an entry from its receipt's day, or a later refund's or credit's" {
+  with_server(() => {
+    (bo, cy) = open_books()
+    add_two_jobs(bo)
+    _ = refund(bo, 2, 5, "1", "2027-02-21")
+    _ = refund(bo, 1, 2, "1", "2027-01-20")
+    later = receive(bo, 1, "1", "2027-02-22").int_at("id")
+    for day in ["2027-01-20", "2027-02-20"] {
+      expect not is_refused(entry_of(2, 1, later, day, effective_on: day))
+    }
+
+    for wrong in [
+      entry_of(2, 1, later, "2027-01-15", effective_on: none),
+      entry_of(2, 1, later, "2027-01-15", effective_on: "2027-02-20"),
+      entry_of(2, 1, later, "2027-02-20", effective_on: "2027-01-15"),
+      entry_of(2, 1, later, "2027-02-21", effective_on: "2027-02-21"),      // another job's refund
+      entry_of(2, 1, later, "2027-02-22", effective_on: "2027-02-22"),      // another receipt's day
+      entry_of(later, 1, later, "2027-02-20", effective_on: "2027-02-20"),  // before its receipt
+    ] {
+      expect refusal_of(wrong).contains("entries_are_traced")
+    }
+
+    _ = close(cy, 1)
+    expect not is_refused(entry_of(2, 1, later, "2027-02-01", effective_on: "2027-01-20"))
+    for effective_on in [some("2027-02-20"), none] {
+      expect refusal_of(entry_of(2, 1, later, "2027-02-01", effective_on))
+        .contains("entries_are_traced")
     }
   })
 }

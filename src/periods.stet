@@ -11,6 +11,7 @@ import server/owned
 import server/row
 import server/verbs { Verbs }
 import ./access { Accountant }
+import ./entries { effective_on }
 import ./money { Money, Rate }
 
 pub fn add_routes(edit router: http.Router<Text>) {
@@ -45,22 +46,22 @@ pub fn closed_through(edit tx: Tx) -> Date? {
     """)
 }
 
-// Returns the day that an entry is reported on. That's the day that its money came in, unless that
-// day is closed. Then it's the first day that isn't.
-pub fn booking_day(received_on: Date, closed: Date?) -> Date {
-  claim if closed is some(last) and received_on <= last {
+// Returns the day that an entry is reported on. That's its effective day, unless that day is
+// closed. Then it's the first day that isn't.
+pub fn booking_day(day: Date, closed: Date?) -> Date {
+  claim if closed is some(last) and day <= last {
     result.day_number() == last.day_number() + 1
   } else {
-    result == received_on
+    result == day
   }
 
   claim if closed is some(last) { result > last }
 
-  if closed is some(last) and received_on <= last {
+  if closed is some(last) and day <= last {
     return last.plus_days(1) else panic("a closed period has ended, so a day follows it")
   }
 
-  received_on
+  day
 }
 
 fn list_periods(_: SignedIn<Text>, paging: owned.Wanted<100>) -> Page<Period> {
@@ -138,9 +139,10 @@ fn report(edit tx: Tx, id: Int) -> Report {
     select line.rate,
       coalesce(sum(entry.gross - entry.tax), 0) as net,
       coalesce(sum(entry.tax), 0) as tax,
-      coalesce(sum(entry.gross - entry.tax) filter (where entry.booked_on > receipt.date), 0)
+      coalesce(sum(entry.gross - entry.tax) filter (where entry.booked_on > {effective_on}), 0)
         as corrected_net,
-      coalesce(sum(entry.tax) filter (where entry.booked_on > receipt.date), 0) as corrected_tax
+      coalesce(sum(entry.tax) filter (where entry.booked_on > {effective_on}), 0)
+        as corrected_tax
     from {access.entries()}
     join {access.lines()} on line.id = entry.line_id
     join {access.documents()} receipt on receipt.id = entry.receipt_id

@@ -2,16 +2,23 @@
 part proofs/spread
 
 import sql { Row }
+import time { Date }
 import ./money { Money }
 
 // What one line costs. `gross` includes `tax`.
 pub data Charge { line_id: Int, gross: Money, tax: Money } where 0 <= tax <= gross
 
 // The money that's been kept from one receipt.
-pub data Payment { receipt_id: Int, amount: Money } where amount >= 0
+pub data Payment { receipt_id: Int, received_on: Date, amount: Money } where amount >= 0
 
-// The part of one receipt that went to one line. `gross` includes `tax`.
-pub data Share is Row { receipt_id: Int, line_id: Int, gross: Money, tax: Money }
+// The part of one receipt that went to one line, from a day on. `gross` includes `tax`.
+pub data Share is Row {
+  receipt_id: Int,
+  line_id: Int,
+  effective_on: Date,
+  gross: Money,
+  tax: Money,
+}
 
 // Spreads each payment, in order, over what's still open on the lines. Money that's left over when
 // they're all paid is in no share.
@@ -162,7 +169,13 @@ fn pay(edit lines: List<Line>, payment: Payment) -> List<Share> {
     if gross == 0 { continue }
     tax = lines[at].pay(gross)
     line_id = lines[at].charge.line_id
-    shares.push(Share { receipt_id: payment.receipt_id, line_id, gross, tax })
+    shares.push(Share {
+      receipt_id: payment.receipt_id,
+      line_id,
+      effective_on: payment.received_on,
+      gross,
+      tax,
+    })
   }
 
   shares

@@ -1,14 +1,21 @@
+import time { Date }
+
+const day = Date { year: 2026, month: 3, day: 5 }
 const taxed = Charge { line_id: 1, gross: 120, tax: 20 }
 const untaxed = Charge { line_id: 2, gross: 80, tax: 0 }
 
 fn paying(amounts: [Money]) -> List<Payment> {
-  List.filled_by(amounts.size, at => Payment { receipt_id: at + 1, amount: amounts[at] })
+  List.filled_by(amounts.size, at => Payment {
+    receipt_id: at + 1,
+    received_on: day,
+    amount: amounts[at],
+  })
 }
 
 test "a part payment is spread in proportion to what's open" {
   expect spread([taxed, untaxed], paying([50])) == [
-    Share { receipt_id: 1, line_id: 1, gross: 30, tax: 5 },
-    Share { receipt_id: 1, line_id: 2, gross: 20, tax: 0 },
+    Share { receipt_id: 1, line_id: 1, effective_on: day, gross: 30, tax: 5 },
+    Share { receipt_id: 1, line_id: 2, effective_on: day, gross: 20, tax: 0 },
   ]
 }
 
@@ -23,7 +30,7 @@ test "a cent that can't be divided goes to the first line, and the next cent to 
 
 test "money beyond the lines is in no share" {
   expect spread([taxed], paying([500, 10]))
-    == [Share { receipt_id: 1, line_id: 1, gross: 120, tax: 20 }]
+    == [Share { receipt_id: 1, line_id: 1, effective_on: day, gross: 120, tax: 20 }]
   expect spread([], paying([10])).is_empty() and spread([taxed], []).is_empty()
 }
 
