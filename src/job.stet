@@ -2,9 +2,10 @@
 part proofs/job
 
 import error
+import time { Date }
 import ./balance { Balance }
 import ./document { CreditItem, Document, Draft, DraftLine, Item, Kind, Line, NewDate }
-import ./ledger { Settlement, Totals }
+import ./ledger { Settlement, Snapshot, Totals }
 import ./money { Amount, Money, Rate }
 import ./spread { Charge, Payment, Share, gross_in, paid_from, paid_on, tax_from, tax_in, tax_on }
 
@@ -176,6 +177,38 @@ fn Job.kept_from(self, receipt: Document) -> Money {
   receipt.amount - refunds.sum(refund => refund.amount)
 }
 
+// Returns the job as of the day before `day`. Quotes, invoices and voids count whatever their
+// dates.
+fn Job.before(self, day: Date) -> Job {
+  later_credits = Set.of(
+    @documents
+      .filter(each => each.stands_as(:credit) and each.date >= day)
+      .map(each => each.id.value)
+  )
+  Job {
+    id: @id,
+    documents: @documents.filter(each => not (counts_from_its_date(each) and each.date >= day)),
+    lines: @lines.filter(line => not later_credits.has(line.document_id)),
+  }
+}
+
+fn counts_from_its_date(document: Document) -> Bool {
+  document.stands_as(:receipt) or document.stands_as(:refund) or document.stands_as(:credit)
+}
+
+// The days on which a refund or a credit can change what earlier receipts pay, in order.
+fn Job.turning_days(self) -> List<Date> {
+  turns = @documents.filter(each => each.stands_as(:refund) or each.stands_as(:credit))
+  Set.of(turns.map(each => each.date)).keys().sorted()
+}
+
+fn Job.past(self) -> List<Snapshot> {
+  @turning_days().map(day => {
+    job = @before(day)
+    Snapshot { charges: job.charges(), payments: job.payments(), until: day }
+  })
+}
+
 // Fails if the job has money and no lines, since that money's tax would go unreported.
 pub fn Job.settle(self, posted: [Share]) -> Settlement {
   claim fails
@@ -226,7 +259,9 @@ pub fn Job.settle(self, posted: [Share]) -> Settlement {
   }
 
   // All that `ledger.settle` says of each receipt on each line is true of the job.
-  claim if succeeds { result == ledger.settle(@charges(), @payments(), posted) }
+  claim if succeeds {
+    result == ledger.settle(@past(), @charges(), @payments(), posted)
+  }
 
   payments = @payments()
   proof spread.each_is_kept(payments)
@@ -237,7 +272,7 @@ pub fn Job.settle(self, posted: [Share]) -> Settlement {
     )
   }
 
-  settlement = ledger.settle(@charges(), payments, posted)
+  settlement = ledger.settle(@past(), @charges(), payments, posted)
   prove every first in @documents {
     every second in @documents {
       waits_for(posted + settlement.entries, @documents, first, second)

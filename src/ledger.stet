@@ -19,9 +19,18 @@ pub data Totals is Json, Row {
 
 pub data Settlement { entries: List<Share>, totals: Totals }
 
+// How a job stood at the end of the day before `until`, when a refund or a credit changed it.
+pub data Snapshot { charges: List<Charge>, payments: List<Payment>, until: Date }
+
+// `past` is how the job stood before it came to these charges and payments, earliest first.
 // `posted` is what the ledger has for the job so far. The claims hold whatever that is, and so
 // after any history of quotes, credits and mistakes.
-pub fn settle(charges: [Charge], payments: [Payment], posted: [Share]) -> Settlement {
+pub fn settle(
+  past: [Snapshot],
+  charges: [Charge],
+  payments: [Payment],
+  posted: [Share],
+) -> Settlement {
   spec price = charges.sum(charge => charge.gross.units)
   spec tax = charges.sum(charge => charge.tax.units)
   spec received = payments.sum(payment => payment.amount.units)
@@ -107,8 +116,9 @@ pub fn settle(charges: [Charge], payments: [Payment], posted: [Share]) -> Settle
     held: kept - paid,
   }
 
-  entries = difference(posted, wanted)
-  proof spread.turns_follow_sums(charges, payments, wanted, posted + entries)
+  spec now = wanted
+  entries = difference(posted, day_by_day(past, wanted))
+  proof spread.turns_follow_sums(charges, payments, now, posted + entries)
   prove if spread.has_distinct_ids(charges) and spread.has_distinct_receipts(payments) {
     spread.is_paid_in_order(posted + entries, payments)
   } by {
@@ -116,6 +126,26 @@ pub fn settle(charges: [Charge], payments: [Payment], posted: [Share]) -> Settle
   }
 
   Settlement { entries, totals }
+}
+
+// Returns shares that lead through each snapshot in turn to `now`. Within a snapshot, a receipt
+// changes nothing that came before it, so one spread serves for all of its days.
+fn day_by_day(past: [Snapshot], take now: List<Share>) -> List<Share> {
+  first = past.first() else return now
+  var standing = first.shares(), shares = copy standing
+  for at, snapshot in past {
+    next = if past.get(at + 1) is some(later) { later.shares() } else { copy now }
+    shares.append(difference(standing, next).map(change => not_before(change, snapshot.until)))
+    standing = next
+  }
+
+  shares
+}
+
+fn Snapshot.shares(self) -> List<Share> { spread.spread(@charges, @payments) }
+
+fn not_before(share: Share, day: Date) -> Share {
+  Share { ..share, effective_on: max(share.effective_on, day) }
 }
 
 // Returns an entry for each receipt, line and day on which the two differ.

@@ -78,9 +78,13 @@ fn quote(job: Int, lines: [(Str, Str)], date: Str = "2027-01-05") -> Reply {
   )
 }
 
-fn invoice(job: Int, lines: [(Str, Str)], replaces: Int? = none) -> Reply {
-  body =
-    json.object().text("date", "2027-01-10").put("lines", priced(lines)).put("replaces", replaces)
+fn invoice(
+  job: Int,
+  lines: [(Str, Str)],
+  replaces: Int? = none,
+  date: Str = "2027-01-10",
+) -> Reply {
+  body = json.object().text("date", date).put("lines", priced(lines)).put("replaces", replaces)
   admin().post("/jobs/{job}/invoices", body.finish())
 }
 
@@ -359,9 +363,9 @@ test "each reported amount is traced to its receipt, its line and its cause" {
 // ## Credits
 
 // Each line is the id of one of the invoice's, and a price to take off it.
-fn credit(job: Int, lines: [(Int, Str)]) -> Reply {
+fn credit(job: Int, lines: [(Int, Str)], date: Str = "2027-02-20") -> Reply {
   items = lines.map(((line_id, net)) => "\{\"line_id\":{line_id},\"net\":{net}}").join(",")
-  admin().post("/jobs/{job}/credits", "\{\"date\":\"2027-02-20\",\"lines\":[{items}]}")
+  admin().post("/jobs/{job}/credits", "\{\"date\":\"{date}\",\"lines\":[{items}]}")
 }
 
 test "a credit on a paid invoice takes its tax back in the next open period" {
@@ -387,7 +391,7 @@ test "a credit for all that's unpaid leaves the invoice paid, with exactly its t
     expect tax_by_period() == ["12.00", "0.00", "0.00"]
 
     _ = credit(job, [(2, "80")])
-    expect tax_by_period() == ["20.00", "0.00", "0.00"]
+    expect tax_by_period() == ["12.00", "8.00", "0.00"]
     expect balance_of(job, ["status", "held"]) == "paid 0.00"
   })
 }
@@ -413,7 +417,7 @@ test "goods that come back one at a time leave the rest of the line taxed at its
   with_server(() => {
     ((bo, _), job) = (open_books(), add_job())
     _ = invoice(job, [("99.00", "8.875")])
-    for _ in 0..50 { _ = credit(job, [(1, "0.99")]) }
+    for _ in 0..50 { _ = credit(job, [(1, "0.99")], "2027-01-12") }
 
     // 8.875% of the 49.50 that's left is 4.393.
     _ = receive(bo, job, "53.89")
@@ -576,6 +580,137 @@ test "a document is voided once, by its own role, when nothing depends on it" {
   })
 }
 
+// ## Effective days
+
+// The quarters of 2026 have the ids 1 to 4. Job 1 has an invoice of 1,000.00 at 20%, and any more
+// lines, as document 1. Returns a bookkeeper and an accountant.
+fn open_quarters(more_lines: List<(Str, Str)> = []) -> (TestClient, TestClient) {
+  (bo, cy) = (add_person("bo", "bookkeeper"), add_person("cy", "accountant"))
+  for end in ["03-31", "06-30", "09-30", "12-31"] { _ = add_period(cy, "2026-{end}") }
+  _ = invoice(add_job(), [("1000", "20")] + more_lines, date: "2026-03-01")
+  (bo, cy)
+}
+
+fn pay_in_march(bo: TestClient) -> Int { receive(bo, 1, "1200", "2026-03-05").int_at("id") }
+
+fn has_no_correction() -> Bool {
+  [1, 2, 3, 4].all(period => {
+    admin().get("/periods/{period}").json_at("corrected_tax") == "0.00"
+      and admin().get("/periods/{period}/entries?is_correction=true").int_at("items.size") == 0
+  }) and entries_of(1, ["corrects_period_id"]).all(id => id == "null")
+}
+
+test "a refund counts from its own date, and voiding it reaches back" {
+  with_server(() => {
+    (bo, _) = open_quarters()
+    id = refund(bo, 1, pay_in_march(bo), "600", "2026-04-10").int_at("id")
+    expect tax_by_period() == ["200.00", "-100.00", "0.00"] and has_no_correction()
+    _ = void(bo, id)
+    expect tax_by_period() == ["200.00", "0.00", "0.00"]
+  })
+}
+
+test "a refund in an open period isn't a correction, though its receipt's period is closed" {
+  with_server(() => {
+    (bo, cy) = open_quarters()
+    receipt = pay_in_march(bo)
+    _ = close(cy, 1)
+    _ = refund(bo, 1, receipt, "600", "2026-07-10")
+    expect tax_by_period() == ["200.00", "0.00", "-100.00"] and has_no_correction()
+  })
+}
+
+test "a refund that's dated in a closed period corrects that one" {
+  with_server(() => {
+    (bo, cy) = open_quarters()
+    receipt = pay_in_march(bo)
+    for period in [1, 2] { _ = close(cy, period) }
+    _ = refund(bo, 1, receipt, "600", "2026-04-10")
+    expect tax_by_period() == ["200.00", "0.00", "-100.00"]
+    expect cy.get("/periods/3").json_at("corrected_tax") == "-100.00"
+
+    fields = ["effective_on", "booked_on", "corrects_period_id"]
+    expect columns(cy.get("/periods/3/entries?is_correction=true"), fields)
+      == ["2026-04-10 2026-07-01 2"]
+  })
+}
+
+test "a credit counts from its own date, and refunding what it left held adds no entry" {
+  with_server(() => {
+    (bo, _) = open_quarters()
+    receipt = pay_in_march(bo)
+    _ = credit(1, [(1, "500")], "2026-04-10")
+    expect refund(bo, 1, receipt, "600", "2026-07-10").status() == 201
+    expect tax_by_period() == ["200.00", "-100.00", "0.00"]
+    expect entries_of(1, ["cause_kind"]) == ["receipt", "credit"]
+  })
+}
+
+test "voiding a receipt also undoes what a later credit did to it" {
+  with_server(() => {
+    (bo, _) = open_quarters()
+    receipt = pay_in_march(bo)
+    _ = credit(1, [(1, "500")], "2026-04-10")
+    _ = void(bo, receipt)
+    expect tax_by_period() == ["0.00", "0.00", "0.00"]
+  })
+}
+
+test "a new invoice reaches back to a receipt's day and to a refund's" {
+  with_server(() => {
+    (bo, cy) = open_quarters()
+    _ = refund(bo, 1, pay_in_march(bo), "600", "2026-04-10")
+    _ = invoice(1, [("1200", "5")], replaces: 1, date: "2026-04-20")
+    expect tax_by_period() == ["57.14", "-28.57", "0.00"]
+    for period in [1, 2] {
+      expect columns(cy.get("/periods/{period}"), ["rate", "net", "tax"], "rates")[1]
+        == "20.0000 0.00 0.00"
+    }
+  })
+}
+
+test "money that was held pays in place of a refunded receipt, from the refund's date" {
+  with_server(() => {
+    (bo, _) = open_quarters()
+    (first, second) = (pay_in_march(bo), receive(bo, 1, "1200", "2026-04-05").int_at("id"))
+    _ = refund(bo, 1, first, "1200", "2026-07-10")
+    expect tax_by_period() == ["200.00", "0.00", "0.00"]
+    expect entries_of(1, ["cause_kind", "receipt_id", "effective_on", "tax"]) == [
+      "receipt {first} 2026-03-05 200.00",
+      "refund {first} 2026-07-10 -200.00",
+      "refund {second} 2026-07-10 200.00",
+    ]
+  })
+}
+
+test "crediting an untaxed line raises the tax from the credit's date, whenever it's entered" {
+  is_credit_first = each(false, true)
+  with_server(() => {
+    (bo, _) = open_quarters([("1200", "0")])
+    if not is_credit_first { _ = pay_in_march(bo) }
+    _ = credit(1, [(2, "1200")], "2026-04-10")
+    if is_credit_first { _ = pay_in_march(bo) }
+    expect tax_by_period() == ["100.00", "100.00", "0.00"]
+  })
+}
+
+test "a receipt that's refunded on its own day is left with no tax on any day" {
+  with_server(() => {
+    (bo, _) = open_quarters()
+    _ = refund(bo, 1, pay_in_march(bo), "1200", "2026-03-05")
+    expect entries_of(1, ["effective_on", "tax"]) == ["2026-03-05 200.00", "2026-03-05 -200.00"]
+  })
+}
+
+test "voiding the only invoice of a job that's been refunded takes the tax off both days" {
+  with_server(() => {
+    (bo, _) = open_quarters()
+    _ = refund(bo, 1, pay_in_march(bo), "1200", "2026-04-10")
+    expect void(admin(), 1).status() == 201
+    expect tax_by_period() == ["0.00", "0.00", "0.00"]
+  })
+}
+
 // ## Mistyped years
 
 test "a document of any kind that's dated before 2000 is refused, and isn't stored" {
@@ -645,6 +780,38 @@ test "a stored receipt with a mistyped year still counts from its date, and can 
       "0026-08-05 1 -100.00",
       "2026-07-10 null 100.00",
     ]
+  })
+}
+
+const old_refund: Sql = """
+  insert into document (job_id, kind, date, amount, note, entered_by)
+  values (1, 'receipt', '2026-03-05', 1200, '', 1);
+  with added as (insert into entry (job_id, receipt_id, line_id, cause_id, booked_on, gross, tax)
+    values (1, 2, 1, 2, '2026-03-05', 1200, 200))
+  update job set status = 'paid', received = 1200, paid = 1200, tax_collected = 200, due = 0;
+  insert into document (job_id, kind, date, amount, note, refers_to, entered_by)
+  values (1, 'refund', '2026-04-10', 600, '', 2, 1);
+  with added as (insert into entry (job_id, receipt_id, line_id, cause_id, booked_on, gross, tax)
+    values (1, 2, 1, 3, '2026-03-05', -600, -100))
+  update job set status = 'invoiced', received = 600, paid = 600, tax_collected = 100, due = 600
+  """
+
+test "a stored refund stays on its receipt's day until the job's next document" {
+  with_old_books([old_invoice, old_refund], () => {
+    expect tax_by_period() == ["100.00", "0.00", "0.00"]
+    expect entries_of(1, ["effective_on"]) == ["2026-03-05", "2026-03-05"]
+    _ = receive(add_person("bo", "bookkeeper"), 1, "600", "2026-07-10")
+    expect tax_by_period() == ["200.00", "-100.00", "100.00"]
+  })
+}
+
+test "a write-off brings an old job into line too, and leaves its closed period as it was" {
+  with_old_books([old_invoice, old_refund], () => {
+    closed = close(add_person("cy", "accountant"), 1).body
+    for _ in 0..2 { expect write_off(1, "1").status() == 201 }
+    expect admin().get("/periods/1").body == closed
+    expect entries_of(1, ["cause_id", "effective_on", "booked_on", "tax"])[2..]
+      == ["4 2026-03-05 2026-04-01 100.00", "4 2026-04-10 2026-04-10 -100.00"]
   })
 }
 
@@ -727,8 +894,10 @@ fn History.try_credit(edit self, at: Int) -> ()? {
   }
 
   texts = lines.map(line => (line.id, in_dollars(line.net)))
-  id = try accepted(credit(job.id, texts.map(pair => (pair.0, pair.1[..]))), is_allowed)
-  @books.add(at, Paper { id, kind: :credit, about, lines })
+  day = @any_day()
+  reply = credit(job.id, texts.map(pair => (pair.0, pair.1[..])), as_date(day))
+  id = try accepted(reply, is_allowed)
+  @books.add(at, Paper { id, kind: :credit, day, about, lines })
 }
 
 fn History.try_write_off(edit self, at: Int) -> ()? {
@@ -752,7 +921,7 @@ fn History.try_refund(edit self, at: Int) -> ()? {
   day = if @rng.below(2) == 0 { today + 1 } else { @any_day() }
   reply = refund(@bo, job.id, receipt.id, in_dollars(cents), as_date(day))
   id = try accepted(reply, cents <= job.kept(receipt) and day >= receipt.day)
-  @books.add(at, Paper { id, kind: :refund, cents, about: receipt.id })
+  @books.add(at, Paper { id, kind: :refund, cents, day, about: receipt.id })
 }
 
 fn History.try_void(edit self, at: Int) -> ()? {
@@ -834,6 +1003,7 @@ data Listed is Json {
   line_id: Int,
   job_id: Int,
   received_on: Date,
+  effective_on: Date,
   booked_on: Date,
   period_id: Int?,
   corrects_period_id: Int?,
@@ -844,7 +1014,7 @@ data Listed is Json {
 }
 
 fn in_order(entries: [Listed]) -> List<Listed> {
-  entries.sorted_by(entry => (entry.cause_id, entry.receipt_id, entry.line_id))
+  entries.sorted_by(entry => (entry.cause_id, entry.receipt_id, entry.line_id, entry.effective_on))
 }
 
 data Listing is Json { items: List<Listed>, next: Text? }
@@ -863,13 +1033,14 @@ fn listed_at(path: Str) -> List<Listed> {
 fn as_listed(books: Books, entries: [model.Entry]) -> List<Listed> {
   listed = entries.map(entry => {
     part = entry.part
-    own_period = books.period_of(part.received_on).map(period => period.id)
+    own_period = books.period_of(entry.effective_on).map(period => period.id)
     Listed {
       cause_id: entry.cause,
       receipt_id: part.receipt,
       line_id: part.line,
       job_id: entry.job,
       received_on: Date.from_day_number(part.received_on),
+      effective_on: Date.from_day_number(entry.effective_on),
       booked_on: Date.from_day_number(entry.booked_on),
       period_id: books.period_of(entry.booked_on).map(period => period.id),
       corrects_period_id: if entry.is_correction { own_period } else { none },
@@ -986,7 +1157,7 @@ test "payments and a credit that come at once collect the invoice's tax exactly"
     }))
 
     expect statuses == [201, 201, 201, 201]
-    expect tax_by_period() == ["24.90", "0.00", "0.00"]
+    expect tax_by_period() == ["25.60", "-0.70", "0.00"]
     expect balance_of(job, ["status", "held"]) == "paid 15.10"
   })
 }

@@ -73,6 +73,15 @@ fn divide(cents: Int, open: [Int]) -> List<Int> {
 
 pub fn Job.is_lowered(self, id: Int) -> Bool { @papers.any(paper => paper.about == id) }
 
+pub fn Job.as_of(self, day: Int) -> Job {
+  Job {
+    id: @id,
+    papers: @papers.filter(
+      paper => paper.kind is not :receipt | :refund | :credit or paper.day <= day
+    ),
+  }
+}
+
 // What one receipt pays of one line.
 pub data Part { receipt: Int, received_on: Int, line: Int, rate: Int, net: Int, tax: Int }
 
@@ -103,7 +112,14 @@ pub fn Job.parts(self) -> List<Part> {
 
 pub data Period { id: Int, ends_on: Int, is_closed: Bool = false }
 
-pub data Entry { job: Int, cause: Int, booked_on: Int, is_correction: Bool, part: Part }
+pub data Entry {
+  job: Int,
+  cause: Int,
+  effective_on: Int,
+  booked_on: Int,
+  is_correction: Bool,
+  part: Part,
+}
 
 pub data Books { jobs: List<Job>, periods: List<Period> = [], entries: List<Entry> = [] }
 
@@ -111,27 +127,34 @@ pub fn Books.period_of(self, day: Int) -> Period? {
   copy @periods.first_where(period => day <= period.ends_on)
 }
 
-// Gives the job at `at` these papers, and reports whatever that changes of each part.
+// Gives the job at `at` these papers. Then it goes through the days, and adds whatever makes the
+// entries up to each come to the job's parts as of that day.
 pub fn Books.change(edit self, at: Int, cause: Int, take papers: List<Paper>) {
-  before = @jobs[at].parts()
+  days = Set.of((@jobs[at].papers + papers).map(paper => paper.day)).keys().sorted()
   @jobs[at].papers = papers
-  var changes = Map<(Int, Int), Part>()
-  for (sign, parts) in [(-1, before), (1, @jobs[at].parts())] {
+  job = copy @jobs[at]
+  for day in days {
+    reported = @entries.filter(entry => entry.job == job.id and entry.effective_on <= day)
+    for part in changes(reported.map(entry => entry.part), job.as_of(day).parts()) {
+      var booked_on = day
+      while @period_of(booked_on) is some(period) and period.is_closed { booked_on += 1 }
+      is_correction = @period_of(day) is some(own) and own.is_closed
+      @entries.push(Entry { job: job.id, cause, effective_on: day, booked_on, is_correction, part })
+    }
+  }
+}
+
+fn changes(before: List<Part>, after: List<Part>) -> List<Part> {
+  var sums = Map<(Int, Int), Part>()
+  for (sign, parts) in [(-1, before), (1, after)] {
     for part in parts {
-      edit change =
-        changes.get_or_insert((part.receipt, part.line), Part { ..part, net: 0, tax: 0 })
-      change.net += sign * part.net
-      change.tax += sign * part.tax
+      edit sum = sums.get_or_insert((part.receipt, part.line), Part { ..part, net: 0, tax: 0 })
+      sum.net += sign * part.net
+      sum.tax += sign * part.tax
     }
   }
 
-  for _, part in changes {
-    if part.net == 0 and part.tax == 0 { continue }
-    var day = part.received_on
-    while @period_of(day) is some(period) and period.is_closed { day += 1 }
-    is_correction = @period_of(part.received_on) is some(own) and own.is_closed
-    @entries.push(Entry { job: @jobs[at].id, cause, booked_on: day, is_correction, part })
-  }
+  sums.values().filter(part => part.net != 0 or part.tax != 0)
 }
 
 pub fn Books.add(edit self, at: Int, take paper: Paper) {
