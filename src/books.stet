@@ -74,8 +74,8 @@ pub fn enter(
 
   added_id = insert(edit tx, author, job_id, draft)
   after = load(edit tx, job_id)
-  settlement = after.settle(entries.posted(edit tx, job_id))
-  entries.post(edit tx, author, job_id, added_id, settlement.entries)
+  settlement = after.settle(entries.posted(edit tx, after))
+  entries.post(edit tx, author, after, added_id, settlement.entries)
   tx.save(access.jobs_to_change(author), stored, StoredBalance {
     id: job_id,
     balance: after.balance(settlement.totals),

@@ -184,27 +184,28 @@ pub Migrations is db.Schema {
           where kind in ('refund', 'credit')
         """,
     ),
-    // Stored entries are left without an effective day. A new one's is its receipt's date, or the
-    // later date of one of its job's refunds or credits, which may have been voided.
+    // An entry is effective on its receipt's date, as all were before, unless it's deferred to the
+    // later date of one of its job's refunds or credits. That one may have been voided.
     // An older build would take the later ones for corrections, so it must not start.
     db.step(
       "add_effective_day",
       """
-        alter table entry add effective_on date;
+        alter table entry add deferred_to date;
         create or replace function check_added_entries() returns trigger language plpgsql as $$
         begin
           if exists (
             select 1
-            from (select distinct job_id, receipt_id, cause_id, effective_on, booked_on from added) entry
+            from (select distinct job_id, receipt_id, cause_id, deferred_to, booked_on from added) entry
             where entry.cause_id is distinct from (select max(id) from document where job_id = entry.job_id)
-              or entry.booked_on is distinct from greatest(entry.effective_on,
-                (select max(ends_on) + 1 from period where closed_at is not null))
               or not exists (select 1 from document receipt
                 where receipt.id = entry.receipt_id and receipt.job_id = entry.job_id
-                  and receipt.kind = 'receipt' and receipt.date <= entry.effective_on
-                  and (receipt.date = entry.effective_on or exists (select 1 from document later
-                    where later.job_id = entry.job_id and later.date = entry.effective_on
-                      and later.kind in ('refund', 'credit'))))
+                  and receipt.kind = 'receipt'
+                  and entry.booked_on = greatest(coalesce(entry.deferred_to, receipt.date),
+                    (select max(ends_on) + 1 from period where closed_at is not null))
+                  and (entry.deferred_to is null or entry.deferred_to > receipt.date
+                    and exists (select 1 from document later
+                      where later.job_id = entry.job_id and later.date = entry.deferred_to
+                        and later.kind in ('refund', 'credit'))))
           ) or exists (
             select 1 from (select distinct job_id, line_id from added) entry
             where not exists (select 1 from line join document on document.id = line.document_id

@@ -9,6 +9,7 @@ import server/verbs { Verbs }
 import ./access { Author }
 import ./books
 import ./document { Kind }
+import ./job { Job }
 import ./money { Money, Rate }
 import ./periods
 import ./spread { Share }
@@ -18,48 +19,86 @@ pub fn add_routes(edit router: http.Router<Text>) {
   router.query("GET /periods/:id/entries", list_for_period)
 }
 
-// An entry that was stored before there were effective days has none, and goes by its receipt's.
-pub const effective_on: Sql = "coalesce(entry.effective_on, receipt.date)"
+// A share as it's stored. It's effective on its receipt's date, unless it's deferred to a later
+// one.
+data Stored is Row { receipt_id: Int, line_id: Int, deferred_to: Date?, gross: Money, tax: Money }
+
+pub const effective_on: Sql = "coalesce(entry.deferred_to, receipt.date)"
 
 // Returns what the job's entries add up to, for each receipt, line and effective day.
-pub fn posted(edit tx: Tx, job_id: Int) -> List<Share> {
-  tx.all<Share>("""
-    select receipt_id, line_id, {effective_on} as effective_on, sum(gross) as gross, sum(tax) as tax
-    from {access.entries()}
-    join {access.documents()} receipt on receipt.id = entry.receipt_id and receipt.job_id = {job_id}
-    where entry.job_id = {job_id}
-    group by 1, 2, 3 having (sum(gross), sum(tax)) <> (0, 0)
-    order by 1, 2, 3
+pub fn posted(edit tx: Tx, job: Job) -> List<Share> {
+  // Sorting first keeps Postgres from hashing the groups, which spills to disk on a large job.
+  sums = tx.all<Stored>("""
+    select receipt_id, line_id, deferred_to, sum(gross) as gross, sum(tax) as tax
+    from (select receipt_id, line_id, deferred_to, gross, tax from {access.entries()}
+      where job_id = {job.id} order by receipt_id, line_id, deferred_to nulls first) sorted
+    group by receipt_id, line_id, deferred_to having sum(gross) <> 0 or sum(tax) <> 0
+    order by receipt_id, line_id, deferred_to nulls first
     """)
+
+  dates = dates_of(job)
+  sums.map(sum => Share {
+    receipt_id: sum.receipt_id,
+    line_id: sum.line_id,
+    effective_on: sum.deferred_to
+      else dates.get(sum.receipt_id)
+      else panic("an entry's receipt is one of its job's"),
+    gross: sum.gross,
+    tax: sum.tax,
+  })
 }
 
-data NewEntry is Row { job_id: Int, cause_id: Int, booked_on: Date, share: Share }
+fn dates_of(job: Job) -> Map<Int, Date> {
+  Map.of(job.documents, document => (document.id.value, document.date))
+}
+
+data NewEntry is Row { job_id: Int, cause_id: Int, booked_on: Date, share: Stored }
 
 // `cause_id` is the document that made these entries necessary.
-pub fn post(edit tx: Tx, author: Author, job_id: Int, cause_id: Int, shares: [Share]) {
-  new = book(job_id, cause_id, shares, periods.closed_through(edit tx))
+pub fn post(edit tx: Tx, author: Author, job: Job, cause_id: Int, shares: [Share]) {
+  new = book(job, cause_id, shares, periods.closed_through(edit tx))
   _ = tx.insert_all(access.entries_to_add(author), new)
 }
 
-fn book(job_id: Int, cause_id: Int, shares: [Share], closed: Date?) -> List<NewEntry> {
-  claim result.map(entry => entry.share) == shares
-  claim every entry in result { entry.job_id == job_id and entry.cause_id == cause_id }
+fn book(job: Job, cause_id: Int, shares: [Share], closed: Date?) -> List<NewEntry> {
+  claim result.size == shares.size
+    and every at, entry in result { is_stored_as(job, shares[at], entry.share) }
+  claim every entry in result { entry.job_id == job.id and entry.cause_id == cause_id }
 
   // Each entry goes by its own effective day, and none lands in a closed period.
-  claim every entry in result {
-    entry.booked_on == periods.booking_day(entry.share.effective_on, closed)
+  claim every at, entry in result {
+    entry.booked_on == periods.booking_day(shares[at].effective_on, closed)
   }
 
   claim if closed is some(last) {
     every entry in result { entry.booked_on > last }
   }
 
-  shares.map(share => NewEntry {
-    job_id,
-    cause_id,
-    booked_on: periods.booking_day(share.effective_on, closed),
-    share,
+  dates = dates_of(job)
+  shares.map(share => {
+    received_on = dates.get(share.receipt_id) else panic("a share's receipt is one of its job's")
+    NewEntry {
+      job_id: job.id,
+      cause_id,
+      booked_on: periods.booking_day(share.effective_on, closed),
+      share: Stored {
+        receipt_id: share.receipt_id,
+        line_id: share.line_id,
+        deferred_to: if share.effective_on == received_on { none } else { share.effective_on },
+        gross: share.gross,
+        tax: share.tax,
+      },
+    }
   })
+}
+
+spec fn is_stored_as(job: Job, share: Share, stored: Stored) -> Bool {
+  (stored.receipt_id, stored.line_id) == (share.receipt_id, share.line_id)
+    and (stored.gross, stored.tax) == (share.gross, share.tax)
+    and any receipt in job.documents {
+      receipt.id.value == share.receipt_id
+        and (stored.deferred_to else receipt.date) == share.effective_on
+    }
 }
 
 data Entry is Row {

@@ -67,11 +67,13 @@ data Details is Json {
 
 fn show_job(_: SignedIn<Text>, edit tx: Tx, id: Int) -> Details {
   summary = error.found(tx.find<Summary>(access.jobs(), id))
-  (job, posted) = (books.load(edit tx, id), entries.posted(edit tx, id))
+  job = books.load(edit tx, id)
+  posted = entries.posted(edit tx, job)
 
+  by_line = posted.group_by(share => share.line_id)
   lines = job.charges().map(charge => {
     line = job.line(charge.line_id)
-    shares = posted.filter(share => share.line_id == charge.line_id)
+    shares = by_line.get(charge.line_id) else []
     LineBalance {
       id: charge.line_id,
       description: line.description,

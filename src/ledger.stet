@@ -158,6 +158,7 @@ fn difference(posted: [Share], wanted: [Share]) -> List<Share> {
   }
 
   var changes = Changes()
+  changes.reserve(max(posted.size, wanted.size))
   for at, share in posted {
     invariant is_keyed(changes) and adds_up(posted[..at], changes.values(), [])
 

@@ -1320,8 +1320,8 @@ test "the database keeps the record, and a closed period, as they are" {
 
 fn entry_on(day: Str, tax: Int) -> sql.Statement {
   """
-    insert into entry (job_id, receipt_id, line_id, cause_id, effective_on, booked_on, gross, tax)
-    values (1, 2, 1, 2, '2027-01-15', {day}::text::date, 0, {tax})
+    insert into entry (job_id, receipt_id, line_id, cause_id, booked_on, gross, tax)
+    values (1, 2, 1, 2, {day}::text::date, 0, {tax})
     """
 }
 
@@ -1330,11 +1330,11 @@ fn entry_of(
   line: Int,
   cause: Int,
   day: Str = "2027-01-15",
-  effective_on: Str? = "2027-01-15",
+  deferred_to: Str? = none,
 ) -> sql.Statement {
   """
-    insert into entry (job_id, receipt_id, line_id, cause_id, effective_on, booked_on, gross, tax)
-    values (1, {receipt}, {line}, {cause}, {effective_on}::text::date, {day}::text::date, 0, 0)
+    insert into entry (job_id, receipt_id, line_id, cause_id, deferred_to, booked_on, gross, tax)
+    values (1, {receipt}, {line}, {cause}, {deferred_to}::text::date, {day}::text::date, 0, 0)
     """
 }
 
@@ -1382,26 +1382,24 @@ test "the database only takes an entry from its receipt's day, or a later refund
     _ = refund(bo, 1, 2, "1", "2027-01-20")
     later = receive(bo, 1, "1", "2027-02-22").int_at("id")
     for day in ["2027-01-20", "2027-02-20"] {
-      expect not is_refused(entry_of(2, 1, later, day, effective_on: day))
+      expect not is_refused(entry_of(2, 1, later, day, deferred_to: day))
     }
 
     for wrong in [
-      entry_of(2, 1, later, "2027-01-15", effective_on: none),
-      entry_of(2, 1, later, "2027-01-15", effective_on: "2027-02-20"),
-      entry_of(2, 1, later, "2027-02-20", effective_on: "2027-01-15"),
-      entry_of(2, 1, later, "2027-02-21", effective_on: "2027-02-21"),      // another job's refund
-      entry_of(2, 1, later, "2027-02-22", effective_on: "2027-02-22"),      // another receipt's day
-      entry_of(later, 1, later, "2027-02-20", effective_on: "2027-02-20"),  // before its receipt
+      entry_of(2, 1, later, "2027-01-15", deferred_to: "2027-01-15"),  // That's stored as a null.
+      entry_of(2, 1, later, "2027-01-15", deferred_to: "2027-02-20"),
+      entry_of(2, 1, later, "2027-02-20"),
+      entry_of(2, 1, later, "2027-02-21", deferred_to: "2027-02-21"),      // another job's refund
+      entry_of(2, 1, later, "2027-02-22", deferred_to: "2027-02-22"),      // another receipt's day
+      entry_of(later, 1, later, "2027-02-20", deferred_to: "2027-02-20"),  // before its receipt
     ] {
       expect refusal_of(wrong).contains("entries_are_traced")
     }
 
     _ = close(cy, 1)
-    expect not is_refused(entry_of(2, 1, later, "2027-02-01", effective_on: "2027-01-20"))
-    for effective_on in [some("2027-02-20"), none] {
-      expect refusal_of(entry_of(2, 1, later, "2027-02-01", effective_on))
-        .contains("entries_are_traced")
-    }
+    expect not is_refused(entry_of(2, 1, later, "2027-02-01", deferred_to: "2027-01-20"))
+    expect refusal_of(entry_of(2, 1, later, "2027-02-01", deferred_to: "2027-02-20"))
+      .contains("entries_are_traced")
   })
 }
 

@@ -1,7 +1,6 @@
 // Spreads payments over lines, and works out the tax that each one collects.
 part proofs/spread
 
-import sql { Row }
 import time { Date }
 import ./money { Money }
 
@@ -12,13 +11,7 @@ pub data Charge { line_id: Int, gross: Money, tax: Money } where 0 <= tax <= gro
 pub data Payment { receipt_id: Int, received_on: Date, amount: Money } where amount >= 0
 
 // The part of one receipt that went to one line, from a day on. `gross` includes `tax`.
-pub data Share is Row {
-  receipt_id: Int,
-  line_id: Int,
-  effective_on: Date,
-  gross: Money,
-  tax: Money,
-}
+pub data Share { receipt_id: Int, line_id: Int, effective_on: Date, gross: Money, tax: Money }
 
 // Spreads each payment, in order, over what's still open on the lines. Money that's left over when
 // they're all paid is in no share.
