@@ -73,3 +73,5 @@ None.
   negative, so enter a discount as a lower price or a credit.
 - A job has up to 300 documents of each kind, counting voided ones. Voids aren't limited. After 300
   receipts, what's still due has to be credited, and billed on a new job.
+- README.md gives the limit on a job's size. A job that was already over it takes nothing but voids
+  until it's under, and the first of those brings it into line.

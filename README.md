@@ -93,6 +93,16 @@ reference.
 A list has `items`, and a `next` to pass as `after`. A refusal has an `error`, and a 409 has a `code`
 too. Send an `Idempotency-Key` header with a write, and a retry within a day isn't entered twice.
 
+## The limit on a job's size
+Each change works out every receipt on every line, and then again for each day that has a refund or a
+credit. So any document but a void is refused as `job_full` if it would leave this over **100,000**:
+
+    lines × receipts × (1 + days with a refund or a credit)
+
+Voided documents don't count. That allows 100 lines with 300 receipts and 2 such days, or 20 lines
+with 50 receipts and 99. A void can bring back a replaced quote or invoice, so the lines of each of
+those have to fit too, counting only the days with a refund. Void one to stop it counting.
+
 ## What's proved, and what isn't
 **Proved,** for any documents and lines that are loaded for a job, and any earlier entries, of a
 calculation that finishes:

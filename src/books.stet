@@ -52,6 +52,9 @@ pub fn load(edit tx: Tx, id: Int) -> Job {
 // Voids aren't limited, so that a full job's mistakes can still be undone.
 const max_of_a_kind = 300
 
+// The largest `Job.size` that any document but a void may leave.
+const max_size = 100_000
+
 data StoredBalance is Row { id: Int, balance: Balance }
 
 // Adds the document that `make` drafts from the job as it stands, and the entries that follow
@@ -74,6 +77,18 @@ pub fn enter(
 
   added_id = insert(edit tx, author, job_id, draft)
   after = load(edit tx, job_id)
+  if is_too_large(edit tx, after) {
+    if draft.kind != :void {
+      fail error.conflict(
+        "this job has too many lines, receipts and days with a refund or a credit",
+        code: "job_full",
+      )
+    }
+
+    // The job is from before the limit, and may take longer to work out than the usual 3 s.
+    _ = tx.one<Text>("select set_config('idle_in_transaction_session_timeout', '60s', true)")
+  }
+
   settlement = after.settle(entries.posted(edit tx, after))
   entries.post(edit tx, author, after, added_id, settlement.entries)
   tx.save(access.jobs_to_change(author), stored, StoredBalance {
@@ -89,6 +104,20 @@ fn refuse_future(date: Date) {
   if date > time.date(Clock.now() + 24h) {
     fail error.with_field(error.bad_request("is in the future"), "date")
   }
+}
+
+fn is_too_large(edit tx: Tx, job: Job) -> Bool {
+  // Without these, the limits on lines and receipts keep it well under.
+  if not job.documents.any(each => each.stands_as(:refund) or each.stands_as(:credit)) {
+    return false
+  }
+
+  priced = job.documents.filter(each => each.stands_as(:quote) or each.stands_as(:invoice))
+  counts = tx.all<Int>("""
+    select count(*) from {access.lines()}
+    where document_id = any({priced.map(each => each.id.value)}) group by document_id
+    """)
+  job.size(most_lines: counts.max() else 0) > max_size
 }
 
 data NewLine is Row { document_id: Int, line: DraftLine }

@@ -13,7 +13,12 @@ import ./document { Document, Label, WithLines }
 pub fn add_routes(edit router: http.Router<Text>) {
   router.query("GET /documents/:id", show_document)
   router.query("GET /jobs/:id/documents", list_documents)
-  router.change("POST /documents/:id/void", void_document)
+
+  // A job from before there was a limit on its size may be far over it, and still takes voids.
+  router.with(
+    http.Options { time_limit: 30m, cpu: 60s, memory: 2 << 30 },
+    group => group.change("POST /documents/:id/void", void_document),
+  )
 }
 
 fn show_document(_: SignedIn<Text>, edit tx: Tx, id: Int) -> WithLines {

@@ -179,34 +179,50 @@ fn Job.kept_from(self, receipt: Document) -> Money {
 
 // Returns the job as of the day before `day`. Quotes, invoices and voids count whatever their
 // dates.
-fn Job.before(self, day: Date) -> Job {
+fn Job.before(take self, day: Date) -> Job {
   later_credits = Set.of(
-    @documents
-      .filter(each => each.stands_as(:credit) and each.date >= day)
-      .map(each => each.id.value)
+    @documents.filter_map(each => if each.stands_as(:credit) and each.date >= day {
+      each.id.value
+    } else {
+      none
+    })
   )
-  Job {
-    id: @id,
-    documents: @documents.filter(each => not (counts_from_its_date(each) and each.date >= day)),
-    lines: @lines.filter(line => not later_credits.has(line.document_id)),
-  }
+  var documents = take @documents, lines = take @lines
+  documents.retain(each => not (counts_from_its_date(each) and each.date >= day))
+  lines.retain(line => not later_credits.has(line.document_id))
+
+  // allow(slow-guard): It's one more pass over what was just filtered.
+  Job { id: @id, documents, lines }
 }
 
 fn counts_from_its_date(document: Document) -> Bool {
   document.stands_as(:receipt) or document.stands_as(:refund) or document.stands_as(:credit)
 }
 
-// The days on which a refund or a credit can change what earlier receipts pay, in order.
-fn Job.turning_days(self) -> List<Date> {
-  turns = @documents.filter(each => each.stands_as(:refund) or each.stands_as(:credit))
-  Set.of(turns.map(each => each.date)).keys().sorted()
+// The dates of the documents of these kinds, in order and with none twice.
+fn Job.days_of(self, kinds: [Kind]) -> List<Date> {
+  Set.of(
+    @documents
+      .filter(each => kinds.has(each.kind) and each.voided_by is none)
+      .map(each => each.date)
+  )
+    .keys()
+    .sorted()
 }
 
+// Only a refund or a credit can change what earlier receipts pay. Going back from the last takes
+// just one copy of the job.
 fn Job.past(self) -> List<Snapshot> {
-  @turning_days().map(day => {
-    job = @before(day)
-    Snapshot { charges: job.charges(), payments: job.payments(), until: day }
-  })
+  days = @days_of([:refund, :credit])
+  if days.is_empty() { return [] }
+
+  var job = copy self, past = List<Snapshot>()
+  for day in reverse days {
+    job = job.before(day)
+    past.push(Snapshot { charges: job.charges(), payments: job.payments(), until: day })
+  }
+
+  past.reversed()
 }
 
 // Fails if the job has money and no lines, since that money's tax would go unreported.
@@ -321,6 +337,15 @@ pub fn Job.balance(self, totals: Totals) -> Balance {
 }
 
 // ## What may be added
+
+// How many shares each change has to work out, now or after any voids. `most_lines` is of the
+// longest quote or invoice that isn't voided. That can't come back until the credits are voided.
+pub fn Job.size(self, most_lines: Int) -> Int {
+  @documents.count(each => each.stands_as(:receipt)) * max(
+    @charges().size * (1 + @days_of([:refund, :credit]).size),
+    most_lines * (1 + @days_of([:refund]).size),
+  )
+}
 
 fn Job.refuse_if_invoiced(self) {
   if @latest(:invoice) is not none {

@@ -40,7 +40,7 @@ fn main() {
   }
 
   // These leave room for the longest invoice, and for spreading all of the largest job's payments.
-  http_config = http.Config { max_body: 512 << 10, cpu: 2s }
+  http_config = http.Config { max_body: 512 << 10, cpu: 2s, time_limit: 60s }
 
   // Check the settings first, since a migration can't be undone.
   http_config.validate(host)

@@ -711,6 +711,53 @@ test "voiding the only invoice of a job that's been refunded takes the tax off b
   })
 }
 
+// ## The limit on a job's size
+
+// All but one are free, so that they add no entries.
+fn many_lines(count: Int) -> List<(Str, Str)> {
+  List.filled_by(count, at => if at == 0 { ("1000", "20") } else { ("0", "0") })
+}
+
+// Records 40 receipts, and refunds some of the first on each of 24 days.
+fn fill_job(bo: TestClient, job: Int) -> List<Int> {
+  receipts = List.filled_by(40, _ => receive(bo, job, "30", "2026-12-31").int_at("id"))
+  for day in 1..=24 {
+    expect refund(bo, job, receipts[0], "1", "2027-01-{day.zero_pad(2)}").status() == 201
+  }
+
+  receipts
+}
+
+test "a job's size counts its lines, its receipts and its days with a refund or a credit" {
+  with_server(() => {
+    (bo, job) = (add_person("bo", "bookkeeper"), add_job())
+    _ = invoice(job, many_lines(100))
+    receipts = fill_job(bo, job)
+    before = admin().get("/jobs/{job}").body
+    expect receive(bo, job, "1").text_at("code") == "job_full"
+    expect refund(bo, job, receipts[0], "1", "2027-01-25").text_at("code") == "job_full"
+    expect credit(job, [(1, "1")], "2027-01-25").text_at("code") == "job_full"
+    expect admin().get("/jobs/{job}").body == before
+
+    expect credit(job, [(1, "1")], "2027-01-24").status() == 201
+    expect void(bo, receipts[1]).status() == 201 and receive(bo, job, "1").status() == 201
+  })
+}
+
+test "a job's size allows for a longer quote that a void could bring back" {
+  with_server(() => {
+    (bo, job) = (add_person("bo", "bookkeeper"), add_job())
+    quoted = quote(job, many_lines(100)).int_at("id")
+    line = invoice(job, many_lines(1)).int_at("lines.0.id")
+    receipts = fill_job(bo, job)
+    expect credit(job, [(line, "1")], "2027-01-25").status() == 201
+    expect refund(bo, job, receipts[0], "1", "2027-01-25").text_at("code") == "job_full"
+
+    _ = void(admin(), quoted)
+    expect refund(bo, job, receipts[0], "1", "2027-01-25").status() == 201
+  })
+}
+
 // ## Mistyped years
 
 test "a document of any kind that's dated before 2000 is refused, and isn't stored" {
@@ -812,6 +859,25 @@ test "a write-off brings an old job into line too, and leaves its closed period 
     expect admin().get("/periods/1").body == closed
     expect entries_of(1, ["cause_id", "effective_on", "booked_on", "tax"])[2..]
       == ["4 2026-03-05 2026-04-01 100.00", "4 2026-04-10 2026-04-10 -100.00"]
+  })
+}
+
+// Documents 2 to 41 are receipts, and 42 to 81 refund them. Their entries would cancel out.
+const old_large_job: Sql = """
+  insert into line (document_id, description, rate, net, tax)
+  select 1, 'Free', 0, 0, 0 from generate_series(2, 100);
+  insert into document (job_id, kind, date, amount, note, entered_by)
+  select 1, 'receipt', '2026-03-05', 30, '', 1 from generate_series(2, 41);
+  insert into document (job_id, kind, date, amount, note, refers_to, entered_by)
+  select 1, 'refund', date '2026-04-01' + id, 30, '', id, 1 from generate_series(2, 41) id
+  """
+
+test "a stored job that's over the limit on size takes a void, which brings it into line" {
+  with_old_books([old_invoice, old_large_job], () => {
+    bo = add_person("bo", "bookkeeper")
+    expect receive(bo, 1, "1").text_at("code") == "job_full"
+    expect void(bo, 42).status() == 201
+    expect tax_by_period() == ["200.00", "-195.00", "0.00"]
   })
 }
 
