@@ -19,6 +19,17 @@ pub fn add_routes(edit router: http.Router<Text>) {
   router.query("GET /periods/:id/entries", list_for_period)
 }
 
+pub data Total is Row { receipt_id: Int, line_id: Int, gross: Money, tax: Money }
+
+// Returns what the job's entries add up to over all days, for each receipt and line.
+pub fn totals(edit tx: Tx, job_id: Int) -> List<Total> {
+  tx.all<Total>("""
+    select receipt_id, line_id, sum(gross) as gross, sum(tax) as tax
+    from {access.entries()} where job_id = {job_id}
+    group by receipt_id, line_id having sum(gross) <> 0 or sum(tax) <> 0
+    """)
+}
+
 // A share as it's stored. It's effective on its receipt's date, unless it's deferred to a later
 // one.
 data Stored is Row { receipt_id: Int, line_id: Int, deferred_to: Date?, gross: Money, tax: Money }

@@ -67,13 +67,11 @@ data Details is Json {
 
 fn show_job(_: SignedIn<Text>, edit tx: Tx, id: Int) -> Details {
   summary = error.found(tx.find<Summary>(access.jobs(), id))
-  job = books.load(edit tx, id)
-  posted = entries.posted(edit tx, job)
+  (job, posted) = (books.load(edit tx, id), entries.totals(edit tx, id))
 
-  by_line = posted.group_by(share => share.line_id)
   lines = job.charges().map(charge => {
     line = job.line(charge.line_id)
-    shares = by_line.get(charge.line_id) else []
+    shares = posted.filter(share => share.line_id == charge.line_id)
     LineBalance {
       id: charge.line_id,
       description: line.description,
