@@ -112,6 +112,7 @@ pub fn Job.payments(self) -> List<Payment> {
       and result[i].amount.units == left_of(@documents, receipt)
   }
 
+  claim every i, receipt in @receipts() { result[i].received_on == receipt.date }
   claim every payment in result { is_receipt(@documents, payment.receipt_id) }
   claim every j in 0..result.size {
     every i in 0..j {
@@ -144,6 +145,10 @@ pub fn Job.payments(self) -> List<Payment> {
 
 fn Job.receipts(self) -> List<Document> {
   claim every each in result { @documents.has(each) and counts(each, :receipt) }
+  claim every each in @documents {
+    if counts(each, :receipt) { result.has(each) }
+  }
+
   claim every j in 0..result.size {
     every i in 0..j {
       result[i].id.value != result[j].id.value and is_earlier(result[i], result[j])
@@ -180,6 +185,8 @@ fn Job.kept_from(self, receipt: Document) -> Money {
 // Returns the job as of the day before `day`. Quotes, invoices and voids count whatever their
 // dates.
 fn Job.before(take self, day: Date) -> Job {
+  claim is_before(result, old self, day)
+
   later_credits = Set.of(
     @documents.filter_map(each => if each.stands_as(:credit) and each.date >= day {
       each.id.value
@@ -201,6 +208,16 @@ fn counts_from_its_date(document: Document) -> Bool {
 
 // The dates of the documents of these kinds, in order and with none twice.
 fn Job.days_of(self, kinds: [Kind]) -> List<Date> {
+  claim every j in 0..result.size {
+    every i in 0..j { result[i] < result[j] }
+  }
+
+  claim every day: Date {
+    result.has(day) == any each in @documents {
+      kinds.has(each.kind) and each.voided_by is none and each.date == day
+    }
+  }
+
   Set.of(
     @documents
       .filter(each => kinds.has(each.kind) and each.voided_by is none)
@@ -213,13 +230,29 @@ fn Job.days_of(self, kinds: [Kind]) -> List<Date> {
 // Only a refund or a credit can change what earlier receipts pay. Going back from the last takes
 // just one copy of the job.
 fn Job.past(self) -> List<Snapshot> {
+  claim @days_of([:refund, :credit]) returns _
+    and result.map(snapshot => snapshot.until) == @days_of([:refund, :credit])
+  claim every snapshot in result { is_snapshot(snapshot, self) }
+
   days = @days_of([:refund, :credit])
   if days.is_empty() { return [] }
 
   var job = copy self, past = List<Snapshot>()
-  for day in reverse days {
+  for at, day in reverse days {
+    invariant if at < days.size { is_before(job, self, days[at]) } else { job == self }
+    invariant past.size == days.size - at
+    invariant every i in 0..past.size { past[i].until == days[days.size - 1 - i] }
+    invariant every snapshot in past { is_snapshot(snapshot, self) }
+
+    spec later = job
     job = job.before(day)
-    past.push(Snapshot { charges: job.charges(), payments: job.payments(), until: day })
+    prove is_before(job, self, day) by {
+      if at + 1 < days.size { back_again(self, later, days[at + 1], job, day) }
+    }
+
+    snapshot = Snapshot { charges: job.charges(), payments: job.payments(), until: day }
+    prove is_snapshot_of(snapshot, job)
+    past.push(snapshot)
   }
 
   past.reversed()
@@ -300,6 +333,58 @@ pub fn Job.settle(self, posted: [Share]) -> Settlement {
   settlement
 }
 
+// For any day, receipt and line, the entries that are effective up to that day add up to what that
+// receipt pays of that line as of that day. Their tax comes out of what had been received and kept.
+pub proof fn entries_add_up_on_any_day(job: Job, posted: [Share], day: Date, then: Job) {
+  require is_as_of(then, job, day)
+  require job.settle(posted) succeeds and then.shares() returns _
+
+  spec entries = posted + job.settle(posted).entries
+  claim spread.are_shares_by(day, entries, then.shares())
+  claim every id: Int {
+    0
+      <= spread.tax_up_to(entries, day, id, none)
+      <= spread.paid_up_to(entries, day, id, none)
+      <= kept(then.documents, id)
+  }
+
+  day_is_in_a_snapshot(job, posted, day, then)
+  spread.sums_follow_shares(then.charges(), then.shares())
+}
+
+// A new receipt, refund or credit changes nothing that's effective before its own date, on a job
+// that was up to date.
+pub proof fn earlier_days_stand(
+  before: Job,
+  added: Document,
+  added_lines: [Line],
+  after: Job,
+  posted: [Share],
+  day: Date,
+  then: Job,
+) {
+  require is_dated(added) and day < added.date
+  require after.documents == before.documents + [added]
+    and after.lines == before.lines + added_lines
+  require every line in added_lines { is_credit_with(added, line) }
+  require every line in before.lines { line.document_id != added.id.value }
+  require is_as_of(then, before, day) and then.shares() returns _
+  require before.settle(posted) succeeds and after.settle(posted) succeeds
+  claim if before.settle(posted).entries.is_empty() {
+    ledger.adds_up_by(day, after.settle(posted).entries, [], [])
+  }
+
+  later_document_is_left_out(before, added, added_lines, after, day, then)
+  day_is_in_a_snapshot(before, posted, day, then)
+  day_is_in_a_snapshot(after, posted, day, then)
+  if before.settle(posted).entries.is_empty() {
+    ledger.nothing_is_added(day, posted, after.settle(posted).entries, then.shares())
+  }
+}
+
+// What each receipt pays of each line.
+fn Job.shares(self) -> List<Share> { spread.spread(@charges(), @payments()) }
+
 // Entering a write-off, or asking for a deposit, adds no entry to a ledger that was up to date.
 pub proof fn unpaid_amounts_add_no_entry(
   before: Job,
@@ -319,11 +404,8 @@ pub proof fn unpaid_amounts_add_no_entry(
     first == second
   }
 
-  prove if after.receipts() returns first and before.receipts() returns second { first == second }
-
-  prove if after.payments() returns first and before.payments() returns second {
-    first.size == second.size and every i in 0..first.size { first[i] == second[i] }
-  }
+  same_payments(before, added, after)
+  if before.past() returns _ and after.past() returns _ { same_past(before, added, after) }
 }
 
 fn Job.sum_of(self, kind: Kind) -> Money {
@@ -504,6 +586,43 @@ pub fn Job.draft_void(self, date: NewDate, reason: Str, id: Int) -> Draft {
 
 spec fn counts(document: Document, kind: Kind) -> Bool {
   document.kind == kind and document.voided_by is none
+}
+
+// `then` has all of the job but the receipts, refunds and credits that are dated after `day`.
+spec fn is_as_of(then: Job, job: Job, day: Date) -> Bool {
+  then.documents == job.documents.filter(each => not (is_dated(each) and each.date > day))
+    and then.lines == job.lines.filter(line => not any each in job.documents {
+      is_credit_with(each, line) and each.date > day
+    })
+}
+
+// The same, without those that are dated on `day` either.
+spec fn is_before(then: Job, job: Job, day: Date) -> Bool {
+  then.documents == job.documents.filter(each => not (is_dated(each) and each.date >= day))
+    and then.lines == job.lines.filter(line => not any each in job.documents {
+      is_credit_with(each, line) and each.date >= day
+    })
+}
+
+spec fn is_dated(document: Document) -> Bool {
+  counts(document, :receipt) or counts(document, :refund) or counts(document, :credit)
+}
+
+spec fn is_credit_with(document: Document, line: Line) -> Bool {
+  counts(document, :credit) and document.id.value == line.document_id
+}
+
+spec fn is_snapshot(snapshot: Snapshot, job: Job) -> Bool {
+  any then: Job {
+    is_before(then, job, snapshot.until) and is_snapshot_of(snapshot, then)
+  }
+}
+
+spec fn is_snapshot_of(snapshot: Snapshot, then: Job) -> Bool {
+  then.charges() returns _
+    and then.payments() returns _
+    and snapshot.charges == then.charges()
+    and snapshot.payments == then.payments()
 }
 
 spec fn has_basis(documents: [Document]) -> Bool {

@@ -1,11 +1,14 @@
 // Works out the entries that bring a job's ledger up to date. An entry is never changed, so each
 // new one is the difference between what should have been reported and what has been.
+part proofs/ledger
+
 import json { Json }
 import sql { Row }
 import time { Date }
 import ./money { Money }
 import ./spread {
   Charge, Payment, Share, gross_in, paid_by, paid_from, paid_on, tax_by, tax_from, tax_in, tax_on,
+  paid_up_to, tax_up_to,
 }
 
 pub data Totals is Json, Row {
@@ -64,8 +67,8 @@ pub fn settle(
     paid_from(posted + result.entries, id) <= spread.kept_from(payments, id)
   }
 
-  // A receipt decides a period, so tax mustn't stray from one to another. Each has just what
-  // `spread` gives it on each line, and its tax comes out of its own money.
+  // Tax mustn't stray from one receipt to another. Each has just what `spread` gives it on each
+  // line, and its tax comes out of its own money.
   claim every id: Int {
     spread.is_alike_for(posted + result.entries, spread.spread(charges, payments), id)
   }
@@ -74,12 +77,22 @@ pub fn settle(
     0 <= tax_from(posted + result.entries, id) <= paid_from(posted + result.entries, id)
   }
 
-  // A ledger that's up to date gets no entry.
-  claim if every id: Int {
-    spread.is_alike_for(posted, spread.spread(charges, payments), id)
-  } {
-    result.entries.is_empty()
+  // Up to any day, the ledger has what `spread` had given by then, as the job then stood.
+  claim spread.spread(charges, payments) returns _ and every day: Date {
+    if has_ended(past, day) {
+      adds_up_by(day, posted, result.entries, spread.spread(charges, payments))
+    }
   }
+
+  claim every at in 0..past.size {
+    past[at].shares() returns _ and every day: Date {
+      if is_during(past, at, day) { adds_up_by(day, posted, result.entries, past[at].shares()) }
+    }
+  }
+
+  // It takes no more entries than that needs, so a ledger that's up to date gets none.
+  claim are_changes(result.entries)
+  claim if every day: Date { adds_up_by(day, result.entries, [], []) } { result.entries.is_empty() }
 
   // Earlier money pays first, and each payment is divided in proportion to what's then open.
   claim if spread.has_distinct_ids(charges) and spread.has_distinct_receipts(payments) {
@@ -118,6 +131,7 @@ pub fn settle(
 
   spec now = wanted
   entries = difference(posted, day_by_day(past, wanted))
+  proof changes_show(entries)
   proof spread.turns_follow_sums(charges, payments, now, posted + entries)
   prove if spread.has_distinct_ids(charges) and spread.has_distinct_receipts(payments) {
     spread.is_paid_in_order(posted + entries, payments)
@@ -131,49 +145,86 @@ pub fn settle(
 // Returns shares that lead through each snapshot in turn to `now`. Within a snapshot, a receipt
 // changes nothing that came before it, so one spread serves for all of its days.
 fn day_by_day(past: [Snapshot], take now: List<Share>) -> List<Share> {
+  claim adds_up(result, [], old now)
+  claim every day: Date {
+    if has_ended(past, day) { adds_up_by(day, result, [], old now) }
+  }
+
+  claim every at in 0..past.size {
+    past[at].shares() returns _ and every day: Date {
+      if is_during(past, at, day) { adds_up_by(day, result, [], past[at].shares()) }
+    }
+  }
+
   first = past.first() else return now
   var standing = first.shares(), shares = copy standing
   for at, snapshot in past {
+    invariant if at < past.size {
+      past[at].shares() returns _ and standing == past[at].shares()
+    } else {
+      standing == now
+    }
+
+    invariant adds_up(shares, [], standing)
+    invariant every day: Date {
+      if has_ended(past[..at], day) { adds_up_by(day, shares, [], standing) }
+    }
+
+    invariant every i in 0..at {
+      past[i].shares() returns _ and every day: Date {
+        if is_during(past, i, day) { adds_up_by(day, shares, [], past[i].shares()) }
+      }
+    }
+
     next = if past.get(at + 1) is some(later) { later.shares() } else { copy now }
-    shares.append(difference(standing, next).map(change => not_before(change, snapshot.until)))
+    shares.append(not_before(difference(standing, next), snapshot.until))
     standing = next
   }
 
   shares
 }
 
-fn Snapshot.shares(self) -> List<Share> { spread.spread(@charges, @payments) }
+pub fn Snapshot.shares(self) -> List<Share> { spread.spread(@charges, @payments) }
 
-fn not_before(share: Share, day: Date) -> Share {
-  Share { ..share, effective_on: max(share.effective_on, day) }
+fn not_before(shares: [Share], first_day: Date) -> List<Share> {
+  claim adds_up(result, [], shares)
+  claim every day: Date {
+    if day < first_day {
+      adds_up_by(day, result, [], [])
+    } else {
+      adds_up_by(day, result, [], shares)
+    }
+  }
+
+  shares.map(share => Share { ..share, effective_on: max(share.effective_on, first_day) })
 }
 
 // Returns an entry for each receipt, line and day on which the two differ.
 fn difference(posted: [Share], wanted: [Share]) -> List<Share> {
   claim adds_up(posted, result, wanted)
-  claim every entry in result { entry.gross != 0 or entry.tax != 0 }
-  claim every entry in result {
-    paid_by(result, entry.receipt_id, entry.line_id) == entry.gross.units
-      and tax_by(result, entry.receipt_id, entry.line_id) == entry.tax.units
-  }
+  claim every day: Date { adds_up_by(day, posted, result, wanted) }
+  claim are_changes(result)
 
   var changes = Changes()
   changes.reserve(max(posted.size, wanted.size))
   for at, share in posted {
     invariant is_keyed(changes) and adds_up(posted[..at], changes.values(), [])
+    invariant every day: Date { adds_up_by(day, posted[..at], changes.values(), []) }
 
     add(edit changes, Share { ..share, gross: -share.gross, tax: -share.tax })
   }
 
   for at, share in wanted {
     invariant is_keyed(changes) and adds_up(posted, changes.values(), wanted[..at])
+    invariant every day: Date { adds_up_by(day, posted, changes.values(), wanted[..at]) }
 
     add(edit changes, share)
   }
 
   entries = changes.values().filter(change => change.gross != 0 or change.tax != 0)
-  prove changes.values().all_distinct(change => (change.receipt_id, change.line_id))
-  proof each_is_its_own_sum(entries)
+  proof empty_ones_add_nothing(changes.values(), entries)
+  prove changes.values()
+    .all_distinct(change => (change.receipt_id, change.line_id, change.effective_on))
   entries
 }
 
@@ -182,9 +233,15 @@ type Changes = Map<(Int, Int, Date), Share>
 fn add(edit changes: Changes, share: Share) {
   proved require is_keyed(changes)
   claim is_keyed(changes) and adds_up((old changes).values(), [share], changes.values())
+  claim every day: Date {
+    adds_up_by(day, (old changes).values(), [share], changes.values())
+  }
 
   key = (share.receipt_id, share.line_id, share.effective_on)
   edit change = changes.get_or_insert(key, Share { ..share, gross: 0, tax: 0 })
+  prove change.receipt_id == share.receipt_id
+    and change.line_id == share.line_id
+    and identical(change.effective_on, share.effective_on)
   change.gross += share.gross
   change.tax += share.tax
 }
@@ -214,10 +271,29 @@ spec fn adds_up(first: [Share], second: [Share], both: [Share]) -> Bool {
     }
 }
 
-proof fn each_is_its_own_sum(shares: [Share]) {
-  require shares.all_distinct(share => (share.receipt_id, share.line_id))
-  claim every share in shares {
-    paid_by(shares, share.receipt_id, share.line_id) == share.gross.units
-      and tax_by(shares, share.receipt_id, share.line_id) == share.tax.units
+// The same, of each receipt's shares that are effective up to `day`.
+pub spec fn adds_up_by(day: Date, first: [Share], second: [Share], both: [Share]) -> Bool {
+  every id: Int {
+    every line: Int? {
+      paid_up_to(first, day, id, line) + paid_up_to(second, day, id, line)
+          == paid_up_to(both, day, id, line)
+        and tax_up_to(first, day, id, line) + tax_up_to(second, day, id, line)
+          == tax_up_to(both, day, id, line)
+    }
   }
+}
+
+pub spec fn has_ended(past: [Snapshot], day: Date) -> Bool {
+  every snapshot in past { snapshot.until <= day }
+}
+
+// The day is one of those that the snapshot at `at` stands for.
+pub spec fn is_during(past: [Snapshot], at: Int, day: Date) -> Bool {
+  every i in 0..past.size { (past[i].until <= day) == (i < at) }
+}
+
+// None is empty, and no two are for the same receipt, line and day.
+spec fn are_changes(entries: [Share]) -> Bool {
+  entries.all_distinct(entry => (entry.receipt_id, entry.line_id, entry.effective_on))
+    and every entry in entries { entry.gross != 0 or entry.tax != 0 }
 }

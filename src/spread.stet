@@ -44,8 +44,9 @@ pub fn spread(charges: [Charge], payments: [Payment]) -> List<Share> {
     every at in 0..payments.size { pays_in_turn(result, charges, payments, at) }
   }
 
-  // Money only goes to the lines that are charged.
+  // Money only goes to the lines that are charged, from the day that it came.
   claim every share in result { is_charged(charges, share.line_id) }
+  claim every share in result { is_from(payments, share) }
 
   var lines = charges.map(charge => Line { charge, paid: 0 }), shares = List<Share>()
   for at, payment in payments {
@@ -64,6 +65,7 @@ pub fn spread(charges: [Charge], payments: [Payment]) -> List<Share> {
 
     invariant every id: Int { paid_from(shares, id) <= kept_from(payments[..at], id) }
     invariant every share in shares { is_charged(charges, share.line_id) }
+    invariant every share in shares { is_from(payments, share) }
     invariant if has_distinct_ids(charges) and has_distinct_receipts(payments) {
       have_paid(shares, charges, payments, at)
     }
@@ -120,6 +122,7 @@ fn pay(edit lines: List<Line>, payment: Payment) -> List<Share> {
   }
 
   claim every share in result { share.receipt_id == payment.receipt_id }
+  claim every share in result { share.effective_on == payment.received_on }
   claim every i, line in old lines {
     is_in_proportion(
       lines[i].paid.units - line.paid.units,
@@ -146,6 +149,7 @@ fn pay(edit lines: List<Line>, payment: Payment) -> List<Share> {
     invariant every i in at..lines.size { lines[i] == (old lines)[i] }
     invariant every i in 0..at { lines[i].paid == (old lines)[i].paid + parts[i] }
     invariant every share in shares { share.receipt_id == payment.receipt_id }
+    invariant every share in shares { share.effective_on == payment.received_on }
     invariant gross_in(shares) == parts[..at].sum(part => part.units)
     invariant open_on(lines) == open_on(old lines) - gross_in(shares)
     invariant collected_on(lines) == collected_on(old lines) + tax_in(shares)
@@ -219,6 +223,43 @@ pub spec fn tax_by(shares: [Share], receipt_id: Int, line_id: Int) -> Int {
 
 spec fn is_of(share: Share, receipt_id: Int, line_id: Int) -> Bool {
   share.receipt_id == receipt_id and share.line_id == line_id
+}
+
+// What one receipt has paid up to a day, of one line or, with none, of all.
+pub spec fn paid_up_to(shares: [Share], day: Date, receipt_id: Int, line_id: Int?) -> Int {
+  shares.sum(share => if counts_by(share, day, receipt_id, line_id) {
+    share.gross.units
+  } else {
+    0
+  })
+}
+
+pub spec fn tax_up_to(shares: [Share], day: Date, receipt_id: Int, line_id: Int?) -> Int {
+  shares.sum(share => if counts_by(share, day, receipt_id, line_id) { share.tax.units } else { 0 })
+}
+
+// The entries that are effective up to `day` add up to the shares, for each receipt and each line.
+pub spec fn are_shares_by(day: Date, entries: [Share], shares: [Share]) -> Bool {
+  every id: Int {
+    paid_up_to(entries, day, id, none) == paid_from(shares, id)
+      and tax_up_to(entries, day, id, none) == tax_from(shares, id)
+      and every line: Int {
+        paid_up_to(entries, day, id, line) == paid_by(shares, id, line)
+          and tax_up_to(entries, day, id, line) == tax_by(shares, id, line)
+      }
+  }
+}
+
+spec fn counts_by(share: Share, day: Date, receipt_id: Int, line_id: Int?) -> Bool {
+  share.effective_on <= day
+    and share.receipt_id == receipt_id
+    and (line_id is none or line_id == share.line_id)
+}
+
+spec fn is_from(payments: [Payment], share: Share) -> Bool {
+  any payment in payments {
+    payment.receipt_id == share.receipt_id and payment.received_on == share.effective_on
+  }
 }
 
 pub spec fn is_charged(charges: [Charge], line_id: Int) -> Bool {

@@ -140,3 +140,48 @@ pub proof fn each_is_kept(payments: [Payment]) {
     kept_from(payments, id) == 0 or any payment in payments { payment.receipt_id == id }
   }
 }
+
+// Up to a day, the shares are those of the payments that had come by then.
+pub proof fn later_payments_only_add(
+  charges: [Charge],
+  payments: [Payment],
+  earlier: [Payment],
+  day: Date,
+) {
+  require earlier.size <= payments.size
+  require every i in 0..earlier.size { earlier[i] == payments[i] }
+  require every i in 0..payments.size { (payments[i].received_on <= day) == (i < earlier.size) }
+  require spread(charges, payments) returns _ and spread(charges, earlier) returns _
+  claim are_shares_by(day, spread(charges, payments), spread(charges, earlier))
+
+  same_passes(charges, payments, earlier, day)
+  sums_of_the_earlier(day, spread(charges, payments), spread(charges, earlier))
+}
+
+proof fn same_passes(charges: [Charge], payments: [Payment], earlier: [Payment], day: Date) {
+  require earlier.size <= payments.size
+  require every i in 0..earlier.size { earlier[i] == payments[i] }
+  require every i in 0..payments.size { (payments[i].received_on <= day) == (i < earlier.size) }
+  require spread(charges, payments) returns _ and spread(charges, earlier) returns _
+  claim up_to(spread(charges, payments), day) == spread(charges, earlier)
+
+  prove every i in 0..earlier.size + 1 {
+    spread.given(charges, payments).after(i).lines == spread.given(charges, earlier).after(i).lines
+      and spread.given(charges, payments).after(i).shares
+        == spread.given(charges, earlier).after(i).shares
+  }
+
+  prove up_to(spread(charges, earlier), day) == spread(charges, earlier)
+  prove every i in earlier.size..payments.size + 1 {
+    up_to(spread.given(charges, payments).after(i).shares, day) == spread(charges, earlier)
+  }
+}
+
+spec fn up_to(shares: [Share], day: Date) -> [Share] {
+  shares.filter(share => share.effective_on <= day)
+}
+
+proof fn sums_of_the_earlier(day: Date, all: [Share], earlier: [Share]) {
+  require up_to(all, day) == earlier
+  claim are_shares_by(day, all, earlier)
+}
