@@ -250,9 +250,7 @@ fn Job.past(self) -> List<Snapshot> {
       if at + 1 < days.size { back_again(self, later, days[at + 1], job, day) }
     }
 
-    snapshot = Snapshot { charges: job.charges(), payments: job.payments(), until: day }
-    prove is_snapshot_of(snapshot, job)
-    past.push(snapshot)
+    past.push(Snapshot { charges: job.charges(), payments: job.payments(), until: day })
   }
 
   past.reversed()
@@ -375,6 +373,8 @@ pub proof fn earlier_days_stand(
   }
 
   later_document_is_left_out(before, added, added_lines, after, day, then)
+
+  // Both ledgers add up to the same shares on that day.
   day_is_in_a_snapshot(before, posted, day, then)
   day_is_in_a_snapshot(after, posted, day, then)
   if before.settle(posted).entries.is_empty() {

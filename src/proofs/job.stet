@@ -142,8 +142,6 @@ proof fn later_receipts_only_add(whole: Job, then: Job, day: Date) {
   require whole.shares() returns _ and then.shares() returns _
   claim spread.are_shares_by(day, whole.shares(), then.shares())
 
-  prove then.charges() == whole.charges()
-
   earlier_receipts_come_first(whole.receipts(), then.receipts(), day)
   prove every i in 0..then.payments().size { then.payments()[i] == whole.payments()[i] } by {
     refunds_are_the_same(whole, then, day, then.receipts()[i])
@@ -207,10 +205,6 @@ proof fn later_document_is_left_out(
   require every line in before.lines { line.document_id != added.id.value }
   require is_as_of(then, before, day)
   claim is_as_of(then, after, day)
-
-  filter_join(before.lines, added_lines, line => not any each in after.documents {
-    is_credit_with(each, line) and each.date > day
-  })
 
   filter_none(added_lines, line => not any each in after.documents {
     is_credit_with(each, line) and each.date > day
@@ -296,7 +290,6 @@ proof fn same_past(before: Job, added: Document, after: Job) {
     after.days_of([:refund, :credit]),
     (a, b) => a < b,
   )
-  prove before.past().size == after.past().size
   prove every i in 0..before.past().size { before.past()[i] == after.past()[i] } by {
     same_snapshot(before, added, after, before.past()[i], after.past()[i])
   }

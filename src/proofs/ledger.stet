@@ -7,9 +7,7 @@ proof fn changes_show(entries: [Share]) {
   claim if every day: Date { adds_up_by(day, entries, [], []) } { entries.size == 0 }
 
   if entries.size == 0 { return }
-  first = entries[earliest(entries)]
   stands_alone(entries, earliest(entries))
-  prove not adds_up_by(first.effective_on, entries, [], [])
 }
 
 spec fn earliest(entries: [Share]) -> Int {
