@@ -554,7 +554,8 @@ fn tax_to_credit(charge: Charge, rate: Rate, net: Amount) -> Money? {
 
 pub fn Job.draft_write_off(self, date: NewDate, note: Str, amount: Amount) -> Draft {
   invoice_id = @invoice().id.value
-  if amount > @balance(@settle([]).totals).due {
+  totals = ledger.settle([], @charges(), @payments(), []).totals
+  if amount > @balance(totals).due {
     fail error.conflict("that's more than is due", code: "too_much")
   }
 
