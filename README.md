@@ -2,7 +2,7 @@
 
 An HTTP invoicing service on Postgres, for a small business that owes sales tax only when its
 customers pay. It spreads each payment over a job's lines, so that each period reports only the tax
-that was collected. SPEC.md has the brief, and NOTES.md has the rules and the open questions.
+that was collected. SPEC.md has the brief, and NOTES.md has the rules.
 
 ## How it works
 A **job** is one piece of work for one customer. Everything that's entered on it is a **document**:
@@ -14,8 +14,12 @@ them. Any difference from what's been reported is added as **entries**, each of 
 receipt, one line and the document that caused it. That's how a deposit moves from the quote to the
 invoice.
 
-An entry is reported in the **period** in which its money came in. If that one is closed, it's
-reported in the next open one, as a correction.
+A receipt, a refund or a credit counts from its own date. So each entry is **effective** on a day,
+and the entries up to any day add up to the job as of that day: with just the receipts, refunds and
+credits that are dated by then. Quotes, invoices and voids reach back, whatever their own dates.
+
+An entry is reported in the **period** that has its effective day. If that one is closed, it's
+booked on the first open day, as a correction.
 
 ## Running it
 `stet build` writes the program to tmp/main. It needs Postgres 14 or later, and these settings:
@@ -26,6 +30,10 @@ reported in the next open one, as a correction.
 | `DATABASE_URL` | The database, whose tables it makes itself. Several copies may share one |
 | `HOST`, `PORT` | Where it listens. The default is 127.0.0.1:8080 |
 | `HOSTS` | The names that it answers to, once it's deployed |
+
+When you upgrade from a build without effective days, stop its copies first. It won't start again on
+the upgraded database. Stored entries stay as they are, effective on their receipts' dates, until a
+job's next document adds the entries that bring it into line.
 
 To try it on a development database:
 
@@ -62,7 +70,7 @@ collects 15.00 from the last payment. Together, the quarters report the invoice'
 ## Routes
 Amounts have two places, and a rate is a percentage with up to four. `net` is before tax, and
 `amount`, `gross` and `total` include it. Any document may also have a `note`, such as a bank's
-reference.
+reference. Its `date` is from 2000-01-01 to tomorrow.
 
 | Role | Route | Body |
 |-|-|-|
@@ -84,11 +92,14 @@ reference.
 | Anyone who's signed in | Gets |
 |-|-|
 | `GET /periods/:id` | The `net` and `tax` to report, in all and by rate. `corrected_net` and `corrected_tax` are the part of those that corrects closed periods |
-| `GET /periods/:id/entries?rate=&is_correction=` | The entries behind those amounts, with `receipt_id`, `line_id`, `cause_id` and `corrects_period_id` |
+| `GET /periods/:id/entries?rate=&is_correction=` | The entries behind those amounts, with `receipt_id`, `line_id`, `cause_id`, `effective_on`, `booked_on` and `corrects_period_id` |
 | `GET /documents/:id` | A receipt, a cause or any other document, with its lines |
 | `GET /jobs/:id` | What's `paid`, `due`, `held` and `written_off`, and how each line and receipt stands |
 | `GET /jobs?status=` | Jobs that are `new`, `quoted`, `invoiced`, `paid` or `written_off` |
 | `GET /jobs/:id/documents`, `/jobs/:id/entries`, `/periods`, `/accounts` | Those lists |
+
+**An owner can take any account's token,** and act in that person's name. Only the end of their own
+token shows that it happened.
 
 A list has `items`, and a `next` to pass as `after`. A refusal has an `error`, and a 409 has a `code`
 too. Send an `Idempotency-Key` header with a write, and a retry within a day isn't entered twice.
@@ -113,12 +124,18 @@ calculation that finishes:
 - Entering a write-off, or asking for a deposit, adds no entry to a ledger that's up to date.
 - Every cent that's kept is on a line or held, and none is held while a line is open. No line is
   overpaid, and the tax on each is in proportion to how much of it is paid, to the nearest cent.
+- For any day, receipt and line, the entries that are effective up to that day add up to what that
+  receipt pays of that line as of that day, in gross and in tax. Their tax comes only out of what had
+  been received and kept from it by then.
+- No entry is empty, and a document adds at most one for each receipt, line and day.
+- On a job that's up to date, a new receipt, refund or credit changes none of those sums for a day
+  before its own date.
 - Earlier money pays first, by its date and then by the order in which it was entered.
 - What one receipt pays of one line is less than a cent from its proportion of what was then open.
   Its tax there is just what it adds to that line's rounded tax.
 - The lines to charge are those of the last invoice that isn't voided, or else of the last such
   quote. Any other line is left with nothing on it, from any receipt.
-- An entry's day is its own receipt's, unless that's closed. Then it's the first day that isn't.
+- An entry is booked on its effective day, unless that's closed. Then it's the first day that isn't.
 - A quote's or an invoice's line has the price and the rate that were asked for, and its tax is that
   rate of that price, to the nearest cent.
 - A credit takes no more than is left of a line, and one for all of that takes all of the tax.
@@ -132,19 +149,22 @@ stored and reported.
 twice. The database refuses any change that would break one of these:
 - Documents, lines, entries and closed periods are never changed or deleted.
 - A new entry names a receipt and a quote's or invoice's line of its own job, and that job's latest
-  document as its cause. It's on the day given above, and never in a closed period.
+  document as its cause. It's effective on its receipt's date, or on the later date of one of the
+  job's refunds or credits. It's booked on the day given above, and never in a closed period.
 - Periods have no gap or overlap, the first has no start, and they're closed in order.
 - A job's entries add up to its balance, and a paid job's tax is all collected.
 
 **Only tested:** Loading a job's documents, lines and earlier entries, and storing each new entry on
-the receipt and line that it was worked out for. Which line gets a payment's odd cent. Reports, lists
-and `corrects_period_id`. A job's status and what's due on it. Refusals, roles, crashes and
-retries. That requests which come at once take turns on a job, and on the periods. That no reply
-depends on another account's token.
+the receipt, line and day that it was worked out for. Which line gets a payment's odd cent. Reports,
+lists and `corrects_period_id`. Opening books from before effective days. A job's status and what's
+due on it. The limits on its size and on dates, and other refusals. Roles, crashes and retries. That
+requests which come at once take turns on a job, and on the periods. That no reply depends on another
+account's token.
 
 Random histories of two jobs, with every kind of document and periods of varied lengths, are compared
 with a plain model, entry by entry and report by report. The scripts in test/ run two copies at once,
-and a job with the most lines and receipts, both alone and while other jobs are being paid.
+and a job with the most lines and receipts, both alone and while other jobs are being paid. They
+also take two jobs to the limit on size.
 
 ## The code
 In src/, money, spread, ledger, balance and job hold the rules, and use no database. books and entries
