@@ -23,10 +23,13 @@ pub data Total is Row { receipt_id: Int, line_id: Int, gross: Money, tax: Money 
 
 // Returns what the job's entries add up to over all days, for each receipt and line.
 pub fn totals(edit tx: Tx, job_id: Int) -> List<Total> {
+  // Sorting first keeps Postgres from hashing the groups, which spills to disk on a large job.
   tx.all<Total>("""
     select receipt_id, line_id, sum(gross) as gross, sum(tax) as tax
-    from {access.entries()} where job_id = {job_id}
+    from (select receipt_id, line_id, gross, tax from {access.entries()}
+      where job_id = {job_id} order by receipt_id, line_id) sorted
     group by receipt_id, line_id having sum(gross) <> 0 or sum(tax) <> 0
+    order by receipt_id, line_id
     """)
 }
 
@@ -36,16 +39,30 @@ data Stored is Row { receipt_id: Int, line_id: Int, deferred_to: Date?, gross: M
 
 pub const effective_on: Sql = "coalesce(entry.deferred_to, receipt.date)"
 
-// Returns what the job's entries add up to, for each receipt, line and effective day.
-pub fn posted(edit tx: Tx, job: Job) -> List<Share> {
-  // Sorting first keeps Postgres from hashing the groups, which spills to disk on a large job.
-  sums = tx.all<Stored>("""
+fn totals_by_day(edit tx: Tx, job_id: Int) -> List<Stored> {
+  tx.all<Stored>("""
     select receipt_id, line_id, deferred_to, sum(gross) as gross, sum(tax) as tax
     from (select receipt_id, line_id, deferred_to, gross, tax from {access.entries()}
-      where job_id = {job.id} order by receipt_id, line_id, deferred_to nulls first) sorted
+      where job_id = {job_id} order by receipt_id, line_id, deferred_to nulls first) sorted
     group by receipt_id, line_id, deferred_to having sum(gross) <> 0 or sum(tax) <> 0
     order by receipt_id, line_id, deferred_to nulls first
     """)
+}
+
+// Returns what the job's entries add up to, for each receipt, line and effective day.
+pub fn posted(edit tx: Tx, job: Job) -> List<Share> {
+  // Nothing is deferred on a job that's never had either of these, and one column less is quicker.
+  sums = if job.documents.any(each => each.kind is :refund | :credit) {
+    totals_by_day(edit tx, job.id)
+  } else {
+    totals(edit tx, job.id).map(total => Stored {
+      receipt_id: total.receipt_id,
+      line_id: total.line_id,
+      deferred_to: none,
+      gross: total.gross,
+      tax: total.tax,
+    })
+  }
 
   dates = dates_of(job)
   sums.map(sum => Share {
