@@ -1,15 +1,16 @@
 # Notes
 
 ## Open questions
-None.
+- Do transfers share a job's 300 refunds? A transfer counts as a refund "in every rule, refusal and
+  limit", but it's also a kind of its own. For now they share: 300 refunds and transfers together.
 
 ## Rules that must always hold
 1. Once an invoice is fully paid, the tax that I've reported for it, over all periods, is its tax to
    the cent.
 2. Up to any effective day, tax comes only out of money that I'd received and kept by that day.
    What's unpaid or written off creates none.
-3. Every cent that I've received is on a line, held for the customer or refunded, and no line is
-   paid more than it costs.
+3. Every cent that a job has received is on a line, held for the customer, refunded or transferred,
+   and no line is paid more than it costs.
 4. A closed period never changes. A correction to it appears in the next open one, with its cause.
 5. Every amount that's reported leads back to one receipt and one line of its own job, and that
    record is never edited or deleted.
@@ -20,14 +21,22 @@ None.
 9. For any day, receipt and line, the entries that are effective up to that day add up to what that
    receipt pays of that line as of that day, in gross and in tax. Each document adds just the
    entries that keep this true.
-10. A new receipt, refund or credit changes nothing that's effective before its own date, on a job
-    that's up to date.
+10. A new receipt, refund, transfer or credit changes nothing that's effective before its own date,
+    on a job that's up to date.
+11. Splitting or moving money never makes or loses a cent, or hands it to another customer. Up to any
+    day, what a customer's jobs have kept is what that customer really paid, less what I really
+    refunded.
+12. A payment, a transfer or a void of either happens on all of its jobs or on none, even in a crash
+    or while a period is closing.
+13. Every amount that's reported leads back to money that really came in. Once that is voided, no tax
+    is left from it on any job.
 
 ## Other rules
 - One server keeps one business's books, in one currency. No role includes another, so an owner who
   keeps the books too makes a second account.
 - An owner can take a new token for any other account, and the books then name that person for what's
   done with it. Only the end of their own token shows that.
+- On its own job, a transfer is a refund in every rule below, but for a customer's list of money.
 - A job as of a day has just its unvoided receipts, refunds and credits that are dated up to that day,
   over its current invoice, or else its quote. So quotes, invoices and voids reach back, whatever
   their own dates. Receipts of one day pay in the order they were entered.
@@ -64,14 +73,26 @@ None.
 - A refund is of one receipt, and isn't dated before it. For a payment that was made twice, refund the
   receipt that's `held`, or the tax moves to that one on the refund's date.
 - Money beyond the quote or the invoice is held, untaxed, until it's refunded or a larger invoice
-  takes it up. It stays on its job. To move it, refund it, and record it on the other.
+  takes it up. It stays on its job until it's transferred, and a payment doesn't draw on it.
+- Jobs belong to one customer only if their `customer` is exactly the same, so "ann" isn't "Ann".
+- A part or a transfer for a job that doesn't exist is refused as `other_customer` too.
+- A payment without parts goes by what's due when it's entered, whatever its own date. If one of
+  those jobs refuses its share, the payment is refused, and doesn't pass over that job.
+- A transfer's receipt has the transfer's note. Moved money pays in the order of that receipt's date,
+  and not of the day that it first came in.
+- A customer's list of money shows a refund as a positive amount. One day's payments come first, then
+  its receipts, then its refunds. A payment's `id` is a payment's, and the others are documents'.
 - An invoice can't be replaced or voided until its credits and write-offs are voided, nor a receipt
   until its refunds are. A void can't be voided, so enter the document again.
-- Changes to one job take turns, and those to different jobs don't. Documents that are entered while
-  a period is being closed wait for that, so the reply to a close is the final report.
+- Changes to one job take turns, and those to different jobs don't. A payment, a transfer or a void
+  of either takes one turn on all of its jobs. A payment without parts takes it on all of the
+  customer's jobs, and a new job for that customer waits for it.
+- Documents that are entered while a period is being closed wait for that, so the reply to a close is
+  the final report.
 - A document has up to 100 lines, and a price or an amount is under 10,000,000,000. No price is
   negative, so enter a discount as a lower price or a credit.
-- A job has up to 300 documents of each kind, counting voided ones. Voids aren't limited. After 300
-  receipts, what's still due has to be credited, and billed on a new job.
+- A job has up to 300 documents of each kind, counting voided ones, and its transfers count among its
+  refunds. Voids aren't limited. After 300 receipts, what's still due has to be credited, and billed
+  on a new job.
 - README.md gives the limit on a job's size. A job that was already over it takes nothing but voids
   until it's under, and the first of those brings it into line.
