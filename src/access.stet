@@ -111,8 +111,19 @@ pub fn accounts() -> sql.Rows<Accounts> { Accounts.rows().read_only() }
 
 pub fn accounts_to_change(_: Owner) -> sql.Writable<Accounts, sql.Everyone> { Accounts.rows() }
 
+pub type Customers {}
+Customers is tables.Shared { name = "customer" }
+
+pub fn customers() -> sql.Rows<Customers> { Customers.rows().read_only() }
+
+pub fn customers_to_add(_: Owner) -> sql.Writable<Customers, sql.Everyone> { Customers.rows() }
+
 pub type Jobs {}
-Jobs is tables.Shared { name = "job" }
+
+Jobs is tables.Shared {
+  name = "job"
+  fixed = ["customer_id"]
+}
 
 pub Jobs is row_ids.Table {
   Key = Int

@@ -219,5 +219,25 @@ pub Migrations is db.Schema {
         end $$
         """,
     ).block_rollback(),
+    // Filling the column sets off `entries_add_up`, which has to finish before the table is
+    // altered. An older build can't add a job without it, so it must not start.
+    db.step(
+      "create_customer",
+      """
+        create table customer (
+          id bigserial primary key,
+          name text not null unique,
+          unique (id, name));
+        alter table job add customer_id bigint;
+        insert into customer (name) select customer from job group by customer order by min(id);
+        update job set customer_id = customer.id from customer where customer.name = job.customer;
+        set constraints all immediate;
+        alter table job
+          alter customer_id set not null,
+          add constraint job_has_its_customers_name
+            foreign key (customer_id, customer) references customer (id, name);
+        create index job_by_customer on job (customer_id, id)
+        """,
+    ).block_rollback(),
   ]
 }

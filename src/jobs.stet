@@ -27,23 +27,33 @@ data NewJob is Json { customer: Label, title: Label }
 
 data Summary is Json, Row {
   id: Id<Jobs>,
+  customer_id: Int,
   customer: Text,
   title: Text,
   balance: format.Flat<Balance>,
 }
 
 fn add_job(owner: Owner, edit tx: Tx, new: NewJob) -> Created<Summary> {
+  // Looking first keeps a known customer from using up an id.
+  tx.execute("""
+    insert into {access.customers_to_add(owner)} (name) select {new.customer}
+    where not exists (select 1 from {access.customers()} known where known.name = {new.customer})
+    on conflict do nothing
+    """)
   Created(row.required(tx.execute_one<Summary>("""
-    insert into {access.jobs_to_change(owner.author)} (customer, title)
-    values ({new.customer}, {new.title}) returning *
+    insert into {access.jobs_to_change(owner.author)} (customer_id, customer, title)
+    values ((select id from {access.customers()} where name = {new.customer}),
+      {new.customer}, {new.title})
+    returning *
     """)))
 }
 
-data Filter is http.Query { status: Status? = none }
+data Filter is http.Query { status: Status? = none, customer_id: Int? = none }
 
 fn list_jobs(_: SignedIn<Text>, filter: Filter, paging: owned.Wanted<100>) -> Page<Summary> {
   var rows = access.jobs()
   if filter.status is some(status) { rows = rows.where("status = {status}") }
+  if filter.customer_id is some(id) { rows = rows.where("customer_id = {id}") }
   db.page<Summary>(rows, "id", paging.page())
 }
 

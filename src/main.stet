@@ -11,6 +11,7 @@ import server/http
 import ./access
 import ./accounts
 import ./billing
+import ./customers
 import ./database
 import ./documents
 import ./entries
@@ -20,6 +21,7 @@ import ./receipts
 
 fn add_routes(edit router: http.Router<Text>) {
   accounts.add_routes(edit router)
+  customers.add_routes(edit router)
   jobs.add_routes(edit router)
   billing.add_routes(edit router)
   receipts.add_routes(edit router)

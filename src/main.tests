@@ -63,7 +63,10 @@ test "only an owner hands out tokens, and a token ends when it's replaced or rev
 // ## Quotes and invoices
 // The clock starts on 2027-03-01.
 
-fn add_job() -> Int { admin().post("/jobs", kitchen).int_at("id") }
+fn add_job(customer: Str = "Ann") -> Int {
+  body = json.object().text("customer", customer).text("title", "Kitchen")
+  admin().post("/jobs", body.finish()).int_at("id")
+}
 
 // Each line is a price and a rate.
 fn priced(lines: [(Str, Str)]) -> json.RawJson {
@@ -198,10 +201,11 @@ fn ask_deposit(job: Int, amount: Str) -> Reply {
   admin().post("/jobs/{job}/deposits", money_on("2027-01-06", amount))
 }
 
-fn balance_of(job: Int, fields: [Str]) -> Text {
-  shown = admin().get("/jobs/{job}")
-  fields.map(field => shown.json_at(field).replace("\"", "")).join(" ")
+fn fields_of(reply: Reply, fields: [Str]) -> Text {
+  fields.map(field => reply.json_at(field).replace("\"", "")).join(" ")
 }
+
+fn balance_of(job: Int, fields: [Str]) -> Text { fields_of(admin().get("/jobs/{job}"), fields) }
 
 test "a deposit is due until it's received, and only then creates tax" {
   with_server(() => {
@@ -878,6 +882,79 @@ test "a stored job that's over the limit on size takes a void, which brings it i
     expect receive(bo, 1, "1").text_at("code") == "job_full"
     expect void(bo, 42).status() == 201
     expect tax_by_period() == ["200.00", "-195.00", "0.00"]
+  })
+}
+
+// ## Customers
+
+const ann = 1
+const bob = 2
+
+// Adds to `open_quarters`. Ann also has job 2, with an invoice of 1,000.00 at 5%, and Bob has job
+// 3, with one of 100.00 at 20%. The invoices are documents 1 to 3.
+fn open_customers() -> (TestClient, TestClient) {
+  people = open_quarters()
+  _ = invoice(add_job(), [("1000", "5")], date: "2026-02-01")
+  _ = invoice(add_job("Bob"), [("100", "20")], date: "2026-01-01")
+  people
+}
+
+// Returns what the customer has `received`, `due` and `held`.
+fn totals_of(customer: Int) -> Text {
+  fields_of(admin().get("/customers/{customer}"), ["received", "due", "held"])
+}
+
+test "jobs with exactly the same customer belong to one, who shows their sums" {
+  with_server(() => {
+    (bo, cy) = open_customers()
+    for name in ["ann", "Ann ", "Ann"] { _ = add_job(name) }
+    expect columns(cy.get("/jobs"), ["customer_id"]) == ["1", "1", "2", "3", "4", "1"]
+    expect columns(cy.get("/jobs?customer_id={ann}"), ["id"]) == ["1", "2", "6"]
+    expect columns(cy.get("/jobs?customer_id={ann}&status=new"), ["id"]) == ["6"]
+
+    _ = receive(bo, 1, "1500")
+    _ = refund(bo, 2, receive(bo, 2, "60").int_at("id"), "10")
+    expect totals_of(ann) == "1550.00 1000.00 300.00"
+
+    first = cy.get("/customers?limit=2")
+    expect columns(first, ["id", "name", "received", "due", "held"])
+      == ["{ann} Ann 1550.00 1000.00 300.00", "{bob} Bob 0.00 120.00 0.00"]
+    expect columns(cy.get("/customers?after={first.text_at("next")}"), ["name"]) == ["ann", "Ann "]
+    expect cy.get("/customers/5").status() == 404 and anonymous().get("/customers").status() == 401
+  })
+}
+
+test "jobs that are added at once for a new name get one customer" {
+  with_server(() => {
+    _ = simulate(only: [], () => tasks.map_index(3, _ => add_job()))
+    id = admin().get("/customers").int_at("items.0.id")
+    expect columns(admin().get("/jobs"), ["customer_id"]) == ["{id}", "{id}", "{id}"]
+  })
+}
+
+// With `old_invoice`, these are the jobs of `open_customers`, and a fourth for "ann". Job 1 has
+// been paid by document 4.
+const old_customers: Sql = """
+  insert into job (customer, title, status, total, tax, due)
+  values ('Ann', 'Roof', 'invoiced', 1050, 50, 1050), ('Bob', 'Door', 'invoiced', 120, 20, 120),
+    ('ann', 'Shed', 'new', 0, 0, 0);
+  insert into document (job_id, kind, date, amount, note, entered_by)
+  values (2, 'invoice', '2026-02-01', 1050, '', 1), (3, 'invoice', '2026-01-01', 120, '', 1),
+    (1, 'receipt', '2026-03-05', 1200, '', 1);
+  insert into line (document_id, description, rate, net, tax)
+  values (2, 'Work', 5, 1000, 50), (3, 'Work', 20, 100, 20);
+  with added as (insert into entry (job_id, receipt_id, line_id, cause_id, booked_on, gross, tax)
+    values (1, 4, 1, 4, '2026-03-05', 1200, 200))
+  update job set status = 'paid', received = 1200, paid = 1200, tax_collected = 200, due = 0
+  where id = 1
+  """
+
+test "books from before there were customers open with them, and with the same amounts" {
+  test_db.run(main, database.Migrations.steps[..26], inserts: [old_invoice, old_customers], () => {
+    expect columns(admin().get("/customers"), ["name", "received", "due"])
+      == ["Ann 1200.00 1050.00", "Bob 0.00 120.00", "ann 0.00 0.00"]
+    expect tax_by_period() == ["200.00", "0.00", "0.00"]
+    expect balance_of(add_job("Bob"), ["customer_id"]) == "{bob}"
   })
 }
 
