@@ -134,6 +134,18 @@ pub fn jobs() -> sql.Rows<Jobs> { Jobs.rows().read_only() }
 
 pub fn jobs_to_change(_: Author) -> sql.Writable<Jobs, sql.Everyone> { Jobs.rows() }
 
+pub type Payments {}
+Payments is tables.Shared { name = "payment" }
+
+pub Payments is row_ids.Table {
+  Key = Int
+  fn column() -> row_ids.Column { Payments.whole().ids_in("id") }
+}
+
+pub fn payments() -> sql.Rows<Payments> { Payments.rows().read_only() }
+
+pub fn payments_to_add(_: Bookkeeper) -> sql.Writable<Payments, sql.Everyone> { Payments.rows() }
+
 pub type Documents {}
 Documents is tables.Shared { name = "document" }
 

@@ -1,4 +1,4 @@
-// Loads a job, and stores its documents. Every route that enters one goes through `enter`.
+// Loads a job, and stores its documents. Every route that enters one goes through `add`.
 import error
 import format
 import sql { Row }
@@ -6,11 +6,12 @@ import time { Date }
 import server/db { Tx }
 import server/http { Created }
 import server/row
-import ./access { Author }
+import ./access { Author, Bookkeeper }
 import ./balance { Balance }
 import ./document { Document, Draft, DraftLine, Line, WithLines }
 import ./entries
 import ./job { Job }
+import ./refusal
 
 pub fn documents() -> sql.Rows<Document> {
   """
@@ -55,16 +56,76 @@ const max_of_a_kind = 300
 // The largest `Job.size` that any document but a void may leave.
 const max_size = 100_000
 
-data StoredBalance is Row { id: Int, balance: Balance }
+// Room for a change to many jobs that are each at the limit, or to one that's far over it.
+pub const long_change = http.Options { time_limit: 30m, cpu: 60s, memory: 2 << 30 }
 
-// Adds the document that `make` drafts from the job as it stands, and the entries that follow
-// from it.
+// Makes a change to just one job.
 pub fn enter(
   edit tx: Tx,
   author: Author,
   job_id: Int,
   make: pure fn(Job) -> Draft fails error.Error,
 ) -> Created<WithLines> {
+  id = add(edit tx, author, job_id, make)
+  Created(with_lines(edit tx, id))
+}
+
+// Some of one customer's jobs, which this transaction has to itself.
+pub check Locked { author: read Author, job_ids: List<Int> }
+
+// A change to several jobs locks all of them first, in order of their ids. Otherwise it could
+// deadlock with another such change, or with an accountant who is waiting for the periods.
+pub fn lock(edit tx: Tx, by: Bookkeeper, customer_id: Int, job_ids: [Int]) -> Locked {
+  own = tx.all<Int>("""
+    select id from {access.jobs_to_change(by.author)}
+    where customer_id = {customer_id} and id = any({job_ids}) order by id for no key update
+    """)
+  if job_ids.first_where(id => not own.has(id)) is some(other) {
+    fail refusal.by_job(error.conflict("it isn't this customer's", code: "other_customer"), other)
+  }
+
+  Locked { author: by.author, job_ids: own }
+}
+
+// Adds one job's share of the change, and returns the new document's id.
+pub fn Locked.enter(
+  self,
+  edit tx: Tx,
+  job_id: Int,
+  make: pure fn(Job) -> Draft fails error.Error,
+) -> Int {
+  require @job_ids.has(job_id)
+
+  add(edit tx, @author, job_id, make) catch e {
+    fail if e.status == 409 { refusal.by_job(e, job_id) } else { e }
+  }
+}
+
+// Voids documents that are on different jobs of one customer.
+pub fn void_together(
+  edit tx: Tx,
+  by: Bookkeeper,
+  customer_id: Int,
+  voided: [Document],
+  reason: Str,
+) {
+  locked = lock(edit tx, by, customer_id, voided.map(each => each.job_id))
+  today = time.date(Clock.now())
+  for each in voided {
+    _ = locked.enter(edit tx, each.job_id, job => job.draft_void(today, reason, each.id.value))
+  }
+}
+
+data StoredBalance is Row { id: Int, balance: Balance }
+
+// Adds the document that `make` drafts from the job as it stands, and the entries that follow
+// from it. Returns its id.
+fn add(
+  edit tx: Tx,
+  author: Author,
+  job_id: Int,
+  make: pure fn(Job) -> Draft fails error.Error,
+) -> Int {
   // Changes to one job take turns.
   stored = error.found(tx.find_for_update<StoredBalance>(access.jobs_to_change(author), job_id))
   before = load(edit tx, job_id)
@@ -96,11 +157,11 @@ pub fn enter(
     balance: after.balance(settlement.totals),
   })
 
-  Created(with_lines(edit tx, added_id))
+  added_id
 }
 
 // It may already be tomorrow where the business is.
-fn refuse_future(date: Date) {
+pub fn refuse_future(date: Date) {
   if date > time.date(Clock.now() + 24h) {
     fail error.with_field(error.bad_request("is in the future"), "date")
   }
@@ -125,9 +186,9 @@ data NewLine is Row { document_id: Int, line: DraftLine }
 fn insert(edit tx: Tx, author: Author, job_id: Int, draft: Draft) -> Int {
   id = row.required(tx.execute_one<Int>("""
     insert into {access.documents_to_add(author)}
-      (job_id, kind, date, amount, note, refers_to, entered_by)
+      (job_id, kind, date, amount, note, refers_to, payment_id, entered_by)
     values ({job_id}, {draft.kind}, {draft.date}, {draft.amount}, {draft.note}, {draft.refers_to},
-      {author.account_id})
+      {draft.payment_id}, {author.account_id})
     returning id
     """))
   lines = draft.lines.map(line => NewLine { document_id: id, line })

@@ -2,7 +2,7 @@
 import error
 import json { Json }
 import sql { Row }
-import server/db { Page }
+import server/db { Page, Tx }
 import server/http { SignedIn }
 import server/owned
 import server/verbs { Verbs }
@@ -12,6 +12,10 @@ import ./money { Money }
 pub fn add_routes(edit router: http.Router<Text>) {
   router.read("GET /customers", list_customers)
   router.read("GET /customers/:id", show_customer)
+}
+
+pub fn must_exist(edit tx: Tx, id: Int) {
+  _ = error.found(tx.one<Int>("select id from {access.customers()} where id = {id}"))
 }
 
 data Customer is Json, Row { id: Int, name: Text, received: Money, due: Money, held: Money }

@@ -239,5 +239,24 @@ pub Migrations is db.Schema {
         create index job_by_customer on job (customer_id, id)
         """,
     ).block_rollback(),
+    // An older build would let one of a payment's receipts be voided alone.
+    db.step(
+      "create_payment",
+      """
+        create table payment (
+          id bigserial primary key,
+          customer_id bigint not null references customer,
+          date date not null,
+          amount numeric(18, 2) not null check (amount > 0),
+          note text not null,
+          entered_by bigint not null references account,
+          entered_at timestamptz not null default now());
+        create index payment_by_customer on payment (customer_id, date, id);
+        alter table document add payment_id bigint references payment;
+        create index receipt_by_payment on document (payment_id) where payment_id is not null
+        """,
+    ).block_rollback(),
+    db_rules.on_update("payment_is_final", "payment", "false"),
+    db_rules.on_delete("payment_is_kept", "payment", "false"),
   ]
 }

@@ -37,6 +37,7 @@ pub data Document is Json, Row {
   amount: Money,  // This includes any tax.
   note: Text,
   refers_to: Int?,
+  payment_id: Int?,  // On a receipt, this is the payment that its money came in by, if any.
   entered_by: Int,
   entered_at: Moment,
   voided_by: Int?,
@@ -44,6 +45,9 @@ pub data Document is Json, Row {
 
 // Whether it's of this kind, and still counts.
 pub fn Document.stands_as(self, kind: Kind) -> Bool { @kind == kind and @voided_by is none }
+
+// Whether it's a receipt that only stands or falls with documents on other jobs.
+pub fn Document.is_part(self) -> Bool { @payment_id is not none }
 
 pub data Line is Json, Row {
   id: Id<Lines>,
@@ -64,6 +68,7 @@ pub data Draft {
   amount: Money,
   note: Text,
   refers_to: Int? = none,
+  payment_id: Int? = none,
   lines: List<DraftLine> = [],
 }
 

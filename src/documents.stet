@@ -15,10 +15,7 @@ pub fn add_routes(edit router: http.Router<Text>) {
   router.query("GET /jobs/:id/documents", list_documents)
 
   // A job from before there was a limit on its size may be far over it, and still takes voids.
-  router.with(
-    http.Options { time_limit: 30m, cpu: 60s, memory: 2 << 30 },
-    group => group.change("POST /documents/:id/void", void_document),
-  )
+  router.with(books.long_change, group => group.change("POST /documents/:id/void", void_document))
 }
 
 fn show_document(_: SignedIn<Text>, edit tx: Tx, id: Int) -> WithLines {
@@ -42,6 +39,9 @@ fn void_document(author: Author, edit tx: Tx, id: Int, new: NewVoid) -> Created<
   voided = error.found(tx.find<Document>(books.documents(), id))
   role = voided.kind.voider else fail error.conflict("a void can't be voided", code: "is_void")
   if author.role != role { fail error.forbidden("only the role {role} may void that") }
+  if voided.is_part() {
+    fail error.conflict("void its payment instead", code: "is_part")
+  }
 
   today = time.date(Clock.now())
   books.enter(edit tx, author, voided.job_id, job => job.draft_void(today, new.reason, id))

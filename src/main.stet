@@ -16,8 +16,10 @@ import ./database
 import ./documents
 import ./entries
 import ./jobs
+import ./payments
 import ./periods
 import ./receipts
+import ./refusal
 
 fn add_routes(edit router: http.Router<Text>) {
   accounts.add_routes(edit router)
@@ -25,6 +27,7 @@ fn add_routes(edit router: http.Router<Text>) {
   jobs.add_routes(edit router)
   billing.add_routes(edit router)
   receipts.add_routes(edit router)
+  payments.add_routes(edit router)
   documents.add_routes(edit router)
   entries.add_routes(edit router)
   periods.add_routes(edit router)
@@ -48,7 +51,7 @@ fn main() {
   http_config.validate(host)
 
   // Locks keep what a handler has checked true until it commits, across all copies of the server:
-  // a job's in `books.enter`, and the periods' in src/access. Serializable transactions would
+  // a job's in src/books, and the periods' in src/access. Serializable transactions would
   // conflict even on different jobs, since all of them add to the ends of the same indexes.
   var opened = db.open_from_settings(db.all_read_committed())
   opened.migrate<database.Migrations>()
@@ -62,7 +65,7 @@ fn main() {
         port,
         http_config,
         request => access.sign_in(request, admin_token),
-        http.json_errors,
+        refusal.reply,
         add_routes,
       )
     }

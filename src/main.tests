@@ -958,6 +958,110 @@ test "books from before there were customers open with them, and with the same a
   })
 }
 
+// ## Payments
+
+// Each part is a job and an amount.
+fn pay(
+  by: TestClient,
+  amount: Str,
+  parts: [(Int, Str)],
+  date: Str = "2026-03-05",
+  customer: Int = ann,
+) -> Reply {
+  items = parts.map(((job, share)) => "\{\"job_id\":{job},\"amount\":{share}}").join(",")
+  by.post(
+    "/customers/{customer}/payments",
+    "\{\"date\":\"{date}\",\"amount\":{amount},\"note\":\"Check\",\"parts\":[{items}]}",
+  )
+}
+
+fn void_payment(by: TestClient, id: Int) -> Reply {
+  by.post("/payments/{id}/void", `{"reason":"Bounced"}`)
+}
+
+fn parts_of(payment: Reply) -> List<Text> { columns(payment, ["job_id", "amount"], "receipts") }
+
+// Returns the code of a 409, and the job that it names.
+fn refused_by(reply: Reply) -> Text {
+  expect reply.status() == 409
+  expect reply.text_at("error").starts_with("job {reply.int_at("job_id")}: ")
+  fields_of(reply, ["code", "job_id"])
+}
+
+fn count_documents(job: Int) -> Int { admin().get("/jobs/{job}/documents").int_at("items.size") }
+
+test "each part of a payment is a receipt on its job, with the payment's date and note" {
+  with_server(() => {
+    (bo, cy) = open_customers()
+    paid = pay(bo, "1650", [(1, "1200"), (2, "450")])
+    expect paid.status() == 201 and cy.get("/payments/1").body == paid.body
+    expect fields_of(paid, [
+      "id", "customer_id", "date", "amount", "note", "entered_by", "is_voided",
+    ]) == "1 {ann} 2026-03-05 1650.00 Check 2 false"
+    expect columns(paid, ["kind", "job_id", "date", "amount", "note", "payment_id"], "receipts")
+      == ["receipt 1 2026-03-05 1200.00 Check 1", "receipt 2 2026-03-05 450.00 Check 1"]
+    expect tax_by_period() == ["221.43", "0.00", "0.00"]
+    expect cy.get("/payments/2").status() == 404 and anonymous().get("/payments/1").status() == 401
+  })
+}
+
+test "a payment that's refused, by one of its jobs or as a whole, stores nothing" {
+  with_server(() => {
+    (bo, cy) = open_customers()
+    unquoted = add_job()
+    for reply in [
+      pay(bo, "1650", [(1, "1200"), (2, "449.99")]),
+      pay(bo, "1650", [(1, "1200"), (2, "450.01")]),
+      pay(bo, "1650", [(1, "1200"), (1, "450")]),
+      pay(bo, "1650", []),
+      pay(bo, "51", List.filled_by(51, at => (at + 1, "1"[..]))),
+    ] {
+      expect reply.status() == 400 and reply.text_at("field") == "parts"
+    }
+
+    expect refused_by(pay(bo, "1650", [(1, "1200"), (3, "450")])) == "other_customer 3"
+    expect refused_by(pay(bo, "1650", [(1, "1200"), (99, "450")])) == "other_customer 99"
+    expect refused_by(pay(bo, "1650", [(1, "1200"), (unquoted, "450")])) == "nothing_to_pay 4"
+
+    for date in ["1999-12-31", "2027-03-03"] {
+      expect pay(bo, "1", [(1, "1")], date).text_at("field") == "date"
+    }
+
+    expect pay(bo, "1", [(1, "1"), (2, "0")]).status() == 400
+    expect pay(bo, "1", [(1, "1")], customer: 3).status() == 404
+    expect [admin(), cy].all(by => pay(by, "1", [(1, "1")]).status() == 403)
+    expect count_documents(1) == 1 and entries_of(1, ["tax"]).is_empty()
+    expect totals_of(ann) == "0.00 2250.00 0.00"
+      and test_db.rows("select 1 from payment").is_empty()
+  })
+}
+
+test "a payment is voided on all of its jobs or on none" {
+  parts = each([(2, "1050"), (1, "600")], [(1, "600"), (2, "1050")])
+  with_server(() => {
+    (bo, cy) = open_customers()
+    _ = pay(bo, "1650", parts.map(part => (part.0, part.1[..])))
+    (first, second) = (receipt_on(1), receipt_on(2))
+    expect void(bo, second).text_at("code") == "is_part"
+
+    refunded = refund(bo, 1, first, "100", "2026-03-06").int_at("id")
+    expect refused_by(void_payment(bo, 1)) == "in_use 1" and balance_of(2, ["status"]) == "paid"
+
+    _ = void(bo, refunded)
+    _ = close(cy, 1)
+    expect [admin(), copy cy].all(by => void_payment(by, 1).status() == 403)
+    voided = void_payment(bo, 1)
+    expect voided.status() == 201 and voided.json_at("is_voided") == "true"
+    expect cy.get("/documents/{voided.int_at("receipts.1.voided_by")}").text_at("note") == "Bounced"
+    expect tax_by_period() == ["150.00", "-150.00", "0.00"]
+    expect columns(cy.get("/periods/2/entries"), ["corrects_period_id"]) == ["1", "1"]
+    expect totals_of(ann) == "0.00 2250.00 0.00"
+    expect void_payment(bo, 1).text_at("code") == "voided" and void_payment(bo, 2).status() == 404
+  })
+}
+
+fn receipt_on(job: Int) -> Int { admin().get("/jobs/{job}").int_at("receipts.0.id") }
+
 // ## Long histories, against the model
 
 fn in_dollars(cents: Int) -> Text { "{cents / 100}.{(cents % 100).zero_pad(2)}" }
@@ -1583,6 +1687,7 @@ fn set_up_business(name: Str) -> Customer {
   _ = credit(job, [(invoice(job, [("100", "20")]).int_at("lines.0.id"), "10")])
   _ = refund(bo, job, receipt, "1")
   _ = void(admin(), write_off(job, "1").int_at("id"))
+  _ = void_payment(bo, pay(bo, "1", [(job, "1")]).int_at("id"))
   ends_on = "2027-01-{15 + job}"
   _ = cy.delete("/periods/{add_period(cy, ends_on).int_at("id")}")
   _ = close(cy, add_period(cy, ends_on).int_at("id"))
@@ -1593,6 +1698,8 @@ fn set_up_business(name: Str) -> Customer {
     people: [owner, bo, cy],
     never_changes: [
       ([owner, cy], money),
+      ([owner, cy], "select * from payment"),
+      ([bo, cy], "select * from customer"),
       ([bo, cy], bills),
       ([bo, cy], "select id, name, role, token_hash::text from account"),
       ([owner, bo], "select * from period"),
@@ -1601,8 +1708,14 @@ fn set_up_business(name: Str) -> Customer {
     refused: [
       (owner, "POST /jobs/:id/receipts"),
       (owner, "POST /jobs/:id/refunds"),
+      (owner, "POST /customers/*"),
+      (owner, "POST /payments/*"),
       (owner, "POST DELETE /periods/*"),
-      (bo, "POST DELETE /* except /jobs/:id/receipts /jobs/:id/refunds /documents/:id/void"),
+      (
+        bo,
+        "POST DELETE /* except /jobs/:id/receipts /jobs/:id/refunds /documents/:id/void"
+          + " /customers/:id/payments /payments/:id/void",
+      ),
       (cy, "POST DELETE /* except /periods/*"),
     ],
   }

@@ -1,0 +1,90 @@
+// The routes for a customer's payments. Each part of one is a receipt on one of their jobs.
+import error
+import format
+import json { Json }
+import sql { Row }
+import time { Date }
+import server/db { Tx }
+import server/http { Created, SignedIn }
+import server/row
+import server/row_ids { Id }
+import server/verbs { Verbs }
+import ./access { Bookkeeper, Payments }
+import ./books
+import ./customers
+import ./document { Document, Draft, Label, NewDate, Note }
+import ./money { Amount, Money }
+import ./split { Part }
+
+pub fn add_routes(edit router: http.Router<Text>) {
+  router.query("GET /payments/:id", show_payment)
+  router.with(books.long_change, group => {
+    group.change("POST /customers/:id/payments", add_payment)
+    group.change("POST /payments/:id/void", void_payment)
+  })
+}
+
+data Payment is Json, Row {
+  id: Id<Payments>,
+  customer_id: Int,
+  date: Date,
+  amount: Money,
+  note: Text,
+  entered_by: Int,
+  entered_at: Moment,
+}
+
+data WithReceipts is Json {
+  payment: format.Flat<Payment>,
+  is_voided: Bool,
+  receipts: List<Document>,
+}
+
+fn with_receipts(edit tx: Tx, id: Int) -> WithReceipts {
+  payment = error.found(tx.find<Payment>(access.payments(), id))
+  receipts =
+    tx.all<Document>("select * from {books.documents()} listed where payment_id = {id} order by id")
+
+  // They're only ever voided together.
+  is_voided = receipts.any(receipt => receipt.voided_by is not none)
+  WithReceipts { payment: format.Flat(payment), is_voided, receipts }
+}
+
+fn show_payment(_: SignedIn<Text>, edit tx: Tx, id: Int) -> WithReceipts {
+  with_receipts(edit tx, id)
+}
+
+data NewPayment is Json { date: NewDate, amount: Amount, note: Note = "", parts: List<Part> }
+
+fn add_payment(by: Bookkeeper, edit tx: Tx, id: Int, new: NewPayment) -> Created<WithReceipts> {
+  books.refuse_future(new.date)
+  customers.must_exist(edit tx, id)
+  parts = new.parts
+  split.refuse_bad_parts(new.amount, parts)
+
+  locked = books.lock(edit tx, by, id, parts.map(part => part.job_id))
+  payment_id = row.required(tx.execute_one<Int>("""
+    insert into {access.payments_to_add(by)} (customer_id, date, amount, note, entered_by)
+    values ({id}, {new.date}, {new.amount}, {new.note}, {by.author.account_id})
+    returning id
+    """))
+  for part in parts {
+    _ = locked.enter(edit tx, part.job_id, _ => Draft {
+      kind: :receipt,
+      date: new.date,
+      amount: part.amount,
+      note: new.note,
+      payment_id,
+    })
+  }
+
+  Created(with_receipts(edit tx, payment_id))
+}
+
+data NewVoid is Json { reason: Label }
+
+fn void_payment(by: Bookkeeper, edit tx: Tx, id: Int, new: NewVoid) -> Created<WithReceipts> {
+  voided = with_receipts(edit tx, id)
+  books.void_together(edit tx, by, voided.payment.value.customer_id, voided.receipts, new.reason)
+  Created(with_receipts(edit tx, id))
+}

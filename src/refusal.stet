@@ -1,0 +1,16 @@
+// A request that reaches several jobs says which of them refused it.
+import error
+import json
+import server/http
+
+pub fn by_job(take refusal: error.Error, job_id: Int) -> error.Error {
+  error.with_attachment(refusal, "job_id", copy "{job_id}".bytes)
+}
+
+// This is the library's reply to a failure, but names the job if there is one.
+pub fn reply(request: http.Request, e: error.Error) -> http.Response {
+  [("job_id", digits)] = e.attachments() else return http.json_errors(request, e)
+  job_id = digits.to_int() else panic("`by_job` wrote it")
+  body = json.object().text("error", "job {job_id}: {e.public_message()}").text("code", e.code)
+  http.json(e.status, body.put("job_id", job_id).finish())
+}
