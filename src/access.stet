@@ -118,6 +118,10 @@ pub fn customers() -> sql.Rows<Customers> { Customers.rows().read_only() }
 
 pub fn customers_to_add(_: Owner) -> sql.Writable<Customers, sql.Everyone> { Customers.rows() }
 
+pub fn customers_to_lock(_: Bookkeeper) -> sql.Writable<Customers, sql.Everyone> {
+  Customers.rows()
+}
+
 pub type Jobs {}
 
 Jobs is tables.Shared {

@@ -87,6 +87,17 @@ pub fn lock(edit tx: Tx, by: Bookkeeper, customer_id: Int, job_ids: [Int]) -> Lo
   Locked { author: by.author, job_ids: own }
 }
 
+// For a change that goes by all of a customer's jobs. No job can be added for them meanwhile.
+pub fn lock_every_job(edit tx: Tx, by: Bookkeeper, customer_id: Int) {
+  _ = tx.one<Int>(
+    "select id from {access.customers_to_lock(by)} where id = {customer_id} for no key update"
+  )
+  _ = tx.one<Int>("""
+    select count(*) from (select id from {access.jobs_to_change(by.author)}
+      where customer_id = {customer_id} order by id for no key update) locked
+    """)
+}
+
 // Adds one job's share of the change, and returns the new document's id.
 pub fn Locked.enter(
   self,

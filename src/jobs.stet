@@ -40,9 +40,11 @@ fn add_job(owner: Owner, edit tx: Tx, new: NewJob) -> Created<Summary> {
     where not exists (select 1 from {access.customers()} known where known.name = {new.customer})
     on conflict do nothing
     """)
+
+  // `for share` waits for `books.lock_every_job`.
   Created(row.required(tx.execute_one<Summary>("""
     insert into {access.jobs_to_change(owner.author)} (customer_id, customer, title)
-    values ((select id from {access.customers()} where name = {new.customer}),
+    values ((select id from {access.customers_to_add(owner)} where name = {new.customer} for share),
       {new.customer}, {new.title})
     returning *
     """)))

@@ -1037,10 +1037,10 @@ test "a payment that's refused, by one of its jobs or as a whole, stores nothing
 }
 
 test "a payment is voided on all of its jobs or on none" {
-  parts = each([(2, "1050"), (1, "600")], [(1, "600"), (2, "1050")])
+  has_parts = each(false, true)
   with_server(() => {
     (bo, cy) = open_customers()
-    _ = pay(bo, "1650", parts.map(part => (part.0, part.1[..])))
+    _ = if has_parts { pay(bo, "1650", [(1, "600"), (2, "1050")]) } else { pay_dues(bo, "1650") }
     (first, second) = (receipt_on(1), receipt_on(2))
     expect void(bo, second).text_at("code") == "is_part"
 
@@ -1061,6 +1061,74 @@ test "a payment is voided on all of its jobs or on none" {
 }
 
 fn receipt_on(job: Int) -> Int { admin().get("/jobs/{job}").int_at("receipts.0.id") }
+
+fn pay_dues(by: TestClient, amount: Str, date: Str = "2026-03-05", customer: Int = ann) -> Reply {
+  by.post("/customers/{customer}/payments", money_on(date, amount))
+}
+
+test "a payment without parts pays the oldest invoice first" {
+  with_server(() => {
+    (bo, _) = open_customers()
+    expect parts_of(pay_dues(bo, "1650")) == ["2 1050.00", "1 600.00"]
+    expect tax_by_period() == ["150.00", "0.00", "0.00"]
+    expect totals_of(ann) == "1650.00 600.00 0.00" and totals_of(bob) == "0.00 120.00 0.00"
+  })
+}
+
+test "what's left over is held on the last job, and then there's nothing to pay" {
+  with_server(() => {
+    (bo, _) = open_customers()
+    expect parts_of(pay_dues(bo, "2550")) == ["2 1050.00", "1 1500.00"]
+    expect balance_of(1, ["held"]) == "300.00"
+    expect pay_dues(bo, "1").text_at("code") == "nothing_to_pay"
+  })
+}
+
+test "a quoted job is paid its deposit, in the order of its quote's date" {
+  with_server(() => {
+    (bo, _) = open_customers()
+    job = add_job()
+    _ = quote(job, [("1000", "10")], "2026-01-15")
+    _ = ask_deposit(job, "220")
+    expect parts_of(pay_dues(bo, "1000")) == ["4 220.00", "2 780.00"]
+    expect tax_by_period() == ["57.14", "0.00", "0.00"]
+  })
+}
+
+test "a job is as old as its current invoice, and jobs of one day go by their ids" {
+  with_server(() => {
+    (bo, _) = open_customers()
+    (lines, quoted, restored, written_off) = ([("10", "0")], add_job(), add_job(), add_job())
+    _ = quote(quoted, lines, "2026-01-01")
+    _ = invoice(quoted, lines, date: "2026-03-01")
+
+    first = invoice(restored, lines, date: "2026-02-15").int_at("id")
+    _ = void(admin(), invoice(restored, lines, replaces: first, date: "2026-01-01").int_at("id"))
+    _ = invoice(2, lines, replaces: 2, date: "2026-04-01")
+    _ = invoice(written_off, lines, date: "2026-01-01")
+    _ = write_off(written_off, "10")
+    expect parts_of(pay_dues(bo, "1221")) == ["5 10.00", "1 1200.00", "4 10.00", "2 1.00"]
+  })
+}
+
+test "a payment may reach 50 jobs, however many are due" {
+  with_server(() => {
+    bo = add_person("bo", "bookkeeper")
+    for _ in 0..52 { _ = invoice(add_job(), [("1", "0")]) }
+    expect pay_dues(bo, "50.01").text_at("code") == "too_many_jobs"
+    expect pay_dues(bo, "50").int_at("receipts.size") == 50
+    expect totals_of(ann) == "50.00 2.00 0.00"
+  })
+}
+
+test "payments without parts that come at once take turns" {
+  with_server(() => {
+    (bo, _) = open_customers()
+    expect tasks.map_index(20, _ => pay_dues(bo, "100").status()).all(status => status == 201)
+    expect balance_of(2, ["received"]) == "1050.00" and balance_of(1, ["received"]) == "950.00"
+    expect tax_by_period() == ["208.33", "0.00", "0.00"]
+  })
+}
 
 // ## Long histories, against the model
 
