@@ -15,14 +15,21 @@ import ./refusal
 
 pub fn documents() -> sql.Rows<Document> {
   """
-    select document.*, voiding.id as voided_by from {access.documents()}
+    select document.*, voiding.id as voided_by,
+      case when document.kind = 'receipt' then coalesce(document.origin_id, document.id) end
+        as first_receipt_id,
+      case when document.kind = 'transfer' then (select made.id from {access.documents()} made
+        where made.kind = 'receipt' and made.refers_to = document.id) end as to_receipt_id
+    from {access.documents()}
     left join {access.documents()} voiding on voiding.kind = 'void' and voiding.refers_to = document.id
     """
 }
 
+pub fn find(edit tx: Tx, id: Int) -> Document { error.found(tx.find<Document>(documents(), id)) }
+
 pub fn with_lines(edit tx: Tx, id: Int) -> WithLines {
   WithLines {
-    document: format.Flat(error.found(tx.find<Document>(documents(), id))),
+    document: format.Flat(find(edit tx, id)),
     lines: tx.all<Line>("select * from {access.lines()} where document_id = {id} order by id"),
   }
 }
@@ -75,16 +82,16 @@ pub check Locked { author: read Author, job_ids: List<Int> }
 
 // A change to several jobs locks all of them first, in order of their ids. Otherwise it could
 // deadlock with another such change, or with an accountant who is waiting for the periods.
-pub fn lock(edit tx: Tx, by: Bookkeeper, customer_id: Int, job_ids: [Int]) -> Locked {
+pub fn lock(edit tx: Tx, author: Author, customer_id: Int, job_ids: [Int]) -> Locked {
   own = tx.all<Int>("""
-    select id from {access.jobs_to_change(by.author)}
+    select id from {access.jobs_to_change(author)}
     where customer_id = {customer_id} and id = any({job_ids}) order by id for no key update
     """)
   if job_ids.first_where(id => not own.has(id)) is some(other) {
     fail refusal.by_job(error.conflict("it isn't this customer's", code: "other_customer"), other)
   }
 
-  Locked { author: by.author, job_ids: own }
+  Locked { author, job_ids: own }
 }
 
 // For a change that goes by all of a customer's jobs. No job can be added for them meanwhile.
@@ -112,15 +119,15 @@ pub fn Locked.enter(
   }
 }
 
-// Voids documents that are on different jobs of one customer.
+// Voids documents that are on different jobs of one customer, in the order given.
 pub fn void_together(
   edit tx: Tx,
-  by: Bookkeeper,
+  author: Author,
   customer_id: Int,
   voided: [Document],
   reason: Str,
 ) {
-  locked = lock(edit tx, by, customer_id, voided.map(each => each.job_id))
+  locked = lock(edit tx, author, customer_id, voided.map(each => each.job_id))
   today = time.date(Clock.now())
   for each in voided {
     _ = locked.enter(edit tx, each.job_id, job => job.draft_void(today, reason, each.id.value))
@@ -142,8 +149,7 @@ fn add(
   before = load(edit tx, job_id)
   draft = make(before)
   refuse_future(draft.date)
-  if draft.kind != :void
-      and before.documents.count(each => each.kind == draft.kind) >= max_of_a_kind {
+  if draft.kind != :void and before.count_like(draft.kind) >= max_of_a_kind {
     fail error.conflict("a job can have {max_of_a_kind} documents of a kind", code: "job_full")
   }
 
@@ -180,7 +186,7 @@ pub fn refuse_future(date: Date) {
 
 fn is_too_large(edit tx: Tx, job: Job) -> Bool {
   // Without these, the limits on lines and receipts keep it well under.
-  if not job.documents.any(each => each.stands_as(:refund) or each.stands_as(:credit)) {
+  if not job.documents.any(each => each.stands_as_outflow() or each.stands_as(:credit)) {
     return false
   }
 
@@ -197,9 +203,9 @@ data NewLine is Row { document_id: Int, line: DraftLine }
 fn insert(edit tx: Tx, author: Author, job_id: Int, draft: Draft) -> Int {
   id = row.required(tx.execute_one<Int>("""
     insert into {access.documents_to_add(author)}
-      (job_id, kind, date, amount, note, refers_to, payment_id, entered_by)
+      (job_id, kind, date, amount, note, refers_to, origin_id, payment_id, entered_by)
     values ({job_id}, {draft.kind}, {draft.date}, {draft.amount}, {draft.note}, {draft.refers_to},
-      {draft.payment_id}, {author.account_id})
+      {draft.origin_id}, {draft.payment_id}, {author.account_id})
     returning id
     """))
   lines = draft.lines.map(line => NewLine { document_id: id, line })

@@ -18,6 +18,11 @@ pub fn must_exist(edit tx: Tx, id: Int) {
   _ = error.found(tx.one<Int>("select id from {access.customers()} where id = {id}"))
 }
 
+// A job's customer never changes, so this needs no lock.
+pub fn of_job(edit tx: Tx, job_id: Int) -> Int {
+  error.found(tx.one<Int>("select customer_id from {access.jobs()} where id = {job_id}"))
+}
+
 data Customer is Json, Row { id: Int, name: Text, received: Money, due: Money, held: Money }
 
 fn with_totals() -> sql.Rows<Customer> {

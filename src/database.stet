@@ -258,5 +258,50 @@ pub Migrations is db.Schema {
     ).block_rollback(),
     db_rules.on_update("payment_is_final", "payment", "false"),
     db_rules.on_delete("payment_is_kept", "payment", "false"),
+    db.step(
+      "index_outflows_and_credits",
+      """
+        create index concurrently if not exists outflow_or_credit_by_day on document (job_id, date)
+          where kind in ('refund', 'transfer', 'credit')
+        """,
+    ),
+    // A transfer's receipt refers to the transfer. Its origin is the receipt by which the money
+    // first came in, and any other receipt has none. An entry may now be deferred to a transfer's
+    // day.
+    db.step(
+      "add_transfers",
+      """
+        alter table document add origin_id bigint references document;
+        create unique index transfer_received_once on document (refers_to)
+          where kind = 'receipt' and refers_to is not null;
+        drop index refund_or_credit_by_day;
+        create or replace function check_added_entries() returns trigger language plpgsql as $$
+        begin
+          if exists (
+            select 1
+            from (select distinct job_id, receipt_id, cause_id, deferred_to, booked_on from added) entry
+            where entry.cause_id is distinct from (select max(id) from document where job_id = entry.job_id)
+              or not exists (select 1 from document receipt
+                where receipt.id = entry.receipt_id and receipt.job_id = entry.job_id
+                  and receipt.kind = 'receipt'
+                  and entry.booked_on = greatest(coalesce(entry.deferred_to, receipt.date),
+                    (select max(ends_on) + 1 from period where closed_at is not null))
+                  and (entry.deferred_to is null or entry.deferred_to > receipt.date
+                    and exists (select 1 from document later
+                      where later.job_id = entry.job_id and later.date = entry.deferred_to
+                        and later.kind in ('refund', 'transfer', 'credit'))))
+          ) or exists (
+            select 1 from (select distinct job_id, line_id from added) entry
+            where not exists (select 1 from line join document on document.id = line.document_id
+              where line.id = entry.line_id and document.job_id = entry.job_id
+                and document.kind in ('quote', 'invoice'))
+          ) then
+            raise check_violation using constraint = 'entries_are_traced',
+              message = 'an entry has the wrong receipt, line, cause or day';
+          end if;
+          return null;
+        end $$
+        """,
+    ).block_rollback(),
   ]
 }

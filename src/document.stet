@@ -23,6 +23,7 @@ pub table Kind | voider: Role? | lowers: Bool {
   write_off    | :owner        | true
   receipt      | :bookkeeper   | false
   refund       | :bookkeeper   | true
+  transfer     | :bookkeeper   | true
   void         | none          | false
 }
 
@@ -37,7 +38,9 @@ pub data Document is Json, Row {
   amount: Money,  // This includes any tax.
   note: Text,
   refers_to: Int?,
-  payment_id: Int?,  // On a receipt, this is the payment that its money came in by, if any.
+  first_receipt_id: Int?,  // on a receipt, the one by which its money first came in
+  payment_id: Int?,        // that first receipt's payment, if it's part of one
+  to_receipt_id: Int?,     // on a transfer, the receipt that it made on the other job
   entered_by: Int,
   entered_at: Moment,
   voided_by: Int?,
@@ -46,8 +49,15 @@ pub data Document is Json, Row {
 // Whether it's of this kind, and still counts.
 pub fn Document.stands_as(self, kind: Kind) -> Bool { @kind == kind and @voided_by is none }
 
-// Whether it's a receipt that only stands or falls with documents on other jobs.
-pub fn Document.is_part(self) -> Bool { @payment_id is not none }
+// An outflow takes money out of a receipt. Its own job treats both kinds alike.
+pub fn Kind.is_outflow(self) -> Bool { self is :refund | :transfer }
+
+pub fn Document.stands_as_outflow(self) -> Bool { @kind.is_outflow() and @voided_by is none }
+
+// Whether it's a receipt that a payment or a transfer made, and that's only voided along with that.
+pub fn Document.is_part(self) -> Bool {
+  @kind == :receipt and (@payment_id is not none or @refers_to is not none)
+}
 
 pub data Line is Json, Row {
   id: Id<Lines>,
@@ -68,6 +78,7 @@ pub data Draft {
   amount: Money,
   note: Text,
   refers_to: Int? = none,
+  origin_id: Int? = none,  // a receipt's `first_receipt_id`, unless that's its own
   payment_id: Int? = none,
   lines: List<DraftLine> = [],
 }
@@ -98,4 +109,17 @@ pub fn Draft.of_lines(
   take lines: List<DraftLine>,
 ) -> Draft {
   Draft { kind, date, note, refers_to, amount: lines.sum(line => line.net + line.tax), lines }
+}
+
+// The receipt that `transfer` makes on the other job, from money that was in the receipt `source`.
+pub fn Draft.of_moved_money(transfer: Document, source: Document) -> Draft {
+  Draft {
+    kind: :receipt,
+    date: transfer.date,
+    amount: transfer.amount,
+    note: transfer.note,
+    refers_to: transfer.id.value,
+    origin_id: source.first_receipt_id,
+    payment_id: source.payment_id,
+  }
 }

@@ -8,6 +8,7 @@ import server/owned
 import server/verbs { Verbs }
 import ./access { Author }
 import ./books
+import ./customers
 import ./document { Document, Label, WithLines }
 
 pub fn add_routes(edit router: http.Router<Text>) {
@@ -36,11 +37,19 @@ data NewVoid is Json { reason: Label }
 
 // This undoes a mistake, or a payment that bounced.
 fn void_document(author: Author, edit tx: Tx, id: Int, new: NewVoid) -> Created<WithLines> {
-  voided = error.found(tx.find<Document>(books.documents(), id))
+  voided = books.find(edit tx, id)
   role = voided.kind.voider else fail error.conflict("a void can't be voided", code: "is_void")
   if author.role != role { fail error.forbidden("only the role {role} may void that") }
   if voided.is_part() {
-    fail error.conflict("void its payment instead", code: "is_part")
+    fail error.conflict("void its payment or its transfer instead", code: "is_part")
+  }
+
+  if voided.to_receipt_id is some(receipt_id) {
+    receipt = books.find(edit tx, receipt_id)
+    customer_id = customers.of_job(edit tx, voided.job_id)
+    books.void_together(edit tx, author, customer_id, [receipt, voided], new.reason)
+    void_id = books.find(edit tx, id).voided_by else panic("it has just been voided")
+    return Created(books.with_lines(edit tx, void_id))
   }
 
   today = time.date(Clock.now())

@@ -51,8 +51,8 @@ fn totals_by_day(edit tx: Tx, job_id: Int) -> List<Stored> {
 
 // Returns what the job's entries add up to, for each receipt, line and effective day.
 pub fn posted(edit tx: Tx, job: Job) -> List<Share> {
-  // Nothing is deferred on a job that's never had either of these, and one column less is quicker.
-  sums = if job.documents.any(each => each.kind is :refund | :credit) {
+  // Nothing is deferred on a job that's never had one of these, and one column less is quicker.
+  sums = if job.documents.any(each => each.kind.is_outflow() or each.kind == :credit) {
     totals_by_day(edit tx, job.id)
   } else {
     totals(edit tx, job.id).map(total => Stored {
@@ -141,6 +141,8 @@ data Entry is Row {
   gross: Money,
   receipt_id: Int,
   received_on: Date,
+  first_receipt_id: Int,
+  payment_id: Int?,
   line_id: Int,
   line_document_id: Int,
   description: Text,
@@ -155,7 +157,8 @@ fn traced() -> sql.Rows<Entry> {
   """
     select entry.id, entry.job_id, {effective_on} as effective_on, entry.booked_on,
       entry.gross - entry.tax as net, entry.tax, entry.gross, entry.receipt_id,
-      receipt.date as received_on, entry.line_id, line.document_id as line_document_id,
+      receipt.date as received_on, coalesce(receipt.origin_id, receipt.id) as first_receipt_id,
+      receipt.payment_id, entry.line_id, line.document_id as line_document_id,
       line.description, line.rate, entry.cause_id, cause.kind as cause_kind,
       (select id from {access.periods()} where period.ends_on >= entry.booked_on
         order by period.ends_on limit 1) as period_id,

@@ -177,9 +177,9 @@ fn by_date(take documents: List<Document>) -> List<Document> {
 fn Job.kept_from(self, receipt: Document) -> Money {
   claim result.units == left_of(@documents, receipt)
 
-  refunds =
-    @documents.filter(each => each.stands_as(:refund) and each.refers_to == receipt.id.value)
-  receipt.amount - refunds.sum(refund => refund.amount)
+  outflows =
+    @documents.filter(each => each.stands_as_outflow() and each.refers_to == receipt.id.value)
+  receipt.amount - outflows.sum(outflow => outflow.amount)
 }
 
 // Returns the job as of the day before `day`. Quotes, invoices and voids count whatever their
@@ -203,7 +203,7 @@ fn Job.before(take self, day: Date) -> Job {
 }
 
 fn counts_from_its_date(document: Document) -> Bool {
-  document.stands_as(:receipt) or document.stands_as(:refund) or document.stands_as(:credit)
+  document.stands_as(:receipt) or document.stands_as_outflow() or document.stands_as(:credit)
 }
 
 // The dates of the documents of these kinds, in order and with none twice.
@@ -227,14 +227,14 @@ fn Job.days_of(self, kinds: [Kind]) -> List<Date> {
     .sorted()
 }
 
-// Only a refund or a credit can change what earlier receipts pay. Going back from the last takes
+// Only an outflow or a credit can change what earlier receipts pay. Going back from the last takes
 // just one copy of the job.
 fn Job.past(self) -> List<Snapshot> {
-  claim @days_of([:refund, :credit]) returns _
-    and result.map(snapshot => snapshot.until) == @days_of([:refund, :credit])
+  claim @days_of([:refund, :transfer, :credit]) returns _
+    and result.map(snapshot => snapshot.until) == @days_of([:refund, :transfer, :credit])
   claim every snapshot in result { is_snapshot(snapshot, self) }
 
-  days = @days_of([:refund, :credit])
+  days = @days_of([:refund, :transfer, :credit])
   if days.is_empty() { return [] }
 
   var job = copy self, past = List<Snapshot>()
@@ -350,7 +350,7 @@ pub proof fn entries_add_up_on_any_day(job: Job, posted: [Share], day: Date, the
   spread.sums_follow_shares(then.charges(), then.shares())
 }
 
-// A new receipt, refund or credit changes nothing that's effective before its own date, on a job
+// A new receipt, outflow or credit changes nothing that's effective before its own date, on a job
 // that was up to date.
 pub proof fn earlier_days_stand(
   before: Job,
@@ -424,9 +424,14 @@ pub fn Job.balance(self, totals: Totals) -> Balance {
 // longest quote or invoice that isn't voided. That can't come back until the credits are voided.
 pub fn Job.size(self, most_lines: Int) -> Int {
   @documents.count(each => each.stands_as(:receipt)) * max(
-    @charges().size * (1 + @days_of([:refund, :credit]).size),
-    most_lines * (1 + @days_of([:refund]).size),
+    @charges().size * (1 + @days_of([:refund, :transfer, :credit]).size),
+    most_lines * (1 + @days_of([:refund, :transfer]).size),
   )
+}
+
+// How many documents of this kind the job has had. Refunds and transfers are counted together.
+pub fn Job.count_like(self, kind: Kind) -> Int {
+  @documents.count(each => each.kind == kind or (each.kind.is_outflow() and kind.is_outflow()))
 }
 
 fn Job.refuse_if_invoiced(self) {
@@ -562,18 +567,27 @@ pub fn Job.draft_write_off(self, date: NewDate, note: Str, amount: Amount) -> Dr
   Draft { kind: :write_off, date, note, amount, refers_to: invoice_id }
 }
 
-pub fn Job.draft_refund(self, date: NewDate, note: Str, amount: Amount, receipt_id: Int) -> Draft {
+pub fn Job.draft_outflow(
+  self,
+  kind: Kind,
+  date: NewDate,
+  note: Str,
+  amount: Amount,
+  receipt_id: Int,
+) -> Draft {
+  require kind.is_outflow()
+
   receipt = @documents.first_where(each => each.stands_as(:receipt) and each.id.value == receipt_id)
     else fail error.conflict("this job has no such receipt", code: "no_receipt")
   if date < receipt.date {
-    fail error.conflict("a refund can't come before its receipt", code: "before_receipt")
+    fail error.conflict("a {kind} can't come before its receipt", code: "before_receipt")
   }
 
   if amount > @kept_from(receipt) {
     fail error.conflict("that's more than is left of the receipt", code: "too_much")
   }
 
-  Draft { kind: :refund, date, note, amount, refers_to: receipt_id }
+  Draft { kind, date, note, amount, refers_to: receipt_id }
 }
 
 pub fn Job.draft_void(self, date: NewDate, reason: Str, id: Int) -> Draft {
@@ -589,7 +603,11 @@ spec fn counts(document: Document, kind: Kind) -> Bool {
   document.kind == kind and document.voided_by is none
 }
 
-// `then` has all of the job but the receipts, refunds and credits that are dated after `day`.
+spec fn flows_out(document: Document) -> Bool {
+  counts(document, :refund) or counts(document, :transfer)
+}
+
+// `then` has all of the job but the receipts, outflows and credits that are dated after `day`.
 spec fn is_as_of(then: Job, job: Job, day: Date) -> Bool {
   then.documents == job.documents.filter(each => not (is_dated(each) and each.date > day))
     and then.lines == job.lines.filter(line => not any each in job.documents {
@@ -606,7 +624,7 @@ spec fn is_before(then: Job, job: Job, day: Date) -> Bool {
 }
 
 spec fn is_dated(document: Document) -> Bool {
-  counts(document, :receipt) or counts(document, :refund) or counts(document, :credit)
+  counts(document, :receipt) or flows_out(document) or counts(document, :credit)
 }
 
 spec fn is_credit_with(document: Document, line: Line) -> Bool {
@@ -708,7 +726,7 @@ spec fn keeps_to_rate(lines: [Line], line: Line, credit: DraftLine) -> Bool {
 
 spec fn left_of(documents: [Document], receipt: Document) -> Int {
   receipt.amount.units - documents.sum(each => {
-    if counts(each, :refund) and each.refers_to == receipt.id.value { each.amount.units } else { 0 }
+    if flows_out(each) and each.refers_to == receipt.id.value { each.amount.units } else { 0 }
   })
 }
 

@@ -69,7 +69,14 @@ data LineBalance is Json {
   tax_collected: Money,
 }
 
-data ReceiptBalance is Json { id: Int, date: Date, received: Money, held: Money }
+data ReceiptBalance is Json {
+  id: Int,
+  date: Date,
+  first_receipt_id: Int?,
+  payment_id: Int?,
+  received: Money,
+  held: Money,
+}
 
 data Details is Json {
   summary: format.Flat<Summary>,
@@ -97,11 +104,16 @@ fn show_job(_: SignedIn<Text>, edit tx: Tx, id: Int) -> Details {
 
   var spent = Map<Int, Money>()
   for share in posted { spent.get_or_insert(share.receipt_id, 0) += share.gross }
-  receipts = job.payments().map(payment => ReceiptBalance {
-    id: payment.receipt_id,
-    date: job.document(payment.receipt_id).date,
-    received: payment.amount,
-    held: payment.amount - (spent.get(payment.receipt_id) else 0),
+  receipts = job.payments().map(payment => {
+    receipt = job.document(payment.receipt_id)
+    ReceiptBalance {
+      id: payment.receipt_id,
+      date: receipt.date,
+      first_receipt_id: receipt.first_receipt_id,
+      payment_id: receipt.payment_id,
+      received: payment.amount,
+      held: payment.amount - (spent.get(payment.receipt_id) else 0),
+    }
   })
 
   Details { summary: format.Flat(summary), lines, receipts }

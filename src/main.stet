@@ -20,6 +20,7 @@ import ./payments
 import ./periods
 import ./receipts
 import ./refusal
+import ./transfers
 
 fn add_routes(edit router: http.Router<Text>) {
   accounts.add_routes(edit router)
@@ -28,6 +29,7 @@ fn add_routes(edit router: http.Router<Text>) {
   billing.add_routes(edit router)
   receipts.add_routes(edit router)
   payments.add_routes(edit router)
+  transfers.add_routes(edit router)
   documents.add_routes(edit router)
   entries.add_routes(edit router)
   periods.add_routes(edit router)

@@ -955,6 +955,8 @@ test "books from before there were customers open with them, and with the same a
       == ["Ann 1200.00 1050.00", "Bob 0.00 120.00", "ann 0.00 0.00"]
     expect tax_by_period() == ["200.00", "0.00", "0.00"]
     expect balance_of(add_job("Bob"), ["customer_id"]) == "{bob}"
+    expect admin().get("/documents/4").int_at("first_receipt_id") == 4
+    expect_money_to_move_and_come_back(add_person("bo", "bookkeeper"), 4)
   })
 }
 
@@ -1127,6 +1129,143 @@ test "payments without parts that come at once take turns" {
     expect tasks.map_index(20, _ => pay_dues(bo, "100").status()).all(status => status == 201)
     expect balance_of(2, ["received"]) == "1050.00" and balance_of(1, ["received"]) == "950.00"
     expect tax_by_period() == ["208.33", "0.00", "0.00"]
+  })
+}
+
+// ## Transfers
+
+fn transfer(
+  by: TestClient,
+  job: Int,
+  receipt: Int,
+  to: Int,
+  amount: Str,
+  date: Str = "2026-04-10",
+) -> Reply {
+  by.post(
+    "/jobs/{job}/transfers",
+    "\{\"receipt_id\":{receipt},\"to_job_id\":{to},\"date\":\"{date}\",\"amount\":{amount}}",
+  )
+}
+
+// `receipt` has paid job 1, on 5 March.
+fn expect_money_to_move_and_come_back(bo: TestClient, receipt: Int) {
+  there = transfer(bo, 1, receipt, 2, "525")
+  expect fields_of(there, ["kind", "job_id", "refers_to"]) == "transfer 1 {receipt}"
+  expect tax_by_period() == ["200.00", "-62.50", "0.00"]
+
+  moved = there.int_at("to_receipt_id")
+  back = transfer(bo, 2, moved, 1, "120", "2026-07-10")
+  expect tax_by_period() == ["200.00", "-62.50", "14.29"]
+  for job in [1, 2] {
+    expect Set.of(entries_of(job, ["first_receipt_id", "payment_id"])).keys() == ["{receipt} null"]
+  }
+
+  expect void(bo, receipt).text_at("code") == "in_use"
+  expect refused_by(void(bo, there.int_at("id"))) == "in_use 2"
+  expect void(bo, moved).text_at("code") == "is_part"
+  expect void(admin(), back.int_at("id")).status() == 403
+  for id in [back.int_at("id"), there.int_at("id")] {
+    expect fields_of(void(bo, id), ["kind", "refers_to"]) == "void {id}"
+    expect void(bo, id).text_at("code") == "voided"
+  }
+
+  expect tax_by_period() == ["200.00", "0.00", "0.00"] and balance_of(2, ["received"]) == "0.00"
+}
+
+test "a transfer moves tax from its own date, at the other job's rates, until it's voided" {
+  with_server(() => {
+    (bo, _) = open_customers()
+    expect_money_to_move_and_come_back(bo, pay_in_march(bo))
+  })
+}
+
+test "held money that's moved to a later job corrects nothing, and leads back to its payment" {
+  with_server(() => {
+    (bo, cy) = open_customers()
+    first = pay_dues(bo, "2550").int_at("receipts.1.id")
+    _ = close(cy, 1)
+    job = add_job()
+    _ = invoice(job, [("500", "20")], date: "2026-07-01")
+    moving = transfer(bo, 1, first, job, "300", "2026-07-10")
+    expect tax_by_period() == ["250.00", "0.00", "50.00"] and has_no_correction()
+    expect totals_of(ann) == "2550.00 300.00 0.00"
+
+    origin = ["first_receipt_id", "payment_id"]
+    moved = cy.get("/documents/{moving.int_at("to_receipt_id")}")
+    expect fields_of(moved, ["date", "refers_to"]) == "2026-07-10 {moving.int_at("id")}"
+    expect fields_of(moved, origin) == "{first} 1" and entries_of(job, origin) == ["{first} 1"]
+    expect columns(cy.get("/jobs/{job}"), origin, "receipts") == ["{first} 1"]
+    expect parts_of(cy.get("/payments/1")) == ["2 1050.00", "1 1500.00"]
+
+    // The check bounces.
+    expect refused_by(void_payment(bo, 1)) == "in_use 1"
+    _ = void(bo, moving.int_at("id"))
+    _ = void_payment(bo, 1)
+    expect tax_by_period() == ["250.00", "-250.00", "0.00"]
+  })
+}
+
+test "a transfer is refused as a refund is, or by the other job, and then stores nothing" {
+  with_server(() => {
+    (bo, _) = open_customers()
+    (receipt, unquoted) = (pay_in_march(bo), add_job())
+    expect refused_by(transfer(bo, 1, receipt, 2, "1200.01")) == "too_much 1"
+    expect refused_by(transfer(bo, 1, receipt, 2, "1", "2026-03-04")) == "before_receipt 1"
+    expect refused_by(transfer(bo, 2, receipt, 1, "1")) == "no_receipt 2"
+    expect refused_by(transfer(bo, 1, receipt, 3, "1")) == "other_customer 3"
+    expect refused_by(transfer(bo, 1, receipt, unquoted, "1")) == "nothing_to_pay 4"
+    expect transfer(bo, 1, receipt, 1, "1").status() == 400
+    expect transfer(bo, 1, receipt, 2, "1", "2027-03-03").text_at("field") == "date"
+    expect transfer(bo, 99, receipt, 2, "1").status() == 404
+    expect transfer(admin(), 1, receipt, 2, "1").status() == 403
+    expect count_documents(1) == 2 and tax_by_period() == ["200.00", "0.00", "0.00"]
+
+    moving = transfer(bo, 1, receipt, 2, "525")
+    expect refund(bo, 1, receipt, "675.01").text_at("code") == "too_much"
+    expect refund(bo, 2, moving.int_at("to_receipt_id"), "525").status() == 201
+    expect refused_by(void(bo, moving.int_at("id"))) == "in_use 2"
+  })
+}
+
+test "a transfer isn't voided if its money would come back to a job with nothing to pay" {
+  with_server(() => {
+    (bo, _) = open_customers()
+    id = transfer(bo, 1, pay_in_march(bo), 2, "1200").int_at("id")
+    expect void(admin(), 1).status() == 201
+    expect refused_by(void(bo, id)) == "nothing_to_pay 1"
+    expect balance_of(2, ["received"]) == "1200.00"
+  })
+}
+
+test "a transfer's day counts toward its job's size, and its receipt toward the other's" {
+  with_server(() => {
+    (bo, full, other) = (add_person("bo", "bookkeeper"), add_job(), add_job())
+    for job in [full, other] { _ = invoice(job, many_lines(100)) }
+    receipts = List.filled_by(40, _ => receive(bo, full, "30", "2026-12-31").int_at("id"))
+    moves = List.filled_by(25, at => {
+      transfer(bo, full, receipts[0], other, "1", "2027-01-{(at + 1).zero_pad(2)}")
+    })
+
+    expect moves[23].status() == 201 and refused_by(moves[24]) == "job_full {full}"
+    expect refused_by(transfer(bo, other, receipt_on(other), full, "1", "2027-02-01"))
+      == "job_full {full}"
+    expect refused_by(pay(bo, "2", [(other, "1"), (full, "1")])) == "job_full {full}"
+  })
+}
+
+// These are of nothing, so that job 1's entries stay as they are.
+const old_refunds: Sql = """
+  insert into document (job_id, kind, date, amount, note, refers_to, entered_by)
+  select 1, 'refund', '2026-03-05', 0, '', 4, 1 from generate_series(1, 299)
+  """
+
+test "a job's transfers count among its 300 refunds" {
+  with_old_books([old_invoice, old_customers, old_refunds], () => {
+    bo = add_person("bo", "bookkeeper")
+    expect transfer(bo, 1, 4, 2, "1").status() == 201
+    expect refused_by(transfer(bo, 1, 4, 2, "1")) == "job_full 1"
+    expect refund(bo, 1, 4, "1").text_at("code") == "job_full"
   })
 }
 
@@ -1756,12 +1895,15 @@ fn set_up_business(name: Str) -> Customer {
   _ = refund(bo, job, receipt, "1")
   _ = void(admin(), write_off(job, "1").int_at("id"))
   _ = void_payment(bo, pay(bo, "1", [(job, "1")]).int_at("id"))
+  other = add_job()
+  _ = quote(other, [("100", "20")])
+  _ = transfer(bo, job, receipt, other, "1", "2027-02-20")
   ends_on = "2027-01-{15 + job}"
   _ = cy.delete("/periods/{add_period(cy, ends_on).int_at("id")}")
   _ = close(cy, add_period(cy, ends_on).int_at("id"))
 
-  money: Sql = "select id from document where kind in ('receipt', 'refund')"
-  bills: Sql = "select id from document where kind not in ('receipt', 'refund', 'void')"
+  money: Sql = "select id from document where kind in ('receipt', 'refund', 'transfer')"
+  bills: Sql = "select id from document where kind not in ('receipt', 'refund', 'transfer', 'void')"
   Customer {
     people: [owner, bo, cy],
     never_changes: [
@@ -1776,13 +1918,14 @@ fn set_up_business(name: Str) -> Customer {
     refused: [
       (owner, "POST /jobs/:id/receipts"),
       (owner, "POST /jobs/:id/refunds"),
+      (owner, "POST /jobs/:id/transfers"),
       (owner, "POST /customers/*"),
       (owner, "POST /payments/*"),
       (owner, "POST DELETE /periods/*"),
       (
         bo,
         "POST DELETE /* except /jobs/:id/receipts /jobs/:id/refunds /documents/:id/void"
-          + " /customers/:id/payments /payments/:id/void",
+          + " /jobs/:id/transfers /customers/:id/payments /payments/:id/void",
       ),
       (cy, "POST DELETE /* except /periods/*"),
     ],

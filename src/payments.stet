@@ -42,8 +42,11 @@ data WithReceipts is Json {
 
 fn with_receipts(edit tx: Tx, id: Int) -> WithReceipts {
   payment = error.found(tx.find<Payment>(access.payments(), id))
-  receipts =
-    tx.all<Document>("select * from {books.documents()} listed where payment_id = {id} order by id")
+
+  // A receipt that refers to a transfer has the payment's money, but isn't one of its parts.
+  receipts = tx.all<Document>(
+    "select * from {books.documents()} listed where payment_id = {id} and refers_to is null order by id"
+  )
 
   // They're only ever voided together.
   is_voided = receipts.any(receipt => receipt.voided_by is not none)
@@ -62,7 +65,7 @@ fn add_payment(by: Bookkeeper, edit tx: Tx, id: Int, new: NewPayment) -> Created
   parts = new.parts else split.in_turn(new.amount, oldest_dues(edit tx, by, id))
   split.refuse_bad_parts(new.amount, parts)
 
-  locked = books.lock(edit tx, by, id, parts.map(part => part.job_id))
+  locked = books.lock(edit tx, by.author, id, parts.map(part => part.job_id))
   payment_id = row.required(tx.execute_one<Int>("""
     insert into {access.payments_to_add(by)} (customer_id, date, amount, note, entered_by)
     values ({id}, {new.date}, {new.amount}, {new.note}, {by.author.account_id})
@@ -99,6 +102,7 @@ data NewVoid is Json { reason: Label }
 
 fn void_payment(by: Bookkeeper, edit tx: Tx, id: Int, new: NewVoid) -> Created<WithReceipts> {
   voided = with_receipts(edit tx, id)
-  books.void_together(edit tx, by, voided.payment.value.customer_id, voided.receipts, new.reason)
+  customer_id = voided.payment.value.customer_id
+  books.void_together(edit tx, by.author, customer_id, voided.receipts, new.reason)
   Created(with_receipts(edit tx, id))
 }

@@ -31,6 +31,6 @@ fn add_refund(by: Bookkeeper, edit tx: Tx, id: Int, new: NewRefund) -> Created<W
     edit tx,
     by.author,
     id,
-    job => job.draft_refund(new.date, new.note, new.amount, new.receipt_id),
+    job => job.draft_outflow(:refund, new.date, new.note, new.amount, new.receipt_id),
   )
 }

@@ -87,9 +87,7 @@ spec fn lacks_receipts(then: Job, whole: Job, day: Date) -> Bool {
       == whole.documents.filter(each => not (counts(each, :receipt) and each.date > day))
 }
 
-spec fn is_turn(document: Document) -> Bool {
-  counts(document, :refund) or counts(document, :credit)
-}
+spec fn is_turn(document: Document) -> Bool { flows_out(document) or counts(document, :credit) }
 
 proof fn after_the_last_turn(job: Job, then: Job, day: Date) {
   require is_as_of(then, job, day)
@@ -286,8 +284,8 @@ proof fn same_past(before: Job, added: Document, after: Job) {
   claim before.past() == after.past()
 
   same_members_sorted(
-    before.days_of([:refund, :credit]),
-    after.days_of([:refund, :credit]),
+    before.days_of([:refund, :transfer, :credit]),
+    after.days_of([:refund, :transfer, :credit]),
     (a, b) => a < b,
   )
   prove every i in 0..before.past().size { before.past()[i] == after.past()[i] } by {
