@@ -956,6 +956,7 @@ test "books from before there were customers open with them, and with the same a
     expect tax_by_period() == ["200.00", "0.00", "0.00"]
     expect balance_of(add_job("Bob"), ["customer_id"]) == "{bob}"
     expect admin().get("/documents/4").int_at("first_receipt_id") == 4
+    expect money_of(ann) == ["receipt 4 2026-03-05 1200.00"]
     expect_money_to_move_and_come_back(add_person("bo", "bookkeeper"), 4)
   })
 }
@@ -1057,7 +1058,7 @@ test "a payment is voided on all of its jobs or on none" {
     expect cy.get("/documents/{voided.int_at("receipts.1.voided_by")}").text_at("note") == "Bounced"
     expect tax_by_period() == ["150.00", "-150.00", "0.00"]
     expect columns(cy.get("/periods/2/entries"), ["corrects_period_id"]) == ["1", "1"]
-    expect totals_of(ann) == "0.00 2250.00 0.00"
+    expect totals_of(ann) == "0.00 2250.00 0.00" and money_of(ann).is_empty()
     expect void_payment(bo, 1).text_at("code") == "voided" and void_payment(bo, 2).status() == 404
   })
 }
@@ -1074,6 +1075,7 @@ test "a payment without parts pays the oldest invoice first" {
     expect parts_of(pay_dues(bo, "1650")) == ["2 1050.00", "1 600.00"]
     expect tax_by_period() == ["150.00", "0.00", "0.00"]
     expect totals_of(ann) == "1650.00 600.00 0.00" and totals_of(bob) == "0.00 120.00 0.00"
+    expect money_of(ann) == ["payment 1 2026-03-05 1650.00"]
   })
 }
 
@@ -1190,6 +1192,7 @@ test "held money that's moved to a later job corrects nothing, and leads back to
     moving = transfer(bo, 1, first, job, "300", "2026-07-10")
     expect tax_by_period() == ["250.00", "0.00", "50.00"] and has_no_correction()
     expect totals_of(ann) == "2550.00 300.00 0.00"
+    expect money_of(ann) == ["payment 1 2026-03-05 2550.00"]
 
     origin = ["first_receipt_id", "payment_id"]
     moved = cy.get("/documents/{moving.int_at("to_receipt_id")}")
@@ -1266,6 +1269,40 @@ test "a job's transfers count among its 300 refunds" {
     expect transfer(bo, 1, 4, 2, "1").status() == 201
     expect refused_by(transfer(bo, 1, 4, 2, "1")) == "job_full 1"
     expect refund(bo, 1, 4, "1").text_at("code") == "job_full"
+  })
+}
+
+// ## A customer's money
+
+fn money_of(customer: Int) -> List<Text> {
+  columns(admin().get("/customers/{customer}/money"), ["kind", "id", "date", "amount"])
+}
+
+test "a customer's money is what crossed the bank account, once and by date" {
+  with_server(() => {
+    (bo, cy) = open_customers()
+    receipt = pay_in_march(bo)
+    _ = pay(bo, "10", [(3, "10")], customer: bob)
+    _ = void_payment(bo, pay(bo, "7", [(1, "7")]).int_at("id"))
+    _ = pay(bo, "30", [(1, "10"), (2, "20")], "2026-03-06")
+    _ = pay(bo, "40", [(2, "40")])  // It has the same id and date as the receipt.
+    _ = void(bo, receive(bo, 2, "8").int_at("id"))
+    moved = transfer(bo, 1, receipt, 2, "100", "2026-03-05").int_at("to_receipt_id")
+    refunded = refund(bo, 2, moved, "60", "2026-03-05").int_at("id")
+    _ = void(bo, refund(bo, 2, moved, "9").int_at("id"))
+
+    expect money_of(ann) == [
+      "payment 4 2026-03-05 40.00",
+      "receipt 4 2026-03-05 1200.00",
+      "refund {refunded} 2026-03-05 60.00",
+      "payment 3 2026-03-06 30.00",
+    ]
+
+    first = cy.get("/customers/{ann}/money?limit=1")
+    rest = cy.get("/customers/{ann}/money?after={first.text_at("next")}")
+    expect first.text_at("items.0.note") == "Check"
+    expect columns(rest, ["kind"]) == ["receipt", "refund", "payment"]
+    expect cy.get("/customers/3/money").status() == 404
   })
 }
 
