@@ -303,5 +303,72 @@ pub Migrations is db.Schema {
         end $$
         """,
     ).block_rollback(),
+    db_rules.on_insert(
+      "payment_has_parts",
+      "payment",
+      "exists (select 1 from document where payment_id = new.id)",
+    ),
+    // At each commit, a payment or a transfer is on all of its jobs, and is voided on all or none.
+    // db_rules would run this for every document, and so slow the jobs that use neither.
+    db.step(
+      "shared_money_is_whole",
+      """
+        create function is_voided(bigint) returns boolean language sql stable as $$
+          select exists (select 1 from document where kind = 'void' and refers_to = $1)
+        $$;
+        create function payment_is_whole(bigint) returns boolean language plpgsql stable as $$
+        begin
+          return exists (
+            select 1 from payment
+            join document part on part.payment_id = payment.id
+              and part.kind = 'receipt' and part.refers_to is null
+            join job on job.id = part.job_id
+            where payment.id = $1 group by payment.id
+            having sum(part.amount) = payment.amount and count(distinct is_voided(part.id)) = 1
+              and bool_and(part.date = payment.date and job.customer_id = payment.customer_id));
+        end $$;
+        create function transfer_is_whole(bigint) returns boolean language plpgsql stable as $$
+        begin
+          return exists (
+            select 1 from document transfer
+            join document source on source.id = transfer.refers_to and source.kind = 'receipt'
+            join document made on made.refers_to = transfer.id and made.kind = 'receipt'
+            join job own on own.id = transfer.job_id and own.id = source.job_id
+            join job other on other.id = made.job_id and other.id <> own.id
+            where transfer.id = $1 and transfer.kind = 'transfer'
+              and other.customer_id = own.customer_id
+              and made.amount = transfer.amount and made.date = transfer.date
+              and made.origin_id = coalesce(source.origin_id, source.id)
+              and made.payment_id is not distinct from source.payment_id
+              and is_voided(made.id) = is_voided(transfer.id)
+              and (is_voided(transfer.id) or not is_voided(source.id)));
+        end $$;
+        create function check_shared_money() returns trigger language plpgsql as $$
+        declare
+          about document := new;
+        begin
+          if new.kind = 'void' then
+            select * into about from document where id = new.refers_to;
+          end if;
+          if about.kind = 'transfer' and not transfer_is_whole(about.id)
+            or about.kind = 'receipt' and (
+              case when about.refers_to is not null then not transfer_is_whole(about.refers_to)
+                else about.origin_id is not null
+                  or about.payment_id is not null and not payment_is_whole(about.payment_id) end
+              or exists (select 1 from document where job_id = about.job_id and kind = 'transfer'
+                and refers_to = about.id and not transfer_is_whole(id)))
+          then
+            raise check_violation using constraint = 'shared_money_is_whole',
+              message = 'a payment or a transfer does not match its receipts';
+          end if;
+          return null;
+        end $$;
+        create constraint trigger shared_money_is_whole after insert on document
+          deferrable initially deferred for each row
+          when (new.kind in ('transfer', 'void')
+            or new.kind = 'receipt' and num_nonnulls(new.refers_to, new.origin_id, new.payment_id) > 0)
+          execute function check_shared_money()
+        """,
+    ),
   ]
 }

@@ -1919,6 +1919,89 @@ fn closing(period: Int, by: Int) -> sql.Statement {
   "update period set closed_at = now(), closed_by = {by} where id = {period}"
 }
 
+fn paying(id: Int, amount: Int) -> sql.Statement {
+  """
+    insert into payment (id, customer_id, date, amount, note, entered_by)
+    values ({id}, {ann}, '2026-03-05', {amount}, '', 1)
+    """
+}
+
+fn document_of(
+  kind: Str,
+  job: Int,
+  amount: Int,
+  refers_to: Int? = none,
+  origin: Int? = none,
+  payment: Int? = none,
+  day: Str = "2026-03-05",
+  id: Int? = none,
+) -> sql.Statement {
+  """
+    insert into document (id, job_id, kind, date, amount, note, refers_to, origin_id, payment_id, entered_by)
+    values (coalesce({id}, nextval('document_id_seq')), {job}, {kind}, {day}::text::date, {amount}, '',
+      {refers_to}, {origin}, {payment}, 1)
+    """
+}
+
+fn is_not_whole(statements: [sql.Statement]) -> Bool {
+  refusal_of_all(statements).contains("shared_money_is_whole")
+}
+
+test "the database only takes a payment, or its void, as a whole" {
+  with_server(() => {
+    _ = open_customers()
+    (payment, first) = (paying(1, 30), document_of("receipt", 1, 10, payment: 1, id: 101))
+    expect refusal_of(payment).contains("payment_has_parts")
+    for second in [
+      document_of("receipt", 2, 19, payment: 1),
+      document_of("receipt", 3, 20, payment: 1),
+      document_of("receipt", 2, 20, payment: 1, day: "2026-03-06"),
+      document_of("receipt", 2, 20, origin: 101, payment: 1),
+    ] {
+      expect is_not_whole([payment, first, second])
+    }
+
+    expect refusal_of_all([payment, first, document_of("receipt", 2, 20, payment: 1, id: 102)])
+      == ""
+    expect refusal_of("update payment set amount = 1").contains("payment_is_final")
+    expect is_refused("delete from payment")
+    expect refusal_of("update job set customer_id = {bob}").contains("job_has_its_customers_name")
+
+    voids = [document_of("void", 1, 10, 101), document_of("void", 2, 20, 102)]
+    expect is_not_whole(voids[..1]) and refusal_of_all(voids) == ""
+  })
+}
+
+test "the database only takes a transfer, or its void, as a whole" {
+  with_server(() => {
+    (bo, _) = open_customers()
+    receipt = pay_in_march(bo)
+    _ = pay(bo, "1", [(2, "1")])
+    moving = document_of("transfer", 1, 10, receipt, id: 101)
+    expect is_not_whole([moving])
+      and is_not_whole([document_of("receipt", 2, 10, receipt, receipt)])
+    for made in [
+      document_of("receipt", 2, 11, 101, receipt),
+      document_of("receipt", 1, 10, 101, receipt),
+      document_of("receipt", 3, 10, 101, receipt),
+      document_of("receipt", 2, 10, 101),
+      document_of("receipt", 2, 10, 101, receipt, payment: 1),
+      document_of("receipt", 2, 10, 101, receipt, day: "2026-03-06"),
+    ] {
+      expect is_not_whole([moving, made])
+    }
+
+    expect refusal_of_all([moving, document_of("receipt", 2, 10, 101, receipt, id: 102)]) == ""
+    expect refusal_of(document_of("receipt", 2, 10, 101, receipt))
+      .contains("transfer_received_once")
+
+    voids = [document_of("void", 1, 10, 101), document_of("void", 2, 10, 102)]
+    bounce = document_of("void", 1, 1200, receipt)
+    expect is_not_whole(voids[..1]) and is_not_whole(voids[1..]) and is_not_whole([bounce])
+    expect refusal_of_all(voids) == "" and not is_refused(bounce)
+  })
+}
+
 // ## Roles
 
 fn set_up_business(name: Str) -> Customer {
