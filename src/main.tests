@@ -1354,7 +1354,14 @@ fn History.try_pricing(edit self, at: Int, kind: model.Kind) -> ()? {
   texts = lines.map(line => (in_dollars(line.net), in_percent(line.rate)))
   sent = texts.map(pair => (pair.0[..], pair.1[..]))
   replaces = job.all(:invoice).last().map(paper => paper.id)
-  reply = if kind == :quote { quote(job.id, sent) } else { invoice(job.id, sent, replaces) }
+  day = @any_day()
+  date = as_date(day)
+  reply = if kind == :quote {
+    quote(job.id, sent, date)
+  } else {
+    invoice(job.id, sent, replaces, date)
+  }
+
   is_allowed = if replaces is some(current) {
     kind == :invoice and not job.is_lowered(current)
   } else {
@@ -1363,7 +1370,7 @@ fn History.try_pricing(edit self, at: Int, kind: model.Kind) -> ()? {
 
   id = try accepted(reply, is_allowed)
   for i in 0..lines.size { lines[i].id = reply.int_at("lines.{i}.id") }
-  @books.add(at, Paper { id, kind, lines })
+  @books.add(at, Paper { id, kind, day, lines })
 }
 
 fn History.try_deposit(edit self, at: Int) -> ()? {
@@ -1415,15 +1422,78 @@ fn History.try_refund(edit self, at: Int) -> ()? {
   @books.add(at, Paper { id, kind: :refund, cents, day, about: receipt.id })
 }
 
-fn History.try_void(edit self, at: Int) -> ()? {
-  job = copy @books.jobs[at]
-  paper = copy try @rng.choice(job.papers)
-  after = model.Job { id: job.id, papers: job.papers.filter(each => each.id != paper.id) }
-  is_allowed =
-    not job.is_lowered(paper.id) and (after.received() == 0 or not after.lines().is_empty())
+fn History.try_void(edit self, at: Int, only_transfers: Bool = false) -> ()? {
+  papers = @books.jobs[at].papers.filter(each => not only_transfers or each.made is not none)
+  paper = copy try @rng.choice(papers)
+  voided = @books.papers_where(each => each.id == paper.id or each.id == paper.made)
+  is_part = paper.payment is not none or paper.origin is not none
   by = if paper.kind is :receipt | :refund { copy @bo } else { admin() }
-  id = try accepted(void(by, paper.id), is_allowed)
-  @books.change(at, id, after.papers)
+  _ = try accepted(void(by, paper.id), not is_part and @may_void(voided))
+  @throw_away(voided)
+}
+
+fn without(job: model.Job, paper: Paper) -> model.Job {
+  model.Job { ..job, papers: job.papers.filter(each => each.id != paper.id) }
+}
+
+fn History.may_void(self, voided: [(Int, Paper)]) -> Bool {
+  voided.all(((at, paper)) => {
+    after = without(@books.jobs[at], paper)
+    not after.is_lowered(paper.id) and (after.received() == 0 or not after.lines().is_empty())
+  })
+}
+
+fn History.throw_away(edit self, voided: [(Int, Paper)]) {
+  for (at, paper) in voided {
+    cause = admin().get("/documents/{paper.id}").int_at("voided_by")
+    @books.change(at, cause, without(@books.jobs[at], paper).papers)
+  }
+}
+
+// The customer is that of the job at `at`.
+fn History.try_payment(edit self, at: Int) -> ()? {
+  (jobs, day) = (copy @books.jobs, @any_day())
+  customer = jobs[at].customer
+  var cents = @any_cents(), parts = @books.split(customer, cents)
+  reply = if @rng.below(3) > 0 {
+    pay_dues(@bo, in_dollars(cents), as_date(day), customer)
+  } else {
+    parts = [(at, cents), ((at + 1 + @rng.below(jobs.size - 1)) % jobs.size, @any_cents())]
+    cents += parts[1].1
+    texts = parts.map(part => (jobs[part.0].id, in_dollars(part.1)))
+    pay(@bo, in_dollars(cents), texts.map(pair => (pair.0, pair.1[..])), as_date(day), customer)
+  }
+
+  is_allowed = not parts.is_empty() and parts.all(part => jobs[part.0].takes_money_of(customer))
+  payment = try accepted(reply, is_allowed)
+  expect parts_of(reply) == parts.map(part => "{jobs[part.0].id} {in_dollars(part.1)}")
+  for i, part in parts {
+    id = reply.int_at("receipts.{i}.id")
+    @books.add(part.0, Paper { id, kind: :receipt, cents: part.1, day, payment })
+  }
+}
+
+fn History.try_voiding_payment(edit self, at: Int) -> ()? {
+  payment = try @rng.choice(@books.jobs[at].papers.filter_map(paper => paper.payment)).map(id => id)
+  voided = @books.papers_where(each => each.payment == payment and each.origin is none)
+  _ = try accepted(void_payment(@bo, payment), @may_void(voided))
+  @throw_away(voided)
+}
+
+fn History.try_transfer(edit self, at: Int) -> ()? {
+  to = (at + 1 + @rng.below(@books.jobs.size - 1)) % @books.jobs.size
+  (job, other) = (copy @books.jobs[at], copy @books.jobs[to])
+  receipt = copy try @rng.choice(job.all(:receipt))
+  cents = 1 + @rng.below(job.kept(receipt) + 1)
+  day = max(@any_day(), receipt.day - @rng.below(5) / 4)
+  reply = transfer(@bo, job.id, receipt.id, other.id, in_dollars(cents), as_date(day))
+  is_allowed =
+    cents <= job.kept(receipt) and day >= receipt.day and other.takes_money_of(job.customer)
+  id = try accepted(reply, is_allowed)
+
+  made = reply.int_at("to_receipt_id")
+  @books.add(at, Paper { id, kind: :refund, cents, day, about: receipt.id, made })
+  @books.add(to, Paper { ..receipt, id: made, cents, day, origin: receipt.origin else receipt.id })
 }
 
 fn History.try_document(edit self, at: Int, pricing: model.Kind) -> ()? {
@@ -1493,6 +1563,8 @@ data Listed is Json {
   receipt_id: Int,
   line_id: Int,
   job_id: Int,
+  first_receipt_id: Int,
+  payment_id: Int?,
   received_on: Date,
   effective_on: Date,
   booked_on: Date,
@@ -1530,6 +1602,8 @@ fn as_listed(books: Books, entries: [model.Entry]) -> List<Listed> {
       receipt_id: part.receipt,
       line_id: part.line,
       job_id: entry.job,
+      first_receipt_id: part.first_receipt,
+      payment_id: part.payment,
       received_on: Date.from_day_number(part.received_on),
       effective_on: Date.from_day_number(entry.effective_on),
       booked_on: Date.from_day_number(entry.booked_on),
@@ -1634,6 +1708,81 @@ test "a random history is reported as the model says, and adds up to the tax onc
     reported =
       books.periods.sum(period => get<Report>("/periods/{period.id}").amounts.value.tax.units)
     expect reported == books.jobs.flat_map(job => job.lines()).sum(line => line.tax)
+  })
+}
+
+data Dated is Json { kind: Text, id: Int, date: Date, amount: Money, voided_by: Int? = none }
+data DatedItems is Json { items: List<Dated> }
+
+fn kept_by(day: Int, items: [Dated]) -> Int {
+  items.filter(each => each.voided_by is none and each.date.day_number() <= day).sum(each => {
+    match each.kind[..] {
+      "payment" | "receipt" => each.amount.units
+      "refund" | "transfer" => -each.amount.units
+      else => 0
+    }
+  })
+}
+
+// This needs no model. It's what an accountant would do to check the books against the bank.
+fn expect_money_to_be_real(customer: Int) {
+  jobs = columns(admin().get("/jobs?customer_id={customer}"), ["id"])
+  documents = jobs.flat_map(job => get<DatedItems>("/jobs/{job}/documents?limit=100").items)
+  bank = get<DatedItems>("/customers/{customer}/money?limit=100").items
+  for day in first_day - 1..=today + 1 { expect kept_by(day, documents) == kept_by(day, bank) }
+  expect totals_of(customer).starts_with("{in_dollars(kept_by(today + 1, bank))} ")
+
+  // On each job, nothing is left of money that isn't in the bank.
+  for job in jobs {
+    left = listed_at("/jobs/{job}/entries?").filter(entry => not bank.any(each => {
+      if entry.payment_id is some(id) {
+        each.kind == "payment" and each.id == id
+      } else {
+        each.kind == "receipt" and each.id == entry.first_receipt_id
+      }
+    }))
+
+    for _, entries in left.group_by(entry => (entry.first_receipt_id, entry.effective_on)) {
+      expect entries.sum(entry => entry.tax) == 0 and entries.sum(entry => entry.gross) == 0
+    }
+  }
+}
+
+test "a random history of payments and transfers is as the model says, and agrees with the bank" {
+  set_time_limit(5m)
+  seed = each(0..8)
+  with_server(() => {
+    jobs = [("Ann", ann), ("Bob", bob), ("Ann", ann), ("Ann", ann)].map(
+      ((name, customer)) => model.Job { id: add_job(name), customer }
+    )
+    var history = History {
+      books: Books { jobs },
+      rng: random.new(seed),
+      bo: add_person("bo", "bookkeeper"),
+      cy: add_person("cy", "accountant"),
+    }
+
+    for _ in 0..3 { history.add_period(24) }
+    for step in 0..140 {
+      at = history.rng.below(4)
+      pricing: model.Kind = if step < 15 * at { :quote } else { :invoice }
+      _ = match history.rng.below(12) {
+        0 | 1 => history.try_payment(at)
+        2 | 3 | 4 => history.try_transfer(at)
+        5 => history.try_voiding_payment(at)
+        6 => history.try_void(at, only_transfers: true)
+        7 => history.try_pricing(at, pricing)
+        else => history.try_document(at, pricing)
+      }
+
+      if step % 50 == 49 { _ = history.try_closing() }
+      expect_balance_as_modeled(history.books.jobs[at])
+      if step % 35 == 34 {
+        expect_reports_as_modeled(history.books)
+        expect_entries_as_modeled(history.books)
+        for customer in [ann, bob] { expect_money_to_be_real(customer) }
+      }
+    }
   })
 }
 

@@ -6,6 +6,7 @@ pub type Kind = quote | deposit | invoice | credit | write_off | receipt | refun
 // On a credit, `id` is that of the line that's credited. `rate` is in millionths.
 pub data Line { id: Int, rate: Int, net: Int, tax: Int }
 
+// A transfer is a refund that has a `made` receipt on another job.
 pub data Paper {
   id: Int,
   kind: Kind,
@@ -13,10 +14,13 @@ pub data Paper {
   day: Int = 0,
   about: Int = 0,
   lines: List<Line> = [],
+  made: Int? = none,
+  origin: Int? = none,  // the first receipt, if a transfer made this one
+  payment: Int? = none,
 }
 
 // A voided paper is simply thrown away.
-pub data Job { id: Int, papers: List<Paper> = [] }
+pub data Job { id: Int, customer: Int = 1, papers: List<Paper> = [] }
 
 pub fn nearest(top: Int, bottom: Int) -> Int {
   if bottom == 0 { 0 } else { (2 * top + bottom) / (2 * bottom) }
@@ -31,9 +35,10 @@ pub fn Job.all(self, kind: Kind) -> List<Paper> { @papers.filter(paper => paper.
 
 pub fn Job.sum(self, kind: Kind) -> Int { @all(kind).sum(paper => paper.cents) }
 
+fn Job.basis(self) -> Paper? { copy (@all(:quote) + @all(:invoice)).last() }
+
 pub fn Job.lines(self) -> List<Line> {
-  priced = @all(:quote) + @all(:invoice)
-  basis = priced.last() else return []
+  basis = @basis() else return []
   credits = @all(:credit).flat_map(paper => paper.lines)
   basis.lines.map(line => {
     own = credits.filter(each => each.id == line.id)
@@ -50,6 +55,10 @@ pub fn Job.total(self) -> Int { @lines().sum(line => line.net + line.tax) }
 pub fn Job.received(self) -> Int { @sum(:receipt) - @sum(:refund) }
 
 pub fn Job.is_invoiced(self) -> Bool { not @all(:invoice).is_empty() }
+
+pub fn Job.takes_money_of(self, customer: Int) -> Bool {
+  @customer == customer and not @lines().is_empty()
+}
 
 pub fn Job.due(self) -> Int {
   asked = if @is_invoiced() { @total() - @sum(:write_off) } else { min(@sum(:deposit), @total()) }
@@ -83,7 +92,16 @@ pub fn Job.as_of(self, day: Int) -> Job {
 }
 
 // What one receipt pays of one line.
-pub data Part { receipt: Int, received_on: Int, line: Int, rate: Int, net: Int, tax: Int }
+pub data Part {
+  receipt: Int,
+  first_receipt: Int,
+  payment: Int?,
+  received_on: Int,
+  line: Int,
+  rate: Int,
+  net: Int,
+  tax: Int,
+}
 
 pub fn Job.parts(self) -> List<Part> {
   lines = @lines()
@@ -96,6 +114,8 @@ pub fn Job.parts(self) -> List<Part> {
       paid[at] += cents
       parts.push(Part {
         receipt: receipt.id,
+        first_receipt: receipt.origin else receipt.id,
+        payment: receipt.payment,
         received_on: receipt.day,
         line: line.id,
         rate: line.rate,
@@ -163,4 +183,33 @@ pub fn Books.add(edit self, at: Int, take paper: Paper) {
 
 pub fn Books.entries_in(self, period: Period) -> List<Entry> {
   @entries.filter(entry => @period_of(entry.booked_on) == period)
+}
+
+// Returns the position and the cents of each job that a payment without parts would pay.
+pub fn Books.split(self, customer: Int, cents: Int) -> List<(Int, Int)> {
+  owing = List
+    .filled_by(@jobs.size, at => at)
+    .filter(at => @jobs[at].customer == customer and @jobs[at].due() > 0)
+    .sorted_by(at => (@jobs[at].basis()?.day else 0, @jobs[at].id))
+  var parts = List<(Int, Int)>(), left = cents
+  for at in owing {
+    share = min(left, @jobs[at].due())
+    if share > 0 { parts.push((at, share)) }
+    left -= share
+  }
+
+  if parts.pop() is some((at, share)) { parts.push((at, share + left)) }
+  parts
+}
+
+// Returns each paper that passes `test`, with its job's position.
+pub fn Books.papers_where(self, test: fn(Paper) -> Bool) -> List<(Int, Paper)> {
+  var found = List<(Int, Paper)>()
+  for at, job in @jobs {
+    for paper in job.papers {
+      if test(paper) { found.push((at, paper)) }
+    }
+  }
+
+  found
 }
