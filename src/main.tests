@@ -1904,6 +1904,130 @@ test "whatever fails, a receipt that's sent again under its key is recorded once
   })
 }
 
+test "transfers and payments in opposite directions take turns, and none is worked out twice" {
+  with_server(() => {
+    (bo, _) = open_customers()
+    _ = pay(bo, "600", [(1, "300"), (2, "300")])
+    statuses = simulate(only: [], () => tasks.map_index(4, i => match i {
+      0 => transfer(bo, 1, 4, 2, "100").status()
+      1 => transfer(bo, 2, 5, 1, "40").status()
+      2 => pay(bo, "3", [(1, "1"), (2, "2")]).status()
+      else => pay(bo, "30", [(2, "10"), (1, "20")]).status()
+    }))
+
+    expect statuses == [201, 201, 201, 201]
+    expect balance_of(1, ["received"]) == "261.00" and balance_of(2, ["received"]) == "372.00"
+    expect receive(bo, 3, "1").int_at("id") == 14  // No id was used up by a deadlock.
+  })
+}
+
+test "a payment that bounces while its money is being moved leaves none of it behind" {
+  with_server(() => {
+    (bo, _) = open_customers()
+    _ = pay(bo, "600", [(1, "600")])
+    replies = simulate(only: [], () => tasks.map_index(2, i => {
+      if i == 0 { void_payment(bo, 1) } else { transfer(bo, 1, 4, 2, "210") }
+    }))
+
+    if replies[0].status() == 201 {
+      expect refused_by(replies[1]) == "no_receipt 1"
+      expect tax_by_period() == ["0.00", "0.00", "0.00"]
+    } else {
+      expect refused_by(replies[0]) == "in_use 1"
+      expect tax_by_period() == ["100.00", "-25.00", "0.00"]
+    }
+  })
+}
+
+type Sharing = payment | payment_void | transfer | transfer_void
+
+// Documents 4 and 5 are payment 1's receipts. Transfer 7 has moved 210.00 of receipt 6 to job 2.
+fn share_some_money(bo: TestClient) {
+  _ = pay(bo, "165", [(1, "60"), (2, "105")])
+  _ = receive(bo, 1, "600", "2026-03-05")
+  _ = transfer(bo, 1, 6, 2, "210", "2026-03-06")
+  expect tax_by_period() == ["90.00", "0.00", "0.00"]
+}
+
+fn Sharing.send(self, bo: TestClient) -> Reply {
+  match self {
+    :payment => pay_dues(bo, "855")
+    :payment_void => void_payment(bo, 1)
+    :transfer => transfer(bo, 1, 6, 2, "42", "2026-03-07")
+    :transfer_void => void(bo, 7)
+  }
+}
+
+// What it adds to the tax, on both jobs together, and what that then comes to.
+table tax_after(sharing: Sharing) -> (Str, Str) {
+  :payment       => ("55.00", "145.00")
+  :payment_void  => ("-15.00", "75.00")
+  :transfer      => ("-5.00", "85.00")
+  :transfer_void => ("25.00", "115.00")
+}
+
+test "a change to two jobs that races a close is all in that report, or all in the next" {
+  set_time_limit(5m)
+  sharing = each(Sharing.all)
+  with_server(() => {
+    (bo, cy) = open_customers()
+    share_some_money(bo)
+    replies = simulate(only: [], () => tasks.map_index(2, i => {
+      if i == 0 { sharing.send(bo) } else { close(cy, 1) }
+    }))
+
+    (added, total) = tax_after(sharing)
+    expect replies[0].status() == 201 and cy.get("/periods/1").body == replies[1].body
+    expect tax_by_period().join(" ")
+      == if replies[1].json_at("tax") == "90.00" {
+        "90.00 {added} 0.00"
+      } else {
+        "{total} 0.00 0.00"
+      }
+  })
+}
+
+test "whatever fails, a change to two jobs is on both or neither, and is made once under its key" {
+  set_time_limit(10m)
+  sharing = each(Sharing.all)
+  with_server(() => {
+    (bo, _) = open_customers()
+    share_some_money(bo)
+    keyed = bo.with_header("idempotency-key", "k")
+    _ = simulate(() => sharing.send(keyed))
+    tax = admin().get("/periods/1").json_at("tax")
+    expect tax == "90.00" or tax == tax_after(sharing).1
+
+    expect sharing.send(keyed).status() == 201
+    expect admin().get("/periods/1").json_at("tax") == tax_after(sharing).1
+    expect count_documents(1) == 5 and count_documents(2) == 4
+  })
+}
+
+test "one customer doesn't wait for another" {
+  with_server(() => {
+    (bo, _) = open_customers()
+    with db.Pool = db.new_pool(), db.Db = test_db.of_scene() {
+      statuses = db.transaction_no_retry(tx => {
+        _ = tx.one<Text>("select set_config('idle_in_transaction_session_timeout', '0', true)")
+        _ = tx.all<Int>("select id from customer where id = {ann} for update")
+        _ = tx.all<Int>("select id from job where customer_id = {ann} for update")
+        job = add_job("Bob")
+        _ = invoice(job, [("100", "0")])
+        paid = pay_dues(bo, "10", customer: bob)
+        moving = transfer(bo, 3, paid.int_at("receipts.0.id"), job, "5")
+        [
+          void(bo, moving.int_at("id")).status(),
+          void_payment(bo, paid.int_at("id")).status(),
+          pay(bo, "1", [(1, "1")], customer: bob).status(),
+        ]
+      })
+
+      expect statuses == [201, 201, 409]
+    }
+  })
+}
+
 // ## What the database refuses, whoever asks
 
 // Returns why the database refuses to commit the statements, which names the rule that they break.
