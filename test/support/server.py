@@ -8,7 +8,7 @@ class Server:
     def __init__(self, port):
         self.port = port
 
-    def call(self, token, path, body=None):
+    def call(self, token, path, body=None, timeout=180):
         """Gets `path`, or posts `body` to it, and fails unless that works."""
         request = urllib.request.Request(
             f"http://127.0.0.1:{self.port}{path}",
@@ -16,7 +16,7 @@ class Server:
             headers={"authorization": f"Bearer {token}", "content-type": "application/json"},
         )
         try:
-            with urllib.request.urlopen(request, timeout=180) as reply:
+            with urllib.request.urlopen(request, timeout=timeout) as reply:
                 return json.loads(reply.read(), parse_float=decimal.Decimal)
         except urllib.error.HTTPError as refusal:
             raise Refused(refusal.code, path, refusal.read()) from None
