@@ -219,8 +219,7 @@ pub Migrations is db.Schema {
         end $$
         """,
     ).block_rollback(),
-    // Filling the column sets off `entries_add_up`, which has to finish before the table is
-    // altered. An older build can't add a job without it, so it must not start.
+    // An older build can't add a job without its customer, so it must not start.
     db.step(
       "create_customer",
       """
@@ -231,7 +230,6 @@ pub Migrations is db.Schema {
         alter table job add customer_id bigint;
         insert into customer (name) select customer from job group by customer order by min(id);
         update job set customer_id = customer.id from customer where customer.name = job.customer;
-        set constraints all immediate;
         alter table job
           alter customer_id set not null,
           add constraint job_has_its_customers_name
@@ -303,11 +301,6 @@ pub Migrations is db.Schema {
         end $$
         """,
     ).block_rollback(),
-    db_rules.on_insert(
-      "payment_has_parts",
-      "payment",
-      "exists (select 1 from document where payment_id = new.id)",
-    ),
     // At each commit, a payment or a transfer is on all of its jobs, and is voided on all or none.
     // db_rules would run this for every document, and so slow the jobs that use neither.
     db.step(
@@ -367,7 +360,17 @@ pub Migrations is db.Schema {
           deferrable initially deferred for each row
           when (new.kind in ('transfer', 'void')
             or new.kind = 'receipt' and num_nonnulls(new.refers_to, new.origin_id, new.payment_id) > 0)
-          execute function check_shared_money()
+          execute function check_shared_money();
+        create function check_payment() returns trigger language plpgsql as $$
+        begin
+          if not payment_is_whole(new.id) then
+            raise check_violation using constraint = 'shared_money_is_whole',
+              message = 'a payment does not match its receipts';
+          end if;
+          return null;
+        end $$;
+        create constraint trigger shared_money_is_whole after insert on payment
+          deferrable initially deferred for each row execute function check_payment()
         """,
     ),
   ]

@@ -2224,7 +2224,7 @@ test "the database only takes a payment, or its void, as a whole" {
   with_server(() => {
     _ = open_customers()
     (payment, first) = (paying(1, 30), document_of("receipt", 1, 10, payment: 1, id: 101))
-    expect refusal_of(payment).contains("payment_has_parts")
+    expect is_not_whole([payment])
     for second in [
       document_of("receipt", 2, 19, payment: 1),
       document_of("receipt", 3, 20, payment: 1),
