@@ -106,6 +106,7 @@ pub fn lock_every_job(edit tx: Tx, by: Bookkeeper, customer_id: Int) {
 }
 
 // Adds one job's share of the change, and returns the new document's id.
+// allow(slow-guard): A change has at most 50 jobs.
 pub fn Locked.enter(
   self,
   edit tx: Tx,

@@ -408,6 +408,38 @@ pub proof fn unpaid_amounts_add_no_entry(
   if before.past() returns _ and after.past() returns _ { same_past(before, added, after) }
 }
 
+// On any day, two jobs have kept just as much between them after a transfer as before it. What one
+// loses from the transfer's date, the other gains. `made` is new, so nothing refers to it yet.
+pub proof fn transfer_only_moves_money(
+  from: Job,
+  to: Job,
+  source: Document,
+  date: NewDate,
+  amount: Amount,
+  transfer: Document,
+  made: Document,
+  day: Date,
+) {
+  require from.draft_outflow(:transfer, date, transfer.note, amount, source.id.value) succeeds
+  require is_entered_as(
+    from.draft_outflow(:transfer, date, transfer.note, amount, source.id.value),
+    transfer,
+  )
+  require Draft.of_moved_money(transfer, source) returns _
+    and is_entered_as(Draft.of_moved_money(transfer, source), made)
+  require every each in to.documents { each.refers_to != made.id.value }
+
+  spec moved = if date <= day { amount.units } else { 0 }
+  claim received_by(from.documents + [transfer], day) == received_by(from.documents, day) - moved
+  claim received_by(to.documents + [made], day) == received_by(to.documents, day) + moved
+
+  ids_name_one(from.documents)
+  if date <= day {
+    outflow_is_taken_once(as_of(from.documents, day), transfer)
+    receipt_is_added(as_of(to.documents, day), made)
+  }
+}
+
 fn Job.sum_of(self, kind: Kind) -> Money {
   @documents.filter(each => each.stands_as(kind)).sum(each => each.amount)
 }
@@ -577,6 +609,22 @@ pub fn Job.draft_outflow(
 ) -> Draft {
   require kind.is_outflow()
 
+  // Only money that has come in and is still kept can go out, and all of that can.
+  claim succeeds == any receipt in @documents {
+    counts(receipt, :receipt)
+      and receipt.id.value == receipt_id
+      and receipt.date <= date
+      and amount.units <= left_of(@documents, receipt)
+  }
+
+  claim if succeeds {
+    result.kind == kind
+      and result.date == date
+      and result.amount == amount
+      and result.refers_to == receipt_id
+  }
+
+  proof ids_name_one(@documents)
   receipt = @documents.first_where(each => each.stands_as(:receipt) and each.id.value == receipt_id)
     else fail error.conflict("this job has no such receipt", code: "no_receipt")
   if date < receipt.date {
@@ -591,6 +639,11 @@ pub fn Job.draft_outflow(
 }
 
 pub fn Job.draft_void(self, date: NewDate, reason: Str, id: Int) -> Draft {
+  // Money that has gone on from a receipt would be left with nothing behind it.
+  claim if succeeds {
+    every each in @documents { not (flows_out(each) and each.refers_to == id) }
+  }
+
   voided = @document(id)
   if voided.voided_by is not none { fail error.conflict("it's already voided", code: "voided") }
   @refuse_if_lowered(id)
@@ -741,6 +794,20 @@ spec fn kept(documents: [Document], id: Int) -> Int {
 
 spec fn received(documents: [Document]) -> Int {
   documents.sum(each => if counts(each, :receipt) { left_of(documents, each) } else { 0 })
+}
+
+// The documents that a job has as of `day`.
+spec fn as_of(documents: [Document], day: Date) -> [Document] {
+  documents.filter(each => not (is_dated(each) and each.date > day))
+}
+
+spec fn received_by(documents: [Document], day: Date) -> Int { received(as_of(documents, day)) }
+
+spec fn is_entered_as(draft: Draft, document: Document) -> Bool {
+  counts(document, draft.kind)
+    and document.date == draft.date
+    and document.amount == draft.amount
+    and document.refers_to == draft.refers_to
 }
 
 spec fn is_receipt(documents: [Document], id: Int) -> Bool {

@@ -148,6 +148,19 @@ proof fn later_receipts_only_add(whole: Job, then: Job, day: Date) {
   spread.later_payments_only_add(whole.charges(), whole.payments(), then.payments(), day)
 }
 
+proof fn turns_have_snapshots(job: Job) {
+  require job.past() returns _
+  claim every each in job.documents {
+    if is_turn(each) {
+      any snapshot in job.past() { snapshot.until == each.date }
+    }
+  }
+
+  prove every each in job.documents {
+    if is_turn(each) { job.days_of([:refund, :transfer, :credit]).has(each.date) }
+  }
+}
+
 // Finds the snapshot that `day` is in, which lacks nothing of `then`.
 proof fn day_is_in_a_snapshot(job: Job, posted: [Share], day: Date, then: Job) {
   require is_as_of(then, job, day)
@@ -156,11 +169,7 @@ proof fn day_is_in_a_snapshot(job: Job, posted: [Share], day: Date, then: Job) {
 
   past = job.past()
   entries = job.settle(posted).entries
-  prove every each in job.documents {
-    if is_turn(each) {
-      any snapshot in past { snapshot.until == each.date }
-    }
-  }
+  turns_have_snapshots(job)
 
   if past.find_where(snapshot => snapshot.until > day) is some(at) {
     prove ledger.is_during(past, at, day)
@@ -291,4 +300,19 @@ proof fn same_past(before: Job, added: Document, after: Job) {
   prove every i in 0..before.past().size { before.past()[i] == after.past()[i] } by {
     same_snapshot(before, added, after, before.past()[i], after.past()[i])
   }
+}
+
+proof fn outflow_is_taken_once(documents: [Document], outflow: Document) {
+  require flows_out(outflow) and documents.all_distinct(each => each.id.value)
+  require any each in documents {
+    counts(each, :receipt) and outflow.refers_to == each.id.value
+  }
+
+  claim received(documents + [outflow]) == received(documents) - outflow.amount.units
+}
+
+proof fn receipt_is_added(documents: [Document], receipt: Document) {
+  require counts(receipt, :receipt)
+  require every each in documents { each.refers_to != receipt.id.value }
+  claim received(documents + [receipt]) == received(documents) + receipt.amount.units
 }
