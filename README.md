@@ -6,7 +6,7 @@ that was collected. SPEC.md has the brief, and NOTES.md has the rules.
 
 ## How it works
 A **job** is one piece of work for one customer. Everything that's entered on it is a **document**:
-a quote, a deposit, an invoice, a credit, a write-off, a receipt, a refund or a void.
+a quote, a deposit, an invoice, a credit, a write-off, a receipt, a refund, a transfer or a void.
 
 After each one, the job's receipts are spread again, in date order, over the lines of its invoice,
 or of its quote if it has no invoice yet. Each goes to the lines in proportion to what's open on
@@ -21,6 +21,12 @@ credits that are dated by then. Quotes, invoices and voids reach back, whatever 
 An entry is reported in the **period** that has its effective day. If that one is closed, it's
 booked on the first open day, as a correction.
 
+Jobs with exactly the same `customer` belong to one **customer**. A customer's **payment** is split
+into a receipt on each of several jobs. A **transfer** moves money from one of their receipts to
+another of their jobs, where it makes a receipt of its own date. On its own job it counts as a refund,
+and what this page says of refunds there is true of it too. Every receipt and entry shows the
+`first_receipt_id` by which its money came in, and that receipt's `payment_id`, if it has one.
+
 ## Running it
 `stet build` writes the program to tmp/main. It needs Postgres 14 or later, and these settings:
 
@@ -31,9 +37,10 @@ booked on the first open day, as a correction.
 | `HOST`, `PORT` | Where it listens. The default is 127.0.0.1:8080 |
 | `HOSTS` | The names that it answers to, once it's deployed |
 
-When you upgrade from a build without effective days, stop its copies first. It won't start again on
-the upgraded database. Stored entries stay as they are, effective on their receipts' dates, until a
-job's next document adds the entries that bring it into line.
+When you upgrade from a build without payments, stop its copies first. It won't start again on the
+upgraded database. Stored jobs are given their customers, and no amount changes. Entries from before
+there were effective days stay effective on their receipts' dates, until a job's next document adds
+the entries that bring it into line.
 
 To try it on a development database:
 
@@ -84,7 +91,10 @@ reference. Its `date` is from 2000-01-01 to tomorrow.
 | | `POST` or `DELETE /accounts/:id/token` | None. The account's last token stops working |
 | Bookkeeper | `POST /jobs/:id/receipts` | `date`, `amount` |
 | | `POST /jobs/:id/refunds` | `receipt_id`, `date`, `amount` |
-| Whichever enters that kind | `POST /documents/:id/void` | `reason` |
+| | `POST /jobs/:id/transfers` | `receipt_id`, `to_job_id`, `date`, `amount`. The reply has a `to_receipt_id` |
+| | `POST /customers/:id/payments` | `date`, `amount`, and optionally 1 to 50 `parts` of `job_id` and `amount` |
+| | `POST /payments/:id/void` | `reason`. It voids all of the payment's receipts |
+| Whichever enters that kind | `POST /documents/:id/void` | `reason`. A transfer's receipt is voided with it |
 | Accountant | `POST /periods` | `ends_on`. It starts when the last one ends |
 | | `POST /periods/:id/close` | None |
 | | `DELETE /periods/:id` | None. It has to be the last, and open |
@@ -95,8 +105,20 @@ reference. Its `date` is from 2000-01-01 to tomorrow.
 | `GET /periods/:id/entries?rate=&is_correction=` | The entries behind those amounts, with `receipt_id`, `line_id`, `cause_id`, `effective_on`, `booked_on` and `corrects_period_id` |
 | `GET /documents/:id` | A receipt, a cause or any other document, with its lines |
 | `GET /jobs/:id` | What's `paid`, `due`, `held` and `written_off`, and how each line and receipt stands |
-| `GET /jobs?status=` | Jobs that are `new`, `quoted`, `invoiced`, `paid` or `written_off` |
+| `GET /jobs?status=&customer_id=` | Jobs that are `new`, `quoted`, `invoiced`, `paid` or `written_off`, or are one customer's |
+| `GET /customers`, `/customers/:id` | Each one's `name`, and what their jobs have `received`, `due` and `held` |
+| `GET /customers/:id/money` | What crossed the bank account, by date: each unvoided `payment`, directly entered `receipt` and `refund` |
+| `GET /payments/:id` | A payment, with `entered_by`, `is_voided` and its `receipts` |
 | `GET /jobs/:id/documents`, `/jobs/:id/entries`, `/periods`, `/accounts` | Those lists |
+
+A payment without `parts` pays what's due on the customer's jobs, oldest first: by the date of the
+current invoice, or else quote, and then by id. What's left over goes to the last of them. It's
+refused as `nothing_to_pay` if nothing is due, and as `too_many_jobs` if it would reach over 50.
+
+If one job refuses its share of a payment, a transfer or a void of either, nothing is stored, and the
+409 has that `job_id`. Another customer's job is refused as `other_customer`. A receipt that a payment
+or a transfer made can't be voided alone (`is_part`), nor while a refund or a transfer from it stands
+(`in_use`).
 
 **An owner can take any account's token,** and act in that person's name. Only the end of their own
 token shows that it happened.
@@ -113,6 +135,11 @@ credit. So any document but a void is refused as `job_full` if it would leave th
 Voided documents don't count. That allows 100 lines with 300 receipts and 2 such days, or 20 lines
 with 50 receipts and 99. A void can bring back a replaced quote or invoice, so the lines of each of
 those have to fit too, counting only the days with a refund. Void one to stop it counting.
+
+A payment takes as long as a receipt on each of its jobs would, one after another. Closing a period
+waits for it, and every new document waits for that close. Requests that wait for their turn each
+hold one of the database's connections, so a pile of them for one customer can hold up others.
+`SQL_POOL` sets how many there are, which is 16 by default.
 
 ## What's proved, and what isn't
 **Proved,** for any documents and lines that are loaded for a job, and any earlier entries, of a
@@ -141,32 +168,46 @@ calculation that finishes:
 - A credit takes no more than is left of a line, and one for all of that takes all of the tax.
 - If a line is taxed at its rate, to the nearest cent, then so is what a credit leaves of it. That
   doesn't cover voiding a credit, which gives back just the tax that it took.
+- A payment's parts add up to it exactly. The bookkeeper's own pass that check just when they do, and
+  name 1 to 50 different jobs.
+- Without parts, each job in the list of what's due is paid in turn, and none is overpaid unless the
+  payment is more than all of them. Finding those jobs and putting the oldest first is only tested.
+- A refund or a transfer can be drafted just when its receipt stands, is no later, and has that much
+  left. A receipt can't be voided while either stands.
+- As of any day before a transfer's date, both jobs have kept what they had. From that day, one has
+  exactly its amount less and the other exactly that much more.
 
 The proofs stop at SQL. They don't show that the right rows are loaded, or that what's worked out is
 stored and reported.
 
 **Checked at run time:** A job's documents and lines are loaded in order of their ids, with none
 twice. The database refuses any change that would break one of these:
-- Documents, lines, entries and closed periods are never changed or deleted.
+- Documents, payments, lines, entries and closed periods are never changed or deleted.
 - A new entry names a receipt and a quote's or invoice's line of its own job, and that job's latest
   document as its cause. It's effective on its receipt's date, or on the later date of one of the
   job's refunds or credits. It's booked on the day given above, and never in a closed period.
 - Periods have no gap or overlap, the first has no start, and they're closed in order.
 - A job's entries add up to its balance, and a paid job's tax is all collected.
+- A payment's receipts add up to it, have its date, are on its customer's jobs, and are voided together.
+- A transfer has one receipt, of its date and amount, on another job of the same customer. That has
+  the same first receipt and payment as the one that it came from. The two are voided together, and
+  before the one that it came from.
 
 **Only tested:** Loading a job's documents, lines and earlier entries, and storing each new entry on
 the receipt, line and day that it was worked out for. Which line gets a payment's odd cent. Reports,
-lists and `corrects_period_id`. Opening books from before effective days. A job's status and what's
-due on it. The limits on its size and on dates, and other refusals. Roles, crashes and retries. That
-requests which come at once take turns on a job, and on the periods. That no reply depends on another
-account's token.
+lists and `corrects_period_id`. Opening older books. A job's status and what's due on it. A customer's
+sums, and that their list of money agrees with their jobs on every day. The limits on a job's size and
+on dates, and other refusals. Roles, crashes and retries. That requests which come at once take turns
+on their jobs and on the periods, and that one customer's don't wait for another's locks. That no reply
+depends on another account's token.
 
 Random histories of two jobs, with every kind of document and periods of varied lengths, are compared
-with a plain model, entry by entry and report by report. The scripts in test/ run two copies at once,
-and a job with the most lines and receipts, both alone and while other jobs are being paid. They
-also take two jobs to the limit on size.
+with a plain model, entry by entry and report by report. So are histories of two customers' payments
+and transfers. The scripts in test/ run two copies at once, and a job with the most lines and
+receipts, both alone and while other jobs are being paid. They also take two jobs to the limit on
+size. The one in slow/, which is run by hand, pays 50 of the largest jobs at once.
 
 ## The code
-In src/, money, spread, ledger, balance and job hold the rules, and use no database. books and entries
+In src/, money, spread, ledger, balance, job and split hold the rules, and use no database. books and entries
 store what they decide, database has the tables, and access says who may change them. The rest are
 mostly routes, and src/proofs/ has the longer lemmas.

@@ -9,6 +9,6 @@ limits src/main.stet
   only src/access may use server/tables
   nobody may use db.unchecked
 
-  // A job's rows are only added through `books.add`, which locks the job first.
+  // A job's rows are only added through src/books, which locks the job first.
   only src/books may use src/access.documents_to_add, src/access.lines_to_add, src/entries.post
   only src/entries may use src/access.entries_to_add
