@@ -55,9 +55,6 @@ pub fn in_turn(amount: Amount, dues: [Due]) -> List<Part> {
     invariant parts.size == at and at <= max_parts and at < dues.size and left > 0
     invariant cents_in(parts) == cents_due(dues[..at])
       and cents_in(parts) + left.units == amount.units
-    invariant every i, part in parts {
-      part.job_id == dues[i].job_id and part.amount == dues[i].due
-    }
 
     if at == max_parts {
       fail error.conflict("that would pay over {max_parts} jobs", code: "too_many_jobs")

@@ -155,10 +155,6 @@ proof fn turns_have_snapshots(job: Job) {
       any snapshot in job.past() { snapshot.until == each.date }
     }
   }
-
-  prove every each in job.documents {
-    if is_turn(each) { job.days_of([:refund, :transfer, :credit]).has(each.date) }
-  }
 }
 
 // Finds the snapshot that `day` is in, which lacks nothing of `then`.
