@@ -1,8 +1,10 @@
 # Notes
 
 ## Open questions
-- Do transfers share a job's 300 refunds? A transfer counts as a refund "in every rule, refusal and
-  limit", but it's also a kind of its own. For now they share: 300 refunds and transfers together.
+- Should a payment or a transfer ever follow a job to another customer? Correcting the job's customer
+  would hand that money over, against rule 11, so for now it's refused until they're voided. That's so
+  even for a payment that's all on that job, since the books can't tell a misspelled payer from a
+  check that paid someone else's job.
 
 ## Rules that must always hold
 1. Once an invoice is fully paid, the tax that I've reported for it, over all periods, is its tax to
@@ -14,7 +16,8 @@
 4. A closed period never changes. A correction to it appears in the next open one, with its cause.
 5. Every amount that's reported leads back to one receipt and one line of its own job, and that
    record is never edited or deleted.
-6. Only the owner bills, only a bookkeeper records money, and only an accountant closes a period.
+6. Only the owner bills or corrects a job, only a bookkeeper records money, and only an accountant
+   closes a period.
 7. The money that came first pays first, and each receipt's tax stays with that receipt. A line
    that's been replaced or voided is left with nothing on it.
 8. Periods have no gap and close in order, so every entry up to the last one's end is in one report.
@@ -30,6 +33,9 @@
     or while a period is closing.
 13. Every amount that's reported leads back to money that really came in. Once that is voided, no tax
     is left from it on any job.
+14. Correcting a job changes no amount on it, no entry and no period's report.
+15. Jobs with exactly the same `customer` belong to one customer, even when corrections and new jobs
+    come at once.
 
 ## Other rules
 - One server keeps one business's books, in one currency. No role includes another, so an owner who
@@ -75,6 +81,11 @@
 - Money beyond the quote or the invoice is held, untaxed, until it's refunded or a larger invoice
   takes it up. It stays on its job until it's transferred, and a payment doesn't draw on it.
 - Jobs belong to one customer only if their `customer` is exactly the same, so "ann" isn't "Ann".
+- A job's customer and title can be corrected whatever its status, and in closed periods. Its directly
+  entered receipts and their refunds go with it. A null for either field is refused.
+- A job's customer can't change while it has an unvoided part of a payment, or an unvoided transfer to
+  or from it, even if that money has been refunded. A voided payment stays with whoever made it.
+- A customer with no jobs isn't listed, but keeps their id and can be read by it.
 - A part or a transfer for a job that doesn't exist is refused as `other_customer` too.
 - A payment without parts goes by what's due when it's entered, whatever its own date. If one of
   those jobs refuses its share, the payment is refused, and doesn't pass over that job.
@@ -86,7 +97,7 @@
   until its refunds are. A void can't be voided, so enter the document again.
 - Changes to one job take turns, and those to different jobs don't. A payment, a transfer or a void
   of either takes one turn on all of its jobs. A payment without parts takes it on all of the
-  customer's jobs, and a new job for that customer waits for it.
+  customer's jobs, and a job that's added for that customer or corrected to them waits for it.
 - Documents that are entered while a period is being closed wait for that, so the reply to a close is
   the final report.
 - A document has up to 100 lines, and a price or an amount is under 10,000,000,000. No price is
