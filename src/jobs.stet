@@ -19,6 +19,7 @@ import ./money { Money, Rate }
 
 pub fn add_routes(edit router: http.Router<Text>) {
   router.change("POST /jobs", add_job)
+  router.change("PATCH /jobs/:id", correct_job)
   router.read("GET /jobs", list_jobs)
   router.query("GET /jobs/:id", show_job)
 }
@@ -48,6 +49,17 @@ fn add_job(owner: Owner, edit tx: Tx, new: NewJob) -> Created<Summary> {
       {new.customer}, {new.title})
     returning *
     """)))
+}
+
+data Correction is Json { title: Label }
+
+// This adds no document, so the job's amounts and entries stay as they are.
+fn correct_job(owner: Owner, edit tx: Tx, id: Int, new: Correction) -> Summary {
+  error.found(
+    tx.execute_one<Summary>(
+      "update {access.jobs_to_change(owner.author)} set title = {new.title} where id = {id} returning *"
+    )
+  )
 }
 
 data Filter is http.Query { status: Status? = none, customer_id: Int? = none }

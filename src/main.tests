@@ -1306,6 +1306,67 @@ test "a customer's money is what crossed the bank account, once and by date" {
   })
 }
 
+// ## Correcting a job
+
+// Adds to `open_quarters`, as `open_customers` does, but job 2 has been entered for "ann". Each
+// job's customer has that job's id.
+fn open_with_a_slip() -> (TestClient, TestClient) {
+  people = open_quarters()
+  _ = invoice(add_job("ann"), [("1000", "5")], date: "2026-02-01")
+  _ = invoice(add_job("Bob"), [("100", "20")], date: "2026-01-01")
+  people
+}
+
+fn correct(job: Int, body: Str) -> Reply { admin().patch("/jobs/{job}", body) }
+
+test "a job's title is corrected, and the reply is the job as it's listed" {
+  with_server(() => {
+    (_, cy) = open_with_a_slip()
+    (body, fields) = (`{"title":"Kitchen and hall"}`, ["title", "customer", "customer_id", "due"])
+    corrected = correct(1, body)
+    expect corrected.status() == 200
+    expect fields_of(corrected, fields) == "Kitchen and hall Ann 1 1200.00"
+    expect balance_of(1, fields) == fields_of(corrected, fields)
+
+    listed = cy.get("/jobs")
+    expect listed.json_at("items.0") == corrected.body
+    expect columns(listed, ["title"]) == ["Kitchen and hall", "Kitchen", "Kitchen"]
+
+    again = correct(1, body)
+    expect again.status() == 200 and again.body == corrected.body
+    expect cy.get("/jobs").body == listed.body
+  })
+}
+
+test "a correction is the owner's, is checked as a new job is, and changes nothing if it's refused" {
+  with_server(() => {
+    (bo, cy) = open_with_a_slip()
+    (before, porch) = (cy.get("/jobs").body, `{"title":"Porch"}`)
+    expect [bo, copy cy].all(by => by.patch("/jobs/2", porch).status() == 403)
+    expect anonymous().patch("/jobs/2", porch).status() == 401
+    expect correct(99, porch).status() == 404
+    expect correct(2, `{}`).status() == 400
+    expect correct(2, `{"title":"Porch","due":0}`).status() == 400
+    for bad in [`""`, "null", "7", "\"{"a".repeat(201)}\""] {
+      refused = correct(2, "\{\"title\":{bad}}")
+      expect refused.status() == 400 and refused.text_at("field") == "title"
+    }
+
+    expect cy.get("/jobs").body == before
+  })
+}
+
+test "a correction that's sent again under its key doesn't undo a later one" {
+  with_server(() => {
+    (job, keyed) = (add_job(), admin().with_header("idempotency-key", "k"))
+    first = keyed.patch("/jobs/{job}", `{"title":"Porch"}`)
+    _ = correct(job, `{"title":"Shed"}`)
+    expect keyed.patch("/jobs/{job}", `{"title":"Porch"}`).body == first.body
+    expect keyed.patch("/jobs/{job}", `{"title":"Roof"}`).text_at("code") == "key_reused"
+    expect balance_of(job, ["title"]) == "Shed"
+  })
+}
+
 // ## Long histories, against the model
 
 fn in_dollars(cents: Int) -> Text { "{cents / 100}.{(cents % 100).zero_pad(2)}" }
@@ -2289,6 +2350,7 @@ fn set_up_business(name: Str) -> Customer {
   _ = void(admin(), write_off(job, "1").int_at("id"))
   _ = void_payment(bo, pay(bo, "1", [(job, "1")]).int_at("id"))
   other = add_job()
+  _ = correct(other, `{"title":"Porch"}`)
   _ = quote(other, [("100", "20")])
   _ = transfer(bo, job, receipt, other, "1", "2027-02-20")
   ends_on = "2027-01-{15 + job}"
@@ -2303,6 +2365,7 @@ fn set_up_business(name: Str) -> Customer {
       ([owner, cy], money),
       ([owner, cy], "select * from payment"),
       ([bo, cy], "select * from customer"),
+      ([bo, cy], "select id, customer_id, customer, title from job"),
       ([bo, cy], bills),
       ([bo, cy], "select id, name, role, token_hash::text from account"),
       ([owner, bo], "select * from period"),
@@ -2317,10 +2380,10 @@ fn set_up_business(name: Str) -> Customer {
       (owner, "POST DELETE /periods/*"),
       (
         bo,
-        "POST DELETE /* except /jobs/:id/receipts /jobs/:id/refunds /documents/:id/void"
+        "POST PATCH DELETE /* except /jobs/:id/receipts /jobs/:id/refunds /documents/:id/void"
           + " /jobs/:id/transfers /customers/:id/payments /payments/:id/void",
       ),
-      (cy, "POST DELETE /* except /periods/*"),
+      (cy, "POST PATCH DELETE /* except /periods/*"),
     ],
   }
 }
