@@ -123,11 +123,7 @@ pub fn customers_to_lock(_: Bookkeeper) -> sql.Writable<Customers, sql.Everyone>
 }
 
 pub type Jobs {}
-
-Jobs is tables.Shared {
-  name = "job"
-  fixed = ["customer_id"]
-}
+Jobs is tables.Shared { name = "job" }
 
 pub Jobs is row_ids.Table {
   Key = Int

@@ -94,7 +94,7 @@ pub fn lock(edit tx: Tx, author: Author, customer_id: Int, job_ids: [Int]) -> Lo
   Locked { author, job_ids: own }
 }
 
-// For a change that goes by all of a customer's jobs. No job can be added for them meanwhile.
+// For a change that goes by all of a customer's jobs. No job can join them meanwhile.
 pub fn lock_every_job(edit tx: Tx, by: Bookkeeper, customer_id: Int) {
   _ = tx.one<Int>(
     "select id from {access.customers_to_lock(by)} where id = {customer_id} for no key update"

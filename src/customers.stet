@@ -6,9 +6,11 @@ import time { Date }
 import server/db { Page, Tx }
 import server/http { SignedIn }
 import server/owned
+import server/row
 import server/verbs { Verbs }
-import ./access
+import ./access { Owner }
 import ./books
+import ./document { Label }
 import ./money { Money }
 
 pub fn add_routes(edit router: http.Router<Text>) {
@@ -21,7 +23,22 @@ pub fn must_exist(edit tx: Tx, id: Int) {
   _ = error.found(tx.one<Int>("select id from {access.customers()} where id = {id}"))
 }
 
-// A job's customer never changes, so this needs no lock.
+// Returns the id of the customer with exactly this name, who is added if there's none, so that a
+// job can be given to them. This waits for `books.lock_every_job`, so call it before locking any
+// job.
+pub fn to_join(edit tx: Tx, owner: Owner, name: Label) -> Int {
+  // Looking first keeps a known customer from using up an id.
+  tx.execute("""
+    insert into {access.customers_to_add(owner)} (name) select {name}
+    where not exists (select 1 from {access.customers()} known where known.name = {name})
+    on conflict do nothing
+    """)
+  row.required(
+    tx.one<Int>("select id from {access.customers_to_add(owner)} where name = {name} for share")
+  )
+}
+
+// This takes no lock, so the job may be corrected meanwhile. `books.lock` checks it again.
 pub fn of_job(edit tx: Tx, job_id: Int) -> Int {
   error.found(tx.one<Int>("select customer_id from {access.jobs()} where id = {job_id}"))
 }
@@ -39,7 +56,8 @@ fn with_totals() -> sql.Rows<Customer> {
 }
 
 fn list_customers(_: SignedIn<Text>, paging: owned.Wanted<100>) -> Page<Customer> {
-  db.page<Customer>(with_totals(), "id", paging.page())
+  with_jobs = with_totals().where("id in (select job.customer_id from {access.jobs()})")
+  db.page<Customer>(with_jobs, "id", paging.page())
 }
 
 fn show_customer(_: SignedIn<Text>, id: Int) -> Customer {

@@ -650,6 +650,21 @@ pub fn Job.draft_void(self, date: NewDate, reason: Str, id: Int) -> Draft {
   Draft { kind: :void, date, note: reason, amount: voided.amount, refers_to: id }
 }
 
+// ## Changing its customer
+
+// A payment is one customer's, and a transfer is between one customer's jobs. So a job that left
+// while either stands would hand that money to another.
+pub fn Job.refuse_if_money_is_shared(self) {
+  shared = @documents.last_where(each => {
+    each.stands_as(:transfer) or (each.stands_as(:receipt) and each.is_part())
+  }) else return
+
+  fail error.conflict(
+    "its customer can't change until the payment or the transfer of document {shared.id.value} is voided",
+    code: "shared_money",
+  )
+}
+
 // ## Terms for the claims, in cents
 
 spec fn counts(document: Document, kind: Kind) -> Bool {

@@ -13,6 +13,7 @@ import server/verbs { Verbs }
 import ./access { Jobs, Owner }
 import ./balance { Balance, Status }
 import ./books
+import ./customers
 import ./document { Label }
 import ./entries
 import ./money { Money, Rate }
@@ -35,31 +36,38 @@ data Summary is Json, Row {
 }
 
 fn add_job(owner: Owner, edit tx: Tx, new: NewJob) -> Created<Summary> {
-  // Looking first keeps a known customer from using up an id.
-  tx.execute("""
-    insert into {access.customers_to_add(owner)} (name) select {new.customer}
-    where not exists (select 1 from {access.customers()} known where known.name = {new.customer})
-    on conflict do nothing
-    """)
-
-  // `for share` waits for `books.lock_every_job`.
+  customer_id = customers.to_join(edit tx, owner, new.customer)
   Created(row.required(tx.execute_one<Summary>("""
     insert into {access.jobs_to_change(owner.author)} (customer_id, customer, title)
-    values ((select id from {access.customers_to_add(owner)} where name = {new.customer} for share),
-      {new.customer}, {new.title})
-    returning *
+    values ({customer_id}, {new.customer}, {new.title}) returning *
     """)))
 }
 
-data Correction is Json { title: Label }
+data Correction { customer: Label?, title: Label? }
+Correction is Json { null_is_none = false }
 
 // This adds no document, so the job's amounts and entries stay as they are.
 fn correct_job(owner: Owner, edit tx: Tx, id: Int, new: Correction) -> Summary {
-  error.found(
-    tx.execute_one<Summary>(
-      "update {access.jobs_to_change(owner.author)} set title = {new.title} where id = {id} returning *"
-    )
-  )
+  if new.customer is none and new.title is none {
+    fail error.bad_request("give a customer, a title or both")
+  }
+
+  books.must_exist(edit tx, id)
+  customer_id = new.customer.map(name => customers.to_join(edit tx, owner, name))
+
+  // With the job locked, no payment or transfer can reach it between this check and the commit.
+  jobs = access.jobs_to_change(owner.author)
+  before = error.found(tx.find_for_update<Summary>(jobs, id))
+  after = Summary {
+    ..before,
+    customer_id: customer_id else before.customer_id,
+    customer: new.customer else before.customer,
+    title: new.title else before.title,
+  }
+
+  if after.customer_id != before.customer_id { books.load(edit tx, id).refuse_if_money_is_shared() }
+  tx.save(jobs, before, after)
+  after
 }
 
 data Filter is http.Query { status: Status? = none, customer_id: Int? = none }

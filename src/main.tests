@@ -1319,6 +1319,12 @@ fn open_with_a_slip() -> (TestClient, TestClient) {
 
 fn correct(job: Int, body: Str) -> Reply { admin().patch("/jobs/{job}", body) }
 
+fn move_to(job: Int, customer: Str) -> Reply {
+  correct(job, json.object().text("customer", customer).finish())
+}
+
+fn customers_due() -> List<Text> { columns(admin().get("/customers"), ["name", "due"]) }
+
 test "a job's title is corrected, and the reply is the job as it's listed" {
   with_server(() => {
     (_, cy) = open_with_a_slip()
@@ -1338,21 +1344,129 @@ test "a job's title is corrected, and the reply is the job as it's listed" {
   })
 }
 
+test "a corrected job joins the customer of that name, whose check can then pay it" {
+  with_server(() => {
+    (bo, cy) = open_with_a_slip()
+    expect fields_of(move_to(2, "Ann"), ["id", "customer", "customer_id", "title"])
+      == "2 Ann {ann} Kitchen"
+    expect columns(cy.get("/jobs?customer_id={ann}"), ["id"]) == ["1", "2"]
+    expect customers_due() == ["Ann 2250.00", "Bob 120.00"]
+    expect columns(cy.get("/customers?limit=2"), ["name"]) == ["Ann", "Bob"]
+    expect parts_of(pay_dues(bo, "1650")) == ["2 1050.00", "1 600.00"]
+    expect tax_by_period() == ["150.00", "0.00", "0.00"]
+    expect pay_dues(bo, "1", customer: 2).text_at("code") == "nothing_to_pay"
+  })
+}
+
+// All that's shown of the job's documents and entries, and of the periods.
+fn record_of(job: Int) -> List<Text> {
+  paths = ["/jobs/{job}/documents", "/jobs/{job}/entries", "/periods/1", "/periods/2", "/periods/3"]
+  paths.map(path => admin().get(path).body)
+}
+
+test "a job takes its own receipts and refunds along, and a closed period stays as it was" {
+  with_server(() => {
+    (bo, cy) = open_with_a_slip()
+    _ = refund(bo, 2, receive(bo, 2, "525", "2026-02-10").int_at("id"), "105", "2026-02-20")
+    _ = close(cy, 1)
+    before = record_of(2)
+    expect move_to(2, "Ann").status() == 200
+    expect record_of(2) == before and tax_by_period() == ["20.00", "0.00", "0.00"]
+    expect totals_of(ann) == "420.00 1830.00 0.00"
+    expect money_of(ann) == ["receipt 4 2026-02-10 525.00", "refund 5 2026-02-20 105.00"]
+    expect totals_of(2) == "0.00 0.00 0.00" and money_of(2).is_empty()
+  })
+}
+
+test "a correction doesn't bring an old job's entries into line" {
+  with_old_books([old_invoice, old_refund], () => {
+    before = record_of(1)
+    expect move_to(1, "Bob").status() == 200 and record_of(1) == before
+  })
+}
+
+test "money can be transferred to a job once its customer is corrected" {
+  with_server(() => {
+    (bo, _) = open_with_a_slip()
+    receipt = pay_in_march(bo)
+    expect refused_by(transfer(bo, 1, receipt, 2, "525")) == "other_customer 2"
+    _ = move_to(2, "Ann")
+    expect transfer(bo, 1, receipt, 2, "525").status() == 201
+    expect tax_by_period() == ["200.00", "-62.50", "0.00"]
+  })
+}
+
+test "a new name is a new customer, and an old one has its old id again" {
+  with_server(() => {
+    _ = open_with_a_slip()
+    corrected = correct(3, `{"customer":"Robert","title":"Porch"}`)
+    expect fields_of(corrected, ["customer", "customer_id", "title"]) == "Robert 4 Porch"
+    expect customers_due() == ["Ann 1200.00", "ann 1050.00", "Robert 120.00"]
+
+    expect move_to(3, "Bob").int_at("customer_id") == 3
+    expect customers_due() == ["Ann 1200.00", "ann 1050.00", "Bob 120.00"]
+    expect balance_of(add_job("Robert"), ["customer_id"]) == "4"
+  })
+}
+
+fn expect_to_stay_with_ann(job: Int) {
+  before = admin().get("/jobs").body
+  refused = correct(job, `{"customer":"Bob","title":"Porch"}`)
+  expect refused.status() == 409 and refused.text_at("code") == "shared_money"
+  expect admin().get("/jobs").body == before
+  expect correct(job, `{"customer":"Ann","title":"Shed"}`).text_at("title") == "Shed"
+  expect correct(job, `{"title":"Roof"}`).text_at("title") == "Roof"
+}
+
+test "a job doesn't take a payment's money to another customer" {
+  is_split = each(false, true)
+  with_server(() => {
+    (bo, _) = open_customers()
+    _ = pay_dues(bo, if is_split { "1650" } else { "1050" })
+    expect_to_stay_with_ann(2)
+    expect move_to(add_job(), "Bob").status() == 200
+
+    // The refund would be listed as Bob's, and the payment as Ann's.
+    refunded = refund(bo, 2, receipt_on(2), "1050", "2026-03-05").int_at("id")
+    expect_to_stay_with_ann(2)
+
+    _ = void(bo, refunded)
+    _ = void_payment(bo, 1)
+    expect move_to(2, "Bob").int_at("customer_id") == bob
+    expect admin().get("/payments/1").int_at("customer_id") == ann
+    expect money_of(ann).is_empty() and money_of(bob).is_empty()
+  })
+}
+
+test "neither end of a transfer goes to another customer until it's voided" {
+  job = each(1, 2)
+  with_server(() => {
+    (bo, _) = open_customers()
+    moving = transfer(bo, 1, pay_in_march(bo), 2, "525").int_at("id")
+    expect_to_stay_with_ann(job)
+    _ = void(bo, moving)
+    expect move_to(job, "Bob").int_at("customer_id") == bob
+    expect money_of(if job == 1 { bob } else { ann }) == ["receipt 4 2026-03-05 1200.00"]
+  })
+}
+
 test "a correction is the owner's, is checked as a new job is, and changes nothing if it's refused" {
   with_server(() => {
     (bo, cy) = open_with_a_slip()
-    (before, porch) = (cy.get("/jobs").body, `{"title":"Porch"}`)
+    (before, porch) = (cy.get("/jobs").body, `{"customer":"Cy","title":"Porch"}`)
     expect [bo, copy cy].all(by => by.patch("/jobs/2", porch).status() == 403)
     expect anonymous().patch("/jobs/2", porch).status() == 401
     expect correct(99, porch).status() == 404
     expect correct(2, `{}`).status() == 400
     expect correct(2, `{"title":"Porch","due":0}`).status() == 400
     for bad in [`""`, "null", "7", "\"{"a".repeat(201)}\""] {
-      refused = correct(2, "\{\"title\":{bad}}")
-      expect refused.status() == 400 and refused.text_at("field") == "title"
+      for (field, other) in [("customer", "title"), ("title", "customer")] {
+        refused = correct(2, "\{\"{other}\":\"Porch\",\"{field}\":{bad}}")
+        expect refused.status() == 400 and refused.text_at("field") == field
+      }
     }
 
-    expect cy.get("/jobs").body == before
+    expect cy.get("/jobs").body == before and cy.get("/customers/4").status() == 404
   })
 }
 
