@@ -6,7 +6,7 @@ import time { Date }
 import server/db { Tx }
 import server/http { Created }
 import server/row
-import ./access { Author, Bookkeeper }
+import ./access { Author, Bookkeeper, Jobs }
 import ./balance { Balance }
 import ./document { Document, Draft, DraftLine, Line, WithLines }
 import ./entries
@@ -77,21 +77,26 @@ pub fn enter(
   Created(with_lines(edit tx, id))
 }
 
-// Some of one customer's jobs, which this transaction has to itself.
+// Some jobs that this transaction has to itself.
 pub check Locked { author: read Author, job_ids: List<Int> }
 
 // A change to several jobs locks all of them first, in order of their ids. Otherwise it could
 // deadlock with another such change, or with an accountant who is waiting for the periods.
+fn lock_where(edit tx: Tx, author: Author, wanted: sql.Fragment<Jobs>) -> Locked {
+  job_ids = tx.all<Int>(
+    "select id from {access.jobs_to_change(author)} where {wanted} order by id for no key update"
+  )
+  Locked { author, job_ids }
+}
+
+// Locks jobs that all have to be this customer's. They stay so until the commit.
 pub fn lock(edit tx: Tx, author: Author, customer_id: Int, job_ids: [Int]) -> Locked {
-  own = tx.all<Int>("""
-    select id from {access.jobs_to_change(author)}
-    where customer_id = {customer_id} and id = any({job_ids}) order by id for no key update
-    """)
-  if job_ids.first_where(id => not own.has(id)) is some(other) {
+  locked = lock_where(edit tx, author, "customer_id = {customer_id} and id = any({job_ids})")
+  if job_ids.first_where(id => not locked.job_ids.has(id)) is some(other) {
     fail refusal.by_job(error.conflict("it isn't this customer's", code: "other_customer"), other)
   }
 
-  Locked { author, job_ids: own }
+  locked
 }
 
 // For a change that goes by all of a customer's jobs. No job can join them meanwhile.
@@ -120,15 +125,10 @@ pub fn Locked.enter(
   }
 }
 
-// Voids documents that are on different jobs of one customer, in the order given.
-pub fn void_together(
-  edit tx: Tx,
-  author: Author,
-  customer_id: Int,
-  voided: [Document],
-  reason: Str,
-) {
-  locked = lock(edit tx, author, customer_id, voided.map(each => each.job_id))
+// Voids documents that are on different jobs, in the order given. If they've been voided already,
+// those may no longer be one customer's.
+pub fn void_together(edit tx: Tx, author: Author, voided: [Document], reason: Str) {
+  locked = lock_where(edit tx, author, "id = any({voided.map(each => each.job_id)})")
   today = time.date(Clock.now())
   for each in voided {
     _ = locked.enter(edit tx, each.job_id, job => job.draft_void(today, reason, each.id.value))

@@ -373,5 +373,28 @@ pub Migrations is db.Schema {
           deferrable initially deferred for each row execute function check_payment()
         """,
     ),
+    // Once a transfer is voided, either job may be corrected to another customer. It's checked
+    // again when the receipt that it came from is voided.
+    db.step(
+      "voided_transfer_frees_its_jobs",
+      """
+        create or replace function transfer_is_whole(bigint) returns boolean language plpgsql stable as $$
+        begin
+          return exists (
+            select 1 from document transfer
+            join document source on source.id = transfer.refers_to and source.kind = 'receipt'
+            join document made on made.refers_to = transfer.id and made.kind = 'receipt'
+            join job own on own.id = transfer.job_id and own.id = source.job_id
+            join job other on other.id = made.job_id and other.id <> own.id
+            where transfer.id = $1 and transfer.kind = 'transfer'
+              and made.amount = transfer.amount and made.date = transfer.date
+              and made.origin_id = coalesce(source.origin_id, source.id)
+              and made.payment_id is not distinct from source.payment_id
+              and is_voided(made.id) = is_voided(transfer.id)
+              and (is_voided(transfer.id)
+                or not is_voided(source.id) and other.customer_id = own.customer_id));
+        end $$
+        """,
+    ),
   ]
 }

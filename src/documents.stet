@@ -8,7 +8,6 @@ import server/owned
 import server/verbs { Verbs }
 import ./access { Author }
 import ./books
-import ./customers
 import ./document { Document, Label, WithLines }
 
 pub fn add_routes(edit router: http.Router<Text>) {
@@ -46,8 +45,7 @@ fn void_document(author: Author, edit tx: Tx, id: Int, new: NewVoid) -> Created<
 
   if voided.to_receipt_id is some(receipt_id) {
     receipt = books.find(edit tx, receipt_id)
-    customer_id = customers.of_job(edit tx, voided.job_id)
-    books.void_together(edit tx, author, customer_id, [receipt, voided], new.reason)
+    books.void_together(edit tx, author, [receipt, voided], new.reason)
     void_id = books.find(edit tx, id).voided_by else panic("it has just been voided")
     return Created(books.with_lines(edit tx, void_id))
   }

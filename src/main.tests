@@ -1450,6 +1450,39 @@ test "neither end of a transfer goes to another customer until it's voided" {
   })
 }
 
+test "a receipt can bounce after its transfer was voided and one of the jobs has left" {
+  (job, is_payment) = (each(1, 2), each(false, true))
+  with_server(() => {
+    (bo, _) = open_customers()
+    _ = if is_payment {
+      pay(bo, "1200", [(1, "1200")])
+    } else {
+      receive(bo, 1, "1200", "2026-03-05")
+    }
+
+    moving = transfer(bo, 1, 4, 2, "525").int_at("id")
+    _ = void(bo, moving)
+    expect move_to(job, "Bob").status() == if is_payment and job == 1 { 409 } else { 200 }
+
+    bounced = if is_payment { void_payment(bo, 1) } else { void(bo, 4) }
+    expect bounced.status() == 201 and tax_by_period() == ["0.00", "0.00", "0.00"]
+  })
+}
+
+test "a payment or a transfer is still refused as voided after one of its jobs has left" {
+  job = each(1, 2)
+  with_server(() => {
+    (bo, _) = open_customers()
+    _ = pay(bo, "30", [(1, "10"), (2, "20")])
+    moving = transfer(bo, 1, 4, 2, "5").int_at("id")
+    _ = void(bo, moving)
+    _ = void_payment(bo, 1)
+    expect move_to(job, "Bob").status() == 200
+    expect refused_by(void(bo, moving)) == "voided 2"
+    expect refused_by(void_payment(bo, 1)) == "voided 1"
+  })
+}
+
 test "a correction is the owner's, is checked as a new job is, and changes nothing if it's refused" {
   with_server(() => {
     (bo, cy) = open_with_a_slip()

@@ -102,7 +102,6 @@ data NewVoid is Json { reason: Label }
 
 fn void_payment(by: Bookkeeper, edit tx: Tx, id: Int, new: NewVoid) -> Created<WithReceipts> {
   voided = with_receipts(edit tx, id)
-  customer_id = voided.payment.value.customer_id
-  books.void_together(edit tx, by.author, customer_id, voided.receipts, new.reason)
+  books.void_together(edit tx, by.author, voided.receipts, new.reason)
   Created(with_receipts(edit tx, id))
 }
