@@ -396,5 +396,25 @@ pub Migrations is db.Schema {
         end $$
         """,
     ),
+    // db_rules would run this at every change to a job's balance.
+    db.step(
+      "shared_money_stays",
+      """
+        create function check_moved_job() returns trigger language plpgsql as $$
+        begin
+          if exists (
+            select 1 from document where job_id = new.id and not is_voided(id)
+              and (kind = 'transfer' or kind = 'receipt' and num_nonnulls(refers_to, payment_id) > 0)
+          ) then
+            raise check_violation using constraint = 'shared_money_stays',
+              message = 'a job with a payment or a transfer cannot change its customer';
+          end if;
+          return null;
+        end $$;
+        create constraint trigger shared_money_stays after update of customer_id on job
+          deferrable initially deferred for each row when (new.customer_id <> old.customer_id)
+          execute function check_moved_job()
+        """,
+    ),
   ]
 }

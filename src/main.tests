@@ -2483,6 +2483,26 @@ test "the database only takes a transfer, or its void, as a whole" {
   })
 }
 
+fn giving_to_bob(job: Int) -> sql.Statement {
+  "update job set customer_id = {bob}, customer = 'Bob' where id = {job}"
+}
+
+test "the database keeps a job with its customer while a payment or a transfer stands on it" {
+  with_server(() => {
+    (bo, _) = open_customers()
+    moving = transfer(bo, 1, pay_in_march(bo), 2, "525").int_at("id")
+    _ = invoice(add_job(), [("10", "0")])
+    _ = pay(bo, "10", [(4, "10")])
+    for job in [1, 2, 4] {
+      expect refusal_of(giving_to_bob(job)).contains("shared_money_stays")
+    }
+
+    _ = void(bo, moving)
+    _ = void_payment(bo, 1)
+    for job in [1, 2, 4] { expect not is_refused(giving_to_bob(job)) }
+  })
+}
+
 // ## Roles
 
 fn set_up_business(name: Str) -> Customer {
