@@ -93,7 +93,7 @@ fn lock_where(edit tx: Tx, author: Author, wanted: sql.Fragment<Jobs>) -> Locked
 pub fn lock(edit tx: Tx, author: Author, customer_id: Int, job_ids: [Int]) -> Locked {
   locked = lock_where(edit tx, author, "customer_id = {customer_id} and id = any({job_ids})")
   if job_ids.first_where(id => not locked.job_ids.has(id)) is some(other) {
-    fail refusal.by_job(error.conflict("it isn't this customer's", code: "other_customer"), other)
+    fail refusal.other_customer(other)
   }
 
   locked

@@ -2212,6 +2212,86 @@ test "whatever fails, a change to two jobs is on both or neither, and is made on
   })
 }
 
+test "corrections and a new job that come at once for a new name get one customer" {
+  with_server(() => {
+    _ = open_with_a_slip()
+    statuses = simulate(only: [], () => tasks.map_index(3, i => match i {
+      0 => admin().post("/jobs", `{"customer":"Cy","title":"Shed"}`).status()
+      else => move_to(i + 1, "Cy").status()
+    }))
+
+    expect statuses == [201, 200, 200] and customers_due() == ["Ann 1200.00", "Cy 1170.00"]
+    cy = balance_of(4, ["customer_id"])
+    expect columns(admin().get("/jobs?customer_id={cy}"), ["id"]) == ["2", "3", "4"]
+  })
+}
+
+test "corrections of a job's two fields, and a receipt on it, that come at once are all kept" {
+  with_server(() => {
+    (bo, _) = open_with_a_slip()
+    statuses = simulate(only: [], () => tasks.map_index(3, i => match i {
+      0 => move_to(2, "Ann").status()
+      1 => correct(2, `{"title":"Porch"}`).status()
+      else => receive(bo, 2, "50").status()
+    }))
+
+    expect statuses == [200, 200, 201]
+    expect balance_of(2, ["customer", "title", "received"]) == "Ann Porch 50.00"
+  })
+}
+
+test "of a job's leaving and a payment or a transfer that come at once, only one is accepted" {
+  (job, is_payment) = (each(1, 2), each(false, true))
+  with_server(() => {
+    (bo, _) = open_customers()
+    receipt = pay_in_march(bo)
+    replies = simulate(only: [], () => tasks.map_index(2, i => match i {
+      0 => move_to(job, "Bob")
+      1 if is_payment => pay(bo, "30", [(1, "10"), (2, "20")])
+      else => transfer(bo, 1, receipt, 2, "525")
+    }))
+
+    if replies[0].status() == 200 {
+      expect refused_by(replies[1]) == "other_customer {if is_payment { job } else { 2 }}"
+    } else {
+      expect replies[0].text_at("code") == "shared_money" and replies[1].status() == 201
+    }
+  })
+}
+
+test "a payment without parts takes turns with a job that joins its customer, and one that leaves" {
+  with_server(() => {
+    (bo, _) = open_customers()
+    replies = simulate(only: [], () => tasks.map_index(3, i => match i {
+      0 => pay_dues(bo, "200")
+      1 => move_to(3, "Ann")
+      else => move_to(2, "Bob")
+    }))
+
+    expect replies[0].status() == 201 and replies[1].status() == 200
+    if replies[2].status() == 200 {
+      expect parts_of(replies[0]).join(", ")[..] is "1 200.00" | "3 120.00, 1 80.00"
+    } else {
+      expect replies[2].text_at("code") == "shared_money"
+      expect parts_of(replies[0]).join(", ")[..] is "2 200.00" | "3 120.00, 2 80.00"
+    }
+
+    expect totals_of(ann).starts_with("200.00 ")
+  })
+}
+
+test "whatever fails, a correction changes both fields or neither, and is made under its key" {
+  set_time_limit(5m)
+  with_server(() => {
+    (job, keyed) = (add_job(), admin().with_header("idempotency-key", "k"))
+    (body, fields) = (`{"customer":"Bob","title":"Porch"}`, ["customer", "title"])
+    _ = simulate(() => keyed.patch("/jobs/{job}", body))
+    expect balance_of(job, fields)[..] is "Ann Kitchen" | "Bob Porch"
+    expect keyed.patch("/jobs/{job}", body).status() == 200
+    expect balance_of(job, fields) == "Bob Porch" and customers_due() == ["Bob 0.00"]
+  })
+}
+
 test "one customer doesn't wait for another" {
   with_server(() => {
     (bo, _) = open_customers()

@@ -7,6 +7,10 @@ pub fn by_job(take refusal: error.Error, job_id: Int) -> error.Error {
   error.with_attachment(refusal, "job_id", copy "{job_id}".bytes)
 }
 
+pub fn other_customer(job_id: Int) -> error.Error {
+  by_job(error.conflict("it isn't this customer's", code: "other_customer"), job_id)
+}
+
 // This is the library's reply to a failure, but names the job if there is one.
 pub fn reply(request: http.Request, e: error.Error) -> http.Response {
   [("job_id", digits)] = e.attachments() else return http.json_errors(request, e)

@@ -10,6 +10,7 @@ import ./books
 import ./customers
 import ./document { Draft, NewDate, Note, WithLines }
 import ./money { Amount }
+import ./refusal
 
 pub fn add_routes(edit router: http.Router<Text>) {
   router.with(books.long_change, group => group.change("POST /jobs/:id/transfers", add_transfer))
@@ -29,7 +30,11 @@ fn add_transfer(by: Bookkeeper, edit tx: Tx, id: Int, new: NewTransfer) -> Creat
     fail error.with_field(error.bad_request("is the receipt's own job"), "to_job_id")
   }
 
-  locked = books.lock(edit tx, by.author, customer_id, [id, new.to_job_id])
+  // The refusal names the other job, even if it's this one whose customer has just been corrected.
+  locked = books.lock(edit tx, by.author, customer_id, [id, new.to_job_id]) catch e {
+    fail if e.code == "other_customer" { refusal.other_customer(new.to_job_id) } else { e }
+  }
+
   transfer_id = locked.enter(
     edit tx,
     id,
