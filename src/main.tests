@@ -1704,6 +1704,15 @@ fn History.try_transfer(edit self, at: Int) -> ()? {
   @books.add(to, Paper { ..receipt, id: made, cents, day, origin: receipt.origin else receipt.id })
 }
 
+// Gives the job to the other customer. The model's papers and entries stay as they are.
+fn History.try_correcting(edit self, at: Int) {
+  edit job = @books.jobs[at]
+  (name, customer) = if job.customer == ann { ("Bob", bob) } else { ("Ann", ann) }
+  expect move_to(job.id, name).status() == if job.shares_money() { 409 } else { 200 }
+  if not job.shares_money() { job.customer = customer }
+  expect balance_of(job.id, ["customer_id"]) == "{job.customer}"
+}
+
 fn History.try_document(edit self, at: Int, pricing: model.Kind) -> ()? {
   match @rng.below(12) {
     0 | 1 => @try_pricing(at, pricing)
@@ -1958,7 +1967,7 @@ fn expect_money_to_be_real(customer: Int) {
 
 test "a random history of payments and transfers is as the model says, and agrees with the bank" {
   set_time_limit(5m)
-  seed = each(0..8)
+  (seed, has_corrections) = (each(0..8), each(false, true))
   with_server(() => {
     jobs = [("Ann", ann), ("Bob", bob), ("Ann", ann), ("Ann", ann)].map(
       ((name, customer)) => model.Job { id: add_job(name), customer }
@@ -1983,6 +1992,7 @@ test "a random history of payments and transfers is as the model says, and agree
         else => history.try_document(at, pricing)
       }
 
+      if has_corrections and history.rng.below(3) == 0 { history.try_correcting(at) }
       if step % 50 == 49 { _ = history.try_closing() }
       expect_balance_as_modeled(history.books.jobs[at])
       if step % 35 == 34 {

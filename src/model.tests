@@ -60,6 +60,11 @@ pub fn Job.takes_money_of(self, customer: Int) -> Bool {
   @customer == customer and not @lines().is_empty()
 }
 
+// Whether a payment or a transfer has put money on it, or taken any off.
+pub fn Job.shares_money(self) -> Bool {
+  @papers.any(paper => (paper.payment else paper.origin else paper.made) is not none)
+}
+
 pub fn Job.due(self) -> Int {
   asked = if @is_invoiced() { @total() - @sum(:write_off) } else { min(@sum(:deposit), @total()) }
   max(asked - @received(), 0)

@@ -15,9 +15,9 @@ def priced(date, rate):
 
 
 with running() as server:
-    def timed(token, path, body=None):
+    def timed(token, path, body=None, method=None):
         started = time.monotonic()
-        reply = server.call(token, path, body)
+        reply = server.call(token, path, body, method=method)
         print(f"{time.monotonic() - started:6.2f} s  {path}", flush=True)
         return reply
 
@@ -46,7 +46,12 @@ with running() as server:
     timed(accountant, f"{job}/entries")
     timed(accountant, f"{job}/documents")
 
+    before = timed(accountant, job)
+    corrected = {"customer": "😀" * 200, "title": "😀" * 200}
+    timed(OWNER, job, corrected, "PATCH")
+
     shown = timed(accountant, job)
+    assert shown == {**before, **corrected, "customer_id": 2}
     assert timed(accountant, "/periods/1") == closed
     assert shown["status"] == "paid"
     assert closed["tax"] + timed(accountant, "/periods/2")["tax"] == shown["tax"]

@@ -8,12 +8,13 @@ class Server:
     def __init__(self, port):
         self.port = port
 
-    def call(self, token, path, body=None, timeout=180):
-        """Gets `path`, or posts `body` to it, and fails unless that works."""
+    def call(self, token, path, body=None, timeout=180, method=None):
+        """Gets `path`, or sends `body` to it, and fails unless that works."""
         request = urllib.request.Request(
             f"http://127.0.0.1:{self.port}{path}",
             data=None if body is None else json.dumps(body).encode(),
             headers={"authorization": f"Bearer {token}", "content-type": "application/json"},
+            method=method,
         )
         try:
             with urllib.request.urlopen(request, timeout=timeout) as reply:
