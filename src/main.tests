@@ -2302,6 +2302,24 @@ test "whatever fails, a correction changes both fields or neither, and is made u
   })
 }
 
+// The lock is the one that a payment without parts takes. Each wait runs out of time.
+test "no job joins a customer while all of their jobs are being paid" {
+  with_server(() => {
+    _ = open_customers()
+    with db.Pool = db.new_pool(), db.Db = test_db.of_scene() {
+      db.transaction_no_retry(tx => {
+        _ = tx.one<Text>("select set_config('idle_in_transaction_session_timeout', '0', true)")
+        _ = tx.all<Int>("select id from customer where id = {ann} for no key update")
+        expect move_to(3, "Cy").status() == 200
+        expect move_to(3, "Ann").status() == 503 and admin().post("/jobs", kitchen).status() == 503
+        expect columns(admin().get("/jobs?customer_id={ann}"), ["id"]) == ["1", "2"]
+      })
+    }
+
+    expect move_to(3, "Ann").int_at("customer_id") == ann
+  })
+}
+
 test "one customer doesn't wait for another" {
   with_server(() => {
     (bo, _) = open_customers()
