@@ -45,19 +45,18 @@ pub fn of_job(edit tx: Tx, job_id: Int) -> Int {
 
 data Customer is Json, Row { id: Int, name: Text, received: Money, due: Money, held: Money }
 
-fn with_totals() -> sql.Rows<Customer> {
+fn with_totals(least_jobs: Int = 0) -> sql.Rows<Customer> {
   """
     select customer.id, customer.name, totals.* from {access.customers()}
     cross join lateral (
       select coalesce(sum(received), 0) as received, coalesce(sum(due), 0) as due,
         coalesce(sum(held), 0) as held
-      from {access.jobs()} where job.customer_id = customer.id) totals
+      from {access.jobs()} where job.customer_id = customer.id having count(*) >= {least_jobs}) totals
     """
 }
 
 fn list_customers(_: SignedIn<Text>, paging: owned.Wanted<100>) -> Page<Customer> {
-  with_jobs = with_totals().where("id in (select job.customer_id from {access.jobs()})")
-  db.page<Customer>(with_jobs, "id", paging.page())
+  db.page<Customer>(with_totals(least_jobs: 1), "id", paging.page())
 }
 
 fn show_customer(_: SignedIn<Text>, id: Int) -> Customer {
