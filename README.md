@@ -27,6 +27,9 @@ another of their jobs, where it makes a receipt of its own date. On its own job 
 and what this page says of refunds there is true of it too. Every receipt and entry shows the
 `first_receipt_id` by which its money came in, and that receipt's `payment_id`, if it has one.
 
+The owner can **correct** a job's `customer` or `title` at any time, which changes no amount, entry or
+report. The job joins the customer with that name, and takes its own receipts and refunds along.
+
 ## Running it
 `stet build` writes the program to tmp/main. It needs Postgres 14 or later, and these settings:
 
@@ -82,6 +85,7 @@ reference. Its `date` is from 2000-01-01 to tomorrow.
 | Role | Route | Body |
 |-|-|-|
 | Owner | `POST /jobs` | `customer`, `title` |
+| | `PATCH /jobs/:id` | `customer`, `title` or both. The reply is the job as it's listed |
 | | `POST /jobs/:id/quotes` | `date`, and `lines` of `description`, `net` and `rate` |
 | | `POST /jobs/:id/deposits` | `date`, `amount` |
 | | `POST /jobs/:id/invoices` | As for a quote. To correct one, add `replaces` with its id |
@@ -106,7 +110,7 @@ reference. Its `date` is from 2000-01-01 to tomorrow.
 | `GET /documents/:id` | A receipt, a cause or any other document, with its lines |
 | `GET /jobs/:id` | What's `paid`, `due`, `held` and `written_off`, and how each line and receipt stands |
 | `GET /jobs?status=&customer_id=` | Jobs that are `new`, `quoted`, `invoiced`, `paid` or `written_off`, or are one customer's |
-| `GET /customers`, `/customers/:id` | Each one's `name`, and what their jobs have `received`, `due` and `held` |
+| `GET /customers`, `/customers/:id` | Each one's `name`, and what their jobs have `received`, `due` and `held`. The list leaves out those with no jobs |
 | `GET /customers/:id/money` | What crossed the bank account, by date: each unvoided `payment`, directly entered `receipt` and `refund` |
 | `GET /payments/:id` | A payment, with `entered_by`, `is_voided` and its `receipts` |
 | `GET /jobs/:id/documents`, `/jobs/:id/entries`, `/periods`, `/accounts` | Those lists |
@@ -119,6 +123,10 @@ If one job refuses its share of a payment, a transfer or a void of either, nothi
 409 has that `job_id`. Another customer's job is refused as `other_customer`. A receipt that a payment
 or a transfer made can't be voided alone (`is_part`), nor while a refund or a transfer from it stands
 (`in_use`).
+
+Correcting a job to another customer is refused as `shared_money` while it has an unvoided part of a
+payment, or an unvoided transfer to or from it, since that money would go to someone else. The
+bookkeeper has to void those first, and enter them again afterward.
 
 **An owner can take any account's token,** and act in that person's name. Only the end of their own
 token shows that it happened.
@@ -139,7 +147,8 @@ those have to fit too, counting only the days with a refund. Void one to stop it
 A payment takes as long as a receipt on each of its jobs would, one after another. Closing a period
 waits for it, and every new document waits for that close. Requests that wait for their turn each
 hold one of the database's connections, so a pile of them for one customer can hold up others.
-`SQL_POOL` sets how many there are, which is 16 by default.
+`SQL_POOL` sets how many there are, which is 16 by default. A correction waits for any payment on its
+job, and meanwhile holds up payments without parts by the customer that it names.
 
 ## What's proved, and what isn't
 **Proved,** for any documents and lines that are loaded for a job, and any earlier entries, of a
@@ -176,6 +185,9 @@ calculation that finishes:
   left. A receipt can't be voided while either stands.
 - As of any day before a transfer's date, both jobs have kept what they had. From that day, one has
   exactly its amount less and the other exactly that much more.
+- A job passes the check for changing its customer just when no part of a payment, and no transfer,
+  stands on it. Then all the money that it has, up to any day, is its directly entered receipts less
+  its refunds.
 
 The proofs stop at SQL. They don't show that the right rows are loaded, or that what's worked out is
 stored and reported.
@@ -188,24 +200,27 @@ twice. The database refuses any change that would break one of these:
   job's refunds or credits. It's booked on the day given above, and never in a closed period.
 - Periods have no gap or overlap, the first has no start, and they're closed in order.
 - A job's entries add up to its balance, and a paid job's tax is all collected.
-- A payment's receipts add up to it, have its date, are on its customer's jobs, and are voided together.
-- A transfer has one receipt, of its date and amount, on another job of the same customer. That has
-  the same first receipt and payment as the one that it came from. The two are voided together, and
-  before the one that it came from.
+- A payment's receipts add up to it, have its date, and are voided together. Until then, they're on
+  its customer's jobs.
+- A transfer has one receipt, of its date and amount, on another job. That has the same first receipt
+  and payment as the one that it came from. The two are voided together, and before the one that it
+  came from. Until then, both jobs are one customer's.
+- No two customers have the same name, and a job's `customer` is its customer's name.
 
 **Only tested:** Loading a job's documents, lines and earlier entries, and storing each new entry on
 the receipt, line and day that it was worked out for. Which line gets a payment's odd cent. Reports,
 lists and `corrects_period_id`. Opening older books. A job's status and what's due on it. A customer's
-sums, and that their list of money agrees with their jobs on every day. The limits on a job's size and
-on dates, and other refusals. Roles, crashes and retries. That requests which come at once take turns
-on their jobs and on the periods, and that one customer's don't wait for another's locks. That no reply
-depends on another account's token.
+sums, and that their list of money agrees with their jobs on every day. That correcting a job changes
+no amount, entry or report. The limits on a job's size and on dates, and other refusals. Roles, crashes
+and retries. That requests which come at once take turns on their jobs and on the periods, and that one
+customer's don't wait for another's locks. That no reply depends on another account's token.
 
 Random histories of two jobs, with every kind of document and periods of varied lengths, are compared
 with a plain model, entry by entry and report by report. So are histories of two customers' payments
-and transfers. The scripts in test/ run two copies at once, and a job with the most lines and
-receipts, both alone and while other jobs are being paid. They also take two jobs to the limit on
-size. The one in slow/, which is run by hand, pays 50 of the largest jobs at once.
+and transfers, with and without jobs that move between them. The scripts in test/ run two copies at
+once, and a job with the most lines and receipts, both alone and while other jobs are being paid. They
+also take two jobs to the limit on size. The one in slow/, which is run by hand, pays 50 of the largest
+jobs at once.
 
 ## The code
 In src/, money, spread, ledger, balance, job and split hold the rules, and use no database. books and entries
