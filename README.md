@@ -151,46 +151,52 @@ hold one of the database's connections, so a pile of them for one customer can h
 job, and meanwhile holds up payments without parts by the customer that it names.
 
 ## What's proved, and what isn't
-**Proved,** for any documents and lines that are loaded for a job, and any earlier entries, of a
-calculation that finishes:
+The proofs cover the calculations, for any job and whatever entries it already has. They don't show
+that a calculation finishes, that each route calls the right one, that the right rows are loaded, or
+that the answer is stored and reported. Below, money that's **kept** is what was received, less
+refunds and transfers out. Every job is **up to date**, except one from older books that's still
+waiting for its next document (see "Running it").
+
+**Proved of a job's tax:**
 - Once the money that's kept covers the lines, less credits, the job's entries add up to their tax
   exactly. Until then, they add up to no more than that.
-- A receipt's tax comes only out of what's kept from it. A voided or fully refunded one is left with
-  none, and no other kind of document has any.
-- Entering a write-off, or asking for a deposit, adds no entry to a ledger that's up to date.
-- Every cent that's kept is on a line or held, and none is held while a line is open. No line is
-  overpaid, and the tax on each is in proportion to how much of it is paid, to the nearest cent.
-- For any day, receipt and line, the entries that are effective up to that day add up to what that
-  receipt pays of that line as of that day, in gross and in tax. Their tax comes only out of what had
-  been received and kept from it by then.
-- No entry is empty, and a document adds at most one for each receipt, line and day.
+- Tax comes only out of what's kept from a receipt. A voided or fully refunded one is left with none.
+- Every cent that's kept is on a line or held, and none is held while a line isn't fully paid. No line
+  is overpaid, and the tax on each is in proportion to how much of it is paid, to the nearest cent.
+- Earlier money pays first, by its date and then by the order in which it was entered.
+- A receipt is split among the lines in proportion to what's still unpaid on each, to within a cent.
+  Its tax on a line is what it adds to that line's rounded tax.
+- Money goes to the lines of the last invoice that isn't voided, or else of the last such quote. Any
+  other line is left with nothing on it.
+- On a job that's up to date, a write-off or a request for a deposit adds no entry.
+
+**Proved of its days:**
+- The entries that are effective up to any day add up to what each receipt pays of each line as of
+  that day, in gross and in tax. That tax comes only out of what had been received and kept by then.
 - On a job that's up to date, a new receipt, refund or credit changes none of those sums for a day
   before its own date.
-- Earlier money pays first, by its date and then by the order in which it was entered.
-- What one receipt pays of one line is less than a cent from its proportion of what was then open.
-  Its tax there is just what it adds to that line's rounded tax.
-- The lines to charge are those of the last invoice that isn't voided, or else of the last such
-  quote. Any other line is left with nothing on it, from any receipt.
-- An entry is booked on its effective day, unless that's closed. Then it's the first day that isn't.
+- An entry is booked on its effective day or, if that's closed, on the first day that isn't.
+- No entry is empty, and a document adds at most one for each receipt, line and day.
+
+**Proved of lines and credits:**
 - A quote's or an invoice's line has the price and the rate that were asked for, and its tax is that
   rate of that price, to the nearest cent.
-- A credit takes no more than is left of a line, and one for all of that takes all of the tax.
-- If a line is taxed at its rate, to the nearest cent, then so is what a credit leaves of it. That
-  doesn't cover voiding a credit, which gives back just the tax that it took.
-- A payment's parts add up to it exactly. The bookkeeper's own pass that check just when they do, and
-  name 1 to 50 different jobs.
-- Without parts, each job in the list of what's due is paid in turn, and none is overpaid unless the
-  payment is more than all of them. Finding those jobs and putting the oldest first is only tested.
-- A refund or a transfer can be drafted just when its receipt stands, is no later, and has that much
-  left. A receipt can't be voided while either stands.
-- As of any day before a transfer's date, both jobs have kept what they had. From that day, one has
-  exactly its amount less and the other exactly that much more.
-- A job passes the check for changing its customer just when no part of a payment, and no transfer,
-  stands on it. Then all the money that it has, up to any day, is its directly entered receipts less
-  its refunds.
+- A credit takes no more than is left of a line, and one for all of that takes all of the tax. Refusing
+  a credit that names the same line twice is only tested.
+- If a line is taxed at its rate, to the nearest cent, then so is what a new credit leaves of it. That
+  counts all of its credits, whatever their dates. Voiding a credit can leave the line off its rate.
 
-The proofs stop at SQL. They don't show that the right rows are loaded, or that what's worked out is
-stored and reported.
+**Proved of payments, refunds and transfers:**
+- A payment's parts add up to it exactly. Parts that the bookkeeper gives are valid if, and only if,
+  they add up and name 1 to 50 different jobs.
+- A payment without parts pays the jobs that have something due in turn, and overpays none unless it's
+  more than all that's due. Finding those jobs and putting the oldest first is only tested.
+- A receipt allows a refund or a transfer if, and only if, it isn't voided, isn't dated later, and has
+  that much left. It then can't be voided until that refund or transfer is.
+- Before a transfer's date, both jobs have kept what they had. From that day, one has exactly its
+  amount less and the other exactly that much more.
+- A job may change its customer if, and only if, it has no unvoided part of a payment and no unvoided
+  transfer to or from it. So all that it takes along is its directly entered receipts, less refunds.
 
 **Checked at run time:** A job's documents and lines are loaded in order of their ids, with none
 twice. The database refuses any change that would break one of these:
