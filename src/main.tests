@@ -432,8 +432,8 @@ test "goods that come back one at a time leave the rest of the line taxed at its
 
 // ## Write-offs
 
-fn write_off(job: Int, amount: Str) -> Reply {
-  admin().post("/jobs/{job}/write-offs", money_on("2027-02-20", amount))
+fn write_off(job: Int, amount: Str, date: Str = "2027-02-20") -> Reply {
+  admin().post("/jobs/{job}/write-offs", money_on(date, amount))
 }
 
 test "what's written off creates no tax, unless it's paid after all" {
@@ -586,13 +586,20 @@ test "a document is voided once, by its own role, when nothing depends on it" {
 
 // ## Effective days
 
-// The quarters of 2026 have the ids 1 to 4. Job 1 has an invoice of 1,000.00 at 20%, and any more
-// lines, as document 1. Returns a bookkeeper and an accountant.
-fn open_quarters(more_lines: List<(Str, Str)> = []) -> (TestClient, TestClient) {
+// The quarters of 2026 have the ids 1 to 4. Returns a bookkeeper and an accountant.
+fn open_year() -> (TestClient, TestClient) {
   (bo, cy) = (add_person("bo", "bookkeeper"), add_person("cy", "accountant"))
   for end in ["03-31", "06-30", "09-30", "12-31"] { _ = add_period(cy, "2026-{end}") }
-  _ = invoice(add_job(), [("1000", "20")] + more_lines, date: "2026-03-01")
   (bo, cy)
+}
+
+fn first_quarters_tax() -> Text { admin().get("/periods/1").json_at("tax") }
+
+// Adds to `open_year`. Job 1 has an invoice of 1,000.00 at 20%, and any more lines, as document 1.
+fn open_quarters(more_lines: List<(Str, Str)> = []) -> (TestClient, TestClient) {
+  people = open_year()
+  _ = invoice(add_job(), [("1000", "20")] + more_lines, date: "2026-03-01")
+  people
 }
 
 fn pay_in_march(bo: TestClient) -> Int { receive(bo, 1, "1200", "2026-03-05").int_at("id") }
@@ -1131,6 +1138,67 @@ test "payments without parts that come at once take turns" {
     expect tasks.map_index(20, _ => pay_dues(bo, "100").status()).all(status => status == 201)
     expect balance_of(2, ["received"]) == "1050.00" and balance_of(1, ["received"]) == "950.00"
     expect tax_by_period() == ["208.33", "0.00", "0.00"]
+  })
+}
+
+// ## Paying what was written off
+
+// Ann's job 1 has an invoice of 100.00 at 20%, with this much written off. Returns a bookkeeper.
+fn open_with_a_write_off(amount: Str, has_second_job: Bool = true) -> TestClient {
+  (bo, _) = open_year()
+  _ = invoice(add_job(), [("100", "20")], date: "2026-02-01")
+  _ = write_off(1, amount, "2026-03-02")
+  if has_second_job { _ = invoice(add_job(), [("50", "0")], date: "2026-03-01") }
+  bo
+}
+
+test "a payment without parts pays what's due, and then what was written off" {
+  (amount, parts, jobs, tax) = each(
+    ("170", "1 120.00, 2 50.00", "paid 0.00 0.00, paid 0.00 0.00", "20.00"),
+    ("50", "2 50.00", "written_off 120.00 0.00, paid 0.00 0.00", "0.00"),
+    ("110", "1 60.00, 2 50.00", "written_off 60.00 0.00, paid 0.00 0.00", "10.00"),
+    ("200", "1 120.00, 2 80.00", "paid 0.00 0.00, paid 0.00 30.00", "20.00"),
+  )
+
+  with_server(() => {
+    expect parts_of(pay_dues(open_with_a_write_off("120"), amount)).join(", ") == parts
+    expect columns(admin().get("/jobs"), ["status", "written_off", "held"]).join(", ") == jobs
+    expect first_quarters_tax() == tax
+  })
+}
+
+test "a job that's partly written off gets one receipt for both" {
+  with_server(() => {
+    expect parts_of(pay_dues(open_with_a_write_off("48"), "140")) == ["1 90.00", "2 50.00"]
+    expect balance_of(1, ["written_off"]) == "30.00" and first_quarters_tax() == "15.00"
+  })
+}
+
+test "with nothing due, what's left over is held on the last written-off job" {
+  with_server(() => {
+    bo = open_with_a_write_off("120", has_second_job: false)
+    expect parts_of(pay_dues(bo, "130")) == ["1 130.00"]
+    expect balance_of(1, ["held"]) == "10.00" and first_quarters_tax() == "20.00"
+    expect pay_dues(bo, "1").text_at("code") == "nothing_to_pay"
+  })
+}
+
+test "a written-off job counts once toward the 50, and only if the money reaches it" {
+  with_server(() => {
+    bo = add_person("bo", "bookkeeper")
+
+    // Jobs 1 to 52 are all written off, and the 49 after them are half written off.
+    for job in 1..=101 {
+      _ = invoice(
+        add_job(),
+        [("2", "0")],
+        date: if job is 2..=52 { "2027-01-11" } else { "2027-01-10" },
+      )
+      _ = write_off(job, if job <= 52 { "2" } else { "1" })
+    }
+
+    expect pay_dues(bo, "100.01").text_at("code") == "too_many_jobs"
+    expect parts_of(pay_dues(bo, "100")) == ["1 2.00"] + List.filled_by(49, at => "{53 + at} 2.00")
   })
 }
 
