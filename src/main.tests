@@ -1604,6 +1604,15 @@ fn accepted(reply: Reply, is_allowed: Bool) -> Int? {
 // a job's position in the model.
 type History { books: Books, rng: random.Rng, bo: TestClient, cy: TestClient }
 
+fn History.new(take jobs: List<model.Job>, seed: Int) -> History {
+  History {
+    books: Books { jobs },
+    rng: random.new(seed),
+    bo: add_person("bo", "bookkeeper"),
+    cy: add_person("cy", "accountant"),
+  }
+}
+
 // Tiny amounts make for ties and odd cents.
 fn History.any_cents(edit self) -> Int {
   most = if @rng.below(3) == 0 { 9 } else { 9000 }
@@ -1674,8 +1683,8 @@ fn History.try_credit(edit self, at: Int) -> ()? {
   @books.add(at, Paper { id, kind: :credit, day, about, lines })
 }
 
-fn History.try_write_off(edit self, at: Int) -> ()? {
-  (job, cents) = (copy @books.jobs[at], @any_cents())
+fn History.try_write_off(edit self, at: Int, cents: Int) -> ()? {
+  job = copy @books.jobs[at]
   about = try job.all(:invoice).last().map(paper => paper.id)
   id = try accepted(write_off(job.id, in_dollars(cents)), cents <= job.due())
   @books.add(at, Paper { id, kind: :write_off, cents, about })
@@ -1726,12 +1735,12 @@ fn History.throw_away(edit self, voided: [(Int, Paper)]) {
   }
 }
 
-// The customer is that of the job at `at`.
-fn History.try_payment(edit self, at: Int) -> ()? {
+// The customer is that of the job at `at`. With parts, another job gets some cents too.
+fn History.try_payment(edit self, at: Int, first_cents: Int, has_parts: Bool) -> ()? {
   (jobs, day) = (copy @books.jobs, @any_day())
   customer = jobs[at].customer
-  var cents = @any_cents(), parts = @books.split(customer, cents)
-  reply = if @rng.below(3) > 0 {
+  var cents = first_cents, parts = @books.split(customer, cents)
+  reply = if not has_parts {
     pay_dues(@bo, in_dollars(cents), as_date(day), customer)
   } else {
     parts = [(at, cents), ((at + 1 + @rng.below(jobs.size - 1)) % jobs.size, @any_cents())]
@@ -1785,7 +1794,7 @@ fn History.try_document(edit self, at: Int, pricing: model.Kind) -> ()? {
   match @rng.below(12) {
     0 | 1 => @try_pricing(at, pricing)
     2 | 3 => if pricing == :quote { @try_deposit(at) } else { @try_credit(at) }
-    4 => @try_write_off(at)
+    4 => @try_write_off(at, @any_cents())
     5 => @try_refund(at)
     6 | 7 => @try_void(at)
     8 => if @rng.below(2) == 0 { @try_deposit(at) } else { @try_refund(at) }
@@ -1945,7 +1954,7 @@ fn expect_balance_as_modeled(job: model.Job) {
     job.parts().sum(part => part.tax),
     job.received() - paid,
     job.due(),
-    min(job.sum(:write_off), job.total() - paid),
+    job.written_off(),
   ]
 
   fields = ["total", "tax", "paid", "tax_collected", "held", "due", "written_off"]
@@ -1956,13 +1965,7 @@ test "a random history is reported as the model says, and adds up to the tax onc
   set_time_limit(5m)
   seed = each(0..12)
   with_server(() => {
-    var history = History {
-      books: Books { jobs: [model.Job { id: add_job() }, model.Job { id: add_job() }] },
-      rng: random.new(seed),
-      bo: add_person("bo", "bookkeeper"),
-      cy: add_person("cy", "accountant"),
-    }
-
+    var history = History([model.Job { id: add_job() }, model.Job { id: add_job() }], seed)
     for step in 0..110 {
       at = history.rng.below(2)
       _ = match history.rng.below(20) {
@@ -2040,19 +2043,13 @@ test "a random history of payments and transfers is as the model says, and agree
     jobs = [("Ann", ann), ("Bob", bob), ("Ann", ann), ("Ann", ann)].map(
       ((name, customer)) => model.Job { id: add_job(name), customer }
     )
-    var history = History {
-      books: Books { jobs },
-      rng: random.new(seed),
-      bo: add_person("bo", "bookkeeper"),
-      cy: add_person("cy", "accountant"),
-    }
-
+    var history = History(jobs, seed)
     for _ in 0..3 { history.add_period(24) }
     for step in 0..140 {
       at = history.rng.below(4)
       pricing: model.Kind = if step < 15 * at { :quote } else { :invoice }
       _ = match history.rng.below(12) {
-        0 | 1 => history.try_payment(at)
+        0 | 1 => history.try_payment(at, history.any_cents(), has_parts: history.rng.below(3) == 0)
         2 | 3 | 4 => history.try_transfer(at)
         5 => history.try_voiding_payment(at)
         6 => history.try_void(at, only_transfers: true)
@@ -2069,6 +2066,54 @@ test "a random history of payments and transfers is as the model says, and agree
         for customer in [ann, bob] { expect_money_to_be_real(customer) }
       }
     }
+  })
+}
+
+data Unpaid is Json { due: Money, written_off: Money }
+data UnpaidItems is Json { items: List<Unpaid> }
+
+// Returns the cents that all jobs show as due, and as due or written off.
+fn cents_unpaid() -> (Int, Int) {
+  jobs = get<UnpaidItems>("/jobs").items
+  (jobs.sum(job => job.due.units), jobs.sum(job => job.due.units + job.written_off.units))
+}
+
+// The job is left new or quoted, or is invoiced with none, some or all of that written off.
+fn History.leave_unpaid(edit self, at: Int) {
+  if @rng.below(4) == 0 {
+    if @rng.below(4) > 0 { _ = @try_pricing(at, :quote) }
+    _ = @try_deposit(at)
+    return
+  }
+
+  _ = @try_pricing(at, :invoice)
+  if @rng.below(3) == 0 { _ = @try_receipt(at, @any_cents()) }
+  due = max(@books.jobs[at].due(), 1)
+  _ = match @rng.below(4) {
+    0 => none
+    1 => @try_write_off(at, 1 + @rng.below(due))
+    else => @try_write_off(at, due)
+  }
+}
+
+test "every cent of a payment without parts pays something, while anything is due or written off" {
+  set_time_limit(5m)
+  seed = each(0..30)
+  with_server(() => {
+    var history = History(List.filled_by(5, _ => model.Job { id: add_job() }), seed)
+    history.add_period(today + 1 - first_day)
+    for at in 0..5 { history.leave_unpaid(at) }
+    for _ in 0..4 {
+      (due, unpaid) = cents_unpaid()
+      near = [history.rng.below(unpaid + 1), due, unpaid][history.rng.below(3)]
+      cents = max(near + history.rng.below(3) - 1, 1)
+      _ = history.try_payment(0, cents, has_parts: false)
+
+      // This needs no model.
+      expect cents_unpaid() == (max(due - cents, 0), max(unpaid - cents, 0))
+    }
+
+    expect_reports_as_modeled(history.books)
   })
 }
 

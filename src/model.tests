@@ -70,6 +70,8 @@ pub fn Job.due(self) -> Int {
   max(asked - @received(), 0)
 }
 
+pub fn Job.written_off(self) -> Int { min(@sum(:write_off), max(@total() - @received(), 0)) }
+
 pub fn Job.kept(self, receipt: Paper) -> Int {
   receipt.cents - @all(:refund).filter(paper => paper.about == receipt.id).sum(paper => paper.cents)
 }
@@ -192,19 +194,22 @@ pub fn Books.entries_in(self, period: Period) -> List<Entry> {
 
 // Returns the position and the cents of each job that a payment without parts would pay.
 pub fn Books.split(self, customer: Int, cents: Int) -> List<(Int, Int)> {
-  owing = List
+  own = List
     .filled_by(@jobs.size, at => at)
-    .filter(at => @jobs[at].customer == customer and @jobs[at].due() > 0)
+    .filter(at => @jobs[at].customer == customer)
     .sorted_by(at => (@jobs[at].basis()?.day else 0, @jobs[at].id))
-  var parts = List<(Int, Int)>(), left = cents
-  for at in owing {
-    share = min(left, @jobs[at].due())
-    if share > 0 { parts.push((at, share)) }
+  dues = own.map(at => (at, @jobs[at].due())).filter(debt => debt.1 > 0)
+  write_offs = own.map(at => (at, @jobs[at].written_off())).filter(debt => debt.1 > 0)
+  (last, _) = (dues.last() else write_offs.last()) else return []
+
+  var shares = List.filled(@jobs.size, 0), left = cents
+  for (at, most) in dues + write_offs + [(last, cents)] {
+    share = min(left, most)
+    shares[at] += share
     left -= share
   }
 
-  if parts.pop() is some((at, share)) { parts.push((at, share + left)) }
-  parts
+  own.map(at => (at, shares[at])).filter(part => part.1 > 0)
 }
 
 // Returns each paper that passes `test`, with its job's position.
