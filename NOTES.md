@@ -36,6 +36,8 @@
 14. Correcting a job changes no amount on it, no entry and no period's report.
 15. Jobs with exactly the same `customer` belong to one customer, even when corrections and new jobs
     come at once.
+16. A payment without parts overpays no job unless it's more than all that the customer has due and
+    written off.
 
 ## Other rules
 - One server keeps one business's books, in one currency. No role includes another, so an owner who
@@ -87,8 +89,9 @@
   or from it, even if that money has been refunded. A voided payment stays with whoever made it.
 - A customer with no jobs isn't listed, but keeps their id and can be read by it.
 - A part or a transfer for a job that doesn't exist is refused as `other_customer` too.
-- A payment without parts goes by what's due when it's entered, whatever its own date. If one of
-  those jobs refuses its share, the payment is refused, and doesn't pass over that job.
+- A payment without parts goes by what's due and written off when it's entered, whatever its own
+  date. Its receipts are in the order of their jobs, oldest first. If one of those jobs refuses its
+  share, the payment is refused, and doesn't pass over that job.
 - A transfer's receipt has the transfer's note. Moved money pays in the order of that receipt's date,
   and not of the day that it first came in.
 - A customer's list of money shows a refund as a positive amount. One day's payments come first, then

@@ -116,8 +116,10 @@ reference. Its `date` is from 2000-01-01 to tomorrow.
 | `GET /jobs/:id/documents`, `/jobs/:id/entries`, `/periods`, `/accounts` | Those lists |
 
 A payment without `parts` pays what's due on the customer's jobs, oldest first: by the date of the
-current invoice, or else quote, and then by id. What's left over goes to the last of them. It's
-refused as `nothing_to_pay` if nothing is due, and as `too_many_jobs` if it would reach over 50.
+current invoice, or else quote, and then by id. Then it pays what's `written_off`, in the same order.
+What's left over goes to the last job that had something due, or else to the last written-off one.
+Each job gets one receipt at most. The payment is refused as `nothing_to_pay` if nothing is due or
+written off, and as `too_many_jobs` if it would reach over 50 jobs.
 
 If one job refuses its share of a payment, a transfer or a void of either, nothing is stored, and the
 409 has that `job_id`. Another customer's job is refused as `other_customer`. A receipt that a payment
@@ -189,8 +191,9 @@ waiting for its next document (see "Running it").
 **Proved of payments, refunds and transfers:**
 - A payment's parts add up to it exactly. Parts that the bookkeeper gives are valid if, and only if,
   they add up and name 1 to 50 different jobs.
-- A payment without parts pays the jobs that have something due in turn, and overpays none unless it's
-  more than all that's due. Finding those jobs and putting the oldest first is only tested.
+- A payment without parts pays what's due on each job in turn, and then what's written off. It overpays
+  none unless it's more than all of that, and then the rest goes to the job that's given above. Finding
+  those jobs and putting the oldest first is only tested.
 - A receipt allows a refund or a transfer if, and only if, it isn't voided, isn't dated later, and has
   that much left. It then can't be voided until that refund or transfer is.
 - Before a transfer's date, both jobs have kept what they had. From that day, one has exactly its

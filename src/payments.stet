@@ -14,7 +14,7 @@ import ./books
 import ./customers
 import ./document { Document, Draft, Label, NewDate, Note }
 import ./money { Amount, Money }
-import ./split { Due, Part }
+import ./split { Part, Unpaid }
 
 pub fn add_routes(edit router: http.Router<Text>) {
   router.query("GET /payments/:id", show_payment)
@@ -62,7 +62,7 @@ data NewPayment is Json { date: NewDate, amount: Amount, note: Note = "", parts:
 fn add_payment(by: Bookkeeper, edit tx: Tx, id: Int, new: NewPayment) -> Created<WithReceipts> {
   books.refuse_future(new.date)
   customers.must_exist(edit tx, id)
-  parts = new.parts else split.in_turn(new.amount, oldest_dues(edit tx, by, id))
+  parts = new.parts else split.in_turn(new.amount, unpaid_jobs(edit tx, by, id))
   split.refuse_bad_parts(new.amount, parts)
 
   locked = books.lock(edit tx, by.author, id, parts.map(part => part.job_id))
@@ -84,17 +84,17 @@ fn add_payment(by: Bookkeeper, edit tx: Tx, id: Int, new: NewPayment) -> Created
   Created(with_receipts(edit tx, payment_id))
 }
 
-// Returns what's due on the customer's jobs, by the date of each one's current invoice, or else
-// quote. It stays so until the commit. One more than a payment may reach shows if it would.
-fn oldest_dues(edit tx: Tx, by: Bookkeeper, customer_id: Int) -> List<Due> {
+// Returns what's due or written off on the customer's jobs, by the date of each one's current
+// invoice, or else quote. It stays so until the commit.
+fn unpaid_jobs(edit tx: Tx, by: Bookkeeper, customer_id: Int) -> List<Unpaid> {
   books.lock_every_job(edit tx, by, customer_id)
-  tx.all<Due>("""
-    select id as job_id, due from {access.jobs()} where customer_id = {customer_id} and due > 0
+  tx.all<Unpaid>("""
+    select id as job_id, due, written_off from {access.jobs()}
+    where customer_id = {customer_id} and (due > 0 or written_off > 0)
     order by (
       select basis.date from {books.documents()} basis
       where basis.job_id = job.id and basis.kind in ('invoice', 'quote') and basis.voided_by is null
       order by basis.kind = 'invoice' desc, basis.id desc limit 1), id
-    limit {split.max_parts + 1}
     """)
 }
 

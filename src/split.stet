@@ -2,12 +2,12 @@
 import error
 import json { Json }
 import sql { Row }
-import ./money { Amount, Money }
+import ./money { Amount, Money, Price }
 
 pub data Part is Json { job_id: Int, amount: Amount }
 
 // The most jobs that one payment may reach.
-pub const max_parts = 50
+const max_parts = 50
 
 // Fails unless the parts are a way to divide `amount`.
 pub fn refuse_bad_parts(amount: Amount, parts: [Part]) {
@@ -25,50 +25,129 @@ pub fn refuse_bad_parts(amount: Amount, parts: [Part]) {
   }
 }
 
-pub data Due is Row { job_id: Int, due: Money } where due > 0
+// What a customer hasn't paid on one job.
+pub data Unpaid is Row { job_id: Int, due: Money, written_off: Money }
+  where due >= 0 and written_off >= 0 and (due > 0 or written_off > 0)
 
-// Pays each of `dues` in turn until the money runs out. The last also gets whatever is left over.
-pub fn in_turn(amount: Amount, dues: [Due]) -> List<Part> {
-  claim fails == (dues.is_empty() or (dues.size > 50 and amount.units > cents_due(dues[..50])))
+// Returns a part for each of `jobs` that gets a share of the money, in the same order.
+pub fn in_turn(amount: Amount, jobs: [Unpaid]) -> List<Part> {
+  claim fails == (jobs.is_empty() or shares_of(amount, jobs).count(each => each.amount > 0) > 50)
+  claim if succeeds {
+    result == shares_of(amount, jobs).filter_map(each => each.as_part())
+  }
 
   // No cent is made or lost.
   claim if succeeds { cents_in(result) == amount.units }
 
-  // No job is passed over, and one gets nothing until those before it have just what's due.
-  claim if succeeds {
-    1 <= result.size <= min(dues.size, 50) and every i, part in result {
-      part.job_id == dues[i].job_id and (i == result.size - 1 or part.amount == dues[i].due)
+  // No job is overpaid while another has something due or written off.
+  claim if succeeds and amount.units <= cents_due(jobs) + cents_written_off(jobs) {
+    every part in result {
+      any job in jobs {
+        job.job_id == part.job_id and part.amount <= job.due + job.written_off
+      }
     }
   }
 
-  // No job is overpaid while another has something due.
-  claim if succeeds and amount.units <= cents_due(dues) {
-    every i, part in result { part.amount <= dues[i].due }
+  if jobs.is_empty() {
+    fail error.conflict("nothing is due or written off", code: "nothing_to_pay")
   }
 
-  if dues.is_empty() {
-    fail error.conflict("nothing is due", code: "nothing_to_pay")
-  }
-
-  var parts = List<Part>(), left: Money = amount
-  for at, each in dues {
-    invariant parts.size == at and at <= max_parts and at < dues.size and left > 0
-    invariant cents_in(parts) == cents_due(dues[..at])
-      and cents_in(parts) + left.units == amount.units
-
-    if at == max_parts {
-      fail error.conflict("that would pay over {max_parts} jobs", code: "too_many_jobs")
-    }
-
-    share = if at == dues.size - 1 { left } else { min(left, each.due) }
-    parts.push(Part { job_id: each.job_id, amount: share })
-    left -= share
-    if left == 0 { break }
+  shares = shares_of(amount, jobs)
+  parts = shares.filter_map(each => each.as_part())
+  proof parts_add_up(shares)
+  if parts.size > max_parts {
+    fail error.conflict("that would pay over {max_parts} jobs", code: "too_many_jobs")
   }
 
   parts
 }
 
+data Share { job_id: Int, amount: Price }
+
+fn Share.as_part(self) -> Part? {
+  if @amount > 0 { Part { job_id: @job_id, amount: @amount } } else { none }
+}
+
+proof fn parts_add_up(shares: [Share]) {
+  claim cents_in(shares.filter_map(each => each.as_part())) == shares.sum(each => each.amount.units)
+
+  if not shares.is_empty() { parts_add_up(shares[..shares.size - 1]) }
+}
+
+// Pays what's due on each job in turn, and then what's written off. What's left over goes to the
+// last that had something due, or else to the last of all.
+fn shares_of(amount: Amount, jobs: [Unpaid]) -> List<Share> {
+  require not jobs.is_empty()
+  claim result.sum(each => each.amount.units) == amount.units
+  claim result.size == jobs.size and every i, job in jobs {
+    result[i].job_id == job.job_id
+      and result[i].amount.units
+        == toward_due(amount, jobs, i)
+          + toward_written_off(amount, jobs, i)
+          + if takes_rest(jobs, i) { left_over(amount, jobs) } else { 0 }
+  }
+
+  var shares = List<Share>(), left: Price = amount
+  for at, job in jobs {
+    invariant shares.size == at and left.units == max(amount.units - cents_due(jobs[..at]), 0)
+    invariant shares.sum(each => each.amount.units) + left.units == amount.units
+    invariant every i in 0..at {
+      shares[i].job_id == jobs[i].job_id and shares[i].amount.units == toward_due(amount, jobs, i)
+    }
+
+    paid = min(left, job.due)
+    shares.push(Share { job_id: job.job_id, amount: paid })
+    left -= paid
+  }
+
+  for at, job in jobs {
+    invariant shares.size == jobs.size
+    invariant left.units == max(amount.units - cents_due(jobs) - cents_written_off(jobs[..at]), 0)
+    invariant shares.sum(each => each.amount.units) + left.units == amount.units
+    invariant every i in 0..jobs.size {
+      shares[i].job_id == jobs[i].job_id
+        and shares[i].amount.units
+          == toward_due(amount, jobs, i)
+            + if i < at { toward_written_off(amount, jobs, i) } else { 0 }
+    }
+
+    paid = min(left, job.written_off)
+    shares[at].amount += paid
+    left -= paid
+  }
+
+  last = jobs.find_last_where(job => job.due > 0) else (jobs.size - 1)
+  shares[last].amount += left
+  shares
+}
+
+// ## Terms for the claims, in cents
+
 spec fn cents_in(parts: [Part]) -> Int { parts.sum(part => part.amount.units) }
 
-spec fn cents_due(dues: [Due]) -> Int { dues.sum(each => each.due.units) }
+spec fn cents_due(jobs: [Unpaid]) -> Int { jobs.sum(job => job.due.units) }
+
+spec fn cents_written_off(jobs: [Unpaid]) -> Int { jobs.sum(job => job.written_off.units) }
+
+// What's due on a job comes after what's due on those before it.
+spec fn toward_due(amount: Amount, jobs: [Unpaid], at: Int) -> Int {
+  min(max(amount.units - cents_due(jobs[..at]), 0), jobs[at].due.units)
+}
+
+// What's written off comes after all that's due, and after what's written off on earlier jobs.
+spec fn toward_written_off(amount: Amount, jobs: [Unpaid], at: Int) -> Int {
+  ahead = cents_due(jobs) + cents_written_off(jobs[..at])
+  min(max(amount.units - ahead, 0), jobs[at].written_off.units)
+}
+
+spec fn left_over(amount: Amount, jobs: [Unpaid]) -> Int {
+  max(amount.units - cents_due(jobs) - cents_written_off(jobs), 0)
+}
+
+spec fn takes_rest(jobs: [Unpaid], at: Int) -> Bool {
+  if jobs[at].due > 0 {
+    every later in at + 1..jobs.size { jobs[later].due == 0 }
+  } else {
+    at == jobs.size - 1 and every job in jobs { job.due == 0 }
+  }
+}

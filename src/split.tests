@@ -1,5 +1,5 @@
-fn owing(amounts: [Money]) -> List<Due> {
-  List.filled_by(amounts.size, at => Due { job_id: at + 1, due: amounts[at] })
+fn owing(amounts: [Money]) -> List<Unpaid> {
+  List.filled_by(amounts.size, at => Unpaid { job_id: at + 1, due: amounts[at], written_off: 0 })
 }
 
 fn shares(amount: Amount, dues: [Money]) -> List<Money> {
