@@ -497,8 +497,9 @@ test "a refund comes out of one of the job's own receipts, after it" {
 
 // ## Voids
 
-fn void(by: TestClient, id: Int) -> Reply {
-  by.post("/documents/{id}/void", `{"reason":"Bounced"}`)
+fn void(by: TestClient, id: Int, restores: Int? = none) -> Reply {
+  naming = restores.map(named => ",\"restores\":{named}") else ""
+  by.post("/documents/{id}/void", "\{\"reason\":\"Bounced\"{naming}}")
 }
 
 test "a payment that bounces takes its tax back, and money that was held pays in its place" {
@@ -1199,6 +1200,97 @@ test "a written-off job counts once toward the 50, and only if the money reaches
 
     expect pay_dues(bo, "100.01").text_at("code") == "too_many_jobs"
     expect parts_of(pay_dues(bo, "100")) == ["1 2.00"] + List.filled_by(49, at => "{53 + at} 2.00")
+  })
+}
+
+// ## Voiding a corrected invoice
+
+// Ann's job 1 has invoice 1, of 1,200.00, and invoice 2, of 120.00, which replaces it. Returns a
+// bookkeeper.
+fn open_with_a_corrected_invoice() -> TestClient {
+  (bo, _) = open_year()
+  _ = invoice(add_job(), [("1000", "20")], date: "2026-02-01")
+  _ = invoice(1, [("100", "20")], replaces: 1, date: "2026-02-02")
+  bo
+}
+
+fn conflict_of(reply: Reply) -> Text {
+  expect reply.status() == 409
+  reply.text_at("code")
+}
+
+test "a job is canceled by voiding its earlier invoice first, and then takes no payment" {
+  with_server(() => {
+    bo = open_with_a_corrected_invoice()
+    refused = void(admin(), 2)
+    expect conflict_of(refused) == "would_restore" and refused.contains("invoice 1")
+    expect balance_of(1, ["due"]) == "120.00" and count_documents(1) == 2
+
+    expect void(admin(), 1).status() == 201 and void(admin(), 2).status() == 201
+    expect balance_of(1, ["status", "due"]) == "new 0.00"
+    _ = invoice(add_job(), [("100", "5")], date: "2026-03-01")
+    expect parts_of(pay_dues(bo, "105")) == ["2 105.00"] and first_quarters_tax() == "5.00"
+  })
+}
+
+test "a replaced invoice comes back when the void names it" {
+  with_server(() => {
+    _ = open_with_a_corrected_invoice()
+    expect conflict_of(void(admin(), 2, restores: 2)) == "not_replaced"
+    expect conflict_of(void(admin(), 1, restores: 2)) == "not_replaced"
+    expect void(admin(), 2, restores: 1).status() == 201 and balance_of(1, ["due"]) == "1200.00"
+    expect conflict_of(void(admin(), 1, restores: 2)) == "not_replaced"
+    expect void(admin(), 1).status() == 201
+  })
+}
+
+test "the invoice that comes back is the last that isn't voided" {
+  with_server(() => {
+    _ = open_with_a_corrected_invoice()
+    _ = invoice(1, [("10", "20")], replaces: 2)
+    expect void(admin(), 3).contains("invoice 2") and void(admin(), 2).status() == 201
+    expect void(admin(), 3).contains("invoice 1")
+    expect conflict_of(void(admin(), 3, restores: 2)) == "not_replaced"
+    expect void(admin(), 3, restores: 1).status() == 201
+  })
+}
+
+test "a quote comes back without being named, and can't be" {
+  with_server(() => {
+    job = add_job()
+    for net in ["10", "20"] { _ = quote(job, [(net, "0")]) }
+    _ = invoice(job, [("30", "0")])
+    for (id, total) in [(3, "20.00"), (2, "10.00")] {
+      expect conflict_of(void(admin(), id, restores: id - 1)) == "not_replaced"
+      expect void(admin(), id).status() == 201 and balance_of(job, ["total"]) == total
+    }
+  })
+}
+
+test "a void's other refusals come before those about what it restores" {
+  with_server(() => {
+    bo = open_with_a_corrected_invoice()
+    written_off = write_off(1, "1").int_at("id")
+    for restores in [none, some(1), some(99)] {
+      expect conflict_of(void(admin(), 2, restores)) == "in_use"
+      expect void(bo, 2, restores).status() == 403 and void(admin(), 99, restores).status() == 404
+    }
+
+    voiding = void(admin(), written_off).int_at("id")
+    expect conflict_of(void(admin(), written_off, restores: 1)) == "voided"
+    expect conflict_of(void(admin(), voiding, restores: 1)) == "is_void"
+
+    (receipt, other) = (receive(bo, 1, "60").int_at("id"), add_job())
+    billed = invoice(other, [("100", "0")]).int_at("id")
+    moving = transfer(bo, 1, receipt, other, "60", "2027-01-15")
+    (transferred, made) = (moving.int_at("id"), moving.int_at("to_receipt_id"))
+    expect conflict_of(void(admin(), billed, restores: 1)) == "nothing_to_pay"
+    expect conflict_of(void(bo, made, restores: 1)) == "is_part"
+    expect conflict_of(void(bo, transferred, restores: 1)) == "not_replaced"
+    expect balance_of(other, ["received"]) == "60.00"
+
+    for id in [1, 2] { _ = void(admin(), id) }
+    expect refused_by(void(bo, transferred, restores: 1)) == "nothing_to_pay 1"
   })
 }
 
