@@ -1805,7 +1805,21 @@ fn History.try_void(edit self, at: Int, only_transfers: Bool = false) -> ()? {
   voided = @books.papers_where(each => each.id == paper.id or each.id == paper.made)
   is_part = paper.payment is not none or paper.origin is not none
   by = if paper.kind is :receipt | :refund { copy @bo } else { admin() }
-  _ = try accepted(void(by, paper.id), not is_part and @may_void(voided))
+  restored = @books.jobs[at].restored_by(paper.id)
+  restores = match @rng.below(8) {
+    0 => @rng.choice(@books.jobs[at].papers).map(each => each.id)
+    1 | 2 => none
+    else => restored
+  }
+
+  (reply, may_void) = (void(by, paper.id, restores), not is_part and @may_void(voided))
+  if may_void and restores != restored {
+    expect conflict_of(reply) == if restores is none { "would_restore" } else { "not_replaced" }
+  } else {
+    expect not reply.contains("would_restore") and not reply.contains("not_replaced")
+  }
+
+  _ = try accepted(reply, may_void and restores == restored)
   @throw_away(voided)
 }
 
@@ -2206,6 +2220,24 @@ test "every cent of a payment without parts pays something, while anything is du
     }
 
     expect_reports_as_modeled(history.books)
+  })
+}
+
+test "whatever is invoiced and voided, an earlier invoice comes back only if it's named" {
+  set_time_limit(5m)
+  seed = each(0..10)
+  with_server(() => {
+    var history = History([model.Job { id: add_job() }], seed)
+    for _ in 0..50 {
+      _ = match history.rng.below(10) {
+        0 => history.try_document(0, :quote)
+        1 => history.try_document(0, :invoice)
+        2..=5 => history.try_pricing(0, :invoice)
+        else => history.try_void(0)
+      }
+
+      expect_balance_as_modeled(history.books.jobs[0])
+    }
   })
 }
 

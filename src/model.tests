@@ -89,6 +89,12 @@ fn divide(cents: Int, open: [Int]) -> List<Int> {
 
 pub fn Job.is_lowered(self, id: Int) -> Bool { @papers.any(paper => paper.about == id) }
 
+// Returns the invoice that would come back if this paper were voided.
+pub fn Job.restored_by(self, id: Int) -> Int? {
+  invoices = @all(:invoice).map(paper => paper.id)
+  if invoices.size > 1 and invoices.last() == id { invoices[invoices.size - 2] } else { none }
+}
+
 pub fn Job.as_of(self, day: Int) -> Job {
   Job {
     id: @id,
