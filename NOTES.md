@@ -38,6 +38,7 @@
     come at once.
 16. A payment without parts overpays no job unless it's more than all that the customer has due and
     written off.
+17. A replaced invoice comes back only when I name it.
 
 ## Other rules
 - One server keeps one business's books, in one currency. No role includes another, so an owner who
@@ -60,8 +61,9 @@
 - Tax is rounded on each line, to the nearest cent, with half a cent going up.
 - A payment's odd cents go to the lines that lost the most by rounding down, and then to the first.
   So a late, refunded or voided receipt can move a few cents among the receipts that follow it.
-- A new quote replaces the last, until the job is invoiced. Voiding a quote or an invoice brings back
-  whichever it replaced.
+- A new quote replaces the last, until the job is invoiced. Voiding a quote, or the only unvoided
+  invoice, brings back the last quote that isn't voided. That needs no `restores`, and can't have one.
+- A void's other refusals come before `would_restore` and `not_replaced`.
 - A job has one invoice at a time. To bill in stages, make each stage a job.
 - A deposit is a request, and creates no tax. Its money is recorded like any other receipt.
 - A deposit is refused if it would take the job's deposits over its quote. It doesn't limit what may

@@ -98,7 +98,7 @@ reference. Its `date` is from 2000-01-01 to tomorrow.
 | | `POST /jobs/:id/transfers` | `receipt_id`, `to_job_id`, `date`, `amount`. The reply has a `to_receipt_id` |
 | | `POST /customers/:id/payments` | `date`, `amount`, and optionally 1 to 50 `parts` of `job_id` and `amount` |
 | | `POST /payments/:id/void` | `reason`. It voids all of the payment's receipts |
-| Whichever enters that kind | `POST /documents/:id/void` | `reason`. A transfer's receipt is voided with it |
+| Whichever enters that kind | `POST /documents/:id/void` | `reason`, and `restores` if it brings back an invoice. A transfer's receipt is voided with it |
 | Accountant | `POST /periods` | `ends_on`. It starts when the last one ends |
 | | `POST /periods/:id/close` | None |
 | | `DELETE /periods/:id` | None. It has to be the last, and open |
@@ -125,6 +125,11 @@ If one job refuses its share of a payment, a transfer or a void of either, nothi
 409 has that `job_id`. Another customer's job is refused as `other_customer`. A receipt that a payment
 or a transfer made can't be voided alone (`is_part`), nor while a refund or a transfer from it stands
 (`in_use`).
+
+Voiding a job's current invoice would bring back the last earlier one that isn't voided. That's refused
+as `would_restore`, with a message that names it, unless `restores` has its id. Any other `restores` is
+refused as `not_replaced`. **To cancel such a job, void the earlier invoices first,** and the current
+one last. A quote comes back without being named.
 
 Correcting a job to another customer is refused as `shared_money` while it has an unvoided part of a
 payment, or an unvoided transfer to or from it, since that money would go to someone else. The
@@ -170,6 +175,8 @@ waiting for its next document (see "Running it").
   Its tax on a line is what it adds to that line's rounded tax.
 - Money goes to the lines of the last invoice that isn't voided, or else of the last such quote. Any
   other line is left with nothing on it.
+- The check on `restores` passes if, and only if, it names the replaced invoice that comes back, or it's
+  left out and none does. Which of the two refusals is given is only tested.
 - On a job that's up to date, a write-off or a request for a deposit adds no entry.
 
 **Proved of its days:**

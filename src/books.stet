@@ -168,7 +168,9 @@ fn add(
     _ = tx.one<Text>("select set_config('idle_in_transaction_session_timeout', '60s', true)")
   }
 
+  // A void's other refusals come first, and settling makes the last of them.
   settlement = after.settle(entries.posted(edit tx, after))
+  before.refuse_unless_restores(after, draft.restores)
   entries.post(edit tx, author, after, added_id, settlement.entries)
   tx.save(access.jobs_to_change(author), stored, StoredBalance {
     id: job_id,

@@ -9,6 +9,7 @@ import server/verbs { Verbs }
 import ./access { Author }
 import ./books
 import ./document { Document, Label, WithLines }
+import ./refusal
 
 pub fn add_routes(edit router: http.Router<Text>) {
   router.query("GET /documents/:id", show_document)
@@ -32,7 +33,7 @@ fn list_documents(
   tx.page<Document>(books.documents().where("job_id = {id}"), "id", paging.page())
 }
 
-data NewVoid is Json { reason: Label }
+data NewVoid is Json { reason: Label, restores: Int? = none }
 
 // This undoes a mistake, or a payment that bounced.
 fn void_document(author: Author, edit tx: Tx, id: Int, new: NewVoid) -> Created<WithLines> {
@@ -46,10 +47,16 @@ fn void_document(author: Author, edit tx: Tx, id: Int, new: NewVoid) -> Created<
   if voided.to_receipt_id is some(receipt_id) {
     receipt = books.find(edit tx, receipt_id)
     books.void_together(edit tx, author, [receipt, voided], new.reason)
+    if new.restores is not none { fail refusal.not_replaced() }
     void_id = books.find(edit tx, id).voided_by else panic("it has just been voided")
     return Created(books.with_lines(edit tx, void_id))
   }
 
   today = time.date(Clock.now())
-  books.enter(edit tx, author, voided.job_id, job => job.draft_void(today, new.reason, id))
+  books.enter(
+    edit tx,
+    author,
+    voided.job_id,
+    job => job.draft_void(today, new.reason, id, new.restores),
+  )
 }

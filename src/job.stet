@@ -7,6 +7,7 @@ import ./balance { Balance }
 import ./document { CreditItem, Document, Draft, DraftLine, Item, Kind, Line, NewDate }
 import ./ledger { Settlement, Snapshot, Totals }
 import ./money { Amount, Money, Rate }
+import ./refusal
 import ./spread { Charge, Payment, Share, gross_in, paid_from, paid_on, tax_from, tax_in, tax_on }
 
 // Both lists are in the order that they were entered. `lines` has those of `priced_documents`.
@@ -638,7 +639,7 @@ pub fn Job.draft_outflow(
   Draft { kind, date, note, amount, refers_to: receipt_id }
 }
 
-pub fn Job.draft_void(self, date: NewDate, reason: Str, id: Int) -> Draft {
+pub fn Job.draft_void(self, date: NewDate, reason: Str, id: Int, restores: Int? = none) -> Draft {
   // Money that has gone on from a receipt would be left with nothing behind it.
   claim if succeeds {
     every each in @documents { not (flows_out(each) and each.refers_to == id) }
@@ -647,7 +648,35 @@ pub fn Job.draft_void(self, date: NewDate, reason: Str, id: Int) -> Draft {
   voided = @document(id)
   if voided.voided_by is not none { fail error.conflict("it's already voided", code: "voided") }
   @refuse_if_lowered(id)
-  Draft { kind: :void, date, note: reason, amount: voided.amount, refers_to: id }
+  Draft { kind: :void, date, note: reason, amount: voided.amount, refers_to: id, restores }
+}
+
+// Fails unless `restores` names the invoice that comes back as the job becomes `after`, or else is
+// none and no invoice does.
+pub fn Job.refuse_unless_restores(self, after: Job, restores: Int?) {
+  claim succeeds
+    == if restores is some(id) {
+      any each in after.documents { each.id.value == id and comes_back(self, after, each) }
+    } else {
+      every each in after.documents { not comes_back(self, after, each) }
+    }
+
+  restored = if @latest(:invoice) is some(was)
+      and after.latest(:invoice) is some(now)
+      and now.id.value < was.id.value {
+    some(now.id.value)
+  } else {
+    none
+  }
+
+  if restores is none and restored is some(id) {
+    fail error.conflict(
+      "that would bring back invoice {id}, so void that first, or give its id as `restores`",
+      code: "would_restore",
+    )
+  }
+
+  if restores != restored { fail refusal.not_replaced() }
 }
 
 // ## Changing its customer
@@ -739,6 +768,15 @@ spec fn is_basis(documents: [Document], document: Document) -> Bool {
         and (not counts(each, :quote) or each.id.value <= document.id.value)
     }
   }
+}
+
+// A later invoice was in this one's place, and now this is the one that's billed.
+spec fn comes_back(before: Job, after: Job, document: Document) -> Bool {
+  counts(document, :invoice)
+    and is_basis(after.documents, document)
+    and any later in before.documents {
+      counts(later, :invoice) and later.id.value > document.id.value
+    }
 }
 
 spec fn is_billed(lines: [Line], id: Int) -> Bool {

@@ -557,7 +557,7 @@ test "voiding each document in turn takes a job back to where it was" {
     }
 
     for (before, by, id) in reverse history {
-      expect void(by, id).status() == 201
+      expect void(by, id, restores: if id == 5 { 4 } else { none }).status() == 201
       expect admin().get("/jobs/{job}").body == before
     }
   })
@@ -1115,7 +1115,8 @@ test "a job is as old as its current invoice, and jobs of one day go by their id
     _ = invoice(quoted, lines, date: "2026-03-01")
 
     first = invoice(restored, lines, date: "2026-02-15").int_at("id")
-    _ = void(admin(), invoice(restored, lines, replaces: first, date: "2026-01-01").int_at("id"))
+    second = invoice(restored, lines, replaces: first, date: "2026-01-01").int_at("id")
+    _ = void(admin(), second, restores: first)
     _ = invoice(2, lines, replaces: 2, date: "2026-04-01")
     _ = invoice(written_off, lines, date: "2026-01-01")
     _ = write_off(written_off, "10")

@@ -1,4 +1,4 @@
-// A request that reaches several jobs says which of them refused it.
+// Refusals that several modules give. A request that reaches several jobs says which refused it.
 import error
 import json
 import server/http
@@ -9,6 +9,10 @@ pub fn by_job(take refusal: error.Error, job_id: Int) -> error.Error {
 
 pub fn other_customer(job_id: Int) -> error.Error {
   by_job(error.conflict("it isn't this customer's", code: "other_customer"), job_id)
+}
+
+pub fn not_replaced() -> error.Error {
+  error.conflict("`restores` isn't an invoice that this would bring back", code: "not_replaced")
 }
 
 // This is the library's reply to a failure, but names the job if there is one.
