@@ -1295,6 +1295,41 @@ test "a void's other refusals come before those about what it restores" {
   })
 }
 
+// ## Mistyped credits
+
+// Job 1 has invoice 1, of 100.00 at 20%, which is issued and paid on 1 March 2026.
+fn open_with_a_paid_invoice() {
+  (bo, _) = open_year()
+  _ = invoice(add_job(), [("100", "20")], date: "2026-03-01")
+  _ = receive(bo, 1, "120", "2026-03-01")
+}
+
+test "a credit can't be dated before its invoice, but can on the same day" {
+  with_server(() => {
+    open_with_a_paid_invoice()
+    for date in ["2025-07-01", "2026-02-28"] {
+      expect conflict_of(credit(1, [(1, "100")], date)) == "before_invoice"
+      expect conflict_of(credit(1, [(1, "100.01")], date)) == "too_much"
+    }
+
+    expect first_quarters_tax() == "20.00" and count_documents(1) == 2
+    expect credit(1, [(1, "100")], "2026-03-01").status() == 201 and first_quarters_tax() == "0.00"
+  })
+}
+
+test "a credit may be as early as a replaced invoice, until that's voided" {
+  with_server(() => {
+    open_with_a_paid_invoice()
+    line = invoice(1, [("200", "20")], replaces: 1, date: "2026-04-20").int_at("lines.0.id")
+    expect conflict_of(credit(1, [(line, "150")], "2026-02-28")) == "before_invoice"
+    expect credit(1, [(line, "150")], "2026-03-10").status() == 201
+    expect first_quarters_tax() == "10.00"
+
+    expect void(admin(), 1).status() == 201 and first_quarters_tax() == "10.00"
+    expect conflict_of(credit(1, [(line, "1")], "2026-03-10")) == "before_invoice"
+  })
+}
+
 // ## Transfers
 
 fn transfer(
