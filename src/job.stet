@@ -526,6 +526,11 @@ pub fn Job.draft_credit(self, date: NewDate, note: Str, items: [CreditItem]) -> 
       and every i, item in items { takes_off(@lines, item, result.lines[i]) }
   }
 
+  // It counts from its own date, so it would otherwise undo tax from before anything was billed.
+  claim if succeeds {
+    any invoice in @documents { counts(invoice, :invoice) and invoice.date <= result.date }
+  }
+
   // However many credits a line has, neither they nor what's left of it stray from its rate.
   claim if succeeds {
     every credit in result.lines {

@@ -1805,9 +1805,11 @@ fn History.try_credit(edit self, at: Int) -> ()? {
   }
 
   texts = lines.map(line => (line.id, in_dollars(line.net)))
-  day = @any_day()
+  earliest = try job.all(:invoice).map(paper => paper.day).min()
+  day = if @rng.below(6) == 0 { @any_day() } else { max(@any_day(), earliest - @rng.below(5) / 4) }
   reply = credit(job.id, texts.map(pair => (pair.0, pair.1[..])), as_date(day))
-  id = try accepted(reply, is_allowed)
+  expect reply.contains("before_invoice") == (is_allowed and day < earliest)
+  id = try accepted(reply, is_allowed and day >= earliest)
   @books.add(at, Paper { id, kind: :credit, day, about, lines })
 }
 
