@@ -72,6 +72,8 @@
   with neither is refused.
 - From its own date, a credit spreads earlier payments again over the lines as they then stand, and
   takes tax back without waiting for a refund. So crediting an untaxed line can raise the tax.
+- A credit is refused as `before_invoice` only if its lines are otherwise right. One that's stored
+  counts whatever its date, even once the invoice that allowed that date is voided.
 - A credit's tax is whatever leaves the rest of the line taxed at its rate, so it can be a cent away
   from its rate of the credit. If the line was off, it makes that up too, as far as its size allows.
   It keeps the tax that it took when it was entered, even if another is later dated before it.

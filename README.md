@@ -126,6 +126,9 @@ If one job refuses its share of a payment, a transfer or a void of either, nothi
 or a transfer made can't be voided alone (`is_part`), nor while a refund or a transfer from it stands
 (`in_use`).
 
+A credit is refused as `before_invoice` if it's dated before all of the job's unvoided invoices,
+including replaced ones. The same day is allowed.
+
 Voiding a job's current invoice would bring back the last earlier one that isn't voided. That's refused
 as `would_restore`, with a message that names it, unless `restores` has its id. Any other `restores` is
 refused as `not_replaced`. **To cancel such a job, void the earlier invoices first,** and the current
@@ -192,6 +195,8 @@ waiting for its next document (see "Running it").
   rate of that price, to the nearest cent.
 - A credit takes no more than is left of a line, and one for all of that takes all of the tax. Refusing
   a credit that names the same line twice is only tested.
+- A new credit isn't dated before all of the job's unvoided invoices. That it may be dated on the first
+  one's day, or later, is only tested.
 - If a line is taxed at its rate, to the nearest cent, then so is what a new credit leaves of it. That
   counts all of its credits, whatever their dates. Voiding a credit can leave the line off its rate.
 

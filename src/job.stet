@@ -561,6 +561,11 @@ pub fn Job.draft_credit(self, date: NewDate, note: Str, items: [CreditItem]) -> 
     credit
   })
 
+  // A replaced invoice counts, since the one that corrects it reaches back.
+  if @standing(:invoice).all(invoice => date < invoice.date) {
+    fail error.conflict("a credit can't come before this job's invoices", code: "before_invoice")
+  }
+
   Draft.of_lines(:credit, date, note, invoice_id, lines)
 }
 
