@@ -63,10 +63,11 @@ test "only an owner hands out tokens, and a token ends when it's replaced or rev
 // ## Quotes and invoices
 // The clock starts on 2027-03-01.
 
-fn add_job(customer: Str = "Ann") -> Int {
-  body = json.object().text("customer", customer).text("title", "Kitchen")
-  admin().post("/jobs", body.finish()).int_at("id")
+fn post_job(customer: Str) -> Reply {
+  admin().post("/jobs", json.object().text("customer", customer).text("title", "Kitchen").finish())
 }
+
+fn add_job(customer: Str = "Ann") -> Int { post_job(customer).int_at("id") }
 
 // Each line is a price and a rate.
 fn priced(lines: [(Str, Str)]) -> json.RawJson {
@@ -1707,6 +1708,48 @@ test "a correction that's sent again under its key doesn't undo a later one" {
     expect keyed.patch("/jobs/{job}", `{"title":"Porch"}`).body == first.body
     expect keyed.patch("/jobs/{job}", `{"title":"Roof"}`).text_at("code") == "key_reused"
     expect balance_of(job, ["title"]) == "Shed"
+  })
+}
+
+// ## Names that look the same
+
+fn customers_of_jobs() -> List<Text> { columns(admin().get("/jobs"), ["customer_id", "customer"]) }
+
+test "white space around a name, or another encoding of it, doesn't make another customer" {
+  with_server(() => {
+    (bo, _) = open_year()
+    for name in ["Ann", "Ann ", "\tAnn\u{a0}", "ann", "Jose\u{301}", "Jos\u{e9}"] {
+      _ = add_job(name)
+    }
+
+    expect customers_of_jobs() == ["1 Ann", "1 Ann", "1 Ann", "2 ann", "3 Jos\u{e9}", "3 Jos\u{e9}"]
+
+    for job in [1, 2] { _ = invoice(job, [("100", "20")], date: "2026-03-01") }
+    expect pay_dues(bo, "240").status() == 201 and first_quarters_tax() == "40.00"
+
+    before = admin().get("/jobs")
+    corrected = move_to(2, " Ann")
+    expect corrected.status() == 200 and corrected.body == before.json_at("items.1")
+    expect admin().get("/jobs").body == before.body
+  })
+}
+
+test "a name has 1 to 200 characters once it's trimmed and composed" {
+  with_server(() => {
+    job = add_job()
+
+    // The composed form of U+0958 is two characters.
+    for name in ["", " ", "\u{3000}\n", " {"a".repeat(201)}", "\u{958}".repeat(101)] {
+      for refused in [post_job(name), move_to(job, name), move_to(99, name)] {
+        expect refused.status() == 400 and refused.text_at("field") == "customer"
+      }
+    }
+
+    expect customers_of_jobs() == ["1 Ann"] and admin().get("/customers/2").status() == 404
+    long = " {"e\u{301}".repeat(200)} "
+    for reply in [post_job(long), move_to(job, long)] {
+      expect reply.text_at("customer") == "\u{e9}".repeat(200)
+    }
   })
 }
 
