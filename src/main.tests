@@ -1753,6 +1753,52 @@ test "a name has 1 to 200 characters once it's trimmed and composed" {
   })
 }
 
+// All of Unicode's White_Space.
+const white_space: Str = "\t\n\u{b}\u{c}\r \u{85}\u{a0}\u{1680}\u{2000}\u{2001}\u{2002}\u{2003}\u{2004}\u{2005}\u{2006}\u{2007}\u{2008}\u{2009}\u{200a}\u{2028}\u{2029}\u{202f}\u{205f}\u{3000}"
+
+// Each row is one customer, and starts with the composed form. The last rows differ only in ways
+// that count.
+const spellings: List<List<Text>> = [
+  ["Jos\u{e9}", "Jose\u{301}"],
+  ["\u{c5}sa", "A\u{30a}sa", "\u{212b}sa"],
+  ["Vi\u{1ec7}t", "Vie\u{323}\u{302}t", "Vie\u{302}\u{323}t", "Vi\u{ea}\u{323}t"],
+  ["\u{d55c}", "\u{1112}\u{1161}\u{11ab}"],
+  ["\u{915}\u{93c}", "\u{958}"],
+  ["Jo Griffin"],
+  ["jo griffin"],
+  ["Jo  Griffin"],
+  ["Jo\u{a0}Griffin"],
+  ["Jo Gri\u{fb03}n"],
+  ["Jo Griffin\u{200b}"],
+]
+
+test "however a name is padded and encoded, a new or corrected job goes to its one customer" {
+  seed = each(0..4)
+  with_server(() => {
+    var rng = random.new(seed)
+    spaces = white_space.char_list()
+    for row in spellings { _ = add_job(row[0]) }
+    for space in spaces {
+      at = rng.below(spellings.size)
+      spelling = spellings[at][rng.below(spellings[at].size)]
+      padding = "{space}{spaces[rng.below(spaces.size)]}"
+      for typed in [
+        copy spelling,
+        "{space}{spelling}",
+        "{spelling}{space}",
+        "{padding}{spelling}{padding}",
+      ] {
+        for reply in [post_job(typed), move_to(1, typed)] {
+          expect reply.int_at("customer_id") == at + 1
+            and reply.text_at("customer") == spellings[at][0]
+        }
+      }
+
+      expect post_job(padding).status() == 400 and move_to(1, padding).status() == 400
+    }
+  })
+}
+
 // ## Long histories, against the model
 
 fn in_dollars(cents: Int) -> Text { "{cents / 100}.{(cents % 100).zero_pad(2)}" }
