@@ -86,7 +86,9 @@
   receipt that's `held`, or the tax moves to that one on the refund's date.
 - Money beyond the quote or the invoice is held, untaxed, until it's refunded or a larger invoice
   takes it up. It stays on its job until it's transferred, and a payment doesn't draw on it.
-- Jobs belong to one customer only if their `customer` is exactly the same, so "ann" isn't "Ann".
+- A name's length is checked once it's trimmed and composed. A stored name such as "Ann " still means
+  its own customer after all of their jobs have left, so a new job with exactly that name lists them
+  again.
 - A job's customer and title can be corrected whatever its status, and in closed periods. Its directly
   entered receipts and their refunds go with it. A null for either field is refused.
 - A job's customer can't change while it has an unvoided part of a payment, or an unvoided transfer to

@@ -27,6 +27,12 @@ another of their jobs, where it makes a receipt of its own date. On its own job 
 and what this page says of refunds there is true of it too. Every receipt and entry shows the
 `first_receipt_id` by which its money came in, and that receipt's `payment_id`, if it has one.
 
+When a job is added or corrected, its `customer` loses any Unicode white space at both ends and is put
+in composed form (NFC), and then has to have 1 to 200 characters. A name that a stored customer has
+exactly, such as "Ann " in older books, is left as it is and still means them. **Any other difference
+makes another customer,** such as case, spaces inside the name, or a character that's invisible or
+looks like another. So "ann" isn't "Ann".
+
 The owner can **correct** a job's `customer` or `title` at any time, which changes no amount, entry or
 report. The job joins the customer with that name, and takes its own receipts and refunds along.
 
@@ -231,8 +237,8 @@ twice. The database refuses any change that would break one of these:
 **Only tested:** Loading a job's documents, lines and earlier entries, and storing each new entry on
 the receipt, line and day that it was worked out for. Which line gets a payment's odd cent. Reports,
 lists and `corrects_period_id`. Opening older books. A job's status and what's due on it. A customer's
-sums, and that their list of money agrees with their jobs on every day. That correcting a job changes
-no amount, entry or report. The limits on a job's size and on dates, and other refusals. Roles, crashes
+sums, and that their list of money agrees with their jobs on every day. Trimming and composing names.
+That correcting a job changes no amount, entry or report. The limits on a job's size and on dates, and other refusals. Roles, crashes
 and retries. That requests which come at once take turns on their jobs and on the periods, and that one
 customer's don't wait for another's locks. That no reply depends on another account's token.
 

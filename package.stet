@@ -12,3 +12,6 @@ limits src/main.stet
   // A job's rows are only added through src/books, which locks the job first.
   only src/books may use src/access.documents_to_add, src/access.lines_to_add, src/entries.post
   only src/entries may use src/access.entries_to_add
+
+  // A customer is only added under a `customers.Name`.
+  only src/customers may use src/access.customers_to_add

@@ -1,8 +1,9 @@
-// The routes that show customers. Jobs that give exactly the same name belong to one.
+// The routes that show customers. Jobs that give the same `Name` belong to one.
 import error
 import json { Json }
 import sql { Row }
 import time { Date }
+import unicode
 import server/db { Page, Tx }
 import server/http { SignedIn }
 import server/owned
@@ -23,18 +24,38 @@ pub fn must_exist(edit tx: Tx, id: Int) {
   _ = error.found(tx.one<Int>("select id from {access.customers()} where id = {id}"))
 }
 
+// A customer's name, as it's matched, stored and shown.
+pub check Name { pub text: Label }
+
+// Trims and composes what the owner typed. Older books may have a customer whose name is in another
+// form, and exactly that name still means them.
+pub fn name_for(edit tx: Tx, typed: Str) -> Name {
+  tidy = unicode.nfc(unicode.trim(typed))
+  stored = if tidy == typed {
+    none
+  } else {
+    tx.one<Text>("select name from {access.customers()} where name = {typed}")
+  }
+
+  text = Label.of(stored else tidy)
+    else fail error.with_field(error.bad_request("must have 1 to 200 characters"), "customer")
+  Name { text }
+}
+
 // Returns the id of the customer with exactly this name, who is added if there's none, so that a
 // job can be given to them. This waits for `books.lock_every_job`, so call it before locking any
 // job.
-pub fn to_join(edit tx: Tx, owner: Owner, name: Label) -> Int {
+pub fn to_join(edit tx: Tx, owner: Owner, name: Name) -> Int {
   // Looking first keeps a known customer from using up an id.
   tx.execute("""
-    insert into {access.customers_to_add(owner)} (name) select {name}
-    where not exists (select 1 from {access.customers()} known where known.name = {name})
+    insert into {access.customers_to_add(owner)} (name) select {name.text}
+    where not exists (select 1 from {access.customers()} known where known.name = {name.text})
     on conflict do nothing
     """)
   row.required(
-    tx.one<Int>("select id from {access.customers_to_add(owner)} where name = {name} for share")
+    tx.one<Int>(
+      "select id from {access.customers_to_add(owner)} where name = {name.text} for share"
+    )
   )
 }
 

@@ -25,7 +25,7 @@ pub fn add_routes(edit router: http.Router<Text>) {
   router.query("GET /jobs/:id", show_job)
 }
 
-data NewJob is Json { customer: Label, title: Label }
+data NewJob is Json { customer: Text, title: Label }
 
 data Summary is Json, Row {
   id: Id<Jobs>,
@@ -36,14 +36,15 @@ data Summary is Json, Row {
 }
 
 fn add_job(owner: Owner, edit tx: Tx, new: NewJob) -> Created<Summary> {
-  customer_id = customers.to_join(edit tx, owner, new.customer)
+  name = customers.name_for(edit tx, new.customer)
+  customer_id = customers.to_join(edit tx, owner, name)
   Created(row.required(tx.execute_one<Summary>("""
     insert into {access.jobs_to_change(owner.author)} (customer_id, customer, title)
-    values ({customer_id}, {new.customer}, {new.title}) returning *
+    values ({customer_id}, {name.text}, {new.title}) returning *
     """)))
 }
 
-data Correction { customer: Label?, title: Label? }
+data Correction { customer: Text?, title: Label? }
 Correction is Json { null_is_none = false }
 
 // This adds no document, so the job's amounts and entries stay as they are.
@@ -52,8 +53,9 @@ fn correct_job(owner: Owner, edit tx: Tx, id: Int, new: Correction) -> Summary {
     fail error.bad_request("give a customer, a title or both")
   }
 
+  name = new.customer.map(typed => customers.name_for(edit tx, typed))
   books.must_exist(edit tx, id)
-  customer_id = new.customer.map(name => customers.to_join(edit tx, owner, name))
+  customer_id = name.map(given => customers.to_join(edit tx, owner, given))
 
   // With the job locked, no payment or transfer can reach it between this check and the commit.
   jobs = access.jobs_to_change(owner.author)
@@ -61,7 +63,7 @@ fn correct_job(owner: Owner, edit tx: Tx, id: Int, new: Correction) -> Summary {
   after = Summary {
     ..before,
     customer_id: customer_id else before.customer_id,
-    customer: new.customer else before.customer,
+    customer: name?.text else before.customer,
     title: new.title else before.title,
   }
 

@@ -916,7 +916,7 @@ fn totals_of(customer: Int) -> Text {
 test "jobs with exactly the same customer belong to one, who shows their sums" {
   with_server(() => {
     (bo, cy) = open_customers()
-    for name in ["ann", "Ann ", "Ann"] { _ = add_job(name) }
+    for name in ["ann", "Ann.", "Ann"] { _ = add_job(name) }
     expect columns(cy.get("/jobs"), ["customer_id"]) == ["1", "1", "2", "3", "4", "1"]
     expect columns(cy.get("/jobs?customer_id={ann}"), ["id"]) == ["1", "2", "6"]
     expect columns(cy.get("/jobs?customer_id={ann}&status=new"), ["id"]) == ["6"]
@@ -928,7 +928,7 @@ test "jobs with exactly the same customer belong to one, who shows their sums" {
     first = cy.get("/customers?limit=2")
     expect columns(first, ["id", "name", "received", "due", "held"])
       == ["{ann} Ann 1550.00 1000.00 300.00", "{bob} Bob 0.00 120.00 0.00"]
-    expect columns(cy.get("/customers?after={first.text_at("next")}"), ["name"]) == ["ann", "Ann "]
+    expect columns(cy.get("/customers?after={first.text_at("next")}"), ["name"]) == ["ann", "Ann."]
     expect cy.get("/customers/5").status() == 404 and anonymous().get("/customers").status() == 401
   })
 }
@@ -1750,6 +1750,25 @@ test "a name has 1 to 200 characters once it's trimmed and composed" {
     for reply in [post_job(long), move_to(job, long)] {
       expect reply.text_at("customer") == "\u{e9}".repeat(200)
     }
+  })
+}
+
+const old_names: Sql = """
+  insert into job (customer, title)
+  values (' ', 'Roof'), ('Jose' || chr(769), 'Door'), ('Jos' || chr(233), 'Shed'), ('Bo ', 'Hall')
+  """
+
+test "a stored name that isn't trimmed or composed still means its customer, if it's given exactly" {
+  with_old_books([old_names], () => {
+    for (id, name) in [(1, " "), (2, "Jose\u{301}"), (3, "Jos\u{e9}"), (4, "Bo ")] {
+      for reply in [post_job(name), move_to(1, name)] {
+        expect fields_of(reply, ["customer_id", "customer"]) == "{id} {name}"
+      }
+    }
+
+    expect post_job("  ").status() == 400 and post_job("Jose\u{301} ").int_at("customer_id") == 3
+    expect fields_of(post_job(" Bo"), ["customer_id", "customer"]) == "5 Bo"
+    expect correct(4, `{"title":"Porch"}`).text_at("customer") == "Bo "
   })
 }
 
