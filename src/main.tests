@@ -60,6 +60,29 @@ test "only an owner hands out tokens, and a token ends when it's replaced or rev
   })
 }
 
+test "a second owner can end a token, but can't add an account or give one out" {
+  with_server(() => {
+    (bo, cy) = (add_person("bo", "bookkeeper"), add_person("cy", "accountant"))
+    second = add_person("dee", "owner")
+    expect second.post("/accounts", `{"name":"Spare","role":"owner"}`).status() == 403
+    for id in [1, 2, 4, 99] {
+      expect second.post("/accounts/{id}/token", "").status() == 403
+    }
+
+    expect second.get("/accounts").int_at("items.size") == 4 and bo.get("/accounts").status() == 200
+
+    billed = json.object().text("date", "2026-03-01").put("lines", priced([("100", "20")])).finish()
+    expect second.post("/jobs", kitchen).status() == 201
+    expect second.post("/jobs/1/invoices", billed).status() == 201
+    expect second.delete("/accounts/3/token").status() == 204 and cy.get("/jobs").status() == 401
+    expect second.delete("/accounts/99/token").status() == 404
+    expect second.delete("/accounts/1/token").text_at("code") == "admin_account"
+
+    expect admin().delete("/accounts/4/token").status() == 204
+    expect second.get("/jobs").status() == 401
+  })
+}
+
 // ## Quotes and invoices
 // The clock starts on 2027-03-01.
 
