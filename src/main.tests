@@ -3022,6 +3022,8 @@ test "the database keeps a job with its customer while a payment or a transfer s
 fn set_up_business(name: Str) -> Customer {
   owner = add_person("{name}-owner", "owner")
   (bo, cy) = (add_person("{name}-bo", "bookkeeper"), add_person("{name}-cy", "accountant"))
+  spare = json.object().text("name", "{name}-spare").text("role", "owner").finish()
+  tokenless = admin().post("/accounts", spare).int_at("id")
   job = add_job()
   _ = quote(job, [("100", "20")])
   _ = ask_deposit(job, "60")
@@ -3042,7 +3044,11 @@ fn set_up_business(name: Str) -> Customer {
   bills: Sql = "select id from document where kind not in ('receipt', 'refund', 'transfer', 'void')"
   Customer {
     people: [owner, bo, cy],
+    staff: [admin()],
+    staff_only: ["POST /accounts/*"],
     never_changes: [
+      ([owner], "select id, name, role from account"),
+      ([owner], "select id, token_hash::text from account where id in (1, {tokenless})"),
       ([owner, cy], money),
       ([owner, cy], "select * from payment"),
       ([bo, cy], "select * from customer"),
