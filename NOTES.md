@@ -39,12 +39,13 @@
 16. A payment without parts overpays no job unless it's more than all that the customer has due and
     written off.
 17. A replaced invoice comes back only when I name it.
+18. Only the first owner adds an account or gives out a token.
 
 ## Other rules
 - One server keeps one business's books, in one currency. No role includes another, so an owner who
   keeps the books too makes a second account.
-- An owner can take a new token for any other account, and the books then name that person for what's
-  done with it. Only the end of their own token shows that.
+- The first owner can take a new token for any other account, and the books then name that person for
+  what's done with it. Only the end of their own token shows that.
 - On its own job, a transfer is a refund in every rule below, but for a customer's list of money.
 - A job as of a day has just its unvoided receipts, refunds and credits that are dated up to that day,
   over its current invoice, or else its quote. So quotes, invoices and voids reach back, whatever

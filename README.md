@@ -97,8 +97,9 @@ reference. Its `date` is from 2000-01-01 to tomorrow.
 | | `POST /jobs/:id/invoices` | As for a quote. To correct one, add `replaces` with its id |
 | | `POST /jobs/:id/credits` | `date`, and `lines` of `line_id` and `net` |
 | | `POST /jobs/:id/write-offs` | `date`, `amount` |
-| | `POST /accounts` | `name`, `role` |
-| | `POST` or `DELETE /accounts/:id/token` | None. The account's last token stops working |
+| | `DELETE /accounts/:id/token` | None. The account's token stops working |
+| First owner | `POST /accounts` | `name`, `role` |
+| | `POST /accounts/:id/token` | None. The reply has a new `token`, and the last one stops working |
 | Bookkeeper | `POST /jobs/:id/receipts` | `date`, `amount` |
 | | `POST /jobs/:id/refunds` | `receipt_id`, `date`, `amount` |
 | | `POST /jobs/:id/transfers` | `receipt_id`, `to_job_id`, `date`, `amount`. The reply has a `to_receipt_id` |
@@ -144,8 +145,10 @@ Correcting a job to another customer is refused as `shared_money` while it has a
 payment, or an unvoided transfer to or from it, since that money would go to someone else. The
 bookkeeper has to void those first, and enter them again afterward.
 
-**An owner can take any account's token,** and act in that person's name. Only the end of their own
-token shows that it happened.
+**The first owner, who signs in with `ADMIN_TOKEN`, can take any account's token,** and act in that
+person's name. Only the end of their own token shows that it happened. No other owner can give out a
+token. But one that they gave out under an older build works until it's ended, and the books don't say
+who gave it. So to lock out such an owner, also end or replace every token that they could have taken.
 
 A list has `items`, and a `next` to pass as `after`. A refusal has an `error`, and a 409 has a `code`
 too. Send an `Idempotency-Key` header with a write, and a retry within a day isn't entered twice.

@@ -67,6 +67,17 @@ pub Owner is verbs.Caller<Text> {
   }
 }
 
+// The owner who signs in with ADMIN_TOKEN.
+pub check FirstOwner {}
+
+pub FirstOwner is verbs.Caller<Text> {
+  checks = ["owner", "first owner"]
+  fn admit(take by: SignedIn<Text>, _given: (), edit _tx: NoDatabase) -> FirstOwner {
+    if by.id != "{admin_id}" { fail error.forbidden("only the first owner may do that") }
+    FirstOwner {}
+  }
+}
+
 pub check Bookkeeper { pub author: Author }
 
 pub Bookkeeper is verbs.Caller<Text> {
@@ -109,7 +120,13 @@ Accounts is tables.Shared { name = "account" }
 
 pub fn accounts() -> sql.Rows<Accounts> { Accounts.rows().read_only() }
 
-pub fn accounts_to_change(_: Owner) -> sql.Writable<Accounts, sql.Everyone> { Accounts.rows() }
+// Anyone else who could write these could make a way in that outlasts their own token.
+pub fn accounts_to_change(_: FirstOwner) -> sql.Writable<Accounts, sql.Everyone> { Accounts.rows() }
+
+// This is the one change to an account that any owner may make.
+pub fn end_token(edit tx: Tx, _: Owner, account_id: Int) {
+  tx.must_change("update {Accounts.rows()} set token_hash = null where id = {account_id}")
+}
 
 pub type Customers {}
 Customers is tables.Shared { name = "customer" }

@@ -1,4 +1,4 @@
-// The owner adds accounts, and hands out their tokens.
+// The first owner adds accounts, and hands out their tokens. Any owner may end one.
 import error
 import json { Json }
 import sql { Row }
@@ -8,7 +8,7 @@ import server/http { Created, SignedIn }
 import server/owned
 import server/row
 import server/verbs { Verbs }
-import ./access { Owner, Role }
+import ./access { FirstOwner, Owner, Role }
 
 pub fn add_routes(edit router: http.Router<Text>) {
   router.read("GET /accounts", list_accounts)
@@ -31,7 +31,7 @@ type Name = Text where 1 <= it.char_count() <= 100
 data NewAccount is Json { name: Name, role: Role }
 data Added is Json, Row { id: Int }
 
-fn add_account(owner: Owner, edit tx: Tx, new: NewAccount) -> Created<Added> {
+fn add_account(owner: FirstOwner, edit tx: Tx, new: NewAccount) -> Created<Added> {
   Created(row.required(tx.execute_one<Added>("""
     insert into {access.accounts_to_change(owner)} (name, role) values ({new.name}, {new.role})
     returning *
@@ -39,7 +39,7 @@ fn add_account(owner: Owner, edit tx: Tx, new: NewAccount) -> Created<Added> {
 }
 
 // The account's last token stops working.
-fn replace_token(owner: Owner, edit tx: Tx, id: Int) -> http.Response {
+fn replace_token(owner: FirstOwner, edit tx: Tx, id: Int) -> http.Response {
   refuse_admin(id)
   token = auth.new_token()
   tx.must_change(
@@ -51,7 +51,7 @@ fn replace_token(owner: Owner, edit tx: Tx, id: Int) -> http.Response {
 // The account stays, since the books name it.
 fn revoke_token(owner: Owner, edit tx: Tx, id: Int) {
   refuse_admin(id)
-  tx.must_change("update {access.accounts_to_change(owner)} set token_hash = null where id = {id}")
+  access.end_token(edit tx, owner, id)
 }
 
 // No route can end the admin's token, so none may seem to have done that.
