@@ -958,9 +958,12 @@ test "jobs with exactly the same customer belong to one, who shows their sums" {
 
 test "jobs that are added at once for a new name get one customer" {
   with_server(() => {
-    _ = simulate(only: [], () => tasks.map_index(3, _ => add_job()))
+    _ = simulate(
+      only: [],
+      () => tasks.map_index(4, i => add_job(["Ann", "Ann", " Ann", "Ann "][i])),
+    )
     id = admin().get("/customers").int_at("items.0.id")
-    expect columns(admin().get("/jobs"), ["customer_id"]) == ["{id}", "{id}", "{id}"]
+    expect columns(admin().get("/jobs"), ["customer_id"]) == ["{id}", "{id}", "{id}", "{id}"]
   })
 }
 
@@ -1841,6 +1844,45 @@ test "however a name is padded and encoded, a new or corrected job goes to its o
   })
 }
 
+// ## Books from before credits, names and tokens were checked
+
+// Job 1's invoice is paid by document 2, and document 3 is its mistyped credit. A second owner gave
+// out the bookkeeper's token.
+const old_slips: Sql = """
+  insert into period (starts_on, ends_on) values (null, '2026-03-31');
+  insert into account (name, role, token_hash)
+  values ('Dee', 'owner', sha256('dee')), ('Bo', 'bookkeeper', sha256('from dee'));
+  insert into customer (name) values ('Ann'), ('Ann ');
+  insert into job (customer_id, customer, title, status, received, held)
+  values (1, 'Ann', 'Kitchen', 'paid', 120, 120), (2, 'Ann ', 'Roof', 'new', 0, 0);
+  insert into document (job_id, kind, date, amount, note, entered_by)
+  values (1, 'invoice', '2026-03-01', 120, '', 1), (1, 'receipt', '2026-03-01', 120, '', 3);
+  insert into line (document_id, description, rate, net, tax) values (1, 'Work', 20, 100, 20);
+  with added as (insert into entry (job_id, receipt_id, line_id, cause_id, booked_on, gross, tax)
+    values (1, 2, 1, 2, '2026-03-01', 120, 20))
+  update job set total = 120, tax = 20, paid = 120, tax_collected = 20, held = 0 where id = 1;
+  insert into document (job_id, kind, date, amount, note, refers_to, entered_by)
+  values (1, 'credit', '2025-07-01', 120, '', 1, 1);
+  insert into line (document_id, description, rate, net, tax, credits_line_id)
+  values (3, 'Work', 20, 100, 20, 1);
+  with added as (insert into entry (job_id, receipt_id, line_id, cause_id, booked_on, gross, tax)
+    values (1, 2, 1, 3, '2026-03-01', -120, -20))
+  update job set total = 0, tax = 0, paid = 0, tax_collected = 0, held = 120 where id = 1
+  """
+
+test "a stored early credit, spaced name and token all still count, until they're put right" {
+  test_db.run(main, database.Migrations.steps[..35], inserts: [old_slips], () => {
+    expect customers_due() == ["Ann 0.00", "Ann  0.00"] and first_quarters_tax() == "0.00"
+    expect receive(with_token("bo", "from dee"), 1, "1", "2026-03-02").status() == 201
+    expect first_quarters_tax() == "0.00"
+
+    expect post_job("Ann ").int_at("customer_id") == 2
+    for job in [2, 3] { expect move_to(job, "Ann").status() == 200 }
+    expect customers_due() == ["Ann 0.00"]
+    expect void(admin(), 3).status() == 201 and first_quarters_tax() == "20.00"
+  })
+}
+
 // ## Long histories, against the model
 
 fn in_dollars(cents: Int) -> Text { "{cents / 100}.{(cents % 100).zero_pad(2)}" }
@@ -2469,6 +2511,33 @@ test "of two refunds that come at once, only one gets the money" {
     statuses = tasks.map_index(2, _ => refund(bo, job, receipt, "90").status())
     expect statuses.sorted() == [201, 409]
     expect balance_of(job, ["received", "tax_collected"]) == "30.00 5.00"
+  })
+}
+
+test "voids of several invoices that come at once bring back none but the one that's named" {
+  with_server(() => {
+    _ = open_with_a_corrected_invoice()
+    _ = invoice(1, [("10", "20")], replaces: 2)
+    replies = simulate(only: [], () => tasks.map_index(2, i => {
+      if i == 0 { void(admin(), 3, restores: 2) } else { void(admin(), 2) }
+    }))
+
+    if replies[0].status() == 201 {
+      expect conflict_of(replies[1]) == "would_restore" and balance_of(1, ["due"]) == "120.00"
+    } else {
+      expect conflict_of(replies[0]) == "not_replaced" and balance_of(1, ["due"]) == "12.00"
+    }
+  })
+}
+
+test "a payment without parts pays an invoice that's being written off, whichever comes first" {
+  with_server(() => {
+    bo = open_with_a_write_off("48")
+    replies = simulate(only: [], () => tasks.map_index(2, i => {
+      if i == 0 { pay_dues(bo, "170") } else { write_off(1, "72") }
+    }))
+
+    expect parts_of(replies[0]) == ["1 120.00", "2 50.00"] and first_quarters_tax() == "20.00"
   })
 }
 

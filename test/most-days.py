@@ -48,9 +48,12 @@ with running() as server:
     first = timed(OWNER, f"{job}/invoices", priced(100, 1000))
     timed(bookkeeper, f"{job}/refunds", refund(receipts[0], 300))
     invoice = timed(OWNER, f"{job}/invoices", {**priced(100, 2000), "replaces": first["id"]})
-    timed(OWNER, f"{job}/credits", credit(invoice["lines"][0], 301))
+    credited = timed(OWNER, f"{job}/credits", credit(invoice["lines"][0], 301))
     expect_full(bookkeeper, f"{job}/refunds", refund(receipts[0], 302))
     timed(bookkeeper, f"/documents/{receipts[1]}/void", {"reason": "Bounced"})
+    timed(OWNER, f"/documents/{credited['id']}/void", {"reason": "Mistake"})
+    timed(OWNER, f"/documents/{invoice['id']}/void", {"reason": "Mistake", "restores": first["id"]})
+    assert server.call(OWNER, job)["total"] == first["amount"]
 
     job, receipts = paid_job(50)
     lines = timed(OWNER, f"{job}/invoices", priced(20, 1000))["lines"]
