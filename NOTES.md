@@ -1,11 +1,5 @@
 # Notes
 
-## Open questions
-- Should a payment or a transfer ever follow a job to another customer? Correcting the job's customer
-  would hand that money over, against rule 11, so for now it's refused until they're voided. That's so
-  even for a payment that's all on that job, since the books can't tell a misspelled payer from a
-  check that paid someone else's job.
-
 ## Rules that must always hold
 1. Once an invoice is fully paid, the tax that I've reported for it, over all periods, is its tax to
    the cent.
@@ -92,8 +86,9 @@
   again.
 - A job's customer and title can be corrected whatever its status, and in closed periods. Its directly
   entered receipts and their refunds go with it. A null for either field is refused.
-- A job's customer can't change while it has an unvoided part of a payment, or an unvoided transfer to
-  or from it, even if that money has been refunded. A voided payment stays with whoever made it.
+- A payment or a transfer never follows a job to another customer. So a job's customer can't change
+  while it has an unvoided part of a payment, or an unvoided transfer to or from it, even if that money
+  has been refunded or is all on that job. A voided payment stays with whoever made it.
 - A customer with no jobs isn't listed, but keeps their id and can be read by it.
 - A part or a transfer for a job that doesn't exist is refused as `other_customer` too.
 - A payment without parts goes by what's due and written off when it's entered, whatever its own

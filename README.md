@@ -247,7 +247,8 @@ customer's don't wait for another's locks. That no reply depends on another acco
 
 Random histories of two jobs, with every kind of document and periods of varied lengths, are compared
 with a plain model, entry by entry and report by report. So are histories of two customers' payments
-and transfers, with and without jobs that move between them. The scripts in test/ run two copies at
+and transfers, with and without jobs that move between them, payments of jobs that are partly written
+off, and long chains of invoices and voids. The scripts in test/ run two copies at
 once, and a job with the most lines and receipts, both alone and while other jobs are being paid. They
 also take two jobs to the limit on size. The one in slow/, which is run by hand, pays 50 of the largest
 jobs at once.

@@ -84,3 +84,7 @@ counted as a bug. Each was seen, and the worst are first.
 13. **Names that look the same can be different customers.** "Ann " with a space isn't "Ann", and the two
     ways to encode "José" are two customers. A name of just a space is accepted. By item 1, a payment
     then blocks the correction.
+
+## What the owner decided, 2027-01-09
+Items 5, 10, 11, 12 and 13 are fixed, and item 4 is now true only of the first owner. Item 1 stays, so
+NOTES.md no longer has its question. The other items stay as they are.
