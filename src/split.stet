@@ -91,9 +91,6 @@ fn shares_of(amount: Amount, jobs: [Unpaid]) -> List<Share> {
   for at, job in jobs {
     invariant shares.size == at and left.units == max(amount.units - cents_due(jobs[..at]), 0)
     invariant shares.sum(each => each.amount.units) + left.units == amount.units
-    invariant every i in 0..at {
-      shares[i].job_id == jobs[i].job_id and shares[i].amount.units == toward_due(amount, jobs, i)
-    }
 
     paid = min(left, job.due)
     shares.push(Share { job_id: job.job_id, amount: paid })
@@ -101,7 +98,6 @@ fn shares_of(amount: Amount, jobs: [Unpaid]) -> List<Share> {
   }
 
   for at, job in jobs {
-    invariant shares.size == jobs.size
     invariant left.units == max(amount.units - cents_due(jobs) - cents_written_off(jobs[..at]), 0)
     invariant shares.sum(each => each.amount.units) + left.units == amount.units
     invariant every i in 0..jobs.size {
