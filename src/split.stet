@@ -65,6 +65,9 @@ pub fn in_turn(amount: Amount, jobs: [Unpaid]) -> List<Part> {
 data Share { job_id: Int, amount: Price }
 
 fn Share.as_part(self) -> Part? {
+  claim (result is none) == (@amount == 0)
+  claim if result is some(part) { part.job_id == @job_id and part.amount == @amount }
+
   if @amount > 0 { Part { job_id: @job_id, amount: @amount } } else { none }
 }
 
