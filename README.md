@@ -241,17 +241,17 @@ twice. The database refuses any change that would break one of these:
 the receipt, line and day that it was worked out for. Which line gets a payment's odd cent. Reports,
 lists and `corrects_period_id`. Opening older books. A job's status and what's due on it. A customer's
 sums, and that their list of money agrees with their jobs on every day. Trimming and composing names.
-That correcting a job changes no amount, entry or report. The limits on a job's size and on dates, and other refusals. Roles, crashes
-and retries. That requests which come at once take turns on their jobs and on the periods, and that one
-customer's don't wait for another's locks. That no reply depends on another account's token.
+That correcting a job changes no amount, entry or report. The limits on a job's size and on dates, and
+other refusals. Roles, crashes and retries. That requests which come at once take turns on their jobs
+and on the periods, and that one customer's don't wait for another's locks. That no reply depends on
+another account's token.
 
 Random histories of two jobs, with every kind of document and periods of varied lengths, are compared
 with a plain model, entry by entry and report by report. So are histories of two customers' payments
 and transfers, with and without jobs that move between them, payments of jobs that are partly written
-off, and long chains of invoices and voids. The scripts in test/ run two copies at
-once, and a job with the most lines and receipts, both alone and while other jobs are being paid. They
-also take two jobs to the limit on size. The one in slow/, which is run by hand, pays 50 of the largest
-jobs at once.
+off, and long chains of invoices and voids. The scripts in test/ run two copies at once, and a job with
+the most lines and receipts, both alone and while other jobs are being paid. They also take two jobs to
+the limit on size. The one in slow/, which is run by hand, pays 50 of the largest jobs at once.
 
 ## The code
 In src/, money, spread, ledger, balance, job and split hold the rules, and use no database. books and entries
