@@ -36,6 +36,12 @@ fn add_person(name: Str, role: Str) -> TestClient {
   with_token(name, admin().post("/accounts/{id}/token", "").text_at("token"))
 }
 
+// Returns the code of a 409.
+fn conflict_of(reply: Reply) -> Text {
+  expect reply.status() == 409
+  reply.text_at("code")
+}
+
 const kitchen: Str = `{"customer":"Ann","title":"Kitchen"}`
 
 test "the owner adds a job, and a stranger can't" {
@@ -56,7 +62,7 @@ test "only an owner hands out tokens, and a token ends when it's replaced or rev
     expect admin().post("/accounts/2/token", "").status() == 201
     expect admin().delete("/accounts/3/token").status() == 204
     expect bo.get("/accounts").status() == 401 and cy.get("/accounts").status() == 401
-    expect admin().delete("/accounts/1/token").text_at("code") == "admin_account"
+    expect conflict_of(admin().delete("/accounts/1/token")) == "admin_account"
   })
 }
 
@@ -76,7 +82,7 @@ test "a second owner can end a token, but can't add an account or give one out" 
     expect second.post("/jobs/1/invoices", billed).status() == 201
     expect second.delete("/accounts/3/token").status() == 204 and cy.get("/jobs").status() == 401
     expect second.delete("/accounts/99/token").status() == 404
-    expect second.delete("/accounts/1/token").text_at("code") == "admin_account"
+    expect conflict_of(second.delete("/accounts/1/token")) == "admin_account"
 
     expect admin().delete("/accounts/4/token").status() == 204
     expect second.get("/jobs").status() == 401
@@ -129,13 +135,13 @@ test "a quote can be revised until the job is invoiced, and an invoice only by n
     (job, lines) = (add_job(), [("100", "20")])
     first = quote(job, lines).int_at("id")
     expect quote(job, lines).int_at("refers_to") == first
-    expect invoice(job, lines, replaces: first).text_at("code") == "not_current"
+    expect conflict_of(invoice(job, lines, replaces: first)) == "not_current"
 
     billed = invoice(job, lines).int_at("id")
-    expect quote(job, lines).text_at("code") == "invoiced"
-    expect invoice(job, lines).text_at("code") == "invoiced"
+    expect conflict_of(quote(job, lines)) == "invoiced"
+    expect conflict_of(invoice(job, lines)) == "invoiced"
     expect invoice(job, lines, replaces: billed).status() == 201
-    expect invoice(job, lines, replaces: billed).text_at("code") == "not_current"
+    expect conflict_of(invoice(job, lines, replaces: billed)) == "not_current"
     expect admin().get("/jobs/{job}/documents").int_at("items.size") == 4
   })
 }
@@ -180,7 +186,7 @@ fn entries_of(job: Int, fields: [Str]) -> List<Text> {
 test "a part payment is spread over the lines, and each entry names its receipt and line" {
   with_server(() => {
     (bo, job) = (add_person("bo", "bookkeeper"), add_job())
-    expect receive(bo, job, "50").text_at("code") == "nothing_to_pay"
+    expect conflict_of(receive(bo, job, "50")) == "nothing_to_pay"
     _ = invoice(job, [("100", "20"), ("80", "0")])
     expect receive(admin(), job, "50").status() == 403 and receive(bo, job, "0").status() == 400
 
@@ -236,11 +242,11 @@ test "a deposit is due until it's received, and only then creates tax" {
     (bo, job) = (add_person("bo", "bookkeeper"), add_job())
     fields = ["status", "due", "tax_collected"]
     expect balance_of(job, fields) == "new 0.00 0.00"
-    expect ask_deposit(job, "60").text_at("code") == "no_quote"
+    expect conflict_of(ask_deposit(job, "60")) == "no_quote"
 
     _ = quote(job, [("100", "20")])
     expect ask_deposit(job, "60").status() == 201
-    expect ask_deposit(job, "60.01").text_at("code") == "too_much"
+    expect conflict_of(ask_deposit(job, "60.01")) == "too_much"
     expect balance_of(job, fields) == "quoted 60.00 0.00"
 
     _ = receive(bo, job, "60")
@@ -248,7 +254,7 @@ test "a deposit is due until it's received, and only then creates tax" {
 
     _ = invoice(job, [("200", "5")])
     expect balance_of(job, fields) == "invoiced 150.00 2.86"
-    expect ask_deposit(job, "1").text_at("code") == "invoiced"
+    expect conflict_of(ask_deposit(job, "1")) == "invoiced"
 
     _ = receive(bo, job, "150")
     expect balance_of(job, fields) == "paid 0.00 10.00"
@@ -344,18 +350,18 @@ test "a receipt that's recorded late skips every closed period, and waits for an
 test "periods are closed once, in order, after they end, and by an accountant" {
   with_server(() => {
     (bo, cy) = open_books()
-    expect add_period(cy, "2027-03-31").text_at("code") == "overlaps"
-    expect close(cy, 2).text_at("code") == "earlier_open"
+    expect conflict_of(add_period(cy, "2027-03-31")) == "overlaps"
+    expect conflict_of(close(cy, 2)) == "earlier_open"
     expect close(bo, 1).status() == 403 and close(admin(), 1).status() == 403
     expect close(cy, 1).int_at("closed_by") == 3
-    expect close(cy, 1).text_at("code") == "closed"
-    expect cy.delete("/periods/1").text_at("code") == "closed"
-    expect cy.delete("/periods/2").text_at("code") == "not_last"
+    expect conflict_of(close(cy, 1)) == "closed"
+    expect conflict_of(cy.delete("/periods/1")) == "closed"
+    expect conflict_of(cy.delete("/periods/2")) == "not_last"
 
     expect close(cy, 2).status() == 200 and cy.delete("/periods/3").status() == 204
-    expect close(cy, add_period(cy, "2027-03-01").int_at("id")).text_at("code") == "not_ended"
+    expect conflict_of(close(cy, add_period(cy, "2027-03-01").int_at("id"))) == "not_ended"
     expect add_period(cy, "9999-12-31").status() == 201
-    expect add_period(cy, "9999-12-31").text_at("code") == "overlaps"
+    expect conflict_of(add_period(cy, "9999-12-31")) == "overlaps"
     expect bo.get("/periods").int_at("items.size") == 4
   })
 }
@@ -428,16 +434,16 @@ test "credits in pieces take off a line's tax exactly, and no more than the line
   with_server(() => {
     (job, other) = (add_job(), add_job())
     billed = invoice(job, [("0.30", "5")]).int_at("id")
-    expect credit(other, [(1, "0.10")]).text_at("code") == "no_invoice"
+    expect conflict_of(credit(other, [(1, "0.10")])) == "no_invoice"
     _ = invoice(other, [("1", "0")])
-    expect credit(other, [(1, "0.10")]).text_at("code") == "no_line"
+    expect conflict_of(credit(other, [(1, "0.10")])) == "no_line"
     expect credit(job, [(1, "0.20"), (1, "0.20")]).status() == 400
 
     taxes = [1, 2, 3].map(_ => credit(job, [(1, "0.10")]).json_at("lines.0.tax"))
     expect taxes == ["0.01", "0.00", "0.01"]
     expect balance_of(job, ["total", "tax"]) == "0.00 0.00"
-    expect credit(job, [(1, "0.01")]).text_at("code") == "too_much"
-    expect invoice(job, [("1", "0")], replaces: billed).text_at("code") == "in_use"
+    expect conflict_of(credit(job, [(1, "0.01")])) == "too_much"
+    expect conflict_of(invoice(job, [("1", "0")], replaces: billed)) == "in_use"
   })
 }
 
@@ -464,11 +470,11 @@ test "what's written off creates no tax, unless it's paid after all" {
   with_server(() => {
     ((bo, _), job) = (open_books(), add_job())
     fields = ["status", "due", "written_off", "tax_collected"]
-    expect write_off(job, "1").text_at("code") == "no_invoice"
+    expect conflict_of(write_off(job, "1")) == "no_invoice"
     _ = invoice(job, [("100", "20")])
     _ = receive(bo, job, "30")
 
-    expect write_off(job, "90.01").text_at("code") == "too_much"
+    expect conflict_of(write_off(job, "90.01")) == "too_much"
     _ = write_off(job, "40")
     expect balance_of(job, fields) == "invoiced 50.00 40.00 5.00"
     _ = write_off(job, "50")
@@ -511,11 +517,11 @@ test "a refund comes out of one of the job's own receipts, after it" {
     (bo, job, other) = (add_person("bo", "bookkeeper"), add_job(), add_job())
     billed = invoice(job, [("100", "20")]).int_at("id")
     receipt = receive(bo, job, "50").int_at("id")
-    expect refund(bo, job, billed, "1").text_at("code") == "no_receipt"
-    expect refund(bo, other, receipt, "1").text_at("code") == "no_receipt"
-    expect refund(bo, job, receipt, "1", "2027-01-14").text_at("code") == "before_receipt"
+    expect conflict_of(refund(bo, job, billed, "1")) == "no_receipt"
+    expect conflict_of(refund(bo, other, receipt, "1")) == "no_receipt"
+    expect conflict_of(refund(bo, job, receipt, "1", "2027-01-14")) == "before_receipt"
     expect refund(bo, job, receipt, "30", "2027-01-15").status() == 201
-    expect refund(bo, job, receipt, "20.01").text_at("code") == "too_much"
+    expect conflict_of(refund(bo, job, receipt, "20.01")) == "too_much"
   })
 }
 
@@ -539,7 +545,7 @@ test "a payment that bounces takes its tax back, and money that was held pays in
     expect columns(cy.get("/periods/2/entries"), ["cause_id", "receipt_id"]) == ["{id} {bounced}"]
     expect cy.get("/documents/{bounced}").int_at("voided_by") == id
     expect balance_of(job, ["status", "due", "held"]) == "invoiced 60.00 0.00"
-    expect refund(bo, job, bounced, "1").text_at("code") == "no_receipt"
+    expect conflict_of(refund(bo, job, bounced, "1")) == "no_receipt"
   })
 }
 
@@ -594,18 +600,18 @@ test "a document is voided once, by its own role, when nothing depends on it" {
     receipt = receive(bo, job, "50").int_at("id")
     expect void(bo, billed).status() == 403 and void(admin(), receipt).status() == 403
     expect void(cy, receipt).status() == 403 and void(bo, 99).status() == 404
-    expect void(admin(), billed).text_at("code") == "nothing_to_pay"
+    expect conflict_of(void(admin(), billed)) == "nothing_to_pay"
 
     refunded = refund(bo, job, receipt, "50").int_at("id")
     written_off = write_off(job, "1").int_at("id")
-    expect void(bo, receipt).text_at("code") == "in_use"
-    expect void(admin(), billed).text_at("code") == "in_use"
+    expect conflict_of(void(bo, receipt)) == "in_use"
+    expect conflict_of(void(admin(), billed)) == "in_use"
 
     voiding = void(admin(), written_off).int_at("id")
-    expect void(admin(), written_off).text_at("code") == "voided"
-    expect void(admin(), voiding).text_at("code") == "is_void"
+    expect conflict_of(void(admin(), written_off)) == "voided"
+    expect conflict_of(void(admin(), voiding)) == "is_void"
     expect void(admin(), billed).status() == 201
-    expect void(bo, refunded).text_at("code") == "nothing_to_pay"
+    expect conflict_of(void(bo, refunded)) == "nothing_to_pay"
   })
 }
 
@@ -770,9 +776,9 @@ test "a job's size counts its lines, its receipts and its days with a refund or 
     _ = invoice(job, many_lines(100))
     receipts = fill_job(bo, job)
     before = admin().get("/jobs/{job}").body
-    expect receive(bo, job, "1").text_at("code") == "job_full"
-    expect refund(bo, job, receipts[0], "1", "2027-01-25").text_at("code") == "job_full"
-    expect credit(job, [(1, "1")], "2027-01-25").text_at("code") == "job_full"
+    expect conflict_of(receive(bo, job, "1")) == "job_full"
+    expect conflict_of(refund(bo, job, receipts[0], "1", "2027-01-25")) == "job_full"
+    expect conflict_of(credit(job, [(1, "1")], "2027-01-25")) == "job_full"
     expect admin().get("/jobs/{job}").body == before
 
     expect credit(job, [(1, "1")], "2027-01-24").status() == 201
@@ -787,7 +793,7 @@ test "a job's size allows for a longer quote that a void could bring back" {
     line = invoice(job, many_lines(1)).int_at("lines.0.id")
     receipts = fill_job(bo, job)
     expect credit(job, [(line, "1")], "2027-01-25").status() == 201
-    expect refund(bo, job, receipts[0], "1", "2027-01-25").text_at("code") == "job_full"
+    expect conflict_of(refund(bo, job, receipts[0], "1", "2027-01-25")) == "job_full"
 
     _ = void(admin(), quoted)
     expect refund(bo, job, receipts[0], "1", "2027-01-25").status() == 201
@@ -911,7 +917,7 @@ const old_large_job: Sql = """
 test "a stored job that's over the limit on size takes a void, which brings it into line" {
   with_old_books([old_invoice, old_large_job], () => {
     bo = add_person("bo", "bookkeeper")
-    expect receive(bo, 1, "1").text_at("code") == "job_full"
+    expect conflict_of(receive(bo, 1, "1")) == "job_full"
     expect void(bo, 42).status() == 201
     expect tax_by_period() == ["200.00", "-195.00", "0.00"]
   })
@@ -1021,9 +1027,9 @@ fn parts_of(payment: Reply) -> List<Text> { columns(payment, ["job_id", "amount"
 
 // Returns the code of a 409, and the job that it names.
 fn refused_by(reply: Reply) -> Text {
-  expect reply.status() == 409
-  expect reply.text_at("error").starts_with("job {reply.int_at("job_id")}: ")
-  fields_of(reply, ["code", "job_id"])
+  (code, job) = (conflict_of(reply), reply.int_at("job_id"))
+  expect reply.text_at("error").starts_with("job {job}: ")
+  "{code} {job}"
 }
 
 fn count_documents(job: Int) -> Int { admin().get("/jobs/{job}/documents").int_at("items.size") }
@@ -1080,7 +1086,7 @@ test "a payment is voided on all of its jobs or on none" {
     (bo, cy) = open_customers()
     _ = if has_parts { pay(bo, "1650", [(1, "600"), (2, "1050")]) } else { pay_dues(bo, "1650") }
     (first, second) = (receipt_on(1), receipt_on(2))
-    expect void(bo, second).text_at("code") == "is_part"
+    expect conflict_of(void(bo, second)) == "is_part"
 
     refunded = refund(bo, 1, first, "100", "2026-03-06").int_at("id")
     expect refused_by(void_payment(bo, 1)) == "in_use 1" and balance_of(2, ["status"]) == "paid"
@@ -1094,7 +1100,7 @@ test "a payment is voided on all of its jobs or on none" {
     expect tax_by_period() == ["150.00", "-150.00", "0.00"]
     expect columns(cy.get("/periods/2/entries"), ["corrects_period_id"]) == ["1", "1"]
     expect totals_of(ann) == "0.00 2250.00 0.00" and money_of(ann).is_empty()
-    expect void_payment(bo, 1).text_at("code") == "voided" and void_payment(bo, 2).status() == 404
+    expect conflict_of(void_payment(bo, 1)) == "voided" and void_payment(bo, 2).status() == 404
   })
 }
 
@@ -1119,7 +1125,7 @@ test "what's left over is held on the last job, and then there's nothing to pay"
     (bo, _) = open_customers()
     expect parts_of(pay_dues(bo, "2550")) == ["2 1050.00", "1 1500.00"]
     expect balance_of(1, ["held"]) == "300.00"
-    expect pay_dues(bo, "1").text_at("code") == "nothing_to_pay"
+    expect conflict_of(pay_dues(bo, "1")) == "nothing_to_pay"
   })
 }
 
@@ -1155,7 +1161,7 @@ test "a payment may reach 50 jobs, however many are due" {
   with_server(() => {
     bo = add_person("bo", "bookkeeper")
     for _ in 0..52 { _ = invoice(add_job(), [("1", "0")]) }
-    expect pay_dues(bo, "50.01").text_at("code") == "too_many_jobs"
+    expect conflict_of(pay_dues(bo, "50.01")) == "too_many_jobs"
     expect pay_dues(bo, "50").int_at("receipts.size") == 50
     expect totals_of(ann) == "50.00 2.00 0.00"
   })
@@ -1208,7 +1214,7 @@ test "with nothing due, what's left over is held on the last written-off job" {
     bo = open_with_a_write_off("120", has_second_job: false)
     expect parts_of(pay_dues(bo, "130")) == ["1 130.00"]
     expect balance_of(1, ["held"]) == "10.00" and first_quarters_tax() == "20.00"
-    expect pay_dues(bo, "1").text_at("code") == "nothing_to_pay"
+    expect conflict_of(pay_dues(bo, "1")) == "nothing_to_pay"
   })
 }
 
@@ -1226,7 +1232,7 @@ test "a written-off job counts once toward the 50, and only if the money reaches
       _ = write_off(job, if job <= 52 { "2" } else { "1" })
     }
 
-    expect pay_dues(bo, "100.01").text_at("code") == "too_many_jobs"
+    expect conflict_of(pay_dues(bo, "100.01")) == "too_many_jobs"
     expect parts_of(pay_dues(bo, "100")) == ["1 2.00"] + List.filled_by(49, at => "{53 + at} 2.00")
   })
 }
@@ -1240,11 +1246,6 @@ fn open_with_a_corrected_invoice() -> TestClient {
   _ = invoice(add_job(), [("1000", "20")], date: "2026-02-01")
   _ = invoice(1, [("100", "20")], replaces: 1, date: "2026-02-02")
   bo
-}
-
-fn conflict_of(reply: Reply) -> Text {
-  expect reply.status() == 409
-  reply.text_at("code")
 }
 
 test "a job is canceled by voiding its earlier invoice first, and then takes no payment" {
@@ -1386,13 +1387,13 @@ fn expect_money_to_move_and_come_back(bo: TestClient, receipt: Int) {
     expect Set.of(entries_of(job, ["first_receipt_id", "payment_id"])).keys() == ["{receipt} null"]
   }
 
-  expect void(bo, receipt).text_at("code") == "in_use"
+  expect conflict_of(void(bo, receipt)) == "in_use"
   expect refused_by(void(bo, there.int_at("id"))) == "in_use 2"
-  expect void(bo, moved).text_at("code") == "is_part"
+  expect conflict_of(void(bo, moved)) == "is_part"
   expect void(admin(), back.int_at("id")).status() == 403
   for id in [back.int_at("id"), there.int_at("id")] {
     expect fields_of(void(bo, id), ["kind", "refers_to"]) == "void {id}"
-    expect void(bo, id).text_at("code") == "voided"
+    expect conflict_of(void(bo, id)) == "voided"
   }
 
   expect tax_by_period() == ["200.00", "0.00", "0.00"] and balance_of(2, ["received"]) == "0.00"
@@ -1448,7 +1449,7 @@ test "a transfer is refused as a refund is, or by the other job, and then stores
     expect count_documents(1) == 2 and tax_by_period() == ["200.00", "0.00", "0.00"]
 
     moving = transfer(bo, 1, receipt, 2, "525")
-    expect refund(bo, 1, receipt, "675.01").text_at("code") == "too_much"
+    expect conflict_of(refund(bo, 1, receipt, "675.01")) == "too_much"
     expect refund(bo, 2, moving.int_at("to_receipt_id"), "525").status() == 201
     expect refused_by(void(bo, moving.int_at("id"))) == "in_use 2"
   })
@@ -1491,7 +1492,7 @@ test "a job's transfers count among its 300 refunds" {
     bo = add_person("bo", "bookkeeper")
     expect transfer(bo, 1, 4, 2, "1").status() == 201
     expect refused_by(transfer(bo, 1, 4, 2, "1")) == "job_full 1"
-    expect refund(bo, 1, 4, "1").text_at("code") == "job_full"
+    expect conflict_of(refund(bo, 1, 4, "1")) == "job_full"
   })
 }
 
@@ -1577,7 +1578,7 @@ test "a corrected job joins the customer of that name, whose check can then pay 
     expect columns(cy.get("/customers?limit=2"), ["name"]) == ["Ann", "Bob"]
     expect parts_of(pay_dues(bo, "1650")) == ["2 1050.00", "1 600.00"]
     expect tax_by_period() == ["150.00", "0.00", "0.00"]
-    expect pay_dues(bo, "1", customer: 2).text_at("code") == "nothing_to_pay"
+    expect conflict_of(pay_dues(bo, "1", customer: 2)) == "nothing_to_pay"
   })
 }
 
@@ -1635,7 +1636,7 @@ test "a new name is a new customer, and an old one has its old id again" {
 fn expect_to_stay_with_ann(job: Int) {
   before = admin().get("/jobs").body
   refused = correct(job, `{"customer":"Bob","title":"Porch"}`)
-  expect refused.status() == 409 and refused.text_at("code") == "shared_money"
+  expect conflict_of(refused) == "shared_money"
   expect admin().get("/jobs").body == before
   expect correct(job, `{"customer":"Ann","title":"Shed"}`).text_at("title") == "Shed"
   expect correct(job, `{"title":"Roof"}`).text_at("title") == "Roof"
@@ -1732,7 +1733,7 @@ test "a correction that's sent again under its key doesn't undo a later one" {
     first = keyed.patch("/jobs/{job}", `{"title":"Porch"}`)
     _ = correct(job, `{"title":"Shed"}`)
     expect keyed.patch("/jobs/{job}", `{"title":"Porch"}`).body == first.body
-    expect keyed.patch("/jobs/{job}", `{"title":"Roof"}`).text_at("code") == "key_reused"
+    expect conflict_of(keyed.patch("/jobs/{job}", `{"title":"Roof"}`)) == "key_reused"
     expect balance_of(job, ["title"]) == "Shed"
   })
 }
@@ -2578,7 +2579,7 @@ test "of two accountants who add or close the same period at once, the second is
     accountants = [add_person("cy", "accountant"), add_person("dee", "accountant")]
     added = tasks.map_index(2, i => add_period(accountants[i], "2027-01-31"))
     expect added.map(reply => reply.status()).sorted() == [201, 409]
-    expect added.any(reply => reply.contains("overlaps"))
+    expect added.any(reply => reply.status() != 201 and conflict_of(reply) == "overlaps")
 
     id = admin().get("/periods").int_at("items.0.id")
     expect tasks.map_index(2, i => close(accountants[i], id).status()).sorted() == [200, 409]
@@ -2739,7 +2740,7 @@ test "of a job's leaving and a payment or a transfer that come at once, only one
     if replies[0].status() == 200 {
       expect refused_by(replies[1]) == "other_customer {if is_payment { job } else { 2 }}"
     } else {
-      expect replies[0].text_at("code") == "shared_money" and replies[1].status() == 201
+      expect conflict_of(replies[0]) == "shared_money" and replies[1].status() == 201
     }
   })
 }
@@ -2757,7 +2758,7 @@ test "a payment without parts takes turns with a job that joins its customer, an
     if replies[2].status() == 200 {
       expect parts_of(replies[0]).join(", ")[..] is "1 200.00" | "3 120.00, 1 80.00"
     } else {
-      expect replies[2].text_at("code") == "shared_money"
+      expect conflict_of(replies[2]) == "shared_money"
       expect parts_of(replies[0]).join(", ")[..] is "2 200.00" | "3 120.00, 2 80.00"
     }
 
