@@ -293,12 +293,20 @@ fn add_period(by: TestClient, ends_on: Str) -> Reply {
 
 fn close(by: TestClient, period: Int) -> Reply { by.post("/periods/{period}/close", "") }
 
-// The periods end with January, February and March, and have those months' numbers as their ids.
-// Returns a bookkeeper and an accountant.
-fn open_books() -> (TestClient, TestClient) {
+// Each is a list of the days that periods end on. The periods' ids count from 1.
+const months_of_2027: List<Text> = ["2027-01-31", "2027-02-28", "2027-03-31"]
+const quarters_of_2026: List<Text> = ["2026-03-31", "2026-06-30", "2026-09-30", "2026-12-31"]
+
+// Adds a bookkeeper, an accountant and these periods, and returns the two people.
+fn open_books(period_ends: [Text]) -> (TestClient, TestClient) {
   (bo, cy) = (add_person("bo", "bookkeeper"), add_person("cy", "accountant"))
-  for ends_on in ["2027-01-31", "2027-02-28", "2027-03-31"] { _ = add_period(cy, ends_on) }
+  for ends_on in period_ends { _ = add_period(cy, ends_on) }
   (bo, cy)
+}
+
+// Adds a job, with an invoice of one line.
+fn add_billed_job(net: Str, rate: Str, date: Str = "2026-03-01", customer: Str = "Ann") {
+  _ = invoice(add_job(customer), [(net, rate)], date: date)
 }
 
 fn tax_by_period() -> List<Text> {
@@ -307,7 +315,7 @@ fn tax_by_period() -> List<Text> {
 
 test "each period reports the tax on the money that came in on its days" {
   with_server(() => {
-    ((bo, _), job) = (open_books(), add_job())
+    ((bo, _), job) = (open_books(months_of_2027), add_job())
     _ = invoice(job, [("100", "20")])
     for date in ["2027-01-31", "2027-02-01", "2027-03-01"] { _ = receive(bo, job, "40", date) }
     expect tax_by_period() == ["6.67", "6.66", "6.67"]
@@ -316,7 +324,7 @@ test "each period reports the tax on the money that came in on its days" {
 
 test "a closed period stays as it was, and its correction is in the next open one" {
   with_server(() => {
-    ((bo, cy), job) = (open_books(), add_job())
+    ((bo, cy), job) = (open_books(months_of_2027), add_job())
     _ = quote(job, [("100", "20")])
     _ = receive(bo, job, "60")
     january = close(cy, 1).body
@@ -334,7 +342,7 @@ test "a closed period stays as it was, and its correction is in the next open on
 
 test "a receipt that's recorded late skips every closed period, and waits for an open one" {
   with_server(() => {
-    ((bo, cy), job) = (open_books(), add_job())
+    ((bo, cy), job) = (open_books(months_of_2027), add_job())
     _ = invoice(job, [("100", "20")])
     expect close(cy, 1).status() == 200 and close(cy, 2).status() == 200
     expect cy.delete("/periods/3").status() == 204
@@ -349,7 +357,7 @@ test "a receipt that's recorded late skips every closed period, and waits for an
 
 test "periods are closed once, in order, after they end, and by an accountant" {
   with_server(() => {
-    (bo, cy) = open_books()
+    (bo, cy) = open_books(months_of_2027)
     expect conflict_of(add_period(cy, "2027-03-31")) == "overlaps"
     expect conflict_of(close(cy, 2)) == "earlier_open"
     expect close(bo, 1).status() == 403 and close(admin(), 1).status() == 403
@@ -368,7 +376,7 @@ test "periods are closed once, in order, after they end, and by an accountant" {
 
 test "each reported amount is traced to its receipt, its line and its cause" {
   with_server(() => {
-    ((bo, cy), job) = (open_books(), add_job())
+    ((bo, cy), job) = (open_books(months_of_2027), add_job())
     _ = quote(job, [("100", "20")])
     deposit = receive(bo, job, "60").int_at("id")
     _ = close(cy, 1)
@@ -404,7 +412,7 @@ fn credit(job: Int, lines: [(Int, Str)], date: Str = "2027-02-20") -> Reply {
 
 test "a credit on a paid invoice takes its tax back in the next open period" {
   with_server(() => {
-    ((bo, cy), job) = (open_books(), add_job())
+    ((bo, cy), job) = (open_books(months_of_2027), add_job())
     _ = invoice(job, [("100", "20"), ("80", "0")])
     _ = receive(bo, job, "200")
     _ = close(cy, 1)
@@ -419,7 +427,7 @@ test "a credit on a paid invoice takes its tax back in the next open period" {
 
 test "a credit for all that's unpaid leaves the invoice paid, with exactly its tax" {
   with_server(() => {
-    ((bo, _), job) = (open_books(), add_job())
+    ((bo, _), job) = (open_books(months_of_2027), add_job())
     _ = invoice(job, [("100", "20"), ("80", "0")])
     _ = receive(bo, job, "120")
     expect tax_by_period() == ["12.00", "0.00", "0.00"]
@@ -449,7 +457,7 @@ test "credits in pieces take off a line's tax exactly, and no more than the line
 
 test "goods that come back one at a time leave the rest of the line taxed at its rate" {
   with_server(() => {
-    ((bo, _), job) = (open_books(), add_job())
+    ((bo, _), job) = (open_books(months_of_2027), add_job())
     _ = invoice(job, [("99.00", "8.875")])
     for _ in 0..50 { _ = credit(job, [(1, "0.99")], "2027-01-12") }
 
@@ -468,7 +476,7 @@ fn write_off(job: Int, amount: Str, date: Str = "2027-02-20") -> Reply {
 
 test "what's written off creates no tax, unless it's paid after all" {
   with_server(() => {
-    ((bo, _), job) = (open_books(), add_job())
+    ((bo, _), job) = (open_books(months_of_2027), add_job())
     fields = ["status", "due", "written_off", "tax_collected"]
     expect conflict_of(write_off(job, "1")) == "no_invoice"
     _ = invoice(job, [("100", "20")])
@@ -498,7 +506,7 @@ fn refund(by: TestClient, job: Int, receipt: Int, amount: Str, date: Str = "2027
 
 test "refunding what's held changes no tax, and refunding more takes tax back" {
   with_server(() => {
-    ((bo, cy), job) = (open_books(), add_job())
+    ((bo, cy), job) = (open_books(months_of_2027), add_job())
     _ = quote(job, [("100", "20")])
     receipt = receive(bo, job, "150").int_at("id")
     _ = close(cy, 1)
@@ -534,7 +542,7 @@ fn void(by: TestClient, id: Int, restores: Int? = none) -> Reply {
 
 test "a payment that bounces takes its tax back, and money that was held pays in its place" {
   with_server(() => {
-    ((bo, cy), job) = (open_books(), add_job())
+    ((bo, cy), job) = (open_books(months_of_2027), add_job())
     _ = invoice(job, [("100", "20")])
     bounced = receive(bo, job, "120").int_at("id")
     _ = receive(bo, job, "60", "2027-03-01")
@@ -595,7 +603,7 @@ test "voiding each document in turn takes a job back to where it was" {
 
 test "a document is voided once, by its own role, when nothing depends on it" {
   with_server(() => {
-    ((bo, cy), job) = (open_books(), add_job())
+    ((bo, cy), job) = (open_books(months_of_2027), add_job())
     billed = invoice(job, [("100", "20")]).int_at("id")
     receipt = receive(bo, job, "50").int_at("id")
     expect void(bo, billed).status() == 403 and void(admin(), receipt).status() == 403
@@ -617,21 +625,7 @@ test "a document is voided once, by its own role, when nothing depends on it" {
 
 // ## Effective days
 
-// The quarters of 2026 have the ids 1 to 4. Returns a bookkeeper and an accountant.
-fn open_year() -> (TestClient, TestClient) {
-  (bo, cy) = (add_person("bo", "bookkeeper"), add_person("cy", "accountant"))
-  for end in ["03-31", "06-30", "09-30", "12-31"] { _ = add_period(cy, "2026-{end}") }
-  (bo, cy)
-}
-
 fn first_quarters_tax() -> Text { admin().get("/periods/1").json_at("tax") }
-
-// Adds to `open_year`. Job 1 has an invoice of 1,000.00 at 20%, and any more lines, as document 1.
-fn open_quarters(more_lines: List<(Str, Str)> = []) -> (TestClient, TestClient) {
-  people = open_year()
-  _ = invoice(add_job(), [("1000", "20")] + more_lines, date: "2026-03-01")
-  people
-}
 
 fn pay_in_march(bo: TestClient) -> Int { receive(bo, 1, "1200", "2026-03-05").int_at("id") }
 
@@ -644,7 +638,8 @@ fn has_no_correction() -> Bool {
 
 test "a refund counts from its own date, and voiding it reaches back" {
   with_server(() => {
-    (bo, _) = open_quarters()
+    (bo, _) = open_books(quarters_of_2026)
+    add_billed_job("1000", "20")
     id = refund(bo, 1, pay_in_march(bo), "600", "2026-04-10").int_at("id")
     expect tax_by_period() == ["200.00", "-100.00", "0.00"] and has_no_correction()
     _ = void(bo, id)
@@ -654,7 +649,8 @@ test "a refund counts from its own date, and voiding it reaches back" {
 
 test "a refund in an open period isn't a correction, though its receipt's period is closed" {
   with_server(() => {
-    (bo, cy) = open_quarters()
+    (bo, cy) = open_books(quarters_of_2026)
+    add_billed_job("1000", "20")
     receipt = pay_in_march(bo)
     _ = close(cy, 1)
     _ = refund(bo, 1, receipt, "600", "2026-07-10")
@@ -664,7 +660,8 @@ test "a refund in an open period isn't a correction, though its receipt's period
 
 test "a refund that's dated in a closed period corrects that one" {
   with_server(() => {
-    (bo, cy) = open_quarters()
+    (bo, cy) = open_books(quarters_of_2026)
+    add_billed_job("1000", "20")
     receipt = pay_in_march(bo)
     for period in [1, 2] { _ = close(cy, period) }
     _ = refund(bo, 1, receipt, "600", "2026-04-10")
@@ -679,7 +676,8 @@ test "a refund that's dated in a closed period corrects that one" {
 
 test "a credit counts from its own date, and refunding what it left held adds no entry" {
   with_server(() => {
-    (bo, _) = open_quarters()
+    (bo, _) = open_books(quarters_of_2026)
+    add_billed_job("1000", "20")
     receipt = pay_in_march(bo)
     _ = credit(1, [(1, "500")], "2026-04-10")
     expect refund(bo, 1, receipt, "600", "2026-07-10").status() == 201
@@ -690,7 +688,8 @@ test "a credit counts from its own date, and refunding what it left held adds no
 
 test "voiding a receipt also undoes what a later credit did to it" {
   with_server(() => {
-    (bo, _) = open_quarters()
+    (bo, _) = open_books(quarters_of_2026)
+    add_billed_job("1000", "20")
     receipt = pay_in_march(bo)
     _ = credit(1, [(1, "500")], "2026-04-10")
     _ = void(bo, receipt)
@@ -700,7 +699,8 @@ test "voiding a receipt also undoes what a later credit did to it" {
 
 test "a new invoice reaches back to a receipt's day and to a refund's" {
   with_server(() => {
-    (bo, cy) = open_quarters()
+    (bo, cy) = open_books(quarters_of_2026)
+    add_billed_job("1000", "20")
     _ = refund(bo, 1, pay_in_march(bo), "600", "2026-04-10")
     _ = invoice(1, [("1200", "5")], replaces: 1, date: "2026-04-20")
     expect tax_by_period() == ["57.14", "-28.57", "0.00"]
@@ -713,7 +713,8 @@ test "a new invoice reaches back to a receipt's day and to a refund's" {
 
 test "money that was held pays in place of a refunded receipt, from the refund's date" {
   with_server(() => {
-    (bo, _) = open_quarters()
+    (bo, _) = open_books(quarters_of_2026)
+    add_billed_job("1000", "20")
     (first, second) = (pay_in_march(bo), receive(bo, 1, "1200", "2026-04-05").int_at("id"))
     _ = refund(bo, 1, first, "1200", "2026-07-10")
     expect tax_by_period() == ["200.00", "0.00", "0.00"]
@@ -728,7 +729,8 @@ test "money that was held pays in place of a refunded receipt, from the refund's
 test "crediting an untaxed line raises the tax from the credit's date, whenever it's entered" {
   is_credit_first = each(false, true)
   with_server(() => {
-    (bo, _) = open_quarters([("1200", "0")])
+    (bo, _) = open_books(quarters_of_2026)
+    _ = invoice(add_job(), [("1000", "20"), ("1200", "0")], date: "2026-03-01")
     if not is_credit_first { _ = pay_in_march(bo) }
     _ = credit(1, [(2, "1200")], "2026-04-10")
     if is_credit_first { _ = pay_in_march(bo) }
@@ -738,7 +740,8 @@ test "crediting an untaxed line raises the tax from the credit's date, whenever 
 
 test "a receipt that's refunded on its own day is left with no tax on any day" {
   with_server(() => {
-    (bo, _) = open_quarters()
+    (bo, _) = open_books(quarters_of_2026)
+    add_billed_job("1000", "20")
     _ = refund(bo, 1, pay_in_march(bo), "1200", "2026-03-05")
     expect entries_of(1, ["effective_on", "tax"]) == ["2026-03-05 200.00", "2026-03-05 -200.00"]
   })
@@ -746,7 +749,8 @@ test "a receipt that's refunded on its own day is left with no tax on any day" {
 
 test "voiding the only invoice of a job that's been refunded takes the tax off both days" {
   with_server(() => {
-    (bo, _) = open_quarters()
+    (bo, _) = open_books(quarters_of_2026)
+    add_billed_job("1000", "20")
     _ = refund(bo, 1, pay_in_march(bo), "1200", "2026-04-10")
     expect void(admin(), 1).status() == 201
     expect tax_by_period() == ["0.00", "0.00", "0.00"]
@@ -928,12 +932,13 @@ test "a stored job that's over the limit on size takes a void, which brings it i
 const ann = 1
 const bob = 2
 
-// Adds to `open_quarters`. Ann also has job 2, with an invoice of 1,000.00 at 5%, and Bob has job
-// 3, with one of 100.00 at 20%. The invoices are documents 1 to 3.
-fn open_customers() -> (TestClient, TestClient) {
-  people = open_quarters()
-  _ = invoice(add_job(), [("1000", "5")], date: "2026-02-01")
-  _ = invoice(add_job("Bob"), [("100", "20")], date: "2026-01-01")
+// Opens the quarters of 2026, with three jobs whose invoices are documents 1 to 3. Job 2 is Ann's
+// too, unless it's entered under another name. Each job's customer then has that job's id.
+fn open_customers(second_name: Str = "Ann") -> (TestClient, TestClient) {
+  people = open_books(quarters_of_2026)
+  add_billed_job("1000", "20", "2026-03-01", "Ann")
+  add_billed_job("1000", "5", "2026-02-01", second_name)
+  add_billed_job("100", "20", "2026-01-01", "Bob")
   people
 }
 
@@ -1178,13 +1183,10 @@ test "payments without parts that come at once take turns" {
 
 // ## Paying what was written off
 
-// Ann's job 1 has an invoice of 100.00 at 20%, with this much written off. Returns a bookkeeper.
-fn open_with_a_write_off(amount: Str, has_second_job: Bool = true) -> TestClient {
-  (bo, _) = open_year()
-  _ = invoice(add_job(), [("100", "20")], date: "2026-02-01")
+// As the first job, this has an invoice of 120.00, with this much written off.
+fn add_written_off_job(amount: Str) {
+  add_billed_job("100", "20", "2026-02-01")
   _ = write_off(1, amount, "2026-03-02")
-  if has_second_job { _ = invoice(add_job(), [("50", "0")], date: "2026-03-01") }
-  bo
 }
 
 test "a payment without parts pays what's due, and then what was written off" {
@@ -1196,7 +1198,10 @@ test "a payment without parts pays what's due, and then what was written off" {
   )
 
   with_server(() => {
-    expect parts_of(pay_dues(open_with_a_write_off("120"), amount)).join(", ") == parts
+    (bo, _) = open_books(quarters_of_2026)
+    add_written_off_job("120")
+    add_billed_job("50", "0")
+    expect parts_of(pay_dues(bo, amount)).join(", ") == parts
     expect columns(admin().get("/jobs"), ["status", "written_off", "held"]).join(", ") == jobs
     expect first_quarters_tax() == tax
   })
@@ -1204,14 +1209,18 @@ test "a payment without parts pays what's due, and then what was written off" {
 
 test "a job that's partly written off gets one receipt for both" {
   with_server(() => {
-    expect parts_of(pay_dues(open_with_a_write_off("48"), "140")) == ["1 90.00", "2 50.00"]
+    (bo, _) = open_books(quarters_of_2026)
+    add_written_off_job("48")
+    add_billed_job("50", "0")
+    expect parts_of(pay_dues(bo, "140")) == ["1 90.00", "2 50.00"]
     expect balance_of(1, ["written_off"]) == "30.00" and first_quarters_tax() == "15.00"
   })
 }
 
 test "with nothing due, what's left over is held on the last written-off job" {
   with_server(() => {
-    bo = open_with_a_write_off("120", has_second_job: false)
+    (bo, _) = open_books(quarters_of_2026)
+    add_written_off_job("120")
     expect parts_of(pay_dues(bo, "130")) == ["1 130.00"]
     expect balance_of(1, ["held"]) == "10.00" and first_quarters_tax() == "20.00"
     expect conflict_of(pay_dues(bo, "1")) == "nothing_to_pay"
@@ -1239,32 +1248,31 @@ test "a written-off job counts once toward the 50, and only if the money reaches
 
 // ## Voiding a corrected invoice
 
-// Ann's job 1 has invoice 1, of 1,200.00, and invoice 2, of 120.00, which replaces it. Returns a
-// bookkeeper.
-fn open_with_a_corrected_invoice() -> TestClient {
-  (bo, _) = open_year()
-  _ = invoice(add_job(), [("1000", "20")], date: "2026-02-01")
+// As the first job, this has invoice 1, of 1,200.00, and invoice 2, of 120.00, which replaces it.
+fn add_rebilled_job() {
+  add_billed_job("1000", "20", "2026-02-01")
   _ = invoice(1, [("100", "20")], replaces: 1, date: "2026-02-02")
-  bo
 }
 
 test "a job is canceled by voiding its earlier invoice first, and then takes no payment" {
   with_server(() => {
-    bo = open_with_a_corrected_invoice()
+    (bo, _) = open_books(quarters_of_2026)
+    add_rebilled_job()
     refused = void(admin(), 2)
     expect conflict_of(refused) == "would_restore" and refused.contains("invoice 1")
     expect balance_of(1, ["due"]) == "120.00" and count_documents(1) == 2
 
     expect void(admin(), 1).status() == 201 and void(admin(), 2).status() == 201
     expect balance_of(1, ["status", "due"]) == "new 0.00"
-    _ = invoice(add_job(), [("100", "5")], date: "2026-03-01")
+    add_billed_job("100", "5")
     expect parts_of(pay_dues(bo, "105")) == ["2 105.00"] and first_quarters_tax() == "5.00"
   })
 }
 
 test "a replaced invoice comes back when the void names it" {
   with_server(() => {
-    _ = open_with_a_corrected_invoice()
+    _ = open_books(quarters_of_2026)
+    add_rebilled_job()
     expect conflict_of(void(admin(), 2, restores: 2)) == "not_replaced"
     expect conflict_of(void(admin(), 1, restores: 2)) == "not_replaced"
     expect void(admin(), 2, restores: 1).status() == 201 and balance_of(1, ["due"]) == "1200.00"
@@ -1275,7 +1283,8 @@ test "a replaced invoice comes back when the void names it" {
 
 test "the invoice that comes back is the last that isn't voided" {
   with_server(() => {
-    _ = open_with_a_corrected_invoice()
+    _ = open_books(quarters_of_2026)
+    add_rebilled_job()
     _ = invoice(1, [("10", "20")], replaces: 2)
     expect void(admin(), 3).contains("invoice 2") and void(admin(), 2).status() == 201
     expect void(admin(), 3).contains("invoice 1")
@@ -1298,7 +1307,8 @@ test "a quote comes back without being named, and can't be" {
 
 test "a void's other refusals come before those about what it restores" {
   with_server(() => {
-    bo = open_with_a_corrected_invoice()
+    (bo, _) = open_books(quarters_of_2026)
+    add_rebilled_job()
     written_off = write_off(1, "1").int_at("id")
     for restores in [none, some(1), some(99)] {
       expect conflict_of(void(admin(), 2, restores)) == "in_use"
@@ -1325,16 +1335,11 @@ test "a void's other refusals come before those about what it restores" {
 
 // ## Mistyped credits
 
-// Job 1 has invoice 1, of 100.00 at 20%, which is issued and paid on 1 March 2026.
-fn open_with_a_paid_invoice() {
-  (bo, _) = open_year()
-  _ = invoice(add_job(), [("100", "20")], date: "2026-03-01")
-  _ = receive(bo, 1, "120", "2026-03-01")
-}
-
 test "a credit can't be dated before its invoice, but can on the same day" {
   with_server(() => {
-    open_with_a_paid_invoice()
+    (bo, _) = open_books(quarters_of_2026)
+    add_billed_job("100", "20")
+    _ = receive(bo, 1, "120", "2026-03-01")
     for date in ["2025-07-01", "2026-02-28"] {
       expect conflict_of(credit(1, [(1, "100")], date)) == "before_invoice"
       expect conflict_of(credit(1, [(1, "100.01")], date)) == "too_much"
@@ -1347,7 +1352,9 @@ test "a credit can't be dated before its invoice, but can on the same day" {
 
 test "a credit may be as early as a replaced invoice, until that's voided" {
   with_server(() => {
-    open_with_a_paid_invoice()
+    (bo, _) = open_books(quarters_of_2026)
+    add_billed_job("100", "20")
+    _ = receive(bo, 1, "120", "2026-03-01")
     line = invoice(1, [("200", "20")], replaces: 1, date: "2026-04-20").int_at("lines.0.id")
     expect conflict_of(credit(1, [(line, "150")], "2026-02-28")) == "before_invoice"
     expect credit(1, [(line, "150")], "2026-03-10").status() == 201
@@ -1532,15 +1539,6 @@ test "a customer's money is what crossed the bank account, once and by date" {
 
 // ## Correcting a job
 
-// Adds to `open_quarters`, as `open_customers` does, but job 2 has been entered for "ann". Each
-// job's customer has that job's id.
-fn open_with_a_slip() -> (TestClient, TestClient) {
-  people = open_quarters()
-  _ = invoice(add_job("ann"), [("1000", "5")], date: "2026-02-01")
-  _ = invoice(add_job("Bob"), [("100", "20")], date: "2026-01-01")
-  people
-}
-
 fn correct(job: Int, body: Str) -> Reply { admin().patch("/jobs/{job}", body) }
 
 fn move_to(job: Int, customer: Str) -> Reply {
@@ -1551,7 +1549,7 @@ fn customers_due() -> List<Text> { columns(admin().get("/customers"), ["name", "
 
 test "a job's title is corrected, and the reply is the job as it's listed" {
   with_server(() => {
-    (_, cy) = open_with_a_slip()
+    (_, cy) = open_customers(second_name: "ann")
     (body, fields) = (`{"title":"Kitchen and hall"}`, ["title", "customer", "customer_id", "due"])
     corrected = correct(1, body)
     expect corrected.status() == 200
@@ -1570,7 +1568,7 @@ test "a job's title is corrected, and the reply is the job as it's listed" {
 
 test "a corrected job joins the customer of that name, whose check can then pay it" {
   with_server(() => {
-    (bo, cy) = open_with_a_slip()
+    (bo, cy) = open_customers(second_name: "ann")
     expect fields_of(move_to(2, "Ann"), ["id", "customer", "customer_id", "title"])
       == "2 Ann {ann} Kitchen"
     expect columns(cy.get("/jobs?customer_id={ann}"), ["id"]) == ["1", "2"]
@@ -1590,7 +1588,7 @@ fn record_of(job: Int) -> List<Text> {
 
 test "a job takes its own receipts and refunds along, and a closed period stays as it was" {
   with_server(() => {
-    (bo, cy) = open_with_a_slip()
+    (bo, cy) = open_customers(second_name: "ann")
     _ = refund(bo, 2, receive(bo, 2, "525", "2026-02-10").int_at("id"), "105", "2026-02-20")
     _ = close(cy, 1)
     before = record_of(2)
@@ -1611,7 +1609,7 @@ test "a correction doesn't bring an old job's entries into line" {
 
 test "money can be transferred to a job once its customer is corrected" {
   with_server(() => {
-    (bo, _) = open_with_a_slip()
+    (bo, _) = open_customers(second_name: "ann")
     receipt = pay_in_march(bo)
     expect refused_by(transfer(bo, 1, receipt, 2, "525")) == "other_customer 2"
     _ = move_to(2, "Ann")
@@ -1622,7 +1620,7 @@ test "money can be transferred to a job once its customer is corrected" {
 
 test "a new name is a new customer, and an old one has its old id again" {
   with_server(() => {
-    _ = open_with_a_slip()
+    _ = open_customers(second_name: "ann")
     corrected = correct(3, `{"customer":"Robert","title":"Porch"}`)
     expect fields_of(corrected, ["customer", "customer_id", "title"]) == "Robert 4 Porch"
     expect customers_due() == ["Ann 1200.00", "ann 1050.00", "Robert 120.00"]
@@ -1709,7 +1707,7 @@ test "a payment or a transfer is still refused as voided after one of its jobs h
 
 test "a correction is the owner's, is checked as a new job is, and changes nothing if it's refused" {
   with_server(() => {
-    (bo, cy) = open_with_a_slip()
+    (bo, cy) = open_customers(second_name: "ann")
     (before, porch) = (cy.get("/jobs").body, `{"customer":"Cy","title":"Porch"}`)
     expect [bo, copy cy].all(by => by.patch("/jobs/2", porch).status() == 403)
     expect anonymous().patch("/jobs/2", porch).status() == 401
@@ -1744,7 +1742,7 @@ fn customers_of_jobs() -> List<Text> { columns(admin().get("/jobs"), ["customer_
 
 test "white space around a name, or another encoding of it, doesn't make another customer" {
   with_server(() => {
-    (bo, _) = open_year()
+    (bo, _) = open_books(quarters_of_2026)
     for name in ["Ann", "Ann ", "\tAnn\u{a0}", "ann", "Jose\u{301}", "Jos\u{e9}"] {
       _ = add_job(name)
     }
@@ -2457,7 +2455,7 @@ test "whatever is invoiced and voided, an earlier invoice comes back only if it'
 
 test "payments and a credit that come at once collect the invoice's tax exactly" {
   with_server(() => {
-    ((bo, _), job) = (open_books(), add_job())
+    ((bo, _), job) = (open_books(months_of_2027), add_job())
     _ = invoice(job, [("100", "20"), ("80", "7")])
     statuses = simulate(only: [], () => tasks.map_index(4, i => {
       if i == 0 { credit(job, [(2, "10")]).status() } else { receive(bo, job, "70").status() }
@@ -2486,7 +2484,7 @@ fn enter_any(bo: TestClient, job: Int, kind: model.Kind?, receipt: Int) -> Reply
 // A change that's rolled back and run again has used up an id. A long one would never finish.
 test "changes to different jobs that come at once are each worked out only once" {
   with_server(() => {
-    (bo, _) = open_books()
+    (bo, _) = open_books(months_of_2027)
     kinds = model.Kind.all.map(kind => some(kind)) + [none]
     jobs = kinds.map(kind => {
       job = add_job()
@@ -2517,7 +2515,8 @@ test "of two refunds that come at once, only one gets the money" {
 
 test "voids of several invoices that come at once bring back none but the one that's named" {
   with_server(() => {
-    _ = open_with_a_corrected_invoice()
+    _ = open_books(quarters_of_2026)
+    add_rebilled_job()
     _ = invoice(1, [("10", "20")], replaces: 2)
     replies = simulate(only: [], () => tasks.map_index(2, i => {
       if i == 0 { void(admin(), 3, restores: 2) } else { void(admin(), 2) }
@@ -2533,7 +2532,9 @@ test "voids of several invoices that come at once bring back none but the one th
 
 test "a payment without parts pays an invoice that's being written off, whichever comes first" {
   with_server(() => {
-    bo = open_with_a_write_off("48")
+    (bo, _) = open_books(quarters_of_2026)
+    add_written_off_job("48")
+    add_billed_job("50", "0")
     replies = simulate(only: [], () => tasks.map_index(2, i => {
       if i == 0 { pay_dues(bo, "170") } else { write_off(1, "72") }
     }))
@@ -2544,7 +2545,7 @@ test "a payment without parts pays an invoice that's being written off, whicheve
 
 test "a receipt that races a close is in that close's report, or else in the next period" {
   with_server(() => {
-    ((bo, cy), job) = (open_books(), add_job())
+    ((bo, cy), job) = (open_books(months_of_2027), add_job())
     _ = invoice(job, [("100", "20")])
     replies = simulate(only: [], () => tasks.map_index(2, i => {
       if i == 0 { receive(bo, job, "120") } else { close(cy, 1) }
@@ -2557,7 +2558,7 @@ test "a receipt that races a close is in that close's report, or else in the nex
 
 test "periods that are added, deleted and closed at once still have no gap" {
   with_server(() => {
-    (_, cy) = open_books()
+    (_, cy) = open_books(months_of_2027)
     statuses = simulate(only: [], () => tasks.map_index(3, i => match i {
       0 => add_period(cy, "2027-04-30").status()
       1 => cy.delete("/periods/3").status()
@@ -2689,18 +2690,18 @@ test "whatever fails, a change to two jobs is on both or neither, and is made on
     share_some_money(bo)
     keyed = bo.with_header("idempotency-key", "k")
     _ = simulate(() => sharing.send(keyed))
-    tax = admin().get("/periods/1").json_at("tax")
+    tax = first_quarters_tax()
     expect tax == "90.00" or tax == tax_after(sharing).1
 
     expect sharing.send(keyed).status() == 201
-    expect admin().get("/periods/1").json_at("tax") == tax_after(sharing).1
+    expect first_quarters_tax() == tax_after(sharing).1
     expect count_documents(1) == 5 and count_documents(2) == 4
   })
 }
 
 test "corrections and a new job that come at once for a new name get one customer" {
   with_server(() => {
-    _ = open_with_a_slip()
+    _ = open_customers(second_name: "ann")
     statuses = simulate(only: [], () => tasks.map_index(3, i => match i {
       0 => admin().post("/jobs", `{"customer":"Cy","title":"Shed"}`).status()
       else => move_to(i + 1, "Cy").status()
@@ -2714,7 +2715,7 @@ test "corrections and a new job that come at once for a new name get one custome
 
 test "corrections of a job's two fields, and a receipt on it, that come at once are all kept" {
   with_server(() => {
-    (bo, _) = open_with_a_slip()
+    (bo, _) = open_customers(second_name: "ann")
     statuses = simulate(only: [], () => tasks.map_index(3, i => match i {
       0 => move_to(2, "Ann").status()
       1 => correct(2, `{"title":"Porch"}`).status()
@@ -2840,7 +2841,7 @@ fn is_refused(statement: sql.Statement) -> Bool { not refusal_of(statement).is_e
 // Several rules overlap, so each is named, or the loss of one wouldn't be noticed.
 test "the database keeps the record, and a closed period, as they are" {
   with_server(() => {
-    ((bo, cy), job) = (open_books(), add_job())
+    ((bo, cy), job) = (open_books(months_of_2027), add_job())
     _ = invoice(job, [("100", "20"), ("0", "0")])
     _ = receive(bo, job, "120")
     _ = close(cy, 1)
@@ -2859,11 +2860,11 @@ test "the database keeps the record, and a closed period, as they are" {
     expect refusal_of("update job set held = 1").contains("no_money_is_lost")
     expect refusal_of("update job set total = 121, tax = 19").contains("tax_comes_from_money")
 
-    expect not is_refused(entry_on("2027-02-01", 0))
+    expect not is_refused(entry_of(2, 1, 2, "2027-02-01"))
     expect refusal_of("delete from entry where gross = 0").contains("entry_is_kept")
-    expect is_refused(entry_on("2027-01-31", 0))
-    expect refusal_of(entry_on("2027-02-01", 1)).contains("entries_add_up")
-    expect refusal_of_all([entry_on("2027-02-01", 0), closing(2, by: 3)])
+    expect is_refused(entry_of(2, 1, 2, "2027-01-31"))
+    expect refusal_of(entry_of(2, 1, 2, "2027-02-01", tax: 1)).contains("entries_add_up")
+    expect refusal_of_all([entry_of(2, 1, 2, "2027-02-01"), closing(2, by: 3)])
       .contains("entry_is_in_open_period")
 
     other = add_job()
@@ -2874,23 +2875,17 @@ test "the database keeps the record, and a closed period, as they are" {
   })
 }
 
-fn entry_on(day: Str, tax: Int) -> sql.Statement {
-  """
-    insert into entry (job_id, receipt_id, line_id, cause_id, booked_on, gross, tax)
-    values (1, 2, 1, 2, {day}::text::date, 0, {tax})
-    """
-}
-
 fn entry_of(
   receipt: Int,
   line: Int,
   cause: Int,
   day: Str = "2027-01-15",
   deferred_to: Str? = none,
+  tax: Int = 0,
 ) -> sql.Statement {
   """
     insert into entry (job_id, receipt_id, line_id, cause_id, deferred_to, booked_on, gross, tax)
-    values (1, {receipt}, {line}, {cause}, {deferred_to}::text::date, {day}::text::date, 0, 0)
+    values (1, {receipt}, {line}, {cause}, {deferred_to}::text::date, {day}::text::date, 0, {tax})
     """
 }
 
@@ -2905,7 +2900,7 @@ fn add_two_jobs(bo: TestClient) {
 
 test "the database only takes an entry of its own job's receipt, line and cause, on the right day" {
   with_server(() => {
-    (bo, cy) = open_books()
+    (bo, cy) = open_books(months_of_2027)
     add_two_jobs(bo)
     expect not is_refused(entry_of(receipt: 2, line: 1, cause: 3))
 
@@ -2932,7 +2927,7 @@ test "the database only takes an entry of its own job's receipt, line and cause,
 
 test "the database only takes an entry from its receipt's day, or a later refund's or credit's" {
   with_server(() => {
-    (bo, cy) = open_books()
+    (bo, cy) = open_books(months_of_2027)
     add_two_jobs(bo)
     _ = refund(bo, 2, 5, "1", "2027-02-21")
     _ = refund(bo, 1, 2, "1", "2027-01-20")
@@ -2961,7 +2956,7 @@ test "the database only takes an entry from its receipt's day, or a later refund
 
 test "the database keeps periods without a gap, and closes them in order" {
   with_server(() => {
-    _ = open_books()
+    _ = open_books(months_of_2027)
     leaving_a_gap: List<sql.Statement> = [
       "insert into period (starts_on, ends_on) values ('2027-04-02', '2027-04-30')",
       "update period set starts_on = '2027-01-01' where id = 1",
@@ -3155,7 +3150,7 @@ test "each role changes only what's its own" {
 test "no reply depends on another account's token" {
   set_time_limit(5m)
   two_worlds.run(with_server, worlds => {
-    (bo, cy) = open_books()
+    (bo, cy) = open_books(months_of_2027)
     dee = add_person("dee", "bookkeeper")
     _ = worlds.secretly(
       owner: dee,
