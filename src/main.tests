@@ -846,8 +846,19 @@ const old_invoice: Sql = """
   insert into line (document_id, description, rate, net, tax) values (1, 'Work', 20, 1000, 200)
   """
 
-fn with_old_books(rows: [Sql], scene: fn()) {
-  test_db.run(main, database.Migrations.steps[..24], inserts: rows, scene)
+// A build that wrote older books, and how many of the migrations it had. Those are only ever added
+// at the end. The first that each build lacks is index_refunds_and_credits, create_customer and
+// whichever follows shared_money_stays.
+table OldBuild              | migrations: Int {
+  before_effective_days     | 24
+  before_customers          | 26
+  before_names_were_trimmed | 35
+}
+
+// Starts today's server on these rows, in the tables that `build` had. It runs the later
+// migrations.
+fn with_old_books(build: OldBuild, rows: [Sql], scene: fn()) {
+  test_db.run(main, database.Migrations.steps[..build.migrations], inserts: rows, scene)
 }
 
 const old_mistyped_receipt: Sql = """
@@ -860,7 +871,7 @@ const old_mistyped_receipt: Sql = """
   """
 
 test "a stored receipt with a mistyped year still counts from its date, and can be voided" {
-  with_old_books([old_invoice, old_mistyped_receipt], () => {
+  with_old_books(:before_effective_days, [old_invoice, old_mistyped_receipt], () => {
     bo = add_person("bo", "bookkeeper")
     expect admin().get("/periods/2").json_at("corrected_tax") == "100.00"
     _ = receive(bo, 1, "1200", "2026-07-10")
@@ -890,7 +901,7 @@ const old_refund: Sql = """
   """
 
 test "a stored refund stays on its receipt's day until the job's next document" {
-  with_old_books([old_invoice, old_refund], () => {
+  with_old_books(:before_effective_days, [old_invoice, old_refund], () => {
     expect tax_by_period() == ["100.00", "0.00", "0.00"]
     expect entries_of(1, ["effective_on"]) == ["2026-03-05", "2026-03-05"]
     _ = receive(add_person("bo", "bookkeeper"), 1, "600", "2026-07-10")
@@ -899,7 +910,7 @@ test "a stored refund stays on its receipt's day until the job's next document" 
 }
 
 test "a write-off brings an old job into line too, and leaves its closed period as it was" {
-  with_old_books([old_invoice, old_refund], () => {
+  with_old_books(:before_effective_days, [old_invoice, old_refund], () => {
     closed = close(add_person("cy", "accountant"), 1).body
     for _ in 0..2 { expect write_off(1, "1").status() == 201 }
     expect admin().get("/periods/1").body == closed
@@ -919,7 +930,7 @@ const old_large_job: Sql = """
   """
 
 test "a stored job that's over the limit on size takes a void, which brings it into line" {
-  with_old_books([old_invoice, old_large_job], () => {
+  with_old_books(:before_effective_days, [old_invoice, old_large_job], () => {
     bo = add_person("bo", "bookkeeper")
     expect conflict_of(receive(bo, 1, "1")) == "job_full"
     expect void(bo, 42).status() == 201
@@ -996,7 +1007,7 @@ const old_customers: Sql = """
   """
 
 test "books from before there were customers open with them, and with the same amounts" {
-  test_db.run(main, database.Migrations.steps[..26], inserts: [old_invoice, old_customers], () => {
+  with_old_books(:before_customers, [old_invoice, old_customers], () => {
     expect columns(admin().get("/customers"), ["name", "received", "due"])
       == ["Ann 1200.00 1050.00", "Bob 0.00 120.00", "ann 0.00 0.00"]
     expect tax_by_period() == ["200.00", "0.00", "0.00"]
@@ -1495,7 +1506,7 @@ const old_refunds: Sql = """
   """
 
 test "a job's transfers count among its 300 refunds" {
-  with_old_books([old_invoice, old_customers, old_refunds], () => {
+  with_old_books(:before_effective_days, [old_invoice, old_customers, old_refunds], () => {
     bo = add_person("bo", "bookkeeper")
     expect transfer(bo, 1, 4, 2, "1").status() == 201
     expect refused_by(transfer(bo, 1, 4, 2, "1")) == "job_full 1"
@@ -1601,7 +1612,7 @@ test "a job takes its own receipts and refunds along, and a closed period stays 
 }
 
 test "a correction doesn't bring an old job's entries into line" {
-  with_old_books([old_invoice, old_refund], () => {
+  with_old_books(:before_effective_days, [old_invoice, old_refund], () => {
     before = record_of(1)
     expect move_to(1, "Bob").status() == 200 and record_of(1) == before
   })
@@ -1784,7 +1795,7 @@ const old_names: Sql = """
   """
 
 test "a stored name that isn't trimmed or composed still means its customer, if it's given exactly" {
-  with_old_books([old_names], () => {
+  with_old_books(:before_effective_days, [old_names], () => {
     for (id, name) in [(1, " "), (2, "Jose\u{301}"), (3, "Jos\u{e9}"), (4, "Bo ")] {
       for reply in [post_job(name), move_to(1, name)] {
         expect fields_of(reply, ["customer_id", "customer"]) == "{id} {name}"
@@ -1845,8 +1856,9 @@ test "however a name is padded and encoded, a new or corrected job goes to its o
 
 // ## Books from before credits, names and tokens were checked
 
-// Job 1's invoice is paid by document 2, and document 3 is its mistyped credit. A second owner gave
-// out the bookkeeper's token.
+// That build also took a credit before its invoice, and let any owner give out a token. Job 1's
+// invoice is paid by document 2, and document 3 is its mistyped credit. A second owner gave out the
+// bookkeeper's token.
 const old_slips: Sql = """
   insert into period (starts_on, ends_on) values (null, '2026-03-31');
   insert into account (name, role, token_hash)
@@ -1870,7 +1882,7 @@ const old_slips: Sql = """
   """
 
 test "a stored early credit, spaced name and token all still count, until they're put right" {
-  test_db.run(main, database.Migrations.steps[..35], inserts: [old_slips], () => {
+  with_old_books(:before_names_were_trimmed, [old_slips], () => {
     expect customers_due() == ["Ann 0.00", "Ann  0.00"] and first_quarters_tax() == "0.00"
     expect receive(with_token("bo", "from dee"), 1, "1", "2026-03-02").status() == 201
     expect first_quarters_tax() == "0.00"
