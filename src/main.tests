@@ -1,48 +1,32 @@
 // These tests run the real server beside an empty database, on a simulated network and clock.
 import format { Flat }
 import json { Json }
-import keys { FakeKeys }
 import random
 import sql
 import tasks
 import time { Date }
 import server/access_test { Customer }
-import server/db { Schema }
-import server/scenarios { Reply, TestClient, anonymous, as_user }
+import server/db
+import server/scenarios { Reply, TestClient, anonymous }
 import server/test_db
 import server/two_worlds
 import ./model { Books, Paper }
 import ./money { Money, Percent }
-
-with scenarios
-
-const admin_token: Str = "the admin's token for tests"
-
-// The test database accepts any client, so its password is empty.
-with Keys, KeyChecks =
-  FakeKeys.with_keys([("DATABASE_URL", "".bytes), ("ADMIN_TOKEN", admin_token.bytes)])
-
-fn with_server(scene: fn()) { test_db.run(main, database.Migrations.steps, scene) }
-
-fn with_token(name: Str, token: Str) -> TestClient {
-  as_user(name).with_header("authorization", "Bearer {token}")
+import ./tests/support/calls {
+  add_job, add_period, add_person, admin, ann, ask_deposit, bob, close, correct, credit, invoice,
+  kitchen, move_to, pay, pay_dues, post_job, priced, quote, receive, refund, transfer, void,
+  void_payment, with_token, write_off,
+}
+import ./tests/support/reads {
+  balance_of, columns, conflict_of, count_documents, customers_due, entries_of, fields_of,
+  first_quarters_tax, has_no_correction, money_of, parts_of, receipt_on, record_of, refused_by,
+  tax_by_period, totals_of,
+}
+import ./tests/support/setups {
+  add_billed_job, months_of_2027, open_books, open_customers, pay_in_march, quarters_of_2026,
 }
 
-fn admin() -> TestClient { with_token("admin", admin_token) }
-
-fn add_person(name: Str, role: Str) -> TestClient {
-  body = json.object().text("name", name).text("role", role).finish()
-  id = admin().post("/accounts", body).int_at("id")
-  with_token(name, admin().post("/accounts/{id}/token", "").text_at("token"))
-}
-
-// Returns the code of a 409.
-fn conflict_of(reply: Reply) -> Text {
-  expect reply.status() == 409
-  reply.text_at("code")
-}
-
-const kitchen: Str = `{"customer":"Ann","title":"Kitchen"}`
+with main
 
 test "the owner adds a job, and a stranger can't" {
   with_server(() => {
@@ -90,36 +74,6 @@ test "a second owner can end a token, but can't add an account or give one out" 
 }
 
 // ## Quotes and invoices
-// The clock starts on 2027-03-01.
-
-fn post_job(customer: Str) -> Reply {
-  admin().post("/jobs", json.object().text("customer", customer).text("title", "Kitchen").finish())
-}
-
-fn add_job(customer: Str = "Ann") -> Int { post_job(customer).int_at("id") }
-
-// Each line is a price and a rate.
-fn priced(lines: [(Str, Str)]) -> json.RawJson {
-  items = lines.map(((net, rate)) => "\{\"description\":\"Work\",\"net\":{net},\"rate\":{rate}}")
-  json.try_decode<json.RawJson>("[{items.join(",")}]") else panic("prices and rates are numbers")
-}
-
-fn quote(job: Int, lines: [(Str, Str)], date: Str = "2027-01-05") -> Reply {
-  admin().post(
-    "/jobs/{job}/quotes",
-    json.object().text("date", date).put("lines", priced(lines)).finish(),
-  )
-}
-
-fn invoice(
-  job: Int,
-  lines: [(Str, Str)],
-  replaces: Int? = none,
-  date: Str = "2027-01-10",
-) -> Reply {
-  body = json.object().text("date", date).put("lines", priced(lines)).put("replaces", replaces)
-  admin().post("/jobs/{job}/invoices", body.finish())
-}
 
 test "each line is taxed at its own rate, to the nearest cent" {
   with_server(() => {
@@ -166,23 +120,6 @@ test "a bad price, rate, date or job is refused" {
 
 // ## Receipts
 
-fn money_on(date: Str, amount: Str) -> Text { "\{\"date\":\"{date}\",\"amount\":{amount}}" }
-
-fn receive(by: TestClient, job: Int, amount: Str, date: Str = "2027-01-15") -> Reply {
-  by.post("/jobs/{job}/receipts", money_on(date, amount))
-}
-
-// Returns these fields of each item in a list, with spaces between them.
-fn columns(reply: Reply, fields: [Str], list: Str = "items") -> List<Text> {
-  List.filled_by(reply.int_at("{list}.size"), at => {
-    fields.map(field => reply.json_at("{list}.{at}.{field}").replace("\"", "")).join(" ")
-  })
-}
-
-fn entries_of(job: Int, fields: [Str]) -> List<Text> {
-  columns(admin().get("/jobs/{job}/entries"), fields)
-}
-
 test "a part payment is spread over the lines, and each entry names its receipt and line" {
   with_server(() => {
     (bo, job) = (add_person("bo", "bookkeeper"), add_job())
@@ -226,16 +163,6 @@ test "the money that came first pays first, even if it's recorded last" {
 }
 
 // ## Deposits and balances
-
-fn ask_deposit(job: Int, amount: Str) -> Reply {
-  admin().post("/jobs/{job}/deposits", money_on("2027-01-06", amount))
-}
-
-fn fields_of(reply: Reply, fields: [Str]) -> Text {
-  fields.map(field => reply.json_at(field).replace("\"", "")).join(" ")
-}
-
-fn balance_of(job: Int, fields: [Str]) -> Text { fields_of(admin().get("/jobs/{job}"), fields) }
 
 test "a deposit is due until it's received, and only then creates tax" {
   with_server(() => {
@@ -286,32 +213,6 @@ test "jobs are listed by status" {
 }
 
 // ## Periods
-
-fn add_period(by: TestClient, ends_on: Str) -> Reply {
-  by.post("/periods", json.object().text("ends_on", ends_on).finish())
-}
-
-fn close(by: TestClient, period: Int) -> Reply { by.post("/periods/{period}/close", "") }
-
-// Each is a list of the days that periods end on. The periods' ids count from 1.
-const months_of_2027: List<Text> = ["2027-01-31", "2027-02-28", "2027-03-31"]
-const quarters_of_2026: List<Text> = ["2026-03-31", "2026-06-30", "2026-09-30", "2026-12-31"]
-
-// Adds a bookkeeper, an accountant and these periods, and returns the two people.
-fn open_books(period_ends: [Text]) -> (TestClient, TestClient) {
-  (bo, cy) = (add_person("bo", "bookkeeper"), add_person("cy", "accountant"))
-  for ends_on in period_ends { _ = add_period(cy, ends_on) }
-  (bo, cy)
-}
-
-// Adds a job, with an invoice of one line.
-fn add_billed_job(net: Str, rate: Str, date: Str = "2026-03-01", customer: Str = "Ann") {
-  _ = invoice(add_job(customer), [(net, rate)], date: date)
-}
-
-fn tax_by_period() -> List<Text> {
-  [1, 2, 3].map(period => admin().get("/periods/{period}").json_at("tax"))
-}
 
 test "each period reports the tax on the money that came in on its days" {
   with_server(() => {
@@ -404,12 +305,6 @@ test "each reported amount is traced to its receipt, its line and its cause" {
 
 // ## Credits
 
-// Each line is the id of one of the invoice's, and a price to take off it.
-fn credit(job: Int, lines: [(Int, Str)], date: Str = "2027-02-20") -> Reply {
-  items = lines.map(((line_id, net)) => "\{\"line_id\":{line_id},\"net\":{net}}").join(",")
-  admin().post("/jobs/{job}/credits", "\{\"date\":\"{date}\",\"lines\":[{items}]}")
-}
-
 test "a credit on a paid invoice takes its tax back in the next open period" {
   with_server(() => {
     ((bo, cy), job) = (open_books(months_of_2027), add_job())
@@ -470,10 +365,6 @@ test "goods that come back one at a time leave the rest of the line taxed at its
 
 // ## Write-offs
 
-fn write_off(job: Int, amount: Str, date: Str = "2027-02-20") -> Reply {
-  admin().post("/jobs/{job}/write-offs", money_on(date, amount))
-}
-
 test "what's written off creates no tax, unless it's paid after all" {
   with_server(() => {
     ((bo, _), job) = (open_books(months_of_2027), add_job())
@@ -498,11 +389,6 @@ test "what's written off creates no tax, unless it's paid after all" {
 }
 
 // ## Refunds
-
-fn refund(by: TestClient, job: Int, receipt: Int, amount: Str, date: Str = "2027-02-20") -> Reply {
-  body = "\{\"receipt_id\":{receipt},\"date\":\"{date}\",\"amount\":{amount}}"
-  by.post("/jobs/{job}/refunds", body)
-}
 
 test "refunding what's held changes no tax, and refunding more takes tax back" {
   with_server(() => {
@@ -534,11 +420,6 @@ test "a refund comes out of one of the job's own receipts, after it" {
 }
 
 // ## Voids
-
-fn void(by: TestClient, id: Int, restores: Int? = none) -> Reply {
-  naming = restores.map(named => ",\"restores\":{named}") else ""
-  by.post("/documents/{id}/void", "\{\"reason\":\"Bounced\"{naming}}")
-}
 
 test "a payment that bounces takes its tax back, and money that was held pays in its place" {
   with_server(() => {
@@ -624,17 +505,6 @@ test "a document is voided once, by its own role, when nothing depends on it" {
 }
 
 // ## Effective days
-
-fn first_quarters_tax() -> Text { admin().get("/periods/1").json_at("tax") }
-
-fn pay_in_march(bo: TestClient) -> Int { receive(bo, 1, "1200", "2026-03-05").int_at("id") }
-
-fn has_no_correction() -> Bool {
-  [1, 2, 3, 4].all(period => {
-    admin().get("/periods/{period}").json_at("corrected_tax") == "0.00"
-      and admin().get("/periods/{period}/entries?is_correction=true").int_at("items.size") == 0
-  }) and entries_of(1, ["corrects_period_id"]).all(id => id == "null")
-}
 
 test "a refund counts from its own date, and voiding it reaches back" {
   with_server(() => {
@@ -846,21 +716,6 @@ const old_invoice: Sql = """
   insert into line (document_id, description, rate, net, tax) values (1, 'Work', 20, 1000, 200)
   """
 
-// A build that wrote older books, and how many of the migrations it had. Those are only ever added
-// at the end. The first that each build lacks is index_refunds_and_credits, create_customer and
-// whichever follows shared_money_stays.
-table OldBuild              | migrations: Int {
-  before_effective_days     | 24
-  before_customers          | 26
-  before_names_were_trimmed | 35
-}
-
-// Starts today's server on these rows, in the tables that `build` had. It runs the later
-// migrations.
-fn with_old_books(build: OldBuild, rows: [Sql], scene: fn()) {
-  test_db.run(main, database.Migrations.steps[..build.migrations], inserts: rows, scene)
-}
-
 const old_mistyped_receipt: Sql = """
   insert into document (job_id, kind, date, amount, note, entered_by)
   values (1, 'receipt', '0026-08-05', 600, '', 1);
@@ -940,24 +795,6 @@ test "a stored job that's over the limit on size takes a void, which brings it i
 
 // ## Customers
 
-const ann = 1
-const bob = 2
-
-// Opens the quarters of 2026, with three jobs whose invoices are documents 1 to 3. Job 2 is Ann's
-// too, unless it's entered under another name. Each job's customer then has that job's id.
-fn open_customers(second_name: Str = "Ann") -> (TestClient, TestClient) {
-  people = open_books(quarters_of_2026)
-  add_billed_job("1000", "20", "2026-03-01", "Ann")
-  add_billed_job("1000", "5", "2026-02-01", second_name)
-  add_billed_job("100", "20", "2026-01-01", "Bob")
-  people
-}
-
-// Returns what the customer has `received`, `due` and `held`.
-fn totals_of(customer: Int) -> Text {
-  fields_of(admin().get("/customers/{customer}"), ["received", "due", "held"])
-}
-
 test "jobs with exactly the same customer belong to one, who shows their sums" {
   with_server(() => {
     (bo, cy) = open_customers()
@@ -1019,36 +856,6 @@ test "books from before there were customers open with them, and with the same a
 }
 
 // ## Payments
-
-// Each part is a job and an amount.
-fn pay(
-  by: TestClient,
-  amount: Str,
-  parts: [(Int, Str)],
-  date: Str = "2026-03-05",
-  customer: Int = ann,
-) -> Reply {
-  items = parts.map(((job, share)) => "\{\"job_id\":{job},\"amount\":{share}}").join(",")
-  by.post(
-    "/customers/{customer}/payments",
-    "\{\"date\":\"{date}\",\"amount\":{amount},\"note\":\"Check\",\"parts\":[{items}]}",
-  )
-}
-
-fn void_payment(by: TestClient, id: Int) -> Reply {
-  by.post("/payments/{id}/void", `{"reason":"Bounced"}`)
-}
-
-fn parts_of(payment: Reply) -> List<Text> { columns(payment, ["job_id", "amount"], "receipts") }
-
-// Returns the code of a 409, and the job that it names.
-fn refused_by(reply: Reply) -> Text {
-  (code, job) = (conflict_of(reply), reply.int_at("job_id"))
-  expect reply.text_at("error").starts_with("job {job}: ")
-  "{code} {job}"
-}
-
-fn count_documents(job: Int) -> Int { admin().get("/jobs/{job}/documents").int_at("items.size") }
 
 test "each part of a payment is a receipt on its job, with the payment's date and note" {
   with_server(() => {
@@ -1118,12 +925,6 @@ test "a payment is voided on all of its jobs or on none" {
     expect totals_of(ann) == "0.00 2250.00 0.00" and money_of(ann).is_empty()
     expect conflict_of(void_payment(bo, 1)) == "voided" and void_payment(bo, 2).status() == 404
   })
-}
-
-fn receipt_on(job: Int) -> Int { admin().get("/jobs/{job}").int_at("receipts.0.id") }
-
-fn pay_dues(by: TestClient, amount: Str, date: Str = "2026-03-05", customer: Int = ann) -> Reply {
-  by.post("/customers/{customer}/payments", money_on(date, amount))
 }
 
 test "a payment without parts pays the oldest invoice first" {
@@ -1378,20 +1179,6 @@ test "a credit may be as early as a replaced invoice, until that's voided" {
 
 // ## Transfers
 
-fn transfer(
-  by: TestClient,
-  job: Int,
-  receipt: Int,
-  to: Int,
-  amount: Str,
-  date: Str = "2026-04-10",
-) -> Reply {
-  by.post(
-    "/jobs/{job}/transfers",
-    "\{\"receipt_id\":{receipt},\"to_job_id\":{to},\"date\":\"{date}\",\"amount\":{amount}}",
-  )
-}
-
 // `receipt` has paid job 1, on 5 March.
 fn expect_money_to_move_and_come_back(bo: TestClient, receipt: Int) {
   there = transfer(bo, 1, receipt, 2, "525")
@@ -1516,10 +1303,6 @@ test "a job's transfers count among its 300 refunds" {
 
 // ## A customer's money
 
-fn money_of(customer: Int) -> List<Text> {
-  columns(admin().get("/customers/{customer}/money"), ["kind", "id", "date", "amount"])
-}
-
 test "a customer's money is what crossed the bank account, once and by date" {
   with_server(() => {
     (bo, cy) = open_customers()
@@ -1549,14 +1332,6 @@ test "a customer's money is what crossed the bank account, once and by date" {
 }
 
 // ## Correcting a job
-
-fn correct(job: Int, body: Str) -> Reply { admin().patch("/jobs/{job}", body) }
-
-fn move_to(job: Int, customer: Str) -> Reply {
-  correct(job, json.object().text("customer", customer).finish())
-}
-
-fn customers_due() -> List<Text> { columns(admin().get("/customers"), ["name", "due"]) }
 
 test "a job's title is corrected, and the reply is the job as it's listed" {
   with_server(() => {
@@ -1589,12 +1364,6 @@ test "a corrected job joins the customer of that name, whose check can then pay 
     expect tax_by_period() == ["150.00", "0.00", "0.00"]
     expect conflict_of(pay_dues(bo, "1", customer: 2)) == "nothing_to_pay"
   })
-}
-
-// All that's shown of the job's documents and entries, and of the periods.
-fn record_of(job: Int) -> List<Text> {
-  paths = ["/jobs/{job}/documents", "/jobs/{job}/entries", "/periods/1", "/periods/2", "/periods/3"]
-  paths.map(path => admin().get(path).body)
 }
 
 test "a job takes its own receipts and refunds along, and a closed period stays as it was" {
