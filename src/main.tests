@@ -1,17 +1,15 @@
 // These tests run the real server beside an empty database, on a simulated network and clock.
-import format { Flat }
 import json { Json }
 import random
 import sql
 import tasks
-import time { Date }
 import server/access_test { Customer }
 import server/db
 import server/scenarios { Reply, TestClient, anonymous }
 import server/test_db
 import server/two_worlds
-import ./model { Books, Paper }
-import ./money { Money, Percent }
+import ./model
+import ./money { Money }
 import ./tests/support/calls {
   add_job, add_period, add_person, admin, ann, ask_deposit, bob, close, correct, credit, invoice,
   kitchen, move_to, pay, pay_dues, post_job, priced, quote, receive, refund, transfer, void,
@@ -25,6 +23,8 @@ import ./tests/support/reads {
 import ./tests/support/setups {
   add_billed_job, months_of_2027, open_books, open_customers, pay_in_march, quarters_of_2026,
 }
+import ./tests/support/history { History, first_day, today }
+import ./tests/support/modeled { expect_balance_as_modeled, expect_reports_as_modeled, get }
 
 with main
 
@@ -1664,507 +1664,6 @@ test "a stored early credit, spaced name and token all still count, until they'r
 }
 
 // ## Long histories, against the model
-
-fn in_dollars(cents: Int) -> Text { "{cents / 100}.{(cents % 100).zero_pad(2)}" }
-
-fn in_percent(rate: Int) -> Text { "{rate / 10_000}.{(rate % 10_000).zero_pad(4)}" }
-
-fn as_date(day: Int) -> Text { "{Date.from_day_number(day)}" }
-
-const today: Int = Date { year: 2027, month: 3, day: 1 }.day_number()
-const first_day = today - 70
-const rates = [0, 1, 50_000, 72_500, 88_750, 200_000, 999_999, 1_000_000]
-
-// Returns the new document's id, if the model says that it's allowed.
-fn accepted(reply: Reply, is_allowed: Bool) -> Int? {
-  expect reply.status() == if is_allowed { 201 } else { 409 }
-  if is_allowed { reply.int_at("id") } else { none }
-}
-
-// Each `try_` method sends one request, and does the same to the model if that allows it. `at` is
-// a job's position in the model.
-type History { books: Books, rng: random.Rng, bo: TestClient, cy: TestClient }
-
-fn History.new(take jobs: List<model.Job>, seed: Int) -> History {
-  History {
-    books: Books { jobs },
-    rng: random.new(seed),
-    bo: add_person("bo", "bookkeeper"),
-    cy: add_person("cy", "accountant"),
-  }
-}
-
-// Tiny amounts make for ties and odd cents.
-fn History.any_cents(edit self) -> Int {
-  most = if @rng.below(3) == 0 { 9 } else { 9000 }
-  1 + @rng.below(most)
-}
-
-// Half are a period's last day or the day after, so that receipts often share a day too.
-fn History.any_day(edit self) -> Int {
-  if @rng.below(2) == 0 and @rng.choice(@books.periods).map(each => each.ends_on) is some(end) {
-    return min(end + @rng.below(2), today + 1)
-  }
-
-  first_day + @rng.below(today + 2 - first_day)
-}
-
-fn History.try_pricing(edit self, at: Int, kind: model.Kind) -> ()? {
-  job = copy @books.jobs[at]
-  var lines = List<model.Line>()
-  for _ in 0..1 + @rng.below(4) {
-    (net, rate) = (@any_cents() - 1, rates[@rng.below(rates.size)])
-    lines.push(model.Line { id: 0, rate, net, tax: model.nearest(net * rate, 1_000_000) })
-  }
-
-  texts = lines.map(line => (in_dollars(line.net), in_percent(line.rate)))
-  sent = texts.map(pair => (pair.0[..], pair.1[..]))
-  replaces = job.all(:invoice).last().map(paper => paper.id)
-  day = @any_day()
-  date = as_date(day)
-  reply = if kind == :quote {
-    quote(job.id, sent, date)
-  } else {
-    invoice(job.id, sent, replaces, date)
-  }
-
-  is_allowed = if replaces is some(current) {
-    kind == :invoice and not job.is_lowered(current)
-  } else {
-    true
-  }
-
-  id = try accepted(reply, is_allowed)
-  for i in 0..lines.size { lines[i].id = reply.int_at("lines.{i}.id") }
-  @books.add(at, Paper { id, kind, day, lines })
-}
-
-fn History.try_deposit(edit self, at: Int) -> ()? {
-  (job, cents) = (copy @books.jobs[at], @any_cents())
-  is_allowed = not job.is_invoiced() and job.sum(:deposit) + cents <= job.total()
-  id = try accepted(ask_deposit(job.id, in_dollars(cents)), is_allowed)
-  @books.add(at, Paper { id, kind: :deposit, cents })
-}
-
-fn History.try_credit(edit self, at: Int) -> ()? {
-  job = copy @books.jobs[at]
-  about = try job.all(:invoice).last().map(paper => paper.id)
-  var left = job.lines(), lines = List<model.Line>(), is_allowed = true
-  @rng.shuffle(edit left)
-  for line in left.first_items(1 + @rng.below(2)) {
-    net = if @rng.below(3) == 0 { max(line.net, 1) } else { @any_cents() }
-    is_allowed = is_allowed and net <= line.net
-    lines.push(model.Line { ..line, net, tax: line.tax_to_credit(net) })
-  }
-
-  texts = lines.map(line => (line.id, in_dollars(line.net)))
-  earliest = try job.all(:invoice).map(paper => paper.day).min()
-  day = if @rng.below(6) == 0 { @any_day() } else { max(@any_day(), earliest - @rng.below(5) / 4) }
-  reply = credit(job.id, texts.map(pair => (pair.0, pair.1[..])), as_date(day))
-  expect reply.contains("before_invoice") == (is_allowed and day < earliest)
-  id = try accepted(reply, is_allowed and day >= earliest)
-  @books.add(at, Paper { id, kind: :credit, day, about, lines })
-}
-
-fn History.try_write_off(edit self, at: Int, cents: Int) -> ()? {
-  job = copy @books.jobs[at]
-  about = try job.all(:invoice).last().map(paper => paper.id)
-  id = try accepted(write_off(job.id, in_dollars(cents)), cents <= job.due())
-  @books.add(at, Paper { id, kind: :write_off, cents, about })
-}
-
-fn History.try_receipt(edit self, at: Int, cents: Int) -> ()? {
-  (job, day) = (copy @books.jobs[at], @any_day())
-  reply = receive(@bo, job.id, in_dollars(cents), as_date(day))
-  id = try accepted(reply, not job.lines().is_empty())
-  @books.add(at, Paper { id, kind: :receipt, cents, day })
-}
-
-fn History.try_refund(edit self, at: Int) -> ()? {
-  job = copy @books.jobs[at]
-  receipt = copy try @rng.choice(job.all(:receipt))
-  cents = if @rng.below(4) == 0 { max(job.kept(receipt), 1) } else { @any_cents() }
-  day = if @rng.below(2) == 0 { today + 1 } else { @any_day() }
-  reply = refund(@bo, job.id, receipt.id, in_dollars(cents), as_date(day))
-  id = try accepted(reply, cents <= job.kept(receipt) and day >= receipt.day)
-  @books.add(at, Paper { id, kind: :refund, cents, day, about: receipt.id })
-}
-
-fn History.try_void(edit self, at: Int, only_transfers: Bool = false) -> ()? {
-  papers = @books.jobs[at].papers.filter(each => not only_transfers or each.made is not none)
-  paper = copy try @rng.choice(papers)
-  voided = @books.papers_where(each => each.id == paper.id or each.id == paper.made)
-  is_part = paper.payment is not none or paper.origin is not none
-  by = if paper.kind is :receipt | :refund { copy @bo } else { admin() }
-  restored = @books.jobs[at].restored_by(paper.id)
-  restores = match @rng.below(8) {
-    0 => @rng.choice(@books.jobs[at].papers).map(each => each.id)
-    1 | 2 => none
-    else => restored
-  }
-
-  (reply, may_void) = (void(by, paper.id, restores), not is_part and @may_void(voided))
-  if may_void and restores != restored {
-    expect conflict_of(reply) == if restores is none { "would_restore" } else { "not_replaced" }
-  } else {
-    expect not reply.contains("would_restore") and not reply.contains("not_replaced")
-  }
-
-  _ = try accepted(reply, may_void and restores == restored)
-  @throw_away(voided)
-}
-
-fn without(job: model.Job, paper: Paper) -> model.Job {
-  model.Job { ..job, papers: job.papers.filter(each => each.id != paper.id) }
-}
-
-fn History.may_void(self, voided: [(Int, Paper)]) -> Bool {
-  voided.all(((at, paper)) => {
-    after = without(@books.jobs[at], paper)
-    not after.is_lowered(paper.id) and (after.received() == 0 or not after.lines().is_empty())
-  })
-}
-
-fn History.throw_away(edit self, voided: [(Int, Paper)]) {
-  for (at, paper) in voided {
-    cause = admin().get("/documents/{paper.id}").int_at("voided_by")
-    @books.change(at, cause, without(@books.jobs[at], paper).papers)
-  }
-}
-
-// The customer is that of the job at `at`. With parts, another job gets some cents too.
-fn History.try_payment(edit self, at: Int, first_cents: Int, has_parts: Bool) -> ()? {
-  (jobs, day) = (copy @books.jobs, @any_day())
-  customer = jobs[at].customer
-  var cents = first_cents, parts = @books.split(customer, cents)
-  reply = if not has_parts {
-    pay_dues(@bo, in_dollars(cents), as_date(day), customer)
-  } else {
-    parts = [(at, cents), ((at + 1 + @rng.below(jobs.size - 1)) % jobs.size, @any_cents())]
-    cents += parts[1].1
-    texts = parts.map(part => (jobs[part.0].id, in_dollars(part.1)))
-    pay(@bo, in_dollars(cents), texts.map(pair => (pair.0, pair.1[..])), as_date(day), customer)
-  }
-
-  is_allowed = not parts.is_empty() and parts.all(part => jobs[part.0].takes_money_of(customer))
-  payment = try accepted(reply, is_allowed)
-  expect parts_of(reply) == parts.map(part => "{jobs[part.0].id} {in_dollars(part.1)}")
-  for i, part in parts {
-    id = reply.int_at("receipts.{i}.id")
-    @books.add(part.0, Paper { id, kind: :receipt, cents: part.1, day, payment })
-  }
-}
-
-fn History.try_voiding_payment(edit self, at: Int) -> ()? {
-  payment = try @rng.choice(@books.jobs[at].papers.filter_map(paper => paper.payment)).map(id => id)
-  voided = @books.papers_where(each => each.payment == payment and each.origin is none)
-  _ = try accepted(void_payment(@bo, payment), @may_void(voided))
-  @throw_away(voided)
-}
-
-fn History.try_transfer(edit self, at: Int) -> ()? {
-  to = (at + 1 + @rng.below(@books.jobs.size - 1)) % @books.jobs.size
-  (job, other) = (copy @books.jobs[at], copy @books.jobs[to])
-  receipt = copy try @rng.choice(job.all(:receipt))
-  cents = 1 + @rng.below(job.kept(receipt) + 1)
-  day = max(@any_day(), receipt.day - @rng.below(5) / 4)
-  reply = transfer(@bo, job.id, receipt.id, other.id, in_dollars(cents), as_date(day))
-  is_allowed =
-    cents <= job.kept(receipt) and day >= receipt.day and other.takes_money_of(job.customer)
-  id = try accepted(reply, is_allowed)
-
-  made = reply.int_at("to_receipt_id")
-  @books.add(at, Paper { id, kind: :refund, cents, day, about: receipt.id, made })
-  @books.add(to, Paper { ..receipt, id: made, cents, day, origin: receipt.origin else receipt.id })
-}
-
-// Gives the job to the other customer. The model's papers and entries stay as they are.
-fn History.try_correcting(edit self, at: Int) {
-  edit job = @books.jobs[at]
-  (name, customer) = if job.customer == ann { ("Bob", bob) } else { ("Ann", ann) }
-  expect move_to(job.id, name).status() == if job.shares_money() { 409 } else { 200 }
-  if not job.shares_money() { job.customer = customer }
-  expect balance_of(job.id, ["customer_id"]) == "{job.customer}"
-}
-
-fn History.try_document(edit self, at: Int, pricing: model.Kind) -> ()? {
-  match @rng.below(12) {
-    0 | 1 => @try_pricing(at, pricing)
-    2 | 3 => if pricing == :quote { @try_deposit(at) } else { @try_credit(at) }
-    4 => @try_write_off(at, @any_cents())
-    5 => @try_refund(at)
-    6 | 7 => @try_void(at)
-    8 => if @rng.below(2) == 0 { @try_deposit(at) } else { @try_refund(at) }
-    else => @try_receipt(at, 1 + @any_cents() / 2)
-  }
-}
-
-fn History.add_period(edit self, days: Int) {
-  ends_on = (@books.periods.last().map(last => last.ends_on) else first_day) + days
-  id = add_period(@cy, as_date(ends_on)).int_at("id")
-  @books.periods.push(model.Period { id, ends_on })
-}
-
-fn History.try_deleting_period(edit self) -> ()? {
-  last = copy try @books.periods.last()
-  expect @cy.delete("/periods/{last.id}").status() == if last.is_closed { 409 } else { 204 }
-  if not last.is_closed { _ = @books.periods.pop() }
-}
-
-fn History.try_closing(edit self) -> ()? {
-  edit period = try @books.periods.first_where(each => not each.is_closed)
-  period.is_closed = period.ends_on < today
-  expect close(@cy, period.id).status() == if period.is_closed { 200 } else { 409 }
-}
-
-data Amounts is Json { net: Money, tax: Money, corrected_net: Money, corrected_tax: Money }
-data RateAmounts is Json { rate: Percent, amounts: Flat<Amounts> }
-data Report is Json { amounts: Flat<Amounts>, rates: List<RateAmounts> }
-
-fn get<T: Json + Owned>(path: Str) -> T {
-  json.try_decode<T>(admin().get(path).body) else panic("the reply has these fields")
-}
-
-fn amounts_of(entries: [model.Entry]) -> Flat<Amounts> {
-  corrections = entries.filter(entry => entry.is_correction)
-  Flat(Amounts {
-    net: Money.units(entries.sum(entry => entry.part.net)),
-    tax: Money.units(entries.sum(entry => entry.part.tax)),
-    corrected_net: Money.units(corrections.sum(entry => entry.part.net)),
-    corrected_tax: Money.units(corrections.sum(entry => entry.part.tax)),
-  })
-}
-
-fn expect_reports_as_modeled(books: Books) {
-  for period in books.periods {
-    entries = books.entries_in(period)
-    by_rate = rates.filter_map(rate => {
-      own = entries.filter(entry => entry.part.rate == rate)
-      if own.is_empty() { return none }
-      RateAmounts { rate: Percent.units(rate), amounts: amounts_of(own) }
-    })
-
-    expect get<Report>("/periods/{period.id}")
-      == Report { amounts: amounts_of(entries), rates: by_rate }
-  }
-}
-
-data Listed is Json {
-  cause_id: Int,
-  receipt_id: Int,
-  line_id: Int,
-  job_id: Int,
-  first_receipt_id: Int,
-  payment_id: Int?,
-  received_on: Date,
-  effective_on: Date,
-  booked_on: Date,
-  period_id: Int?,
-  corrects_period_id: Int?,
-  rate: Percent,
-  net: Money,
-  tax: Money,
-  gross: Money,
-}
-
-fn in_order(entries: [Listed]) -> List<Listed> {
-  entries.sorted_by(entry => (entry.cause_id, entry.receipt_id, entry.line_id, entry.effective_on))
-}
-
-data Listing is Json { items: List<Listed>, next: Text? }
-
-// Returns the entries on every page. `path` ends with `?` or `&`.
-fn listed_at(path: Str) -> List<Listed> {
-  var page = get<Listing>("{path}limit=25"), items = copy page.items
-  while page.next is some(next) {
-    page = get<Listing>("{path}limit=25&after={next}")
-    items.extend(page.items)
-  }
-
-  in_order(items)
-}
-
-fn as_listed(books: Books, entries: [model.Entry]) -> List<Listed> {
-  listed = entries.map(entry => {
-    part = entry.part
-    own_period = books.period_of(entry.effective_on).map(period => period.id)
-    Listed {
-      cause_id: entry.cause,
-      receipt_id: part.receipt,
-      line_id: part.line,
-      job_id: entry.job,
-      first_receipt_id: part.first_receipt,
-      payment_id: part.payment,
-      received_on: Date.from_day_number(part.received_on),
-      effective_on: Date.from_day_number(entry.effective_on),
-      booked_on: Date.from_day_number(entry.booked_on),
-      period_id: books.period_of(entry.booked_on).map(period => period.id),
-      corrects_period_id: if entry.is_correction { own_period } else { none },
-      rate: Percent.units(part.rate),
-      net: Money.units(part.net),
-      tax: Money.units(part.tax),
-      gross: Money.units(part.net + part.tax),
-    }
-  })
-
-  in_order(listed)
-}
-
-fn expect_entries_as_modeled(books: Books) {
-  for job in books.jobs {
-    own = books.entries.filter(entry => entry.job == job.id)
-    expect listed_at("/jobs/{job.id}/entries?") == as_listed(books, own)
-  }
-
-  for period in books.periods {
-    expect listed_at("/periods/{period.id}/entries?") == as_listed(books, books.entries_in(period))
-  }
-}
-
-// This needs no model. It's what an accountant would do to check an amount.
-fn expect_entries_to_add_up(period: Int) {
-  (report, path) = (get<Report>("/periods/{period}"), "/periods/{period}/entries?")
-  expect amounts_listed_at(path) == report.amounts.value
-  for each in report.rates {
-    expect amounts_listed_at("{path}rate={each.rate}&") == each.amounts.value
-  }
-}
-
-fn amounts_listed_at(path: Str) -> Amounts {
-  (all, corrections) = (listed_at(path), listed_at("{path}is_correction=true&"))
-  expect corrections == all.filter(entry => entry.corrects_period_id is not none)
-  expect in_order(corrections + listed_at("{path}is_correction=false&")) == all
-  Amounts {
-    net: all.sum(entry => entry.net),
-    tax: all.sum(entry => entry.tax),
-    corrected_net: corrections.sum(entry => entry.net),
-    corrected_tax: corrections.sum(entry => entry.tax),
-  }
-}
-
-fn expect_balance_as_modeled(job: model.Job) {
-  paid = min(job.received(), job.total())
-  modeled = [
-    job.total(),
-    job.lines().sum(line => line.tax),
-    paid,
-    job.parts().sum(part => part.tax),
-    job.received() - paid,
-    job.due(),
-    job.written_off(),
-  ]
-
-  fields = ["total", "tax", "paid", "tax_collected", "held", "due", "written_off"]
-  expect balance_of(job.id, fields) == modeled.map(in_dollars).join(" ")
-}
-
-test "a random history is reported as the model says, and adds up to the tax once it's paid" {
-  set_time_limit(5m)
-  seed = each(0..12)
-  with_server(() => {
-    var history = History([model.Job { id: add_job() }, model.Job { id: add_job() }], seed)
-    for step in 0..110 {
-      at = history.rng.below(2)
-      _ = match history.rng.below(20) {
-        0 | 1 => some(history.add_period(1 + history.rng.below(25)))
-        2 => history.try_closing()
-        3 => if history.rng.below(2) == 0 {
-          history.try_deleting_period()
-        } else {
-          history.try_closing()
-        }
-        else => history.try_document(at, if step < 25 + 20 * at { :quote } else { :invoice })
-      }
-
-      expect_balance_as_modeled(history.books.jobs[at])
-      expect_reports_as_modeled(history.books)
-      if step % 20 == 10 { expect_entries_as_modeled(history.books) }
-    }
-
-    history.add_period(today + 1 - first_day)
-    for at, job in copy history.books.jobs {
-      _ = history.try_receipt(at, max(job.total() - job.received(), 1))
-    }
-
-    books = history.books
-    expect_reports_as_modeled(books)
-    expect_entries_as_modeled(books)
-    for period in books.periods { expect_entries_to_add_up(period.id) }
-    reported =
-      books.periods.sum(period => get<Report>("/periods/{period.id}").amounts.value.tax.units)
-    expect reported == books.jobs.flat_map(job => job.lines()).sum(line => line.tax)
-  })
-}
-
-data Dated is Json { kind: Text, id: Int, date: Date, amount: Money, voided_by: Int? = none }
-data DatedItems is Json { items: List<Dated> }
-
-fn kept_by(day: Int, items: [Dated]) -> Int {
-  items.filter(each => each.voided_by is none and each.date.day_number() <= day).sum(each => {
-    match each.kind[..] {
-      "payment" | "receipt" => each.amount.units
-      "refund" | "transfer" => -each.amount.units
-      else => 0
-    }
-  })
-}
-
-// This needs no model. It's what an accountant would do to check the books against the bank.
-fn expect_money_to_be_real(customer: Int) {
-  jobs = columns(admin().get("/jobs?customer_id={customer}"), ["id"])
-  documents = jobs.flat_map(job => get<DatedItems>("/jobs/{job}/documents?limit=100").items)
-  bank = get<DatedItems>("/customers/{customer}/money?limit=100").items
-  for day in first_day - 1..=today + 1 { expect kept_by(day, documents) == kept_by(day, bank) }
-  expect totals_of(customer).starts_with("{in_dollars(kept_by(today + 1, bank))} ")
-
-  // On each job, nothing is left of money that isn't in the bank.
-  for job in jobs {
-    left = listed_at("/jobs/{job}/entries?").filter(entry => not bank.any(each => {
-      if entry.payment_id is some(id) {
-        each.kind == "payment" and each.id == id
-      } else {
-        each.kind == "receipt" and each.id == entry.first_receipt_id
-      }
-    }))
-
-    for _, entries in left.group_by(entry => (entry.first_receipt_id, entry.effective_on)) {
-      expect entries.sum(entry => entry.tax) == 0 and entries.sum(entry => entry.gross) == 0
-    }
-  }
-}
-
-test "a random history of payments and transfers is as the model says, and agrees with the bank" {
-  set_time_limit(5m)
-  (seed, has_corrections) = (each(0..8), each(false, true))
-  with_server(() => {
-    jobs = [("Ann", ann), ("Bob", bob), ("Ann", ann), ("Ann", ann)].map(
-      ((name, customer)) => model.Job { id: add_job(name), customer }
-    )
-    var history = History(jobs, seed)
-    for _ in 0..3 { history.add_period(24) }
-    for step in 0..140 {
-      at = history.rng.below(4)
-      pricing: model.Kind = if step < 15 * at { :quote } else { :invoice }
-      _ = match history.rng.below(12) {
-        0 | 1 => history.try_payment(at, history.any_cents(), has_parts: history.rng.below(3) == 0)
-        2 | 3 | 4 => history.try_transfer(at)
-        5 => history.try_voiding_payment(at)
-        6 => history.try_void(at, only_transfers: true)
-        7 => history.try_pricing(at, pricing)
-        else => history.try_document(at, pricing)
-      }
-
-      if has_corrections and history.rng.below(3) == 0 { history.try_correcting(at) }
-      if step % 50 == 49 { _ = history.try_closing() }
-      expect_balance_as_modeled(history.books.jobs[at])
-      if step % 35 == 34 {
-        expect_reports_as_modeled(history.books)
-        expect_entries_as_modeled(history.books)
-        for customer in [ann, bob] { expect_money_to_be_real(customer) }
-      }
-    }
-  })
-}
 
 data Unpaid is Json { due: Money, written_off: Money }
 data UnpaidItems is Json { items: List<Unpaid> }
