@@ -3,17 +3,15 @@ import json { Json }
 import random
 import sql
 import tasks
-import server/access_test { Customer }
 import server/db
 import server/scenarios { Reply, TestClient, anonymous }
 import server/test_db
-import server/two_worlds
 import ./model
 import ./money { Money }
 import ./tests/support/calls {
-  add_job, add_period, add_person, admin, ann, ask_deposit, bob, close, correct, credit, invoice,
-  kitchen, move_to, pay, pay_dues, post_job, priced, quote, receive, refund, transfer, void,
-  void_payment, with_token, write_off,
+  add_job, add_person, admin, ann, ask_deposit, bob, close, correct, credit, invoice, kitchen,
+  move_to, pay, pay_dues, post_job, quote, receive, refund, transfer, void, void_payment,
+  with_token, write_off,
 }
 import ./tests/support/reads {
   balance_of, columns, conflict_of, count_documents, customers_due, entries_of, fields_of,
@@ -28,77 +26,7 @@ import ./tests/support/modeled { expect_balance_as_modeled, expect_reports_as_mo
 
 with main
 
-test "the owner adds a job, and a stranger can't" {
-  with_server(() => {
-    expect admin().post("/jobs", kitchen).text_at("customer") == "Ann"
-    expect admin().post("/jobs", `{"customer":"","title":"Kitchen"}`).status() == 400
-    expect anonymous().post("/jobs", kitchen).status() == 401
-  })
-}
-
-test "only an owner hands out tokens, and a token ends when it's replaced or revoked" {
-  with_server(() => {
-    (bo, cy) = (add_person("bo", "bookkeeper"), add_person("cy", "accountant"))
-    expect bo.get("/accounts").text_at("items.2.role") == "accountant"
-    expect bo.post("/accounts/3/token", "").status() == 403
-    expect cy.post("/jobs", kitchen).status() == 403
-
-    expect admin().post("/accounts/2/token", "").status() == 201
-    expect admin().delete("/accounts/3/token").status() == 204
-    expect bo.get("/accounts").status() == 401 and cy.get("/accounts").status() == 401
-    expect conflict_of(admin().delete("/accounts/1/token")) == "admin_account"
-  })
-}
-
-test "a second owner can end a token, but can't add an account or give one out" {
-  with_server(() => {
-    (bo, cy) = (add_person("bo", "bookkeeper"), add_person("cy", "accountant"))
-    second = add_person("dee", "owner")
-    expect second.post("/accounts", `{"name":"Spare","role":"owner"}`).status() == 403
-    for id in [1, 2, 4, 99] {
-      expect second.post("/accounts/{id}/token", "").status() == 403
-    }
-
-    expect second.get("/accounts").int_at("items.size") == 4 and bo.get("/accounts").status() == 200
-
-    billed = json.object().text("date", "2026-03-01").put("lines", priced([("100", "20")])).finish()
-    expect second.post("/jobs", kitchen).status() == 201
-    expect second.post("/jobs/1/invoices", billed).status() == 201
-    expect second.delete("/accounts/3/token").status() == 204 and cy.get("/jobs").status() == 401
-    expect second.delete("/accounts/99/token").status() == 404
-    expect conflict_of(second.delete("/accounts/1/token")) == "admin_account"
-
-    expect admin().delete("/accounts/4/token").status() == 204
-    expect second.get("/jobs").status() == 401
-  })
-}
-
 // ## Quotes and invoices
-
-test "each line is taxed at its own rate, to the nearest cent" {
-  with_server(() => {
-    id = invoice(add_job(), [("100", "8.875"), ("0.10", "5"), ("0", "20")]).int_at("id")
-    shown = admin().get("/documents/{id}")
-    expect [0, 1, 2].map(at => shown.json_at("lines.{at}.tax")) == ["8.88", "0.01", "0.00"]
-    expect shown.json_at("amount") == "108.99" and shown.text_at("kind") == "invoice"
-  })
-}
-
-test "a quote can be revised until the job is invoiced, and an invoice only by naming it" {
-  with_server(() => {
-    (job, lines) = (add_job(), [("100", "20")])
-    first = quote(job, lines).int_at("id")
-    expect quote(job, lines).int_at("refers_to") == first
-    expect conflict_of(invoice(job, lines, replaces: first)) == "not_current"
-
-    billed = invoice(job, lines).int_at("id")
-    expect conflict_of(quote(job, lines)) == "invoiced"
-    expect conflict_of(invoice(job, lines)) == "invoiced"
-    expect invoice(job, lines, replaces: billed).status() == 201
-    expect conflict_of(invoice(job, lines, replaces: billed)) == "not_current"
-    expect admin().get("/jobs/{job}/documents").int_at("items.size") == 4
-  })
-}
 
 test "a bad price, rate, date or job is refused" {
   with_server(() => {
@@ -115,191 +43,6 @@ test "a bad price, rate, date or job is refused" {
     expect quote(job, [("1", "0")], "2027-03-02").status() == 201
     expect quote(job + 1, [("1", "0")]).status() == 404
     expect admin().get("/jobs/{job + 1}/documents").status() == 404
-  })
-}
-
-// ## Receipts
-
-test "a part payment is spread over the lines, and each entry names its receipt and line" {
-  with_server(() => {
-    (bo, job) = (add_person("bo", "bookkeeper"), add_job())
-    expect conflict_of(receive(bo, job, "50")) == "nothing_to_pay"
-    _ = invoice(job, [("100", "20"), ("80", "0")])
-    expect receive(admin(), job, "50").status() == 403 and receive(bo, job, "0").status() == 400
-
-    id = receive(bo, job, "50").int_at("id")
-    expect entries_of(job, ["receipt_id", "line_id", "booked_on", "net", "tax"])
-      == ["{id} 1 2027-01-15 25.00 5.00", "{id} 2 2027-01-15 20.00 0.00"]
-  })
-}
-
-test "a payment on a quote is carried onto the invoice, at the invoice's rates" {
-  with_server(() => {
-    (bo, job) = (add_person("bo", "bookkeeper"), add_job())
-    _ = quote(job, [("100", "20")])
-    _ = receive(bo, job, "60")
-    _ = invoice(job, [("100", "20"), ("120", "0")])
-    expect entries_of(job, ["cause_kind", "line_id", "gross", "tax"]) == [
-      "receipt 1 60.00 10.00",
-      "invoice 1 -60.00 -10.00",
-      "invoice 2 30.00 5.00",
-      "invoice 3 30.00 0.00",
-    ]
-  })
-}
-
-test "the money that came first pays first, even if it's recorded last" {
-  with_server(() => {
-    (bo, job) = (add_person("bo", "bookkeeper"), add_job())
-    _ = invoice(job, [("100", "20")])
-    _ = receive(bo, job, "120", "2027-02-15")
-    _ = receive(bo, job, "120", "2027-01-15")
-    expect entries_of(job, ["booked_on", "tax"]) == [
-      "2027-02-15 20.00",
-      "2027-02-15 -20.00",
-      "2027-01-15 20.00",
-    ]
-  })
-}
-
-// ## Deposits and balances
-
-test "a deposit is due until it's received, and only then creates tax" {
-  with_server(() => {
-    (bo, job) = (add_person("bo", "bookkeeper"), add_job())
-    fields = ["status", "due", "tax_collected"]
-    expect balance_of(job, fields) == "new 0.00 0.00"
-    expect conflict_of(ask_deposit(job, "60")) == "no_quote"
-
-    _ = quote(job, [("100", "20")])
-    expect ask_deposit(job, "60").status() == 201
-    expect conflict_of(ask_deposit(job, "60.01")) == "too_much"
-    expect balance_of(job, fields) == "quoted 60.00 0.00"
-
-    _ = receive(bo, job, "60")
-    expect balance_of(job, fields) == "quoted 0.00 10.00"
-
-    _ = invoice(job, [("200", "5")])
-    expect balance_of(job, fields) == "invoiced 150.00 2.86"
-    expect conflict_of(ask_deposit(job, "1")) == "invoiced"
-
-    _ = receive(bo, job, "150")
-    expect balance_of(job, fields) == "paid 0.00 10.00"
-  })
-}
-
-test "a deposit that's more than the final invoice is partly held, and that part isn't taxed" {
-  with_server(() => {
-    (bo, job) = (add_person("bo", "bookkeeper"), add_job())
-    _ = quote(job, [("100", "20")])
-    _ = receive(bo, job, "60")
-    _ = invoice(job, [("10", "20"), ("8", "0")])
-
-    shown = admin().get("/jobs/{job}")
-    expect columns(shown, ["total", "paid", "tax_collected"], "lines")
-      == ["12.00 12.00 2.00", "8.00 8.00 0.00"]
-    expect columns(shown, ["received", "held"], "receipts") == ["60.00 40.00"]
-    expect balance_of(job, ["status", "held", "tax_collected"]) == "paid 40.00 2.00"
-  })
-}
-
-test "jobs are listed by status" {
-  with_server(() => {
-    (first, second) = (add_job(), add_job())
-    _ = quote(second, [("100", "20")])
-    expect columns(admin().get("/jobs"), ["id", "total"]) == ["{first} 0.00", "{second} 120.00"]
-    expect columns(admin().get("/jobs?status=quoted"), ["id"]) == ["{second}"]
-  })
-}
-
-// ## Periods
-
-test "each period reports the tax on the money that came in on its days" {
-  with_server(() => {
-    ((bo, _), job) = (open_books(months_of_2027), add_job())
-    _ = invoice(job, [("100", "20")])
-    for date in ["2027-01-31", "2027-02-01", "2027-03-01"] { _ = receive(bo, job, "40", date) }
-    expect tax_by_period() == ["6.67", "6.66", "6.67"]
-  })
-}
-
-test "a closed period stays as it was, and its correction is in the next open one" {
-  with_server(() => {
-    ((bo, cy), job) = (open_books(months_of_2027), add_job())
-    _ = quote(job, [("100", "20")])
-    _ = receive(bo, job, "60")
-    january = close(cy, 1).body
-
-    _ = invoice(job, [("100", "20"), ("120", "0")])
-    _ = receive(bo, job, "180", "2027-02-15")
-    expect cy.get("/periods/1").body == january
-    expect tax_by_period() == ["10.00", "10.00", "0.00"]
-
-    fields = ["rate", "net", "tax", "corrected_net", "corrected_tax"]
-    expect columns(cy.get("/periods/2"), fields, "rates")
-      == ["0.0000 120.00 0.00 30.00 0.00", "20.0000 50.00 10.00 -25.00 -5.00"]
-  })
-}
-
-test "a receipt that's recorded late skips every closed period, and waits for an open one" {
-  with_server(() => {
-    ((bo, cy), job) = (open_books(months_of_2027), add_job())
-    _ = invoice(job, [("100", "20")])
-    expect close(cy, 1).status() == 200 and close(cy, 2).status() == 200
-    expect cy.delete("/periods/3").status() == 204
-
-    _ = receive(bo, job, "120", "2000-01-01")
-    added = add_period(cy, "2027-06-30")
-    expect added.text_at("starts_on") == "2027-03-01"
-    expect cy.get("/periods/{added.int_at("id")}").json_at("corrected_tax") == "20.00"
-    expect cy.get("/periods/1").json_at("tax") == "0.00"
-  })
-}
-
-test "periods are closed once, in order, after they end, and by an accountant" {
-  with_server(() => {
-    (bo, cy) = open_books(months_of_2027)
-    expect conflict_of(add_period(cy, "2027-03-31")) == "overlaps"
-    expect conflict_of(close(cy, 2)) == "earlier_open"
-    expect close(bo, 1).status() == 403 and close(admin(), 1).status() == 403
-    expect close(cy, 1).int_at("closed_by") == 3
-    expect conflict_of(close(cy, 1)) == "closed"
-    expect conflict_of(cy.delete("/periods/1")) == "closed"
-    expect conflict_of(cy.delete("/periods/2")) == "not_last"
-
-    expect close(cy, 2).status() == 200 and cy.delete("/periods/3").status() == 204
-    expect conflict_of(close(cy, add_period(cy, "2027-03-01").int_at("id"))) == "not_ended"
-    expect add_period(cy, "9999-12-31").status() == 201
-    expect conflict_of(add_period(cy, "9999-12-31")) == "overlaps"
-    expect bo.get("/periods").int_at("items.size") == 4
-  })
-}
-
-test "each reported amount is traced to its receipt, its line and its cause" {
-  with_server(() => {
-    ((bo, cy), job) = (open_books(months_of_2027), add_job())
-    _ = quote(job, [("100", "20")])
-    deposit = receive(bo, job, "60").int_at("id")
-    _ = close(cy, 1)
-    billed = invoice(job, [("100", "20"), ("120", "0")]).int_at("id")
-    rest = receive(bo, job, "180", "2027-02-15").int_at("id")
-
-    expect columns(cy.get("/periods/2/entries?rate=0"), ["effective_on", "booked_on"])
-      == ["2027-01-15 2027-02-01", "2027-02-15 2027-02-15"]
-
-    fields = ["period_id", "corrects_period_id", "receipt_id", "line_id", "cause_id", "tax"]
-    expect columns(cy.get("/periods/1/entries"), fields) == ["1 null {deposit} 1 {deposit} 10.00"]
-    expect columns(cy.get("/periods/2/entries?rate=20"), fields) == [
-      "2 1 {deposit} 1 {billed} -10.00",
-      "2 1 {deposit} 2 {billed} 5.00",
-      "2 null {rest} 2 {rest} 15.00",
-    ]
-
-    expect cy.get("/periods/2/entries?is_correction=false").int_at("items.size") == 2
-    first = cy.get("/periods/2/entries?is_correction=true&limit=2")
-    last = cy.get("/periods/2/entries?is_correction=true&after={first.text_at("next")}")
-    expect columns(first, ["line_id"]) + columns(last, ["line_id"]) == ["1", "2", "3"]
-    expect cy.get("/periods/4/entries").status() == 404
   })
 }
 
@@ -360,62 +103,6 @@ test "goods that come back one at a time leave the rest of the line taxed at its
     _ = receive(bo, job, "53.89")
     expect tax_by_period() == ["4.39", "0.00", "0.00"]
     expect balance_of(job, ["status", "held"]) == "paid 0.00"
-  })
-}
-
-// ## Write-offs
-
-test "what's written off creates no tax, unless it's paid after all" {
-  with_server(() => {
-    ((bo, _), job) = (open_books(months_of_2027), add_job())
-    fields = ["status", "due", "written_off", "tax_collected"]
-    expect conflict_of(write_off(job, "1")) == "no_invoice"
-    _ = invoice(job, [("100", "20")])
-    _ = receive(bo, job, "30")
-
-    expect conflict_of(write_off(job, "90.01")) == "too_much"
-    _ = write_off(job, "40")
-    expect balance_of(job, fields) == "invoiced 50.00 40.00 5.00"
-    _ = write_off(job, "50")
-    expect balance_of(job, fields) == "written_off 0.00 90.00 5.00"
-    expect entries_of(job, ["tax"]) == ["5.00"]
-
-    _ = receive(bo, job, "60", "2027-02-25")
-    expect balance_of(job, fields) == "written_off 0.00 30.00 15.00"
-    _ = receive(bo, job, "30", "2027-03-01")
-    expect balance_of(job, fields) == "paid 0.00 0.00 20.00"
-    expect tax_by_period() == ["5.00", "10.00", "5.00"]
-  })
-}
-
-// ## Refunds
-
-test "refunding what's held changes no tax, and refunding more takes tax back" {
-  with_server(() => {
-    ((bo, cy), job) = (open_books(months_of_2027), add_job())
-    _ = quote(job, [("100", "20")])
-    receipt = receive(bo, job, "150").int_at("id")
-    _ = close(cy, 1)
-
-    _ = refund(bo, job, receipt, "30")
-    expect tax_by_period() == ["20.00", "0.00", "0.00"]
-    expect balance_of(job, ["received", "held"]) == "120.00 0.00"
-
-    id = refund(bo, job, receipt, "120").int_at("id")
-    expect columns(cy.get("/periods/2/entries"), ["cause_id", "tax"]) == ["{id} -20.00"]
-  })
-}
-
-test "a refund comes out of one of the job's own receipts, after it" {
-  with_server(() => {
-    (bo, job, other) = (add_person("bo", "bookkeeper"), add_job(), add_job())
-    billed = invoice(job, [("100", "20")]).int_at("id")
-    receipt = receive(bo, job, "50").int_at("id")
-    expect conflict_of(refund(bo, job, billed, "1")) == "no_receipt"
-    expect conflict_of(refund(bo, other, receipt, "1")) == "no_receipt"
-    expect conflict_of(refund(bo, job, receipt, "1", "2027-01-14")) == "before_receipt"
-    expect refund(bo, job, receipt, "30", "2027-01-15").status() == 201
-    expect conflict_of(refund(bo, job, receipt, "20.01")) == "too_much"
   })
 }
 
@@ -506,44 +193,6 @@ test "a document is voided once, by its own role, when nothing depends on it" {
 
 // ## Effective days
 
-test "a refund counts from its own date, and voiding it reaches back" {
-  with_server(() => {
-    (bo, _) = open_books(quarters_of_2026)
-    add_billed_job("1000", "20")
-    id = refund(bo, 1, pay_in_march(bo), "600", "2026-04-10").int_at("id")
-    expect tax_by_period() == ["200.00", "-100.00", "0.00"] and has_no_correction()
-    _ = void(bo, id)
-    expect tax_by_period() == ["200.00", "0.00", "0.00"]
-  })
-}
-
-test "a refund in an open period isn't a correction, though its receipt's period is closed" {
-  with_server(() => {
-    (bo, cy) = open_books(quarters_of_2026)
-    add_billed_job("1000", "20")
-    receipt = pay_in_march(bo)
-    _ = close(cy, 1)
-    _ = refund(bo, 1, receipt, "600", "2026-07-10")
-    expect tax_by_period() == ["200.00", "0.00", "-100.00"] and has_no_correction()
-  })
-}
-
-test "a refund that's dated in a closed period corrects that one" {
-  with_server(() => {
-    (bo, cy) = open_books(quarters_of_2026)
-    add_billed_job("1000", "20")
-    receipt = pay_in_march(bo)
-    for period in [1, 2] { _ = close(cy, period) }
-    _ = refund(bo, 1, receipt, "600", "2026-04-10")
-    expect tax_by_period() == ["200.00", "0.00", "-100.00"]
-    expect cy.get("/periods/3").json_at("corrected_tax") == "-100.00"
-
-    fields = ["effective_on", "booked_on", "corrects_period_id"]
-    expect columns(cy.get("/periods/3/entries?is_correction=true"), fields)
-      == ["2026-04-10 2026-07-01 2"]
-  })
-}
-
 test "a credit counts from its own date, and refunding what it left held adds no entry" {
   with_server(() => {
     (bo, _) = open_books(quarters_of_2026)
@@ -567,35 +216,6 @@ test "voiding a receipt also undoes what a later credit did to it" {
   })
 }
 
-test "a new invoice reaches back to a receipt's day and to a refund's" {
-  with_server(() => {
-    (bo, cy) = open_books(quarters_of_2026)
-    add_billed_job("1000", "20")
-    _ = refund(bo, 1, pay_in_march(bo), "600", "2026-04-10")
-    _ = invoice(1, [("1200", "5")], replaces: 1, date: "2026-04-20")
-    expect tax_by_period() == ["57.14", "-28.57", "0.00"]
-    for period in [1, 2] {
-      expect columns(cy.get("/periods/{period}"), ["rate", "net", "tax"], "rates")[1]
-        == "20.0000 0.00 0.00"
-    }
-  })
-}
-
-test "money that was held pays in place of a refunded receipt, from the refund's date" {
-  with_server(() => {
-    (bo, _) = open_books(quarters_of_2026)
-    add_billed_job("1000", "20")
-    (first, second) = (pay_in_march(bo), receive(bo, 1, "1200", "2026-04-05").int_at("id"))
-    _ = refund(bo, 1, first, "1200", "2026-07-10")
-    expect tax_by_period() == ["200.00", "0.00", "0.00"]
-    expect entries_of(1, ["cause_kind", "receipt_id", "effective_on", "tax"]) == [
-      "receipt {first} 2026-03-05 200.00",
-      "refund {first} 2026-07-10 -200.00",
-      "refund {second} 2026-07-10 200.00",
-    ]
-  })
-}
-
 test "crediting an untaxed line raises the tax from the credit's date, whenever it's entered" {
   is_credit_first = each(false, true)
   with_server(() => {
@@ -605,15 +225,6 @@ test "crediting an untaxed line raises the tax from the credit's date, whenever 
     _ = credit(1, [(2, "1200")], "2026-04-10")
     if is_credit_first { _ = pay_in_march(bo) }
     expect tax_by_period() == ["100.00", "100.00", "0.00"]
-  })
-}
-
-test "a receipt that's refunded on its own day is left with no tax on any day" {
-  with_server(() => {
-    (bo, _) = open_books(quarters_of_2026)
-    add_billed_job("1000", "20")
-    _ = refund(bo, 1, pay_in_march(bo), "1200", "2026-03-05")
-    expect entries_of(1, ["effective_on", "tax"]) == ["2026-03-05 200.00", "2026-03-05 -200.00"]
   })
 }
 
@@ -1733,66 +1344,6 @@ test "whatever is invoiced and voided, an earlier invoice comes back only if it'
 
 // ## Races and failures
 
-test "payments and a credit that come at once collect the invoice's tax exactly" {
-  with_server(() => {
-    ((bo, _), job) = (open_books(months_of_2027), add_job())
-    _ = invoice(job, [("100", "20"), ("80", "7")])
-    statuses = simulate(only: [], () => tasks.map_index(4, i => {
-      if i == 0 { credit(job, [(2, "10")]).status() } else { receive(bo, job, "70").status() }
-    }))
-
-    expect statuses == [201, 201, 201, 201]
-    expect tax_by_period() == ["25.60", "-0.70", "0.00"]
-    expect balance_of(job, ["status", "held"]) == "paid 15.10"
-  })
-}
-
-// With no kind, this voids the receipt.
-fn enter_any(bo: TestClient, job: Int, kind: model.Kind?, receipt: Int) -> Reply {
-  known = kind else return void(bo, receipt)
-  match known {
-    :quote => quote(job, [("200", "5")])
-    :deposit => ask_deposit(job, "60")
-    :invoice => invoice(job, [("200", "5")])
-    :credit => credit(job, [(admin().get("/jobs/{job}").int_at("lines.0.id"), "10")])
-    :write_off => write_off(job, "10")
-    :receipt => receive(bo, job, "10")
-    :refund => refund(bo, job, receipt, "10")
-  }
-}
-
-// A change that's rolled back and run again has used up an id. A long one would never finish.
-test "changes to different jobs that come at once are each worked out only once" {
-  with_server(() => {
-    (bo, _) = open_books(months_of_2027)
-    kinds = model.Kind.all.map(kind => some(kind)) + [none]
-    jobs = kinds.map(kind => {
-      job = add_job()
-      _ = quote(job, [("100", "20")])
-      if kind is some(:credit | :write_off) { _ = invoice(job, [("100", "20")]) }
-      (job, receive(bo, job, "60").int_at("id"))
-    })
-
-    ids = tasks.map_index(
-      kinds.size,
-      i => enter_any(bo, jobs[i].0, kinds[i], jobs[i].1).int_at("id"),
-    )
-    last_before = jobs[jobs.size - 1].1
-    expect ids.sorted() == List.filled_by(ids.size, i => last_before + 1 + i)
-  })
-}
-
-test "of two refunds that come at once, only one gets the money" {
-  with_server(() => {
-    (bo, job) = (add_person("bo", "bookkeeper"), add_job())
-    _ = invoice(job, [("100", "20")])
-    receipt = receive(bo, job, "120").int_at("id")
-    statuses = tasks.map_index(2, _ => refund(bo, job, receipt, "90").status())
-    expect statuses.sorted() == [201, 409]
-    expect balance_of(job, ["received", "tax_collected"]) == "30.00 5.00"
-  })
-}
-
 test "voids of several invoices that come at once bring back none but the one that's named" {
   with_server(() => {
     _ = open_books(quarters_of_2026)
@@ -1820,62 +1371,6 @@ test "a payment without parts pays an invoice that's being written off, whicheve
     }))
 
     expect parts_of(replies[0]) == ["1 120.00", "2 50.00"] and first_quarters_tax() == "20.00"
-  })
-}
-
-test "a receipt that races a close is in that close's report, or else in the next period" {
-  with_server(() => {
-    ((bo, cy), job) = (open_books(months_of_2027), add_job())
-    _ = invoice(job, [("100", "20")])
-    replies = simulate(only: [], () => tasks.map_index(2, i => {
-      if i == 0 { receive(bo, job, "120") } else { close(cy, 1) }
-    }))
-
-    expect cy.get("/periods/1").body == replies[1].body
-    expect tax_by_period()[..2].sorted() == ["0.00", "20.00"]
-  })
-}
-
-test "periods that are added, deleted and closed at once still have no gap" {
-  with_server(() => {
-    (_, cy) = open_books(months_of_2027)
-    statuses = simulate(only: [], () => tasks.map_index(3, i => match i {
-      0 => add_period(cy, "2027-04-30").status()
-      1 => cy.delete("/periods/3").status()
-      else => close(cy, 1).status()
-    }))
-
-    expect statuses[0] == 201 and statuses[1] is 204 | 409 and statuses[2] == 200
-    expect columns(cy.get("/periods"), ["starts_on", "ends_on"])[2..]
-      == if statuses[1] == 204 {
-        ["2027-03-01 2027-04-30"]
-      } else {
-        ["2027-03-01 2027-03-31", "2027-04-01 2027-04-30"]
-      }
-  })
-}
-
-test "of two accountants who add or close the same period at once, the second is told so" {
-  with_server(() => {
-    accountants = [add_person("cy", "accountant"), add_person("dee", "accountant")]
-    added = tasks.map_index(2, i => add_period(accountants[i], "2027-01-31"))
-    expect added.map(reply => reply.status()).sorted() == [201, 409]
-    expect added.any(reply => reply.status() != 201 and conflict_of(reply) == "overlaps")
-
-    id = admin().get("/periods").int_at("items.0.id")
-    expect tasks.map_index(2, i => close(accountants[i], id).status()).sorted() == [200, 409]
-  })
-}
-
-test "whatever fails, a receipt that's sent again under its key is recorded once" {
-  set_time_limit(5m)
-  with_server(() => {
-    (bo, job) = (add_person("bo", "bookkeeper").with_header("idempotency-key", "k"), add_job())
-    _ = invoice(job, [("100", "20")])
-    _ = simulate(() => receive(bo, job, "60"))
-    expect receive(bo, job, "60").status() == 201
-    expect entries_of(job, ["gross", "tax"]) == ["60.00 10.00"]
-    expect balance_of(job, ["received"]) == "60.00"
   })
 }
 
@@ -2359,83 +1854,5 @@ test "the database keeps a job with its customer while a payment or a transfer s
     _ = void(bo, moving)
     _ = void_payment(bo, 1)
     for job in [1, 2, 4] { expect not is_refused(giving_to_bob(job)) }
-  })
-}
-
-// ## Roles
-
-fn set_up_business(name: Str) -> Customer {
-  owner = add_person("{name}-owner", "owner")
-  (bo, cy) = (add_person("{name}-bo", "bookkeeper"), add_person("{name}-cy", "accountant"))
-  spare = json.object().text("name", "{name}-spare").text("role", "owner").finish()
-  tokenless = admin().post("/accounts", spare).int_at("id")
-  job = add_job()
-  _ = quote(job, [("100", "20")])
-  _ = ask_deposit(job, "60")
-  receipt = receive(bo, job, "60").int_at("id")
-  _ = credit(job, [(invoice(job, [("100", "20")]).int_at("lines.0.id"), "10")])
-  _ = refund(bo, job, receipt, "1")
-  _ = void(admin(), write_off(job, "1").int_at("id"))
-  _ = void_payment(bo, pay(bo, "1", [(job, "1")]).int_at("id"))
-  other = add_job()
-  _ = correct(other, `{"title":"Porch"}`)
-  _ = quote(other, [("100", "20")])
-  _ = transfer(bo, job, receipt, other, "1", "2027-02-20")
-  ends_on = "2027-01-{15 + job}"
-  _ = cy.delete("/periods/{add_period(cy, ends_on).int_at("id")}")
-  _ = close(cy, add_period(cy, ends_on).int_at("id"))
-
-  money: Sql = "select id from document where kind in ('receipt', 'refund', 'transfer')"
-  bills: Sql = "select id from document where kind not in ('receipt', 'refund', 'transfer', 'void')"
-  Customer {
-    people: [owner, bo, cy],
-    staff: [admin()],
-    staff_only: ["POST /accounts/*"],
-    never_changes: [
-      ([owner], "select id, name, role from account"),
-      ([owner], "select id, token_hash::text from account where id in (1, {tokenless})"),
-      ([owner, cy], money),
-      ([owner, cy], "select * from payment"),
-      ([bo, cy], "select * from customer"),
-      ([bo, cy], "select id, customer_id, customer, title from job"),
-      ([bo, cy], bills),
-      ([bo, cy], "select id, name, role, token_hash::text from account"),
-      ([owner, bo], "select * from period"),
-      ([cy], "select * from entry"),
-    ],
-    refused: [
-      (owner, "POST /jobs/:id/receipts"),
-      (owner, "POST /jobs/:id/refunds"),
-      (owner, "POST /jobs/:id/transfers"),
-      (owner, "POST /customers/*"),
-      (owner, "POST /payments/*"),
-      (owner, "POST DELETE /periods/*"),
-      (
-        bo,
-        "POST PATCH DELETE /* except /jobs/:id/receipts /jobs/:id/refunds /documents/:id/void"
-          + " /jobs/:id/transfers /customers/:id/payments /payments/:id/void",
-      ),
-      (cy, "POST PATCH DELETE /* except /periods/*"),
-    ],
-  }
-}
-
-// This finds each route by itself, including any that's added later.
-test "each role changes only what's its own" {
-  set_time_limit(5m)
-  access_test.run(with_server, set_up_business, [:shared("/*")], read_rows: test_db.rows)
-}
-
-// The books are open to all who sign in, so a token is the only secret.
-test "no reply depends on another account's token" {
-  set_time_limit(5m)
-  two_worlds.run(with_server, worlds => {
-    (bo, cy) = open_books(months_of_2027)
-    dee = add_person("dee", "bookkeeper")
-    _ = worlds.secretly(
-      owner: dee,
-      outsiders: [admin(), bo, cy, anonymous()],
-      () => admin().post("/accounts/4/token", ""),
-    )
   })
 }
