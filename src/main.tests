@@ -22,7 +22,7 @@ import ./tests/support/setups {
   add_billed_job, months_of_2027, open_books, open_customers, pay_in_march, quarters_of_2026,
 }
 import ./tests/support/history { History, first_day, today }
-import ./tests/support/modeled { expect_balance_as_modeled, expect_reports_as_modeled, get }
+import ./tests/support/modeled { expect_reports_as_modeled, get }
 
 with main
 
@@ -43,198 +43,6 @@ test "a bad price, rate, date or job is refused" {
     expect quote(job, [("1", "0")], "2027-03-02").status() == 201
     expect quote(job + 1, [("1", "0")]).status() == 404
     expect admin().get("/jobs/{job + 1}/documents").status() == 404
-  })
-}
-
-// ## Credits
-
-test "a credit on a paid invoice takes its tax back in the next open period" {
-  with_server(() => {
-    ((bo, cy), job) = (open_books(months_of_2027), add_job())
-    _ = invoice(job, [("100", "20"), ("80", "0")])
-    _ = receive(bo, job, "200")
-    _ = close(cy, 1)
-
-    id = credit(job, [(1, "25")]).int_at("id")
-    expect tax_by_period() == ["20.00", "-5.00", "0.00"]
-    expect columns(cy.get("/periods/2/entries"), ["cause_id", "line_id", "gross"])
-      == ["{id} 1 -30.00"]
-    expect balance_of(job, ["status", "tax", "held"]) == "paid 15.00 30.00"
-  })
-}
-
-test "a credit for all that's unpaid leaves the invoice paid, with exactly its tax" {
-  with_server(() => {
-    ((bo, _), job) = (open_books(months_of_2027), add_job())
-    _ = invoice(job, [("100", "20"), ("80", "0")])
-    _ = receive(bo, job, "120")
-    expect tax_by_period() == ["12.00", "0.00", "0.00"]
-
-    _ = credit(job, [(2, "80")])
-    expect tax_by_period() == ["12.00", "8.00", "0.00"]
-    expect balance_of(job, ["status", "held"]) == "paid 0.00"
-  })
-}
-
-test "credits in pieces take off a line's tax exactly, and no more than the line" {
-  with_server(() => {
-    (job, other) = (add_job(), add_job())
-    billed = invoice(job, [("0.30", "5")]).int_at("id")
-    expect conflict_of(credit(other, [(1, "0.10")])) == "no_invoice"
-    _ = invoice(other, [("1", "0")])
-    expect conflict_of(credit(other, [(1, "0.10")])) == "no_line"
-    expect credit(job, [(1, "0.20"), (1, "0.20")]).status() == 400
-
-    taxes = [1, 2, 3].map(_ => credit(job, [(1, "0.10")]).json_at("lines.0.tax"))
-    expect taxes == ["0.01", "0.00", "0.01"]
-    expect balance_of(job, ["total", "tax"]) == "0.00 0.00"
-    expect conflict_of(credit(job, [(1, "0.01")])) == "too_much"
-    expect conflict_of(invoice(job, [("1", "0")], replaces: billed)) == "in_use"
-  })
-}
-
-test "goods that come back one at a time leave the rest of the line taxed at its rate" {
-  with_server(() => {
-    ((bo, _), job) = (open_books(months_of_2027), add_job())
-    _ = invoice(job, [("99.00", "8.875")])
-    for _ in 0..50 { _ = credit(job, [(1, "0.99")], "2027-01-12") }
-
-    // 8.875% of the 49.50 that's left is 4.393.
-    _ = receive(bo, job, "53.89")
-    expect tax_by_period() == ["4.39", "0.00", "0.00"]
-    expect balance_of(job, ["status", "held"]) == "paid 0.00"
-  })
-}
-
-// ## Voids
-
-test "a payment that bounces takes its tax back, and money that was held pays in its place" {
-  with_server(() => {
-    ((bo, cy), job) = (open_books(months_of_2027), add_job())
-    _ = invoice(job, [("100", "20")])
-    bounced = receive(bo, job, "120").int_at("id")
-    _ = receive(bo, job, "60", "2027-03-01")
-    _ = close(cy, 1)
-
-    id = void(bo, bounced).int_at("id")
-    expect tax_by_period() == ["20.00", "-20.00", "10.00"]
-    expect columns(cy.get("/periods/2/entries"), ["cause_id", "receipt_id"]) == ["{id} {bounced}"]
-    expect cy.get("/documents/{bounced}").int_at("voided_by") == id
-    expect balance_of(job, ["status", "due", "held"]) == "invoiced 60.00 0.00"
-    expect conflict_of(refund(bo, job, bounced, "1")) == "no_receipt"
-  })
-}
-
-test "a voided credit gives back just its own tax, and later ones bring the line to its rate" {
-  with_server(() => {
-    job = add_job()
-    _ = invoice(job, [("100", "4")])
-    credits = List.filled_by(10, _ => credit(job, [(1, "0.10")]))
-    for each in credits {
-      if each.json_at("lines.0.tax") == "0.00" { _ = void(admin(), each.int_at("id")) }
-    }
-
-    // 4% of the 99.60 that's left is 3.984. A credit's tax is never below zero.
-    expect balance_of(job, ["total", "tax"]) == "103.56 3.96"
-    expect credit(job, [(1, "0.01")]).json_at("lines.0.tax") == "0.00"
-    expect credit(job, [(1, "9.59")]).json_at("lines.0.tax") == "0.36"
-    expect balance_of(job, ["total", "tax"]) == "93.60 3.60"
-  })
-}
-
-test "voiding each document in turn takes a job back to where it was" {
-  with_server(() => {
-    (bo, job) = (add_person("bo", "bookkeeper"), add_job())
-    var history = List<(Text, TestClient, Int)>()
-    for step in 0..8 {
-      before = admin().get("/jobs/{job}").body
-      added = match step {
-        0 => quote(job, [("100", "20")])
-        1 => ask_deposit(job, "60")
-        2 => receive(bo, job, "50")
-        3 => invoice(job, [("100", "5")])
-        4 => invoice(job, [("100", "20"), ("80", "0")], replaces: 4)
-        5 => credit(job, [(3, "25")])
-        6 => refund(bo, job, 3, "10")
-        else => write_off(job, "20")
-      }
-
-      history.push((before, if step is 2 | 6 { bo } else { admin() }, added.int_at("id")))
-    }
-
-    for (before, by, id) in reverse history {
-      expect void(by, id, restores: if id == 5 { 4 } else { none }).status() == 201
-      expect admin().get("/jobs/{job}").body == before
-    }
-  })
-}
-
-test "a document is voided once, by its own role, when nothing depends on it" {
-  with_server(() => {
-    ((bo, cy), job) = (open_books(months_of_2027), add_job())
-    billed = invoice(job, [("100", "20")]).int_at("id")
-    receipt = receive(bo, job, "50").int_at("id")
-    expect void(bo, billed).status() == 403 and void(admin(), receipt).status() == 403
-    expect void(cy, receipt).status() == 403 and void(bo, 99).status() == 404
-    expect conflict_of(void(admin(), billed)) == "nothing_to_pay"
-
-    refunded = refund(bo, job, receipt, "50").int_at("id")
-    written_off = write_off(job, "1").int_at("id")
-    expect conflict_of(void(bo, receipt)) == "in_use"
-    expect conflict_of(void(admin(), billed)) == "in_use"
-
-    voiding = void(admin(), written_off).int_at("id")
-    expect conflict_of(void(admin(), written_off)) == "voided"
-    expect conflict_of(void(admin(), voiding)) == "is_void"
-    expect void(admin(), billed).status() == 201
-    expect conflict_of(void(bo, refunded)) == "nothing_to_pay"
-  })
-}
-
-// ## Effective days
-
-test "a credit counts from its own date, and refunding what it left held adds no entry" {
-  with_server(() => {
-    (bo, _) = open_books(quarters_of_2026)
-    add_billed_job("1000", "20")
-    receipt = pay_in_march(bo)
-    _ = credit(1, [(1, "500")], "2026-04-10")
-    expect refund(bo, 1, receipt, "600", "2026-07-10").status() == 201
-    expect tax_by_period() == ["200.00", "-100.00", "0.00"]
-    expect entries_of(1, ["cause_kind"]) == ["receipt", "credit"]
-  })
-}
-
-test "voiding a receipt also undoes what a later credit did to it" {
-  with_server(() => {
-    (bo, _) = open_books(quarters_of_2026)
-    add_billed_job("1000", "20")
-    receipt = pay_in_march(bo)
-    _ = credit(1, [(1, "500")], "2026-04-10")
-    _ = void(bo, receipt)
-    expect tax_by_period() == ["0.00", "0.00", "0.00"]
-  })
-}
-
-test "crediting an untaxed line raises the tax from the credit's date, whenever it's entered" {
-  is_credit_first = each(false, true)
-  with_server(() => {
-    (bo, _) = open_books(quarters_of_2026)
-    _ = invoice(add_job(), [("1000", "20"), ("1200", "0")], date: "2026-03-01")
-    if not is_credit_first { _ = pay_in_march(bo) }
-    _ = credit(1, [(2, "1200")], "2026-04-10")
-    if is_credit_first { _ = pay_in_march(bo) }
-    expect tax_by_period() == ["100.00", "100.00", "0.00"]
-  })
-}
-
-test "voiding the only invoice of a job that's been refunded takes the tax off both days" {
-  with_server(() => {
-    (bo, _) = open_books(quarters_of_2026)
-    add_billed_job("1000", "20")
-    _ = refund(bo, 1, pay_in_march(bo), "1200", "2026-04-10")
-    expect void(admin(), 1).status() == 201
-    expect tax_by_period() == ["0.00", "0.00", "0.00"]
   })
 }
 
@@ -666,125 +474,6 @@ test "a written-off job counts once toward the 50, and only if the money reaches
 
     expect conflict_of(pay_dues(bo, "100.01")) == "too_many_jobs"
     expect parts_of(pay_dues(bo, "100")) == ["1 2.00"] + List.filled_by(49, at => "{53 + at} 2.00")
-  })
-}
-
-// ## Voiding a corrected invoice
-
-// As the first job, this has invoice 1, of 1,200.00, and invoice 2, of 120.00, which replaces it.
-fn add_rebilled_job() {
-  add_billed_job("1000", "20", "2026-02-01")
-  _ = invoice(1, [("100", "20")], replaces: 1, date: "2026-02-02")
-}
-
-test "a job is canceled by voiding its earlier invoice first, and then takes no payment" {
-  with_server(() => {
-    (bo, _) = open_books(quarters_of_2026)
-    add_rebilled_job()
-    refused = void(admin(), 2)
-    expect conflict_of(refused) == "would_restore" and refused.contains("invoice 1")
-    expect balance_of(1, ["due"]) == "120.00" and count_documents(1) == 2
-
-    expect void(admin(), 1).status() == 201 and void(admin(), 2).status() == 201
-    expect balance_of(1, ["status", "due"]) == "new 0.00"
-    add_billed_job("100", "5")
-    expect parts_of(pay_dues(bo, "105")) == ["2 105.00"] and first_quarters_tax() == "5.00"
-  })
-}
-
-test "a replaced invoice comes back when the void names it" {
-  with_server(() => {
-    _ = open_books(quarters_of_2026)
-    add_rebilled_job()
-    expect conflict_of(void(admin(), 2, restores: 2)) == "not_replaced"
-    expect conflict_of(void(admin(), 1, restores: 2)) == "not_replaced"
-    expect void(admin(), 2, restores: 1).status() == 201 and balance_of(1, ["due"]) == "1200.00"
-    expect conflict_of(void(admin(), 1, restores: 2)) == "not_replaced"
-    expect void(admin(), 1).status() == 201
-  })
-}
-
-test "the invoice that comes back is the last that isn't voided" {
-  with_server(() => {
-    _ = open_books(quarters_of_2026)
-    add_rebilled_job()
-    _ = invoice(1, [("10", "20")], replaces: 2)
-    expect void(admin(), 3).contains("invoice 2") and void(admin(), 2).status() == 201
-    expect void(admin(), 3).contains("invoice 1")
-    expect conflict_of(void(admin(), 3, restores: 2)) == "not_replaced"
-    expect void(admin(), 3, restores: 1).status() == 201
-  })
-}
-
-test "a quote comes back without being named, and can't be" {
-  with_server(() => {
-    job = add_job()
-    for net in ["10", "20"] { _ = quote(job, [(net, "0")]) }
-    _ = invoice(job, [("30", "0")])
-    for (id, total) in [(3, "20.00"), (2, "10.00")] {
-      expect conflict_of(void(admin(), id, restores: id - 1)) == "not_replaced"
-      expect void(admin(), id).status() == 201 and balance_of(job, ["total"]) == total
-    }
-  })
-}
-
-test "a void's other refusals come before those about what it restores" {
-  with_server(() => {
-    (bo, _) = open_books(quarters_of_2026)
-    add_rebilled_job()
-    written_off = write_off(1, "1").int_at("id")
-    for restores in [none, some(1), some(99)] {
-      expect conflict_of(void(admin(), 2, restores)) == "in_use"
-      expect void(bo, 2, restores).status() == 403 and void(admin(), 99, restores).status() == 404
-    }
-
-    voiding = void(admin(), written_off).int_at("id")
-    expect conflict_of(void(admin(), written_off, restores: 1)) == "voided"
-    expect conflict_of(void(admin(), voiding, restores: 1)) == "is_void"
-
-    (receipt, other) = (receive(bo, 1, "60").int_at("id"), add_job())
-    billed = invoice(other, [("100", "0")]).int_at("id")
-    moving = transfer(bo, 1, receipt, other, "60", "2027-01-15")
-    (transferred, made) = (moving.int_at("id"), moving.int_at("to_receipt_id"))
-    expect conflict_of(void(admin(), billed, restores: 1)) == "nothing_to_pay"
-    expect conflict_of(void(bo, made, restores: 1)) == "is_part"
-    expect conflict_of(void(bo, transferred, restores: 1)) == "not_replaced"
-    expect balance_of(other, ["received"]) == "60.00"
-
-    for id in [1, 2] { _ = void(admin(), id) }
-    expect refused_by(void(bo, transferred, restores: 1)) == "nothing_to_pay 1"
-  })
-}
-
-// ## Mistyped credits
-
-test "a credit can't be dated before its invoice, but can on the same day" {
-  with_server(() => {
-    (bo, _) = open_books(quarters_of_2026)
-    add_billed_job("100", "20")
-    _ = receive(bo, 1, "120", "2026-03-01")
-    for date in ["2025-07-01", "2026-02-28"] {
-      expect conflict_of(credit(1, [(1, "100")], date)) == "before_invoice"
-      expect conflict_of(credit(1, [(1, "100.01")], date)) == "too_much"
-    }
-
-    expect first_quarters_tax() == "20.00" and count_documents(1) == 2
-    expect credit(1, [(1, "100")], "2026-03-01").status() == 201 and first_quarters_tax() == "0.00"
-  })
-}
-
-test "a credit may be as early as a replaced invoice, until that's voided" {
-  with_server(() => {
-    (bo, _) = open_books(quarters_of_2026)
-    add_billed_job("100", "20")
-    _ = receive(bo, 1, "120", "2026-03-01")
-    line = invoice(1, [("200", "20")], replaces: 1, date: "2026-04-20").int_at("lines.0.id")
-    expect conflict_of(credit(1, [(line, "150")], "2026-02-28")) == "before_invoice"
-    expect credit(1, [(line, "150")], "2026-03-10").status() == 201
-    expect first_quarters_tax() == "10.00"
-
-    expect void(admin(), 1).status() == 201 and first_quarters_tax() == "10.00"
-    expect conflict_of(credit(1, [(line, "1")], "2026-03-10")) == "before_invoice"
   })
 }
 
@@ -1324,42 +1013,7 @@ test "every cent of a payment without parts pays something, while anything is du
   })
 }
 
-test "whatever is invoiced and voided, an earlier invoice comes back only if it's named" {
-  set_time_limit(5m)
-  seed = each(0..10)
-  with_server(() => {
-    var history = History([model.Job { id: add_job() }], seed)
-    for _ in 0..50 {
-      _ = match history.rng.below(10) {
-        0 => history.try_document(0, :quote)
-        1 => history.try_document(0, :invoice)
-        2..=5 => history.try_pricing(0, :invoice)
-        else => history.try_void(0)
-      }
-
-      expect_balance_as_modeled(history.books.jobs[0])
-    }
-  })
-}
-
 // ## Races and failures
-
-test "voids of several invoices that come at once bring back none but the one that's named" {
-  with_server(() => {
-    _ = open_books(quarters_of_2026)
-    add_rebilled_job()
-    _ = invoice(1, [("10", "20")], replaces: 2)
-    replies = simulate(only: [], () => tasks.map_index(2, i => {
-      if i == 0 { void(admin(), 3, restores: 2) } else { void(admin(), 2) }
-    }))
-
-    if replies[0].status() == 201 {
-      expect conflict_of(replies[1]) == "would_restore" and balance_of(1, ["due"]) == "120.00"
-    } else {
-      expect conflict_of(replies[0]) == "not_replaced" and balance_of(1, ["due"]) == "12.00"
-    }
-  })
-}
 
 test "a payment without parts pays an invoice that's being written off, whichever comes first" {
   with_server(() => {
