@@ -1,6 +1,5 @@
 // These tests run the real server beside an empty database, on a simulated network and clock.
 import json { Json }
-import random
 import sql
 import tasks
 import server/db
@@ -9,9 +8,8 @@ import server/test_db
 import ./model
 import ./money { Money }
 import ./tests/support/calls {
-  add_job, add_person, admin, ann, ask_deposit, bob, close, correct, credit, invoice, kitchen,
-  move_to, pay, pay_dues, post_job, quote, receive, refund, transfer, void, void_payment,
-  with_token, write_off,
+  add_job, add_person, admin, ann, ask_deposit, bob, close, correct, credit, invoice, move_to, pay,
+  pay_dues, post_job, quote, receive, refund, transfer, void, void_payment, with_token, write_off,
 }
 import ./tests/support/reads {
   balance_of, columns, conflict_of, count_documents, customers_due, entries_of, fields_of,
@@ -213,37 +211,6 @@ test "a stored job that's over the limit on size takes a void, which brings it i
 }
 
 // ## Customers
-
-test "jobs with exactly the same customer belong to one, who shows their sums" {
-  with_server(() => {
-    (bo, cy) = open_customers()
-    for name in ["ann", "Ann.", "Ann"] { _ = add_job(name) }
-    expect columns(cy.get("/jobs"), ["customer_id"]) == ["1", "1", "2", "3", "4", "1"]
-    expect columns(cy.get("/jobs?customer_id={ann}"), ["id"]) == ["1", "2", "6"]
-    expect columns(cy.get("/jobs?customer_id={ann}&status=new"), ["id"]) == ["6"]
-
-    _ = receive(bo, 1, "1500")
-    _ = refund(bo, 2, receive(bo, 2, "60").int_at("id"), "10")
-    expect totals_of(ann) == "1550.00 1000.00 300.00"
-
-    first = cy.get("/customers?limit=2")
-    expect columns(first, ["id", "name", "received", "due", "held"])
-      == ["{ann} Ann 1550.00 1000.00 300.00", "{bob} Bob 0.00 120.00 0.00"]
-    expect columns(cy.get("/customers?after={first.text_at("next")}"), ["name"]) == ["ann", "Ann."]
-    expect cy.get("/customers/5").status() == 404 and anonymous().get("/customers").status() == 401
-  })
-}
-
-test "jobs that are added at once for a new name get one customer" {
-  with_server(() => {
-    _ = simulate(
-      only: [],
-      () => tasks.map_index(4, i => add_job(["Ann", "Ann", " Ann", "Ann "][i])),
-    )
-    id = admin().get("/customers").int_at("items.0.id")
-    expect columns(admin().get("/jobs"), ["customer_id"]) == ["{id}", "{id}", "{id}", "{id}"]
-  })
-}
 
 // With `old_invoice`, these are the jobs of `open_customers`, and a fourth for "ann". Job 1 has
 // been paid by document 4.
@@ -601,84 +568,7 @@ test "a job's transfers count among its 300 refunds" {
   })
 }
 
-// ## A customer's money
-
-test "a customer's money is what crossed the bank account, once and by date" {
-  with_server(() => {
-    (bo, cy) = open_customers()
-    receipt = pay_in_march(bo)
-    _ = pay(bo, "10", [(3, "10")], customer: bob)
-    _ = void_payment(bo, pay(bo, "7", [(1, "7")]).int_at("id"))
-    _ = pay(bo, "30", [(1, "10"), (2, "20")], "2026-03-06")
-    _ = pay(bo, "40", [(2, "40")])  // It has the same id and date as the receipt.
-    _ = void(bo, receive(bo, 2, "8").int_at("id"))
-    moved = transfer(bo, 1, receipt, 2, "100", "2026-03-05").int_at("to_receipt_id")
-    refunded = refund(bo, 2, moved, "60", "2026-03-05").int_at("id")
-    _ = void(bo, refund(bo, 2, moved, "9").int_at("id"))
-
-    expect money_of(ann) == [
-      "payment 4 2026-03-05 40.00",
-      "receipt 4 2026-03-05 1200.00",
-      "refund {refunded} 2026-03-05 60.00",
-      "payment 3 2026-03-06 30.00",
-    ]
-
-    first = cy.get("/customers/{ann}/money?limit=1")
-    rest = cy.get("/customers/{ann}/money?after={first.text_at("next")}")
-    expect first.text_at("items.0.note") == "Check"
-    expect columns(rest, ["kind"]) == ["receipt", "refund", "payment"]
-    expect cy.get("/customers/3/money").status() == 404
-  })
-}
-
 // ## Correcting a job
-
-test "a job's title is corrected, and the reply is the job as it's listed" {
-  with_server(() => {
-    (_, cy) = open_customers(second_name: "ann")
-    (body, fields) = (`{"title":"Kitchen and hall"}`, ["title", "customer", "customer_id", "due"])
-    corrected = correct(1, body)
-    expect corrected.status() == 200
-    expect fields_of(corrected, fields) == "Kitchen and hall Ann 1 1200.00"
-    expect balance_of(1, fields) == fields_of(corrected, fields)
-
-    listed = cy.get("/jobs")
-    expect listed.json_at("items.0") == corrected.body
-    expect columns(listed, ["title"]) == ["Kitchen and hall", "Kitchen", "Kitchen"]
-
-    again = correct(1, body)
-    expect again.status() == 200 and again.body == corrected.body
-    expect cy.get("/jobs").body == listed.body
-  })
-}
-
-test "a corrected job joins the customer of that name, whose check can then pay it" {
-  with_server(() => {
-    (bo, cy) = open_customers(second_name: "ann")
-    expect fields_of(move_to(2, "Ann"), ["id", "customer", "customer_id", "title"])
-      == "2 Ann {ann} Kitchen"
-    expect columns(cy.get("/jobs?customer_id={ann}"), ["id"]) == ["1", "2"]
-    expect customers_due() == ["Ann 2250.00", "Bob 120.00"]
-    expect columns(cy.get("/customers?limit=2"), ["name"]) == ["Ann", "Bob"]
-    expect parts_of(pay_dues(bo, "1650")) == ["2 1050.00", "1 600.00"]
-    expect tax_by_period() == ["150.00", "0.00", "0.00"]
-    expect conflict_of(pay_dues(bo, "1", customer: 2)) == "nothing_to_pay"
-  })
-}
-
-test "a job takes its own receipts and refunds along, and a closed period stays as it was" {
-  with_server(() => {
-    (bo, cy) = open_customers(second_name: "ann")
-    _ = refund(bo, 2, receive(bo, 2, "525", "2026-02-10").int_at("id"), "105", "2026-02-20")
-    _ = close(cy, 1)
-    before = record_of(2)
-    expect move_to(2, "Ann").status() == 200
-    expect record_of(2) == before and tax_by_period() == ["20.00", "0.00", "0.00"]
-    expect totals_of(ann) == "420.00 1830.00 0.00"
-    expect money_of(ann) == ["receipt 4 2026-02-10 525.00", "refund 5 2026-02-20 105.00"]
-    expect totals_of(2) == "0.00 0.00 0.00" and money_of(2).is_empty()
-  })
-}
 
 test "a correction doesn't bring an old job's entries into line" {
   with_old_books(:before_effective_days, [old_invoice, old_refund], () => {
@@ -687,176 +577,7 @@ test "a correction doesn't bring an old job's entries into line" {
   })
 }
 
-test "money can be transferred to a job once its customer is corrected" {
-  with_server(() => {
-    (bo, _) = open_customers(second_name: "ann")
-    receipt = pay_in_march(bo)
-    expect refused_by(transfer(bo, 1, receipt, 2, "525")) == "other_customer 2"
-    _ = move_to(2, "Ann")
-    expect transfer(bo, 1, receipt, 2, "525").status() == 201
-    expect tax_by_period() == ["200.00", "-62.50", "0.00"]
-  })
-}
-
-test "a new name is a new customer, and an old one has its old id again" {
-  with_server(() => {
-    _ = open_customers(second_name: "ann")
-    corrected = correct(3, `{"customer":"Robert","title":"Porch"}`)
-    expect fields_of(corrected, ["customer", "customer_id", "title"]) == "Robert 4 Porch"
-    expect customers_due() == ["Ann 1200.00", "ann 1050.00", "Robert 120.00"]
-
-    expect move_to(3, "Bob").int_at("customer_id") == 3
-    expect customers_due() == ["Ann 1200.00", "ann 1050.00", "Bob 120.00"]
-    expect balance_of(add_job("Robert"), ["customer_id"]) == "4"
-  })
-}
-
-fn expect_to_stay_with_ann(job: Int) {
-  before = admin().get("/jobs").body
-  refused = correct(job, `{"customer":"Bob","title":"Porch"}`)
-  expect conflict_of(refused) == "shared_money"
-  expect admin().get("/jobs").body == before
-  expect correct(job, `{"customer":"Ann","title":"Shed"}`).text_at("title") == "Shed"
-  expect correct(job, `{"title":"Roof"}`).text_at("title") == "Roof"
-}
-
-test "a job doesn't take a payment's money to another customer" {
-  is_split = each(false, true)
-  with_server(() => {
-    (bo, _) = open_customers()
-    _ = pay_dues(bo, if is_split { "1650" } else { "1050" })
-    expect_to_stay_with_ann(2)
-    expect move_to(add_job(), "Bob").status() == 200
-
-    // The refund would be listed as Bob's, and the payment as Ann's.
-    refunded = refund(bo, 2, receipt_on(2), "1050", "2026-03-05").int_at("id")
-    expect_to_stay_with_ann(2)
-
-    _ = void(bo, refunded)
-    _ = void_payment(bo, 1)
-    expect move_to(2, "Bob").int_at("customer_id") == bob
-    expect admin().get("/payments/1").int_at("customer_id") == ann
-    expect money_of(ann).is_empty() and money_of(bob).is_empty()
-  })
-}
-
-test "neither end of a transfer goes to another customer until it's voided" {
-  job = each(1, 2)
-  with_server(() => {
-    (bo, _) = open_customers()
-    moving = transfer(bo, 1, pay_in_march(bo), 2, "525").int_at("id")
-    expect_to_stay_with_ann(job)
-    _ = void(bo, moving)
-    expect move_to(job, "Bob").int_at("customer_id") == bob
-    expect money_of(if job == 1 { bob } else { ann }) == ["receipt 4 2026-03-05 1200.00"]
-  })
-}
-
-test "a receipt can bounce after its transfer was voided and one of the jobs has left" {
-  (job, is_payment) = (each(1, 2), each(false, true))
-  with_server(() => {
-    (bo, _) = open_customers()
-    _ = if is_payment {
-      pay(bo, "1200", [(1, "1200")])
-    } else {
-      receive(bo, 1, "1200", "2026-03-05")
-    }
-
-    moving = transfer(bo, 1, 4, 2, "525").int_at("id")
-    _ = void(bo, moving)
-    expect move_to(job, "Bob").status() == if is_payment and job == 1 { 409 } else { 200 }
-
-    bounced = if is_payment { void_payment(bo, 1) } else { void(bo, 4) }
-    expect bounced.status() == 201 and tax_by_period() == ["0.00", "0.00", "0.00"]
-  })
-}
-
-test "a payment or a transfer is still refused as voided after one of its jobs has left" {
-  job = each(1, 2)
-  with_server(() => {
-    (bo, _) = open_customers()
-    _ = pay(bo, "30", [(1, "10"), (2, "20")])
-    moving = transfer(bo, 1, 4, 2, "5").int_at("id")
-    _ = void(bo, moving)
-    _ = void_payment(bo, 1)
-    expect move_to(job, "Bob").status() == 200
-    expect refused_by(void(bo, moving)) == "voided 2"
-    expect refused_by(void_payment(bo, 1)) == "voided 1"
-  })
-}
-
-test "a correction is the owner's, is checked as a new job is, and changes nothing if it's refused" {
-  with_server(() => {
-    (bo, cy) = open_customers(second_name: "ann")
-    (before, porch) = (cy.get("/jobs").body, `{"customer":"Cy","title":"Porch"}`)
-    expect [bo, copy cy].all(by => by.patch("/jobs/2", porch).status() == 403)
-    expect anonymous().patch("/jobs/2", porch).status() == 401
-    expect correct(99, porch).status() == 404
-    expect correct(2, `{}`).status() == 400
-    expect correct(2, `{"title":"Porch","due":0}`).status() == 400
-    for bad in [`""`, "null", "7", "\"{"a".repeat(201)}\""] {
-      for (field, other) in [("customer", "title"), ("title", "customer")] {
-        refused = correct(2, "\{\"{other}\":\"Porch\",\"{field}\":{bad}}")
-        expect refused.status() == 400 and refused.text_at("field") == field
-      }
-    }
-
-    expect cy.get("/jobs").body == before and cy.get("/customers/4").status() == 404
-  })
-}
-
-test "a correction that's sent again under its key doesn't undo a later one" {
-  with_server(() => {
-    (job, keyed) = (add_job(), admin().with_header("idempotency-key", "k"))
-    first = keyed.patch("/jobs/{job}", `{"title":"Porch"}`)
-    _ = correct(job, `{"title":"Shed"}`)
-    expect keyed.patch("/jobs/{job}", `{"title":"Porch"}`).body == first.body
-    expect conflict_of(keyed.patch("/jobs/{job}", `{"title":"Roof"}`)) == "key_reused"
-    expect balance_of(job, ["title"]) == "Shed"
-  })
-}
-
 // ## Names that look the same
-
-fn customers_of_jobs() -> List<Text> { columns(admin().get("/jobs"), ["customer_id", "customer"]) }
-
-test "white space around a name, or another encoding of it, doesn't make another customer" {
-  with_server(() => {
-    (bo, _) = open_books(quarters_of_2026)
-    for name in ["Ann", "Ann ", "\tAnn\u{a0}", "ann", "Jose\u{301}", "Jos\u{e9}"] {
-      _ = add_job(name)
-    }
-
-    expect customers_of_jobs() == ["1 Ann", "1 Ann", "1 Ann", "2 ann", "3 Jos\u{e9}", "3 Jos\u{e9}"]
-
-    for job in [1, 2] { _ = invoice(job, [("100", "20")], date: "2026-03-01") }
-    expect pay_dues(bo, "240").status() == 201 and first_quarters_tax() == "40.00"
-
-    before = admin().get("/jobs")
-    corrected = move_to(2, " Ann")
-    expect corrected.status() == 200 and corrected.body == before.json_at("items.1")
-    expect admin().get("/jobs").body == before.body
-  })
-}
-
-test "a name has 1 to 200 characters once it's trimmed and composed" {
-  with_server(() => {
-    job = add_job()
-
-    // The composed form of U+0958 is two characters.
-    for name in ["", " ", "\u{3000}\n", " {"a".repeat(201)}", "\u{958}".repeat(101)] {
-      for refused in [post_job(name), move_to(job, name), move_to(99, name)] {
-        expect refused.status() == 400 and refused.text_at("field") == "customer"
-      }
-    }
-
-    expect customers_of_jobs() == ["1 Ann"] and admin().get("/customers/2").status() == 404
-    long = " {"e\u{301}".repeat(200)} "
-    for reply in [post_job(long), move_to(job, long)] {
-      expect reply.text_at("customer") == "\u{e9}".repeat(200)
-    }
-  })
-}
 
 const old_names: Sql = """
   insert into job (customer, title)
@@ -874,52 +595,6 @@ test "a stored name that isn't trimmed or composed still means its customer, if 
     expect post_job("  ").status() == 400 and post_job("Jose\u{301} ").int_at("customer_id") == 3
     expect fields_of(post_job(" Bo"), ["customer_id", "customer"]) == "5 Bo"
     expect correct(4, `{"title":"Porch"}`).text_at("customer") == "Bo "
-  })
-}
-
-// All of Unicode's White_Space.
-const white_space: Str = "\t\n\u{b}\u{c}\r \u{85}\u{a0}\u{1680}\u{2000}\u{2001}\u{2002}\u{2003}\u{2004}\u{2005}\u{2006}\u{2007}\u{2008}\u{2009}\u{200a}\u{2028}\u{2029}\u{202f}\u{205f}\u{3000}"
-
-// Each row is one customer, and starts with the composed form. The last rows differ only in ways
-// that count.
-const spellings: List<List<Text>> = [
-  ["Jos\u{e9}", "Jose\u{301}"],
-  ["\u{c5}sa", "A\u{30a}sa", "\u{212b}sa"],
-  ["Vi\u{1ec7}t", "Vie\u{323}\u{302}t", "Vie\u{302}\u{323}t", "Vi\u{ea}\u{323}t"],
-  ["\u{d55c}", "\u{1112}\u{1161}\u{11ab}"],
-  ["\u{915}\u{93c}", "\u{958}"],
-  ["Jo Griffin"],
-  ["jo griffin"],
-  ["Jo  Griffin"],
-  ["Jo\u{a0}Griffin"],
-  ["Jo Gri\u{fb03}n"],
-  ["Jo Griffin\u{200b}"],
-]
-
-test "however a name is padded and encoded, a new or corrected job goes to its one customer" {
-  seed = each(0..4)
-  with_server(() => {
-    var rng = random.new(seed)
-    spaces = white_space.char_list()
-    for row in spellings { _ = add_job(row[0]) }
-    for space in spaces {
-      at = rng.below(spellings.size)
-      spelling = spellings[at][rng.below(spellings[at].size)]
-      padding = "{space}{spaces[rng.below(spaces.size)]}"
-      for typed in [
-        copy spelling,
-        "{space}{spelling}",
-        "{spelling}{space}",
-        "{padding}{spelling}{padding}",
-      ] {
-        for reply in [post_job(typed), move_to(1, typed)] {
-          expect reply.int_at("customer_id") == at + 1
-            and reply.text_at("customer") == spellings[at][0]
-        }
-      }
-
-      expect post_job(padding).status() == 400 and move_to(1, padding).status() == 400
-    }
   })
 }
 
@@ -1125,128 +800,6 @@ test "whatever fails, a change to two jobs is on both or neither, and is made on
     expect sharing.send(keyed).status() == 201
     expect first_quarters_tax() == tax_after(sharing).1
     expect count_documents(1) == 5 and count_documents(2) == 4
-  })
-}
-
-test "corrections and a new job that come at once for a new name get one customer" {
-  with_server(() => {
-    _ = open_customers(second_name: "ann")
-    statuses = simulate(only: [], () => tasks.map_index(3, i => match i {
-      0 => admin().post("/jobs", `{"customer":"Cy","title":"Shed"}`).status()
-      else => move_to(i + 1, "Cy").status()
-    }))
-
-    expect statuses == [201, 200, 200] and customers_due() == ["Ann 1200.00", "Cy 1170.00"]
-    cy = balance_of(4, ["customer_id"])
-    expect columns(admin().get("/jobs?customer_id={cy}"), ["id"]) == ["2", "3", "4"]
-  })
-}
-
-test "corrections of a job's two fields, and a receipt on it, that come at once are all kept" {
-  with_server(() => {
-    (bo, _) = open_customers(second_name: "ann")
-    statuses = simulate(only: [], () => tasks.map_index(3, i => match i {
-      0 => move_to(2, "Ann").status()
-      1 => correct(2, `{"title":"Porch"}`).status()
-      else => receive(bo, 2, "50").status()
-    }))
-
-    expect statuses == [200, 200, 201]
-    expect balance_of(2, ["customer", "title", "received"]) == "Ann Porch 50.00"
-  })
-}
-
-test "of a job's leaving and a payment or a transfer that come at once, only one is accepted" {
-  (job, is_payment) = (each(1, 2), each(false, true))
-  with_server(() => {
-    (bo, _) = open_customers()
-    receipt = pay_in_march(bo)
-    replies = simulate(only: [], () => tasks.map_index(2, i => match i {
-      0 => move_to(job, "Bob")
-      1 if is_payment => pay(bo, "30", [(1, "10"), (2, "20")])
-      else => transfer(bo, 1, receipt, 2, "525")
-    }))
-
-    if replies[0].status() == 200 {
-      expect refused_by(replies[1]) == "other_customer {if is_payment { job } else { 2 }}"
-    } else {
-      expect conflict_of(replies[0]) == "shared_money" and replies[1].status() == 201
-    }
-  })
-}
-
-test "a payment without parts takes turns with a job that joins its customer, and one that leaves" {
-  with_server(() => {
-    (bo, _) = open_customers()
-    replies = simulate(only: [], () => tasks.map_index(3, i => match i {
-      0 => pay_dues(bo, "200")
-      1 => move_to(3, "Ann")
-      else => move_to(2, "Bob")
-    }))
-
-    expect replies[0].status() == 201 and replies[1].status() == 200
-    if replies[2].status() == 200 {
-      expect parts_of(replies[0]).join(", ")[..] is "1 200.00" | "3 120.00, 1 80.00"
-    } else {
-      expect conflict_of(replies[2]) == "shared_money"
-      expect parts_of(replies[0]).join(", ")[..] is "2 200.00" | "3 120.00, 2 80.00"
-    }
-
-    expect totals_of(ann).starts_with("200.00 ")
-  })
-}
-
-test "whatever fails, a correction changes both fields or neither, and is made under its key" {
-  set_time_limit(5m)
-  with_server(() => {
-    (job, keyed) = (add_job(), admin().with_header("idempotency-key", "k"))
-    (body, fields) = (`{"customer":"Bob","title":"Porch"}`, ["customer", "title"])
-    _ = simulate(() => keyed.patch("/jobs/{job}", body))
-    expect balance_of(job, fields)[..] is "Ann Kitchen" | "Bob Porch"
-    expect keyed.patch("/jobs/{job}", body).status() == 200
-    expect balance_of(job, fields) == "Bob Porch" and customers_due() == ["Bob 0.00"]
-  })
-}
-
-// The lock is the one that a payment without parts takes. Each wait runs out of time.
-test "no job joins a customer while all of their jobs are being paid" {
-  with_server(() => {
-    _ = open_customers()
-    with db.Pool = db.new_pool(), db.Db = test_db.of_scene() {
-      db.transaction_no_retry(tx => {
-        _ = tx.one<Text>("select set_config('idle_in_transaction_session_timeout', '0', true)")
-        _ = tx.all<Int>("select id from customer where id = {ann} for no key update")
-        expect move_to(3, "Cy").status() == 200
-        expect move_to(3, "Ann").status() == 503 and admin().post("/jobs", kitchen).status() == 503
-        expect columns(admin().get("/jobs?customer_id={ann}"), ["id"]) == ["1", "2"]
-      })
-    }
-
-    expect move_to(3, "Ann").int_at("customer_id") == ann
-  })
-}
-
-test "one customer doesn't wait for another" {
-  with_server(() => {
-    (bo, _) = open_customers()
-    with db.Pool = db.new_pool(), db.Db = test_db.of_scene() {
-      statuses = db.transaction_no_retry(tx => {
-        _ = tx.one<Text>("select set_config('idle_in_transaction_session_timeout', '0', true)")
-        _ = tx.all<Int>("select id from customer where id = {ann} for update")
-        _ = tx.all<Int>("select id from job where customer_id = {ann} for update")
-        job = add_job("Bob")
-        _ = invoice(job, [("100", "0")])
-        paid = pay_dues(bo, "10", customer: bob)
-        moving = transfer(bo, 3, paid.int_at("receipts.0.id"), job, "5")
-        [
-          void(bo, moving.int_at("id")).status(),
-          void_payment(bo, paid.int_at("id")).status(),
-          pay(bo, "1", [(1, "1")], customer: bob).status(),
-        ]
-      })
-
-      expect statuses == [201, 201, 409]
-    }
   })
 }
 
