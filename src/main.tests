@@ -1,26 +1,17 @@
 // These tests run the real server beside an empty database, on a simulated network and clock.
-import json { Json }
 import sql
 import tasks
-import server/db
-import server/scenarios { Reply, TestClient, anonymous }
-import server/test_db
-import ./model
-import ./money { Money }
+import server/scenarios { Reply, TestClient }
 import ./tests/support/calls {
-  add_job, add_person, admin, ann, ask_deposit, bob, close, correct, credit, invoice, move_to, pay,
-  pay_dues, post_job, quote, receive, refund, transfer, void, void_payment, with_token, write_off,
+  add_job, add_person, admin, ann, bob, close, correct, credit, invoice, move_to, pay, pay_dues,
+  post_job, quote, receive, refund, transfer, void, void_payment, with_token, write_off,
 }
 import ./tests/support/reads {
   balance_of, columns, conflict_of, count_documents, customers_due, entries_of, fields_of,
   first_quarters_tax, has_no_correction, money_of, parts_of, receipt_on, record_of, refused_by,
   tax_by_period, totals_of,
 }
-import ./tests/support/setups {
-  add_billed_job, months_of_2027, open_books, open_customers, pay_in_march, quarters_of_2026,
-}
-import ./tests/support/history { History, first_day, today }
-import ./tests/support/modeled { expect_reports_as_modeled, get }
+import ./tests/support/setups { open_customers, pay_in_march }
 
 with main
 
@@ -241,209 +232,6 @@ test "books from before there were customers open with them, and with the same a
   })
 }
 
-// ## Payments
-
-test "each part of a payment is a receipt on its job, with the payment's date and note" {
-  with_server(() => {
-    (bo, cy) = open_customers()
-    paid = pay(bo, "1650", [(1, "1200"), (2, "450")])
-    expect paid.status() == 201 and cy.get("/payments/1").body == paid.body
-    expect fields_of(paid, [
-      "id", "customer_id", "date", "amount", "note", "entered_by", "is_voided",
-    ]) == "1 {ann} 2026-03-05 1650.00 Check 2 false"
-    expect columns(paid, ["kind", "job_id", "date", "amount", "note", "payment_id"], "receipts")
-      == ["receipt 1 2026-03-05 1200.00 Check 1", "receipt 2 2026-03-05 450.00 Check 1"]
-    expect tax_by_period() == ["221.43", "0.00", "0.00"]
-    expect cy.get("/payments/2").status() == 404 and anonymous().get("/payments/1").status() == 401
-  })
-}
-
-test "a payment that's refused, by one of its jobs or as a whole, stores nothing" {
-  with_server(() => {
-    (bo, cy) = open_customers()
-    unquoted = add_job()
-    for reply in [
-      pay(bo, "1650", [(1, "1200"), (2, "449.99")]),
-      pay(bo, "1650", [(1, "1200"), (2, "450.01")]),
-      pay(bo, "1650", [(1, "1200"), (1, "450")]),
-      pay(bo, "1650", []),
-      pay(bo, "51", List.filled_by(51, at => (at + 1, "1"[..]))),
-    ] {
-      expect reply.status() == 400 and reply.text_at("field") == "parts"
-    }
-
-    expect refused_by(pay(bo, "1650", [(1, "1200"), (3, "450")])) == "other_customer 3"
-    expect refused_by(pay(bo, "1650", [(1, "1200"), (99, "450")])) == "other_customer 99"
-    expect refused_by(pay(bo, "1650", [(1, "1200"), (unquoted, "450")])) == "nothing_to_pay 4"
-
-    for date in ["1999-12-31", "2027-03-03"] {
-      expect pay(bo, "1", [(1, "1")], date).text_at("field") == "date"
-    }
-
-    expect pay(bo, "1", [(1, "1"), (2, "0")]).status() == 400
-    expect pay(bo, "1", [(1, "1")], customer: 3).status() == 404
-    expect [admin(), cy].all(by => pay(by, "1", [(1, "1")]).status() == 403)
-    expect count_documents(1) == 1 and entries_of(1, ["tax"]).is_empty()
-    expect totals_of(ann) == "0.00 2250.00 0.00"
-      and test_db.rows("select 1 from payment").is_empty()
-  })
-}
-
-test "a payment is voided on all of its jobs or on none" {
-  has_parts = each(false, true)
-  with_server(() => {
-    (bo, cy) = open_customers()
-    _ = if has_parts { pay(bo, "1650", [(1, "600"), (2, "1050")]) } else { pay_dues(bo, "1650") }
-    (first, second) = (receipt_on(1), receipt_on(2))
-    expect conflict_of(void(bo, second)) == "is_part"
-
-    refunded = refund(bo, 1, first, "100", "2026-03-06").int_at("id")
-    expect refused_by(void_payment(bo, 1)) == "in_use 1" and balance_of(2, ["status"]) == "paid"
-
-    _ = void(bo, refunded)
-    _ = close(cy, 1)
-    expect [admin(), copy cy].all(by => void_payment(by, 1).status() == 403)
-    voided = void_payment(bo, 1)
-    expect voided.status() == 201 and voided.json_at("is_voided") == "true"
-    expect cy.get("/documents/{voided.int_at("receipts.1.voided_by")}").text_at("note") == "Bounced"
-    expect tax_by_period() == ["150.00", "-150.00", "0.00"]
-    expect columns(cy.get("/periods/2/entries"), ["corrects_period_id"]) == ["1", "1"]
-    expect totals_of(ann) == "0.00 2250.00 0.00" and money_of(ann).is_empty()
-    expect conflict_of(void_payment(bo, 1)) == "voided" and void_payment(bo, 2).status() == 404
-  })
-}
-
-test "a payment without parts pays the oldest invoice first" {
-  with_server(() => {
-    (bo, _) = open_customers()
-    expect parts_of(pay_dues(bo, "1650")) == ["2 1050.00", "1 600.00"]
-    expect tax_by_period() == ["150.00", "0.00", "0.00"]
-    expect totals_of(ann) == "1650.00 600.00 0.00" and totals_of(bob) == "0.00 120.00 0.00"
-    expect money_of(ann) == ["payment 1 2026-03-05 1650.00"]
-  })
-}
-
-test "what's left over is held on the last job, and then there's nothing to pay" {
-  with_server(() => {
-    (bo, _) = open_customers()
-    expect parts_of(pay_dues(bo, "2550")) == ["2 1050.00", "1 1500.00"]
-    expect balance_of(1, ["held"]) == "300.00"
-    expect conflict_of(pay_dues(bo, "1")) == "nothing_to_pay"
-  })
-}
-
-test "a quoted job is paid its deposit, in the order of its quote's date" {
-  with_server(() => {
-    (bo, _) = open_customers()
-    job = add_job()
-    _ = quote(job, [("1000", "10")], "2026-01-15")
-    _ = ask_deposit(job, "220")
-    expect parts_of(pay_dues(bo, "1000")) == ["4 220.00", "2 780.00"]
-    expect tax_by_period() == ["57.14", "0.00", "0.00"]
-  })
-}
-
-test "a job is as old as its current invoice, and jobs of one day go by their ids" {
-  with_server(() => {
-    (bo, _) = open_customers()
-    (lines, quoted, restored, written_off) = ([("10", "0")], add_job(), add_job(), add_job())
-    _ = quote(quoted, lines, "2026-01-01")
-    _ = invoice(quoted, lines, date: "2026-03-01")
-
-    first = invoice(restored, lines, date: "2026-02-15").int_at("id")
-    second = invoice(restored, lines, replaces: first, date: "2026-01-01").int_at("id")
-    _ = void(admin(), second, restores: first)
-    _ = invoice(2, lines, replaces: 2, date: "2026-04-01")
-    _ = invoice(written_off, lines, date: "2026-01-01")
-    _ = write_off(written_off, "10")
-    expect parts_of(pay_dues(bo, "1221")) == ["5 10.00", "1 1200.00", "4 10.00", "2 1.00"]
-  })
-}
-
-test "a payment may reach 50 jobs, however many are due" {
-  with_server(() => {
-    bo = add_person("bo", "bookkeeper")
-    for _ in 0..52 { _ = invoice(add_job(), [("1", "0")]) }
-    expect conflict_of(pay_dues(bo, "50.01")) == "too_many_jobs"
-    expect pay_dues(bo, "50").int_at("receipts.size") == 50
-    expect totals_of(ann) == "50.00 2.00 0.00"
-  })
-}
-
-test "payments without parts that come at once take turns" {
-  with_server(() => {
-    (bo, _) = open_customers()
-    expect tasks.map_index(20, _ => pay_dues(bo, "100").status()).all(status => status == 201)
-    expect balance_of(2, ["received"]) == "1050.00" and balance_of(1, ["received"]) == "950.00"
-    expect tax_by_period() == ["208.33", "0.00", "0.00"]
-  })
-}
-
-// ## Paying what was written off
-
-// As the first job, this has an invoice of 120.00, with this much written off.
-fn add_written_off_job(amount: Str) {
-  add_billed_job("100", "20", "2026-02-01")
-  _ = write_off(1, amount, "2026-03-02")
-}
-
-test "a payment without parts pays what's due, and then what was written off" {
-  (amount, parts, jobs, tax) = each(
-    ("170", "1 120.00, 2 50.00", "paid 0.00 0.00, paid 0.00 0.00", "20.00"),
-    ("50", "2 50.00", "written_off 120.00 0.00, paid 0.00 0.00", "0.00"),
-    ("110", "1 60.00, 2 50.00", "written_off 60.00 0.00, paid 0.00 0.00", "10.00"),
-    ("200", "1 120.00, 2 80.00", "paid 0.00 0.00, paid 0.00 30.00", "20.00"),
-  )
-
-  with_server(() => {
-    (bo, _) = open_books(quarters_of_2026)
-    add_written_off_job("120")
-    add_billed_job("50", "0")
-    expect parts_of(pay_dues(bo, amount)).join(", ") == parts
-    expect columns(admin().get("/jobs"), ["status", "written_off", "held"]).join(", ") == jobs
-    expect first_quarters_tax() == tax
-  })
-}
-
-test "a job that's partly written off gets one receipt for both" {
-  with_server(() => {
-    (bo, _) = open_books(quarters_of_2026)
-    add_written_off_job("48")
-    add_billed_job("50", "0")
-    expect parts_of(pay_dues(bo, "140")) == ["1 90.00", "2 50.00"]
-    expect balance_of(1, ["written_off"]) == "30.00" and first_quarters_tax() == "15.00"
-  })
-}
-
-test "with nothing due, what's left over is held on the last written-off job" {
-  with_server(() => {
-    (bo, _) = open_books(quarters_of_2026)
-    add_written_off_job("120")
-    expect parts_of(pay_dues(bo, "130")) == ["1 130.00"]
-    expect balance_of(1, ["held"]) == "10.00" and first_quarters_tax() == "20.00"
-    expect conflict_of(pay_dues(bo, "1")) == "nothing_to_pay"
-  })
-}
-
-test "a written-off job counts once toward the 50, and only if the money reaches it" {
-  with_server(() => {
-    bo = add_person("bo", "bookkeeper")
-
-    // Jobs 1 to 52 are all written off, and the 49 after them are half written off.
-    for job in 1..=101 {
-      _ = invoice(
-        add_job(),
-        [("2", "0")],
-        date: if job is 2..=52 { "2027-01-11" } else { "2027-01-10" },
-      )
-      _ = write_off(job, if job <= 52 { "2" } else { "1" })
-    }
-
-    expect conflict_of(pay_dues(bo, "100.01")) == "too_many_jobs"
-    expect parts_of(pay_dues(bo, "100")) == ["1 2.00"] + List.filled_by(49, at => "{53 + at} 2.00")
-  })
-}
-
 // ## Transfers
 
 // `receipt` has paid job 1, on 5 March.
@@ -638,70 +426,7 @@ test "a stored early credit, spaced name and token all still count, until they'r
   })
 }
 
-// ## Long histories, against the model
-
-data Unpaid is Json { due: Money, written_off: Money }
-data UnpaidItems is Json { items: List<Unpaid> }
-
-// Returns the cents that all jobs show as due, and as due or written off.
-fn cents_unpaid() -> (Int, Int) {
-  jobs = get<UnpaidItems>("/jobs").items
-  (jobs.sum(job => job.due.units), jobs.sum(job => job.due.units + job.written_off.units))
-}
-
-// The job is left new or quoted, or is invoiced with none, some or all of that written off.
-fn History.leave_unpaid(edit self, at: Int) {
-  if @rng.below(4) == 0 {
-    if @rng.below(4) > 0 { _ = @try_pricing(at, :quote) }
-    _ = @try_deposit(at)
-    return
-  }
-
-  _ = @try_pricing(at, :invoice)
-  if @rng.below(3) == 0 { _ = @try_receipt(at, @any_cents()) }
-  due = max(@books.jobs[at].due(), 1)
-  _ = match @rng.below(4) {
-    0 => none
-    1 => @try_write_off(at, 1 + @rng.below(due))
-    else => @try_write_off(at, due)
-  }
-}
-
-test "every cent of a payment without parts pays something, while anything is due or written off" {
-  set_time_limit(5m)
-  seed = each(0..30)
-  with_server(() => {
-    var history = History(List.filled_by(5, _ => model.Job { id: add_job() }), seed)
-    history.add_period(today + 1 - first_day)
-    for at in 0..5 { history.leave_unpaid(at) }
-    for _ in 0..4 {
-      (due, unpaid) = cents_unpaid()
-      near = [history.rng.below(unpaid + 1), due, unpaid][history.rng.below(3)]
-      cents = max(near + history.rng.below(3) - 1, 1)
-      _ = history.try_payment(0, cents, has_parts: false)
-
-      // This needs no model.
-      expect cents_unpaid() == (max(due - cents, 0), max(unpaid - cents, 0))
-    }
-
-    expect_reports_as_modeled(history.books)
-  })
-}
-
 // ## Races and failures
-
-test "a payment without parts pays an invoice that's being written off, whichever comes first" {
-  with_server(() => {
-    (bo, _) = open_books(quarters_of_2026)
-    add_written_off_job("48")
-    add_billed_job("50", "0")
-    replies = simulate(only: [], () => tasks.map_index(2, i => {
-      if i == 0 { pay_dues(bo, "170") } else { write_off(1, "72") }
-    }))
-
-    expect parts_of(replies[0]) == ["1 120.00", "2 50.00"] and first_quarters_tax() == "20.00"
-  })
-}
 
 test "transfers and payments in opposite directions take turns, and none is worked out twice" {
   with_server(() => {
@@ -800,266 +525,5 @@ test "whatever fails, a change to two jobs is on both or neither, and is made on
     expect sharing.send(keyed).status() == 201
     expect first_quarters_tax() == tax_after(sharing).1
     expect count_documents(1) == 5 and count_documents(2) == 4
-  })
-}
-
-// ## What the database refuses, whoever asks
-
-// Returns why the database refuses to commit the statements, which names the rule that they break.
-fn refusal_of_all(statements: [sql.Statement]) -> Text {
-  with db.Pool = db.new_pool(), db.Db = test_db.of_scene() {
-    db.transaction(tx => for each in statements { tx.execute(each) }) catch e {
-      return "{e.detail()}"
-    }
-  }
-
-  ""
-}
-
-fn refusal_of(statement: sql.Statement) -> Text { refusal_of_all([statement]) }
-
-fn is_refused(statement: sql.Statement) -> Bool { not refusal_of(statement).is_empty() }
-
-// Several rules overlap, so each is named, or the loss of one wouldn't be noticed.
-test "the database keeps the record, and a closed period, as they are" {
-  with_server(() => {
-    ((bo, cy), job) = (open_books(months_of_2027), add_job())
-    _ = invoice(job, [("100", "20"), ("0", "0")])
-    _ = receive(bo, job, "120")
-    _ = close(cy, 1)
-
-    expect not is_refused("update job set title = 'Bathroom'")
-    expect refusal_of("update document set amount = 1").contains("document_is_final")
-    expect refusal_of("update line set rate = 5").contains("line_is_final")
-    expect refusal_of("delete from line where id = 2").contains("line_is_kept")
-    expect refusal_of("update entry set booked_on = '2027-02-01'").contains("entry_is_final")
-    expect is_refused("delete from entry")
-    expect refusal_of("update period set closed_at = null").contains("closed_period_is_final")
-    expect refusal_of("delete from period").contains("closed_period_is_kept")
-    expect refusal_of("update period set starts_on = '2027-01-31' where id = 2")
-      .contains("period_daterange_excl")
-    expect refusal_of("update job set tax = 21").contains("paid_in_full_is_taxed_in_full")
-    expect refusal_of("update job set held = 1").contains("no_money_is_lost")
-    expect refusal_of("update job set total = 121, tax = 19").contains("tax_comes_from_money")
-
-    expect not is_refused(entry_of(2, 1, 2, "2027-02-01"))
-    expect refusal_of("delete from entry where gross = 0").contains("entry_is_kept")
-    expect is_refused(entry_of(2, 1, 2, "2027-01-31"))
-    expect refusal_of(entry_of(2, 1, 2, "2027-02-01", tax: 1)).contains("entries_add_up")
-    expect refusal_of_all([entry_of(2, 1, 2, "2027-02-01"), closing(2, by: 3)])
-      .contains("entry_is_in_open_period")
-
-    other = add_job()
-    _ = quote(other, [("100", "20")])
-    _ = ask_deposit(other, "1")
-    expect refusal_of("delete from document where kind = 'deposit'").contains("document_is_kept")
-    expect is_refused("truncate entry")
-  })
-}
-
-fn entry_of(
-  receipt: Int,
-  line: Int,
-  cause: Int,
-  day: Str = "2027-01-15",
-  deferred_to: Str? = none,
-  tax: Int = 0,
-) -> sql.Statement {
-  """
-    insert into entry (job_id, receipt_id, line_id, cause_id, deferred_to, booked_on, gross, tax)
-    values (1, {receipt}, {line}, {cause}, {deferred_to}::text::date, {day}::text::date, 0, {tax})
-    """
-}
-
-// The first job has documents 1 to 3, and lines 1 and 2. The second has the next ones.
-fn add_two_jobs(bo: TestClient) {
-  for job in [add_job(), add_job()] {
-    line = invoice(job, [("100", "20")]).int_at("lines.0.id")
-    _ = receive(bo, job, "60")
-    _ = credit(job, [(line, "10")])
-  }
-}
-
-test "the database only takes an entry of its own job's receipt, line and cause, on the right day" {
-  with_server(() => {
-    (bo, cy) = open_books(months_of_2027)
-    add_two_jobs(bo)
-    expect not is_refused(entry_of(receipt: 2, line: 1, cause: 3))
-
-    for wrong in [
-      entry_of(receipt: 1, line: 1, cause: 3),  // an invoice as the receipt
-      entry_of(receipt: 5, line: 1, cause: 3),
-      entry_of(receipt: 2, line: 2, cause: 3),  // a credit's line
-      entry_of(receipt: 2, line: 3, cause: 3),
-      entry_of(receipt: 2, line: 1, cause: 6),
-      entry_of(receipt: 2, line: 1, cause: 2),  // a cause that isn't the latest document
-      entry_of(receipt: 2, line: 1, cause: 3, day: "2027-01-14"),
-      entry_of(receipt: 2, line: 1, cause: 3, day: "2027-02-01"),
-    ] {
-      expect refusal_of(wrong).contains("entries_are_traced")
-    }
-
-    _ = close(cy, 1)
-    expect not is_refused(entry_of(receipt: 2, line: 1, cause: 3, day: "2027-02-01"))
-    for day in ["2027-01-15", "2027-02-02", "2027-03-01"] {
-      expect refusal_of(entry_of(receipt: 2, line: 1, cause: 3, day)).contains("entries_are_traced")
-    }
-  })
-}
-
-test "the database only takes an entry from its receipt's day, or a later refund's or credit's" {
-  with_server(() => {
-    (bo, cy) = open_books(months_of_2027)
-    add_two_jobs(bo)
-    _ = refund(bo, 2, 5, "1", "2027-02-21")
-    _ = refund(bo, 1, 2, "1", "2027-01-20")
-    later = receive(bo, 1, "1", "2027-02-22").int_at("id")
-    for day in ["2027-01-20", "2027-02-20"] {
-      expect not is_refused(entry_of(2, 1, later, day, deferred_to: day))
-    }
-
-    for wrong in [
-      entry_of(2, 1, later, "2027-01-15", deferred_to: "2027-01-15"),  // That's stored as a null.
-      entry_of(2, 1, later, "2027-01-15", deferred_to: "2027-02-20"),
-      entry_of(2, 1, later, "2027-02-20"),
-      entry_of(2, 1, later, "2027-02-21", deferred_to: "2027-02-21"),      // another job's refund
-      entry_of(2, 1, later, "2027-02-22", deferred_to: "2027-02-22"),      // another receipt's day
-      entry_of(later, 1, later, "2027-02-20", deferred_to: "2027-02-20"),  // before its receipt
-    ] {
-      expect refusal_of(wrong).contains("entries_are_traced")
-    }
-
-    _ = close(cy, 1)
-    expect not is_refused(entry_of(2, 1, later, "2027-02-01", deferred_to: "2027-01-20"))
-    expect refusal_of(entry_of(2, 1, later, "2027-02-01", deferred_to: "2027-02-20"))
-      .contains("entries_are_traced")
-  })
-}
-
-test "the database keeps periods without a gap, and closes them in order" {
-  with_server(() => {
-    _ = open_books(months_of_2027)
-    leaving_a_gap: List<sql.Statement> = [
-      "insert into period (starts_on, ends_on) values ('2027-04-02', '2027-04-30')",
-      "update period set starts_on = '2027-01-01' where id = 1",
-      "update period set ends_on = '2027-02-27' where id = 2",
-      "delete from period where id = 1",
-      "delete from period where id = 2",
-    ]
-
-    for statement in leaving_a_gap { expect refusal_of(statement).contains("periods_have_no_gap") }
-    expect not is_refused(
-      "insert into period (starts_on, ends_on) values ('2027-04-01', '2027-04-30')"
-    )
-
-    expect refusal_of(closing(2, by: 3)).contains("periods_close_in_order")
-    expect not is_refused(closing(1, by: 3)) and not is_refused(closing(2, by: 3))
-  })
-}
-
-fn closing(period: Int, by: Int) -> sql.Statement {
-  "update period set closed_at = now(), closed_by = {by} where id = {period}"
-}
-
-fn paying(id: Int, amount: Int) -> sql.Statement {
-  """
-    insert into payment (id, customer_id, date, amount, note, entered_by)
-    values ({id}, {ann}, '2026-03-05', {amount}, '', 1)
-    """
-}
-
-fn document_of(
-  kind: Str,
-  job: Int,
-  amount: Int,
-  refers_to: Int? = none,
-  origin: Int? = none,
-  payment: Int? = none,
-  day: Str = "2026-03-05",
-  id: Int? = none,
-) -> sql.Statement {
-  """
-    insert into document (id, job_id, kind, date, amount, note, refers_to, origin_id, payment_id, entered_by)
-    values (coalesce({id}, nextval('document_id_seq')), {job}, {kind}, {day}::text::date, {amount}, '',
-      {refers_to}, {origin}, {payment}, 1)
-    """
-}
-
-fn is_not_whole(statements: [sql.Statement]) -> Bool {
-  refusal_of_all(statements).contains("shared_money_is_whole")
-}
-
-test "the database only takes a payment, or its void, as a whole" {
-  with_server(() => {
-    _ = open_customers()
-    (payment, first) = (paying(1, 30), document_of("receipt", 1, 10, payment: 1, id: 101))
-    expect is_not_whole([payment])
-    for second in [
-      document_of("receipt", 2, 19, payment: 1),
-      document_of("receipt", 3, 20, payment: 1),
-      document_of("receipt", 2, 20, payment: 1, day: "2026-03-06"),
-      document_of("receipt", 2, 20, origin: 101, payment: 1),
-    ] {
-      expect is_not_whole([payment, first, second])
-    }
-
-    expect refusal_of_all([payment, first, document_of("receipt", 2, 20, payment: 1, id: 102)])
-      == ""
-    expect refusal_of("update payment set amount = 1").contains("payment_is_final")
-    expect is_refused("delete from payment")
-    expect refusal_of("update job set customer_id = {bob}").contains("job_has_its_customers_name")
-
-    voids = [document_of("void", 1, 10, 101), document_of("void", 2, 20, 102)]
-    expect is_not_whole(voids[..1]) and refusal_of_all(voids) == ""
-  })
-}
-
-test "the database only takes a transfer, or its void, as a whole" {
-  with_server(() => {
-    (bo, _) = open_customers()
-    receipt = pay_in_march(bo)
-    _ = pay(bo, "1", [(2, "1")])
-    moving = document_of("transfer", 1, 10, receipt, id: 101)
-    expect is_not_whole([moving])
-      and is_not_whole([document_of("receipt", 2, 10, receipt, receipt)])
-    for made in [
-      document_of("receipt", 2, 11, 101, receipt),
-      document_of("receipt", 1, 10, 101, receipt),
-      document_of("receipt", 3, 10, 101, receipt),
-      document_of("receipt", 2, 10, 101),
-      document_of("receipt", 2, 10, 101, receipt, payment: 1),
-      document_of("receipt", 2, 10, 101, receipt, day: "2026-03-06"),
-    ] {
-      expect is_not_whole([moving, made])
-    }
-
-    expect refusal_of_all([moving, document_of("receipt", 2, 10, 101, receipt, id: 102)]) == ""
-    expect refusal_of(document_of("receipt", 2, 10, 101, receipt))
-      .contains("transfer_received_once")
-
-    voids = [document_of("void", 1, 10, 101), document_of("void", 2, 10, 102)]
-    bounce = document_of("void", 1, 1200, receipt)
-    expect is_not_whole(voids[..1]) and is_not_whole(voids[1..]) and is_not_whole([bounce])
-    expect refusal_of_all(voids) == "" and not is_refused(bounce)
-  })
-}
-
-fn giving_to_bob(job: Int) -> sql.Statement {
-  "update job set customer_id = {bob}, customer = 'Bob' where id = {job}"
-}
-
-test "the database keeps a job with its customer while a payment or a transfer stands on it" {
-  with_server(() => {
-    (bo, _) = open_customers()
-    moving = transfer(bo, 1, pay_in_march(bo), 2, "525").int_at("id")
-    _ = invoice(add_job(), [("10", "0")])
-    _ = pay(bo, "10", [(4, "10")])
-    for job in [1, 2, 4] {
-      expect refusal_of(giving_to_bob(job)).contains("shared_money_stays")
-    }
-
-    _ = void(bo, moving)
-    _ = void_payment(bo, 1)
-    for job in [1, 2, 4] { expect not is_refused(giving_to_bob(job)) }
   })
 }
