@@ -1,9 +1,11 @@
 // Quotes, deposits, invoices and write-offs, and what they leave due.
 import ../main { with_server }
 import ./support/calls {
-  add_job, add_person, admin, ask_deposit, invoice, quote, receive, refund, write_off,
+  add_job, add_person, admin, ask_deposit, invoice, quote, receive, refund, void, write_off,
 }
-import ./support/reads { balance_of, columns, conflict_of, entries_of, tax_by_period }
+import ./support/reads {
+  balance_of, columns, conflict_of, entries_of, first_quarters_tax, tax_by_period,
+}
 import ./support/setups {
   add_billed_job, months_of_2027, open_books, pay_in_march, quarters_of_2026,
 }
@@ -116,6 +118,19 @@ test "a deposit that's more than the final invoice is partly held, and that part
   })
 }
 
+test "a deposit outlives its voided quote, and is due up to the next one's total" {
+  with_server(() => {
+    _ = open_books(quarters_of_2026)
+    quoted = quote(add_job(), [("1000", "20")], "2026-03-01").int_at("id")
+    _ = ask_deposit(1, "600", "2026-03-01")
+    _ = void(admin(), quoted)
+    expect balance_of(1, ["status", "due"]) == "new 0.00"
+
+    _ = quote(1, [("100", "20")], "2026-03-01")
+    expect balance_of(1, ["status", "deposit", "due"]) == "quoted 600.00 120.00"
+  })
+}
+
 // ## Write-offs
 
 test "what's written off creates no tax, unless it's paid after all" {
@@ -138,5 +153,19 @@ test "what's written off creates no tax, unless it's paid after all" {
     _ = receive(bo, job, "30", "2027-03-01")
     expect balance_of(job, fields) == "paid 0.00 0.00 20.00"
     expect tax_by_period() == ["5.00", "10.00", "5.00"]
+  })
+}
+
+test "a write-off still stands when the money that came after it bounces" {
+  with_server(() => {
+    (bo, _) = open_books(quarters_of_2026)
+    add_billed_job("100", "20")
+    _ = write_off(1, "120", "2026-03-02")
+    receipt = receive(bo, 1, "120", "2026-03-05").int_at("id")
+    expect balance_of(1, ["status"]) == "paid" and first_quarters_tax() == "20.00"
+
+    _ = void(bo, receipt)
+    expect balance_of(1, ["status", "written_off", "due"]) == "written_off 120.00 0.00"
+    expect first_quarters_tax() == "0.00"
   })
 }

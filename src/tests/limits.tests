@@ -3,9 +3,11 @@ import sql
 import server/scenarios { TestClient }
 import ../main { with_old_books, with_server }
 import ./support/calls {
-  add_job, add_person, admin, credit, invoice, pay, quote, receive, refund, transfer, void,
+  add_job, add_person, admin, credit, invoice, pay, pay_dues, quote, receive, refund, transfer,
+  void,
 }
-import ./support/reads { conflict_of, receipt_on, refused_by }
+import ./support/reads { balance_of, conflict_of, receipt_on, refused_by }
+import ./support/setups { add_billed_job, open_books, quarters_of_2026 }
 import ./older_books { old_customers, old_invoice }
 
 with main
@@ -134,5 +136,17 @@ test "a job's transfers count among its 300 refunds" {
     expect transfer(bo, 1, 4, 2, "1").status() == 201
     expect refused_by(transfer(bo, 1, 4, 2, "1")) == "job_full 1"
     expect conflict_of(refund(bo, 1, 4, "1")) == "job_full"
+  })
+}
+
+test "a payment without parts doesn't pass over a job that has 300 receipts" {
+  set_time_limit(2m)
+  with_server(() => {
+    (bo, _) = open_books(quarters_of_2026)
+    add_billed_job("1000", "0", "2026-02-01")
+    for _ in 0..300 { expect receive(bo, 1, "1", "2026-03-05").status() == 201 }
+    add_billed_job("100", "20")
+    expect refused_by(pay_dues(bo, "820")) == "job_full 1"
+    expect balance_of(2, ["received"]) == "0.00"
   })
 }

@@ -31,6 +31,15 @@ test "a part payment is spread over the lines, and each entry names its receipt 
   })
 }
 
+test "an odd cent goes to the line that lost the most by rounding down" {
+  with_server(() => {
+    (bo, _) = open_books(quarters_of_2026)
+    _ = invoice(add_job(), [("10", "0"), ("20", "0"), ("40", "0")], date: "2026-03-01")
+    _ = receive(bo, 1, "1", "2026-03-05")
+    expect columns(admin().get("/jobs/1"), ["paid"], "lines") == ["0.14", "0.29", "0.57"]
+  })
+}
+
 test "the money that came first pays first, even if it's recorded last" {
   with_server(() => {
     (bo, job) = (add_person("bo", "bookkeeper"), add_job())

@@ -1,4 +1,5 @@
 // Transfers, which move money between a customer's jobs.
+import json
 import tasks
 import server/scenarios { Reply, TestClient }
 import ../main { with_server }
@@ -9,7 +10,9 @@ import ./support/reads {
   balance_of, columns, conflict_of, count_documents, entries_of, fields_of, first_quarters_tax,
   has_no_correction, money_of, parts_of, refused_by, tax_by_period, totals_of,
 }
-import ./support/setups { open_customers, pay_in_march }
+import ./support/setups {
+  add_billed_job, open_books, open_customers, pay_in_march, quarters_of_2026,
+}
 
 with main
 
@@ -69,6 +72,24 @@ test "held money that's moved to a later job corrects nothing, and leads back to
     _ = void(bo, moving.int_at("id"))
     _ = void_payment(bo, 1)
     expect tax_by_period() == ["250.00", "-250.00", "0.00"]
+  })
+}
+
+test "moved money has the transfer's note, and pays in the order of the transfer's date" {
+  with_server(() => {
+    (bo, _) = open_books(quarters_of_2026)
+    add_billed_job("100", "20")
+    add_billed_job("100", "5")
+    source = receive(bo, 1, "225", "2026-03-05").int_at("id")
+    own = receive(bo, 2, "105", "2026-04-01").int_at("id")
+
+    body = json.object().put("receipt_id", source).put("to_job_id", 2).put("amount", 105)
+    noted = body.text("date", "2026-04-10").text("note", "Wrong job").finish()
+    moved = bo.post("/jobs/1/transfers", noted).int_at("to_receipt_id")
+    expect bo.get("/documents/{moved}").text_at("note") == "Wrong job"
+    expect columns(bo.get("/jobs/2"), ["id", "received", "held"], "receipts")
+      == ["{own} 105.00 0.00", "{moved} 105.00 105.00"]
+    expect tax_by_period() == ["20.00", "5.00", "0.00"]
   })
 }
 

@@ -4,12 +4,12 @@ import server/scenarios { TestClient }
 import ../main { with_server }
 import ../model
 import ./support/calls {
-  add_job, add_person, admin, ask_deposit, close, credit, invoice, pay_dues, quote, receive, refund,
-  transfer, void, write_off,
+  add_job, add_person, admin, ann, ask_deposit, close, credit, invoice, pay_dues, quote, receive,
+  refund, transfer, void, write_off,
 }
 import ./support/reads {
-  balance_of, columns, conflict_of, count_documents, first_quarters_tax, parts_of, refused_by,
-  tax_by_period,
+  balance_of, columns, conflict_of, count_documents, first_quarters_tax, money_of, parts_of,
+  refused_by, tax_by_period,
 }
 import ./support/setups {
   add_billed_job, months_of_2027, open_books, pay_in_march, quarters_of_2026,
@@ -107,6 +107,20 @@ test "a document is voided once, by its own role, when nothing depends on it" {
     expect conflict_of(void(admin(), voiding)) == "is_void"
     expect void(admin(), billed).status() == 201
     expect conflict_of(void(bo, refunded)) == "nothing_to_pay"
+  })
+}
+
+test "a receipt that's partly refunded can't bounce until the refund is voided" {
+  with_server(() => {
+    (bo, _) = open_books(quarters_of_2026)
+    add_billed_job("100", "20")
+    receipt = receive(bo, 1, "200", "2026-03-05").int_at("id")
+    refunded = refund(bo, 1, receipt, "80", "2026-03-06").int_at("id")
+    expect conflict_of(void(bo, receipt)) == "in_use" and first_quarters_tax() == "20.00"
+
+    for id in [refunded, receipt] { expect void(bo, id).status() == 201 }
+    expect balance_of(1, ["due"]) == "120.00" and first_quarters_tax() == "0.00"
+    expect money_of(ann).is_empty()
   })
 }
 

@@ -51,8 +51,8 @@ pub fn quote(job: Int, lines: [(Str, Str)], date: Str = "2027-01-05") -> Reply {
   )
 }
 
-pub fn ask_deposit(job: Int, amount: Str) -> Reply {
-  admin().post("/jobs/{job}/deposits", money_on("2027-01-06", amount))
+pub fn ask_deposit(job: Int, amount: Str, date: Str = "2027-01-06") -> Reply {
+  admin().post("/jobs/{job}/deposits", money_on(date, amount))
 }
 
 pub fn invoice(
