@@ -5,39 +5,23 @@ Run it after `stet build`, on an empty development database:
 
     DATA=$(mktemp -d) PROGRAM=tmp/main PORT=8080 kit/bin/with-database slow/largest-payment.py
 """
-import os, sys, time
+import functools, os, sys
 from concurrent.futures import ThreadPoolExecutor
 
 sys.path.insert(0, os.path.join(os.path.dirname(__file__), "../test/support"))
+from jobs import paid_job, priced
 from server import OWNER, running
 
-
-def priced(count, net):
-    lines = [{"description": "Work", "net": net + at, "rate": at % 20 + 0.5} for at in range(count)]
-    return {"date": "2020-01-01", "lines": lines}
-
+RECEIPTS = [{"date": "2020-02-01", "amount": 100 + at} for at in range(298)]
 
 with running() as server:
     bookkeeper = server.add_person("bookkeeper")
-
-    def timed(path, body=None):
-        started = time.monotonic()
-        reply = server.call(bookkeeper, path, body, timeout=1800)
-        print(f"{time.monotonic() - started:6.2f} s  {path}", flush=True)
-        return reply
-
-    # It's paid on a quote of one line, which is quicker.
-    def paid_job(_):
-        job = server.add_job()
-        server.call(OWNER, f"{job}/quotes", priced(1, 100_000))
-        for at in range(298):
-            server.call(bookkeeper, f"{job}/receipts", {"date": "2020-02-01", "amount": 100 + at})
-        return job
+    timed = functools.partial(server.timed, bookkeeper, timeout=1800)
 
     with ThreadPoolExecutor(4) as pool:
-        jobs = sorted(pool.map(paid_job, range(50)))
+        jobs = sorted(pool.map(lambda _: paid_job(server, bookkeeper, RECEIPTS)[0], range(50)))
     for job in jobs:
-        server.call(OWNER, f"{job}/invoices", priced(100, 1000))
+        server.call(OWNER, f"{job}/invoices", priced(range(1000, 1100)))
 
     # It's the earliest money, so every other receipt is spread again.
     before = timed("/customers/1")

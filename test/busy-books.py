@@ -4,27 +4,23 @@ import os, sys, threading
 from concurrent.futures import ThreadPoolExecutor
 
 sys.path.insert(0, os.path.join(os.path.dirname(__file__), "support"))
+from jobs import paid_job, priced
 from server import OWNER, running
 
+RECEIPT = {"date": "2020-02-01", "amount": 120}
 
-def priced(count, net):
-    lines = [{"description": "Work", "net": net + at, "rate": 20} for at in range(count)]
-    return {"date": "2020-01-01", "lines": lines}
+
+def one_rate(_):
+    return 20
 
 
 with running() as server:
     bookkeeper, accountant = server.add_person("bookkeeper"), server.add_person("accountant")
     server.call(accountant, "/periods", {"ends_on": "2020-03-31"})
 
-    def pay(job):
-        server.call(bookkeeper, f"{job}/receipts", {"date": "2020-02-01", "amount": 120})
-
     # Under the second quote, every receipt pays a part of every line.
-    large = server.add_job()
-    server.call(OWNER, f"{large}/quotes", priced(1, 100_000))
-    for _ in range(300):
-        pay(large)
-    server.call(OWNER, f"{large}/quotes", priced(100, 1000))
+    large, _ = paid_job(server, bookkeeper, [RECEIPT] * 300, one_rate)
+    server.call(OWNER, f"{large}/quotes", priced(range(1000, 1100), one_rate))
 
     is_done = threading.Event()
 
@@ -32,16 +28,16 @@ with running() as server:
         count = 0
         while not is_done.wait(0.1):
             job = server.add_job()
-            server.call(OWNER, f"{job}/invoices", priced(1, 100))
-            pay(job)
+            server.call(OWNER, f"{job}/invoices", priced([100], one_rate))
+            server.call(bookkeeper, f"{job}/receipts", RECEIPT)
             count += 1
         return count
 
     with ThreadPoolExecutor(1) as pool:
         paying = pool.submit(pay_small_jobs)
         try:
-            server.call(OWNER, f"{large}/quotes", priced(100, 2000))
-            server.call(OWNER, f"{large}/invoices", priced(100, 3000))
+            server.call(OWNER, f"{large}/quotes", priced(range(2000, 2100), one_rate))
+            server.call(OWNER, f"{large}/invoices", priced(range(3000, 3100), one_rate))
         finally:
             is_done.set()
 

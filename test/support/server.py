@@ -1,5 +1,5 @@
 """Starts the built program for a script, and calls it."""
-import contextlib, decimal, json, os, subprocess, time, urllib.error, urllib.request
+import contextlib, decimal, json, os, subprocess, sys, time, urllib.error, urllib.request
 
 OWNER = "a-long-token-for-the-first-owner"
 
@@ -21,6 +21,20 @@ class Server:
                 return json.loads(reply.read(), parse_float=decimal.Decimal)
         except urllib.error.HTTPError as refusal:
             raise Refused(refusal.code, path, refusal.read()) from None
+
+    def timed(self, token, path, body=None, **options):
+        """Makes a call, and prints how long it took."""
+        started = time.monotonic()
+        reply = self.call(token, path, body, **options)
+        print(f"{time.monotonic() - started:6.2f} s  {path}", flush=True)
+        return reply
+
+    def expect_full(self, token, path, body):
+        try:
+            self.call(token, path, body)
+            sys.exit(f"{path} took a job beyond its limit")
+        except Refused as refusal:
+            assert b"job_full" in refusal.args[2], refusal
 
     def add_person(self, role):
         account = self.call(OWNER, "/accounts", {"name": role, "role": role})["id"]
