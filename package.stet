@@ -13,5 +13,8 @@ limits src/main.stet
   only src/books may use src/access.documents_to_add, src/access.lines_to_add, src/entries.post
   only src/entries may use src/access.entries_to_add
 
+  // A void is only made by `books.void`, which checks what it would bring back.
+  only src/books may use src/job.Job.draft_void
+
   // A customer is only added under a `customers.Name`.
   only src/customers may use src/access.customers_to_add

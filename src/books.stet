@@ -1,4 +1,5 @@
-// Loads a job, and stores its documents. Every route that enters one goes through `add`.
+// Loads a job, and stores its documents. A void goes through `void`, and any other kind through
+// `add`.
 import error
 import format
 import sql { Row }
@@ -11,7 +12,10 @@ import ./balance { Balance }
 import ./document { Document, Draft, DraftLine, Line, WithLines }
 import ./entries
 import ./job { Job }
+import ./ledger { Settlement }
 import ./refusal
+
+// ## Reading
 
 pub fn documents() -> sql.Rows<Document> {
   """
@@ -56,25 +60,17 @@ pub fn load(edit tx: Tx, id: Int) -> Job {
   job
 }
 
-// The most documents of one kind that a job may have, since each change works through all of them.
-// Voids aren't limited, so that a full job's mistakes can still be undone.
-const max_of_a_kind = 300
-
-// The largest `Job.size` that any document but a void may leave.
-const max_size = 100_000
+// ## Locking
 
 // Room for a change to many jobs that are each at the limit, or to one that's far over it.
 pub const long_change = http.Options { time_limit: 30m, cpu: 60s, memory: 2 << 30 }
 
-// Makes a change to just one job.
-pub fn enter(
-  edit tx: Tx,
-  author: Author,
-  job_id: Int,
-  make: pure fn(Job) -> Draft fails error.Error,
-) -> Created<WithLines> {
-  id = add(edit tx, author, job_id, make)
-  Created(with_lines(edit tx, id))
+data StoredBalance is Row { id: Int, balance: Balance }
+
+// Changes to one job take turns. This waits for its turn, and returns the job as it then stands.
+fn lock_and_load(edit tx: Tx, author: Author, job_id: Int) -> (StoredBalance, Job) {
+  stored = error.found(tx.find_for_update<StoredBalance>(access.jobs_to_change(author), job_id))
+  (stored, load(edit tx, job_id))
 }
 
 // Some jobs that this transaction has to itself.
@@ -110,7 +106,27 @@ pub fn lock_every_job(edit tx: Tx, by: Bookkeeper, customer_id: Int) {
     """)
 }
 
-// Adds one job's share of the change, and returns the new document's id.
+// ## Adding a document
+
+// The most documents of one kind that a job may have, since each change works through all of them.
+// Voids aren't limited, so that a full job's mistakes can still be undone.
+const max_of_a_kind = 300
+
+// The largest `Job.size` that any document but a void may leave.
+const max_size = 100_000
+
+// Makes a change to just one job.
+pub fn enter(
+  edit tx: Tx,
+  author: Author,
+  job_id: Int,
+  make: pure fn(Job) -> Draft fails error.Error,
+) -> Created<WithLines> {
+  id = add(edit tx, author, job_id, make)
+  Created(with_lines(edit tx, id))
+}
+
+// Adds one job's document in a change to several, and returns its id.
 // allow(slow-guard): A change has at most 50 jobs.
 pub fn Locked.enter(
   self,
@@ -120,22 +136,8 @@ pub fn Locked.enter(
 ) -> Int {
   require @job_ids.has(job_id)
 
-  add(edit tx, @author, job_id, make) catch e {
-    fail if e.status == 409 { refusal.by_job(e, job_id) } else { e }
-  }
+  add(edit tx, @author, job_id, make) catch e { fail refusal.by_job(e, job_id) }
 }
-
-// Voids documents that are on different jobs, in the order given. If they've been voided already,
-// those may no longer be one customer's.
-pub fn void_together(edit tx: Tx, author: Author, voided: [Document], reason: Str) {
-  locked = lock_where(edit tx, author, "id = any({voided.map(each => each.job_id)})")
-  today = time.date(Clock.now())
-  for each in voided {
-    _ = locked.enter(edit tx, each.job_id, job => job.draft_void(today, reason, each.id.value))
-  }
-}
-
-data StoredBalance is Row { id: Int, balance: Balance }
 
 // Adds the document that `make` drafts from the job as it stands, and the entries that follow
 // from it. Returns its id.
@@ -145,39 +147,25 @@ fn add(
   job_id: Int,
   make: pure fn(Job) -> Draft fails error.Error,
 ) -> Int {
-  // Changes to one job take turns.
-  stored = error.found(tx.find_for_update<StoredBalance>(access.jobs_to_change(author), job_id))
-  before = load(edit tx, job_id)
+  (stored, before) = lock_and_load(edit tx, author, job_id)
   draft = make(before)
   refuse_future(draft.date)
-  if draft.kind != :void and before.count_like(draft.kind) >= max_of_a_kind {
+  if before.count_like(draft.kind) >= max_of_a_kind {
     fail error.conflict("a job can have {max_of_a_kind} documents of a kind", code: "job_full")
   }
 
-  added_id = insert(edit tx, author, job_id, draft)
+  id = insert(edit tx, author, job_id, draft)
   after = load(edit tx, job_id)
   if is_too_large(edit tx, after) {
-    if draft.kind != :void {
-      fail error.conflict(
-        "this job has too many lines, receipts and days with a refund or a credit",
-        code: "job_full",
-      )
-    }
-
-    // The job is from before the limit, and may take longer to work out than the usual 3 s.
-    _ = tx.one<Text>("select set_config('idle_in_transaction_session_timeout', '60s', true)")
+    fail error.conflict(
+      "this job has too many lines, receipts and days with a refund or a credit",
+      code: "job_full",
+    )
   }
 
-  // A void's other refusals come first, and settling makes the last of them.
   settlement = after.settle(entries.posted(edit tx, after))
-  before.refuse_unless_restores(after, draft.restores)
-  entries.post(edit tx, author, after, added_id, settlement.entries)
-  tx.save(access.jobs_to_change(author), stored, StoredBalance {
-    id: job_id,
-    balance: after.balance(settlement.totals),
-  })
-
-  added_id
+  store(edit tx, author, stored, after, id, settlement)
+  id
 }
 
 // It may already be tomorrow where the business is.
@@ -201,6 +189,47 @@ fn is_too_large(edit tx: Tx, job: Job) -> Bool {
   job.size(most_lines: counts.max() else 0) > max_size
 }
 
+// ## Voiding a document
+
+// Returns the void's id. No limit applies to it, and the comments give its refusals, in order.
+pub fn void(
+  edit tx: Tx,
+  author: Author,
+  voided: Document,
+  today: Date,
+  reason: Str,
+  restores: Int? = none,
+) -> Int {
+  (stored, before) = lock_and_load(edit tx, author, voided.job_id)
+  draft = before.draft_void(today, reason, voided.id.value)  // voided, and then in_use
+
+  id = insert(edit tx, author, voided.job_id, draft)
+  after = load(edit tx, voided.job_id)
+  if is_too_large(edit tx, after) { allow_slow_settling(edit tx) }
+
+  settlement = after.settle(entries.posted(edit tx, after))  // nothing_to_pay
+  before.refuse_unless_restores(after, restores)             // would_restore or not_replaced
+  store(edit tx, author, stored, after, id, settlement)
+  id
+}
+
+// Voids documents that are on different jobs, and returns the voids' ids, both in the order given.
+// If they've been voided already, those jobs may no longer be one customer's.
+pub fn void_together(edit tx: Tx, author: Author, voided: [Document], reason: Str) -> List<Int> {
+  _ = lock_where(edit tx, author, "id = any({voided.map(each => each.job_id)})")
+  today = time.date(Clock.now())
+  voided.map(each => {
+    void(edit tx, author, each, today, reason) catch e { fail refusal.by_job(e, each.job_id) }
+  })
+}
+
+// A job from before the limit on size may take longer to work out than the usual 3 s.
+fn allow_slow_settling(edit tx: Tx) {
+  _ = tx.one<Text>("select set_config('idle_in_transaction_session_timeout', '60s', true)")
+}
+
+// ## Storing
+
 data NewLine is Row { document_id: Int, line: DraftLine }
 
 fn insert(edit tx: Tx, author: Author, job_id: Int, draft: Draft) -> Int {
@@ -214,4 +243,20 @@ fn insert(edit tx: Tx, author: Author, job_id: Int, draft: Draft) -> Int {
   lines = draft.lines.map(line => NewLine { document_id: id, line })
   _ = tx.insert_all(access.lines_to_add(author), lines)
   id
+}
+
+// Stores the entries that the document `cause_id` has made necessary, and the job's new balance.
+fn store(
+  edit tx: Tx,
+  author: Author,
+  stored: StoredBalance,
+  job: Job,
+  cause_id: Int,
+  settlement: Settlement,
+) {
+  entries.post(edit tx, author, job, cause_id, settlement.entries)
+  tx.save(access.jobs_to_change(author), stored, StoredBalance {
+    id: job.id,
+    balance: job.balance(settlement.totals),
+  })
 }

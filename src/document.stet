@@ -80,7 +80,6 @@ pub data Draft {
   refers_to: Int? = none,
   origin_id: Int? = none,  // a receipt's `first_receipt_id`, unless that's its own
   payment_id: Int? = none,
-  restores: Int? = none,  // the replaced invoice that it's meant to bring back, which isn't stored
   lines: List<DraftLine> = [],
 }
 

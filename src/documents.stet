@@ -35,7 +35,8 @@ fn list_documents(
 
 data NewVoid is Json { reason: Label, restores: Int? = none }
 
-// This undoes a mistake, or a payment that bounced.
+// This undoes a mistake, or a payment that bounced. The refusals that go by the document alone come
+// first, and `books.void` has those that go by its job.
 fn void_document(author: Author, edit tx: Tx, id: Int, new: NewVoid) -> Created<WithLines> {
   voided = books.find(edit tx, id)
   role = voided.kind.voider else fail error.conflict("a void can't be voided", code: "is_void")
@@ -44,19 +45,28 @@ fn void_document(author: Author, edit tx: Tx, id: Int, new: NewVoid) -> Created<
     fail error.conflict("void its payment or its transfer instead", code: "is_part")
   }
 
-  if voided.to_receipt_id is some(receipt_id) {
-    receipt = books.find(edit tx, receipt_id)
-    books.void_together(edit tx, author, [receipt, voided], new.reason)
-    if new.restores is not none { fail refusal.not_replaced() }
-    void_id = books.find(edit tx, id).voided_by else panic("it has just been voided")
-    return Created(books.with_lines(edit tx, void_id))
+  void_id = if voided.to_receipt_id is some(receipt_id) {
+    void_transfer(edit tx, author, voided, receipt_id, new)
+  } else {
+    books.void(edit tx, author, voided, time.date(Clock.now()), new.reason, new.restores)
   }
 
-  today = time.date(Clock.now())
-  books.enter(
-    edit tx,
-    author,
-    voided.job_id,
-    job => job.draft_void(today, new.reason, id, new.restores),
-  )
+  Created(books.with_lines(edit tx, void_id))
+}
+
+// Voids the receipt that the transfer made, and then the transfer, whose void's id is returned.
+fn void_transfer(
+  edit tx: Tx,
+  author: Author,
+  transfer: Document,
+  receipt_id: Int,
+  new: NewVoid,
+) -> Int {
+  receipt = books.find(edit tx, receipt_id)
+  void_ids = books.void_together(edit tx, author, [receipt, transfer], new.reason)
+
+  // This brings back no invoice, so any `restores` is wrong. As for any void, that's the last
+  // refusal, and both jobs' own only show by voiding. It names no job, and it undoes both voids.
+  if new.restores is not none { fail refusal.not_replaced() }
+  void_ids[1]
 }

@@ -649,7 +649,7 @@ pub fn Job.draft_outflow(
   Draft { kind, date, note, amount, refers_to: receipt_id }
 }
 
-pub fn Job.draft_void(self, date: NewDate, reason: Str, id: Int, restores: Int? = none) -> Draft {
+pub fn Job.draft_void(self, date: NewDate, reason: Str, id: Int) -> Draft {
   // Money that has gone on from a receipt would be left with nothing behind it.
   claim if succeeds {
     every each in @documents { not (flows_out(each) and each.refers_to == id) }
@@ -658,7 +658,7 @@ pub fn Job.draft_void(self, date: NewDate, reason: Str, id: Int, restores: Int? 
   voided = @document(id)
   if voided.voided_by is not none { fail error.conflict("it's already voided", code: "voided") }
   @refuse_if_lowered(id)
-  Draft { kind: :void, date, note: reason, amount: voided.amount, refers_to: id, restores }
+  Draft { kind: :void, date, note: reason, amount: voided.amount, refers_to: id }
 }
 
 // Fails unless `restores` names the invoice that comes back as the job becomes `after`, or else is

@@ -102,6 +102,6 @@ data NewVoid is Json { reason: Label }
 
 fn void_payment(by: Bookkeeper, edit tx: Tx, id: Int, new: NewVoid) -> Created<WithReceipts> {
   voided = with_receipts(edit tx, id)
-  books.void_together(edit tx, by.author, voided.receipts, new.reason)
+  _ = books.void_together(edit tx, by.author, voided.receipts, new.reason)
   Created(with_receipts(edit tx, id))
 }

@@ -3,7 +3,9 @@ import error
 import json
 import server/http
 
+// Only a conflict is one job's. Any other failure is returned as it is.
 pub fn by_job(take refusal: error.Error, job_id: Int) -> error.Error {
+  if refusal.status != 409 { return refusal }
   error.with_attachment(refusal, "job_id", copy "{job_id}".bytes)
 }
 
