@@ -35,7 +35,7 @@ fn list_documents(
 
 data NewVoid is Json { reason: Label, restores: Int? = none }
 
-// This undoes a mistake, or a payment that bounced. The refusals that go by the document alone come
+// This undoes a mistake, or a receipt that bounced. The refusals that go by the document alone come
 // first, and `books.void` has those that go by its job.
 fn void_document(author: Author, edit tx: Tx, id: Int, new: NewVoid) -> Created<WithLines> {
   voided = books.find(edit tx, id)

@@ -8,7 +8,9 @@ import ./document { CreditItem, Document, Draft, DraftLine, Item, Kind, Line, Ne
 import ./ledger { Settlement, Snapshot, Totals }
 import ./money { Amount, Money, Rate }
 import ./refusal
-import ./spread { Charge, Payment, Share, gross_in, paid_from, paid_on, tax_from, tax_in, tax_on }
+import ./spread {
+  Charge, KeptReceipt, Share, gross_in, paid_from, paid_on, tax_from, tax_in, tax_on,
+}
 
 // Both lists are in the order that they were entered. `lines` has those of `priced_documents`.
 pub data Job { id: Int, documents: List<Document>, lines: List<Line> = [] }
@@ -104,17 +106,17 @@ pub fn Job.charges(self) -> List<Charge> {
 }
 
 // These are in the order that the money came in, whichever order it was recorded in.
-pub fn Job.payments(self) -> List<Payment> {
+pub fn Job.kept_receipts(self) -> List<KeptReceipt> {
   claim spread.has_distinct_receipts(result)
   claim every id: Int { spread.kept_from(result, id) == kept(@documents, id) }
-  claim result.sum(payment => payment.amount.units) == received(@documents)
+  claim result.sum(each => each.amount.units) == received(@documents)
   claim result.size == @receipts().size and every i, receipt in @receipts() {
     result[i].receipt_id == receipt.id.value
       and result[i].amount.units == left_of(@documents, receipt)
   }
 
   claim every i, receipt in @receipts() { result[i].received_on == receipt.date }
-  claim every payment in result { is_receipt(@documents, payment.receipt_id) }
+  claim every each in result { is_receipt(@documents, each.receipt_id) }
   claim every j in 0..result.size {
     every i in 0..j {
       comes_before(@documents, result[i].receipt_id, result[j].receipt_id)
@@ -122,15 +124,15 @@ pub fn Job.payments(self) -> List<Payment> {
   }
 
   receipts = @receipts()
-  payments = receipts.map(receipt => Payment {
+  kept_receipts = receipts.map(receipt => KeptReceipt {
     receipt_id: receipt.id.value,
     received_on: receipt.date,
     amount: @kept_from(receipt),
   })
 
   prove every i in 0..receipts.size {
-    payments[i].receipt_id == receipts[i].id.value
-      and payments[i].amount.units == left_of(@documents, receipts[i])
+    kept_receipts[i].receipt_id == receipts[i].id.value
+      and kept_receipts[i].amount.units == left_of(@documents, receipts[i])
   }
 
   prove every j in 0..receipts.size {
@@ -141,7 +143,7 @@ pub fn Job.payments(self) -> List<Payment> {
     order_is_by_id(@documents, receipts[i], receipts[j])
   }
 
-  payments
+  kept_receipts
 }
 
 fn Job.receipts(self) -> List<Document> {
@@ -251,7 +253,7 @@ fn Job.past(self) -> List<Snapshot> {
       if at + 1 < days.size { back_again(self, later, days[at + 1], job, day) }
     }
 
-    past.push(Snapshot { charges: job.charges(), payments: job.payments(), until: day })
+    past.push(Snapshot { charges: job.charges(), receipts: job.kept_receipts(), until: day })
   }
 
   past.reversed()
@@ -308,25 +310,25 @@ pub fn Job.settle(self, posted: [Share]) -> Settlement {
 
   // All that `ledger.settle` says of each receipt on each line is true of the job.
   claim if succeeds {
-    result == ledger.settle(@past(), @charges(), @payments(), posted)
+    result == ledger.settle(@past(), @charges(), @kept_receipts(), posted)
   }
 
-  payments = @payments()
-  proof spread.each_is_kept(payments)
-  if @basis() is none and payments.any(payment => payment.amount > 0) {
+  kept_receipts = @kept_receipts()
+  proof spread.each_is_kept(kept_receipts)
+  if @basis() is none and kept_receipts.any(each => each.amount > 0) {
     fail error.conflict(
       "a job with money on it needs a quote or an invoice",
       code: "nothing_to_pay",
     )
   }
 
-  settlement = ledger.settle(@past(), @charges(), payments, posted)
+  settlement = ledger.settle(@past(), @charges(), kept_receipts, posted)
   prove every first in @documents {
     every second in @documents {
       waits_for(posted + settlement.entries, @documents, first, second)
     }
   } by {
-    later_money_waits(posted + settlement.entries, @documents, payments, first, second)
+    later_money_waits(posted + settlement.entries, @documents, kept_receipts, first, second)
   }
 
   settlement
@@ -384,7 +386,7 @@ pub proof fn earlier_days_stand(
 }
 
 // What each receipt pays of each line.
-fn Job.shares(self) -> List<Share> { spread.spread(@charges(), @payments()) }
+fn Job.shares(self) -> List<Share> { spread.spread(@charges(), @kept_receipts()) }
 
 // Entering a write-off, or asking for a deposit, adds no entry to a ledger that was up to date.
 pub proof fn unpaid_amounts_add_no_entry(
@@ -405,7 +407,7 @@ pub proof fn unpaid_amounts_add_no_entry(
     first == second
   }
 
-  same_payments(before, added, after)
+  same_kept_receipts(before, added, after)
   if before.past() returns _ and after.past() returns _ { same_past(before, added, after) }
 }
 
@@ -602,7 +604,7 @@ fn tax_to_credit(charge: Charge, rate: Rate, net: Amount) -> Money? {
 
 pub fn Job.draft_write_off(self, date: NewDate, note: Str, amount: Amount) -> Draft {
   invoice_id = @invoice().id.value
-  totals = ledger.settle([], @charges(), @payments(), []).totals
+  totals = ledger.settle([], @charges(), @kept_receipts(), []).totals
   if amount > @balance(totals).due {
     fail error.conflict("that's more than is due", code: "too_much")
   }
@@ -757,9 +759,9 @@ spec fn is_snapshot(snapshot: Snapshot, job: Job) -> Bool {
 
 spec fn is_snapshot_of(snapshot: Snapshot, then: Job) -> Bool {
   then.charges() returns _
-    and then.payments() returns _
+    and then.kept_receipts() returns _
     and snapshot.charges == then.charges()
-    and snapshot.payments == then.payments()
+    and snapshot.receipts == then.kept_receipts()
 }
 
 spec fn has_basis(documents: [Document]) -> Bool {

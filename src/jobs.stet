@@ -126,15 +126,15 @@ fn show_job(_: SignedIn<Text>, edit tx: Tx, id: Int) -> Details {
 
   var spent = Map<Int, Money>()
   for share in posted { spent.get_or_insert(share.receipt_id, 0) += share.gross }
-  receipts = job.payments().map(payment => {
-    receipt = job.document(payment.receipt_id)
+  receipts = job.kept_receipts().map(kept => {
+    receipt = job.document(kept.receipt_id)
     ReceiptBalance {
-      id: payment.receipt_id,
+      id: kept.receipt_id,
       date: receipt.date,
       first_receipt_id: receipt.first_receipt_id,
       payment_id: receipt.payment_id,
-      received: payment.amount,
-      held: payment.amount - (spent.get(payment.receipt_id) else 0),
+      received: kept.amount,
+      held: kept.amount - (spent.get(kept.receipt_id) else 0),
     }
   })
 

@@ -7,8 +7,8 @@ import sql { Row }
 import time { Date }
 import ./money { Money }
 import ./spread {
-  Charge, Payment, Share, gross_in, paid_by, paid_from, paid_on, tax_by, tax_from, tax_in, tax_on,
-  paid_up_to, tax_up_to,
+  Charge, KeptReceipt, Share, gross_in, paid_by, paid_from, paid_on, tax_by, tax_from, tax_in,
+  tax_on, paid_up_to, tax_up_to,
 }
 
 pub data Totals is Json, Row {
@@ -22,21 +22,22 @@ pub data Totals is Json, Row {
 
 pub data Settlement { entries: List<Share>, totals: Totals }
 
-// How a job stood at the end of the day before `until`, when a refund or a credit changed it.
-pub data Snapshot { charges: List<Charge>, payments: List<Payment>, until: Date }
+// How a job stood at the end of the day before `until`, when a refund, a transfer or a credit
+// changed it.
+pub data Snapshot { charges: List<Charge>, receipts: List<KeptReceipt>, until: Date }
 
-// `past` is how the job stood before it came to these charges and payments, earliest first.
+// `past` is how the job stood before it came to these charges and receipts, earliest first.
 // `posted` is what the ledger has for the job so far. The claims hold whatever that is, and so
 // after any history of quotes, credits and mistakes.
 pub fn settle(
   past: [Snapshot],
   charges: [Charge],
-  payments: [Payment],
+  receipts: [KeptReceipt],
   posted: [Share],
 ) -> Settlement {
   spec price = charges.sum(charge => charge.gross.units)
   spec tax = charges.sum(charge => charge.tax.units)
-  spec received = payments.sum(payment => payment.amount.units)
+  spec received = receipts.sum(receipt => receipt.amount.units)
   spec reported = tax_in(posted) + tax_in(result.entries)
 
   // Once the job is fully paid, its entries add up to its tax exactly. They're never more than
@@ -64,13 +65,13 @@ pub fn settle(
   }
 
   claim every id: Int {
-    paid_from(posted + result.entries, id) <= spread.kept_from(payments, id)
+    paid_from(posted + result.entries, id) <= spread.kept_from(receipts, id)
   }
 
   // Tax mustn't stray from one receipt to another. Each has just what `spread` gives it on each
   // line, and its tax comes out of its own money.
   claim every id: Int {
-    spread.is_alike_for(posted + result.entries, spread.spread(charges, payments), id)
+    spread.is_alike_for(posted + result.entries, spread.spread(charges, receipts), id)
   }
 
   claim every id: Int {
@@ -78,9 +79,9 @@ pub fn settle(
   }
 
   // Up to any day, the ledger has what `spread` had given by then, as the job then stood.
-  claim spread.spread(charges, payments) returns _ and every day: Date {
+  claim spread.spread(charges, receipts) returns _ and every day: Date {
     if has_ended(past, day) {
-      adds_up_by(day, posted, result.entries, spread.spread(charges, payments))
+      adds_up_by(day, posted, result.entries, spread.spread(charges, receipts))
     }
   }
 
@@ -94,11 +95,11 @@ pub fn settle(
   claim are_changes(result.entries)
   claim if every day: Date { adds_up_by(day, result.entries, [], []) } { result.entries.is_empty() }
 
-  // Earlier money pays first, and each payment is divided in proportion to what's then open.
-  claim if spread.has_distinct_ids(charges) and spread.has_distinct_receipts(payments) {
-    every at in 0..payments.size {
-      spread.pays_in_turn(posted + result.entries, charges, payments, at)
-    } and spread.is_paid_in_order(posted + result.entries, payments)
+  // Earlier money pays first, and each receipt is divided in proportion to what's then open.
+  claim if spread.has_distinct_ids(charges) and spread.has_distinct_receipts(receipts) {
+    every at in 0..receipts.size {
+      spread.pays_in_turn(posted + result.entries, charges, receipts, at)
+    } and spread.is_paid_in_order(posted + result.entries, receipts)
   }
 
   // Nothing is left on a line that's been replaced or voided, in all or from any one receipt.
@@ -116,9 +117,9 @@ pub fn settle(
     }
   }
 
-  wanted = spread.spread(charges, payments)
+  wanted = spread.spread(charges, receipts)
   proof spread.sums_follow_shares(charges, wanted)
-  kept = payments.sum(payment => payment.amount)
+  kept = receipts.sum(receipt => receipt.amount)
   paid = wanted.sum(share => share.gross)
   totals = Totals {
     total: charges.sum(charge => charge.gross),
@@ -132,11 +133,11 @@ pub fn settle(
   spec now = wanted
   entries = difference(posted, day_by_day(past, wanted))
   proof changes_show(entries)
-  proof spread.turns_follow_sums(charges, payments, now, posted + entries)
-  prove if spread.has_distinct_ids(charges) and spread.has_distinct_receipts(payments) {
-    spread.is_paid_in_order(posted + entries, payments)
+  proof spread.turns_follow_sums(charges, receipts, now, posted + entries)
+  prove if spread.has_distinct_ids(charges) and spread.has_distinct_receipts(receipts) {
+    spread.is_paid_in_order(posted + entries, receipts)
   } by {
-    spread.turns_keep_order(posted + entries, charges, payments)
+    spread.turns_keep_order(posted + entries, charges, receipts)
   }
 
   Settlement { entries, totals }
@@ -184,7 +185,7 @@ fn day_by_day(past: [Snapshot], take now: List<Share>) -> List<Share> {
   shares
 }
 
-pub fn Snapshot.shares(self) -> List<Share> { spread.spread(@charges, @payments) }
+pub fn Snapshot.shares(self) -> List<Share> { spread.spread(@charges, @receipts) }
 
 fn not_before(shares: [Share], first_day: Date) -> List<Share> {
   claim adds_up(result, [], shares)

@@ -1,6 +1,6 @@
 const march = Date { year: 2026, month: 3, day: 5 }
 const april = Date { year: 2026, month: 4, day: 10 }
-const deposit = Payment { receipt_id: 7, received_on: march, amount: 60 }
+const deposit = KeptReceipt { receipt_id: 7, received_on: march, amount: 60 }
 const quoted = Charge { line_id: 1, gross: 120, tax: 20 }
 const on_quote = Share { receipt_id: 7, line_id: 1, effective_on: march, gross: 60, tax: 10 }
 
@@ -28,7 +28,7 @@ test "what's beyond the total is held" {
 }
 
 test "tax that's on the wrong receipt is moved, though the job's total is right" {
-  rest = Payment { receipt_id: 8, received_on: march, amount: 60 }
+  rest = KeptReceipt { receipt_id: 8, received_on: march, amount: 60 }
   posted = [Share { ..on_quote, tax: 11 }, Share { ..on_quote, receipt_id: 8, tax: 9 }]
   expect settle([], [quoted], [deposit, rest], posted).entries == [
     Share { receipt_id: 7, line_id: 1, effective_on: march, gross: 0, tax: -1 },
@@ -43,12 +43,12 @@ test "tax that's on the wrong day is moved, though the receipt's total is right"
 
 test "what changes after a snapshot counts from its end, or from a later receipt's own day" {
   may = Date { year: 2026, month: 5, day: 1 }
-  past = [Snapshot { charges: [quoted], payments: [deposit], until: april }]
-  payments = [
-    Payment { ..deposit, amount: 30 },
-    Payment { receipt_id: 8, received_on: may, amount: 60 },
+  past = [Snapshot { charges: [quoted], receipts: [deposit], until: april }]
+  receipts = [
+    KeptReceipt { ..deposit, amount: 30 },
+    KeptReceipt { receipt_id: 8, received_on: may, amount: 60 },
   ]
-  expect settle(past, [quoted], payments, [on_quote]).entries == [
+  expect settle(past, [quoted], receipts, [on_quote]).entries == [
     Share { ..on_quote, effective_on: april, gross: -30, tax: -5 },
     Share { ..on_quote, receipt_id: 8, effective_on: may },
   ]

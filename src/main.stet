@@ -46,7 +46,7 @@ fn main() {
     fail config.invalid("ADMIN_TOKEN", "it's under 16 bytes, so it could be guessed")
   }
 
-  // These leave room for the longest invoice, and for spreading all of the largest job's payments.
+  // These leave room for the longest invoice, and for spreading all of the largest job's receipts.
   http_config = http.Config { max_body: 512 << 10, cpu: 2s, time_limit: 60s }
 
   // Check the settings first, since a migration can't be undone.

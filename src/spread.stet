@@ -1,4 +1,4 @@
-// Spreads payments over lines, and works out the tax that each one collects.
+// Spreads receipts over lines, and works out the tax that each one collects.
 part proofs/spread
 
 import time { Date }
@@ -7,18 +7,18 @@ import ./money { Money }
 // What one line costs. `gross` includes `tax`.
 pub data Charge { line_id: Int, gross: Money, tax: Money } where 0 <= tax <= gross
 
-// The money that's been kept from one receipt.
-pub data Payment { receipt_id: Int, received_on: Date, amount: Money } where amount >= 0
+// A receipt, with just the money that's kept from it, after its refunds and transfers.
+pub data KeptReceipt { receipt_id: Int, received_on: Date, amount: Money } where amount >= 0
 
 // The part of one receipt that went to one line, from a day on. `gross` includes `tax`.
 pub data Share { receipt_id: Int, line_id: Int, effective_on: Date, gross: Money, tax: Money }
 
-// Spreads each payment, in order, over what's still open on the lines. Money that's left over when
+// Spreads each receipt, in order, over what's still open on the lines. Money that's left over when
 // they're all paid is in no share.
-pub fn spread(charges: [Charge], payments: [Payment]) -> List<Share> {
+pub fn spread(charges: [Charge], receipts: [KeptReceipt]) -> List<Share> {
   spec price = charges.sum(charge => charge.gross.units)
   spec tax = charges.sum(charge => charge.tax.units)
-  spec paid = payments.sum(payment => payment.amount.units)
+  spec paid = receipts.sum(receipt => receipt.amount.units)
 
   // All of the money goes to lines, until they're paid.
   claim gross_in(result) == min(paid, price)
@@ -37,22 +37,22 @@ pub fn spread(charges: [Charge], payments: [Payment]) -> List<Share> {
   }
 
   // No receipt pays for more than was kept from it.
-  claim every id: Int { paid_from(result, id) <= kept_from(payments, id) }
+  claim every id: Int { paid_from(result, id) <= kept_from(receipts, id) }
 
-  // Earlier money pays first, and each payment is divided in proportion to what's then open.
-  claim if has_distinct_ids(charges) and has_distinct_receipts(payments) {
-    every at in 0..payments.size { pays_in_turn(result, charges, payments, at) }
+  // Earlier money pays first, and each receipt is divided in proportion to what's then open.
+  claim if has_distinct_ids(charges) and has_distinct_receipts(receipts) {
+    every at in 0..receipts.size { pays_in_turn(result, charges, receipts, at) }
   }
 
   // Money only goes to the lines that are charged, from the day that it came.
   claim every share in result { is_charged(charges, share.line_id) }
-  claim every share in result { is_from(payments, share) }
+  claim every share in result { is_from(receipts, share) }
 
   var lines = charges.map(charge => Line { charge, paid: 0 }), shares = List<Share>()
-  for at, payment in payments {
+  for at, receipt in receipts {
     invariant lines.map(line => line.charge) == charges
     invariant open_on(lines) == price - gross_in(shares)
-    invariant gross_in(shares) == min(payments[..at].sum(each => each.amount.units), price)
+    invariant gross_in(shares) == min(receipts[..at].sum(each => each.amount.units), price)
     invariant tax_in(shares) == collected_on(lines)
     invariant every share in shares { 0 <= share.tax <= share.gross }
 
@@ -63,18 +63,18 @@ pub fn spread(charges: [Charge], payments: [Payment]) -> List<Share> {
       }
     }
 
-    invariant every id: Int { paid_from(shares, id) <= kept_from(payments[..at], id) }
+    invariant every id: Int { paid_from(shares, id) <= kept_from(receipts[..at], id) }
     invariant every share in shares { is_charged(charges, share.line_id) }
-    invariant every share in shares { is_from(payments, share) }
-    invariant if has_distinct_ids(charges) and has_distinct_receipts(payments) {
-      have_paid(shares, charges, payments, at)
+    invariant every share in shares { is_from(receipts, share) }
+    invariant if has_distinct_ids(charges) and has_distinct_receipts(receipts) {
+      have_paid(shares, charges, receipts, at)
     }
 
     spec before = lines
-    added = pay(edit lines, payment)
-    prove open_on(before) == left_after(charges, payments[..at])
-    prove if has_distinct_ids(charges) and has_distinct_receipts(payments) {
-      have_paid(shares + added, charges, payments, at + 1)
+    added = pay(edit lines, receipt)
+    prove open_on(before) == left_after(charges, receipts[..at])
+    prove if has_distinct_ids(charges) and has_distinct_receipts(receipts) {
+      have_paid(shares + added, charges, receipts, at + 1)
     } by {
       prove every i in 0..charges.size {
         charges[i] == before[i].charge
@@ -84,11 +84,11 @@ pub fn spread(charges: [Charge], payments: [Payment]) -> List<Share> {
             paid_on(added, charges[i].line_id),
             tax_on(added, charges[i].line_id),
             gross_in(added),
-            left_after(charges, payments[..at]),
+            left_after(charges, receipts[..at]),
           )
       }
 
-      turn_is_taken(charges, payments, at, shares, added)
+      turn_is_taken(charges, receipts, at, shares, added)
     }
 
     shares.append(added)
@@ -102,10 +102,10 @@ type Line { charge: Charge, paid: Money } where 0 <= paid <= charge.gross
 
 fn Line.open(self) -> Money { @charge.gross - @paid }
 
-// Divides one payment among the lines, in proportion to what's open on each.
-fn pay(edit lines: List<Line>, payment: Payment) -> List<Share> {
+// Divides one receipt among the lines, in proportion to what's open on each.
+fn pay(edit lines: List<Line>, receipt: KeptReceipt) -> List<Share> {
   claim lines.map(line => line.charge) == (old lines).map(line => line.charge)
-  claim gross_in(result) == min(payment.amount.units, open_on(old lines))
+  claim gross_in(result) == min(receipt.amount.units, open_on(old lines))
   claim open_on(lines) == open_on(old lines) - gross_in(result)
   claim collected_on(lines) == collected_on(old lines) + tax_in(result)
   claim every share in result { 0 <= share.tax <= share.gross }
@@ -114,15 +114,15 @@ fn pay(edit lines: List<Line>, payment: Payment) -> List<Share> {
   }
 
   claim every id: Int {
-    paid_from(result, id) == if id == payment.receipt_id { gross_in(result) } else { 0 }
+    paid_from(result, id) == if id == receipt.receipt_id { gross_in(result) } else { 0 }
   }
 
   claim if has_distinct_ids((old lines).map(line => line.charge)) {
     every i in 0..lines.size { is_explained_by(result, (old lines)[i], lines[i]) }
   }
 
-  claim every share in result { share.receipt_id == payment.receipt_id }
-  claim every share in result { share.effective_on == payment.received_on }
+  claim every share in result { share.receipt_id == receipt.receipt_id }
+  claim every share in result { share.effective_on == receipt.received_on }
   claim every i, line in old lines {
     is_in_proportion(
       lines[i].paid.units - line.paid.units,
@@ -133,7 +133,7 @@ fn pay(edit lines: List<Line>, payment: Payment) -> List<Share> {
   }
 
   open = lines.map(line => line.open().units)
-  amount = min(payment.amount, Money.units(open.sum()))
+  amount = min(receipt.amount, Money.units(open.sum()))
   if amount == 0 { return [] }
 
   parts = amount.split_by_weights(open) else never
@@ -148,15 +148,15 @@ fn pay(edit lines: List<Line>, payment: Payment) -> List<Share> {
     invariant every i in 0..lines.size { lines[i].charge == (old lines)[i].charge }
     invariant every i in at..lines.size { lines[i] == (old lines)[i] }
     invariant every i in 0..at { lines[i].paid == (old lines)[i].paid + parts[i] }
-    invariant every share in shares { share.receipt_id == payment.receipt_id }
-    invariant every share in shares { share.effective_on == payment.received_on }
+    invariant every share in shares { share.receipt_id == receipt.receipt_id }
+    invariant every share in shares { share.effective_on == receipt.received_on }
     invariant gross_in(shares) == parts[..at].sum(part => part.units)
     invariant open_on(lines) == open_on(old lines) - gross_in(shares)
     invariant collected_on(lines) == collected_on(old lines) + tax_in(shares)
     invariant every share in shares { 0 <= share.tax <= share.gross }
 
     invariant every id: Int {
-      paid_from(shares, id) == if id == payment.receipt_id { gross_in(shares) } else { 0 }
+      paid_from(shares, id) == if id == receipt.receipt_id { gross_in(shares) } else { 0 }
     }
 
     invariant if has_distinct_ids((old lines).map(line => line.charge)) {
@@ -167,9 +167,9 @@ fn pay(edit lines: List<Line>, payment: Payment) -> List<Share> {
     tax = lines[at].pay(gross)
     line_id = lines[at].charge.line_id
     shares.push(Share {
-      receipt_id: payment.receipt_id,
+      receipt_id: receipt.receipt_id,
       line_id,
-      effective_on: payment.received_on,
+      effective_on: receipt.received_on,
       gross,
       tax,
     })
@@ -178,7 +178,7 @@ fn pay(edit lines: List<Line>, payment: Payment) -> List<Share> {
   shares
 }
 
-// Returns the tax that `amount` collects. Rounding the line's running total, and not each payment's
+// Returns the tax that `amount` collects. Rounding the line's running total, and not each receipt's
 // part, keeps the errors from adding up.
 fn Line.pay(edit self, amount: Money) -> Money {
   proved require 0 <= amount <= @charge.gross - @paid
@@ -256,9 +256,9 @@ spec fn counts_by(share: Share, day: Date, receipt_id: Int, line_id: Int?) -> Bo
     and (line_id is none or line_id == share.line_id)
 }
 
-spec fn is_from(payments: [Payment], share: Share) -> Bool {
-  any payment in payments {
-    payment.receipt_id == share.receipt_id and payment.received_on == share.effective_on
+spec fn is_from(receipts: [KeptReceipt], share: Share) -> Bool {
+  any receipt in receipts {
+    receipt.receipt_id == share.receipt_id and receipt.received_on == share.effective_on
   }
 }
 
@@ -266,8 +266,8 @@ pub spec fn is_charged(charges: [Charge], line_id: Int) -> Bool {
   any charge in charges { charge.line_id == line_id }
 }
 
-pub spec fn kept_from(payments: [Payment], receipt_id: Int) -> Int {
-  payments.sum(payment => if payment.receipt_id == receipt_id { payment.amount.units } else { 0 })
+pub spec fn kept_from(receipts: [KeptReceipt], receipt_id: Int) -> Int {
+  receipts.sum(receipt => if receipt.receipt_id == receipt_id { receipt.amount.units } else { 0 })
 }
 
 pub spec fn is_alike_for(first: [Share], second: [Share], receipt_id: Int) -> Bool {
@@ -283,22 +283,27 @@ pub spec fn has_distinct_ids(charges: [Charge]) -> Bool {
   }
 }
 
-pub spec fn has_distinct_receipts(payments: [Payment]) -> Bool {
-  every i in 0..payments.size {
-    every j in 0..payments.size { i == j or payments[i].receipt_id != payments[j].receipt_id }
+pub spec fn has_distinct_receipts(receipts: [KeptReceipt]) -> Bool {
+  every i in 0..receipts.size {
+    every j in 0..receipts.size { i == j or receipts[i].receipt_id != receipts[j].receipt_id }
   }
 }
 
-// The payment at `at` pays as much as it can of what those before it have left, and each line gets
+// The receipt at `at` pays as much as it can of what those before it have left, and each line gets
 // its fair part of that.
-pub spec fn pays_in_turn(shares: [Share], charges: [Charge], payments: [Payment], at: Int) -> Bool {
-  if not (0 <= at < payments.size) { return false }
-  id = payments[at].receipt_id
-  left = left_after(charges, payments[..at])
-  paid_from(shares, id) == min(payments[at].amount.units, left) and every charge in charges {
+pub spec fn pays_in_turn(
+  shares: [Share],
+  charges: [Charge],
+  receipts: [KeptReceipt],
+  at: Int,
+) -> Bool {
+  if not (0 <= at < receipts.size) { return false }
+  id = receipts[at].receipt_id
+  left = left_after(charges, receipts[..at])
+  paid_from(shares, id) == min(receipts[at].amount.units, left) and every charge in charges {
     is_fair_part(
       charge,
-      before: paid_by_all(shares, payments[..at], charge.line_id),
+      before: paid_by_all(shares, receipts[..at], charge.line_id),
       part: paid_by(shares, id, charge.line_id),
       tax: tax_by(shares, id, charge.line_id),
       spent: paid_from(shares, id),
@@ -307,25 +312,25 @@ pub spec fn pays_in_turn(shares: [Share], charges: [Charge], payments: [Payment]
   }
 }
 
-// A payment pays nothing unless each one before it is used up.
-pub spec fn is_paid_in_order(shares: [Share], payments: [Payment]) -> Bool {
-  every j in 0..payments.size {
+// A receipt pays nothing unless each one before it is used up.
+pub spec fn is_paid_in_order(shares: [Share], receipts: [KeptReceipt]) -> Bool {
+  every j in 0..receipts.size {
     every i in 0..j {
-      paid_from(shares, payments[j].receipt_id) == 0
-        or paid_from(shares, payments[i].receipt_id) == payments[i].amount.units
+      paid_from(shares, receipts[j].receipt_id) == 0
+        or paid_from(shares, receipts[i].receipt_id) == receipts[i].amount.units
     }
   }
 }
 
-spec fn left_after(charges: [Charge], payments: [Payment]) -> Int {
-  max(charges.sum(charge => charge.gross.units) - payments.sum(payment => payment.amount.units), 0)
+spec fn left_after(charges: [Charge], receipts: [KeptReceipt]) -> Int {
+  max(charges.sum(charge => charge.gross.units) - receipts.sum(receipt => receipt.amount.units), 0)
 }
 
-spec fn paid_by_all(shares: [Share], payments: [Payment], line_id: Int) -> Int {
-  payments.sum(payment => paid_by(shares, payment.receipt_id, line_id))
+spec fn paid_by_all(shares: [Share], receipts: [KeptReceipt], line_id: Int) -> Int {
+  receipts.sum(receipt => paid_by(shares, receipt.receipt_id, line_id))
 }
 
-// A payment has `spent` so much of what was `left` on all lines, and `part` of that went to a line
+// A receipt has `spent` so much of what was `left` on all lines, and `part` of that went to a line
 // that had been paid so much `before`. Its `tax` is what that adds to the line's rounded total.
 spec fn is_fair_part(
   charge: Charge,

@@ -4,8 +4,8 @@ const day = Date { year: 2026, month: 3, day: 5 }
 const taxed = Charge { line_id: 1, gross: 120, tax: 20 }
 const untaxed = Charge { line_id: 2, gross: 80, tax: 0 }
 
-fn paying(amounts: [Money]) -> List<Payment> {
-  List.filled_by(amounts.size, at => Payment {
+fn paying(amounts: [Money]) -> List<KeptReceipt> {
+  List.filled_by(amounts.size, at => KeptReceipt {
     receipt_id: at + 1,
     received_on: day,
     amount: amounts[at],
@@ -45,8 +45,8 @@ test "no line is overpaid, and no receipt is spent twice" (
     Charge { line_id: at, gross: Money.units(net + tax), tax: Money.units(tax) }
   })
 
-  payments = paying(amounts.map(cents => Money.units(cents)))
-  shares = spread(charges, payments)
+  receipts = paying(amounts.map(cents => Money.units(cents)))
+  shares = spread(charges, receipts)
 
   for charge in charges {
     own = shares.filter(share => share.line_id == charge.line_id)
@@ -54,8 +54,8 @@ test "no line is overpaid, and no receipt is spent twice" (
     expect own.sum(share => share.tax) <= charge.tax
   }
 
-  for payment in payments {
-    own = shares.filter(share => share.receipt_id == payment.receipt_id)
-    expect own.sum(share => share.gross) <= payment.amount
+  for receipt in receipts {
+    own = shares.filter(share => share.receipt_id == receipt.receipt_id)
+    expect own.sum(share => share.gross) <= receipt.amount
   }
 }

@@ -1,5 +1,5 @@
 #!/usr/bin/env python3
-"""Takes one job to every limit, and then has each of its payments spread again."""
+"""Takes one job to every limit, and then has each of its receipts spread again."""
 import os, sys
 
 sys.path.insert(0, os.path.join(os.path.dirname(__file__), "support"))

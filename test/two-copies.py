@@ -1,5 +1,5 @@
 #!/usr/bin/env python3
-"""Two copies of the server take payments on the same jobs while a period is being closed."""
+"""Two copies of the server take receipts on the same jobs while a period is being closed."""
 import os, sys
 from concurrent.futures import ThreadPoolExecutor
 

@@ -29,26 +29,30 @@ proof fn order_is_by_id(documents: [Document], first: Document, second: Document
 proof fn later_money_waits(
   shares: [Share],
   documents: [Document],
-  payments: [Payment],
+  kept_receipts: [KeptReceipt],
   first: Document,
   second: Document,
 ) {
   require have_rising_ids(documents) and documents.has(first) and documents.has(second)
-  require spread.has_distinct_receipts(payments) and spread.is_paid_in_order(shares, payments)
-  require every id: Int { 0 <= paid_from(shares, id) <= spread.kept_from(payments, id) }
-  require every id: Int { spread.kept_from(payments, id) == kept(documents, id) }
-  require every j in 0..payments.size {
+  require spread.has_distinct_receipts(kept_receipts)
+    and spread.is_paid_in_order(shares, kept_receipts)
+  require every id: Int {
+    0 <= paid_from(shares, id) <= spread.kept_from(kept_receipts, id)
+  }
+
+  require every id: Int { spread.kept_from(kept_receipts, id) == kept(documents, id) }
+  require every j in 0..kept_receipts.size {
     every i in 0..j {
-      comes_before(documents, payments[i].receipt_id, payments[j].receipt_id)
+      comes_before(documents, kept_receipts[i].receipt_id, kept_receipts[j].receipt_id)
     }
   }
 
   claim waits_for(shares, documents, first, second)
 
-  spread.each_is_kept(payments)
+  spread.each_is_kept(kept_receipts)
   ids_name_one(documents)
-  i = payments.find_where(payment => payment.receipt_id == first.id.value) else return
-  j = payments.find_where(payment => payment.receipt_id == second.id.value) else return
+  i = kept_receipts.find_where(each => each.receipt_id == first.id.value) else return
+  j = kept_receipts.find_where(each => each.receipt_id == second.id.value) else return
   if j < i { prove is_earlier(second, first) }
 }
 
@@ -141,11 +145,13 @@ proof fn later_receipts_only_add(whole: Job, then: Job, day: Date) {
   claim spread.are_shares_by(day, whole.shares(), then.shares())
 
   earlier_receipts_come_first(whole.receipts(), then.receipts(), day)
-  prove every i in 0..then.payments().size { then.payments()[i] == whole.payments()[i] } by {
+  prove every i in 0..then.kept_receipts().size {
+    then.kept_receipts()[i] == whole.kept_receipts()[i]
+  } by {
     refunds_are_the_same(whole, then, day, then.receipts()[i])
   }
 
-  spread.later_payments_only_add(whole.charges(), whole.payments(), then.payments(), day)
+  spread.later_receipts_only_add(whole.charges(), whole.kept_receipts(), then.kept_receipts(), day)
 }
 
 proof fn turns_have_snapshots(job: Job) {
@@ -226,13 +232,15 @@ spec fn adds_unpaid(before: Job, added: Document, after: Job) -> Bool {
     and after.lines == before.lines
 }
 
-proof fn same_payments(before: Job, added: Document, after: Job) {
+proof fn same_kept_receipts(before: Job, added: Document, after: Job) {
   require adds_unpaid(before, added, after)
-  claim if after.payments() returns first and before.payments() returns second { first == second }
+  claim if after.kept_receipts() returns first and before.kept_receipts() returns second {
+    first == second
+  }
 
   prove if after.receipts() returns first and before.receipts() returns second { first == second }
 
-  prove if after.payments() returns first and before.payments() returns second {
+  prove if after.kept_receipts() returns first and before.kept_receipts() returns second {
     first.size == second.size and every i in 0..first.size { first[i] == second[i] }
   }
 }
@@ -279,7 +287,7 @@ proof fn same_snapshot(
     }
   } by {
     unpaid_was_there(before, added, after, first.until, one, other)
-    same_payments(one, added, other)
+    same_kept_receipts(one, added, other)
   }
 }
 

@@ -25,30 +25,35 @@ pub proof fn sums_follow_shares(charges: [Charge], shares: [Share]) {
   }
 }
 
-// Later payments leave the turns of earlier ones as they were.
+// Later receipts leave the turns of earlier ones as they were.
 proof fn earlier_turn_stands(
   charges: [Charge],
-  payments: [Payment],
+  receipts: [KeptReceipt],
   at: Int,
   first: [Share],
   second: [Share],
 ) {
-  require 0 <= at < payments.size
-  require every i in 0..=at { is_alike_for(first, second, payments[i].receipt_id) }
-  claim pays_in_turn(first, charges, payments, at) == pays_in_turn(second, charges, payments, at)
+  require 0 <= at < receipts.size
+  require every i in 0..=at { is_alike_for(first, second, receipts[i].receipt_id) }
+  claim pays_in_turn(first, charges, receipts, at) == pays_in_turn(second, charges, receipts, at)
 
   prove every charge in charges {
-    paid_by_all(first, payments[..at], charge.line_id)
-      == paid_by_all(second, payments[..at], charge.line_id)
+    paid_by_all(first, receipts[..at], charge.line_id)
+      == paid_by_all(second, receipts[..at], charge.line_id)
   }
 }
 
-proof fn earlier_sums_stand(payments: [Payment], first: [Share], second: [Share], line_id: Int) {
-  require every payment in payments { is_alike_for(first, second, payment.receipt_id) }
-  claim paid_by_all(first, payments, line_id) == paid_by_all(second, payments, line_id)
+proof fn earlier_sums_stand(
+  receipts: [KeptReceipt],
+  first: [Share],
+  second: [Share],
+  line_id: Int,
+) {
+  require every receipt in receipts { is_alike_for(first, second, receipt.receipt_id) }
+  claim paid_by_all(first, receipts, line_id) == paid_by_all(second, receipts, line_id)
 }
 
-// A payment's shares count for its receipt, and for no other.
+// A receipt's shares count for its receipt, and for no other.
 proof fn shares_are_own(earlier: [Share], added: [Share], id: Int) {
   require every share in earlier { share.receipt_id != id }
   require every share in added { share.receipt_id == id }
@@ -62,15 +67,15 @@ proof fn shares_are_own(earlier: [Share], added: [Share], id: Int) {
 
 proof fn turn_is_taken(
   charges: [Charge],
-  payments: [Payment],
+  receipts: [KeptReceipt],
   at: Int,
   earlier: [Share],
   added: [Share],
 ) {
-  require 0 <= at < payments.size and has_distinct_receipts(payments)
-  require have_paid(earlier, charges, payments, at)
-  require every share in added { share.receipt_id == payments[at].receipt_id }
-  require gross_in(added) == min(payments[at].amount.units, left_after(charges, payments[..at]))
+  require 0 <= at < receipts.size and has_distinct_receipts(receipts)
+  require have_paid(earlier, charges, receipts, at)
+  require every share in added { share.receipt_id == receipts[at].receipt_id }
+  require gross_in(added) == min(receipts[at].amount.units, left_after(charges, receipts[..at]))
   require every charge in charges {
     is_fair_part(
       charge,
@@ -78,102 +83,107 @@ proof fn turn_is_taken(
       paid_on(added, charge.line_id),
       tax_on(added, charge.line_id),
       gross_in(added),
-      left_after(charges, payments[..at]),
+      left_after(charges, receipts[..at]),
     )
   }
 
-  claim have_paid(earlier + added, charges, payments, at + 1)
+  claim have_paid(earlier + added, charges, receipts, at + 1)
 
-  shares_are_own(earlier, added, payments[at].receipt_id)
+  shares_are_own(earlier, added, receipts[at].receipt_id)
 
-  prove every i in 0..at { pays_in_turn(earlier + added, charges, payments, i) } by {
-    earlier_turn_stands(charges, payments, i, earlier, earlier + added)
+  prove every i in 0..at { pays_in_turn(earlier + added, charges, receipts, i) } by {
+    earlier_turn_stands(charges, receipts, i, earlier, earlier + added)
   }
 
   prove every charge in charges {
-    paid_by_all(earlier + added, payments[..at], charge.line_id) == paid_on(earlier, charge.line_id)
+    paid_by_all(earlier + added, receipts[..at], charge.line_id) == paid_on(earlier, charge.line_id)
   } by {
-    earlier_sums_stand(payments[..at], earlier, earlier + added, charge.line_id)
+    earlier_sums_stand(receipts[..at], earlier, earlier + added, charge.line_id)
   }
 }
 
-// The shares are those of the first `count` payments.
-spec fn have_paid(shares: [Share], charges: [Charge], payments: [Payment], count: Int) -> Bool {
-  0 <= count <= payments.size
-    and every i in 0..count { pays_in_turn(shares, charges, payments, i) }
-    and every i in count..payments.size {
-      every share in shares { share.receipt_id != payments[i].receipt_id }
+// The shares are those of the first `count` receipts.
+spec fn have_paid(shares: [Share], charges: [Charge], receipts: [KeptReceipt], count: Int) -> Bool {
+  0 <= count <= receipts.size
+    and every i in 0..count { pays_in_turn(shares, charges, receipts, i) }
+    and every i in count..receipts.size {
+      every share in shares { share.receipt_id != receipts[i].receipt_id }
     }
     and every charge in charges {
-      paid_by_all(shares, payments[..count], charge.line_id) == paid_on(shares, charge.line_id)
+      paid_by_all(shares, receipts[..count], charge.line_id) == paid_on(shares, charge.line_id)
     }
 }
 
-// Whether a payment pays in its turn depends only on what its shares, and the earlier ones', add up
+// Whether a receipt pays in its turn depends only on what its shares, and the earlier ones', add up
 // to.
 pub proof fn turns_follow_sums(
   charges: [Charge],
-  payments: [Payment],
+  receipts: [KeptReceipt],
   first: [Share],
   second: [Share],
 ) {
   require every id: Int { is_alike_for(first, second, id) }
-  claim every at in 0..payments.size {
-    pays_in_turn(first, charges, payments, at) == pays_in_turn(second, charges, payments, at)
+  claim every at in 0..receipts.size {
+    pays_in_turn(first, charges, receipts, at) == pays_in_turn(second, charges, receipts, at)
   } by {
-    earlier_turn_stands(charges, payments, at, first, second)
+    earlier_turn_stands(charges, receipts, at, first, second)
   }
 }
 
-pub proof fn turns_keep_order(shares: [Share], charges: [Charge], payments: [Payment]) {
-  require every at in 0..payments.size { pays_in_turn(shares, charges, payments, at) }
-  claim is_paid_in_order(shares, payments)
+pub proof fn turns_keep_order(shares: [Share], charges: [Charge], receipts: [KeptReceipt]) {
+  require every at in 0..receipts.size { pays_in_turn(shares, charges, receipts, at) }
+  claim is_paid_in_order(shares, receipts)
 }
 
-pub proof fn each_is_kept(payments: [Payment]) {
-  require has_distinct_receipts(payments)
-  claim every payment in payments {
-    kept_from(payments, payment.receipt_id) == payment.amount.units
+pub proof fn each_is_kept(receipts: [KeptReceipt]) {
+  require has_distinct_receipts(receipts)
+  claim every receipt in receipts {
+    kept_from(receipts, receipt.receipt_id) == receipt.amount.units
   }
 
   claim every id: Int {
-    kept_from(payments, id) == 0 or any payment in payments { payment.receipt_id == id }
+    kept_from(receipts, id) == 0 or any receipt in receipts { receipt.receipt_id == id }
   }
 }
 
-// Up to a day, the shares are those of the payments that had come by then.
-pub proof fn later_payments_only_add(
+// Up to a day, the shares are those of the receipts that had come by then.
+pub proof fn later_receipts_only_add(
   charges: [Charge],
-  payments: [Payment],
-  earlier: [Payment],
+  receipts: [KeptReceipt],
+  earlier: [KeptReceipt],
   day: Date,
 ) {
-  require earlier.size <= payments.size
-  require every i in 0..earlier.size { earlier[i] == payments[i] }
-  require every i in 0..payments.size { (payments[i].received_on <= day) == (i < earlier.size) }
-  require spread(charges, payments) returns _ and spread(charges, earlier) returns _
-  claim are_shares_by(day, spread(charges, payments), spread(charges, earlier))
+  require earlier.size <= receipts.size
+  require every i in 0..earlier.size { earlier[i] == receipts[i] }
+  require every i in 0..receipts.size { (receipts[i].received_on <= day) == (i < earlier.size) }
+  require spread(charges, receipts) returns _ and spread(charges, earlier) returns _
+  claim are_shares_by(day, spread(charges, receipts), spread(charges, earlier))
 
-  same_passes(charges, payments, earlier, day)
-  sums_of_the_earlier(day, spread(charges, payments), spread(charges, earlier))
+  same_passes(charges, receipts, earlier, day)
+  sums_of_the_earlier(day, spread(charges, receipts), spread(charges, earlier))
 }
 
-proof fn same_passes(charges: [Charge], payments: [Payment], earlier: [Payment], day: Date) {
-  require earlier.size <= payments.size
-  require every i in 0..earlier.size { earlier[i] == payments[i] }
-  require every i in 0..payments.size { (payments[i].received_on <= day) == (i < earlier.size) }
-  require spread(charges, payments) returns _ and spread(charges, earlier) returns _
-  claim up_to(spread(charges, payments), day) == spread(charges, earlier)
+proof fn same_passes(
+  charges: [Charge],
+  receipts: [KeptReceipt],
+  earlier: [KeptReceipt],
+  day: Date,
+) {
+  require earlier.size <= receipts.size
+  require every i in 0..earlier.size { earlier[i] == receipts[i] }
+  require every i in 0..receipts.size { (receipts[i].received_on <= day) == (i < earlier.size) }
+  require spread(charges, receipts) returns _ and spread(charges, earlier) returns _
+  claim up_to(spread(charges, receipts), day) == spread(charges, earlier)
 
   prove every i in 0..earlier.size + 1 {
-    spread.given(charges, payments).after(i).lines == spread.given(charges, earlier).after(i).lines
-      and spread.given(charges, payments).after(i).shares
+    spread.given(charges, receipts).after(i).lines == spread.given(charges, earlier).after(i).lines
+      and spread.given(charges, receipts).after(i).shares
         == spread.given(charges, earlier).after(i).shares
   }
 
   prove up_to(spread(charges, earlier), day) == spread(charges, earlier)
-  prove every i in earlier.size..payments.size + 1 {
-    up_to(spread.given(charges, payments).after(i).shares, day) == spread(charges, earlier)
+  prove every i in earlier.size..receipts.size + 1 {
+    up_to(spread.given(charges, receipts).after(i).shares, day) == spread(charges, earlier)
   }
 }
 

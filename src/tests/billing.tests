@@ -88,7 +88,7 @@ test "a deposit is due until it's received, and only then creates tax" {
   })
 }
 
-test "a payment on a quote is carried onto the invoice, at the invoice's rates" {
+test "a receipt on a quote is carried onto the invoice, at the invoice's rates" {
   with_server(() => {
     (bo, job) = (add_person("bo", "bookkeeper"), add_job())
     _ = quote(job, [("100", "20")])

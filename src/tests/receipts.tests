@@ -151,7 +151,7 @@ test "a receipt that's refunded on its own day is left with no tax on any day" {
 
 // ## Races and failures
 
-test "payments and a credit that come at once collect the invoice's tax exactly" {
+test "receipts and a credit that come at once collect the invoice's tax exactly" {
   with_server(() => {
     ((bo, _), job) = (open_books(months_of_2027), add_job())
     _ = invoice(job, [("100", "20"), ("80", "7")])

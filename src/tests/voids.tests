@@ -48,7 +48,7 @@ test "voiding each document in turn takes a job back to where it was" {
   })
 }
 
-test "a payment that bounces takes its tax back, and money that was held pays in its place" {
+test "a receipt that bounces takes its tax back, and money that was held pays in its place" {
   with_server(() => {
     ((bo, cy), job) = (open_books(months_of_2027), add_job())
     _ = invoice(job, [("100", "20")])
