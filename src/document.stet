@@ -95,7 +95,12 @@ pub data DraftLine is Row {
 pub data Item is Json { description: Label, net: Price, rate: Rate }
 
 pub fn Item.taxed(self) -> DraftLine {
-  DraftLine { description: @description, rate: @rate, net: @net, tax: money.tax_on(@net, @rate) }
+  DraftLine {
+    description: @description,
+    rate: @rate,
+    net: @net,
+    tax: money.tax_at_rate(@net, @rate),
+  }
 }
 
 // A line of a credit, as the owner enters it.

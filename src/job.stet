@@ -599,7 +599,7 @@ fn tax_to_credit(charge: Charge, rate: Rate, net: Amount) -> Money? {
   if net > left { return none }
 
   // Voiding an earlier credit can leave a line off by more than a tiny credit could make up.
-  max(min(charge.tax - money.tax_on(left - net, rate), net), 0)
+  max(min(charge.tax - money.tax_at_rate(left - net, rate), net), 0)
 }
 
 pub fn Job.draft_write_off(self, date: NewDate, note: Str, amount: Amount) -> Draft {

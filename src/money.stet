@@ -18,7 +18,7 @@ pub spec fn is_at_rate(tax: Int, net: Int, rate: Percent) -> Bool {
 }
 
 // Returns the tax on a price, to the nearest cent. Half a cent goes up.
-pub fn tax_on(net: Price, rate: Rate) -> Money {
+pub fn tax_at_rate(net: Price, rate: Rate) -> Money {
   claim 0 <= result <= net
   claim is_at_rate(result.units, net.units, rate)
 
@@ -41,5 +41,8 @@ pub fn tax_on_part(tax: Money, part: Money, whole: Money) -> Money {
   tax.mul_div(part.units, whole.units, :half_up) else never
 }
 
-expect tax_on(100.00, 8.875) == 8.88 and tax_on(0.02, 20) == 0 and tax_on(0.10, 5) == 0.01
+expect tax_at_rate(100.00, 8.875) == 8.88
+  and tax_at_rate(0.02, 20) == 0
+  and tax_at_rate(0.10, 5) == 0.01
+
 expect tax_on_part(20, 40, 120) == 6.67 and tax_on_part(0, 0, 0) == 0

@@ -48,18 +48,18 @@ pub fn spread(charges: [Charge], receipts: [KeptReceipt]) -> List<Share> {
   claim every share in result { is_charged(charges, share.line_id) }
   claim every share in result { is_from(receipts, share) }
 
-  var lines = charges.map(charge => Line { charge, paid: 0 }), shares = List<Share>()
+  var balances = charges.map(charge => ChargeBalance { charge, paid: 0 }), shares = List<Share>()
   for at, receipt in receipts {
-    invariant lines.map(line => line.charge) == charges
-    invariant open_on(lines) == price - gross_in(shares)
+    invariant balances.map(balance => balance.charge) == charges
+    invariant open_on(balances) == price - gross_in(shares)
     invariant gross_in(shares) == min(receipts[..at].sum(each => each.amount.units), price)
-    invariant tax_in(shares) == collected_on(lines)
+    invariant tax_in(shares) == collected_on(balances)
     invariant every share in shares { 0 <= share.tax <= share.gross }
 
     invariant if has_distinct_ids(charges) {
-      every line in lines {
-        paid_on(shares, line.charge.line_id) == line.paid.units
-          and tax_on(shares, line.charge.line_id) == collected(line)
+      every balance in balances {
+        paid_on(shares, balance.charge.line_id) == balance.paid.units
+          and tax_on(shares, balance.charge.line_id) == collected(balance)
       }
     }
 
@@ -70,8 +70,8 @@ pub fn spread(charges: [Charge], receipts: [KeptReceipt]) -> List<Share> {
       have_paid(shares, charges, receipts, at)
     }
 
-    spec before = lines
-    added = pay(edit lines, receipt)
+    spec before = balances
+    added = pay(edit balances, receipt)
     prove open_on(before) == left_after(charges, receipts[..at])
     prove if has_distinct_ids(charges) and has_distinct_receipts(receipts) {
       have_paid(shares + added, charges, receipts, at + 1)
@@ -94,78 +94,79 @@ pub fn spread(charges: [Charge], receipts: [KeptReceipt]) -> List<Share> {
     shares.append(added)
   }
 
-  proof tax_is_reached(lines)
+  proof tax_is_reached(balances)
   shares
 }
 
-type Line { charge: Charge, paid: Money } where 0 <= paid <= charge.gross
+// A charge, and how much of it the receipts so far have paid.
+type ChargeBalance { charge: Charge, paid: Money } where 0 <= paid <= charge.gross
 
-fn Line.open(self) -> Money { @charge.gross - @paid }
+fn ChargeBalance.open(self) -> Money { @charge.gross - @paid }
 
 // Divides one receipt among the lines, in proportion to what's open on each.
-fn pay(edit lines: List<Line>, receipt: KeptReceipt) -> List<Share> {
-  claim lines.map(line => line.charge) == (old lines).map(line => line.charge)
-  claim gross_in(result) == min(receipt.amount.units, open_on(old lines))
-  claim open_on(lines) == open_on(old lines) - gross_in(result)
-  claim collected_on(lines) == collected_on(old lines) + tax_in(result)
+fn pay(edit balances: List<ChargeBalance>, receipt: KeptReceipt) -> List<Share> {
+  claim balances.map(balance => balance.charge) == (old balances).map(balance => balance.charge)
+  claim gross_in(result) == min(receipt.amount.units, open_on(old balances))
+  claim open_on(balances) == open_on(old balances) - gross_in(result)
+  claim collected_on(balances) == collected_on(old balances) + tax_in(result)
   claim every share in result { 0 <= share.tax <= share.gross }
   claim every share in result {
-    is_charged((old lines).map(line => line.charge), share.line_id)
+    is_charged((old balances).map(balance => balance.charge), share.line_id)
   }
 
   claim every id: Int {
     paid_from(result, id) == if id == receipt.receipt_id { gross_in(result) } else { 0 }
   }
 
-  claim if has_distinct_ids((old lines).map(line => line.charge)) {
-    every i in 0..lines.size { is_explained_by(result, (old lines)[i], lines[i]) }
+  claim if has_distinct_ids((old balances).map(balance => balance.charge)) {
+    every i in 0..balances.size { is_explained_by(result, (old balances)[i], balances[i]) }
   }
 
   claim every share in result { share.receipt_id == receipt.receipt_id }
   claim every share in result { share.effective_on == receipt.received_on }
-  claim every i, line in old lines {
+  claim every i, balance in old balances {
     is_in_proportion(
-      lines[i].paid.units - line.paid.units,
+      balances[i].paid.units - balance.paid.units,
       gross_in(result),
-      line.charge.gross.units - line.paid.units,
-      open_on(old lines),
+      balance.charge.gross.units - balance.paid.units,
+      open_on(old balances),
     )
   }
 
-  open = lines.map(line => line.open().units)
+  open = balances.map(balance => balance.open().units)
   amount = min(receipt.amount, Money.units(open.sum()))
   if amount == 0 { return [] }
 
   parts = amount.split_by_weights(open) else never
   prove every i in 0..parts.size { 0 <= parts[i].units <= open[i] }
   prove every i in 0..parts.size {
-    is_in_proportion(parts[i].units, amount.units, open[i], open_on(lines))
+    is_in_proportion(parts[i].units, amount.units, open[i], open_on(balances))
   }
 
   var shares = List<Share>()
   for at, gross in parts {
-    invariant lines.size == parts.size
-    invariant every i in 0..lines.size { lines[i].charge == (old lines)[i].charge }
-    invariant every i in at..lines.size { lines[i] == (old lines)[i] }
-    invariant every i in 0..at { lines[i].paid == (old lines)[i].paid + parts[i] }
+    invariant balances.size == parts.size
+    invariant every i in 0..balances.size { balances[i].charge == (old balances)[i].charge }
+    invariant every i in at..balances.size { balances[i] == (old balances)[i] }
+    invariant every i in 0..at { balances[i].paid == (old balances)[i].paid + parts[i] }
     invariant every share in shares { share.receipt_id == receipt.receipt_id }
     invariant every share in shares { share.effective_on == receipt.received_on }
     invariant gross_in(shares) == parts[..at].sum(part => part.units)
-    invariant open_on(lines) == open_on(old lines) - gross_in(shares)
-    invariant collected_on(lines) == collected_on(old lines) + tax_in(shares)
+    invariant open_on(balances) == open_on(old balances) - gross_in(shares)
+    invariant collected_on(balances) == collected_on(old balances) + tax_in(shares)
     invariant every share in shares { 0 <= share.tax <= share.gross }
 
     invariant every id: Int {
       paid_from(shares, id) == if id == receipt.receipt_id { gross_in(shares) } else { 0 }
     }
 
-    invariant if has_distinct_ids((old lines).map(line => line.charge)) {
-      every i in 0..lines.size { is_explained_by(shares, (old lines)[i], lines[i]) }
+    invariant if has_distinct_ids((old balances).map(balance => balance.charge)) {
+      every i in 0..balances.size { is_explained_by(shares, (old balances)[i], balances[i]) }
     }
 
     if gross == 0 { continue }
-    tax = lines[at].pay(gross)
-    line_id = lines[at].charge.line_id
+    tax = balances[at].pay(gross)
+    line_id = balances[at].charge.line_id
     shares.push(Share {
       receipt_id: receipt.receipt_id,
       line_id,
@@ -180,7 +181,7 @@ fn pay(edit lines: List<Line>, receipt: KeptReceipt) -> List<Share> {
 
 // Returns the tax that `amount` collects. Rounding the line's running total, and not each receipt's
 // part, keeps the errors from adding up.
-fn Line.pay(edit self, amount: Money) -> Money {
+fn ChargeBalance.pay(edit self, amount: Money) -> Money {
   proved require 0 <= amount <= @charge.gross - @paid
   claim @charge == old @charge and @paid == old @paid + amount
   claim result.units == collected(self) - collected(old self)
@@ -356,21 +357,23 @@ pub spec fn is_in_step(charge: Charge, paid: Int, tax: Int) -> Bool {
     and tax == money.exact_tax_on_part(charge.tax.units, paid, charge.gross.units)
 }
 
-spec fn is_explained_by(shares: [Share], before: Line, after: Line) -> Bool {
+spec fn is_explained_by(shares: [Share], before: ChargeBalance, after: ChargeBalance) -> Bool {
   paid_on(shares, before.charge.line_id) == after.paid.units - before.paid.units
     and tax_on(shares, before.charge.line_id) == collected(after) - collected(before)
 }
 
-spec fn collected(line: Line) -> Int {
-  claim 0 <= result <= line.charge.tax.units
-  claim if line.paid == 0 { result == 0 }
-  claim if line.paid == line.charge.gross { result == line.charge.tax.units }
+spec fn collected(balance: ChargeBalance) -> Int {
+  claim 0 <= result <= balance.charge.tax.units
+  claim if balance.paid == 0 { result == 0 }
+  claim if balance.paid == balance.charge.gross { result == balance.charge.tax.units }
 
-  money.exact_tax_on_part(line.charge.tax.units, line.paid.units, line.charge.gross.units)
+  money.exact_tax_on_part(balance.charge.tax.units, balance.paid.units, balance.charge.gross.units)
 }
 
-spec fn collected_on(lines: [Line]) -> Int { lines.sum(line => collected(line)) }
+spec fn collected_on(balances: [ChargeBalance]) -> Int {
+  balances.sum(balance => collected(balance))
+}
 
-spec fn open_on(lines: [Line]) -> Int {
-  lines.sum(line => line.charge.gross.units - line.paid.units)
+spec fn open_on(balances: [ChargeBalance]) -> Int {
+  balances.sum(balance => balance.charge.gross.units - balance.paid.units)
 }

@@ -1,10 +1,10 @@
 // Lemmas for the claims of `spread`.
 part of spread
 
-proof fn tax_is_reached(lines: [Line]) {
-  claim collected_on(lines) <= lines.sum(line => line.charge.tax.units)
-  claim if open_on(lines) == 0 {
-    collected_on(lines) == lines.sum(line => line.charge.tax.units)
+proof fn tax_is_reached(balances: [ChargeBalance]) {
+  claim collected_on(balances) <= balances.sum(balance => balance.charge.tax.units)
+  claim if open_on(balances) == 0 {
+    collected_on(balances) == balances.sum(balance => balance.charge.tax.units)
   }
 }
 
@@ -176,7 +176,8 @@ proof fn same_passes(
   claim up_to(spread(charges, receipts), day) == spread(charges, earlier)
 
   prove every i in 0..earlier.size + 1 {
-    spread.given(charges, receipts).after(i).lines == spread.given(charges, earlier).after(i).lines
+    spread.given(charges, receipts).after(i).balances
+        == spread.given(charges, earlier).after(i).balances
       and spread.given(charges, receipts).after(i).shares
         == spread.given(charges, earlier).after(i).shares
   }
