@@ -76,15 +76,15 @@ pub fn Job.kept(self, receipt: Paper) -> Int {
   receipt.cents - @all(:refund).filter(paper => paper.about == receipt.id).sum(paper => paper.cents)
 }
 
-// Each line gets its part rounded down, and the odd cents go to those that lost the most by that.
+// Each line gets its cents rounded down, and the odd cents go to those that lost the most by that.
 fn divide(cents: Int, open: [Int]) -> List<Int> {
   whole = open.sum()
   if cents >= whole { return copy open }
-  var parts = open.map(each => cents * each / whole)
+  var amounts = open.map(each => cents * each / whole)
   losers = List.filled_by(open.size, at => at).sorted_by(at => -(cents * open[at] % whole))
-  odd = cents - parts.sum()
-  for at in losers[..odd] { parts[at] += 1 }
-  parts
+  odd = cents - amounts.sum()
+  for at in losers[..odd] { amounts[at] += 1 }
+  amounts
 }
 
 pub fn Job.is_lowered(self, id: Int) -> Bool { @papers.any(paper => paper.about == id) }
@@ -105,7 +105,7 @@ pub fn Job.as_of(self, day: Int) -> Job {
 }
 
 // What one receipt pays of one line.
-pub data Part {
+pub data Share {
   receipt: Int,
   first_receipt: Int,
   payment: Int?,
@@ -116,16 +116,16 @@ pub data Part {
   tax: Int,
 }
 
-pub fn Job.parts(self) -> List<Part> {
+pub fn Job.shares(self) -> List<Share> {
   lines = @lines()
-  var paid = List.filled(lines.size, 0), parts = List<Part>()
+  var paid = List.filled(lines.size, 0), shares = List<Share>()
   for receipt in @all(:receipt).sorted_by(paper => (paper.day, paper.id)) {
     open = List.filled_by(lines.size, at => lines[at].net + lines[at].tax - paid[at])
     for at, cents in divide(@kept(receipt), open) {
       (line, gross) = (lines[at], lines[at].net + lines[at].tax)
       tax = nearest(line.tax * (paid[at] + cents), gross) - nearest(line.tax * paid[at], gross)
       paid[at] += cents
-      parts.push(Part {
+      shares.push(Share {
         receipt: receipt.id,
         first_receipt: receipt.origin else receipt.id,
         payment: receipt.payment,
@@ -138,7 +138,7 @@ pub fn Job.parts(self) -> List<Part> {
     }
   }
 
-  parts
+  shares
 }
 
 // ## The business
@@ -151,7 +151,7 @@ pub data Entry {
   effective_on: Int,
   booked_on: Int,
   is_correction: Bool,
-  part: Part,
+  share: Share,
 }
 
 pub data Books { jobs: List<Job>, periods: List<Period> = [], entries: List<Entry> = [] }
@@ -161,33 +161,40 @@ pub fn Books.period_of(self, day: Int) -> Period? {
 }
 
 // Gives the job at `at` these papers. Then it goes through the days, and adds whatever makes the
-// entries up to each come to the job's parts as of that day.
+// entries up to each come to the job's shares as of that day.
 pub fn Books.change(edit self, at: Int, cause: Int, take papers: List<Paper>) {
   days = Set.of((@jobs[at].papers + papers).map(paper => paper.day)).keys().sorted()
   @jobs[at].papers = papers
   job = copy @jobs[at]
   for day in days {
     reported = @entries.filter(entry => entry.job == job.id and entry.effective_on <= day)
-    for part in changes(reported.map(entry => entry.part), job.as_of(day).parts()) {
+    for share in changes(reported.map(entry => entry.share), job.as_of(day).shares()) {
       var booked_on = day
       while @period_of(booked_on) is some(period) and period.is_closed { booked_on += 1 }
       is_correction = @period_of(day) is some(own) and own.is_closed
-      @entries.push(Entry { job: job.id, cause, effective_on: day, booked_on, is_correction, part })
+      @entries.push(Entry {
+        job: job.id,
+        cause,
+        effective_on: day,
+        booked_on,
+        is_correction,
+        share,
+      })
     }
   }
 }
 
-fn changes(before: List<Part>, after: List<Part>) -> List<Part> {
-  var sums = Map<(Int, Int), Part>()
-  for (sign, parts) in [(-1, before), (1, after)] {
-    for part in parts {
-      edit sum = sums.get_or_insert((part.receipt, part.line), Part { ..part, net: 0, tax: 0 })
-      sum.net += sign * part.net
-      sum.tax += sign * part.tax
+fn changes(before: List<Share>, after: List<Share>) -> List<Share> {
+  var sums = Map<(Int, Int), Share>()
+  for (sign, shares) in [(-1, before), (1, after)] {
+    for share in shares {
+      edit sum = sums.get_or_insert((share.receipt, share.line), Share { ..share, net: 0, tax: 0 })
+      sum.net += sign * share.net
+      sum.tax += sign * share.tax
     }
   }
 
-  sums.values().filter(part => part.net != 0 or part.tax != 0)
+  sums.values().filter(share => share.net != 0 or share.tax != 0)
 }
 
 pub fn Books.add(edit self, at: Int, take paper: Paper) {
@@ -208,14 +215,14 @@ pub fn Books.split(self, customer: Int, cents: Int) -> List<(Int, Int)> {
   write_offs = own.map(at => (at, @jobs[at].written_off())).filter(debt => debt.1 > 0)
   (last, _) = (dues.last() else write_offs.last()) else return []
 
-  var shares = List.filled(@jobs.size, 0), left = cents
+  var amounts = List.filled(@jobs.size, 0), left = cents
   for (at, most) in dues + write_offs + [(last, cents)] {
-    share = min(left, most)
-    shares[at] += share
-    left -= share
+    paid = min(left, most)
+    amounts[at] += paid
+    left -= paid
   }
 
-  own.map(at => (at, shares[at])).filter(part => part.1 > 0)
+  own.map(at => (at, amounts[at])).filter(part => part.1 > 0)
 }
 
 // Returns each paper that passes `test`, with its job's position.

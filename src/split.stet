@@ -29,11 +29,12 @@ pub fn refuse_bad_parts(amount: Amount, parts: [Part]) {
 pub data Unpaid is Row { job_id: Int, due: Money, written_off: Money }
   where due >= 0 and written_off >= 0 and (due > 0 or written_off > 0)
 
-// Returns a part for each of `jobs` that gets a share of the money, in the same order.
+// Returns a part for each of `jobs` that gets some of the money, in the same order.
 pub fn in_turn(amount: Amount, jobs: [Unpaid]) -> List<Part> {
-  claim fails == (jobs.is_empty() or shares_of(amount, jobs).count(each => each.amount > 0) > 50)
+  claim fails
+    == (jobs.is_empty() or possible_parts(amount, jobs).count(each => each.amount > 0) > 50)
   claim if succeeds {
-    result == shares_of(amount, jobs).filter_map(each => each.as_part())
+    result == possible_parts(amount, jobs).filter_map(each => each.as_part())
   }
 
   // No cent is made or lost.
@@ -52,9 +53,9 @@ pub fn in_turn(amount: Amount, jobs: [Unpaid]) -> List<Part> {
     fail error.conflict("nothing is due or written off", code: "nothing_to_pay")
   }
 
-  shares = shares_of(amount, jobs)
-  parts = shares.filter_map(each => each.as_part())
-  proof parts_add_up(shares)
+  possible = possible_parts(amount, jobs)
+  parts = possible.filter_map(each => each.as_part())
+  proof parts_add_up(possible)
   if parts.size > max_parts {
     fail error.conflict("that would pay over {max_parts} jobs", code: "too_many_jobs")
   }
@@ -62,24 +63,26 @@ pub fn in_turn(amount: Amount, jobs: [Unpaid]) -> List<Part> {
   parts
 }
 
-data Share { job_id: Int, amount: Price }
+// What one job would get. Unlike a `Part`, it may be nothing, and then the job gets no part.
+data PossiblePart { job_id: Int, amount: Price }
 
-fn Share.as_part(self) -> Part? {
+fn PossiblePart.as_part(self) -> Part? {
   claim (result is none) == (@amount == 0)
   claim if result is some(part) { part.job_id == @job_id and part.amount == @amount }
 
   if @amount > 0 { Part { job_id: @job_id, amount: @amount } } else { none }
 }
 
-proof fn parts_add_up(shares: [Share]) {
-  claim cents_in(shares.filter_map(each => each.as_part())) == shares.sum(each => each.amount.units)
+proof fn parts_add_up(possible: [PossiblePart]) {
+  claim cents_in(possible.filter_map(each => each.as_part()))
+    == possible.sum(each => each.amount.units)
 
-  if not shares.is_empty() { parts_add_up(shares[..shares.size - 1]) }
+  if not possible.is_empty() { parts_add_up(possible[..possible.size - 1]) }
 }
 
 // Pays what's due on each job in turn, and then what's written off. What's left over goes to the
 // last that had something due, or else to the last of all.
-fn shares_of(amount: Amount, jobs: [Unpaid]) -> List<Share> {
+fn possible_parts(amount: Amount, jobs: [Unpaid]) -> List<PossiblePart> {
   require not jobs.is_empty()
   claim result.sum(each => each.amount.units) == amount.units
   claim result.size == jobs.size and every i, job in jobs {
@@ -90,34 +93,34 @@ fn shares_of(amount: Amount, jobs: [Unpaid]) -> List<Share> {
           + if takes_rest(jobs, i) { left_over(amount, jobs) } else { 0 }
   }
 
-  var shares = List<Share>(), left: Price = amount
+  var possible = List<PossiblePart>(), left: Price = amount
   for at, job in jobs {
-    invariant shares.size == at and left.units == max(amount.units - cents_due(jobs[..at]), 0)
-    invariant shares.sum(each => each.amount.units) + left.units == amount.units
+    invariant possible.size == at and left.units == max(amount.units - cents_due(jobs[..at]), 0)
+    invariant possible.sum(each => each.amount.units) + left.units == amount.units
 
     paid = min(left, job.due)
-    shares.push(Share { job_id: job.job_id, amount: paid })
+    possible.push(PossiblePart { job_id: job.job_id, amount: paid })
     left -= paid
   }
 
   for at, job in jobs {
     invariant left.units == max(amount.units - cents_due(jobs) - cents_written_off(jobs[..at]), 0)
-    invariant shares.sum(each => each.amount.units) + left.units == amount.units
+    invariant possible.sum(each => each.amount.units) + left.units == amount.units
     invariant every i in 0..jobs.size {
-      shares[i].job_id == jobs[i].job_id
-        and shares[i].amount.units
+      possible[i].job_id == jobs[i].job_id
+        and possible[i].amount.units
           == toward_due(amount, jobs, i)
             + if i < at { toward_written_off(amount, jobs, i) } else { 0 }
     }
 
     paid = min(left, job.written_off)
-    shares[at].amount += paid
+    possible[at].amount += paid
     left -= paid
   }
 
   last = jobs.find_last_where(job => job.due > 0) else (jobs.size - 1)
-  shares[last].amount += left
-  shares
+  possible[last].amount += left
+  possible
 }
 
 // ## Terms for the claims, in cents

@@ -137,21 +137,21 @@ fn pay(edit balances: List<ChargeBalance>, receipt: KeptReceipt) -> List<Share> 
   amount = min(receipt.amount, Money.units(open.sum()))
   if amount == 0 { return [] }
 
-  parts = amount.split_by_weights(open) else never
-  prove every i in 0..parts.size { 0 <= parts[i].units <= open[i] }
-  prove every i in 0..parts.size {
-    is_in_proportion(parts[i].units, amount.units, open[i], open_on(balances))
+  amounts = amount.split_by_weights(open) else never
+  prove every i in 0..amounts.size { 0 <= amounts[i].units <= open[i] }
+  prove every i in 0..amounts.size {
+    is_in_proportion(amounts[i].units, amount.units, open[i], open_on(balances))
   }
 
   var shares = List<Share>()
-  for at, gross in parts {
-    invariant balances.size == parts.size
+  for at, gross in amounts {
+    invariant balances.size == amounts.size
     invariant every i in 0..balances.size { balances[i].charge == (old balances)[i].charge }
     invariant every i in at..balances.size { balances[i] == (old balances)[i] }
-    invariant every i in 0..at { balances[i].paid == (old balances)[i].paid + parts[i] }
+    invariant every i in 0..at { balances[i].paid == (old balances)[i].paid + amounts[i] }
     invariant every share in shares { share.receipt_id == receipt.receipt_id }
     invariant every share in shares { share.effective_on == receipt.received_on }
-    invariant gross_in(shares) == parts[..at].sum(part => part.units)
+    invariant gross_in(shares) == amounts[..at].sum(each => each.units)
     invariant open_on(balances) == open_on(old balances) - gross_in(shares)
     invariant collected_on(balances) == collected_on(old balances) + tax_in(shares)
     invariant every share in shares { 0 <= share.tax <= share.gross }

@@ -122,7 +122,7 @@ pub fn pay(
   date: Str = "2026-03-05",
   customer: Int = ann,
 ) -> Reply {
-  items = parts.map(((job, share)) => "\{\"job_id\":{job},\"amount\":{share}}").join(",")
+  items = parts.map(((job, part)) => "\{\"job_id\":{job},\"amount\":{part}}").join(",")
   by.post(
     "/customers/{customer}/payments",
     "\{\"date\":\"{date}\",\"amount\":{amount},\"note\":\"Check\",\"parts\":[{items}]}",

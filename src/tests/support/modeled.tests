@@ -19,10 +19,10 @@ pub fn get<T: Json + Owned>(path: Str) -> T {
 fn amounts_of(entries: [model.Entry]) -> Flat<Amounts> {
   corrections = entries.filter(entry => entry.is_correction)
   Flat(Amounts {
-    net: Money.units(entries.sum(entry => entry.part.net)),
-    tax: Money.units(entries.sum(entry => entry.part.tax)),
-    corrected_net: Money.units(corrections.sum(entry => entry.part.net)),
-    corrected_tax: Money.units(corrections.sum(entry => entry.part.tax)),
+    net: Money.units(entries.sum(entry => entry.share.net)),
+    tax: Money.units(entries.sum(entry => entry.share.tax)),
+    corrected_net: Money.units(corrections.sum(entry => entry.share.net)),
+    corrected_tax: Money.units(corrections.sum(entry => entry.share.tax)),
   })
 }
 
@@ -30,7 +30,7 @@ pub fn expect_reports_as_modeled(books: Books) {
   for period in books.periods {
     entries = books.entries_in(period)
     by_rate = rates.filter_map(rate => {
-      own = entries.filter(entry => entry.part.rate == rate)
+      own = entries.filter(entry => entry.share.rate == rate)
       if own.is_empty() { return none }
       RateAmounts { rate: Percent.units(rate), amounts: amounts_of(own) }
     })
@@ -77,24 +77,24 @@ pub fn listed_at(path: Str) -> List<Listed> {
 
 fn as_listed(books: Books, entries: [model.Entry]) -> List<Listed> {
   listed = entries.map(entry => {
-    part = entry.part
+    share = entry.share
     own_period = books.period_of(entry.effective_on).map(period => period.id)
     Listed {
       cause_id: entry.cause,
-      receipt_id: part.receipt,
-      line_id: part.line,
+      receipt_id: share.receipt,
+      line_id: share.line,
       job_id: entry.job,
-      first_receipt_id: part.first_receipt,
-      payment_id: part.payment,
-      received_on: Date.from_day_number(part.received_on),
+      first_receipt_id: share.first_receipt,
+      payment_id: share.payment,
+      received_on: Date.from_day_number(share.received_on),
       effective_on: Date.from_day_number(entry.effective_on),
       booked_on: Date.from_day_number(entry.booked_on),
       period_id: books.period_of(entry.booked_on).map(period => period.id),
       corrects_period_id: if entry.is_correction { own_period } else { none },
-      rate: Percent.units(part.rate),
-      net: Money.units(part.net),
-      tax: Money.units(part.tax),
-      gross: Money.units(part.net + part.tax),
+      rate: Percent.units(share.rate),
+      net: Money.units(share.net),
+      tax: Money.units(share.tax),
+      gross: Money.units(share.net + share.tax),
     }
   })
 
@@ -118,7 +118,7 @@ pub fn expect_balance_as_modeled(job: model.Job) {
     job.total(),
     job.lines().sum(line => line.tax),
     paid,
-    job.parts().sum(part => part.tax),
+    job.shares().sum(share => share.tax),
     job.received() - paid,
     job.due(),
     job.written_off(),
