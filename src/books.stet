@@ -176,10 +176,8 @@ pub fn refuse_future(date: Date) {
 }
 
 fn is_too_large(edit tx: Tx, job: Job) -> Bool {
-  // Without these, the limits on lines and receipts keep it well under.
-  if not job.documents.any(each => each.stands_as_outflow() or each.stands_as(:credit)) {
-    return false
-  }
+  // Without one, the limits on lines and receipts keep it well under.
+  if not job.has_adjustment() { return false }
 
   priced = job.documents.filter(each => each.stands_as(:quote) or each.stands_as(:invoice))
   counts = tx.all<Int>("""

@@ -14,21 +14,26 @@ pub type Note = Text where it.char_count() <= 1000
 // An earlier year is a typing mistake. A document that's already stored may have one.
 pub type NewDate = Date where it.year >= 2000, "is before 2000-01-01"
 
-// A kind that lowers the document that it refers to would mean nothing without that one.
-pub table Kind | voider: Role? | lowers: Bool {
-  quote        | :owner        | false
-  deposit      | :owner        | false
-  invoice      | :owner        | false
-  credit       | :owner        | true
-  write_off    | :owner        | true
-  receipt      | :bookkeeper   | false
-  refund       | :bookkeeper   | true
-  transfer     | :bookkeeper   | true
-  void         | none          | false
+// A kind that lowers the document that it refers to would mean nothing without that one. An
+// adjustment changes what earlier receipts pay, from its own date. The database's check on an
+// entry's day lists those kinds too.
+pub table Kind | voider: Role? | lowers: Bool | is_adjustment: Bool {
+  quote        | :owner        | false        | false
+  deposit      | :owner        | false        | false
+  invoice      | :owner        | false        | false
+  credit       | :owner        | true         | true
+  write_off    | :owner        | true         | false
+  receipt      | :bookkeeper   | false        | false
+  refund       | :bookkeeper   | true         | true
+  transfer     | :bookkeeper   | true         | true
+  void         | none          | false        | false
 }
 
 pub Kind is Json
 pub Kind is Row
+
+pub const adjustment_kinds: List<Kind> = Kind.all.filter(kind => kind.is_adjustment)
+pub const outflow_kinds: List<Kind> = Kind.all.filter(kind => kind.is_outflow())
 
 pub data Document is Json, Row {
   id: Id<Documents>,
@@ -53,6 +58,8 @@ pub fn Document.stands_as(self, kind: Kind) -> Bool { @kind == kind and @voided_
 pub fn Kind.is_outflow(self) -> Bool { self is :refund | :transfer }
 
 pub fn Document.stands_as_outflow(self) -> Bool { @kind.is_outflow() and @voided_by is none }
+
+pub fn Document.stands_as_adjustment(self) -> Bool { @kind.is_adjustment and @voided_by is none }
 
 // Whether it's a receipt that a payment or a transfer made, and that's only voided along with that.
 pub fn Document.is_part(self) -> Bool {

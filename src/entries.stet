@@ -51,8 +51,8 @@ fn totals_by_day(edit tx: Tx, job_id: Int) -> List<Stored> {
 
 // Returns what the job's entries add up to, for each receipt, line and effective day.
 pub fn posted(edit tx: Tx, job: Job) -> List<Share> {
-  // Nothing is deferred on a job that's never had one of these, and one column less is quicker.
-  sums = if job.documents.any(each => each.kind.is_outflow() or each.kind == :credit) {
+  // Nothing is deferred on a job that's never had an adjustment, and one column less is quicker.
+  sums = if job.ever_had_adjustment() {
     totals_by_day(edit tx, job.id)
   } else {
     totals(edit tx, job.id).map(total => Stored {

@@ -4,7 +4,10 @@ part proofs/job
 import error
 import time { Date }
 import ./balance { Balance }
-import ./document { CreditItem, Document, Draft, DraftLine, Item, Kind, Line, NewDate }
+import ./document {
+  CreditItem, Document, Draft, DraftLine, Item, Kind, Line, NewDate, adjustment_kinds,
+  outflow_kinds,
+}
 import ./ledger { Settlement, Snapshot, Totals }
 import ./money { Amount, Money, Rate }
 import ./refusal
@@ -206,7 +209,7 @@ fn Job.before(take self, day: Date) -> Job {
 }
 
 fn counts_from_its_date(document: Document) -> Bool {
-  document.stands_as(:receipt) or document.stands_as_outflow() or document.stands_as(:credit)
+  document.stands_as(:receipt) or document.stands_as_adjustment()
 }
 
 // The dates of the documents of these kinds, in order and with none twice.
@@ -230,14 +233,20 @@ fn Job.days_of(self, kinds: [Kind]) -> List<Date> {
     .sorted()
 }
 
-// Only an outflow or a credit can change what earlier receipts pay. Going back from the last takes
+pub fn Job.has_adjustment(self) -> Bool { @documents.any(each => each.stands_as_adjustment()) }
+
+// Unlike `has_adjustment`, this counts one that's voided, since its entries are still in the
+// ledger.
+pub fn Job.ever_had_adjustment(self) -> Bool { @documents.any(each => each.kind.is_adjustment) }
+
+// Returns how the job stood before each day that has an adjustment. Going back from the last takes
 // just one copy of the job.
 fn Job.past(self) -> List<Snapshot> {
-  claim @days_of([:refund, :transfer, :credit]) returns _
-    and result.map(snapshot => snapshot.until) == @days_of([:refund, :transfer, :credit])
+  claim @days_of([:credit, :refund, :transfer]) returns _
+    and result.map(snapshot => snapshot.until) == @days_of([:credit, :refund, :transfer])
   claim every snapshot in result { is_snapshot(snapshot, self) }
 
-  days = @days_of([:refund, :transfer, :credit])
+  days = @days_of(adjustment_kinds)
   if days.is_empty() { return [] }
 
   var job = copy self, past = List<Snapshot>()
@@ -459,8 +468,8 @@ pub fn Job.balance(self, totals: Totals) -> Balance {
 // longest quote or invoice that isn't voided. That can't come back until the credits are voided.
 pub fn Job.size(self, most_lines: Int) -> Int {
   @documents.count(each => each.stands_as(:receipt)) * max(
-    @charges().size * (1 + @days_of([:refund, :transfer, :credit]).size),
-    most_lines * (1 + @days_of([:refund, :transfer]).size),
+    @charges().size * (1 + @days_of(adjustment_kinds).size),
+    most_lines * (1 + @days_of(outflow_kinds).size),
   )
 }
 

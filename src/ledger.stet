@@ -22,8 +22,8 @@ pub data Totals is Json, Row {
 
 pub data Settlement { entries: List<Share>, totals: Totals }
 
-// How a job stood at the end of the day before `until`, when a refund, a transfer or a credit
-// changed it.
+// How a job stood at the end of the day before `until`, when an adjustment changed it. That is a
+// refund, a transfer or a credit.
 pub data Snapshot { charges: List<Charge>, receipts: List<KeptReceipt>, until: Date }
 
 // `past` is how the job stood before it came to these charges and receipts, earliest first.

@@ -91,21 +91,21 @@ spec fn lacks_receipts(then: Job, whole: Job, day: Date) -> Bool {
       == whole.documents.filter(each => not (counts(each, :receipt) and each.date > day))
 }
 
-spec fn is_turn(document: Document) -> Bool { flows_out(document) or counts(document, :credit) }
+spec fn adjusts(document: Document) -> Bool { flows_out(document) or counts(document, :credit) }
 
-proof fn after_the_last_turn(job: Job, then: Job, day: Date) {
+proof fn after_the_last_adjustment(job: Job, then: Job, day: Date) {
   require is_as_of(then, job, day)
   require every each in job.documents {
-    if is_turn(each) { each.date <= day }
+    if adjusts(each) { each.date <= day }
   }
 
   claim lacks_receipts(then, job, day)
 }
 
-proof fn between_turns(job: Job, whole: Job, until: Date, then: Job, day: Date) {
+proof fn between_adjustments(job: Job, whole: Job, until: Date, then: Job, day: Date) {
   require day < until and is_as_of(then, job, day) and is_before(whole, job, until)
   require every each in job.documents {
-    if is_turn(each) { each.date <= day or each.date >= until }
+    if adjusts(each) { each.date <= day or each.date >= until }
   }
 
   claim lacks_receipts(then, whole, day)
@@ -154,10 +154,10 @@ proof fn later_receipts_only_add(whole: Job, then: Job, day: Date) {
   spread.later_receipts_only_add(whole.charges(), whole.kept_receipts(), then.kept_receipts(), day)
 }
 
-proof fn turns_have_snapshots(job: Job) {
+proof fn adjustments_have_snapshots(job: Job) {
   require job.past() returns _
   claim every each in job.documents {
-    if is_turn(each) {
+    if adjusts(each) {
       any snapshot in job.past() { snapshot.until == each.date }
     }
   }
@@ -171,13 +171,13 @@ proof fn day_is_in_a_snapshot(job: Job, posted: [Share], day: Date, then: Job) {
 
   past = job.past()
   entries = job.settle(posted).entries
-  turns_have_snapshots(job)
+  adjustments_have_snapshots(job)
 
   if past.find_where(snapshot => snapshot.until > day) is some(at) {
     prove ledger.is_during(past, at, day)
     prove ledger.adds_up_by(day, posted, entries, past[at].shares())
     prove every each in job.documents {
-      if is_turn(each) { each.date <= day or each.date >= past[at].until }
+      if adjusts(each) { each.date <= day or each.date >= past[at].until }
     }
 
     prove is_snapshot(past[at], job)
@@ -186,14 +186,14 @@ proof fn day_is_in_a_snapshot(job: Job, posted: [Share], day: Date, then: Job) {
         spread.are_shares_by(day, past[at].shares(), then.shares())
       }
     } by {
-      between_turns(job, whole, past[at].until, then, day)
+      between_adjustments(job, whole, past[at].until, then, day)
       later_receipts_only_add(whole, then, day)
     }
 
     ledger.entries_match(day, posted, entries, past[at].shares(), then.shares())
   } else {
     prove ledger.has_ended(past, day)
-    after_the_last_turn(job, then, day)
+    after_the_last_adjustment(job, then, day)
     later_receipts_only_add(job, then, day)
     ledger.entries_match(day, posted, entries, job.shares(), then.shares())
   }
@@ -297,8 +297,8 @@ proof fn same_past(before: Job, added: Document, after: Job) {
   claim before.past() == after.past()
 
   same_members_sorted(
-    before.days_of([:refund, :transfer, :credit]),
-    after.days_of([:refund, :transfer, :credit]),
+    before.days_of([:credit, :refund, :transfer]),
+    after.days_of([:credit, :refund, :transfer]),
     (a, b) => a < b,
   )
   prove every i in 0..before.past().size { before.past()[i] == after.past()[i] } by {
