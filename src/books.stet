@@ -108,13 +108,6 @@ pub fn lock_every_job(edit tx: Tx, by: Bookkeeper, customer_id: Int) {
 
 // ## Adding a document
 
-// The most documents of one kind that a job may have, since each change works through all of them.
-// Voids aren't limited, so that a full job's mistakes can still be undone.
-const max_of_a_kind = 300
-
-// The largest `Job.size` that any document but a void may leave.
-const max_size = 100_000
-
 // Makes a change to just one job.
 pub fn enter(
   edit tx: Tx,
@@ -150,9 +143,7 @@ fn add(
   (stored, before) = lock_and_load(edit tx, author, job_id)
   draft = make(before)
   refuse_future(draft.date)
-  if before.count_like(draft.kind) >= max_of_a_kind {
-    fail error.conflict("a job can have {max_of_a_kind} documents of a kind", code: "job_full")
-  }
+  before.refuse_if_full_of(draft.kind)
 
   id = insert(edit tx, author, job_id, draft)
   after = load(edit tx, job_id)
@@ -184,7 +175,7 @@ fn is_too_large(edit tx: Tx, job: Job) -> Bool {
     select count(*) from {access.lines()}
     where document_id = any({priced.map(each => each.id.value)}) group by document_id
     """)
-  job.size(most_lines: counts.max() else 0) > max_size
+  job.is_too_large(most_lines: counts.max() else 0)
 }
 
 // ## Voiding a document
