@@ -1,5 +1,7 @@
-// What a job's documents come to, and which may be added to them. Nothing here uses the database.
-part job/customer, job/drafts, job/limits, proofs/job
+// What a job's documents come to: its lines, its receipts, their entries and its balance. Nothing
+// here or in its parts uses the database.
+part job/days, job/drafts, job/limits, job/customer
+part job/terms, job/theorems, proofs/job
 
 import error
 import time { Date }
@@ -186,86 +188,6 @@ fn Job.kept_from(self, receipt: Document) -> Money {
   receipt.amount - outflows.sum(outflow => outflow.amount)
 }
 
-// Returns the job as of the day before `day`. Quotes, invoices and voids count whatever their
-// dates.
-fn Job.before(take self, day: Date) -> Job {
-  claim is_before(result, old self, day)
-
-  later_credits = Set.of(
-    @documents.filter_map(each => if each.stands_as(:credit) and each.date >= day {
-      each.id.value
-    } else {
-      none
-    })
-  )
-  var documents = take @documents, lines = take @lines
-  documents.retain(each => not (counts_from_its_date(each) and each.date >= day))
-  lines.retain(line => not later_credits.has(line.document_id))
-
-  // allow(slow-guard): It's one more pass over what was just filtered.
-  Job { id: @id, documents, lines }
-}
-
-fn counts_from_its_date(document: Document) -> Bool {
-  document.stands_as(:receipt) or document.stands_as_adjustment()
-}
-
-// The dates of the documents of these kinds, in order and with none twice.
-fn Job.days_of(self, kinds: [Kind]) -> List<Date> {
-  claim every j in 0..result.size {
-    every i in 0..j { result[i] < result[j] }
-  }
-
-  claim every day: Date {
-    result.has(day) == any each in @documents {
-      kinds.has(each.kind) and each.voided_by is none and each.date == day
-    }
-  }
-
-  Set.of(
-    @documents
-      .filter(each => kinds.has(each.kind) and each.voided_by is none)
-      .map(each => each.date)
-  )
-    .keys()
-    .sorted()
-}
-
-pub fn Job.has_adjustment(self) -> Bool { @documents.any(each => each.stands_as_adjustment()) }
-
-// Unlike `has_adjustment`, this counts one that's voided, since its entries are still in the
-// ledger.
-pub fn Job.ever_had_adjustment(self) -> Bool { @documents.any(each => each.kind.is_adjustment) }
-
-// Returns how the job stood before each day that has an adjustment. Going back from the last takes
-// just one copy of the job.
-fn Job.past(self) -> List<Snapshot> {
-  claim @days_of([:credit, :refund, :transfer]) returns _
-    and result.map(snapshot => snapshot.until) == @days_of([:credit, :refund, :transfer])
-  claim every snapshot in result { is_snapshot(snapshot, self) }
-
-  days = @days_of(adjustment_kinds)
-  if days.is_empty() { return [] }
-
-  var job = copy self, past = List<Snapshot>()
-  for at, day in reverse days {
-    invariant if at < days.size { is_before(job, self, days[at]) } else { job == self }
-    invariant past.size == days.size - at
-    invariant every i in 0..past.size { past[i].until == days[days.size - 1 - i] }
-    invariant every snapshot in past { is_snapshot(snapshot, self) }
-
-    spec later = job
-    job = job.before(day)
-    prove is_before(job, self, day) by {
-      if at + 1 < days.size { back_again(self, later, days[at + 1], job, day) }
-    }
-
-    past.push(Snapshot { charges: job.charges(), receipts: job.kept_receipts(), until: day })
-  }
-
-  past.reversed()
-}
-
 // Fails if the job has money and no lines, since that money's tax would go unreported.
 pub fn Job.settle(self, posted: [Share]) -> Settlement {
   claim fails
@@ -341,115 +263,6 @@ pub fn Job.settle(self, posted: [Share]) -> Settlement {
   settlement
 }
 
-// For any day, receipt and line, the entries that are effective up to that day add up to what that
-// receipt pays of that line as of that day. Their tax comes out of what had been received and kept.
-pub proof fn entries_add_up_on_any_day(job: Job, posted: [Share], day: Date, then: Job) {
-  require is_as_of(then, job, day)
-  require job.settle(posted) succeeds and then.shares() returns _
-
-  spec entries = posted + job.settle(posted).entries
-  claim spread.are_shares_by(day, entries, then.shares())
-  claim every id: Int {
-    0
-      <= spread.tax_up_to(entries, day, id, none)
-      <= spread.paid_up_to(entries, day, id, none)
-      <= kept(then.documents, id)
-  }
-
-  day_is_in_a_snapshot(job, posted, day, then)
-  spread.sums_follow_shares(then.charges(), then.shares())
-}
-
-// A new receipt, outflow or credit changes nothing that's effective before its own date, on a job
-// that was up to date.
-pub proof fn earlier_days_stand(
-  before: Job,
-  added: Document,
-  added_lines: [Line],
-  after: Job,
-  posted: [Share],
-  day: Date,
-  then: Job,
-) {
-  require is_dated(added) and day < added.date
-  require after.documents == before.documents + [added]
-    and after.lines == before.lines + added_lines
-  require every line in added_lines { is_credit_with(added, line) }
-  require every line in before.lines { line.document_id != added.id.value }
-  require is_as_of(then, before, day) and then.shares() returns _
-  require before.settle(posted) succeeds and after.settle(posted) succeeds
-  claim if before.settle(posted).entries.is_empty() {
-    ledger.adds_up_by(day, after.settle(posted).entries, [], [])
-  }
-
-  later_document_is_left_out(before, added, added_lines, after, day, then)
-
-  // Both ledgers add up to the same shares on that day.
-  day_is_in_a_snapshot(before, posted, day, then)
-  day_is_in_a_snapshot(after, posted, day, then)
-  if before.settle(posted).entries.is_empty() {
-    ledger.nothing_is_added(day, posted, after.settle(posted).entries, then.shares())
-  }
-}
-
-// What each receipt pays of each line.
-fn Job.shares(self) -> List<Share> { spread.spread(@charges(), @kept_receipts()) }
-
-// Entering a write-off, or asking for a deposit, adds no entry to a ledger that was up to date.
-pub proof fn unpaid_amounts_add_no_entry(
-  before: Job,
-  added: Document,
-  after: Job,
-  posted: [Share],
-) {
-  require added.kind is :write_off | :deposit
-  require after.documents == before.documents + [added] and after.lines == before.lines
-
-  // It's right to suppose that the same lines are loaded.
-  claim every id: Int {
-    after.priced_documents().has(id) == before.priced_documents().has(id)
-  }
-
-  claim if before.settle(posted) returns first and after.settle(posted) returns second {
-    first == second
-  }
-
-  same_kept_receipts(before, added, after)
-  if before.past() returns _ and after.past() returns _ { same_past(before, added, after) }
-}
-
-// On any day, two jobs have kept just as much between them after a transfer as before it. What one
-// loses from the transfer's date, the other gains. `made` is new, so nothing refers to it yet.
-pub proof fn transfer_only_moves_money(
-  from: Job,
-  to: Job,
-  source: Document,
-  date: NewDate,
-  amount: Amount,
-  transfer: Document,
-  made: Document,
-  day: Date,
-) {
-  require from.draft_outflow(:transfer, date, transfer.note, amount, source.id.value) succeeds
-  require is_entered_as(
-    from.draft_outflow(:transfer, date, transfer.note, amount, source.id.value),
-    transfer,
-  )
-  require Draft.of_moved_money(transfer, source) returns _
-    and is_entered_as(Draft.of_moved_money(transfer, source), made)
-  require every each in to.documents { each.refers_to != made.id.value }
-
-  spec moved = if date <= day { amount.units } else { 0 }
-  claim received_by(from.documents + [transfer], day) == received_by(from.documents, day) - moved
-  claim received_by(to.documents + [made], day) == received_by(to.documents, day) + moved
-
-  ids_name_one(from.documents)
-  if date <= day {
-    outflow_is_taken_once(as_of(from.documents, day), transfer)
-    receipt_is_added(as_of(to.documents, day), made)
-  }
-}
-
 fn Job.sum_of(self, kind: Kind) -> Money {
   @documents.filter(each => each.stands_as(kind)).sum(each => each.amount)
 }
@@ -458,159 +271,4 @@ pub fn Job.balance(self, totals: Totals) -> Balance {
   basis = @basis() else return balance.before_quote(totals)
   if basis.kind == :quote { return balance.of_quote(totals, @sum_of(:deposit)) }
   balance.of_invoice(totals, @sum_of(:deposit), @sum_of(:write_off))
-}
-
-// ## Terms for the claims, in cents
-
-spec fn counts(document: Document, kind: Kind) -> Bool {
-  document.kind == kind and document.voided_by is none
-}
-
-spec fn flows_out(document: Document) -> Bool {
-  counts(document, :refund) or counts(document, :transfer)
-}
-
-// `then` has all of the job but the receipts, outflows and credits that are dated after `day`.
-spec fn is_as_of(then: Job, job: Job, day: Date) -> Bool {
-  then.documents == job.documents.filter(each => not (is_dated(each) and each.date > day))
-    and then.lines == job.lines.filter(line => not any each in job.documents {
-      is_credit_with(each, line) and each.date > day
-    })
-}
-
-// The same, without those that are dated on `day` either.
-spec fn is_before(then: Job, job: Job, day: Date) -> Bool {
-  then.documents == job.documents.filter(each => not (is_dated(each) and each.date >= day))
-    and then.lines == job.lines.filter(line => not any each in job.documents {
-      is_credit_with(each, line) and each.date >= day
-    })
-}
-
-spec fn is_dated(document: Document) -> Bool {
-  counts(document, :receipt) or flows_out(document) or counts(document, :credit)
-}
-
-spec fn is_credit_with(document: Document, line: Line) -> Bool {
-  counts(document, :credit) and document.id.value == line.document_id
-}
-
-spec fn is_snapshot(snapshot: Snapshot, job: Job) -> Bool {
-  any then: Job {
-    is_before(then, job, snapshot.until) and is_snapshot_of(snapshot, then)
-  }
-}
-
-spec fn is_snapshot_of(snapshot: Snapshot, then: Job) -> Bool {
-  then.charges() returns _
-    and then.kept_receipts() returns _
-    and snapshot.charges == then.charges()
-    and snapshot.receipts == then.kept_receipts()
-}
-
-spec fn has_basis(documents: [Document]) -> Bool {
-  any each in documents { counts(each, :invoice) or counts(each, :quote) }
-}
-
-// It's the last invoice that counts, or if none does, the last quote.
-spec fn is_basis(documents: [Document], document: Document) -> Bool {
-  if counts(document, :invoice) {
-    every each in documents {
-      not counts(each, :invoice) or each.id.value <= document.id.value
-    }
-  } else {
-    counts(document, :quote) and every each in documents {
-      not counts(each, :invoice)
-        and (not counts(each, :quote) or each.id.value <= document.id.value)
-    }
-  }
-}
-
-spec fn is_billed(lines: [Line], id: Int) -> Bool {
-  any line in lines { line.id.value == id and line.credits_line_id is none }
-}
-
-// A credit's line counts against the one that it names.
-spec fn signed(line: Line, cents: Int) -> Int {
-  if line.credits_line_id is none { cents } else { -cents }
-}
-
-spec fn is_about(line: Line, id: Int) -> Bool { (line.credits_line_id else line.id.value) == id }
-
-spec fn billed_gross(lines: [Line]) -> Int {
-  lines.sum(line => signed(line, line.net.units + line.tax.units))
-}
-
-spec fn billed_tax(lines: [Line]) -> Int { lines.sum(line => signed(line, line.tax.units)) }
-
-spec fn gross_of(lines: [Line], id: Int) -> Int {
-  lines.sum(line => if is_about(line, id) {
-    signed(line, line.net.units + line.tax.units)
-  } else {
-    0
-  })
-}
-
-spec fn tax_of(lines: [Line], id: Int) -> Int {
-  lines.sum(line => if is_about(line, id) { signed(line, line.tax.units) } else { 0 })
-}
-
-spec fn left_of(documents: [Document], receipt: Document) -> Int {
-  receipt.amount.units - documents.sum(each => {
-    if flows_out(each) and each.refers_to == receipt.id.value { each.amount.units } else { 0 }
-  })
-}
-
-// Nothing is kept from a voided receipt, or from a document of any other kind.
-spec fn kept(documents: [Document], id: Int) -> Int {
-  documents.sum(each => if counts(each, :receipt) and each.id.value == id {
-    left_of(documents, each)
-  } else {
-    0
-  })
-}
-
-spec fn received(documents: [Document]) -> Int {
-  documents.sum(each => if counts(each, :receipt) { left_of(documents, each) } else { 0 })
-}
-
-// The documents that a job has as of `day`.
-spec fn as_of(documents: [Document], day: Date) -> [Document] {
-  documents.filter(each => not (is_dated(each) and each.date > day))
-}
-
-spec fn received_by(documents: [Document], day: Date) -> Int { received(as_of(documents, day)) }
-
-spec fn is_entered_as(draft: Draft, document: Document) -> Bool {
-  counts(document, draft.kind)
-    and document.date == draft.date
-    and document.amount == draft.amount
-    and document.refers_to == draft.refers_to
-}
-
-spec fn is_receipt(documents: [Document], id: Int) -> Bool {
-  any each in documents { each.id.value == id and counts(each, :receipt) }
-}
-
-// Money that came on the same day is in the order that it was entered.
-spec fn is_earlier(first: Document, second: Document) -> Bool {
-  first.date < second.date or (first.date == second.date and first.id.value < second.id.value)
-}
-
-spec fn comes_before(documents: [Document], first_id: Int, second_id: Int) -> Bool {
-  every first in documents {
-    every second in documents {
-      if first.id.value == first_id and second.id.value == second_id { is_earlier(first, second) }
-    }
-  }
-}
-
-spec fn waits_for(
-  shares: [Share],
-  documents: [Document],
-  first: Document,
-  second: Document,
-) -> Bool {
-  not is_earlier(first, second)
-    or paid_from(shares, second.id.value) == 0
-    or paid_from(shares, first.id.value) == kept(documents, first.id.value)
 }
