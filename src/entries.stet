@@ -19,53 +19,51 @@ pub fn add_routes(edit router: http.Router<Text>) {
   router.query("GET /periods/:id/entries", list_for_period)
 }
 
-pub data Total is Row { receipt_id: Int, line_id: Int, gross: Money, tax: Money }
-
-// Returns what the job's entries add up to over all days, for each receipt and line.
-pub fn totals(edit tx: Tx, job_id: Int) -> List<Total> {
-  // Sorting first keeps Postgres from hashing the groups, which spills to disk on a large job.
-  tx.all<Total>("""
-    select receipt_id, line_id, sum(gross) as gross, sum(tax) as tax
-    from (select receipt_id, line_id, gross, tax from {access.entries()}
-      where job_id = {job_id} order by receipt_id, line_id) sorted
-    group by receipt_id, line_id having sum(gross) <> 0 or sum(tax) <> 0
-    order by receipt_id, line_id
-    """)
+// A share as it's stored, or the sum of several. It's effective on its receipt's date, unless it's
+// deferred to a later one.
+pub data Stored is Row {
+  receipt_id: Int,
+  line_id: Int,
+  deferred_to: Date?,
+  gross: Money,
+  tax: Money,
 }
 
-// A share as it's stored. It's effective on its receipt's date, unless it's deferred to a later
-// one.
-data Stored is Row { receipt_id: Int, line_id: Int, deferred_to: Date?, gross: Money, tax: Money }
+// Returns what the job's entries add up to for each receipt and line, either by their `deferred_to`
+// or over all days, when that's none. Sums that come to nothing are left out.
+pub fn sums(edit tx: Tx, job_id: Int, is_by_day: Bool) -> List<Stored> {
+  own = access.entries().where("job_id = {job_id}")
 
-pub const effective_on: Sql = "coalesce(entry.deferred_to, receipt.date)"
-
-fn totals_by_day(edit tx: Tx, job_id: Int) -> List<Stored> {
-  tx.all<Stored>("""
-    select receipt_id, line_id, deferred_to, sum(gross) as gross, sum(tax) as tax
-    from (select receipt_id, line_id, deferred_to, gross, tax from {access.entries()}
-      where job_id = {job_id} order by receipt_id, line_id, deferred_to nulls first) sorted
-    group by receipt_id, line_id, deferred_to having sum(gross) <> 0 or sum(tax) <> 0
-    order by receipt_id, line_id, deferred_to nulls first
-    """)
+  // Sorting first keeps Postgres from hashing the groups, which spills to disk on a large job. A
+  // key with one column less is quicker, even than one with a null in that column's place.
+  tx.all<Stored>(
+    if is_by_day {
+      """
+        select {day_key}, {amounts}
+        from (select {day_key}, gross, tax from {own} order by {day_key} nulls first) sorted
+        group by {day_key} having {is_not_nothing} order by {day_key} nulls first
+        """
+    } else {
+      """
+        select {key}, null::date as deferred_to, {amounts}
+        from (select {key}, gross, tax from {own} order by {key}) sorted
+        group by {key} having {is_not_nothing} order by {key}
+        """
+    }
+  )
 }
+
+const key: Sql = "receipt_id, line_id"
+const day_key: Sql = "{key}, deferred_to"
+const amounts: Sql = "sum(gross) as gross, sum(tax) as tax"
+const is_not_nothing: Sql = "(sum(gross) <> 0 or sum(tax) <> 0)"
 
 // Returns what the job's entries add up to, for each receipt, line and effective day.
 pub fn posted(edit tx: Tx, job: Job) -> List<Share> {
-  // Nothing is deferred on a job that's never had an adjustment, and one column less is quicker.
-  sums = if job.ever_had_adjustment() {
-    totals_by_day(edit tx, job.id)
-  } else {
-    totals(edit tx, job.id).map(total => Stored {
-      receipt_id: total.receipt_id,
-      line_id: total.line_id,
-      deferred_to: none,
-      gross: total.gross,
-      tax: total.tax,
-    })
-  }
-
+  // Nothing is deferred on a job that's never had an adjustment.
+  is_by_day = job.ever_had_adjustment()
   dates = dates_of(job)
-  sums.map(sum => Share {
+  sums(edit tx, job.id, is_by_day).map(sum => Share {
     receipt_id: sum.receipt_id,
     line_id: sum.line_id,
     effective_on: sum.deferred_to
@@ -129,6 +127,11 @@ spec fn is_stored_as(job: Job, share: Share, stored: Stored) -> Bool {
     }
 }
 
+const effective_on: Sql = "coalesce(entry.deferred_to, receipt.date)"
+
+// An entry is a correction if its effective day was closed, so that it was booked on a later one.
+pub const is_correction: Sql = "(entry.booked_on > {effective_on})"
+
 data Entry is Row {
   id: Int,
   job_id: Int,
@@ -149,9 +152,13 @@ data Entry is Row {
   rate: Rate,
   cause_id: Int,
   cause_kind: Kind,
+  is_correction: Bool = false,  // for the filter, and not shown
 }
 
-Entry is Json { writes_null = true }
+Entry is Json {
+  writes_null = true
+  skip is_correction
+}
 
 fn traced() -> sql.Rows<Entry> {
   """
@@ -160,10 +167,11 @@ fn traced() -> sql.Rows<Entry> {
       receipt.date as received_on, coalesce(receipt.origin_id, receipt.id) as first_receipt_id,
       receipt.payment_id, entry.line_id, line.document_id as line_document_id,
       line.description, line.rate, entry.cause_id, cause.kind as cause_kind,
+      {is_correction} as is_correction,
       (select id from {access.periods()} where period.ends_on >= entry.booked_on
         order by period.ends_on limit 1) as period_id,
       (select id from {access.periods()}
-        where entry.booked_on > {effective_on} and period.ends_on >= {effective_on}
+        where {is_correction} and period.ends_on >= {effective_on}
         order by period.ends_on limit 1) as corrects_period_id
     from {access.entries()}
     join {access.documents()} receipt on receipt.id = entry.receipt_id
@@ -191,9 +199,6 @@ fn list_for_period(
   var rows = traced().where("booked_on <= {period.ends_on}")
   if period.starts_on is some(start) { rows = rows.where("booked_on >= {start}") }
   if filter.rate is some(rate) { rows = rows.where("rate = {rate}") }
-  if filter.is_correction is some(wanted) {
-    rows = rows.where("(booked_on > effective_on) = {wanted}")
-  }
-
+  if filter.is_correction is some(wanted) { rows = rows.where("is_correction = {wanted}") }
   tx.page<Entry>(rows, "booked_on, id", paging.page())
 }

@@ -11,7 +11,7 @@ import server/owned
 import server/row
 import server/verbs { Verbs }
 import ./access { Accountant }
-import ./entries { effective_on }
+import ./entries { is_correction }
 import ./money { Money, Rate }
 
 pub fn add_routes(edit router: http.Router<Text>) {
@@ -139,10 +139,8 @@ fn report(edit tx: Tx, id: Int) -> Report {
     select line.rate,
       coalesce(sum(entry.gross - entry.tax), 0) as net,
       coalesce(sum(entry.tax), 0) as tax,
-      coalesce(sum(entry.gross - entry.tax) filter (where entry.booked_on > {effective_on}), 0)
-        as corrected_net,
-      coalesce(sum(entry.tax) filter (where entry.booked_on > {effective_on}), 0)
-        as corrected_tax
+      coalesce(sum(entry.gross - entry.tax) filter (where {is_correction}), 0) as corrected_net,
+      coalesce(sum(entry.tax) filter (where {is_correction}), 0) as corrected_tax
     from {access.entries()}
     join {access.lines()} on line.id = entry.line_id
     join {access.documents()} receipt on receipt.id = entry.receipt_id
