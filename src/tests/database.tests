@@ -9,6 +9,7 @@ import ./support/calls {
   void, void_payment,
 }
 import ./support/setups { months_of_2027, open_books, open_customers, pay_in_march }
+import ../database/rules
 
 with main
 
@@ -268,5 +269,32 @@ test "the database keeps a job with its customer while a payment or a transfer s
     _ = void(bo, moving)
     _ = void_payment(bo, 1)
     for job in [1, 2, 4] { expect not is_refused(giving_to_bob(job)) }
+  })
+}
+
+// A migration that added or replaced a function of its own would leave rules.stet out of date.
+test "the database's functions are those in rules.stet" {
+  functions = [
+    rules.check_added_entries,
+    rules.is_voided,
+    rules.payment_is_whole,
+    rules.transfer_is_whole,
+    rules.check_shared_money,
+    rules.check_payment,
+    rules.check_moved_job,
+  ]
+
+  today = functions.map(function => function.with_placeholders())
+
+  with_server(() => {
+    with db.Pool = db.new_pool(), db.Db = test_db.of_scene() {
+      // Those whose names begin with st_ are the library's.
+      bodies = db.all<Text>("""
+        select prosrc from pg_proc
+        where pronamespace = current_schema()::regnamespace and not starts_with(proname, 'st_')
+        """)
+      expect bodies.size == today.size
+      for body in bodies { expect today.any(text => text.contains("$${body}$$")) }
+    }
   })
 }
