@@ -46,10 +46,9 @@ These are the ones that neither SPEC.md nor README.md gives.
 - Half a cent of tax is rounded up. No price is negative, so enter a discount as a lower price or a
   credit.
 - A new quote replaces the last, until the job is invoiced. Voiding a quote, or the only unvoided
-  invoice, brings back the last quote that isn't voided.
+  invoice, brings back the last quote that isn't voided. That needs no `restores`, and can't have one.
 - A job has one invoice at a time. To bill in stages, make each stage a job.
-- A deposit's money is recorded like any other receipt, and the deposit doesn't limit what may be
-  received.
+- A deposit doesn't limit what may be received.
 - A deposit outlives its quote. It's due again under a revised or a new one, up to that quote's total,
   until the deposit itself is voided.
 
@@ -70,8 +69,8 @@ These are the ones that neither SPEC.md nor README.md gives.
 ### Receipts, payments and transfers
 - A receipt's odd cents go to the lines that lost the most by rounding down, and then to the first. So
   a late, refunded or voided receipt can move a few cents among the receipts that follow it.
-- Money beyond the quote or the invoice is held, untaxed, until it's refunded or a larger invoice
-  takes it up. It stays on its job until it's transferred, and a payment doesn't draw on it.
+- Held money stays on its job until it's refunded or transferred, or a larger invoice takes it up. A
+  payment doesn't draw on it.
 - If a customer paid twice, refund the receipt that's `held`, or the tax moves to that one on the
   refund's date.
 - A payment without parts goes by what's due and written off when it's entered, whatever its own
@@ -92,22 +91,7 @@ These are the ones that neither SPEC.md nor README.md gives.
   come first, then its receipts, then its refunds. A payment's `id` is a payment's, and the others are
   documents'.
 
-### Refusals and limits
-- A deposit is refused if it would take the job's deposits over its quote, and a write-off if it's more
-  than is due. A refund is of one receipt, and isn't dated before it.
-- A job with money on it has to have a quote or an invoice. A receipt or a void that would leave it
-  with neither is refused.
-- An invoice can't be replaced or voided until its credits and write-offs are voided. A void can't be
-  voided, so enter the document again.
-- A void's other refusals come before `would_restore` and `not_replaced`, and a credit's come before
-  `before_invoice`. A quote that comes back can't be named as `restores`.
-- A part or a transfer for a job that doesn't exist is refused as `other_customer` too.
-- A job's customer can't change for a payment or a transfer on it, even if that money has been refunded
-  or is all on that job.
+### Limits
 - A document has up to 100 lines, and a price or an amount is under 10,000,000,000.
-- A job has up to 300 documents of each kind, counting voided ones, and its transfers count among its
-  refunds. Voids aren't limited. After 300 receipts, what's still due has to be credited, and billed
-  on a new job.
-- In older books, a document that's dated before 2000 counts, and can be voided. A job that's over the
-  limit on size takes nothing but voids until it's under. A job's next document of any kind brings its
-  entries into line, and is the cause of those that it adds.
+- After 300 receipts, what's still due has to be credited, and billed on a new job.
+- In older books, a document that's dated before 2000 counts, and can be voided.
