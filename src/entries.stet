@@ -19,59 +19,51 @@ pub fn add_routes(edit router: http.Router<Text>) {
   router.query("GET /periods/:id/entries", list_for_period)
 }
 
-// A share as it's stored, or the sum of several. It's effective on its receipt's date, unless it's
-// deferred to a later one.
-pub data Stored is Row {
-  receipt_id: Int,
-  line_id: Int,
-  deferred_to: Date?,
-  gross: Money,
-  tax: Money,
-}
+// What one entry, or several together, put on one line from one receipt.
+pub data Sum is Row { receipt_id: Int, line_id: Int, gross: Money, tax: Money }
 
-// Returns what the job's entries add up to for each receipt and line, either by their `deferred_to`
-// or over all days, when that's none. Sums that come to nothing are left out.
-pub fn sums(edit tx: Tx, job_id: Int, is_by_day: Bool) -> List<Stored> {
-  own = access.entries().where("job_id = {job_id}")
-
-  // Sorting first keeps Postgres from hashing the groups, which spills to disk on a large job. A
-  // key with one column less is quicker, even than one with a null in that column's place.
-  tx.all<Stored>(
-    if is_by_day {
-      """
-        select {day_key}, {amounts}
-        from (select {day_key}, gross, tax from {own} order by {day_key} nulls first) sorted
-        group by {day_key} having {is_not_nothing} order by {day_key} nulls first
-        """
-    } else {
-      """
-        select {key}, null::date as deferred_to, {amounts}
-        from (select {key}, gross, tax from {own} order by {key}) sorted
-        group by {key} having {is_not_nothing} order by {key}
-        """
-    }
-  )
-}
+// A share as it's stored. It's effective on its receipt's date, unless it's deferred to a later
+// one.
+data Stored is Row { sum: Sum, deferred_to: Date? }
 
 const key: Sql = "receipt_id, line_id"
 const day_key: Sql = "{key}, deferred_to"
 const amounts: Sql = "sum(gross) as gross, sum(tax) as tax"
 const is_not_nothing: Sql = "(sum(gross) <> 0 or sum(tax) <> 0)"
 
+// Returns what the job's entries add up to over all days, for each receipt and line.
+pub fn sums(edit tx: Tx, job_id: Int) -> List<Sum> {
+  // Sorting first keeps Postgres from hashing the groups, which spills to disk on a large job.
+  tx.all<Sum>("""
+    select {key}, {amounts}
+    from (select {key}, gross, tax from {access.entries()}
+      where job_id = {job_id} order by {key}) sorted
+    group by {key} having {is_not_nothing} order by {key}
+    """)
+}
+
 // Returns what the job's entries add up to, for each receipt, line and effective day.
 pub fn posted(edit tx: Tx, job: Job) -> List<Share> {
-  // Nothing is deferred on a job that's never had an adjustment.
-  is_by_day = job.ever_had_adjustment()
   dates = dates_of(job)
-  sums(edit tx, job.id, is_by_day).map(sum => Share {
-    receipt_id: sum.receipt_id,
-    line_id: sum.line_id,
-    effective_on: sum.deferred_to
-      else dates.get(sum.receipt_id)
-      else panic("an entry's receipt is one of its job's"),
-    gross: sum.gross,
-    tax: sum.tax,
-  })
+
+  // Nothing is deferred on such a job. One column less is quicker to sort and to read, even than a
+  // null in its place.
+  if not job.ever_had_adjustment() {
+    return sums(edit tx, job.id).map(sum => sum.as_share(dates, deferred_to: none))
+  }
+
+  by_day = tx.all<Stored>("""
+    select {day_key}, {amounts}
+    from (select {day_key}, gross, tax from {access.entries()}
+      where job_id = {job.id} order by {day_key} nulls first) sorted
+    group by {day_key} having {is_not_nothing} order by {day_key} nulls first
+    """)
+  by_day.map(stored => stored.sum.as_share(dates, stored.deferred_to))
+}
+
+fn Sum.as_share(self, dates: Map<Int, Date>, deferred_to: Date?) -> Share {
+  day = deferred_to else dates.get(@receipt_id) else panic("an entry's receipt is one of its job's")
+  Share { receipt_id: @receipt_id, line_id: @line_id, effective_on: day, gross: @gross, tax: @tax }
 }
 
 fn dates_of(job: Job) -> Map<Int, Date> {
@@ -108,19 +100,21 @@ fn book(job: Job, cause_id: Int, shares: [Share], closed: Date?) -> List<NewEntr
       cause_id,
       booked_on: periods.booking_day(share.effective_on, closed),
       share: Stored {
-        receipt_id: share.receipt_id,
-        line_id: share.line_id,
+        sum: Sum {
+          receipt_id: share.receipt_id,
+          line_id: share.line_id,
+          gross: share.gross,
+          tax: share.tax,
+        },
         deferred_to: if share.effective_on == received_on { none } else { share.effective_on },
-        gross: share.gross,
-        tax: share.tax,
       },
     }
   })
 }
 
 spec fn is_stored_as(job: Job, share: Share, stored: Stored) -> Bool {
-  (stored.receipt_id, stored.line_id) == (share.receipt_id, share.line_id)
-    and (stored.gross, stored.tax) == (share.gross, share.tax)
+  (stored.sum.receipt_id, stored.sum.line_id) == (share.receipt_id, share.line_id)
+    and (stored.sum.gross, stored.sum.tax) == (share.gross, share.tax)
     and any receipt in job.documents {
       receipt.id.value == share.receipt_id
         and (stored.deferred_to else receipt.date) == share.effective_on

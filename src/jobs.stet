@@ -108,7 +108,7 @@ data Details is Json {
 
 fn show_job(_: SignedIn<Text>, edit tx: Tx, id: Int) -> Details {
   summary = error.found(tx.find<Summary>(access.jobs(), id))
-  (job, posted) = (books.load(edit tx, id), entries.sums(edit tx, id, is_by_day: false))
+  (job, posted) = (books.load(edit tx, id), entries.sums(edit tx, id))
 
   lines = job.charges().map(charge => {
     line = job.line(charge.line_id)
