@@ -226,9 +226,9 @@ each of those have to fit too, counting only the days with a refund or a transfe
 counting. Neither limit ever refuses a void.
 
 **One large payment can hold up everyone.** It takes as long as a receipt on each of its jobs would,
-one after another, which was 15 s for 25 large jobs. Closing a period waits for it, and every new
-document waits for that close. Correcting a job waits for any payment on it, and meanwhile holds up
-payments without parts by the customer that it names. Each request that waits holds one of the
+one after another, which was about 45 s for 50 of the largest jobs. Closing a period waits for it, and
+every new document waits for that close. Correcting a job waits for any payment on it, and meanwhile
+holds up payments without parts by the customer that it names. Each request that waits holds one of the
 database's connections, so a pile of them for one customer can hold up others' reads too.
 
 ## What's proved, and what isn't

@@ -167,7 +167,7 @@ pub fn refuse_future(date: Date) {
 }
 
 fn is_too_large(edit tx: Tx, job: Job) -> Bool {
-  // Without one, the limits on lines and receipts keep it well under.
+  // Without an adjustment, the limits on lines and receipts keep it well under.
   if not job.has_adjustment() { return false }
 
   priced = job.documents.filter(each => each.stands_as(:quote) or each.stands_as(:invoice))
